@@ -1,0 +1,62 @@
+// A story as the swings see it: who did what to whom, and in what order. It doesn't fix the wording
+// of pronouns, verbs and articles, which the teller chooses each time that the story is told.
+
+pub type Way = roles | opposites | time
+
+// The ways in which something is inside out.
+pub data Turns { roles: Bool = false, opposites: Bool = false, time: Bool = false }
+
+pub fn Turns.has(self, way: Way) -> Bool {
+  match way {
+    :roles => @roles
+    :opposites => @opposites
+    :time => @time
+  }
+}
+
+pub fn Turns.is_upright(self) -> Bool { not (@roles or @opposites or @time) }
+
+// A word carries its own twin, and a swing exchanges the two. If the twin were looked up at each
+// swing, "little" would go over as "big" and come back as "small".
+pub data Word { text: Text, twin: Twin? = none }
+pub data Twin { text: Text, way: Way }
+
+// A place in the story's cast.
+pub type Who = Size
+
+// How the writer pointed at a character. "Three dogs" is counted, and "Mia" and "cake" are bare.
+pub type Form = pronoun | reflexive | a | some_of | counted | the | bare
+
+// One mention of a character. A pronoun has no words.
+pub data Noun { who: Who, form: Form, words: List<Word> = [], is_owner: Bool = false }
+
+// "Mia's dog and Tom" is a phrase of three nouns, and its `who` is the group of the dog and Tom.
+pub data Phrase { who: Who, nouns: List<Noun> }
+
+// A verb that has to agree with its doer, as "chases" and "chase" do.
+pub data Verb { singular: Word, plural: Word }
+
+// The side on which a punctuation mark touches its neighbor.
+pub type Attachment = left | right | neither
+
+pub type Piece =
+  | word(Word)
+  | mark(Text, Attachment)
+  | verb(Verb)
+  | doer               // the place of the clause's doer
+  | receiver           // the place of its receiver
+  | bystander(Phrase)  // anyone or anything else
+
+// One event.
+pub data Clause { pieces: List<Piece>, doer: Phrase? = none, receiver: Phrase? = none }
+
+pub data Sentence {
+  typed: Text,
+  clauses: List<Clause>,
+  turns: Turns = Turns {},  // since it was typed
+}
+
+pub data Story {
+  sentences: List<Sentence> = [],
+  world: Turns = Turns {},  // compared with the original afternoon
+}

@@ -1,0 +1,190 @@
+// What each swing over the bar does to a story.
+import ./story { Clause, Noun, Phrase, Piece, Sentence, Story, Turns, Twin, Verb, Way, Word }
+
+pub fn over(story: Story, way: Way) -> Story {
+  // No sentence is lost or made up, and only time moves them.
+  claim result.sentences.size == story.sentences.size
+  claim every at, sentence in result.sentences {
+    sentence.typed
+      == story.sentences[if way is :time { story.sentences.size - 1 - at } else { at }].typed
+  }
+
+  sentences = story.sentences.map(sentence => turn_sentence(sentence, way))
+  Story {
+    sentences: if way is :time { sentences.reversed() } else { sentences },
+    world: toggle(story.world, way),
+  }
+}
+
+pub fn turn_sentence(sentence: Sentence, way: Way) -> Sentence {
+  clauses = sentence.clauses.map(clause => turn_clause(clause, way))
+  Sentence {
+    ..sentence,
+    clauses: if way is :time { clauses.reversed() } else { clauses },
+    turns: toggle(sentence.turns, way),
+  }
+}
+
+fn turn_clause(clause: Clause, way: Way) -> Clause {
+  // Doer and receiver change places in the swing of roles, and in no other.
+  claim if clause.doer is some(doer) and clause.receiver is some(receiver) {
+    result.doer is some(new_doer)
+      and result.receiver is some(new_receiver)
+      and (new_doer.who, new_receiver.who)
+        == if way is :roles { (receiver.who, doer.who) } else { (doer.who, receiver.who) }
+  }
+
+  pieces = clause.pieces.map(piece => turn_piece(piece, way))
+  doer = clause.doer.map(phrase => turn_phrase(phrase, way))
+  receiver = clause.receiver.map(phrase => turn_phrase(phrase, way))
+  if way is :roles and doer is not none and receiver is not none {
+    Clause { pieces, doer: receiver, receiver: doer }
+  } else {
+    Clause { pieces, doer, receiver }
+  }
+}
+
+fn turn_piece(piece: Piece, way: Way) -> Piece {
+  match piece {
+    :word(word) => :word(turn_word(word, way))
+    :verb(verb) => :verb(turn_verb(verb, way))
+    :bystander(phrase) => :bystander(turn_phrase(phrase, way))
+    :mark(_, _) | :doer | :receiver => piece
+  }
+}
+
+fn turn_verb(verb: Verb, way: Way) -> Verb {
+  Verb { singular: turn_word(verb.singular, way), plural: turn_word(verb.plural, way) }
+}
+
+fn turn_phrase(phrase: Phrase, way: Way) -> Phrase {
+  Phrase { ..phrase, nouns: phrase.nouns.map(noun => turn_noun(noun, way)) }
+}
+
+fn turn_noun(noun: Noun, way: Way) -> Noun {
+  Noun { ..noun, words: noun.words.map(word => turn_word(word, way)) }
+}
+
+fn turn_word(word: Word, way: Way) -> Word {
+  // A word with no known opposite is left alone.
+  claim if word.twin is none { result == word }
+  claim if word.twin is some(twin) {
+    result.text == if twin.way == way { twin.text } else { word.text }
+  }
+
+  if word.twin is some(twin) and twin.way == way {
+    Word { text: twin.text, twin: Twin { text: word.text, way } }
+  } else {
+    word
+  }
+}
+
+fn toggle(turns: Turns, way: Way) -> Turns {
+  match way {
+    :roles => Turns { ..turns, roles: not turns.roles }
+    :opposites => Turns { ..turns, opposites: not turns.opposites }
+    :time => Turns { ..turns, time: not turns.time }
+  }
+}
+
+// Going over the same way twice restores the same story exactly.
+pub proof fn twice_restores(story: Story, way: Way) {
+  claim over(over(story, way), way) == story
+
+  prove every sentence in story.sentences {
+    turn_sentence(turn_sentence(sentence, way), way) == sentence
+  } by {
+    sentence_twice(sentence, way)
+  }
+}
+
+proof fn sentence_twice(sentence: Sentence, way: Way) {
+  claim turn_sentence(turn_sentence(sentence, way), way) == sentence
+
+  prove every clause in sentence.clauses {
+    turn_clause(turn_clause(clause, way), way) == clause
+  } by {
+    clause_twice(clause, way)
+  }
+}
+
+proof fn clause_twice(clause: Clause, way: Way) {
+  claim turn_clause(turn_clause(clause, way), way) == clause
+
+  prove every piece in clause.pieces { turn_piece(turn_piece(piece, way), way) == piece } by {
+    piece_twice(piece, way)
+  }
+
+  if clause.doer is some(doer) { phrase_twice(doer, way) }
+  if clause.receiver is some(receiver) { phrase_twice(receiver, way) }
+}
+
+proof fn piece_twice(piece: Piece, way: Way) {
+  claim turn_piece(turn_piece(piece, way), way) == piece
+
+  if piece is :bystander(phrase) { phrase_twice(phrase, way) }
+}
+
+proof fn phrase_twice(phrase: Phrase, way: Way) {
+  claim turn_phrase(turn_phrase(phrase, way), way) == phrase
+
+  prove every noun in phrase.nouns { turn_noun(turn_noun(noun, way), way) == noun } by {
+    noun_twice(noun, way)
+  }
+}
+
+proof fn noun_twice(noun: Noun, way: Way) { claim turn_noun(turn_noun(noun, way), way) == noun }
+
+// The swings don't disturb each other, so a second swing undoes the first whatever came between.
+pub proof fn swings_commute(story: Story, a: Way, b: Way) {
+  claim over(over(story, a), b) == over(over(story, b), a)
+
+  prove every sentence in story.sentences {
+    turn_sentence(turn_sentence(sentence, a), b) == turn_sentence(turn_sentence(sentence, b), a)
+  } by {
+    sentence_commutes(sentence, a, b)
+  }
+}
+
+proof fn sentence_commutes(sentence: Sentence, a: Way, b: Way) {
+  claim turn_sentence(turn_sentence(sentence, a), b) == turn_sentence(turn_sentence(sentence, b), a)
+
+  prove every clause in sentence.clauses {
+    turn_clause(turn_clause(clause, a), b) == turn_clause(turn_clause(clause, b), a)
+  } by {
+    clause_commutes(clause, a, b)
+  }
+}
+
+proof fn clause_commutes(clause: Clause, a: Way, b: Way) {
+  claim turn_clause(turn_clause(clause, a), b) == turn_clause(turn_clause(clause, b), a)
+
+  prove every piece in clause.pieces {
+    turn_piece(turn_piece(piece, a), b) == turn_piece(turn_piece(piece, b), a)
+  } by {
+    piece_commutes(piece, a, b)
+  }
+
+  if clause.doer is some(doer) { phrase_commutes(doer, a, b) }
+  if clause.receiver is some(receiver) { phrase_commutes(receiver, a, b) }
+}
+
+proof fn piece_commutes(piece: Piece, a: Way, b: Way) {
+  claim turn_piece(turn_piece(piece, a), b) == turn_piece(turn_piece(piece, b), a)
+
+  if piece is :bystander(phrase) { phrase_commutes(phrase, a, b) }
+}
+
+proof fn phrase_commutes(phrase: Phrase, a: Way, b: Way) {
+  claim turn_phrase(turn_phrase(phrase, a), b) == turn_phrase(turn_phrase(phrase, b), a)
+
+  prove every noun in phrase.nouns {
+    turn_noun(turn_noun(noun, a), b) == turn_noun(turn_noun(noun, b), a)
+  } by {
+    noun_commutes(noun, a, b)
+  }
+}
+
+proof fn noun_commutes(noun: Noun, a: Way, b: Way) {
+  claim turn_noun(turn_noun(noun, a), b) == turn_noun(turn_noun(noun, b), a)
+}
