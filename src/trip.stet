@@ -1,0 +1,82 @@
+// A story on its way through the turned worlds, and the way back home.
+import ./story { Sentence, Story, Turns, Way }
+import ./swing
+
+pub type Trip {
+  pub readonly story: Story = Story {},
+  pub readonly path: List<Way> = [],  // the swings that haven't been undone, oldest first
+}
+  claim every way: Way {
+    @path.count(each => each == way) == if @story.world.has(way) { 1 } else { 0 }
+  }
+
+pub fn Trip.new() -> Trip { Trip {} }
+
+pub fn Trip.swing(edit self, way: Way) {
+  claim @story == swing.over(old @story, way)
+
+  // Swinging never changes what is waiting at home.
+  claim afternoon(@story) == afternoon(old @story)
+
+  proof swinging_keeps_the_afternoon(@story, way)
+  if @story.world.has(way) { @path.retain(each => each != way) } else { @path.push(way) }
+  @story = swing.over(@story, way)
+}
+
+// Undoes the latest swing, and returns its way. Returns none at home.
+pub fn Trip.swing_back(edit self) -> Way? {
+  claim result == (old @path).last()
+  claim afternoon(@story) == afternoon(old @story)
+  claim if result is none { @story == afternoon(old @story) } else { @path.size < (old @path).size }
+
+  way = try @path.last()
+  @swing(way)
+  way
+}
+
+// Adds a sentence at the end of the story as it is now.
+pub fn Trip.add(edit self, take sentence: Sentence) {
+  claim @story.sentences == (old @story.sentences) + [old sentence]
+
+  // At home it's turned back through each swing. It's last there, or first if time was reversed.
+  claim afternoon(@story).sentences
+    == if @story.world.time {
+      [carried(old sentence, @story.world)] + afternoon(old @story).sentences
+    } else {
+      afternoon(old @story).sentences + [carried(old sentence, @story.world)]
+    }
+
+  @story.sentences.push(sentence)
+}
+
+// The story as it would be at home.
+spec fn afternoon(story: Story) -> Story { undo(undo(undo(story, :roles), :opposites), :time) }
+
+spec fn undo(story: Story, way: Way) -> Story {
+  if story.world.has(way) { swing.over(story, way) } else { story }
+}
+
+// A sentence that was written in this world, as it would be at home.
+spec fn carried(sentence: Sentence, world: Turns) -> Sentence {
+  carry(carry(carry(sentence, world, :roles), world, :opposites), world, :time)
+}
+
+spec fn carry(sentence: Sentence, world: Turns, way: Way) -> Sentence {
+  if world.has(way) { swing.turn_sentence(sentence, way) } else { sentence }
+}
+
+proof fn swinging_keeps_the_afternoon(story: Story, way: Way) {
+  claim afternoon(swing.over(story, way)) == afternoon(story)
+
+  undo_after_swing(story, way, :roles)
+  undo_after_swing(undo(story, :roles), way, :opposites)
+  undo_after_swing(undo(undo(story, :roles), :opposites), way, :time)
+}
+
+proof fn undo_after_swing(story: Story, swung: Way, undone: Way) {
+  claim undo(swing.over(story, swung), undone)
+    == if swung == undone { undo(story, undone) } else { swing.over(undo(story, undone), swung) }
+
+  swing.twice_restores(story, swung)
+  swing.swings_commute(story, swung, undone)
+}
