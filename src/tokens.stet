@@ -1,0 +1,157 @@
+// Splits a typed line into sentences, and each sentence into words and punctuation marks.
+import unicode
+import ./story { Attachment }
+
+pub data Token {
+  text: Text,
+  key: Text,  // in lower case and with plain apostrophes, for looking it up
+  mark: Attachment? = none,
+  is_spoken: Bool = false,  // inside quotation marks, or one of them
+}
+
+// One sentence, exactly as it was typed, and its tokens.
+pub data Typed { text: Text, tokens: List<Token> } where not tokens.is_empty()
+
+pub fn Token.is_full_stop(self) -> Bool { @key is "." | "!" | "?" | "…" }
+
+// A word in ALL CAPITALS is being shouted, which doesn't make it a name.
+pub fn Token.is_capitalized(self) -> Bool { starts_with_capital(@text) and not is_shouted(@text) }
+
+pub fn starts_with_capital(text: Str) -> Bool {
+  text.char_list().first() is some(first) and unicode.is_upper(first)
+}
+
+pub fn is_shouted(text: Str) -> Bool {
+  letters = text.char_list()
+  letters.count(unicode.is_upper) > 1 and not letters.any(unicode.is_lower)
+}
+
+pub fn is_title(key: Str) -> Bool { key.trim_suffix(".") is "mr" | "mrs" | "ms" | "dr" | "miss" }
+
+pub fn sentences(line: Str) -> List<Typed> {
+  spans = scan(line.char_list())
+  var found = List<Typed>(), first = 0
+  for at in 0..spans.size {
+    if at + 1 < spans.size and not ends_sentence(spans[first..=at], spans[at + 1].token) {
+      continue
+    }
+
+    found.push(Typed {
+      text: line[spans[first].start..spans[at].end],
+      tokens: spans[first..=at].flat_map(span => expand_contraction(span.token)),
+    })
+
+    first = at + 1
+  }
+
+  found
+}
+
+// A token, and the bytes of the line that it came from.
+data Span { token: Token, start: Size, end: Size }
+
+fn scan(chars: [Char]) -> List<Span> {
+  var spans = List<Span>(), at = 0, offset = 0
+  var quote: Char? = none  // the mark that opened the speech that we're in
+  while at < chars.size {
+    if chars[at].is_space() {
+      offset += chars[at].utf8_size()
+      at += 1
+      continue
+    }
+
+    was_spoken = quote is not none
+    var mark = attachment(chars[at])
+    if quote is some(opener) and closes_speech(opener, chars, at) {
+      quote = none
+      mark = :left
+    } else if quote is none and chars[at] is '"' | '“' | '\'' | '‘' {
+      quote = chars[at]
+      mark = :right
+    }
+
+    end = if mark is none { word_end(chars, at, quote) } else { at + 1 }
+    text = text_of(chars[at..end])
+    key = unicode.lower(text).replace("’", "'")
+    token = Token { text, key, mark, is_spoken: was_spoken or quote is not none }
+    spans.push(Span { token, start: offset, end: offset + text.size })
+    offset += text.size
+    at = end
+  }
+
+  spans
+}
+
+table attachment(c: Char) -> Attachment? {
+  '.' or ',' or ';' or ':' or '!' or '?' or '…' or ')' or '”' or '"' => :left
+  '(' or '“' => :right
+  '—' or '–' => :neither
+  else       => none
+}
+
+fn closes_speech(opener: Char, chars: [Char], at: Int) -> Bool {
+  if opener is '"' | '“' { return chars[at] is '"' | '”' }
+  is_apostrophe = chars.get(at + 1) is some(next) and unicode.is_letter(next)
+  chars[at] is '\'' | '’' and not is_apostrophe
+}
+
+fn word_end(chars: [Char], start: Int, quote: Char?) -> Int {
+  for at in start + 1..chars.size {
+    if chars[at].is_space() or (quote is some(opener) and closes_speech(opener, chars, at)) {
+      return at
+    }
+
+    is_in_number = chars[at] is '.' | ',' | ':'
+      and chars[at - 1].is_digit()
+      and chars.get(at + 1) is some(next)
+      and next.is_digit()
+    if attachment(chars[at]) is none or is_in_number { continue }
+    word = text_of(chars[start..at]).lower_ascii()
+    return if chars[at] == '.' and is_title(word) and word != "miss" { at + 1 } else { at }
+  }
+
+  chars.size
+}
+
+fn text_of(chars: [Char]) -> Text {
+  var text = ""
+  for c in chars { text.push_char(c) }
+  text
+}
+
+fn ends_sentence(so_far: [Span], next: Token) -> Bool {
+  [.., last] = so_far else return false
+  if next.mark is :left { return false }
+  before = so_far.get(so_far.size - 2)?.token
+  follows_stop = before is some(token) and token.is_full_stop()
+  if last.token.is_full_stop() {
+    is_pause = follows_stop and last.token.key == "." and not starts_with_capital(next.text)
+    return not last.token.is_spoken and not is_pause
+  }
+
+  // After a closing mark, `"Stop!" Mia said` goes on, but `Mia said "Stop!" Tom ran` doesn't.
+  is_closing = last.token.mark is :left and last.token.key is not "," | ";" | ":"
+  goes_on = next.mark is none and (so_far[0].token.is_spoken or not starts_with_capital(next.text))
+  is_closing and follows_stop and not goes_on
+}
+
+// Writes "she's" out as "she is", since a swing may take "she" somewhere else.
+fn expand_contraction(token: Token) -> List<Token> {
+  (pronoun, ending) = token.key.cut('\'')
+  if token.is_spoken or pronoun is not "i" | "you" | "he" | "she" | "it" | "we" | "they" {
+    return [token]
+  }
+
+  verb = contracted_verb(ending else "") else return [token]
+  [Token { text: pronoun, key: pronoun }, Token { text: verb, key: verb }]
+}
+
+table contracted_verb(ending: Str) -> Str? {
+  "m"  => "am"
+  "s"  => "is"
+  "re" => "are"
+  "ve" => "have"
+  "ll" => "will"
+  "d"  => "would"
+  else => none
+}

@@ -1,0 +1,23 @@
+fn split(line: Str) -> List<Text> { sentences(line).map(typed => typed.text) }
+
+fn keys(line: Str) -> Text {
+  sentences(line).flat_map(typed => typed.tokens.map(token => token.key)).join("|")
+}
+
+expect split("  Mia  ran.  Tom fell!? zoe hid") == ["Mia  ran.", "Tom fell!?", "zoe hid"]
+expect split("Mia ran.Tom fell.") == ["Mia ran.", "Tom fell."]
+expect split("Mr. Fox ran 3.5 miles... and fell.") == ["Mr. Fox ran 3.5 miles... and fell."]
+expect split(" ").is_empty()
+
+test "speech stays with its speaker" {
+  expect split(`"Stop! Wait!" Mia said. Tom ran.`) == [`"Stop! Wait!" Mia said.`, "Tom ran."]
+  expect split(`Mia said "Stop!" Tom ran.`) == [`Mia said "Stop!"`, "Tom ran."]
+  expect split("‘Don’t go!’ said Zoë. She hid.") == ["‘Don’t go!’ said Zoë.", "She hid."]
+}
+
+expect keys("Mia’s merry-go-round,the dogs' ball") == "mia's|merry-go-round|,|the|dogs'|ball"
+expect keys(`She's glad. "I'm not."`) == `she|is|glad|.|"|i'm|not|.|"`
+
+test "splitting loses nothing but the space between sentences" (line: Text) {
+  expect unicode.words(split(line).join("")).join("") == unicode.words(line).join("")
+}
