@@ -1,0 +1,50 @@
+// Tells the writer's commands from the lines of their story.
+import unicode
+import ./story { Way }
+
+// Something that changes the story or its world, and so can be undone.
+pub type Move = write(Text) | swing(Way) | go_home | start_again
+
+pub type Command = move(Move) | show | undo | help | quit | blank | which_way | unknown
+
+pub table direction(way: Way) -> Str {
+  :roles     => "forwards"
+  :opposites => "sideways"
+  :time      => "backwards"
+}
+
+table way_named(word: Str) -> Way? {
+  "forwards" or "forward" or "roles"      => :roles
+  "sideways" or "opposites" or "opposite" => :opposites
+  "backwards" or "backward" or "time"     => :time
+  else                                    => none
+}
+
+pub fn parse(line: Str) -> Command {
+  lowered = unicode.trim(line).lower_ascii()
+  is_punctuated = unicode.trim(lowered.trim_chars(ascii_set(".!?\""))) != lowered
+  words = unicode.words(unicode.trim_where(lowered, c => c is '.' | '!'))
+  match words {
+    [] => :blank
+    ["swing"] => :which_way
+    [word] | ["swing", word] | ["go", word] if way_named(word) is some(way) => :move(:swing(way))
+    ["home"] | ["go", "home"] | ["swing", "home"] => :move(:go_home)
+    ["new"] => :move(:start_again)
+    ["story"] => :show
+    ["undo"] => :undo
+    ["help"] | ["?"] => :help
+    ["quit"] | ["exit"] => :quit
+    // These are more likely to be mistyped commands than sentences.
+    ["swing", _] if not is_punctuated => :which_way
+    [_] if not is_punctuated => :unknown
+    else => :move(:write(line))
+  }
+}
+
+expect parse(" Swing  FORWARDS! ") == :move(:swing(:roles))
+expect parse("time") == :move(:swing(:time))
+expect parse("swing sidewys") == :which_way
+expect parse("forwrds") == :unknown
+expect parse("Splash!") == :move(:write("Splash!"))
+expect parse(`"Help!"`) == :move(:write(`"Help!"`))
+expect parse("Mia went home") == :move(:write("Mia went home"))

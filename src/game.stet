@@ -1,0 +1,144 @@
+// The conversation with the writer: a line comes in, and whole lines go out.
+import ./commands { Move }
+import ./story { Sentence, Way }
+import ./tokens
+import ./trip { Trip }
+
+pub type Game { trip: Trip, moves: List<Move> = [], pub readonly is_over: Bool = false }
+
+pub fn Game.new() -> Game { Game { trip: Trip.new() } }
+
+pub fn welcome() -> List<Text> {
+  [
+    "OVER THE TOP BAR",
+    "They say that if you swing right over the bar, the world turns inside out.",
+    "",
+  ] + help()
+}
+
+fn help() -> List<Text> {
+  [
+    "Type a few simple sentences, like: A big dog chased Mia. She climbed up the slide.",
+    "Then swing. You can add to the story wherever you are.",
+    "  forwards    doers and receivers change places",
+    "  sideways    things turn into their opposites",
+    "  backwards   time runs the other way",
+    "  home        swing all the way back, with everything you added",
+    "You can also type story, undo, new, help or quit.",
+    "",
+  ]
+}
+
+pub fn Game.reply(edit self, bytes: [u8]) -> List<Text> {
+  line = bytes.utf8() else return [unreadable]
+  if line.char_list().any(c => c != '\t' and c.is_unsafe_to_print()) { return [unreadable] }
+  match commands.parse(line) {
+    :move(move) => @make(move)
+    :show => @page()
+    :undo => @undo()
+    :help => help()
+    :quit => @leave()
+    :blank => []
+    :which_way => ["Which way? You can swing forwards, sideways or backwards."]
+    :unknown => [
+      "I don't know that command. Type help, or end it with . or ! to add it to the story.",
+    ]
+  }
+}
+
+const unreadable = "That line has a character that I can't read. Please type it again."
+
+// The writer comes home first, so as not to miss what became of the story.
+pub fn Game.leave(edit self) -> List<Text> {
+  @is_over = true
+  (if @trip.path.is_empty() { [] } else { @go_home() }) + ["You jump off the swing. Goodbye!"]
+}
+
+fn Game.make(edit self, move: Move) -> List<Text> {
+  if move is :go_home and @trip.path.is_empty() { return @page() }
+  @moves.push(move)
+  match move {
+    :write(line) => {
+      write(edit @trip, line)
+      count = @trip.story.sentences.size.with_noun("sentence", "sentences")
+      if @trip.path.is_empty() {
+        ["(The story has {count}.)"]
+      } else {
+        ["(The story has {count}. Type home to see what you did to the real afternoon.)"]
+      }
+    }
+    :swing(way) => {
+      @trip.swing(way)
+      [@announce(way)] + @page()
+    }
+    :go_home => @go_home()
+    :start_again => {
+      @trip = Trip.new()
+      ["A new afternoon begins. (Type undo if you want the old one back.)"]
+    }
+  }
+}
+
+fn write(edit trip: Trip, line: Str) {
+  for typed in tokens.sentences(line) { trip.add(Sentence { typed: typed.text, clauses: [] }) }
+}
+
+fn Game.go_home(edit self) -> List<Text> {
+  var lines = List<Text>()
+  while @trip.swing_back() is some(way) { lines += [@announce(way)] + @page() }
+  lines
+}
+
+// Playing the earlier moves again also takes back whatever the last one said about the characters.
+fn Game.undo(edit self) -> List<Text> {
+  if @moves.pop() is none { return ["There's nothing to undo."] }
+  @trip = Trip.new()
+  for move in @moves {
+    match move {
+      :write(line) => write(edit @trip, line)
+      :swing(way) => @trip.swing(way)
+      :go_home => while @trip.swing_back() is not none {}
+      :start_again => @trip = Trip.new()
+    }
+  }
+
+  ["Undone."] + @page()
+}
+
+fn Game.announce(self, way: Way) -> Text {
+  is_turned = @trip.story.world.has(way)
+  "{if is_turned { "Over" } else { "Back over" }} the bar, {commands.direction(way)}! "
+    + effect(way, is_turned)
+}
+
+table effect(way: Way, is_turned: Bool) -> Str {
+  :roles     | true  => "Doers and receivers change places."
+  :roles     | false => "Doers and receivers change back."
+  :opposites | true  => "Things turn into their opposites."
+  :opposites | false => "The opposites turn back."
+  :time      | true  => "Time runs the other way."
+  :time      | false => "Time runs the right way again."
+}
+
+// The story as it is now, a sentence to a line. At home, a star marks what came from elsewhere.
+fn Game.page(self) -> List<Text> {
+  sentences = @trip.story.sentences
+  if sentences.is_empty() {
+    return ["There's no story yet. Type a sentence to begin one.", ""]
+  }
+
+  is_home = @trip.path.is_empty()
+  ways = @trip.path.map(way => commands.direction(way)).join(", ")
+  var lines: List<Text> = [if is_home { "The real afternoon:" } else { "Inside out ({ways}):" }]
+  for sentence in sentences {
+    lines.push(
+      "  {if is_home and not sentence.turns.is_upright() { "*" } else { " " }} {sentence.typed}"
+    )
+  }
+
+  if is_home and sentences.any(sentence => not sentence.turns.is_upright()) {
+    lines.push("(* came back with you from over the bar)")
+  }
+
+  lines + [""]
+}

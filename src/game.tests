@@ -1,0 +1,22 @@
+import ./helpers { story_after }
+
+expect story_after(["Mia ran. Tom hid.", "Zoe sang.", "backwards"]) == "Zoe sang. Tom hid. Mia ran."
+
+test "undo takes back one line at a time, whether it wrote, swung or started again" {
+  lines: List<Str> = ["Mia ran.", "backwards", "Tom hid. Zoe sang.", "home", "new", "Sam fell."]
+  count = each(0..=6)
+  expect story_after(lines + List.filled(count, "undo")) == story_after(lines[..6 - count])
+}
+
+test "a line that changes nothing isn't what undo takes back" {
+  idle = each("home", "story", "help", "", "swing", "oops")
+  expect story_after(["Mia ran.", "Tom hid.", idle, "undo"]) == "Mia ran."
+  expect Game.new().reply("undo") == ["There's nothing to undo."]
+}
+
+test "a line with bad bytes or an arrow key in it is refused" {
+  var session = Game.new()
+  expect session.reply(['M', 0xff, '.']) == [unreadable]
+  expect session.reply("Mia \u{1b}[A ran.") == [unreadable]
+  expect session.trip.story.sentences.is_empty()
+}

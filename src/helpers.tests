@@ -1,0 +1,12 @@
+import ./game { Game }
+
+// Types the lines into a new game, and returns the story that it then shows, on one line.
+pub fn story_after(lines: [Str]) -> Text {
+  var session = Game.new()
+  for line in lines { _ = session.reply(line) }
+  shown(edit session).join(" ")
+}
+
+pub fn shown(edit session: Game) -> List<Text> {
+  session.reply("story").filter(line => line.starts_with("  ")).map(line => copy line[4..])
+}
