@@ -1,6 +1,8 @@
 // The conversation with the writer: a line comes in, and whole lines go out.
 import ./commands { Move }
-import ./story { Sentence, Way }
+import ./reader
+import ./story { Way }
+import ./teller
 import ./tokens
 import ./trip { Trip }
 
@@ -80,7 +82,7 @@ fn Game.make(edit self, move: Move) -> List<Text> {
 }
 
 fn write(edit trip: Trip, line: Str) {
-  for typed in tokens.sentences(line) { trip.add(Sentence { typed: typed.text, clauses: [] }) }
+  for typed in tokens.sentences(line) { trip.add(reader.read(typed)) }
 }
 
 fn Game.go_home(edit self) -> List<Text> {
@@ -130,10 +132,9 @@ fn Game.page(self) -> List<Text> {
   is_home = @trip.path.is_empty()
   ways = @trip.path.map(way => commands.direction(way)).join(", ")
   var lines: List<Text> = [if is_home { "The real afternoon:" } else { "Inside out ({ways}):" }]
-  for sentence in sentences {
-    lines.push(
-      "  {if is_home and not sentence.turns.is_upright() { "*" } else { " " }} {sentence.typed}"
-    )
+  for at, line in teller.tell(@trip.story) {
+    margin = if is_home and not sentences[at].turns.is_upright() { "  * " } else { "    " }
+    lines.push(margin + line)
   }
 
   if is_home and sentences.any(sentence => not sentence.turns.is_upright()) {

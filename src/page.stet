@@ -1,0 +1,32 @@
+// Sets a sentence's words and marks out on a line, with its spaces, its capital, and "a" or "an".
+import ./story { Attachment }
+import ./words
+
+pub type Line { items: List<Item> = [] }
+
+data Item { text: Text, mark: Attachment? }
+
+pub fn Line.new() -> Line { Line {} }
+
+pub fn Line.add_word(edit self, text: Str) {
+  if edit @items.last() is some(previous) and previous.text is "a" | "an" | "A" | "An" {
+    article = words.a_or_an(text)
+    previous.text = if previous.text.starts_with("A") { words.capitalize(article) } else { article }
+  }
+
+  @items.push(Item { text, mark: none })
+}
+
+pub fn Line.add_mark(edit self, text: Str, attachment: Attachment) {
+  @items.push(Item { text, mark: attachment })
+}
+
+pub fn Line.text(self) -> Text {
+  var text = ""
+  for at, item in @items {
+    if at > 0 and item.mark is not :left and @items[at - 1].mark is not :right { text.push(' ') }
+    text.add(item.text)
+  }
+
+  words.capitalize(text)
+}
