@@ -7,8 +7,8 @@ pub fn pairs(list: Str) -> Map<Text, Text> {
   var found = Map<Text, Text>()
   for pair in list.words() {
     (left, some(right)) = pair.cut('/') else panic("a pair has a slash")
-    if not found.has(left) { found[left] = right.replace("_", " ") }
-    if not found.has(right) { found[right] = left.replace("_", " ") }
+    if not found.has(left) { found[left] = right }
+    if not found.has(right) { found[right] = left }
   }
 
   found

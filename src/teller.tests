@@ -3,8 +3,13 @@ import ./helpers { story_after }
 fn sideways(story: Str) -> Text { story_after([story, "sideways"]) }
 
 test "qualities flip, and a or an follows them" {
-  expect sideways("A young owl sat on an enormous egg.") == "An old owl sat on a tiny egg."
+  expect sideways("A young owl sat on an enormous egg.") == "An old owl stood on a tiny egg."
   expect sideways(`"Hello, BIG friend!" Mia said.`) == `"Goodbye, SMALL enemy!" Mia said.`
+}
+
+test "a verb's opposite is in the same form" {
+  expect sideways("Mia threw it. Tom is laughing. Zoe loves it.")
+    == "Mia caught it. Tom is crying. Zoe hates it."
 }
 
 test "a word with no known opposite is left alone" {
