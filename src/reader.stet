@@ -1,4 +1,5 @@
 // Works out what a typed sentence says.
+import ./nouns
 import ./opposites
 import ./story { Clause, Piece, Sentence, Twin }
 import ./tokens { Token, Typed }
@@ -6,7 +7,8 @@ import ./verbs
 import ./words
 
 pub fn read(typed: Typed) -> Sentence {
-  Sentence { typed: typed.text, clauses: [Clause { pieces: typed.tokens.map(loose_piece) }] }
+  pieces = nouns.settle_capitals(typed.tokens).map(loose_piece)
+  Sentence { typed: typed.text, clauses: [Clause { pieces }] }
 }
 
 fn loose_piece(token: Token) -> Piece {

@@ -21,6 +21,22 @@ pub fn Turns.is_upright(self) -> Bool { not (@roles or @opposites or @time) }
 pub data Word { text: Text, twin: Twin? = none }
 pub data Twin { text: Text, way: Way }
 
+pub table Pronoun | subject: Str | object: Str | owner: Str | reflexive: Str {
+  i               | "I"          | "me"        | "my"       | "myself"
+  you             | "you"        | "you"       | "your"     | "yourself"
+  he              | "he"         | "him"       | "his"      | "himself"
+  she             | "she"        | "her"       | "her"      | "herself"
+  it              | "it"         | "it"        | "its"      | "itself"
+  we              | "we"         | "us"        | "our"      | "ourselves"
+  they            | "they"       | "them"      | "their"    | "themselves"
+}
+
+// "Somebody" and "nothing" are `anyone`, and "the morning" is a `time`.
+pub type Kind = person | animal | thing | anyone | time
+
+// The pronoun is none until the spelling or the writer tells us.
+pub data Traits { kind: Kind, pronoun: Pronoun?, is_plural: Bool = false }
+
 // A place in the story's cast.
 pub type Who = Size
 

@@ -1,0 +1,182 @@
+// What the spelling of a noun or a name tells us about whoever it stands for.
+import unicode
+import ./opposites
+import ./story { Kind, Pronoun, Traits }
+import ./tokens { Token }
+import ./verbs
+import ./words { set }
+
+const women = set("""
+  girl woman lady mum mom mummy mommy mother sister aunt auntie grandma granny nana daughter queen
+  princess witch fairy mermaid mrs ms miss
+  """)
+
+const men = set("boy man dad daddy father brother uncle grandpa grandad son king prince wizard mr")
+
+const people = set("""
+  child kid baby person friend enemy teacher bully cousin twin neighbor neighbour doctor dr pirate
+  hero villain giant dwarf elf knight clown winner loser parent stranger caretaker thief
+  """)
+
+const animals = set("""
+  dog puppy cat kitten bird duck goose owl pigeon crow hen chicken fish frog toad snail slug worm
+  ant bee wasp fly spider butterfly beetle bug mouse rat rabbit bunny hamster squirrel hedgehog fox
+  wolf bear lion tiger monkey elephant horse pony cow pig sheep goat deer snake shark octopus dragon
+  dinosaur unicorn monster ghost troll alien robot teddy
+  """)
+
+const things = set("""
+  swing slide seesaw roundabout sandpit sandbox sand sandcastle castle bar frame ladder rope ball
+  bat kite hoop bike scooter skateboard toy doll balloon bucket spade stick stone rock puddle mud
+  water rain snow snowball wind cloud rainbow star tree leaf branch bush grass flower rose daisy
+  lily park playground garden school house gate fence wall bench door window bell whistle pond road
+  car bus boat box bag book hat coat shoe sock boot hand foot head knee nose tail hair tooth apple
+  egg cake cookie biscuit sweet sandwich ice cream juice milk bone food lunch dinner breakfast tea
+  drink snack game race tag football song story picture present hug kiss push trick bed dress
+  building string ring thing sled shed seed
+  """)
+
+const times = set("""
+  day night morning afternoon evening time while week year hour minute moment ages playtime
+  bedtime summer winter spring autumn beginning end way lot bit monday tuesday wednesday thursday
+  friday saturday sunday
+  """)
+
+const indefinites = set("""
+  everyone everybody everything someone somebody something anyone anybody anything nobody nothing
+  """)
+
+const girls_names = set("""
+  alice amelia amy ana anna ava bella beth chloe daisy ella ellie emily emma eva eve fatima freya
+  grace hannah holly isla ivy jane jill julia kate katie lily lisa lucy maria mary maya mei mia
+  molly nina olivia poppy priya rose ruby sally sara sarah sofia sophie sue zara zoe
+  mum mom mummy mommy mother grandma granny nana
+  """)
+
+const boys_names = set("""
+  adam ahmed ben bill billy bob carlos dan daniel david ethan finn fred george harry henry jack
+  jacob jake james jim joe john leo liam lucas luke mark max mike noah oliver omar oscar paul peter
+  raj ted theo thomas tim tom will william
+  dad daddy father grandpa grandad
+  """)
+
+table irregular_singular(key: Str) -> Str? {
+  "children" => "child"
+  "people"   => "person"
+  "men"      => "man"
+  "women"    => "woman"
+  "mice"     => "mouse"
+  "geese"    => "goose"
+  "feet"     => "foot"
+  "teeth"    => "tooth"
+  "leaves"   => "leaf"
+  "wolves"   => "wolf"
+  "elves"    => "elf"
+  "thieves"  => "thief"
+  "heroes"   => "hero"
+  "buses"    => "bus"
+  "cookies"  => "cookie"
+  else       => none
+}
+
+pub fn is_plural(key: Str) -> Bool {
+  irregular_singular(key) is not none
+    or (key.ends_with("s") and not ["ss", "us", "is", "'s"].any(end => key.ends_with(end)))
+}
+
+// A regular plural is spelled like a verb's third person.
+fn singular(key: Str) -> Text {
+  if irregular_singular(key) is some(one) { return one }
+  if is_plural(key) { verbs.guess_base(key) } else { key }
+}
+
+fn known_kind(key: Str) -> Kind? {
+  one = singular(key)
+  if women.has(one) or men.has(one) or people.has(one) { return :person }
+  if animals.has(one) { return :animal }
+  if times.has(one) or times.has(key) { return :time }
+  if indefinites.has(one) { return :anyone }
+  if things.has(one) or opposites.nouns.has(one) { :thing } else { none }
+}
+
+pub fn is_known(key: Str) -> Bool { known_kind(key) is not none }
+
+pub fn traits_of_noun(key: Str) -> Traits {
+  kind = known_kind(key) else :thing
+  pronoun: Pronoun? = if is_plural(key) {
+    :they
+  } else if kind is :thing {
+    :it
+  } else {
+    gender(key)
+  }
+
+  Traits { kind, pronoun, is_plural: is_plural(key) }
+}
+
+pub fn traits_of_name(key: Str) -> Traits {
+  kind: Kind = if times.has(key) { :time } else { :person }
+  Traits { kind, pronoun: gender(key.trim_suffix(".")) }
+}
+
+fn gender(key: Str) -> Pronoun? {
+  if women.has(key) or girls_names.has(key) { return :she }
+  if men.has(key) or boys_names.has(key) { :he } else { none }
+}
+
+pub fn pronoun_of(key: Str) -> Pronoun? {
+  try Pronoun.all.first_where(each => {
+    key.equals_no_case_ascii(each.subject) or [each.object, each.owner, each.reflexive].has(key)
+  })
+}
+
+// "mia" for "mia's", and "dogs" for "dogs'". It's none if the word doesn't own anything.
+pub fn owner_in(word: Str) -> Str? {
+  for ending in ["'s", "’s", "'S", "’S", "'", "’"] {
+    if word.strip_suffix(ending) is some(owner) and not owner.is_empty() { return owner }
+  }
+
+  none
+}
+
+// Outside speech, gives a capital to each name and takes it from the words that aren't names. That
+// lets "mia" move to the front of a sentence, and "The dog" to the back.
+pub fn settle_capitals(sentence: [Token]) -> List<Token> {
+  var settled = copy sentence
+  for at, token in sentence {
+    if token.is_spoken or token.mark is not none { continue }
+    if token.key == "i" or is_name(token, at == 0, sentence.get(at + 1)?.key else "") {
+      if not token.is_capitalized() {
+        settled[at].text = words.capitalize(unicode.lower(token.text))
+      }
+    } else if token.is_capitalized() {
+      settled[at].text = unicode.lower(token.text)
+    }
+  }
+
+  settled
+}
+
+fn is_name(token: Token, is_first: Bool, next: Str) -> Bool {
+  key = owner_in(token.key) else token.key
+  class = words.class(key)
+  if class is :determiner | :preposition | :small_word or pronoun_of(key) is not none {
+    return false
+  }
+
+  is_listed = girls_names.has(key) or boys_names.has(key)
+  is_verb = verbs.base_of(key) is not none or verbs.is_helper(key)
+  if tokens.is_title(key) and not is_verb { return true }
+  if not token.is_capitalized() { return is_listed and not is_known(key) and not is_verb }
+  if not is_first {
+    return is_listed or not (verbs.is_form(key, :past) or verbs.is_helper(key))
+  }
+
+  // Any first word has a capital, so we need more to go on.
+  has_verb =
+    verbs.is_form(next, :past) or verbs.is_form(next, :third_person) or verbs.is_helper(next)
+  if is_listed { return has_verb or not verbs.is_helper(key) }
+  if is_known(key) or verbs.is_form(key, :ing) or class is not :open | :quality { return false }
+  if is_plural(key) { return verbs.is_form(next, :third_person) or next == "was" }
+  if class is :quality { has_verb and not is_known(next) } else { has_verb or not is_verb }
+}
