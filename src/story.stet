@@ -43,8 +43,11 @@ pub type Who = Size
 // How the writer pointed at a character. "Three dogs" is counted, and "Mia" and "cake" are bare.
 pub type Form = pronoun | reflexive | a | some_of | counted | the | bare
 
+// How a noun is joined to the next in its phrase: "Mia's dog", "Mia and Tom" or "a cup of tea".
+pub type Joint = last | owns | together | preposition(Text)
+
 // One mention of a character. A pronoun has no words.
-pub data Noun { who: Who, form: Form, words: List<Word> = [], is_owner: Bool = false }
+pub data Noun { who: Who, form: Form, words: List<Word> = [], joint: Joint = :last }
 
 // "Mia's dog and Tom" is a phrase of three nouns, and its `who` is the group of the dog and Tom.
 pub data Phrase { who: Who, nouns: List<Noun> }

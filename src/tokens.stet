@@ -17,9 +17,17 @@ pub fn Token.is_full_stop(self) -> Bool { @key is "." | "!" | "?" | "…" }
 // A word in ALL CAPITALS is being shouted, which doesn't make it a name.
 pub fn Token.is_capitalized(self) -> Bool { starts_with_capital(@text) and not is_shouted(@text) }
 
+// The key of the token at this place. It's empty past either end, and in speech, whose grammar is
+// left alone.
+pub fn key_at(sentence: [Token], at: Int) -> Str {
+  if sentence.get(at) is some(token) and not token.is_spoken { token.key } else { "" }
+}
+
 pub fn starts_with_capital(text: Str) -> Bool {
   text.char_list().first() is some(first) and unicode.is_upper(first)
 }
+
+pub fn has_letter(text: Str) -> Bool { text.char_list().any(unicode.is_letter) }
 
 pub fn is_shouted(text: Str) -> Bool {
   letters = text.char_list()

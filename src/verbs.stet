@@ -1,7 +1,7 @@
 // English verbs: their forms, their opposites, and which of them agree with a doer.
 import ./opposites
 import ./story { Twin }
-import ./words { set }
+import ./words { class, set }
 
 // As in go, goes, went, gone and going.
 pub type Form = base | third_person | past | participle | ing
@@ -172,3 +172,19 @@ pub fn is_be(key: Str) -> Bool {
   key is "be" | "been" | "being"
     or agreeing_helper(key) is some((_, "are" | "were" | "aren't" | "weren't"))
 }
+
+// A word such as "glomped" is taken for a verb in the past, even if we don't know it.
+pub fn is_past(key: Str) -> Bool {
+  is_form(key, :past)
+    or (key.size > 4 and key.ends_with("ed") and not key.ends_with("eed") and class(key) is :open)
+}
+
+// Whether this can be the first verb after a doer.
+pub fn can_follow_doer(key: Str, is_plural: Bool) -> Bool {
+  is_helper(key) or is_past(key) or is_form(key, if is_plural { :base } else { :third_person })
+}
+
+// These can have two objects, as in "gave the dog food".
+const giving = set("give hand pass send show offer lend sell bring buy feed teach tell read pay")
+
+pub fn is_giving(key: Str) -> Bool { base_of(key) is some(base) and giving.has(base) }

@@ -1,0 +1,308 @@
+// Finds the noun phrases in a sentence whose capitals have been settled. It only looks at words.
+// Which characters they stand for is up to the cast.
+import ./nouns
+import ./opposites
+import ./story { Form, Joint, Pronoun, Traits, Word }
+import ./tokens { Token, key_at }
+import ./verbs
+import ./words { class }
+
+// A noun that hasn't yet been matched with a character.
+pub data Mention {
+  form: Form,
+  traits: Traits,
+  words: List<Word> = [],
+  head: Size = 0,  // the place of "dog" in "big dog called Rex"
+  name: Text? = none,
+  joint: Joint = :last,
+}
+
+pub data Found { mentions: List<Mention>, end: Int, traits: Traits }
+
+pub type Place = subject | object
+
+// The phrase that starts here, if it's followed by a verb. An eager search, for where a sentence is
+// expected to have its doer, also accepts verbs that we don't know or that don't agree.
+pub fn doer_at(sentence: [Token], at: Int, is_eager: Bool) -> Found? {
+  found = try phrase_at(sentence, at, :subject)
+  first = key_at(sentence, at)
+  if found.end == at + 1 and first is "me" | "him" | "her" | "us" | "them" { return none }
+  verb = key_at(sentence, skip_adverbs(sentence, found.end))
+  takes_plural = found.traits.is_plural or found.traits.pronoun is some(:i | :you)
+  is_likely = verbs.is_form(verb, :base)
+    or verbs.is_form(verb, :third_person)
+    or (is_open(sentence, found.end)
+      and not verb.ends_with("ing")
+      and takes_plural != verb.ends_with("s"))
+  if verbs.can_follow_doer(verb, takes_plural) or (is_eager and is_likely) { found } else { none }
+}
+
+pub fn skip_adverbs(sentence: [Token], from: Int) -> Int {
+  var at = from
+  while class(key_at(sentence, at)) is :adverb or key_at(sentence, at) is "all" | "both" | "first" {
+    at += 1
+  }
+
+  at
+}
+
+// A phrase such as "Mia", or a group such as "Mia, Tom and the big dog".
+pub fn phrase_at(sentence: [Token], at: Int, place: Place) -> Found? {
+  var found = try member_at(sentence, at, place)
+  if found.traits.kind is :time { return found }
+  var waiting = List<Mention>(), end = found.end  // A comma only counts once "and" has followed.
+  while key_at(sentence, end) is "and" | "," {
+    start = if key_at(sentence, end + 1) == "and" { end + 2 } else { end + 1 }
+    member = member_at(sentence, start, place) else break
+    if place is :object and starts_event(sentence, start, found) { break }
+    waiting += join(member.mentions, :together)
+    end = member.end
+    if key_at(sentence, start - 1) == "and" {
+      mentions = join(take found.mentions, :together) + join(replace(edit waiting, []), :last)
+      traits = Traits { kind: found.traits.kind, pronoun: :they, is_plural: true }
+      found = Found { mentions, end, traits }
+    }
+  }
+
+  found
+}
+
+// Whether "and" goes on to "Zoe laughed" or "runs", and not to another object.
+fn starts_event(sentence: [Token], at: Int, before: Found) -> Bool {
+  key = key_at(sentence, at)
+  is_verb = verbs.base_of(key) is not none and not is_name(sentence, at)
+
+  // In "slides and swings", it's a noun after all.
+  is_like_before = before.traits.is_plural and before.mentions.last()?.form is some(:bare)
+  (is_verb and not is_like_before) or doer_at(sentence, at, is_eager: false) is not none
+}
+
+fn join(take mentions: List<Mention>, joint: Joint) -> List<Mention> {
+  if edit mentions.last() is some(last) { last.joint = joint }
+  mentions
+}
+
+// "The top of the slide", or before a verb, "the girl with the red hat".
+fn member_at(sentence: [Token], at: Int, place: Place) -> Found? {
+  var found = try owned_at(sentence, at, place)
+  while found.traits.kind is not :time and found.mentions.last()?.form is not some(:pronoun) {
+    key = key_at(sentence, found.end)
+    is_tail = key == "of"
+      or (place is :subject and key is "in" | "on" | "with" | "from" | "at" | "under" | "by")
+    if not is_tail { break }
+    tail = owned_at(sentence, found.end + 1, place) else break
+    found.mentions = join(take found.mentions, :preposition(key)) + tail.mentions
+    found.end = tail.end
+  }
+
+  found
+}
+
+// A noun or a pronoun, with any owners that come before it.
+fn owned_at(sentence: [Token], start: Int, place: Place) -> Found? {
+  var mentions = List<Mention>(), at = start
+  key = key_at(sentence, at)
+  if nouns.pronoun_of(key) is some(pronoun) {
+    traits = traits_of(pronoun)
+    form: Form = if key == pronoun.reflexive { :reflexive } else { :pronoun }
+    if key != pronoun.owner or (key == "her" and not is_her_an_owner(sentence, at, place)) {
+      return Found { mentions: [Mention { form, traits }], end: at + 1, traits }
+    }
+
+    mentions.push(Mention { form, traits, joint: :owns })
+    at += 1
+  }
+
+  loop {
+    (mention, end) = try noun_at(sentence, at, place, is_owned: at > start)
+    mentions.push(mention)
+    if mention.joint is not :owns { return Found { mentions, end, traits: mention.traits } }
+    at = end
+  }
+}
+
+pub fn traits_of(pronoun: Pronoun) -> Traits {
+  Traits {
+    kind: if pronoun is :it { :thing } else { :person },
+    pronoun,
+    is_plural: pronoun is :we | :they,
+  }
+}
+
+// It is in "found her ball", but not in "made her cry" or "gave her sweets".
+fn is_her_an_owner(sentence: [Token], at: Int, place: Place) -> Bool {
+  (next, end) = noun_at(sentence, at + 1, place, is_owned: false) else return false
+  if next.form is not :bare | :counted or is_name(sentence, at + 1) { return false }
+  is_gift = verbs.is_giving(key_at(sentence, at - 1)) and next.traits.is_plural
+  not is_gift or key_at(sentence, end) is "to" | "away"
+}
+
+table article(key: Str) -> Form? {
+  "a" or "an" => :a
+  "some"      => :some_of
+  "the"       => :the
+  else        => none
+}
+
+// An article, qualities and a noun, or a name. Returns it with the place where it ends.
+fn noun_at(sentence: [Token], at: Int, place: Place, is_owned: Bool) -> (Mention, Int)? {
+  first = key_at(sentence, at)
+  if first is "front" | "top" and key_at(sentence, at - 1) is "in" | "on" { return none }
+  start = if article(first) is none { at } else { at + 1 }
+  head = try find_head(sentence, at, place, is_owned)
+  form: Form = article(first) else if class(first) is :number { :counted } else { :bare }
+  owner = nouns.owner_in(sentence[head].key)
+  key = owner else sentence[head].key
+  var mention = Mention { form, traits: nouns.traits_of_noun(key), head: head - start }
+  var end = head + 1
+  if is_name(sentence, head) {
+    var name_start = head
+    while name_start > start and is_name(sentence, name_start - 1) { name_start -= 1 }
+    mention.name = key
+    mention.traits =
+      nouns.traits_of_name(if name_start < head { sentence[name_start].key } else { key })
+  } else if owner is none and name_after(sentence, head, mention.traits) is some(place_of_name) {
+    name = sentence[place_of_name].key
+    mention.name = name
+    mention.traits.pronoun = nouns.traits_of_name(name).pronoun else mention.traits.pronoun
+    end = place_of_name + 1
+  }
+
+  // "Three sheep" is plural, and so is "a lot of dogs".
+  is_many =
+    sentence[start..head].any(token => class(token.key) is :number and token.key is not "one" | "1")
+  if (is_many and form is not :a) or (key == "lot" and key_at(sentence, end) == "of") {
+    kind = if key == "lot" { story.Kind.thing } else { mention.traits.kind }
+    mention.traits = Traits { kind, pronoun: :they, is_plural: true }
+  }
+
+  for index in start..end {
+    var token = sentence[index]
+    if index == head and nouns.owner_in(token.text) is some(text) { token = Token { text, key } }
+    twin = if index == head { opposites.of_noun(key) } else { opposites.of_word(token.key) }
+    mention.words.push(words.word(token, if token.is_capitalized() { none } else { twin }))
+  }
+
+  if owner is not none { mention.joint = :owns }
+  (mention, end)
+}
+
+// The place of the name in "a dog called Rex" or "her friend Tom".
+fn name_after(sentence: [Token], head: Int, traits: Traits) -> Int? {
+  if traits.kind is :time or traits.is_plural { return none }
+  next = key_at(sentence, head + 1)
+
+  // In "The teacher called Mia.", it's the verb.
+  is_naming = next == "named"
+    or (next == "called"
+      and (verbs.can_follow_doer(key_at(sentence, head + 3), false)
+        or sentence[..head].any(token => verbs.can_follow_doer(token.key, false))))
+  at = if is_naming { head + 2 } else { head + 1 }
+  is_someone =
+    is_naming or (traits.kind is :person | :animal and not follows_giving(sentence, head))
+  if is_someone and is_name(sentence, at) and nouns.owner_in(sentence[at].key) is none {
+    at
+  } else {
+    none
+  }
+}
+
+// The place of the main word of the noun that starts here, as "frame" is of "the old climbing
+// frame".
+fn find_head(sentence: [Token], start: Int, place: Place, is_owned: Bool) -> Int? {
+  var at = start
+  while class(key_at(sentence, at)) is :determiner { at += 1 }
+  has_determiner =
+    is_owned or (at > start and key_at(sentence, at - 1) is not "that" | "all" | "both")
+  qualities_start = at
+  while is_modifier(sentence, at, qualities_start) { at += 1 }
+  if is_name(sentence, at) {
+    while is_name(sentence, at + 1)
+        and nouns.owner_in(sentence[at].key) is none
+        and not follows_giving(sentence, at) {
+      at += 1
+    }
+
+    return at
+  }
+
+  key = key_at(sentence, at)
+  is_verb = not nouns.is_known(key)
+    and (verbs.base_of(key) is not none or verbs.is_past(key) or key.ends_with("ing"))
+  if not has_determiner {
+    if not is_open(sentence, at) or is_verb { return none }
+  } else if at > qualities_start {
+    // "The light fell" and "the big one" end at their last quality.
+    is_event = is_verb and verbs.is_past(key) and not is_open(sentence, at + 1)
+    if not is_open(sentence, at) or is_event { return at - 1 }
+  } else if not is_open(sentence, at)
+      and key is not "back" | "home" | "while" | "inside" | "splash" | "bang" | "crash" {
+    return none
+  }
+
+  while goes_on(sentence, at, place) { at += 1 }
+  at
+}
+
+fn is_modifier(sentence: [Token], at: Int, first: Int) -> Bool {
+  key = key_at(sentence, at)
+  if is_name(sentence, at) { return false }
+  if key is "and" | "," {
+    return at > first and class(key_at(sentence, at + 1)) is :quality
+  }
+
+  if words.intensifiers.has(key) {
+    next = key_at(sentence, at + 1)
+    return words.intensifiers.has(next) or class(next) is :quality
+  }
+
+  class(key) is :quality | :number
+}
+
+// Whether the next word is part of the same noun, as in "monkey bars" but not "the monkey swings".
+fn goes_on(sentence: [Token], at: Int, place: Place) -> Bool {
+  key = key_at(sentence, at)
+  next = key_at(sentence, at + 1)
+  if not is_open(sentence, at + 1) or nouns.owner_in(key) is not none or nouns.is_plural(key) {
+    return false
+  }
+
+  kind = nouns.traits_of_noun(key).kind
+  if kind is :time | :anyone { return nouns.is_known(next) and not nouns.is_plural(next) }
+  if kind is :person | :animal and follows_giving(sentence, at) { return false }
+  if verbs.is_past(next) { return false }
+  if place is :subject and nouns.is_plural(next) {
+    after = key_at(sentence, at + 2)
+    return verbs.can_follow_doer(after, true)
+      or (nouns.is_known(next) and verbs.base_of(next) is none)
+  }
+
+  nouns.is_known(next) or not (verbs.base_of(next) is not none or next.ends_with("ing"))
+}
+
+// Whether this word is in the first object of a verb that can have two.
+fn follows_giving(sentence: [Token], at: Int) -> Bool {
+  var before = at - 1
+  while class(key_at(sentence, before)) is :determiner | :quality
+      or nouns.pronoun_of(key_at(sentence, before)) is some(pronoun)
+        and key_at(sentence, before) == pronoun.owner {
+    before -= 1
+  }
+
+  verbs.is_giving(key_at(sentence, before))
+}
+
+pub fn is_name(sentence: [Token], at: Int) -> Bool {
+  key_at(sentence, at) is not "" | "i" and sentence[at].is_capitalized()
+}
+
+// Whether this word could be a noun or an ordinary verb.
+fn is_open(sentence: [Token], at: Int) -> Bool {
+  key = key_at(sentence, at)
+  key != ""
+    and tokens.has_letter(key)
+    and class(key) is :open
+    and not is_name(sentence, at)
+    and not verbs.is_helper(key)
+    and nouns.pronoun_of(key) is none
+}
