@@ -1,6 +1,5 @@
 // The conversation with the writer: a line comes in, and whole lines go out.
 import ./commands { Move }
-import ./reader
 import ./story { Way }
 import ./teller
 import ./tokens
@@ -82,7 +81,7 @@ fn Game.make(edit self, move: Move) -> List<Text> {
 }
 
 fn write(edit trip: Trip, line: Str) {
-  for typed in tokens.sentences(line) { trip.add(reader.read(typed)) }
+  for typed in tokens.sentences(line) { trip.write(typed) }
 }
 
 fn Game.go_home(edit self) -> List<Text> {

@@ -1,8 +1,9 @@
 // Finds the noun phrases in a sentence whose capitals have been settled. It only looks at words.
 // Which characters they stand for is up to the cast.
+import unicode
 import ./nouns
 import ./opposites
-import ./story { Form, Joint, Pronoun, Traits, Word }
+import ./story { Form, Joint, Pronoun, Traits, Twin, Word }
 import ./tokens { Token, key_at }
 import ./verbs
 import ./words { class }
@@ -11,9 +12,9 @@ import ./words { class }
 pub data Mention {
   form: Form,
   traits: Traits,
-  words: List<Word> = [],
-  head: Size = 0,  // the place of "dog" in "big dog called Rex"
-  name: Text? = none,
+  words: List<Word> = [],        // "big dog called Rex"
+  description: List<Word> = [],  // "big dog", and empty for a name by itself
+  name: Text? = none,            // "Rex"
   joint: Joint = :last,
 }
 
@@ -33,6 +34,8 @@ pub fn doer_at(sentence: [Token], at: Int, is_eager: Bool) -> Found? {
     or verbs.is_form(verb, :third_person)
     or (is_open(sentence, found.end)
       and not verb.ends_with("ing")
+      and not nouns.is_known(verb)
+      and found.traits.kind is not :time
       and takes_plural != verb.ends_with("s"))
   if verbs.can_follow_doer(verb, takes_plural) or (is_eager and is_likely) { found } else { none }
 }
@@ -148,43 +151,52 @@ table article(key: Str) -> Form? {
 fn noun_at(sentence: [Token], at: Int, place: Place, is_owned: Bool) -> (Mention, Int)? {
   first = key_at(sentence, at)
   if first is "front" | "top" and key_at(sentence, at - 1) is "in" | "on" { return none }
-  start = if article(first) is none { at } else { at + 1 }
+  written = if after_lots_of(sentence, at) == at { article(first) } else { none }
+  start = if written is none { at } else { at + 1 }
   head = try find_head(sentence, at, place, is_owned)
-  form: Form = article(first) else if class(first) is :number { :counted } else { :bare }
+  form: Form = written else if class(first) is :number { :counted } else { :bare }
   owner = nouns.owner_in(sentence[head].key)
   key = owner else sentence[head].key
-  var mention = Mention { form, traits: nouns.traits_of_noun(key), head: head - start }
-  var end = head + 1
-  if is_name(sentence, head) {
-    var name_start = head
-    while name_start > start and is_name(sentence, name_start - 1) { name_start -= 1 }
-    mention.name = key
-    mention.traits =
-      nouns.traits_of_name(if name_start < head { sentence[name_start].key } else { key })
-  } else if owner is none and name_after(sentence, head, mention.traits) is some(place_of_name) {
-    name = sentence[place_of_name].key
-    mention.name = name
-    mention.traits.pronoun = nouns.traits_of_name(name).pronoun else mention.traits.pronoun
-    end = place_of_name + 1
+  var mention = Mention { form, traits: nouns.traits_of_noun(key) }, end = head + 1
+  for token in sentence[start..head] {
+    mention.words.push(word(token, opposites.of_word(token.key)))
   }
 
-  // "Three sheep" is plural, and so is "a lot of dogs".
-  is_many =
-    sentence[start..head].any(token => class(token.key) is :number and token.key is not "one" | "1")
-  if (is_many and form is not :a) or (key == "lot" and key_at(sentence, end) == "of") {
-    kind = if key == "lot" { story.Kind.thing } else { mention.traits.kind }
-    mention.traits = Traits { kind, pronoun: :they, is_plural: true }
-  }
-
-  for index in start..end {
-    var token = sentence[index]
-    if index == head and nouns.owner_in(token.text) is some(text) { token = Token { text, key } }
-    twin = if index == head { opposites.of_noun(key) } else { opposites.of_word(token.key) }
-    mention.words.push(words.word(token, if token.is_capitalized() { none } else { twin }))
-  }
-
+  text = nouns.owner_in(sentence[head].text) else sentence[head].text
+  mention.words.push(word(Token { text, key }, opposites.of_noun(key)))
   if owner is not none { mention.joint = :owns }
+  if is_name(sentence, head) {
+    parts = mention.words.map(each => each.text).filter(each => tokens.starts_with_capital(each))
+    mention.name = parts.join(" ")
+    mention.traits = nouns.traits_of_name(unicode.lower(parts[0]))
+    return (mention, end)
+  }
+
+  mention.description = mention.words
+  if owner is none and name_after(sentence, head, mention.traits) is some(name_at) {
+    name = sentence[name_at]
+    mention.name = name.text
+    mention.traits.pronoun = nouns.traits_of_name(name.key).pronoun else mention.traits.pronoun
+    end = name_at + 1
+    for token in sentence[head + 1..end] { mention.words.push(Word { text: token.text }) }
+  } else if form is :counted and first is not "one" | "1" {
+    mention.traits = Traits { ..mention.traits, pronoun: :they, is_plural: true }  // "three sheep"
+  }
+
   (mention, end)
+}
+
+// A name has no opposite, even if it's Mr. Small.
+fn word(token: Token, twin: Twin?) -> Word {
+  words.word(token, if token.is_capitalized() { none } else { twin })
+}
+
+fn after_lots_of(sentence: [Token], at: Int) -> Int {
+  match (key_at(sentence, at), key_at(sentence, at + 1), key_at(sentence, at + 2)) {
+    ("a", "lot", "of") => at + 3
+    ("lots", "of", _) => at + 2
+    else => at
+  }
 }
 
 // The place of the name in "a dog called Rex" or "her friend Tom".
@@ -210,7 +222,7 @@ fn name_after(sentence: [Token], head: Int, traits: Traits) -> Int? {
 // The place of the main word of the noun that starts here, as "frame" is of "the old climbing
 // frame".
 fn find_head(sentence: [Token], start: Int, place: Place, is_owned: Bool) -> Int? {
-  var at = start
+  var at = after_lots_of(sentence, start)
   while class(key_at(sentence, at)) is :determiner { at += 1 }
   has_determiner =
     is_owned or (at > start and key_at(sentence, at - 1) is not "that" | "all" | "both")

@@ -1,24 +1,176 @@
-// Works out what a typed sentence says.
+// Works out what a typed sentence says: its doer, its verb and its receiver. Whatever doesn't fit
+// that pattern is kept word for word, so no sentence is ever refused.
+import ./cast
 import ./nouns
 import ./opposites
-import ./story { Clause, Piece, Sentence, Twin }
-import ./tokens { Token, Typed }
+import ./phrases { Found }
+import ./story { Character, Clause, Piece, Sentence, Twin, Verb, Word }
+import ./tokens { Token, Typed, key_at }
 import ./verbs
-import ./words
+import ./words { class }
 
-pub fn read(typed: Typed) -> Sentence {
-  pieces = nouns.settle_capitals(typed.tokens).map(loose_piece)
-  Sentence { typed: typed.text, clauses: [Clause { pieces }] }
+pub fn read(typed: Typed, edit characters: List<Character>) -> Sentence {
+  var reader = Reader { tokens: nouns.settle_capitals(typed.tokens) }
+  Sentence { typed: typed.text, clauses: [reader.read_clause(edit characters)] }
 }
 
-fn loose_piece(token: Token) -> Piece {
-  if token.mark is some(attachment) { return :mark(token.text, attachment) }
-  :word(words.word(token, opposites.of_word(token.key) else verb_twin(token.key)))
+type Reader {
+  tokens: List<Token>,
+  at: Int = 0,
+  clause: Clause = Clause { pieces: [] },
+  verb: Text = "",  // the clause's latest verb, as it was written
 }
 
-fn verb_twin(key: Str) -> Twin? {
-  form = try [verbs.Form.past, :base, :third_person, :ing, :participle].first_where(
-    each => verbs.is_form(key, each)
-  )
-  verbs.twin(try verbs.base_of(key), form)
+fn Reader.key(self, ahead: Int = 0) -> Str { key_at(@tokens, @at + ahead) }
+
+fn Reader.read_clause(edit self, edit characters: List<Character>) -> Clause {
+  @read_doer(edit characters)
+  while @at < @tokens.size { @read_after_verb(edit characters) }
+  replace(edit @clause, Clause { pieces: [] })
+}
+
+// Reads as far as the verbs that follow the doer, or to the end if there's none.
+fn Reader.read_doer(edit self, edit characters: List<Character>) {
+  while @at < @tokens.size {
+    is_object = class(@key(-1)) is :preposition
+    if not is_object and phrases.doer_at(@tokens, @at, is_eager: true) is some(found) {
+      @take_doer(edit characters, found)
+      while @at < phrases.skip_adverbs(@tokens, @at) { @take_word() }
+      @take_first_verb()
+      @read_helped_verbs()
+      return
+    }
+
+    if phrases.phrase_at(@tokens, @at, :object) is some(found) {
+      @take_bystander(edit characters, found)
+    } else {
+      @take_word()
+    }
+  }
+}
+
+// Reads the rest of "could not have been chasing".
+fn Reader.read_helped_verbs(edit self) {
+  while verbs.is_helper(@verb) or verbs.is_be(@verb) {
+    at = phrases.skip_adverbs(@tokens, @at)
+    key = key_at(@tokens, at)
+    form = verbs.helped_forms(@verb).first_where(each => verbs.is_form(key, each)) else return
+    if form is not :base and class(key) is :quality { return }
+    while @at < at { @take_word() }
+    @take_verb(form)
+  }
+}
+
+fn Reader.read_after_verb(edit self, edit characters: List<Character>) {
+  if @key() == "to" and @is_infinitive() {
+    @take_word()
+    @take_verb(:base)
+  } else if phrases.phrase_at(@tokens, @at, :object) is some(found) and not @is_quality(found) {
+    if @is_receiver(found) {
+      @clause.receiver = cast.meet(edit characters, found)
+      @clause.pieces.push(:receiver)
+      @at = found.end
+    } else {
+      @take_bystander(edit characters, found)
+    }
+  } else {
+    @take_word()
+  }
+}
+
+// "To swing" and "to glomp the dog" have verbs, and "to school" doesn't.
+fn Reader.is_infinitive(self) -> Bool {
+  next = @key(1)
+  if phrases.is_name(@tokens, @at + 1) or nouns.pronoun_of(next) is not none { return false }
+  verbs.is_form(next, :base)
+    or (class(next) is :open
+      and not nouns.is_known(next)
+      and phrases.phrase_at(@tokens, @at + 2, :object) is not none)
+}
+
+// In "the drink was fizzy", a word that we don't know is more likely a quality than a noun.
+fn Reader.is_quality(self, found: Found) -> Bool {
+  verbs.is_linking(@verb)
+    and class(@key(-1)) is not :preposition
+    and found.mentions.all(mention => {
+      mention.form is :bare
+        and mention.name is none
+        and mention.traits.kind is :thing
+        and not mention.traits.is_plural
+    })
+}
+
+fn Reader.is_receiver(self, found: Found) -> Bool {
+  if @clause.doer is none or @clause.receiver is not none or found.traits.kind is :time {
+    return false
+  }
+
+  // The pirate in "Mia was a pirate" is Mia, and the lunch in "after lunch" is a time.
+  before = @key(-1)
+  is_bare_thing = found.traits.kind is :thing and found.mentions[0].form is :bare
+  if before is "after" | "before" | "until" | "during" and is_bare_thing { return false }
+  if class(before) is :preposition { return true }
+  if verbs.is_be(@verb) or verbs.base_of(@verb) is some("become" | "seem") { return false }
+
+  // In "Mia threw the ball to Tom", it's Tom who receives.
+  link = phrases.skip_adverbs(@tokens, found.end)
+  is_passed_on = found.traits.kind is :thing
+    and key_at(@tokens, link) is "to" | "from" | "at" | "for"
+    and phrases.phrase_at(@tokens, link + 1, :object)?.traits.kind
+      is some(:person | :animal | :anyone)
+  not is_passed_on
+}
+
+fn Reader.take_doer(edit self, edit characters: List<Character>, found: Found) {
+  @clause.doer = cast.meet(edit characters, found)
+  @clause.pieces.push(:doer)
+  @at = found.end
+}
+
+fn Reader.take_bystander(edit self, edit characters: List<Character>, found: Found) {
+  @clause.pieces.push(:bystander(cast.meet(edit characters, found)))
+  @at = found.end
+}
+
+// Takes the verb that has to agree with the doer, if it's one that can.
+fn Reader.take_first_verb(edit self) {
+  token = @tokens[@at]
+  if verbs.agreeing_helper(token.key) is some((singular, plural)) {
+    @keep(:verb(Verb { singular: Word { text: singular }, plural: Word { text: plural } }))
+  } else if verbs.is_helper(token.key) or verbs.is_past(token.key) {
+    @keep(:word(words.word(token, @verb_twin(:past))))
+  } else {
+    base = if nouns.is_plural(token.key) {
+      verbs.guess_base(token.key)
+    } else {
+      verbs.base_of(token.key) else token.key
+    }
+
+    singular = Word { text: verbs.conjugate(base, :third_person), twin: @verb_twin(:third_person) }
+    @keep(:verb(Verb { singular, plural: Word { text: base, twin: @verb_twin(:base) } }))
+  }
+
+  @verb = token.key
+}
+
+fn Reader.take_verb(edit self, form: verbs.Form) {
+  @verb = @key()
+  @keep(:word(words.word(@tokens[@at], @verb_twin(form))))
+}
+
+fn Reader.verb_twin(self, form: verbs.Form) -> Twin? {
+  verbs.twin(try verbs.base_of(@tokens[@at].key), form)
+}
+
+fn Reader.take_word(edit self) {
+  token = @tokens[@at]
+  if token.mark is some(attachment) { return @keep(:mark(token.text, attachment)) }
+  var twin = opposites.of_word(token.key)
+  if twin is none and verbs.likeliest_form(token.key) is some(form) { twin = @verb_twin(form) }
+  @keep(:word(words.word(token, twin)))
+}
+
+fn Reader.keep(edit self, take piece: Piece) {
+  @clause.pieces.push(piece)
+  @at += 1
 }

@@ -37,6 +37,17 @@ pub type Kind = person | animal | thing | anyone | time
 // The pronoun is none until the spelling or the writer tells us.
 pub data Traits { kind: Kind, pronoun: Pronoun?, is_plural: Bool = false }
 
+// Someone or something that the story mentions. One who is only ever "I" or "she" has no name and
+// no description.
+pub data Character {
+  traits: Traits,
+  name: Text? = none,
+  description: List<Word> = [],  // "big dog", ending with the noun
+  form: Form = :pronoun,         // as first mentioned
+  owner: Who? = none,
+  members: List<Who> = [],  // of a group, and none of them is a group
+}
+
 // A place in the story's cast.
 pub type Who = Size
 
@@ -77,5 +88,6 @@ pub data Sentence {
 
 pub data Story {
   sentences: List<Sentence> = [],
+  cast: List<Character> = [],
   world: Turns = Turns {},  // compared with the original afternoon
 }

@@ -1,5 +1,7 @@
 // What each swing over the bar does to a story.
-import ./story { Clause, Noun, Phrase, Piece, Sentence, Story, Turns, Twin, Verb, Way, Word }
+import ./story {
+  Character, Clause, Noun, Phrase, Piece, Sentence, Story, Turns, Twin, Verb, Way, Word,
+}
 
 pub fn over(story: Story, way: Way) -> Story {
   // No sentence is lost or made up, and only time moves them.
@@ -12,6 +14,7 @@ pub fn over(story: Story, way: Way) -> Story {
   sentences = story.sentences.map(sentence => turn_sentence(sentence, way))
   Story {
     sentences: if way is :time { sentences.reversed() } else { sentences },
+    cast: story.cast.map(character => turn_character(character, way)),
     world: toggle(story.world, way),
   }
 }
@@ -63,6 +66,10 @@ fn turn_phrase(phrase: Phrase, way: Way) -> Phrase {
 
 fn turn_noun(noun: Noun, way: Way) -> Noun {
   Noun { ..noun, words: noun.words.map(word => turn_word(word, way)) }
+}
+
+fn turn_character(character: Character, way: Way) -> Character {
+  Character { ..character, description: character.description.map(word => turn_word(word, way)) }
 }
 
 fn turn_word(word: Word, way: Way) -> Word {

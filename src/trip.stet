@@ -1,6 +1,8 @@
 // A story on its way through the turned worlds, and the way back home.
+import ./reader
 import ./story { Sentence, Story, Turns, Way }
 import ./swing
+import ./tokens { Typed }
 
 pub type Trip {
   pub readonly story: Story = Story {},
@@ -34,8 +36,13 @@ pub fn Trip.swing_back(edit self) -> Way? {
   way
 }
 
-// Adds a sentence at the end of the story as it is now.
-pub fn Trip.add(edit self, take sentence: Sentence) {
+// Reads a sentence, and adds it at the end of the story as it is now.
+pub fn Trip.write(edit self, typed: Typed) {
+  sentence = reader.read(typed, edit @story.cast)
+  @add(sentence)
+}
+
+fn Trip.add(edit self, take sentence: Sentence) {
   claim @story.sentences == (old @story.sentences) + [old sentence]
 
   // At home it's turned back through each swing. It's last there, or first if time was reversed.

@@ -188,3 +188,20 @@ pub fn can_follow_doer(key: Str, is_plural: Bool) -> Bool {
 const giving = set("give hand pass send show offer lend sell bring buy feed teach tell read pay")
 
 pub fn is_giving(key: Str) -> Bool { base_of(key) is some(base) and giving.has(base) }
+
+// These can be followed by a quality, as in "felt dizzy".
+pub fn is_linking(key: Str) -> Bool {
+  is_be(key)
+    or base_of(key) is some("become" | "seem" | "look" | "feel" | "sound" | "smell" | "taste")
+}
+
+// The forms that can follow a helper, as in "was chasing", "had chased" and "will chase".
+pub fn helped_forms(helper: Str) -> List<Form> {
+  if is_be(helper) { return [:ing, :participle] }
+  if helper.starts_with("ha") { [:participle] } else { [:base] }
+}
+
+// A verb's form, where there's no grammar around it to go by.
+pub fn likeliest_form(key: Str) -> Form? {
+  try [Form.past, :base, :third_person, :ing, :participle].first_where(form => is_form(key, form))
+}

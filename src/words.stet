@@ -65,7 +65,7 @@ pub fn word(token: Token, twin: Twin?) -> Word {
   }
 }
 
-fn in_case_of(model: Str, text: Str) -> Text {
+pub fn in_case_of(model: Str, text: Str) -> Text {
   if tokens.is_shouted(model) { return unicode.upper(text) }
   if tokens.starts_with_capital(model) { capitalize(text) } else { text }
 }

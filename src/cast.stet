@@ -1,0 +1,120 @@
+// Decides which character each mention stands for, and adds the new ones to the cast.
+import unicode
+import ./phrases { Found, Mention }
+import ./story { Character, Noun, Phrase, Traits, Who, Word }
+import ./words
+
+pub fn meet(edit cast: List<Character>, found: Found) -> Phrase {
+  var nouns = List<Noun>(), members = List<Who>(), is_in_tail = false
+  for mention in found.mentions {
+    owner = if nouns.last() is some(last) and last.joint is :owns { some(last.who) } else { none }
+    who = identify(edit cast, mention, owner)
+    nouns.push(Noun {
+      who,
+      form: mention.form,
+      words: as_known(mention.words, cast[who]),
+      joint: mention.joint,
+    })
+
+    if mention.joint is not :owns {
+      if not is_in_tail { members.push(who) }
+      is_in_tail = mention.joint is :preposition(_)
+    }
+  }
+
+  Phrase { who: if members is [only] { only } else { group(edit cast, members) }, nouns }
+}
+
+// Where "the large dog" has turned into "the small dog", a "small" that's written for it has to
+// come home as "large" too.
+fn as_known(written: [Word], character: Character) -> List<Word> {
+  written.map(word => character.description.first_where(known => known.text == word.text) else word)
+}
+
+fn group(edit cast: List<Character>, parts: [Who]) -> Who {
+  var members = List<Who>()
+  for part in parts {
+    if cast[part].members.is_empty() { members.push_unique(part) }
+    for member in cast[part].members { members.push_unique(member) }
+  }
+
+  known = cast.find_where(
+    each => each.members.size == members.size and members.all(who => each.members.has(who))
+  )
+  if known is some(who) { return who }
+  has_speaker = members.any(who => cast[who].traits.pronoun is some(:i | :we))
+  traits = Traits {
+    kind: cast[parts[0]].traits.kind,
+    pronoun: if has_speaker { :we } else { :they },
+    is_plural: true,
+  }
+
+  enter(edit cast, Character { traits, members })
+}
+
+fn enter(edit cast: List<Character>, take character: Character) -> Who {
+  cast.push(character)
+  cast.size - 1
+}
+
+fn identify(edit cast: List<Character>, mention: Mention, owner: Who?) -> Who {
+  if find(cast, mention, owner) is some(who) {
+    if cast[who].name is none { cast[who].name = mention.name }
+    return who
+  }
+
+  enter(edit cast, Character {
+    traits: mention.traits,
+    name: mention.name,
+    description: mention.description,
+    form: mention.form,
+    owner,
+  })
+}
+
+fn find(cast: [Character], mention: Mention, owner: Who?) -> Who? {
+  if mention.words.is_empty() {
+    return try cast.find_where(each => each == Character { traits: mention.traits })
+  }
+
+  if mention.name is some(name) and cast.find_where(each => each.name == name) is some(who) {
+    return who
+  }
+
+  noun = try mention.description.last()
+  if mention.form is :a | :some_of or has_word(mention.words, "another") { return none }
+
+  // "The red ball" is the last ball that was red, or else the last one that could be.
+  var possible: Who? = none
+  for who, character in reverse cast {
+    if character.description.last() is not some(known)
+        or not unicode.equals_no_case(known.text, noun.text) {
+      continue
+    }
+
+    is_someone_else = (owner is not none
+        and character.owner is not none
+        and character.owner != owner)
+      or (mention.name is not none and character.name is not none)
+    if is_someone_else { continue }
+    news = mention.description.filter(word => not has_word(character.description, word.text))
+    if news.is_empty() { return who }
+    if possible is none and not news.any(word => clashes(word, character.description)) {
+      possible = who
+    }
+  }
+
+  possible
+}
+
+fn has_word(description: [Word], text: Str) -> Bool {
+  description.any(word => unicode.equals_no_case(word.text, text))
+}
+
+fn clashes(quality: Word, description: [Word]) -> Bool {
+  quality.text is "other" | "second" | "third"
+    or words.class(quality.text) is :number
+    or (quality.twin is some(twin) and has_word(description, twin.text))
+    or description.any(word => word.twin?.text == quality.text)
+    or (words.colors.has(quality.text) and description.any(word => words.colors.has(word.text)))
+}

@@ -1,0 +1,40 @@
+import ./helpers { story_after }
+
+fn forwards(story: Str) -> Text { story_after([story, "forwards"]) }
+
+test "doer and receiver change places" {
+  expect forwards("The big dog chased Mia.") == "Mia chased the big dog."
+  expect forwards("mia sat on an old swing") == "An old swing sat on Mia"
+  expect forwards("One day Mia wanted to hug Tom's cat.") == "One day Tom's cat wanted to hug Mia."
+  expect forwards("Mia, Tom and Zoe were taller than me.") == "I was taller than Mia, Tom and Zoe."
+  expect forwards("MIA PUSHED THE DOG!") == "THE DOG PUSHED MIA!"
+}
+
+test "whoever is given something is the receiver" {
+  expect forwards("Mia gave Tom an apple.") == "Tom gave Mia an apple."
+  expect forwards("Mia threw the ball back to Tom.") == "Tom threw the ball back to Mia."
+}
+
+test "a sentence with no receiver keeps its doer" {
+  story = each(
+    "Mia ran all day.",
+    "Mia was a pirate.",
+    "Mia slept after lunch.",
+    "Tea is fizzy.",
+    "Oh no!",
+  )
+  expect forwards(story) == story
+}
+
+test "the verb agrees with its new doer" {
+  expect forwards("The dogs chase Mia.") == "Mia chases the dogs."
+  expect forwards("Mia carries three sheep.") == "Three sheep carry Mia."
+  expect forwards("Mia doesn't like lots of bees.") == "Lots of bees don't like Mia."
+  expect forwards("I'm not chasing the children.") == "The children are not chasing me."
+  expect forwards("The zorble glomps us.") == "We glomp the zorble."
+}
+
+test "the verb that a helper helps keeps its form" {
+  expect story_after(["Mia had thrown a ball. Tom will not sit.", "sideways"])
+    == "Mia had caught a ball. Tom will not stand."
+}
