@@ -77,12 +77,13 @@ fn find(cast: [Character], mention: Mention, owner: Who?) -> Who? {
     return try cast.find_where(each => each == Character { traits: mention.traits })
   }
 
-  if mention.name is some(name) and cast.find_where(each => each.name == name) is some(who) {
+  // So a character has at most one "a", which the teller can move to wherever it's first met.
+  if mention.form.is_indefinite() or has_word(mention.words, "another") { return none }
+  if mention.name is some(name) and cast.find_last_where(each => each.name == name) is some(who) {
     return who
   }
 
   noun = try mention.description.last()
-  if mention.form is :a | :some_of or has_word(mention.words, "another") { return none }
 
   // "The red ball" is the last ball that was red, or else the last one that could be.
   var possible: Who? = none
@@ -113,6 +114,7 @@ fn has_word(description: [Word], text: Str) -> Bool {
 
 fn clashes(quality: Word, description: [Word]) -> Bool {
   quality.text is "other" | "second" | "third"
+    or quality.text.ends_with("est")
     or words.class(quality.text) is :number
     or (quality.twin is some(twin) and has_word(description, twin.text))
     or description.any(word => word.twin?.text == quality.text)

@@ -54,6 +54,8 @@ pub type Who = Size
 // How the writer pointed at a character. "Three dogs" is counted, and "Mia" and "cake" are bare.
 pub type Form = pronoun | reflexive | a | some_of | counted | the | bare
 
+pub fn Form.is_indefinite(self) -> Bool { self is :a | :some_of | :counted }
+
 // How a noun is joined to the next in its phrase: "Mia's dog", "Mia and Tom" or "a cup of tea".
 pub type Joint = last | owns | together | preposition(Text)
 

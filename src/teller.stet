@@ -1,9 +1,10 @@
 // Puts a story into words, choosing each pronoun, verb and article to suit where it now stands.
 import unicode
 import ./page { Line }
-import ./story { Character, Clause, Noun, Phrase, Pronoun, Sentence, Story, Verb }
+import ./story { Character, Clause, Form, Noun, Phrase, Pronoun, Sentence, Story, Verb, Who }
 import ./tokens
 import ./verbs
+import ./words
 
 // Returns one line for each sentence.
 pub fn tell(story: Story) -> List<Text> {
@@ -14,15 +15,24 @@ pub fn tell(story: Story) -> List<Text> {
   lines
 }
 
-type Teller { cast: [Character], line: Line = Line.new() }
+type Teller {
+  cast: [Character],
+  met: Set<Who> = Set(),
+  line: Line = Line.new(),
+  is_repaired: Bool = false,  // whether this line has an article that the writer didn't choose
+}
 
 // "She", "her" and "her ball".
 type Case = subject | object | owner
 
 fn Teller.tell_sentence(edit self, sentence: Sentence) -> Text {
   @line = Line.new()
+  @is_repaired = false
   for clause in sentence.clauses { @say_clause(clause) }
-  if sentence.turns.is_upright() { return sentence.typed }
+
+  // In its own world a sentence is told just as it was typed, unless a sentence that has landed in
+  // front of it has already introduced someone.
+  if sentence.turns.is_upright() and not @is_repaired { return sentence.typed }
   if tokens.is_shouted(sentence.typed) { unicode.upper(@line.text()) } else { @line.text() }
 }
 
@@ -77,7 +87,10 @@ fn Teller.say_noun(edit self, noun: Noun, case: Case) {
     return @line.add_word(inflect(pronoun, case))
   }
 
-  match noun.form {
+  form = @article_for(noun)
+  if form != noun.form { @is_repaired = true }
+  @met.add(noun.who)
+  match form {
     :a => @line.add_word("a")
     :some_of => @line.add_word("some")
     :the => @line.add_word("the")
@@ -94,6 +107,18 @@ fn Teller.say_noun(edit self, noun: Noun, case: Case) {
       and last.text.ends_with("s")
     @line.add_mark(if is_plural { "'" } else { "'s" }, :left)
   }
+}
+
+// A character who was introduced with "a" has that at their first mention, and "the" afterward.
+fn Teller.article_for(self, noun: Noun) -> Form {
+  character = @cast[noun.who]
+  if @met.has(noun.who) {
+    return if noun.form.is_indefinite() { :the } else { noun.form }
+  }
+
+  if noun.form is not :the or not character.form.is_indefinite() { return noun.form }
+  if noun.words.first() is some(first) and words.class(first.text) is :number { return :counted }
+  if character.traits.is_plural or character.form is :some_of { :some_of } else { :a }
 }
 
 fn inflect(pronoun: Pronoun, case: Case) -> Str {
