@@ -1,14 +1,28 @@
 // Decides which character each mention stands for, and adds the new ones to the cast.
 import unicode
 import ./phrases { Found, Mention }
-import ./story { Character, Noun, Phrase, Traits, Who, Word }
+import ./scene { Scene }
+import ./story { Case, Character, Noun, Phrase, Traits, Who, Word }
 import ./words
 
-pub fn meet(edit cast: List<Character>, found: Found) -> Phrase {
+pub fn meet(edit cast: List<Character>, scene: Scene, found: Found, case: Case) -> Phrase {
   var nouns = List<Noun>(), members = List<Who>(), is_in_tail = false
   for mention in found.mentions {
     owner = if nouns.last() is some(last) and last.joint is :owns { some(last.who) } else { none }
-    who = identify(edit cast, mention, owner)
+    who = if mention.words.is_empty() {
+      // The "her" of "Mia and her dog" looks inside its own phrase first.
+      near = if mention.joint is :owns { nouns.map(noun => noun.who) } else { [] }
+      resolve(
+        edit cast,
+        scene,
+        mention,
+        near,
+        if mention.joint is :owns and case is :object { :owner } else { case },
+      )
+    } else {
+      identify(edit cast, mention, owner)
+    }
+
     nouns.push(Noun {
       who,
       form: mention.form,
@@ -57,6 +71,30 @@ fn enter(edit cast: List<Character>, take character: Character) -> Who {
   cast.size - 1
 }
 
+fn resolve(
+  edit cast: List<Character>,
+  scene: Scene,
+  mention: Mention,
+  near: [Who],
+  case: Case,
+) -> Who {
+  pronoun = mention.traits.pronoun else panic("a mention with no words is a pronoun")
+  meant = if mention.form is :reflexive and scene.doer is some(doer) {
+    [doer]
+  } else {
+    scene.meaning(cast, pronoun, near, case)
+  }
+
+  match meant {
+    [] => enter(edit cast, Character { traits: mention.traits })
+    [who] => {
+      if cast[who].traits.pronoun is none { cast[who].traits.pronoun = pronoun }
+      who
+    }
+    else => group(edit cast, meant)
+  }
+}
+
 fn identify(edit cast: List<Character>, mention: Mention, owner: Who?) -> Who {
   if find(cast, mention, owner) is some(who) {
     if cast[who].name is none { cast[who].name = mention.name }
@@ -73,10 +111,6 @@ fn identify(edit cast: List<Character>, mention: Mention, owner: Who?) -> Who {
 }
 
 fn find(cast: [Character], mention: Mention, owner: Who?) -> Who? {
-  if mention.words.is_empty() {
-    return try cast.find_where(each => each == Character { traits: mention.traits })
-  }
-
   // So a character has at most one "a", which the teller can move to wherever it's first met.
   if mention.form.is_indefinite() or has_word(mention.words, "another") { return none }
   if mention.name is some(name) and cast.find_last_where(each => each.name == name) is some(who) {

@@ -21,6 +21,10 @@ pub fn Line.add_mark(edit self, text: Str, attachment: Attachment) {
   @items.push(Item { text, mark: attachment })
 }
 
+pub fn Line.last_text(self) -> Str {
+  if @items.last() is some(item) { item.text } else { "" }
+}
+
 pub fn Line.text(self) -> Text {
   var text = ""
   for at, item in @items {

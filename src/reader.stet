@@ -4,18 +4,20 @@ import ./cast
 import ./nouns
 import ./opposites
 import ./phrases { Found }
-import ./story { Character, Clause, Piece, Sentence, Twin, Verb, Word }
+import ./scene { Scene }
+import ./story { Character, Clause, Phrase, Piece, Sentence, Twin, Verb, Word }
 import ./tokens { Token, Typed, key_at }
 import ./verbs
 import ./words { class }
 
-pub fn read(typed: Typed, edit characters: List<Character>) -> Sentence {
-  var reader = Reader { tokens: nouns.settle_capitals(typed.tokens) }
+pub fn read(typed: Typed, earlier: [Sentence], edit characters: List<Character>) -> Sentence {
+  var reader = Reader { tokens: nouns.settle_capitals(typed.tokens), scene: Scene.after(earlier) }
   Sentence { typed: typed.text, clauses: [reader.read_clause(edit characters)] }
 }
 
 type Reader {
   tokens: List<Token>,
+  scene: Scene,
   at: Int = 0,
   clause: Clause = Clause { pieces: [] },
   verb: Text = "",  // the clause's latest verb, as it was written
@@ -24,6 +26,7 @@ type Reader {
 fn Reader.key(self, ahead: Int = 0) -> Str { key_at(@tokens, @at + ahead) }
 
 fn Reader.read_clause(edit self, edit characters: List<Character>) -> Clause {
+  @scene.begin_event()
   @read_doer(edit characters)
   while @at < @tokens.size { @read_after_verb(edit characters) }
   replace(edit @clause, Clause { pieces: [] })
@@ -32,6 +35,12 @@ fn Reader.read_clause(edit self, edit characters: List<Character>) -> Clause {
 // Reads as far as the verbs that follow the doer, or to the end if there's none.
 fn Reader.read_doer(edit self, edit characters: List<Character>) {
   while @at < @tokens.size {
+    if @is_about_nobody() {
+      @take_word()
+      @verb = @key()
+      return @take_word()
+    }
+
     is_object = class(@key(-1)) is :preposition
     if not is_object and phrases.doer_at(@tokens, @at, is_eager: true) is some(found) {
       @take_doer(edit characters, found)
@@ -47,6 +56,21 @@ fn Reader.read_doer(edit self, edit characters: List<Character>) {
       @take_word()
     }
   }
+}
+
+const weather = words.set("""
+  raining snowing sunny rainy cloudy windy stormy foggy dark late early
+  """)
+
+// "There was a dog", "It rained" and "It was a fine day" have no doer.
+fn Reader.is_about_nobody(self) -> Bool {
+  if @key() == "there" { return verbs.is_be(@key(1)) or @key(1) is "lived" | "lives" }
+  if @key() != "it" { return false }
+  at = phrases.skip_adverbs(@tokens, @at + 2)
+  verbs.base_of(@key(1)) is some("rain" | "snow")
+    or ((verbs.is_linking(@key(1)) or verbs.base_of(@key(1)) is some("get" | "start" | "stop"))
+      and (weather.has(key_at(@tokens, at))
+        or phrases.phrase_at(@tokens, at, :object)?.traits.kind is some(:time)))
 }
 
 // Reads the rest of "could not have been chasing".
@@ -67,9 +91,8 @@ fn Reader.read_after_verb(edit self, edit characters: List<Character>) {
     @take_verb(:base)
   } else if phrases.phrase_at(@tokens, @at, :object) is some(found) and not @is_quality(found) {
     if @is_receiver(found) {
-      @clause.receiver = cast.meet(edit characters, found)
+      @clause.receiver = @meet_object(edit characters, found)
       @clause.pieces.push(:receiver)
-      @at = found.end
     } else {
       @take_bystander(edit characters, found)
     }
@@ -122,14 +145,23 @@ fn Reader.is_receiver(self, found: Found) -> Bool {
 }
 
 fn Reader.take_doer(edit self, edit characters: List<Character>, found: Found) {
-  @clause.doer = cast.meet(edit characters, found)
+  doer = cast.meet(edit characters, @scene, found, :subject)
+  @scene.add_doer(doer)
+  @clause.doer = doer
   @clause.pieces.push(:doer)
   @at = found.end
 }
 
 fn Reader.take_bystander(edit self, edit characters: List<Character>, found: Found) {
-  @clause.pieces.push(:bystander(cast.meet(edit characters, found)))
+  phrase = @meet_object(edit characters, found)
+  @clause.pieces.push(:bystander(phrase))
+}
+
+fn Reader.meet_object(edit self, edit characters: List<Character>, found: Found) -> Phrase {
+  phrase = cast.meet(edit characters, @scene, found, :object)
+  @scene.add(phrase)
   @at = found.end
+  phrase
 }
 
 // Takes the verb that has to agree with the doer, if it's one that can.

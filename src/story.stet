@@ -31,6 +31,17 @@ pub table Pronoun | subject: Str | object: Str | owner: Str | reflexive: Str {
   they            | "they"       | "them"      | "their"    | "themselves"
 }
 
+// "She", "her" and "her ball".
+pub type Case = subject | object | owner
+
+pub fn Pronoun.in_case(self, case: Case) -> Str {
+  match case {
+    :subject => @subject
+    :object => @object
+    :owner => @owner
+  }
+}
+
 // "Somebody" and "nothing" are `anyone`, and "the morning" is a `time`.
 pub type Kind = person | animal | thing | anyone | time
 
@@ -46,6 +57,21 @@ pub data Character {
   form: Form = :pronoun,         // as first mentioned
   owner: Who? = none,
   members: List<Who> = [],  // of a group, and none of them is a group
+}
+
+pub fn Character.is_nameless(self) -> Bool {
+  @name is none and @description.is_empty() and @members.is_empty()
+}
+
+// An animal is "it" until the writer says otherwise.
+pub fn Character.pronoun(self) -> Pronoun? {
+  if @traits.pronoun is none and @traits.kind is :animal { :it } else { @traits.pronoun }
+}
+
+pub fn Character.is_one_creature(self) -> Bool {
+  @traits.kind is :person | :animal
+    and not @traits.is_plural
+    and @traits.pronoun is not some(:i | :you)
 }
 
 // A place in the story's cast.
@@ -65,6 +91,9 @@ pub data Noun { who: Who, form: Form, words: List<Word> = [], joint: Joint = :la
 // "Mia's dog and Tom" is a phrase of three nouns, and its `who` is the group of the dog and Tom.
 pub data Phrase { who: Who, nouns: List<Noun> }
 
+// Everyone in the phrase, with the one that it's about first.
+pub fn Phrase.characters(self) -> List<Who> { [@who] + @nouns.map(noun => noun.who) }
+
 // A verb that has to agree with its doer, as "chases" and "chase" do.
 pub data Verb { singular: Word, plural: Word }
 
@@ -81,6 +110,17 @@ pub type Piece =
 
 // One event.
 pub data Clause { pieces: List<Piece>, doer: Phrase? = none, receiver: Phrase? = none }
+
+// The receiver, and then the bystanders.
+pub fn Clause.objects(self) -> List<Phrase> {
+  var found = List<Phrase>()
+  if @receiver is some(receiver) { found.push(receiver) }
+  for piece in @pieces {
+    if piece is :bystander(phrase) { found.push(phrase) }
+  }
+
+  found
+}
 
 pub data Sentence {
   typed: Text,

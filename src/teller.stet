@@ -1,7 +1,10 @@
 // Puts a story into words, choosing each pronoun, verb and article to suit where it now stands.
 import unicode
+import ./listener { Listener }
 import ./page { Line }
-import ./story { Character, Clause, Form, Noun, Phrase, Pronoun, Sentence, Story, Verb, Who }
+import ./story {
+  Case, Character, Clause, Form, Noun, Phrase, Pronoun, Sentence, Story, Verb, Who, Word,
+}
 import ./tokens
 import ./verbs
 import ./words
@@ -10,23 +13,42 @@ import ./words
 pub fn tell(story: Story) -> List<Text> {
   claim result.size == story.sentences.size
 
-  var teller = Teller { cast: story.cast }, lines = List<Text>()
+  var teller = Teller { cast: story.cast, pronounced: ever_a_pronoun(story) }, lines = List<Text>()
   for sentence in story.sentences { lines.push(teller.tell_sentence(sentence)) }
   lines
 }
 
-type Teller {
-  cast: [Character],
-  met: Set<Who> = Set(),
-  line: Line = Line.new(),
-  is_repaired: Bool = false,  // whether this line has an article that the writer didn't choose
+// We only use pronouns for the characters that the writer did.
+fn ever_a_pronoun(story: Story) -> Set<Who> {
+  var found = Set<Who>()
+  for sentence in story.sentences {
+    for clause in sentence.clauses {
+      var phrases = clause.objects()
+      if clause.doer is some(doer) { phrases.push(doer) }
+      for phrase in phrases {
+        found.extend(phrase.nouns.filter(noun => noun.words.is_empty()).map(noun => noun.who))
+      }
+    }
+  }
+
+  found
 }
 
-// "She", "her" and "her ball".
-type Case = subject | object | owner
+type Teller {
+  cast: [Character],
+  pronounced: Set<Who>,
+  listener: Listener = Listener.new(),
+  // The rest are about the sentence that's being told.
+  line: Line = Line.new(),
+  is_in_place: Bool = true,   // nobody has moved, so the writer's own pronouns still work
+  is_repaired: Bool = false,  // it has an article that the writer didn't choose
+  is_doer_they: Bool = false,
+}
 
 fn Teller.tell_sentence(edit self, sentence: Sentence) -> Text {
+  @listener.begin_sentence()
   @line = Line.new()
+  @is_in_place = not sentence.turns.roles and not sentence.turns.time
   @is_repaired = false
   for clause in sentence.clauses { @say_clause(clause) }
 
@@ -37,14 +59,17 @@ fn Teller.tell_sentence(edit self, sentence: Sentence) -> Text {
 }
 
 fn Teller.say_clause(edit self, clause: Clause) {
+  @listener.begin_clause()
+  @is_doer_they = false
   for piece in clause.pieces {
     match piece {
       :word(word) => @line.add_word(word.text)
       :mark(text, attachment) => @line.add_mark(text, attachment)
       :verb(verb) => @say_verb(verb, clause.doer else panic("a verb only agrees with a doer"))
-      :doer => @say_phrase(clause.doer else panic("a doer's place is filled"), :subject)
-      :receiver => @say_phrase(clause.receiver else panic("a receiver's place is filled"), :object)
-      :bystander(phrase) => @say_phrase(phrase, :object)
+      :doer => @say_doer(clause.doer else panic("a doer's place is filled"))
+      :receiver =>
+        @say_object(clause.receiver else panic("a receiver's place is filled"), is_receiver: true)
+      :bystander(phrase) => @say_object(phrase, is_receiver: false)
     }
   }
 }
@@ -55,14 +80,85 @@ fn Teller.say_verb(edit self, verb: Verb, doer: Phrase) {
     return @line.add_word(verbs.after_i(verb.singular.text, verb.plural.text))
   }
 
-  is_plural = traits.is_plural or traits.pronoun is some(:you)
+  // One person can be "they", as in "Sam runs. They run."
+  is_plural = traits.is_plural or traits.pronoun is some(:you) or @is_doer_they
   @line.add_word(if is_plural { verb.plural.text } else { verb.singular.text })
 }
 
-fn Teller.say_phrase(edit self, phrase: Phrase, case: Case) {
+fn Teller.say_doer(edit self, doer: Phrase) {
+  pronoun = @pronoun_for(doer.who, doer.nouns, :subject)
+  @is_doer_they = pronoun is some(:they)
+  if pronoun is some(chosen) {
+    @say_pronoun(doer.who, chosen.subject)
+  } else {
+    @say_in_full(Phrase { ..doer, nouns: speaker_last(doer.nouns, @cast) }, :subject)
+  }
+
+  @listener.hear_doer(doer.who)
+}
+
+// "Me and Tom" makes a doer as "Tom and I".
+fn speaker_last(nouns: [Noun], cast: [Character]) -> List<Noun> {
+  [first, .., last] = nouns else return copy nouns
+  if first.joint is not :together or cast[first.who].traits.pronoun is not some(:i) {
+    return copy nouns
+  }
+
+  nouns[1..nouns.size - 1] + [Noun { ..last, joint: :together }, Noun { ..first, joint: :last }]
+}
+
+fn Teller.say_object(edit self, phrase: Phrase, is_receiver: Bool) {
+  // "Mia hid it behind her" can stay as it is, but "Mia pushed her" would be someone else.
+  is_reflexive = phrase.nouns[0].form is :reflexive or (is_receiver and not @is_in_place)
+  if is_reflexive
+      and phrase.who == @listener.doer
+      and @adds_nothing(phrase.nouns)
+      and @cast[phrase.who].pronoun() is some(pronoun) {
+    return @say_pronoun(phrase.who, pronoun.reflexive)
+  }
+
+  // "There was a dog" never becomes "There was it".
+  is_presented = not @is_in_place and verbs.is_be(@line.last_text())
+  if not is_presented and @pronoun_for(phrase.who, phrase.nouns, :object) is some(pronoun) {
+    @say_pronoun(phrase.who, pronoun.object)
+  } else {
+    @say_in_full(phrase, :object)
+  }
+}
+
+fn Teller.adds_nothing(self, nouns: [Noun]) -> Bool {
+  nouns.all(noun => @listener.knows_all_of(noun))
+}
+
+// The pronoun to say in place of these nouns, if one would do.
+fn Teller.pronoun_for(self, who: Who, nouns: [Noun], case: Case) -> Pronoun? {
+  character = @cast[who]
+  pronoun = try character.pronoun()
+  was_pronoun = nouns is [only] and only.words.is_empty()
+  if was_pronoun and (@is_in_place or character.is_nameless() or pronoun is :we) { return pronoun }
+  is_wanted = not @is_in_place and @pronounced.has(who) and @adds_nothing(nouns)
+  if is_wanted and @listener.would_understand(@cast, who, pronoun, case) { pronoun } else { none }
+}
+
+fn Teller.say_pronoun(edit self, who: Who, text: Str) {
+  @line.add_word(text)
+  @listener.hear(who)
+}
+
+fn Teller.say_in_full(edit self, phrase: Phrase, case: Case) {
   var place = case
   for at, noun in phrase.nouns {
-    @say_noun(noun, if noun.joint is :owns { :owner } else { place })
+    is_owned = at > 0 and phrase.nouns[at - 1].joint is :owns
+    noun_case: Case = if noun.joint is :owns { :owner } else { place }
+    may_shorten = noun.words.is_empty() or (noun.joint is :owns and not is_owned)
+    if may_shorten and @pronoun_for(noun.who, [noun], noun_case) is some(pronoun) {
+      @say_pronoun(noun.who, pronoun.in_case(noun_case))
+    } else if noun.words.is_empty() {
+      @describe(noun.who, noun_case, is_brief: false)
+    } else {
+      @say_noun(noun, noun_case)
+    }
+
     match noun.joint {
       :last | :owns => {}
       :preposition(word) => {
@@ -75,21 +171,71 @@ fn Teller.say_phrase(edit self, phrase: Phrase, case: Case) {
       }
     }
   }
+
+  @listener.hear(phrase.who)
 }
 
 fn Teller.say_and(edit self, is_last: Bool) {
   if is_last { @line.add_word("and") } else { @line.add_mark(",", :left) }
 }
 
-fn Teller.say_noun(edit self, noun: Noun, case: Case) {
-  if noun.words.is_empty() {
-    pronoun = @cast[noun.who].traits.pronoun else panic("a pronoun's character has one")
-    return @line.add_word(inflect(pronoun, case))
+// Spells out a character for whom the writer's pronoun no longer works. A brief description leaves
+// out the owner, so that owners of owners don't pile up.
+fn Teller.describe(edit self, who: Who, case: Case, is_brief: Bool) {
+  character = @cast[who]
+  if character.is_nameless() {
+    pronoun = character.pronoun() else panic("a nameless character came from a pronoun")
+    return @say_pronoun(who, pronoun.in_case(case))
   }
 
+  if character.name is some(name) {
+    return @say_noun(
+      Noun { who, form: :bare, words: name.words().map(part => Word { text: part }) },
+      case,
+    )
+  }
+
+  if not character.members.is_empty() {
+    for at, member in character.members {
+      is_last = at == character.members.size - 1
+      if at > 0 { @say_and(is_last) }
+      @describe(member, if case is :owner and not is_last { :object } else { case }, is_brief: true)
+    }
+
+    return @listener.hear(who)
+  }
+
+  var noun = Noun { who, form: :the, words: character.description }
+  if character.owner is some(owner) {
+    if not is_brief {
+      @say_owner(owner)
+      noun.form = :bare
+    }
+  } else if character.form is :bare {
+    // "Cake" and "another dog" are "the cake" and "the dog" the second time, but "mum" is "mum".
+    plain = character.description.filter(
+      word => words.class(word.text) is not :determiner and word.text is not "lot" | "lots" | "of"
+    )
+    is_like_name = character.description.size == 1
+      and not character.traits.is_plural
+      and character.traits.kind is not :thing
+    if @listener.has_met(who) and not is_like_name { noun.words = plain } else { noun.form = :bare }
+  }
+
+  @say_noun(noun, case)
+}
+
+fn Teller.say_owner(edit self, who: Who) {
+  if @pronoun_for(who, [Noun { who, form: :pronoun }], :owner) is some(pronoun) {
+    @say_pronoun(who, pronoun.owner)
+  } else {
+    @describe(who, :owner, is_brief: true)
+  }
+}
+
+fn Teller.say_noun(edit self, noun: Noun, case: Case) {
   form = @article_for(noun)
   if form != noun.form { @is_repaired = true }
-  @met.add(noun.who)
   match form {
     :a => @line.add_word("a")
     :some_of => @line.add_word("some")
@@ -102,29 +248,21 @@ fn Teller.say_noun(edit self, noun: Noun, case: Case) {
   }
 
   if case is :owner {
-    is_plural = @cast[noun.who].traits.is_plural
-      and noun.words.last() is some(last)
-      and last.text.ends_with("s")
-    @line.add_mark(if is_plural { "'" } else { "'s" }, :left)
+    ends_in_s = @cast[noun.who].traits.is_plural and @line.last_text().ends_with("s")
+    @line.add_mark(if ends_in_s { "'" } else { "'s" }, :left)
   }
+
+  @listener.hear(noun.who, noun.words.map(word => word.text))
 }
 
 // A character who was introduced with "a" has that at their first mention, and "the" afterward.
 fn Teller.article_for(self, noun: Noun) -> Form {
   character = @cast[noun.who]
-  if @met.has(noun.who) {
+  if @listener.has_met(noun.who) {
     return if noun.form.is_indefinite() { :the } else { noun.form }
   }
 
   if noun.form is not :the or not character.form.is_indefinite() { return noun.form }
   if noun.words.first() is some(first) and words.class(first.text) is :number { return :counted }
   if character.traits.is_plural or character.form is :some_of { :some_of } else { :a }
-}
-
-fn inflect(pronoun: Pronoun, case: Case) -> Str {
-  match case {
-    :subject => pronoun.subject
-    :object => pronoun.object
-    :owner => pronoun.owner
-  }
 }

@@ -43,3 +43,42 @@ test "a quality that's repeated upside down comes home as the writer first put i
   expect story_after(["A large dog barked.", "sideways", "The small dog won.", "home"])
     == "A large dog barked. The large dog lost."
 }
+
+test "a pronoun takes the case of its new place" {
+  expect forwards("I pushed her.") == "She pushed me."
+  expect forwards("Mia met Tom. She hugged him.") == "Tom met Mia. He hugged her."
+  expect forwards("The dog chased me and Tom.") == "Tom and I chased the dog."
+  expect forwards("Mia hurt herself.") == "Mia hurt herself."
+}
+
+test "a pronoun never comes before its character" {
+  expect forwards("Mia kicked her ball.") == "Mia's ball kicked her."
+  expect backwards("A big dog barked. It ran.") == "A big dog ran. It barked."
+  expect backwards("Mia and Tom ran. They fell.") == "Mia and Tom fell. They ran."
+  expect backwards("Mia met Tom. They played.") == "Mia and Tom played. Mia met Tom."
+  expect backwards("Tom's cat hid. It purred.") == "Tom's cat purred. It hid."
+  expect backwards("There was a girl called Mia. She ran.")
+    == "Mia ran. There was the girl called Mia."
+}
+
+test "a pronoun that could be either of two characters gives way to the name" {
+  expect forwards("Mia met Zoe. She hugged Tom.") == "Zoe met Mia. Tom hugged Mia."
+  expect sideways("Mia met Zoe. She hugged Tom.") == "Mia met Zoe. She hugged Tom."
+}
+
+test "the writer's pronoun is learned for a character whose name doesn't tell" {
+  expect backwards("Zork runs. She falls.") == "Zork falls. She runs."
+  expect backwards("Sam runs. They fall.") == "Sam falls. They run."
+  expect backwards("Mia saw a dog. He barked.") == "A dog barked. Mia saw him."
+  expect backwards("Mia fell. A dog barked. She cried.") == "Mia cried. A dog barked. Mia fell."
+}
+
+test "the it of the weather is nobody" {
+  expect backwards("Mia had a ball. It was a sunny day. It rained.")
+    == "It rained. It was a sunny day. Mia had a ball."
+}
+
+test "a pronoun that's written upside down means who it meant there" {
+  expect story_after(["Mia pushed Zoe.", "forwards", "She tickled Tom.", "home"])
+    == "Mia pushed Zoe. Tom tickled Zoe."
+}

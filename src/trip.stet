@@ -38,7 +38,7 @@ pub fn Trip.swing_back(edit self) -> Way? {
 
 // Reads a sentence, and adds it at the end of the story as it is now.
 pub fn Trip.write(edit self, typed: Typed) {
-  sentence = reader.read(typed, edit @story.cast)
+  sentence = reader.read(typed, @story.sentences, edit @story.cast)
   @add(sentence)
 }
 

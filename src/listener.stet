@@ -1,0 +1,59 @@
+// What someone who is hearing the story knows so far, and so which pronouns they'd understand.
+import unicode
+import ./scene
+import ./story { Case, Character, Noun, Pronoun, Who }
+
+pub type Listener {
+  told: Map<Who, Set<Text>> = Map(),  // everyone they've met, with the words used of each
+  last_sentence: Set<Who> = Set(),
+  this_sentence: Set<Who> = Set(),
+  last_doer: Who? = none,
+  pub readonly doer: Who? = none,  // of this clause, once it has been said
+}
+
+pub fn Listener.new() -> Listener { Listener {} }
+
+pub fn Listener.begin_sentence(edit self) { @last_sentence = replace(edit @this_sentence, Set()) }
+
+pub fn Listener.begin_clause(edit self) { @last_doer = @doer.take() }
+
+pub fn Listener.hear_doer(edit self, who: Who) { @doer = who }
+
+pub fn Listener.hear(edit self, who: Who, words: [Text] = []) {
+  @this_sentence.add(who)
+  @told.get_or_insert(who, Set()).extend(words.map(word => unicode.lower(word)))
+}
+
+pub fn Listener.has_met(self, who: Who) -> Bool { @told.has(who) }
+
+// Whether a pronoun could replace this noun without a word of the story being lost.
+pub fn Listener.knows_all_of(self, noun: Noun) -> Bool {
+  told = @told.get(noun.who) else return false
+  noun.words.all(word => told.has(unicode.lower(word.text)))
+}
+
+// Whether the pronoun, here, could only be taken for this character.
+pub fn Listener.would_understand(
+  self,
+  cast: [Character],
+  who: Who,
+  pronoun: Pronoun,
+  case: Case,
+) -> Bool {
+  if not @last_sentence.has(who) and not @this_sentence.has(who) { return false }
+
+  // A doer is taken to carry on, and to own what they act on.
+  if (case is :subject and who == @last_doer) or (case is :owner and who == @doer) { return true }
+  not (@last_sentence.keys() + @this_sentence.keys()).any(other => {
+    is_ruled_out = other == who or (case is :object and other == @doer)
+    not is_ruled_out and could_be_taken_for(cast[other], pronoun)
+  })
+}
+
+// An animal that the writer hasn't called "he" or "she" is only an "it" to the listener.
+fn could_be_taken_for(character: Character, pronoun: Pronoun) -> Bool {
+  scene.is_called(character, pronoun)
+    or (character.traits.kind is :person
+      and pronoun is :he | :she
+      and character.traits.pronoun is none)
+}

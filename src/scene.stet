@@ -1,0 +1,95 @@
+// Works out who a writer's pronoun stands for, from who has been mentioned lately.
+import ./story { Case, Character, Phrase, Pronoun, Sentence, Who }
+
+// The characters of each recent event, with the latest event last. In an event, the doer is first.
+pub type Scene { events: List<List<Who>> = [], pub readonly doer: Who? = none }
+
+// A pronoun looks back over this many sentences before it tries the rest of the cast.
+const sentences_remembered = 2
+
+pub fn Scene.after(sentences: [Sentence]) -> Scene {
+  var scene = Scene {}
+  for sentence in sentences.last_items(sentences_remembered) {
+    for clause in sentence.clauses {
+      scene.begin_event()
+      if clause.doer is some(doer) { scene.add_doer(doer) }
+      for phrase in clause.objects() { scene.add(phrase) }
+    }
+  }
+
+  scene
+}
+
+pub fn Scene.begin_event(edit self) {
+  @events.push([])
+  @doer = none
+}
+
+pub fn Scene.add(edit self, phrase: Phrase) {
+  edit event = @events.last() else panic("an event has begun")
+  event += phrase.characters()
+}
+
+// The "it" of "At the park it barked" isn't the park, so a doer has an event to itself.
+pub fn Scene.add_doer(edit self, phrase: Phrase) {
+  @events.push(phrase.characters())
+  @doer = phrase.who
+}
+
+// Those whom a pronoun could mean, with the likeliest first. "Mia pushed her" doesn't mean Mia.
+pub fn Scene.candidates(self, case: Case) -> List<Who> {
+  events = if case is :subject { @events[..@events.size - 1] } else { @events[..] }
+  events.reversed().flat_map(event => event).filter(who => case is not :object or who != @doer)
+}
+
+// One character, or the two who make up "they". It's empty if nobody fits.
+pub fn Scene.meaning(
+  self,
+  cast: [Character],
+  pronoun: Pronoun,
+  near: [Who],
+  case: Case,
+) -> List<Who> {
+  candidates = near + @candidates(case)
+  if candidates.first_where(who => is_called(cast[who], pronoun)) is some(who) { return [who] }
+  if pronoun is :they {
+    living = Set.of(candidates.filter(who => cast[who].is_one_creature())).keys()
+    if living.size >= 2 { return living[..2] }
+  }
+
+  if pronoun is :he | :she | :they {
+    person = candidates.first_where(
+      who => could_be_called(cast[who], pronoun) and cast[who].traits.kind is :person
+    )
+    if person is some(who) { return [who] }
+  }
+
+  // Someone from earlier in the story comes before an animal that may only be an "it".
+  if pronoun is not :it {
+    for who, character in reverse cast {
+      if is_called(character, pronoun)
+          and (case is not :object or who != @doer or pronoun is :i | :you | :we) {
+        return [who]
+      }
+    }
+  }
+
+  if candidates.first_where(who => could_be_called(cast[who], pronoun)) is some(who) {
+    [who]
+  } else {
+    []
+  }
+}
+
+pub fn is_called(character: Character, pronoun: Pronoun) -> Bool {
+  character.pronoun() == pronoun and character.traits.kind is not :time
+}
+
+// Whether the writer could be about to tell us that this is a character's pronoun.
+fn could_be_called(character: Character, pronoun: Pronoun) -> Bool {
+  character.traits.pronoun is none and match character.traits.kind {
+    :person => pronoun is :he | :she | :they
+    :animal => pronoun is :he | :she
+    :thing | :anyone | :time => false
+  }
+}
