@@ -1,24 +1,19 @@
 // Decides which character each mention stands for, and adds the new ones to the cast.
 import unicode
 import ./phrases { Found, Mention }
-import ./scene { Scene }
-import ./story { Case, Character, Noun, Phrase, Traits, Who, Word }
+import ./scene { Role, Scene }
+import ./story { Character, Noun, Phrase, Traits, Who, Word }
 import ./words
 
-pub fn meet(edit cast: List<Character>, scene: Scene, found: Found, case: Case) -> Phrase {
+pub fn meet(edit cast: List<Character>, scene: Scene, found: Found, role: Role) -> Phrase {
   var nouns = List<Noun>(), members = List<Who>(), is_in_tail = false
   for mention in found.mentions {
     owner = if nouns.last() is some(last) and last.joint is :owns { some(last.who) } else { none }
     who = if mention.words.is_empty() {
       // The "her" of "Mia and her dog" looks inside its own phrase first.
       near = if mention.joint is :owns { nouns.map(noun => noun.who) } else { [] }
-      resolve(
-        edit cast,
-        scene,
-        mention,
-        near,
-        if mention.joint is :owns and case is :object { :owner } else { case },
-      )
+      is_owner = mention.joint is :owns and role is not :doer
+      resolve(edit cast, scene, mention, near, if is_owner { :owner } else { role })
     } else {
       identify(edit cast, mention, owner)
     }
@@ -76,13 +71,13 @@ fn resolve(
   scene: Scene,
   mention: Mention,
   near: [Who],
-  case: Case,
+  role: Role,
 ) -> Who {
   pronoun = mention.traits.pronoun else panic("a mention with no words is a pronoun")
   meant = if mention.form is :reflexive and scene.doer is some(doer) {
     [doer]
   } else {
-    scene.meaning(cast, pronoun, near, case)
+    scene.meaning(cast, pronoun, near, role)
   }
 
   match meant {

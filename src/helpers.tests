@@ -10,3 +10,7 @@ pub fn story_after(lines: [Str]) -> Text {
 pub fn shown(edit session: Game) -> List<Text> {
   session.reply("story").filter(line => line.starts_with("  ")).map(line => copy line[4..])
 }
+
+pub fn forwards(story: Str) -> Text { story_after([story, "forwards"]) }
+pub fn sideways(story: Str) -> Text { story_after([story, "sideways"]) }
+pub fn backwards(story: Str) -> Text { story_after([story, "backwards"]) }

@@ -7,7 +7,7 @@ pub type Listener {
   told: Map<Who, Set<Text>> = Map(),  // everyone they've met, with the words used of each
   last_sentence: Set<Who> = Set(),
   this_sentence: Set<Who> = Set(),
-  last_doer: Who? = none,
+  pub readonly last_doer: Who? = none,
   pub readonly doer: Who? = none,  // of this clause, once it has been said
 }
 
@@ -15,7 +15,7 @@ pub fn Listener.new() -> Listener { Listener {} }
 
 pub fn Listener.begin_sentence(edit self) { @last_sentence = replace(edit @this_sentence, Set()) }
 
-pub fn Listener.begin_clause(edit self) { @last_doer = @doer.take() }
+pub fn Listener.end_clause(edit self) { @last_doer = @doer.take() }
 
 pub fn Listener.hear_doer(edit self, who: Who) { @doer = who }
 
@@ -43,7 +43,7 @@ pub fn Listener.would_understand(
   if not @last_sentence.has(who) and not @this_sentence.has(who) { return false }
 
   // A doer is taken to carry on, and to own what they act on.
-  if (case is :subject and who == @last_doer) or (case is :owner and who == @doer) { return true }
+  if who == if case is :subject { @last_doer } else { @doer } { return true }
   not (@last_sentence.keys() + @this_sentence.keys()).any(other => {
     is_ruled_out = other == who or (case is :object and other == @doer)
     not is_ruled_out and could_be_taken_for(cast[other], pronoun)

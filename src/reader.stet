@@ -1,53 +1,108 @@
 // Works out what a typed sentence says: its doer, its verb and its receiver. Whatever doesn't fit
 // that pattern is kept word for word, so no sentence is ever refused.
 import ./cast
+import ./links
 import ./nouns
+import ./openers
 import ./opposites
 import ./phrases { Found }
-import ./scene { Scene }
-import ./story { Character, Clause, Phrase, Piece, Sentence, Twin, Verb, Word }
+import ./scene { Role, Scene }
+import ./story { Case, Character, Clause, Phrase, Piece, Sentence, Twin, Verb, Word }
 import ./tokens { Token, Typed, key_at }
 import ./verbs
 import ./words { class }
 
 pub fn read(typed: Typed, earlier: [Sentence], edit characters: List<Character>) -> Sentence {
-  var reader = Reader { tokens: nouns.settle_capitals(typed.tokens), scene: Scene.after(earlier) }
-  Sentence { typed: typed.text, clauses: [reader.read_clause(edit characters)] }
+  last = typed.tokens.find_last_where(token => token.is_spoken or not token.is_full_stop())
+  end = if last is some(at) { at + 1 } else { 0 }
+  ending = typed.tokens[end..].map(token => token.text).join("")
+  var sentence = Sentence { typed: typed.text, clauses: [], ending }
+  var body = nouns.settle_capitals(typed.tokens[..end])
+  if openers.read(body) is some((opener, size)) {
+    sentence.opener = opener
+    body.remove_range(0, size)
+  }
+
+  var reader = Reader { tokens: body, scene: Scene.after(earlier) }
+  reader.read_clauses(edit characters, edit sentence)
+  sentence
 }
 
 type Reader {
   tokens: List<Token>,
   scene: Scene,
   at: Int = 0,
+  // The rest are about the clause that's being read.
   clause: Clause = Clause { pieces: [] },
-  verb: Text = "",  // the clause's latest verb, as it was written
+  verb: Text = "",                  // the latest one, as it was written
+  helped_form: verbs.Form? = none,  // its form, unless it's the first
 }
 
 fn Reader.key(self, ahead: Int = 0) -> Str { key_at(@tokens, @at + ahead) }
 
-fn Reader.read_clause(edit self, edit characters: List<Character>) -> Clause {
+fn Reader.read_clauses(edit self, edit characters: List<Character>, edit sentence: Sentence) {
   @scene.begin_event()
   @read_doer(edit characters)
-  while @at < @tokens.size { @read_after_verb(edit characters) }
+  if @clause.pieces.find(:doer) is some(place)
+      and not @tokens[..@at].any(token => token.is_spoken) {
+    rest = @clause.pieces.split_off(place)
+    sentence.setting.pieces = replace(edit @clause.pieces, rest)
+  }
+
+  while @at < @tokens.size {
+    doer = @clause.doer?.who
+    before = links.Before {
+      verb: @verb,
+      helped_form: @helped_form,
+      doer: doer.map(who => characters[who].traits),
+    }
+
+    if links.link_at(@tokens, @at, before) is not some((link, end)) {
+      @read_after_verb(edit characters)
+      continue
+    }
+
+    sentence.clauses.push(@finish_clause())
+    sentence.links.push(link)
+    @at = end
+    @scene.begin_event()
+    if link.omits_doer {
+      @set_doer(Phrase.pronoun_for(doer else panic("only a doer can be omitted")))
+      @read_verbs()
+    } else {
+      @read_doer(edit characters)
+    }
+  }
+
+  sentence.clauses.push(@finish_clause())
+}
+
+fn Reader.finish_clause(edit self) -> Clause {
+  @verb = ""
+  @helped_form = none
   replace(edit @clause, Clause { pieces: [] })
 }
 
 // Reads as far as the verbs that follow the doer, or to the end if there's none.
 fn Reader.read_doer(edit self, edit characters: List<Character>) {
   while @at < @tokens.size {
-    if @is_about_nobody() {
+    if links.is_about_nobody(@tokens, @at) {
       @take_word()
       @verb = @key()
       return @take_word()
     }
 
+    // The "after" of "After Mia fell, she cried" stays as it is when the events change places.
+    if links.is_conjunction(@key()) and links.starts_clause(@tokens, @at + 1) {
+      @keep(:word(Word { text: @tokens[@at].text }))
+      continue
+    }
+
     is_object = class(@key(-1)) is :preposition
+      and not (links.is_conjunction(@key(-1)) and links.starts_clause(@tokens, @at))
     if not is_object and phrases.doer_at(@tokens, @at, is_eager: true) is some(found) {
       @take_doer(edit characters, found)
-      while @at < phrases.skip_adverbs(@tokens, @at) { @take_word() }
-      @take_first_verb()
-      @read_helped_verbs()
-      return
+      return @read_verbs()
     }
 
     if phrases.phrase_at(@tokens, @at, :object) is some(found) {
@@ -58,19 +113,11 @@ fn Reader.read_doer(edit self, edit characters: List<Character>) {
   }
 }
 
-const weather = words.set("""
-  raining snowing sunny rainy cloudy windy stormy foggy dark late early
-  """)
-
-// "There was a dog", "It rained" and "It was a fine day" have no doer.
-fn Reader.is_about_nobody(self) -> Bool {
-  if @key() == "there" { return verbs.is_be(@key(1)) or @key(1) is "lived" | "lives" }
-  if @key() != "it" { return false }
-  at = phrases.skip_adverbs(@tokens, @at + 2)
-  verbs.base_of(@key(1)) is some("rain" | "snow")
-    or ((verbs.is_linking(@key(1)) or verbs.base_of(@key(1)) is some("get" | "start" | "stop"))
-      and (weather.has(key_at(@tokens, at))
-        or phrases.phrase_at(@tokens, at, :object)?.traits.kind is some(:time)))
+fn Reader.read_verbs(edit self) {
+  first = phrases.skip_adverbs(@tokens, @at)
+  while @at < first { @take_word() }
+  @take_first_verb()
+  @read_helped_verbs()
 }
 
 // Reads the rest of "could not have been chasing".
@@ -91,7 +138,7 @@ fn Reader.read_after_verb(edit self, edit characters: List<Character>) {
     @take_verb(:base)
   } else if phrases.phrase_at(@tokens, @at, :object) is some(found) and not @is_quality(found) {
     if @is_receiver(found) {
-      @clause.receiver = @meet_object(edit characters, found)
+      @clause.receiver = @meet_object(edit characters, found, :receiver)
       @clause.pieces.push(:receiver)
     } else {
       @take_bystander(edit characters, found)
@@ -145,20 +192,39 @@ fn Reader.is_receiver(self, found: Found) -> Bool {
 }
 
 fn Reader.take_doer(edit self, edit characters: List<Character>, found: Found) {
-  doer = cast.meet(edit characters, @scene, found, :subject)
-  @scene.add_doer(doer)
-  @clause.doer = doer
-  @clause.pieces.push(:doer)
+  doer = cast.meet(edit characters, @scene, found, :doer)
+  @set_doer(doer)
   @at = found.end
 }
 
-fn Reader.take_bystander(edit self, edit characters: List<Character>, found: Found) {
-  phrase = @meet_object(edit characters, found)
-  @clause.pieces.push(:bystander(phrase))
+fn Reader.set_doer(edit self, take doer: Phrase) {
+  @scene.add_doer(doer)
+  @clause.doer = doer
+  @clause.pieces.push(:doer)
 }
 
-fn Reader.meet_object(edit self, edit characters: List<Character>, found: Found) -> Phrase {
-  phrase = cast.meet(edit characters, @scene, found, :object)
+fn Reader.take_bystander(edit self, edit characters: List<Character>, found: Found) {
+  case: Case = if @key() is "i" | "he" | "she" | "we" | "they" { :subject } else { :object }
+  phrase = @meet_object(edit characters, found, :bystander)
+  is_pronoun = case is :object and phrase.nouns is [only] and only.words.is_empty()
+  @clause.pieces.push(
+    if is_pronoun and phrase.who == @clause.doer?.who {
+      :doer_again(phrase.nouns[0].form)
+    } else if is_pronoun and phrase.who == @clause.receiver?.who {
+      :receiver_again
+    } else {
+      :bystander(phrase, case)
+    }
+  )
+}
+
+fn Reader.meet_object(
+  edit self,
+  edit characters: List<Character>,
+  found: Found,
+  role: Role,
+) -> Phrase {
+  phrase = cast.meet(edit characters, @scene, found, role)
   @scene.add(phrase)
   @at = found.end
   phrase
@@ -187,6 +253,7 @@ fn Reader.take_first_verb(edit self) {
 
 fn Reader.take_verb(edit self, form: verbs.Form) {
   @verb = @key()
+  @helped_form = form
   @keep(:word(words.word(@tokens[@at], @verb_twin(form))))
 }
 

@@ -1,6 +1,4 @@
-import ./helpers { story_after }
-
-fn forwards(story: Str) -> Text { story_after([story, "forwards"]) }
+import ./helpers { forwards, story_after }
 
 test "doer and receiver change places" {
   expect forwards("The big dog chased Mia.") == "Mia chased the big dog."

@@ -1,8 +1,11 @@
 // Works out who a writer's pronoun stands for, from who has been mentioned lately.
-import ./story { Case, Character, Phrase, Pronoun, Sentence, Who }
+import ./story { Character, Phrase, Pronoun, Sentence, Who }
 
 // The characters of each recent event, with the latest event last. In an event, the doer is first.
 pub type Scene { events: List<List<Who>> = [], pub readonly doer: Who? = none }
+
+// The part that a pronoun plays in its event.
+pub type Role = doer | receiver | bystander | owner
 
 // A pronoun looks back over this many sentences before it tries the rest of the cast.
 const sentences_remembered = 2
@@ -10,7 +13,7 @@ const sentences_remembered = 2
 pub fn Scene.after(sentences: [Sentence]) -> Scene {
   var scene = Scene {}
   for sentence in sentences.last_items(sentences_remembered) {
-    for clause in sentence.clauses {
+    for clause in [sentence.setting] + sentence.clauses {
       scene.begin_event()
       if clause.doer is some(doer) { scene.add_doer(doer) }
       for phrase in clause.objects() { scene.add(phrase) }
@@ -37,9 +40,9 @@ pub fn Scene.add_doer(edit self, phrase: Phrase) {
 }
 
 // Those whom a pronoun could mean, with the likeliest first. "Mia pushed her" doesn't mean Mia.
-pub fn Scene.candidates(self, case: Case) -> List<Who> {
-  events = if case is :subject { @events[..@events.size - 1] } else { @events[..] }
-  events.reversed().flat_map(event => event).filter(who => case is not :object or who != @doer)
+fn Scene.candidates(self, role: Role) -> List<Who> {
+  events = if role is :doer { @events[..@events.size - 1] } else { @events[..] }
+  events.reversed().flat_map(event => event).filter(who => role is :owner or who != @doer)
 }
 
 // One character, or the two who make up "they". It's empty if nobody fits.
@@ -48,9 +51,9 @@ pub fn Scene.meaning(
   cast: [Character],
   pronoun: Pronoun,
   near: [Who],
-  case: Case,
+  role: Role,
 ) -> List<Who> {
-  candidates = near + @candidates(case)
+  candidates = near + @candidates(role)
   if candidates.first_where(who => is_called(cast[who], pronoun)) is some(who) { return [who] }
   if pronoun is :they {
     living = Set.of(candidates.filter(who => cast[who].is_one_creature())).keys()
@@ -64,11 +67,14 @@ pub fn Scene.meaning(
     if person is some(who) { return [who] }
   }
 
+  // With nobody else about, "Mia took Tom with her" does mean Mia.
+  if role is :bystander and @doer is some(doer) and is_called(cast[doer], pronoun) { return [doer] }
+
   // Someone from earlier in the story comes before an animal that may only be an "it".
   if pronoun is not :it {
     for who, character in reverse cast {
       if is_called(character, pronoun)
-          and (case is not :object or who != @doer or pronoun is :i | :you | :we) {
+          and (role is not :receiver or who != @doer or pronoun is :i | :you | :we) {
         return [who]
       }
     }

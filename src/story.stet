@@ -91,6 +91,10 @@ pub data Noun { who: Who, form: Form, words: List<Word> = [], joint: Joint = :la
 // "Mia's dog and Tom" is a phrase of three nouns, and its `who` is the group of the dog and Tom.
 pub data Phrase { who: Who, nouns: List<Noun> }
 
+pub fn Phrase.pronoun_for(who: Who, form: Form = :pronoun) -> Phrase {
+  Phrase { who, nouns: [Noun { who, form }] }
+}
+
 // Everyone in the phrase, with the one that it's about first.
 pub fn Phrase.characters(self) -> List<Who> { [@who] + @nouns.map(noun => noun.who) }
 
@@ -104,9 +108,11 @@ pub type Piece =
   | word(Word)
   | mark(Text, Attachment)
   | verb(Verb)
-  | doer               // the place of the clause's doer
-  | receiver           // the place of its receiver
-  | bystander(Phrase)  // anyone or anything else
+  | doer                     // the place of the clause's doer
+  | receiver                 // the place of its receiver
+  | doer_again(Form)         // "her" in "Mia took the dog with her"
+  | receiver_again           // "it" in "Mia wanted to catch the ball and keep it"
+  | bystander(Phrase, Case)  // anyone or anything else
 
 // One event.
 pub data Clause { pieces: List<Piece>, doer: Phrase? = none, receiver: Phrase? = none }
@@ -116,17 +122,34 @@ pub fn Clause.objects(self) -> List<Phrase> {
   var found = List<Phrase>()
   if @receiver is some(receiver) { found.push(receiver) }
   for piece in @pieces {
-    if piece is :bystander(phrase) { found.push(phrase) }
+    if piece is :bystander(phrase, _) { found.push(phrase) }
   }
 
   found
 }
 
+// What joins two clauses. When they change places, it stays between them.
+pub data Link {
+  has_comma: Bool = false,
+  text: Text = "",           // "and then", "because"
+  omits_doer: Bool = false,  // as in "Mia ran and hid"
+  is_fixed: Bool = false,    // the clauses aren't events in turn, as in "Mia said that Tom hid"
+}
+
+// "Then" or "Once upon a time".
+pub data Opener { word: Word, has_comma: Bool }
+
 pub data Sentence {
   typed: Text,
+  opener: Opener? = none,
+  setting: Clause = Clause { pieces: [] },  // "One day" or "When", which stays in front
   clauses: List<Clause>,
+  links: List<Link> = [],   // one after each clause but the last
+  ending: Text = "",        // "." or "?!"
   turns: Turns = Turns {},  // since it was typed
 }
+
+pub fn Sentence.is_reversible(self) -> Bool { not @links.any(link => link.is_fixed) }
 
 pub data Story {
   sentences: List<Sentence> = [],

@@ -1,6 +1,6 @@
 // What each swing over the bar does to a story.
 import ./story {
-  Character, Clause, Noun, Phrase, Piece, Sentence, Story, Turns, Twin, Verb, Way, Word,
+  Character, Clause, Noun, Opener, Phrase, Piece, Sentence, Story, Turns, Twin, Verb, Way, Word,
 }
 
 pub fn over(story: Story, way: Way) -> Story {
@@ -23,7 +23,9 @@ pub fn turn_sentence(sentence: Sentence, way: Way) -> Sentence {
   clauses = sentence.clauses.map(clause => turn_clause(clause, way))
   Sentence {
     ..sentence,
-    clauses: if way is :time { clauses.reversed() } else { clauses },
+    opener: sentence.opener.map(opener => Opener { ..opener, word: turn_word(opener.word, way) }),
+    setting: turn_clause(sentence.setting, way),
+    clauses: if way is :time and sentence.is_reversible() { clauses.reversed() } else { clauses },
     turns: toggle(sentence.turns, way),
   }
 }
@@ -51,8 +53,8 @@ fn turn_piece(piece: Piece, way: Way) -> Piece {
   match piece {
     :word(word) => :word(turn_word(word, way))
     :verb(verb) => :verb(turn_verb(verb, way))
-    :bystander(phrase) => :bystander(turn_phrase(phrase, way))
-    :mark(_, _) | :doer | :receiver => piece
+    :bystander(phrase, case) => :bystander(turn_phrase(phrase, way), case)
+    :mark(_, _) | :doer | :receiver | :doer_again(_) | :receiver_again => piece
   }
 }
 
@@ -108,6 +110,7 @@ pub proof fn twice_restores(story: Story, way: Way) {
 proof fn sentence_twice(sentence: Sentence, way: Way) {
   claim turn_sentence(turn_sentence(sentence, way), way) == sentence
 
+  clause_twice(sentence.setting, way)
   prove every clause in sentence.clauses {
     turn_clause(turn_clause(clause, way), way) == clause
   } by {
@@ -129,7 +132,7 @@ proof fn clause_twice(clause: Clause, way: Way) {
 proof fn piece_twice(piece: Piece, way: Way) {
   claim turn_piece(turn_piece(piece, way), way) == piece
 
-  if piece is :bystander(phrase) { phrase_twice(phrase, way) }
+  if piece is :bystander(phrase, _) { phrase_twice(phrase, way) }
 }
 
 proof fn phrase_twice(phrase: Phrase, way: Way) {
@@ -156,6 +159,7 @@ pub proof fn swings_commute(story: Story, a: Way, b: Way) {
 proof fn sentence_commutes(sentence: Sentence, a: Way, b: Way) {
   claim turn_sentence(turn_sentence(sentence, a), b) == turn_sentence(turn_sentence(sentence, b), a)
 
+  clause_commutes(sentence.setting, a, b)
   prove every clause in sentence.clauses {
     turn_clause(turn_clause(clause, a), b) == turn_clause(turn_clause(clause, b), a)
   } by {
@@ -179,7 +183,7 @@ proof fn clause_commutes(clause: Clause, a: Way, b: Way) {
 proof fn piece_commutes(piece: Piece, a: Way, b: Way) {
   claim turn_piece(turn_piece(piece, a), b) == turn_piece(turn_piece(piece, b), a)
 
-  if piece is :bystander(phrase) { phrase_commutes(phrase, a, b) }
+  if piece is :bystander(phrase, _) { phrase_commutes(phrase, a, b) }
 }
 
 proof fn phrase_commutes(phrase: Phrase, a: Way, b: Way) {

@@ -1,9 +1,11 @@
 // Puts a story into words, choosing each pronoun, verb and article to suit where it now stands.
 import unicode
 import ./listener { Listener }
+import ./openers
 import ./page { Line }
 import ./story {
-  Case, Character, Clause, Form, Noun, Phrase, Pronoun, Sentence, Story, Verb, Who, Word,
+  Case, Character, Clause, Form, Link, Noun, Opener, Phrase, Piece, Pronoun, Sentence, Story, Verb,
+  Who, Word,
 }
 import ./tokens
 import ./verbs
@@ -14,7 +16,10 @@ pub fn tell(story: Story) -> List<Text> {
   claim result.size == story.sentences.size
 
   var teller = Teller { cast: story.cast, pronounced: ever_a_pronoun(story) }, lines = List<Text>()
-  for sentence in story.sentences { lines.push(teller.tell_sentence(sentence)) }
+  for at, opener in openers.arrange(story.sentences) {
+    lines.push(teller.tell_sentence(story.sentences[at], opener))
+  }
+
   lines
 }
 
@@ -22,7 +27,7 @@ pub fn tell(story: Story) -> List<Text> {
 fn ever_a_pronoun(story: Story) -> Set<Who> {
   var found = Set<Who>()
   for sentence in story.sentences {
-    for clause in sentence.clauses {
+    for clause in [sentence.setting] + sentence.clauses {
       var phrases = clause.objects()
       if clause.doer is some(doer) { phrases.push(doer) }
       for phrase in phrases {
@@ -41,37 +46,72 @@ type Teller {
   // The rest are about the sentence that's being told.
   line: Line = Line.new(),
   is_in_place: Bool = true,   // nobody has moved, so the writer's own pronouns still work
-  is_repaired: Bool = false,  // it has an article that the writer didn't choose
+  is_repaired: Bool = false,  // it has an article or an opener that the writer didn't choose
   is_doer_they: Bool = false,
 }
 
-fn Teller.tell_sentence(edit self, sentence: Sentence) -> Text {
+fn Teller.tell_sentence(edit self, sentence: Sentence, opener: Opener?) -> Text {
   @listener.begin_sentence()
   @line = Line.new()
   @is_in_place = not sentence.turns.roles and not sentence.turns.time
-  @is_repaired = false
-  for clause in sentence.clauses { @say_clause(clause) }
+  @is_repaired = opener != sentence.opener
+  @is_doer_they = false
+  if opener is some(said) {
+    @line.add_word(said.word.text)
+    if said.has_comma { @line.add_mark(",", :left) }
+  }
+
+  for piece in sentence.setting.pieces { @say_piece(piece, sentence.setting) }
+  for at, clause in sentence.clauses {
+    link = if at == 0 { Link {} } else { sentence.links[at - 1] }
+    if link.has_comma { @line.add_mark(",", :left) }
+    if not link.text.is_empty() { @line.add_word(link.text) }
+    @say_clause(clause, link.omits_doer)
+  }
+
+  @line.add_mark(sentence.ending, :left)
 
   // In its own world a sentence is told just as it was typed, unless a sentence that has landed in
-  // front of it has already introduced someone.
+  // front of it has taken over an introduction or an opener.
   if sentence.turns.is_upright() and not @is_repaired { return sentence.typed }
   if tokens.is_shouted(sentence.typed) { unicode.upper(@line.text()) } else { @line.text() }
 }
 
-fn Teller.say_clause(edit self, clause: Clause) {
-  @listener.begin_clause()
-  @is_doer_they = false
-  for piece in clause.pieces {
-    match piece {
-      :word(word) => @line.add_word(word.text)
-      :mark(text, attachment) => @line.add_mark(text, attachment)
-      :verb(verb) => @say_verb(verb, clause.doer else panic("a verb only agrees with a doer"))
-      :doer => @say_doer(clause.doer else panic("a doer's place is filled"))
-      :receiver =>
-        @say_object(clause.receiver else panic("a receiver's place is filled"), is_receiver: true)
-      :bystander(phrase) => @say_object(phrase, is_receiver: false)
+fn Teller.say_clause(edit self, clause: Clause, may_omit_doer: Bool) {
+  for at, piece in clause.pieces {
+    if at == 0
+        and may_omit_doer
+        and piece is :doer
+        and clause.doer?.who == @listener.last_doer
+        and @adds_nothing(doer_of(clause).nouns) {
+      @listener.hear_doer(doer_of(clause).who)
+    } else {
+      @say_piece(piece, clause)
     }
   }
+
+  @listener.end_clause()
+}
+
+fn Teller.say_piece(edit self, piece: Piece, clause: Clause) {
+  match piece {
+    :word(word) => @line.add_word(word.text)
+    :mark(text, attachment) => @line.add_mark(text, attachment)
+    :verb(verb) => @say_verb(verb, doer_of(clause))
+    :doer => @say_doer(doer_of(clause))
+    :receiver => @say_object(receiver_of(clause), is_receiver: true)
+    :doer_again(form) =>
+      @say_object(Phrase.pronoun_for(doer_of(clause).who, form), is_receiver: false)
+    :receiver_again => @say_object(Phrase.pronoun_for(receiver_of(clause).who), is_receiver: false)
+    :bystander(phrase, :object) => @say_object(phrase, is_receiver: false)
+    :bystander(phrase, case) => @say_in_full(phrase, case)
+  }
+}
+
+fn doer_of(clause: Clause) -> read Phrase { clause.doer else panic("the clause has a doer") }
+
+fn receiver_of(clause: Clause) -> read Phrase {
+  clause.receiver else panic("the clause has a receiver")
 }
 
 fn Teller.say_verb(edit self, verb: Verb, doer: Phrase) {
@@ -136,7 +176,7 @@ fn Teller.pronoun_for(self, who: Who, nouns: [Noun], case: Case) -> Pronoun? {
   pronoun = try character.pronoun()
   was_pronoun = nouns is [only] and only.words.is_empty()
   if was_pronoun and (@is_in_place or character.is_nameless() or pronoun is :we) { return pronoun }
-  is_wanted = not @is_in_place and @pronounced.has(who) and @adds_nothing(nouns)
+  is_wanted = not @is_in_place and (was_pronoun or @pronounced.has(who)) and @adds_nothing(nouns)
   if is_wanted and @listener.would_understand(@cast, who, pronoun, case) { pronoun } else { none }
 }
 

@@ -1,8 +1,4 @@
-import ./helpers { story_after }
-
-fn forwards(story: Str) -> Text { story_after([story, "forwards"]) }
-fn backwards(story: Str) -> Text { story_after([story, "backwards"]) }
-fn sideways(story: Str) -> Text { story_after([story, "sideways"]) }
+import ./helpers { backwards, forwards, sideways, story_after }
 
 test "qualities flip, and a or an follows them" {
   expect sideways("A young owl sat on an enormous egg.") == "An old owl stood on a tiny egg."

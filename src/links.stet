@@ -1,0 +1,99 @@
+// Finds where one clause of a sentence ends and the next begins.
+import ./phrases
+import ./story { Link, Traits }
+import ./tokens { Token, key_at }
+import ./verbs
+import ./words { class, set }
+
+// The clause so far. Its verb is the latest, and has a helped form unless it's also the first.
+pub data Before { verb: Str, helped_form: verbs.Form?, doer: Traits? }
+
+const coordinating = set("and but or so then yet")
+const subordinating = set("because when while before after until as since if although though")
+
+const reporting =
+  set("say think know hope wish believe decide remember forget pretend see hear notice")
+
+pub fn is_conjunction(key: Str) -> Bool { coordinating.has(key) or subordinating.has(key) }
+
+// The link that starts here, and the place where the next clause starts.
+pub fn link_at(sentence: [Token], at: Int, before: Before) -> (Link, Int)? {
+  has_comma = key_at(sentence, at) == ","
+  start = if has_comma { at + 1 } else { at }
+  var end = start
+  while is_conjunction(key_at(sentence, end)) or key_at(sentence, end) == "that" {
+    // In "and that dog ran", it's part of the doer.
+    if end > start and key_at(sentence, end) == "that" and not starts_clause(sentence, end + 1) {
+      break
+    }
+
+    end += 1
+  }
+
+  keys = sentence[start..end].map(token => token.key)
+  link = Link { has_comma, text: keys.join(" "), is_fixed: keys.last() is some("that" | "if") }
+  if end == at {
+    return if runs_on(sentence, at, before) is some(is_fixed) {
+      (Link { is_fixed }, at)
+    } else {
+      none
+    }
+  }
+
+  if keys.all(key => coordinating.has(key)) and shares_doer(sentence, end, before) {
+    return (Link { ..link, omits_doer: true }, end)
+  }
+
+  if starts_clause(sentence, end) { (link, end) } else { none }
+}
+
+// Whether a clause starts here with nothing to join it. If so, returns whether it's fixed in place,
+// as in "Mia thought Tom was silly" and not "When Mia fell she cried".
+fn runs_on(sentence: [Token], at: Int, before: Before) -> Bool? {
+  is_subject = key_at(sentence, at) is "i" | "he" | "she" | "we" | "they"
+  is_reported = key_at(sentence, at - 1) == before.verb
+    and verbs.base_of(before.verb) is some(base)
+    and reporting.has(base)
+  is_awaited =
+    subordinating.has(key_at(sentence, 0)) and class(key_at(sentence, at - 1)) is not :preposition
+  if not (is_subject or is_reported or is_awaited) or not starts_clause(sentence, at) {
+    return none
+  }
+
+  is_reported or not is_awaited
+}
+
+pub fn starts_clause(sentence: [Token], from: Int) -> Bool {
+  at = phrases.skip_adverbs(sentence, from)
+  is_about_nobody(sentence, from)
+    or is_about_nobody(sentence, at)
+    or phrases.doer_at(sentence, at, is_eager: false) is not none
+}
+
+// "Mia ran and hid" has two clauses, but in "They will run and hide" the helper covers both verbs.
+fn shares_doer(sentence: [Token], from: Int, before: Before) -> Bool {
+  doer = before.doer else return false
+  at = phrases.skip_adverbs(sentence, from)
+  key = key_at(sentence, at)
+  if phrases.is_name(sentence, at)
+      or (before.helped_form is some(form) and verbs.is_form(key, form)) {
+    return false
+  }
+
+  verbs.can_follow_doer(key, doer.is_plural or doer.pronoun is some(:i | :you | :they))
+}
+
+const weather = set("raining snowing sunny rainy cloudy windy stormy foggy dark late early")
+
+// "There was a dog", "It rained" and "It was a fine day" have no doer.
+pub fn is_about_nobody(sentence: [Token], at: Int) -> Bool {
+  first = key_at(sentence, at)
+  verb = key_at(sentence, at + 1)
+  if first == "there" { return verbs.is_be(verb) or verb is "lived" | "lives" }
+  if first != "it" { return false }
+  if verbs.base_of(verb) is some("rain" | "snow") { return true }
+  rest = phrases.skip_adverbs(sentence, at + 2)
+  (verbs.is_linking(verb) or verbs.base_of(verb) is some("get" | "start" | "stop"))
+    and (weather.has(key_at(sentence, rest))
+      or phrases.phrase_at(sentence, rest, :object)?.traits.kind is some(:time))
+}

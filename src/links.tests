@@ -1,0 +1,30 @@
+import ./helpers { backwards, forwards }
+
+test "time reverses the events inside a sentence" {
+  expect backwards("One day Mia ran, jumped and fell.") == "One day Mia fell, jumped and ran."
+  expect backwards("Tom cried because Mia pushed him.") == "Mia pushed Tom because he cried."
+  expect backwards("After Mia fell, she cried.") == "After Mia cried, she fell."
+  expect backwards("When Mia fell Tom laughed.") == "When Tom laughed Mia fell."
+  expect backwards("It rained so we hid.") == "We hid so it rained."
+}
+
+test "what someone says or thinks stays after them" {
+  story = each("Mia said that Tom hid.", "Mia thought Tom was silly.", "They will run and hide.")
+  expect backwards(story) == story
+}
+
+test "each event has its own doer and receiver" {
+  expect forwards("Mia pushed Tom and Zoe hugged Ben.") == "Tom pushed Mia and Ben hugged Zoe."
+  expect forwards("Mia said that the dog bit Tom.") == "Mia said that Tom bit the dog."
+}
+
+test "a doer is left out only while it stays the same" {
+  expect forwards("Mia catches a ball and throws it.") == "A ball catches Mia and throws her."
+  expect forwards("Mia chased a dog and laughed.") == "A dog chased Mia and she laughed."
+}
+
+test "a second mention of the doer or receiver changes places too" {
+  expect forwards("Mia took Tom with her.") == "Tom took Mia with him."
+  expect forwards("Mia wanted to catch Tom and tickle him.")
+    == "Tom wanted to catch Mia and tickle her."
+}

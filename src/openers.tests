@@ -1,0 +1,17 @@
+import ./helpers { backwards, story_after }
+
+test "then stays between its two sentences" {
+  expect backwards("Mia ran. Then Tom fell. After that, Zoe hid.")
+    == "Zoe hid. After that, Tom fell. Then Mia ran."
+  expect backwards("Mia ran. Next to Mia, Tom fell.") == "Next to Mia, Tom fell. Mia ran."
+}
+
+test "the start becomes the finish" {
+  expect backwards("First Mia ran. Then she fell. Finally she hid.")
+    == "First Mia hid. Then she fell. Finally she ran."
+}
+
+test "once upon a time stays at the start when sentences land in front of it" {
+  expect story_after(["Once upon a time Mia ran.", "backwards", "Then Tom hid.", "home"])
+    == "Once upon a time Tom hid. Then Mia ran."
+}
