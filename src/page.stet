@@ -4,7 +4,7 @@ import ./words
 
 pub type Line { items: List<Item> = [] }
 
-data Item { text: Text, mark: Attachment? }
+data Item { text: Text, mark: Attachment?, is_particle: Bool = false }
 
 pub fn Line.new() -> Line { Line {} }
 
@@ -15,6 +15,18 @@ pub fn Line.add_word(edit self, text: Str) {
   }
 
   @items.push(Item { text, mark: none })
+}
+
+pub fn Line.add_particle(edit self, text: Str) {
+  @items.push(Item { text, mark: none, is_particle: true })
+}
+
+pub fn Line.add_object_pronoun(edit self, text: Str) {
+  is_inside_verb = @items.last() is some(last) and last.is_particle
+  @items.insert(if is_inside_verb { @items.size - 1 } else { @items.size }, Item {
+    text,
+    mark: none,
+  })
 }
 
 pub fn Line.add_mark(edit self, text: Str, attachment: Attachment) {

@@ -5,9 +5,10 @@ import ./links
 import ./nouns
 import ./openers
 import ./opposites
+import ./particles { Particle }
 import ./phrases { Found }
 import ./scene { Role, Scene }
-import ./story { Case, Character, Clause, Phrase, Piece, Sentence, Twin, Verb, Word }
+import ./story { Case, Character, Clause, Link, Phrase, Piece, Sentence, Twin, Verb, Word }
 import ./tokens { Token, Typed, key_at }
 import ./verbs
 import ./words { class }
@@ -23,7 +24,9 @@ pub fn read(typed: Typed, earlier: [Sentence], edit characters: List<Character>)
     body.remove_range(0, size)
   }
 
-  var reader = Reader { tokens: body, scene: Scene.after(earlier) }
+  is_question = ending.contains("?")
+    or (verbs.is_helper(key_at(body, 0)) and key_at(body, 0) is not "do" | "don't" | "have")
+  var reader = Reader { tokens: body, scene: Scene.after(earlier), is_question }
   reader.read_clauses(edit characters, edit sentence)
   sentence
 }
@@ -31,7 +34,9 @@ pub fn read(typed: Typed, earlier: [Sentence], edit characters: List<Character>)
 type Reader {
   tokens: List<Token>,
   scene: Scene,
+  is_question: Bool,
   at: Int = 0,
+  particle: Particle? = none,  // of the latest verb that has one
   // The rest are about the clause that's being read.
   clause: Clause = Clause { pieces: [] },
   verb: Text = "",                  // the latest one, as it was written
@@ -43,8 +48,8 @@ fn Reader.key(self, ahead: Int = 0) -> Str { key_at(@tokens, @at + ahead) }
 fn Reader.read_clauses(edit self, edit characters: List<Character>, edit sentence: Sentence) {
   @scene.begin_event()
   @read_doer(edit characters)
-  if @clause.pieces.find(:doer) is some(place)
-      and not @tokens[..@at].any(token => token.is_spoken) {
+  is_plain = not @is_question and not @tokens[..@at].any(token => token.is_spoken)
+  if is_plain and @clause.pieces.find(:doer) is some(place) {
     rest = @clause.pieces.split_off(place)
     sentence.setting.pieces = replace(edit @clause.pieces, rest)
   }
@@ -63,7 +68,7 @@ fn Reader.read_clauses(edit self, edit characters: List<Character>, edit sentenc
     }
 
     sentence.clauses.push(@finish_clause())
-    sentence.links.push(link)
+    sentence.links.push(Link { ..link, is_fixed: link.is_fixed or @is_question })
     @at = end
     @scene.begin_event()
     if link.omits_doer {
@@ -98,6 +103,12 @@ fn Reader.read_doer(edit self, edit characters: List<Character>) {
       continue
     }
 
+    if @doer_after_verb() is some(found) {
+      @take_first_verb()
+      @take_doer(edit characters, found)
+      return @read_helped_verbs()
+    }
+
     is_object = class(@key(-1)) is :preposition
       and not (links.is_conjunction(@key(-1)) and links.starts_clause(@tokens, @at))
     if not is_object and phrases.doer_at(@tokens, @at, is_eager: true) is some(found) {
@@ -111,6 +122,17 @@ fn Reader.read_doer(edit self, edit characters: List<Character>) {
       @take_word()
     }
   }
+}
+
+// The doer comes second in "Does the dog like cats?" and in `"Stop!" said Mia.`
+fn Reader.doer_after_verb(self) -> Found? {
+  is_asking = @is_question
+    and verbs.is_helper(@key())
+    and (@at == 0 or @key(-1) is "why" | "where" | "when" | "how" | "what")
+  is_speaker = @tokens.get(@at - if @key(-1) == "," { 2 } else { 1 }) is some(token)
+    and token.is_spoken
+    and verbs.can_follow_doer(@key(), false)
+  if is_asking or is_speaker { phrases.phrase_at(@tokens, @at + 1, :subject) } else { none }
 }
 
 fn Reader.read_verbs(edit self) {
@@ -254,16 +276,27 @@ fn Reader.take_first_verb(edit self) {
 fn Reader.take_verb(edit self, form: verbs.Form) {
   @verb = @key()
   @helped_form = form
-  @keep(:word(words.word(@tokens[@at], @verb_twin(form))))
+  twin = @verb_twin(form)
+  @keep(:word(words.word(@tokens[@at], twin)))
 }
 
-fn Reader.verb_twin(self, form: verbs.Form) -> Twin? {
+fn Reader.verb_twin(edit self, form: verbs.Form) -> Twin? {
+  if particles.of_verb(@tokens, @at, form) is some(particle) {
+    @particle = particle
+    return particle.verb_twin
+  }
+
   verbs.twin(try verbs.base_of(@tokens[@at].key), form)
 }
 
 fn Reader.take_word(edit self) {
   token = @tokens[@at]
   if token.mark is some(attachment) { return @keep(:mark(token.text, attachment)) }
+  if @particle is some(particle) and particle.at == @at {
+    word = words.word(token, particle.twin)
+    return @keep(if particle.is_movable { :particle(word) } else { :word(word) })
+  }
+
   var twin = opposites.of_word(token.key)
   if twin is none and verbs.likeliest_form(token.key) is some(form) { twin = @verb_twin(form) }
   @keep(:word(words.word(token, twin)))

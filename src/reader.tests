@@ -36,3 +36,10 @@ test "the verb that a helper helps keeps its form" {
   expect story_after(["Mia had thrown a ball. Tom will not sit.", "sideways"])
     == "Mia had caught a ball. Tom will not stand."
 }
+
+test "a doer can come after its verb" {
+  expect forwards("Does the dog like cats?") == "Do cats like the dog?"
+  expect forwards("Why did Mia push me?") == "Why did I push Mia?"
+  expect forwards(`"I like you," said Mia to Tom.`) == `"I like you," said Tom to Mia.`
+  expect forwards("Don't push me!") == "Don't push me!"
+}

@@ -108,6 +108,7 @@ pub type Piece =
   | word(Word)
   | mark(Text, Attachment)
   | verb(Verb)
+  | particle(Word)           // the "up" of "picked up", which a pronoun goes in front of
   | doer                     // the place of the clause's doer
   | receiver                 // the place of its receiver
   | doer_again(Form)         // "her" in "Mia took the dog with her"

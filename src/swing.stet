@@ -52,6 +52,7 @@ fn turn_clause(clause: Clause, way: Way) -> Clause {
 fn turn_piece(piece: Piece, way: Way) -> Piece {
   match piece {
     :word(word) => :word(turn_word(word, way))
+    :particle(word) => :particle(turn_word(word, way))
     :verb(verb) => :verb(turn_verb(verb, way))
     :bystander(phrase, case) => :bystander(turn_phrase(phrase, way), case)
     :mark(_, _) | :doer | :receiver | :doer_again(_) | :receiver_again => piece

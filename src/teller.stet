@@ -97,6 +97,7 @@ fn Teller.say_piece(edit self, piece: Piece, clause: Clause) {
   match piece {
     :word(word) => @line.add_word(word.text)
     :mark(text, attachment) => @line.add_mark(text, attachment)
+    :particle(word) => @line.add_particle(word.text)
     :verb(verb) => @say_verb(verb, doer_of(clause))
     :doer => @say_doer(doer_of(clause))
     :receiver => @say_object(receiver_of(clause), is_receiver: true)
@@ -154,13 +155,13 @@ fn Teller.say_object(edit self, phrase: Phrase, is_receiver: Bool) {
       and phrase.who == @listener.doer
       and @adds_nothing(phrase.nouns)
       and @cast[phrase.who].pronoun() is some(pronoun) {
-    return @say_pronoun(phrase.who, pronoun.reflexive)
+    return @say_object_pronoun(phrase.who, pronoun.reflexive)
   }
 
   // "There was a dog" never becomes "There was it".
   is_presented = not @is_in_place and verbs.is_be(@line.last_text())
   if not is_presented and @pronoun_for(phrase.who, phrase.nouns, :object) is some(pronoun) {
-    @say_pronoun(phrase.who, pronoun.object)
+    @say_object_pronoun(phrase.who, pronoun.object)
   } else {
     @say_in_full(phrase, :object)
   }
@@ -182,6 +183,11 @@ fn Teller.pronoun_for(self, who: Who, nouns: [Noun], case: Case) -> Pronoun? {
 
 fn Teller.say_pronoun(edit self, who: Who, text: Str) {
   @line.add_word(text)
+  @listener.hear(who)
+}
+
+fn Teller.say_object_pronoun(edit self, who: Who, text: Str) {
+  @line.add_object_pronoun(text)
   @listener.hear(who)
 }
 
