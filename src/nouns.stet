@@ -49,7 +49,7 @@ const indefinites = set("""
 const girls_names = set("""
   alice amelia amy ana anna ava bella beth chloe daisy ella ellie emily emma eva eve fatima freya
   grace hannah holly isla ivy jane jill julia kate katie lily lisa lucy maria mary maya mei mia
-  molly nina olivia poppy priya rose ruby sally sara sarah sofia sophie sue zara zoe
+  molly nina olivia poppy priya rose ruby sally sara sarah sofia sophie sue zara zoe zoë chloé
   mum mom mummy mommy mother grandma granny nana
   """)
 

@@ -59,6 +59,7 @@ pub fn arrange(sentences: [Sentence]) -> List<Opener?> {
   start = openers.find_where(opener => is_start(opener)) else 0
   if start > 0
       and sentences[..start].all(sentence => sentence.turns.time)
+      and sentences[0].clauses.any(clause => clause.doer is not none)
       and (openers[0] is none or is_step(openers[0])) {
     openers[start] = none
   }

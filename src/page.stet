@@ -33,6 +33,15 @@ pub fn Line.add_mark(edit self, text: Str, attachment: Attachment) {
   @items.push(Item { text, mark: attachment })
 }
 
+// Speech such as "Stop!" can end a sentence by itself. Anything else needs at least a full stop.
+pub fn Line.finish(edit self, ending: Str) {
+  has_stop = @items.last_items(2) is [stop, close]
+    and stop.text is "." | "!" | "?" | "…"
+    and close.mark is not none
+  if ending is not "" | "." { return @add_mark(ending, :left) }
+  if not has_stop and @last_text() is not "," | ";" | ":" { @add_mark(".", :left) }
+}
+
 pub fn Line.last_text(self) -> Str {
   if @items.last() is some(item) { item.text } else { "" }
 }

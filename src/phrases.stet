@@ -309,7 +309,7 @@ pub fn is_name(sentence: [Token], at: Int) -> Bool {
 }
 
 // Whether this word could be a noun or an ordinary verb.
-fn is_open(sentence: [Token], at: Int) -> Bool {
+pub fn is_open(sentence: [Token], at: Int) -> Bool {
   key = key_at(sentence, at)
   key != ""
     and tokens.has_letter(key)

@@ -147,7 +147,12 @@ fn Reader.read_helped_verbs(edit self) {
   while verbs.is_helper(@verb) or verbs.is_be(@verb) {
     at = phrases.skip_adverbs(@tokens, @at)
     key = key_at(@tokens, at)
-    form = verbs.helped_forms(@verb).first_where(each => verbs.is_form(key, each)) else return
+    forms = verbs.helped_forms(@verb)
+    is_new_verb = forms is [:base]
+      and @verb is not "do" | "does" | "did"
+      and phrases.is_open(@tokens, at)
+      and not nouns.is_known(key)
+    form = forms.first_where(each => is_new_verb or verbs.is_form(key, each)) else return
     if form is not :base and class(key) is :quality { return }
     while @at < at { @take_word() }
     @take_verb(form)

@@ -2,7 +2,7 @@ import ./helpers { forwards, story_after }
 
 test "doer and receiver change places" {
   expect forwards("The big dog chased Mia.") == "Mia chased the big dog."
-  expect forwards("mia sat on an old swing") == "An old swing sat on Mia"
+  expect forwards("mia sat on an old swing") == "An old swing sat on Mia."
   expect forwards("One day Mia wanted to hug Tom's cat.") == "One day Tom's cat wanted to hug Mia."
   expect forwards("Mia, Tom and Zoe were taller than me.") == "I was taller than Mia, Tom and Zoe."
   expect forwards("MIA PUSHED THE DOG!") == "THE DOG PUSHED MIA!"
@@ -29,6 +29,7 @@ test "the verb agrees with its new doer" {
   expect forwards("Mia carries three sheep.") == "Three sheep carry Mia."
   expect forwards("Mia doesn't like lots of bees.") == "Lots of bees don't like Mia."
   expect forwards("I'm not chasing the children.") == "The children are not chasing me."
+  expect forwards("Mia can't glomp me.") == "I can't glomp Mia."
   expect forwards("The zorble glomps us.") == "We glomp the zorble."
 }
 

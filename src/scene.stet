@@ -1,8 +1,10 @@
 // Works out who a writer's pronoun stands for, from who has been mentioned lately.
 import ./story { Character, Phrase, Pronoun, Sentence, Who }
 
-// The characters of each recent event, with the latest event last. In an event, the doer is first.
-pub type Scene { events: List<List<Who>> = [], pub readonly doer: Who? = none }
+// The recent events, with the latest last.
+pub type Scene { events: List<Event> = [], pub readonly doer: Who? = none }
+
+data Event { doers: List<Who> = [], others: List<Who> = [] }
 
 // The part that a pronoun plays in its event.
 pub type Role = doer | receiver | bystander | owner
@@ -13,8 +15,10 @@ const sentences_remembered = 2
 pub fn Scene.after(sentences: [Sentence]) -> Scene {
   var scene = Scene {}
   for sentence in sentences.last_items(sentences_remembered) {
-    for clause in [sentence.setting] + sentence.clauses {
-      scene.begin_event()
+    scene.begin_event()
+    for phrase in sentence.setting.objects() { scene.add(phrase) }
+    for at, clause in sentence.clauses {
+      if at > 0 { scene.begin_event() }
       if clause.doer is some(doer) { scene.add_doer(doer) }
       for phrase in clause.objects() { scene.add(phrase) }
     }
@@ -24,25 +28,34 @@ pub fn Scene.after(sentences: [Sentence]) -> Scene {
 }
 
 pub fn Scene.begin_event(edit self) {
-  @events.push([])
+  @events.push(Event {})
   @doer = none
 }
 
 pub fn Scene.add(edit self, phrase: Phrase) {
   edit event = @events.last() else panic("an event has begun")
-  event += phrase.characters()
+  event.others += phrase.characters()
 }
 
-// The "it" of "At the park it barked" isn't the park, so a doer has an event to itself.
+// The "it" of "At the park Mia lost it" isn't the park, so what came before the doer counts least.
 pub fn Scene.add_doer(edit self, phrase: Phrase) {
-  @events.push(phrase.characters())
+  setting = @events.pop() else panic("an event has begun")
+  if not setting.others.is_empty() { @events.insert(0, setting) }
+  @events.push(Event { doers: phrase.characters() })
   @doer = phrase.who
 }
 
-// Those whom a pronoun could mean, with the likeliest first. "Mia pushed her" doesn't mean Mia.
+// Those whom a pronoun could mean, with the likeliest first. Characters tend to keep their parts,
+// so after "Mia pushed Zoe", "she" is Mia and "her" is Zoe. And "Mia pushed her" doesn't mean Mia.
 fn Scene.candidates(self, role: Role) -> List<Who> {
   events = if role is :doer { @events[..@events.size - 1] } else { @events[..] }
-  events.reversed().flat_map(event => event).filter(who => role is :owner or who != @doer)
+  events.reversed()
+    .flat_map(event => if role is :doer | :owner {
+      event.doers + event.others
+    } else {
+      event.others + event.doers
+    })
+    .filter(who => role is :owner or who != @doer)
 }
 
 // One character, or the two who make up "they". It's empty if nobody fits.
@@ -54,12 +67,19 @@ pub fn Scene.meaning(
   role: Role,
 ) -> List<Who> {
   candidates = near + @candidates(role)
-  if candidates.first_where(who => is_called(cast[who], pronoun)) is some(who) { return [who] }
-  if pronoun is :they {
+  likeliest = candidates.first_where(who => is_called(cast[who], pronoun))
+
+  // In "Mia gave Tom some sweets. They ran", it's the children who run.
+  is_unlikely = role is :doer
+    and likeliest is some(who)
+    and cast[who].traits.kind is :thing
+    and not @events.any(event => event.doers.has(who))
+  if pronoun is :they and (likeliest is none or is_unlikely) {
     living = Set.of(candidates.filter(who => cast[who].is_one_creature())).keys()
     if living.size >= 2 { return living[..2] }
   }
 
+  if likeliest is some(who) { return [who] }
   if pronoun is :he | :she | :they {
     person = candidates.first_where(
       who => could_be_called(cast[who], pronoun) and cast[who].traits.kind is :person

@@ -16,6 +16,10 @@ pub fn tell(story: Story) -> List<Text> {
   claim result.size == story.sentences.size
 
   var teller = Teller { cast: story.cast, pronounced: ever_a_pronoun(story) }, lines = List<Text>()
+  for character in story.cast {
+    if character.description.last() is some(noun) { teller.noun_counts.increment(noun.text) }
+  }
+
   for at, opener in openers.arrange(story.sentences) {
     lines.push(teller.tell_sentence(story.sentences[at], opener))
   }
@@ -42,6 +46,7 @@ fn ever_a_pronoun(story: Story) -> Set<Who> {
 type Teller {
   cast: [Character],
   pronounced: Set<Who>,
+  noun_counts: Map<Text, Int> = Map(),  // how many dogs there are, and so on
   listener: Listener = Listener.new(),
   // The rest are about the sentence that's being told.
   line: Line = Line.new(),
@@ -69,7 +74,7 @@ fn Teller.tell_sentence(edit self, sentence: Sentence, opener: Opener?) -> Text 
     @say_clause(clause, link.omits_doer)
   }
 
-  @line.add_mark(sentence.ending, :left)
+  @line.finish(sentence.ending)
 
   // In its own world a sentence is told just as it was typed, unless a sentence that has landed in
   // front of it has taken over an introduction or an opener.
@@ -251,24 +256,32 @@ fn Teller.describe(edit self, who: Who, case: Case, is_brief: Bool) {
     return @listener.hear(who)
   }
 
-  var noun = Noun { who, form: :the, words: character.description }
-  if character.owner is some(owner) {
-    if not is_brief {
-      @say_owner(owner)
-      noun.form = :bare
-    }
-  } else if character.form is :bare {
-    // "Cake" and "another dog" are "the cake" and "the dog" the second time, but "mum" is "mum".
-    plain = character.description.filter(
-      word => words.class(word.text) is not :determiner and word.text is not "lot" | "lots" | "of"
-    )
+  var noun = Noun { who, form: :the, words: @reminder_of(who) }
+  if character.owner is some(owner) and not is_brief {
+    @say_owner(owner)
+    noun.form = :bare
+  } else if character.owner is none and character.form is :bare {
+    // "Cake" is "the cake" the second time, but "mum" is still "mum".
     is_like_name = character.description.size == 1
       and not character.traits.is_plural
       and character.traits.kind is not :thing
-    if @listener.has_met(who) and not is_like_name { noun.words = plain } else { noun.form = :bare }
+    if is_like_name or not @listener.has_met(who) { noun.form = :bare }
   }
 
   @say_noun(noun, case)
+}
+
+// Once it has been met, "another big brown dog" is only "dog", unless there are other dogs.
+fn Teller.reminder_of(self, who: Who) -> List<Word> {
+  description = @cast[who].description
+  [.., noun] = description else panic("a described character has a noun")
+  if not @listener.has_met(who) { return description }
+  is_alone = @noun_counts.get(noun.text) == 1
+  description[..description.size - 1].filter(word => {
+    class = words.class(word.text)
+    is_quantity = class is :determiner or word.text is "lot" | "lots" | "of"
+    not is_quantity and (not is_alone or (class is :open and word.text != ","))
+  }) + [noun]
 }
 
 fn Teller.say_owner(edit self, who: Who) {

@@ -15,7 +15,7 @@ test "a word with no known opposite is left alone" {
 }
 
 test "the writer's own words come back, and not others that mean the same" {
-  expect story_after(["a  little,large egg", "sideways"]) == "A big, small egg"
+  expect story_after(["a  little,large egg", "sideways"]) == "A big, small egg."
   expect story_after(["a  little,large egg", "sideways", "sideways"]) == "a  little,large egg"
 }
 
@@ -77,4 +77,24 @@ test "the it of the weather is nobody" {
 test "a pronoun that's written upside down means who it meant there" {
   expect story_after(["Mia pushed Zoe.", "forwards", "She tickled Tom.", "home"])
     == "Mia pushed Zoe. Tom tickled Zoe."
+}
+
+test "characters tend to keep their parts from one sentence to the next" {
+  expect backwards("The wind blew a hat. Tom caught it.") == "Tom caught a hat. The wind blew it."
+  expect backwards("Mia had a hat. At the park she lost it.")
+    == "At the park Mia lost a hat. She had the hat."
+  expect backwards("Mia gave Tom sweets. They ran.") == "Mia and Tom ran. Mia gave Tom sweets."
+  expect backwards("Mia ate sweets. They were sour.") == "Sweets were sour. Mia ate them."
+}
+
+test "a character who has been met needs qualities only to be told from another" {
+  expect forwards("A big dog ate a bone. It hit a cat.")
+    == "A bone ate a big dog. A cat hit the dog."
+  expect forwards("A big dog bit a small dog. It hit a cat.")
+    == "A small dog bit a big dog. A cat hit the big dog."
+}
+
+test "a turned sentence has one full stop" {
+  expect backwards(`Mia shouted "Stop!" and ran.`) == `Mia ran and shouted "Stop!"`
+  expect backwards(`Mia ran and shouted "Stop!"`) == `Mia shouted "Stop!" and ran.`
 }

@@ -33,7 +33,7 @@ const regular_list = """
   happen hate help hinder hop hope hug hurry invite jump kick kiss knock land laugh learn lick lift
   like listen live lock look love lower melt mend mess miss move need nibble notice offer open pack
   paint pass pat pick pinch play point poke pop pour pretend pull push race rain raise reach remember
-  rescue roar roll save scare scratch scream seem share shout sigh skip slip smell smile sneeze
+  rescue roar roll save scare score scratch scream seem share shout sigh skip slip smell smile sneeze
   sniff snow sob sound splash squash start stay stop stroke surprise swallow switch tag talk taste
   tease thank tickle tidy tie toss touch trick trip try turn unlock unpack untie use vanish visit
   wag wait walk want wash watch wave whisper wish wobble wonder work yawn yell
@@ -51,7 +51,7 @@ const opposite_verbs = opposites.pairs("""
 // These turn as a whole, since "woke up" isn't the opposite of "woke down".
 const opposite_phrasals = opposites.pairs("""
   wake+up/fall+asleep pick+up/put+down put+on/take+off turn+on/turn+off switch+on/switch+off
-  get+on/get+off jump+on/jump+off go+in/come+out go+out/come+in get+up/fall+down fall+over/get+up
+  fall+off/climb+on get+on/get+off jump+on/jump+off go+in/come+out go+out/come+in get+up/fall+down fall+over/get+up
   give+up/carry+on go+away/come+back run+away/run+back tidy+up/mess+up
   """)
 
