@@ -1,0 +1,77 @@
+// Feeds the game jumbles of the words that its grammar cares about, as a young writer might.
+import ./game { Game }
+import ./helpers { shown }
+
+const vocabulary = """
+  Mia mia Tom Zork Mr. Will I me my you he him his she her herself it its we us they them their
+  a an the some another that all three one lots lot of dog dogs dog's dogs' Mia's ball swing swings
+  friend day morning lunch everyone big little very red light first pushed pushes push gave threw
+  picked put woke said thought called named running was is are has do don't didn't will can't she's
+  there rained not quickly back up on in to with by after and and but so then because when if why
+  Then Finally , , . ! ? " ' ( ) … — zorble zorble glomped glomps 8 é 😀
+  """.words()
+  .map(word => copy word)
+
+type Swing = forwards | sideways | backwards
+type Step = write(List<u8>) | swing(Swing)
+
+// The full stop keeps it from being a command.
+fn jumble(picks: [u8]) -> Text {
+  "{picks.map(pick => vocabulary[Int(pick) % vocabulary.size]).join(" ")} zibbet ."
+}
+
+fn play(steps: [Step]) -> Game {
+  var session = Game.new()
+  for step in steps {
+    _ = session.reply(match step {
+      :write(picks) => jumble(picks)
+      :swing(swing) => swing.name
+    })
+  }
+
+  session
+}
+
+test "the same way twice gives the same lines, whatever the story" (
+  steps: List<Step>,
+  way: Swing,
+  between: Swing,
+) {
+  var session = play(steps)
+  before = shown(edit session)
+  for _ in 0..2 { _ = session.reply(way.name) }
+  expect shown(edit session) == before
+  for swing in [way, between, way, between] { _ = session.reply(swing.name) }
+  expect shown(edit session) == before
+}
+
+test "with nothing added elsewhere, home shows just what was typed" (
+  lines: List<List<u8>>,
+  swings: List<Swing>,
+) {
+  var session = play(lines.map(picks => Step.write(picks)) + swings.map(swing => Step.swing(swing)))
+  _ = session.reply("home")
+  expect shown(edit session).join("").replace(" ", "")
+    == lines.map(picks => jumble(picks)).join("").replace(" ", "")
+}
+
+test "the swing of opposites leaves every unknown word alone" (lines: List<List<u8>>) {
+  var session = play(lines.map(picks => Step.write(picks)))
+  before = shown(edit session).join(" ").lower_ascii()
+  _ = session.reply("sideways")
+  after = shown(edit session).join(" ").lower_ascii()
+  for word in ["zorble", "zibbet", "zork", "glomp", "ball", "dog", "mia", "red"] {
+    expect after.count(word) == before.count(word)
+  }
+}
+
+test "any bytes at all can be typed and swung" (line: List<u8>, text: Text) {
+  var session = Game.new()
+  _ = session.reply(line)
+  _ = session.reply("{text} .")
+  size = shown(edit session).size
+  for swing in Swing.all {
+    _ = session.reply(swing.name)
+    expect shown(edit session).size == size
+  }
+}
