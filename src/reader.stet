@@ -14,6 +14,8 @@ import ./verbs
 import ./words { class }
 
 pub fn read(typed: Typed, earlier: [Sentence], edit characters: List<Character>) -> Sentence {
+  claim result.typed == typed.text and result.turns.is_upright()
+
   last = typed.tokens.find_last_where(token => token.is_spoken or not token.is_full_stop())
   end = if last is some(at) { at + 1 } else { 0 }
   ending = typed.tokens[end..].map(token => token.text).join("")

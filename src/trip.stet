@@ -38,22 +38,33 @@ pub fn Trip.swing_back(edit self) -> Way? {
 
 // Reads a sentence, and adds it at the end of the story as it is now.
 pub fn Trip.write(edit self, typed: Typed) {
+  // Reading it doesn't disturb what has been written, here or at home.
+  claim @story.world == old @story.world
+    and @story.sentences.size == (old @story.sentences).size + 1
+  claim @story.sentences.last() is some(added)
+    and added.typed == typed.text
+    and added.turns.is_upright()
+  claim @story.sentences.last() is some(added) and is_carried_home(added, old @story, @story)
+
   sentence = reader.read(typed, @story.sentences, edit @story.cast)
   @add(sentence)
 }
 
 fn Trip.add(edit self, take sentence: Sentence) {
   claim @story.sentences == (old @story.sentences) + [old sentence]
-
-  // At home it's turned back through each swing. It's last there, or first if time was reversed.
-  claim afternoon(@story).sentences
-    == if @story.world.time {
-      [carried(old sentence, @story.world)] + afternoon(old @story).sentences
-    } else {
-      afternoon(old @story).sentences + [carried(old sentence, @story.world)]
-    }
+  claim is_carried_home(old sentence, old @story, @story)
 
   @story.sentences.push(sentence)
+}
+
+// At home, it's turned back through each swing. It's last there, or first if time was reversed.
+spec fn is_carried_home(added: Sentence, before: Story, after: Story) -> Bool {
+  afternoon(after).sentences
+    == if before.world.time {
+      [carried(added, before.world)] + afternoon(before).sentences
+    } else {
+      afternoon(before).sentences + [carried(added, before.world)]
+    }
 }
 
 // The story as it would be at home.
