@@ -97,7 +97,8 @@ fn toggle(turns: Turns, way: Way) -> Turns {
   }
 }
 
-// Going over the same way twice restores the same story exactly.
+// Going over the same way twice restores the same story exactly. The steps follow a story down, one
+// level at a time, from its sentences to its phrases.
 pub proof fn twice_restores(story: Story, way: Way) {
   claim over(over(story, way), way) == story
 
@@ -138,13 +139,7 @@ proof fn piece_twice(piece: Piece, way: Way) {
 
 proof fn phrase_twice(phrase: Phrase, way: Way) {
   claim turn_phrase(turn_phrase(phrase, way), way) == phrase
-
-  prove every noun in phrase.nouns { turn_noun(turn_noun(noun, way), way) == noun } by {
-    noun_twice(noun, way)
-  }
 }
-
-proof fn noun_twice(noun: Noun, way: Way) { claim turn_noun(turn_noun(noun, way), way) == noun }
 
 // The swings don't disturb each other, so a second swing undoes the first whatever came between.
 pub proof fn swings_commute(story: Story, a: Way, b: Way) {
@@ -189,14 +184,4 @@ proof fn piece_commutes(piece: Piece, a: Way, b: Way) {
 
 proof fn phrase_commutes(phrase: Phrase, a: Way, b: Way) {
   claim turn_phrase(turn_phrase(phrase, a), b) == turn_phrase(turn_phrase(phrase, b), a)
-
-  prove every noun in phrase.nouns {
-    turn_noun(turn_noun(noun, a), b) == turn_noun(turn_noun(noun, b), a)
-  } by {
-    noun_commutes(noun, a, b)
-  }
-}
-
-proof fn noun_commutes(noun: Noun, a: Way, b: Way) {
-  claim turn_noun(turn_noun(noun, a), b) == turn_noun(turn_noun(noun, b), a)
 }

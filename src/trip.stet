@@ -86,6 +86,7 @@ spec fn carry(sentence: Sentence, world: Turns, way: Way) -> Sentence {
 proof fn swinging_keeps_the_afternoon(story: Story, way: Way) {
   claim afternoon(swing.over(story, way)) == afternoon(story)
 
+  // The swing moves out past each undoing in turn, until it meets its own and they cancel.
   undo_after_swing(story, way, :roles)
   undo_after_swing(undo(story, :roles), way, :opposites)
   undo_after_swing(undo(undo(story, :roles), :opposites), way, :time)
