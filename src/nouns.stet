@@ -144,7 +144,8 @@ pub fn owner_in(word: Str) -> Str? {
 pub fn settle_capitals(sentence: [Token]) -> List<Token> {
   var settled = copy sentence
   for at, token in sentence {
-    if token.is_spoken or token.mark is not none { continue }
+    is_letter = token.text == "A" and tokens.key_at(sentence, at - 1) is "an" | "the"
+    if token.is_spoken or token.mark is not none or is_letter { continue }
     if token.key == "i" or is_name(token, at == 0, sentence.get(at + 1)?.key else "") {
       if not token.is_capitalized() {
         settled[at].text = words.capitalize(unicode.lower(token.text))

@@ -9,7 +9,10 @@ data Item { text: Text, mark: Attachment?, is_particle: Bool = false }
 pub fn Line.new() -> Line { Line {} }
 
 pub fn Line.add_word(edit self, text: Str) {
-  if edit @items.last() is some(previous) and previous.text is "a" | "an" | "A" | "An" {
+  is_letter = @items.get(@items.size - 2)?.text is some("an" | "the")  // as in "an A in art"
+  if not is_letter
+      and edit @items.last() is some(previous)
+      and previous.text is "a" | "an" | "A" | "An" {
     article = words.a_or_an(text)
     previous.text = if previous.text.starts_with("A") { words.capitalize(article) } else { article }
   }

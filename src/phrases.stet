@@ -36,7 +36,7 @@ pub fn doer_at(sentence: [Token], at: Int, is_eager: Bool) -> Found? {
       and not verb.ends_with("ing")
       and not nouns.is_known(verb)
       and found.traits.kind is not :time
-      and takes_plural != verb.ends_with("s"))
+      and takes_plural != nouns.is_plural(verb))
   if verbs.can_follow_doer(verb, takes_plural) or (is_eager and is_likely) { found } else { none }
 }
 

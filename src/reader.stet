@@ -204,6 +204,13 @@ fn Reader.is_receiver(self, found: Found) -> Bool {
     return false
   }
 
+  // "That were empty" would be left behind, and wouldn't suit whoever took the boxes' place.
+  next = if key_at(@tokens, found.end) == "," { found.end + 1 } else { found.end }
+  if key_at(@tokens, next) is "who" | "which" | "that"
+      and verbs.can_follow_doer(key_at(@tokens, next + 1), found.traits.is_plural) {
+    return false
+  }
+
   // The pirate in "Mia was a pirate" is Mia, and the lunch in "after lunch" is a time.
   before = @key(-1)
   is_bare_thing = found.traits.kind is :thing and found.mentions[0].form is :bare
@@ -267,13 +274,13 @@ fn Reader.take_first_verb(edit self) {
   } else if verbs.is_helper(token.key) or verbs.is_past(token.key) {
     @keep(:word(words.word(token, @verb_twin(:past))))
   } else {
-    base = if nouns.is_plural(token.key) {
-      verbs.guess_base(token.key)
-    } else {
-      verbs.base_of(token.key) else token.key
+    is_singular = nouns.is_plural(token.key)  // "swings" is spelled the same either way
+    base = if is_singular { verbs.guess_base(token.key) } else { token.key }
+    singular = Word {
+      text: if is_singular { token.key } else { verbs.conjugate(base, :third_person) },
+      twin: @verb_twin(:third_person),
     }
 
-    singular = Word { text: verbs.conjugate(base, :third_person), twin: @verb_twin(:third_person) }
     @keep(:verb(Verb { singular, plural: Word { text: base, twin: @verb_twin(:base) } }))
   }
 

@@ -44,3 +44,8 @@ test "a doer can come after its verb" {
   expect forwards(`"I like you," said Mia to Tom.`) == `"I like you," said Tom to Mia.`
   expect forwards("Don't push me!") == "Don't push me!"
 }
+
+test "a noun stays with the clause that describes it" {
+  expect forwards("Mia found boxes that were empty.") == "Mia found boxes that were empty."
+  expect forwards("Mia sees dogs that chase Tom.") == "Tom sees dogs that chase Mia."
+}

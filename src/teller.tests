@@ -11,6 +11,8 @@ test "a verb's opposite is in the same form" {
 }
 
 test "a word with no known opposite is left alone" {
+  story = each("Mia got an A in art.", "Mia quizs Tom.", "Mia glass.")
+  expect sideways(story) == story
   expect sideways("The purple zorble glomped (twice).") == "The purple zorble glomped (twice)."
 }
 
