@@ -14,3 +14,25 @@
 4. No swing loses a sentence of mine or makes one up, even one that the program can't understand.
 5. A turned story reads properly: pronouns point at the right character, verbs agree with their
    doers, and "a", "an" and "the" are where they belong.
+
+## Other rules
+- In the world where it was written, a sentence is shown just as it was typed, mistakes and all. The
+  exception is when a sentence that has landed in front of it takes over its "a", or its "Once upon
+  a time", or hands it a "Then".
+- A turned sentence gets a capital and a full stop, and "she's" is written out as "she is".
+- The receiver is the first person or thing after the verb, or whoever a thing is passed to. A time
+  ("all day"), a description ("was a pirate") and a noun followed by "who" or "that" aren't
+  receivers. A sentence with no receiver keeps its doer.
+- Opposites include verbs, adverbs and a few nouns. Names never change, and nor do boy and girl.
+  Words in speech turn, but nobody in speech changes places.
+- Time also exchanges first and finally, before and after, morning and evening and the like. The
+  events inside one sentence change places, unless it's a question or has "that", "if" or a report
+  such as "Mia thought Tom hid".
+- A pronoun that could mean two characters is taken for the one who last played the same part. One
+  that fits nobody stays a pronoun. A turned story uses a pronoun only for a character that the
+  writer did, and goes back to the name where it would be unclear.
+- Commands ignore capitals and a final . or !, and a swing may start with `swing` or `go`. Any other
+  single word is taken for a mistyped command unless it ends with . ! or ?.
+- A line with a control character or bad UTF-8 is refused, and the game goes on.
+- `undo` takes back the last line that wrote, swung, went home or started again.
+- Leaving, by `quit` or the end of the input, swings home first.

@@ -1,14 +1,33 @@
 #!/bin/sh
-# Plays a short game with the built program, $PROGRAM.
+# Plays the game in README.md with the built program, $PROGRAM, and then a very long one.
 set -eu
 
-printf 'Mia ran. Tom hid.\nbackwards\nZoe sang.\nhome\nquit\n' | "$PROGRAM" > out
+"$PROGRAM" > out <<'END'
+A big dog chased Mia. She climbed up the slide.
+forwards
+sideways
+An old duck tickled her.
+home
+quit
+END
 grep '^  [ *] ' out > stories
 cat > expected <<'END'
-    Tom hid.
-    Mia ran.
-  * Zoe sang.
-    Mia ran.
-    Tom hid.
+    Mia chased a big dog.
+    The slide climbed up her.
+    Mia chased a small dog.
+    The slide climbed down her.
+    Mia chased a big dog.
+    The slide climbed up her.
+    A young duck tickled her.
+    A big dog chased Mia.
+    She climbed up the slide.
+  * She tickled a young duck.
 END
 diff expected stories
+
+# Ten thousand sentences go over the bar in every way, and come home just as they were typed.
+awk 'BEGIN {
+  for (i = 0; i < 5000; i++) print "A big dog chased Mia.\nShe threw ball number " i " to Tom."
+}' > story
+{ cat story; printf 'forwards\nsideways\nbackwards\nhome\n'; } | "$PROGRAM" > out
+sed -n '/^The real afternoon:/,/^$/s/^    //p' out | diff story -
