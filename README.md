@@ -57,7 +57,7 @@ proved of the story in that form (src/swing.stet and src/trip.stet):
   difference.
 - No swing loses a sentence or makes one up, and only the swing of time moves them.
 - A sentence that's added in a turned world comes home turned back through each swing. It's last
-  there, or first if time was reversed, and the other sentences keep their meaning and order.
+  there, or first if time was reversed, and the other sentences all keep their order.
 - A swing leaves a word alone if no opposite was found for it. Finding opposites is only tested.
 
 ## What's only tested
