@@ -1,16 +1,14 @@
 # Notes
 
 ## Open questions about the spec
-- **Does "the same way twice" hold with other swings in between?** Taken as yes. The three swings
-  don't disturb each other, so a second swing of one kind always undoes the first.
-- **What does "reversing time" do?** It reverses the order of events, and doesn't change the tense.
-- **What is "the correct order" for added sentences?** A sentence goes at the end of the story as the
-  writer sees it. So those written while time runs backwards come home at the start, newest first.
+None.
 
 ## Rules that must always hold
-1. Going over the same way twice gives me the same story exactly.
-2. What I add while upside down comes home through every swing I took, in the correct order.
-3. A word with no known opposite is left alone.
+1. Going over the same way twice gives me the same story exactly, even with other swings in between.
+2. What I add while upside down comes home through every swing I took, with the same repairs, and
+   in the correct order. A sentence goes at the end of the story as I see it, so those written while
+   time runs backwards come home at the start, newest first.
+3. A word with no known opposite, in the way that I used it, is left alone.
 4. No swing loses a sentence of mine or makes one up, even one that the program can't understand.
 5. A turned story reads properly: pronouns point at the right character, verbs agree with their
    doers, and "a", "an" and "the" are where they belong.
@@ -25,6 +23,7 @@
   receivers. A sentence with no receiver keeps its doer.
 - Opposites include verbs, adverbs and a few nouns. Names never change, and nor do boy and girl.
   Words in speech turn, but nobody in speech changes places.
+- Reversing time reverses the order of events, and doesn't change the tense.
 - Time also exchanges first and finally, before and after, morning and evening and the like. The
   events inside one sentence change places, unless it's a question or has "that", "if" or a report
   such as "Mia thought Tom hid".
