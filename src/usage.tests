@@ -1,4 +1,6 @@
-import ./helpers { sideways }
+import ./helpers { sideways, story_after }
+import ./opposites
+import ./verbs
 
 test "a word with no opposite in the way that it's used is left alone" {
   story = each(
@@ -22,4 +24,104 @@ test "the same words turn where they're used as their opposites are" {
 test "a verb that's spelled like a quality turns into a verb" {
   expect sideways("Zoe has shut the gate.") == "Zoe has opened the gate."
   expect sideways("The dog has scared Mia.") == "The dog has comforted Mia."
+}
+
+// Where a sentence is written mustn't matter.
+type Setting = told | spoken | added_upside_down
+
+fn expect_turn(setting: Setting, typed: Str, turned: Str) {
+  match setting {
+    :told => expect sideways(typed) == turned
+    :spoken => expect sideways("Mia said, \"{typed}\"") == "Mia said, \"{turned}\""
+    :added_upside_down => expect story_after(["sideways", typed, "home"]) == turned
+  }
+}
+
+// No other word in these frames has an opposite.
+fn expect_in_frame(setting: Setting, frame: Str, word: Str, turned: Str) {
+  expect_turn(setting, frame.replace("_", word), frame.replace("_", turned))
+}
+
+fn as_verb(word: Str, form: verbs.Form) -> Text {
+  base = verbs.base_of(word) else return word
+  verbs.twin(base, form)?.text else word
+}
+
+const verbs_with_opposites = ["catch", "help", "like", "leave", "open", "shut", "scare", "lose"]
+
+test "every quality turns where it's a quality, and nowhere else" {
+  setting = each(Setting.all)
+  for word, opposite in opposites.qualities {
+    for frame in ["It was _.", "Tom looks very _.", "We saw the _ hat."] {
+      expect_in_frame(setting, frame, word, opposite)
+    }
+
+    expect_in_frame(setting, "Tom said _.", word, word)
+    if not verbs.is_past(word) or verbs.is_form(word, :base) {
+      expect_in_frame(setting, "We will _ the gate.", word, as_verb(word, :base))
+    }
+  }
+}
+
+test "a verb turns into a verb of the same form, wherever it's a verb" {
+  setting = each(Setting.all)
+  base = each(verbs_with_opposites)
+  frames: List<(Str, verbs.Form)> = [
+    ("We _ the dog.", :base),
+    ("Tom wants to _ it.", :base),
+    ("We made Tom _ the dog.", :base),
+    ("We jump and _ the dog.", :base),
+    ("The cat _ Tom.", :third_person),
+    ("We saw the cat that _ Tom.", :past),
+    ("Zoe has _ Tom.", :participle),
+    ("Zoe must have _ the gate.", :participle),
+    ("Zoe has jumped and _ it.", :participle),
+    ("Tom was _ by Zoe.", :participle),
+    ("Zoe is _ Tom.", :ing),
+  ]
+  for (frame, form) in frames {
+    word = verbs.conjugate(base, form)
+    expect_in_frame(setting, frame, word, as_verb(word, form))
+  }
+}
+
+test "a verb's spelling doesn't turn it where no verb can stand" {
+  setting = each(Setting.all)
+  word = verbs.conjugate(each("catch", "help", "like", "push", "love"), each(:base, :third_person))
+  frames = [
+    "We played _.",
+    "The dog needs _.",
+    "Tom asked for _.",
+    "We had a game of _.",
+    "Tom saw the big _.",
+    "Zoe showed Tom _.",
+    "We played tag and _.",
+  ]
+  for frame in frames {
+    expect_turn(setting, frame.replace("_", word), frame.replace("_", word).replace("big", "small"))
+  }
+}
+
+test "a quality that's also a noun is left alone where it's a noun" {
+  setting = each(Setting.all)
+  word = each("fun", "magic", "light", "dark", "cold", "good")
+  frames = [
+    "We had _.",
+    "We did it for _.",
+    "It was so much _.",
+    "We had _ last week.",
+    "We saw the _.",
+  ]
+  for frame in frames { expect_in_frame(setting, frame, word, word) }
+}
+
+test "like is a verb only after its doer" {
+  story = each("Tom looks", "We jump", "It was", "The cat jumps", "We play games", "Tom has a hat")
+  expect_in_frame(each(Setting.all), "{story} _ that one.", "like", "like")
+}
+
+test "left and right are directions after a verb" {
+  verb = each("turned", "looked", "swung", "turns", "will hop", "glomped")
+  word = each("left", "right", "left and right", "right and left")
+  expect_in_frame(each(Setting.all), "The girl {verb} _.", word, word)
 }
