@@ -11,9 +11,6 @@ pub data Before { verb: Str, helped_form: verbs.Form?, doer: Traits? }
 const coordinating = set("and but or so then yet")
 const subordinating = set("because when while before after until as since if although though")
 
-const reporting =
-  set("say think know hope wish believe decide remember forget pretend see hear notice")
-
 pub fn is_conjunction(key: Str) -> Bool { coordinating.has(key) or subordinating.has(key) }
 
 // The link that starts here, and the place where the next clause starts.
@@ -51,9 +48,7 @@ pub fn link_at(sentence: [Token], at: Int, before: Before) -> (Link, Int)? {
 // as in "Mia thought Tom was silly" and not "When Mia fell she cried".
 fn runs_on(sentence: [Token], at: Int, before: Before) -> Bool? {
   is_subject = key_at(sentence, at) is "i" | "he" | "she" | "we" | "they"
-  is_reported = key_at(sentence, at - 1) == before.verb
-    and verbs.base_of(before.verb) is some(base)
-    and reporting.has(base)
+  is_reported = key_at(sentence, at - 1) == before.verb and verbs.is_reporting(before.verb)
   is_awaited =
     subordinating.has(key_at(sentence, 0)) and class(key_at(sentence, at - 1)) is not :preposition
   if not (is_subject or is_reported or is_awaited) or not starts_clause(sentence, at) {
@@ -75,7 +70,8 @@ fn shares_doer(sentence: [Token], from: Int, before: Before) -> Bool {
   doer = before.doer else return false
   at = phrases.skip_adverbs(sentence, from)
   key = key_at(sentence, at)
-  if phrases.is_name(sentence, at)
+  if key == ""
+      or sentence[at].usage is not :verb(_) | :helper
       or (before.helped_form is some(form) and verbs.is_form(key, form)) {
     return false
   }

@@ -33,7 +33,7 @@ const things = set("""
   car bus boat box bag book hat coat shoe sock boot hand foot head knee nose tail hair tooth apple
   egg cake cookie biscuit sweet sandwich ice cream juice milk bone food lunch dinner breakfast tea
   drink snack game race tag football song story picture present hug kiss push trick bed dress
-  building string ring thing sled shed seed
+  building string ring thing sled shed seed light cross tire
   """)
 
 const times = set("""
@@ -178,6 +178,7 @@ fn is_name(token: Token, is_first: Bool, next: Str) -> Bool {
     verbs.is_form(next, :past) or verbs.is_form(next, :third_person) or verbs.is_helper(next)
   if is_listed { return has_verb or not verbs.is_helper(key) }
   if is_known(key) or verbs.is_form(key, :ing) or class is not :open | :quality { return false }
+  if verbs.takes_quality(key) { return false }  // "Turn left"
   if is_plural(key) { return verbs.is_form(next, :third_person) or next == "was" }
   if class is :quality { has_verb and not is_known(next) } else { has_verb or not is_verb }
 }

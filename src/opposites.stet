@@ -61,17 +61,18 @@ const times = pairs("""
   before/after earlier/later first/last morning/evening beginning/end sunrise/sunset dawn/dusk
   """)
 
-// The twin of a word that names something. "A light" and "a magic" have none.
-pub fn of_noun(key: Str) -> Twin? {
+// There's a lookup for each kind of word, so "light" has a twin as a quality and none as a noun.
+pub fn of_noun(key: Str) -> Twin? { twin_in(nouns, key) }
+
+pub fn of_quality(key: Str) -> Twin? { twin_in(qualities, key) }
+
+pub fn of_small_word(key: Str) -> Twin? { twin_in(adverbs, key) else twin_in(prepositions, key) }
+
+fn twin_in(kind: Map<Text, Text>, key: Str) -> Twin? {
   if times.get(key) is some(text) { return Twin { text, way: :time } }
-  Twin { text: try nouns.get(key), way: :opposites }
+  Twin { text: try kind.get(key), way: :opposites }
 }
 
-pub fn of_word(key: Str) -> Twin? {
-  text = qualities.get(key) else adverbs.get(key) else prepositions.get(key)
-  if text is some(found) { Twin { text: found, way: :opposites } } else { of_noun(key) }
-}
-
-expect of_word("small") == Twin { text: "big", way: :opposites }
-expect of_word("morning") == Twin { text: "evening", way: :time }
-expect of_word("purple") is none and of_noun("light") is none
+expect of_quality("small") == Twin { text: "big", way: :opposites }
+expect of_noun("morning") == Twin { text: "evening", way: :time }
+expect of_quality("purple") is none and of_noun("light") is none

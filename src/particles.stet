@@ -1,8 +1,8 @@
 // Verbs in two parts, such as "woke up" and "picked the ball up".
-import ./opposites
 import ./phrases
 import ./story { Twin }
 import ./tokens { Token, key_at }
+import ./usage
 import ./verbs
 import ./words { set }
 
@@ -40,6 +40,6 @@ pub fn of_verb(sentence: [Token], verb_at: Int, form: verbs.Form) -> Particle? {
 
   is_completing = (key == "up" and completed_by_up.has(base)) or (base, key) == ("knock", "over")
   if not is_completing and key is not "up" | "down" | "away" { return none }
-  twin = if is_completing { none } else { opposites.of_word(key) }
+  twin = if is_completing { none } else { usage.twin(sentence[at]) }
   Particle { at, twin, verb_twin: verbs.twin(base, form), is_movable }
 }

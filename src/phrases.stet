@@ -5,6 +5,7 @@ import ./nouns
 import ./opposites
 import ./story { Form, Joint, Pronoun, Traits, Twin, Word }
 import ./tokens { Token, key_at }
+import ./usage
 import ./verbs
 import ./words { class }
 
@@ -28,7 +29,9 @@ pub fn doer_at(sentence: [Token], at: Int, is_eager: Bool) -> Found? {
   found = try phrase_at(sentence, at, :subject)
   first = key_at(sentence, at)
   if found.end == at + 1 and first is "me" | "him" | "her" | "us" | "them" { return none }
-  verb = key_at(sentence, skip_adverbs(sentence, found.end))
+  token = try sentence.get(skip_adverbs(sentence, found.end))
+  if token.is_spoken or usage.only_looks_like_verb(token) { return none }
+  verb = token.key
   takes_plural = found.traits.is_plural or found.traits.pronoun is some(:i | :you)
   is_likely = verbs.is_form(verb, :base)
     or verbs.is_form(verb, :third_person)
@@ -158,9 +161,7 @@ fn noun_at(sentence: [Token], at: Int, place: Place, is_owned: Bool) -> (Mention
   owner = nouns.owner_in(sentence[head].key)
   key = owner else sentence[head].key
   var mention = Mention { form, traits: nouns.traits_of_noun(key) }, end = head + 1
-  for token in sentence[start..head] {
-    mention.words.push(word(token, opposites.of_word(token.key)))
-  }
+  for token in sentence[start..head] { mention.words.push(word(token, usage.twin(token))) }
 
   text = nouns.owner_in(sentence[head].text) else sentence[head].text
   mention.words.push(word(Token { text, key }, opposites.of_noun(key)))
@@ -242,7 +243,7 @@ fn find_head(sentence: [Token], start: Int, place: Place, is_owned: Bool) -> Int
   is_verb = not nouns.is_known(key)
     and (verbs.base_of(key) is not none or verbs.is_past(key) or key.ends_with("ing"))
   if not has_determiner {
-    if not is_open(sentence, at) or is_verb { return none }
+    if not is_open(sentence, at) or is_verb or is_noun_used_as_verb(sentence, at) { return none }
   } else if at > qualities_start {
     // "The light fell" and "the big one" end at their last quality.
     is_event = is_verb and verbs.is_past(key) and not is_open(sentence, at + 1)
@@ -256,9 +257,15 @@ fn find_head(sentence: [Token], start: Int, place: Place, is_owned: Bool) -> Int
   at
 }
 
+// As in "made Tom lie down". It takes more than this to tell what "swings and slides" are.
+fn is_noun_used_as_verb(sentence: [Token], at: Int) -> Bool {
+  sentence[at].usage is :verb(:base)
+    or (sentence[at].usage is :verb(:third_person) and key_at(sentence, at - 1) is not "and" | ",")
+}
+
 fn is_modifier(sentence: [Token], at: Int, first: Int) -> Bool {
   key = key_at(sentence, at)
-  if is_name(sentence, at) { return false }
+  if key == "" or is_name(sentence, at) or sentence[at].usage is :verb(_) { return false }
   if key is "and" | "," {
     return at > first and class(key_at(sentence, at + 1)) is :quality
   }
@@ -284,9 +291,8 @@ fn goes_on(sentence: [Token], at: Int, place: Place) -> Bool {
   if kind is :person | :animal and follows_giving(sentence, at) { return false }
   if verbs.is_past(next) { return false }
   if place is :subject and nouns.is_plural(next) {
-    after = key_at(sentence, at + 2)
-    return verbs.can_follow_doer(after, true)
-      or (nouns.is_known(next) and verbs.base_of(next) is none)
+    if verbs.base_of(next) is not none { return sentence[at + 1].usage is :noun }
+    return nouns.is_known(next) or verbs.can_follow_doer(key_at(sentence, at + 2), true)
   }
 
   nouns.is_known(next) or not (verbs.base_of(next) is not none or next.ends_with("ing"))

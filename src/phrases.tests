@@ -1,4 +1,6 @@
-fn words_of(line: Str) -> List<Token> { nouns.settle_capitals(tokens.sentences(line)[0].tokens) }
+fn words_of(line: Str) -> List<Token> {
+  usage.mark(nouns.settle_capitals(tokens.sentences(line)[0].tokens))
+}
 
 fn doer(line: Str) -> Text? {
   sentence = words_of(line)

@@ -4,12 +4,12 @@ import ./cast
 import ./links
 import ./nouns
 import ./openers
-import ./opposites
 import ./particles { Particle }
 import ./phrases { Found }
 import ./scene { Role, Scene }
 import ./story { Case, Character, Clause, Link, Phrase, Piece, Sentence, Twin, Verb, Word }
 import ./tokens { Token, Typed, key_at }
+import ./usage
 import ./verbs
 import ./words { class }
 
@@ -26,15 +26,36 @@ pub fn read(typed: Typed, earlier: [Sentence], edit characters: List<Character>)
     body.remove_range(0, size)
   }
 
+  unquoted = usage.mark(unquote(body))
+  for at, token in unquoted { body[at].usage = token.usage }
   is_question = ending.contains("?")
     or (verbs.is_helper(key_at(body, 0)) and key_at(body, 0) is not "do" | "don't" | "have")
-  var reader = Reader { tokens: body, scene: Scene.after(earlier), is_question }
+  var reader = Reader { tokens: body, unquoted, scene: Scene.after(earlier), is_question }
   reader.read_clauses(edit characters, edit sentence)
   sentence
 }
 
+// Makes each speech a sentence of its own, between its quotation marks.
+fn unquote(sentence: [Token]) -> List<Token> {
+  var unquoted = List<Token>()
+  for part in sentence.chunks_by(token => is_spoken_word(token)) {
+    unquoted += if is_spoken_word(part[0]) {
+      nouns.settle_capitals(part.map(token => Token { ..token, is_spoken: false }))
+    } else {
+      copy part
+    }
+  }
+
+  unquoted
+}
+
+fn is_spoken_word(token: Token) -> Bool {
+  token.is_spoken and (token.mark is none or token.key == ",")
+}
+
 type Reader {
   tokens: List<Token>,
+  unquoted: List<Token>,  // the same, for looking inside speech
   scene: Scene,
   is_question: Bool,
   at: Int = 0,
@@ -155,7 +176,7 @@ fn Reader.read_helped_verbs(edit self) {
       and phrases.is_open(@tokens, at)
       and not nouns.is_known(key)
     form = forms.first_where(each => is_new_verb or verbs.is_form(key, each)) else return
-    if form is not :base and class(key) is :quality { return }
+    if usage.only_looks_like_verb(@tokens[at]) { return }
     while @at < at { @take_word() }
     @take_verb(form)
   }
@@ -272,7 +293,8 @@ fn Reader.take_first_verb(edit self) {
   if verbs.agreeing_helper(token.key) is some((singular, plural)) {
     @keep(:verb(Verb { singular: Word { text: singular }, plural: Word { text: plural } }))
   } else if verbs.is_helper(token.key) or verbs.is_past(token.key) {
-    @keep(:word(words.word(token, @verb_twin(:past))))
+    is_base = token.usage is :verb(:base)  // as in "we jump and shut it"
+    @keep(:word(words.word(token, @verb_twin(if is_base { :base } else { :past }))))
   } else {
     is_singular = nouns.is_plural(token.key)  // "swings" is spelled the same either way
     base = if is_singular { verbs.guess_base(token.key) } else { token.key }
@@ -295,7 +317,7 @@ fn Reader.take_verb(edit self, form: verbs.Form) {
 }
 
 fn Reader.verb_twin(edit self, form: verbs.Form) -> Twin? {
-  if particles.of_verb(@tokens, @at, form) is some(particle) {
+  if particles.of_verb(@unquoted, @at, form) is some(particle) {
     @particle = particle
     return particle.verb_twin
   }
@@ -311,8 +333,7 @@ fn Reader.take_word(edit self) {
     return @keep(if particle.is_movable { :particle(word) } else { :word(word) })
   }
 
-  var twin = opposites.of_word(token.key)
-  if twin is none and verbs.likeliest_form(token.key) is some(form) { twin = @verb_twin(form) }
+  twin = if token.usage is :verb(form) { @verb_twin(form) } else { usage.twin(token) }
   @keep(:word(words.word(token, twin)))
 }
 

@@ -1,12 +1,14 @@
 // Splits a typed line into sentences, and each sentence into words and punctuation marks.
 import unicode
 import ./story { Attachment }
+import ./usage { Usage }
 
 pub data Token {
   text: Text,
   key: Text,  // in lower case and with plain apostrophes, for looking it up
   mark: Attachment? = none,
   is_spoken: Bool = false,  // inside quotation marks, or one of them
+  usage: Usage = :unsettled,
 }
 
 // One sentence, exactly as it was typed, and its tokens.
@@ -154,7 +156,7 @@ fn expand_contraction(token: Token) -> List<Token> {
   [Token { text: pronoun, key: pronoun }, Token { text: verb, key: verb }]
 }
 
-table contracted_verb(ending: Str) -> Str? {
+pub table contracted_verb(ending: Str) -> Str? {
   "m"  => "am"
   "s"  => "is"
   "re" => "are"

@@ -57,7 +57,7 @@ test "every quality turns where it's a quality, and nowhere else" {
     }
 
     expect_in_frame(setting, "Tom said _.", word, word)
-    if not verbs.is_past(word) or verbs.is_form(word, :base) {
+    if verbs.is_form(word, :base) or not (verbs.is_past(word) or verbs.is_form(word, :ing)) {
       expect_in_frame(setting, "We will _ the gate.", word, as_verb(word, :base))
     }
   }
@@ -67,11 +67,13 @@ test "a verb turns into a verb of the same form, wherever it's a verb" {
   setting = each(Setting.all)
   base = each(verbs_with_opposites)
   frames: List<(Str, verbs.Form)> = [
-    ("We _ the dog.", :base),
+    ("We _ the dog.", if base == "shut" { :past } else { :base }),
+    ("We don't _ the dog.", :base),
     ("Tom wants to _ it.", :base),
     ("We made Tom _ the dog.", :base),
     ("We jump and _ the dog.", :base),
     ("The cat _ Tom.", :third_person),
+    ("Who _ cake?", :third_person),
     ("We saw the cat that _ Tom.", :past),
     ("Zoe has _ Tom.", :participle),
     ("Zoe must have _ the gate.", :participle),
@@ -93,13 +95,11 @@ test "a verb's spelling doesn't turn it where no verb can stand" {
     "The dog needs _.",
     "Tom asked for _.",
     "We had a game of _.",
-    "Tom saw the big _.",
+    "Tom saw a red _.",
     "Zoe showed Tom _.",
     "We played tag and _.",
   ]
-  for frame in frames {
-    expect_turn(setting, frame.replace("_", word), frame.replace("_", word).replace("big", "small"))
-  }
+  for frame in frames { expect_in_frame(setting, frame, word, word) }
 }
 
 test "a quality that's also a noun is left alone where it's a noun" {
@@ -124,4 +124,29 @@ test "left and right are directions after a verb" {
   verb = each("turned", "looked", "swung", "turns", "will hop", "glomped")
   word = each("left", "right", "left and right", "right and left")
   expect_in_frame(each(Setting.all), "The girl {verb} _.", word, word)
+}
+
+test "a word is left alone where the sentence doesn't settle how it's used" {
+  story = each(
+    "Zoe has scared children.",
+    "The swing was broken.",
+    "The dog howls like a wolf.",
+    "There was one cake left.",
+  )
+  expect_turn(each(Setting.all), story, story)
+}
+
+test "a small word is left alone where it's used as something else" {
+  story =
+    each("Tom had no shoes.", "The game was over.", "Tom hid in the well.", "Turn right here.")
+  expect_turn(each(Setting.all), story, story)
+  expect sideways("Tom said no. Mia sang well. Zoe was pretty happy.")
+    == "Tom said yes. Mia sang badly. Zoe was pretty sad."
+}
+
+test "an order and a contraction have their verbs too" {
+  expect sideways(`"Don't push! Shut the gate! I'm sorry, I've lost it," said Mia.`)
+    == `"Don't pull! Open the gate! I'm glad, I've found it," said Mia.`
+  expect sideways(`"Turn left! Let's play catch!" said Mia.`)
+    == `"Turn left! Let's play catch!" said Mia.`
 }

@@ -22,21 +22,22 @@ const irregular_list = """
   speak/spoke/spoken spend/spent spin/spun stand/stood steal/stole/stolen stick/stuck sting/stung
   sweep/swept swim/swam/swum swing/swung take/took/taken teach/taught tear/tore/torn tell/told
   think/thought throw/threw/thrown understand/understood wake/woke/woken wear/wore/worn win/won
-  write/wrote/written
+  write/wrote/written light/lit mean/meant upset/upset
   """
 
 const regular_list = """
-  agree answer appear arrive ask attack bake bark believe blame boo borrow bounce brush bump call
-  carry chase cheer chew clap clean climb close comfort cook copy count cover crash crawl creak cry
-  cuddle dance decide defend depart destroy disagree disappear dislike dress drop empty end enjoy
-  enter escape fetch fill finish fix float follow frighten frown giggle gobble grab grin growl hand
-  happen hate help hinder hop hope hug hurry invite jump kick kiss knock land laugh learn lick lift
-  like listen live lock look love lower melt mend mess miss move need nibble notice offer open pack
-  paint pass pat pick pinch play point poke pop pour pretend pull push race rain raise reach remember
-  rescue roar roll save scare score scratch scream seem share shout sigh skip slip smell smile sneeze
-  sniff snow sob sound splash squash start stay stop stroke surprise swallow switch tag talk taste
-  tease thank tickle tidy tie toss touch trick trip try turn unlock unpack untie use vanish visit
-  wag wait walk want wash watch wave whisper wish wobble wonder work yawn yell
+  agree answer appear arrive ask attack bake bark believe blame boo bore borrow bounce brush bump
+  call calm carry chase cheer chew clap clean clear climb close comfort cook cool copy count cover
+  crash crawl creak cross cry cuddle dance decide defend depart destroy dirty disagree disappear
+  dislike dream dress drop dry empty end enjoy enter escape excite fetch fill finish fix float
+  follow frighten frown giggle gobble grab grin growl guess hand happen hate help hinder hop hope
+  hug hurry invite jump kick kiss knock land laugh learn lick lift like listen live lock look love
+  lower melt mend mess miss move need nibble notice offer open pack paint pass pat pick pinch play
+  please point poke pop pour pretend pull push race rain raise reach remember rescue roar roll save
+  scare score scratch scream seem share shout sigh skip slip slow smell smile sneeze sniff snow sob
+  sound splash squash start stay stop stroke surprise swallow switch tag talk tame taste tease thank
+  tickle tidy tie tire toss touch trick trip try turn unlock unpack untie use vanish visit wag wait
+  walk want warm wash watch wave wet whisper wish wobble wonder work yawn yell
   """
 
 const opposite_verbs = opposites.pairs("""
@@ -194,6 +195,22 @@ pub fn is_linking(key: Str) -> Bool {
   is_be(key)
     or base_of(key) is some("become" | "seem" | "look" | "feel" | "sound" | "smell" | "taste")
 }
+
+// So can these, as in "got cross" and "went dark".
+pub fn takes_quality(key: Str) -> Bool {
+  is_linking(key) or base_of(key) is some("get" | "go" | "come" | "turn" | "grow" | "stay" | "keep")
+}
+
+// These can be followed by someone and what they do, as in "made Tom cry".
+pub fn takes_doing(key: Str) -> Bool {
+  base_of(key) is some("make" | "let" | "help" | "see" | "hear" | "watch" | "feel" | "notice")
+}
+
+// These can be followed by a whole clause, as in "thought Tom hid".
+const reporting =
+  set("say think know hope wish believe decide remember forget pretend see hear notice")
+
+pub fn is_reporting(key: Str) -> Bool { base_of(key) is some(base) and reporting.has(base) }
 
 // The forms that can follow a helper, as in "was chasing", "had chased" and "will chase".
 pub fn helped_forms(helper: Str) -> List<Form> {
