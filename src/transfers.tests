@@ -1,4 +1,5 @@
 import ./helpers { sideways, story_after }
+import ./verbs
 
 test "to and from turn with their verb" {
   expect sideways("Mia threw the ball to Tom.") == "Mia caught the ball from Tom."
@@ -21,4 +22,77 @@ test "a sentence that's added upside down comes home with the same repairs" {
   added = "Mia caught the ball from Tom. We had fun."
   expect story_after(["Ben sang.", "sideways", "forwards", added, "home"])
     == "Ben sang. Tom threw the ball to Mia. We had fun."
+}
+
+table Transfer | verb: Str | word: Str | opposite: Str | opposite_word: Str {
+  throw_to     | "throw"   | "to"      | "catch"       | "from"
+  throw_at     | "throw"   | "at"      | "catch"       | "from"
+  give         | "give"    | "to"      | "take"        | "from"
+  sell         | "sell"    | "to"      | "buy"         | "from"
+  catch_from   | "catch"   | "from"    | "throw"       | "to"
+  take_from    | "take"    | "from"    | "give"        | "to"
+  buy          | "buy"     | "from"    | "sell"        | "to"
+}
+
+table Frame | text: Str                       | form: verbs.Form {
+  past      | "Mia _."                        | :past
+  present   | "Mia _."                        | :third_person
+  plural    | "We _."                         | :base
+  ongoing   | "Mia is _."                     | :ing
+  perfect   | "Mia has _."                    | :participle
+  future    | "Mia won't _."                  | :base
+  wanted    | "Mia wanted to _."              | :base
+  made      | "Dad made Mia _."               | :base
+  kept      | "Mia kept _."                   | :ing
+  second    | "Mia hopped to the gate and _." | :past
+  asked     | "Did Mia _?"                    | :base
+  ordered   | "Please _!"                     | :base
+  spoken    | `Mia said, "I _."`              | :past
+}
+
+const things = ["it", "the ball", "her sweets", "a bag of apples", "it back", "the bat and ball"]
+const ends = ["Tom", "us", "the dog", "her mum", "Ben and Zoe", "the shop next door"]
+
+// Each has a "to", an "at" or a "from" that isn't the verb's.
+const tails = [
+  "",
+  " to keep",
+  " at the park",
+  " at playtime",
+  " at last",
+  " next to the slide",
+  " on the way to school",
+  " and then Ben hopped to the gate",
+  " to tickle Ben",
+  " when Ben hopped from the wall",
+]
+
+fn pick(choices: [Str], number: u8) -> Str { choices[Int(number) % choices.size] }
+
+test "a verb's own preposition turns with it in any form, and no other does" (
+  thing: u8,
+  end: u8,
+  has_end: Bool,
+  tail: u8,
+  is_added_upside_down: Bool,
+) {
+  for transfer in Transfer.all {
+    for frame in Frame.all {
+      sides = [(transfer.verb, transfer.word), (transfer.opposite, transfer.opposite_word)]
+      lines = sides.map(((verb, word)) => {
+        way = if has_end { " {word} {pick(ends, end)}" } else { "" }
+        event = "{verbs.conjugate(verb, frame.form)} {pick(things, thing)}{way}{pick(tails, tail)}"
+        frame.text.replace("_", event)
+      })
+
+      typed = lines[0][..]
+      moves = if is_added_upside_down {
+        ["sideways", typed, "home"]
+      } else {
+        [typed, "sideways", ""]
+      }
+
+      expect story_after(moves) == lines[1]
+    }
+  }
 }
