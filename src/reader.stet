@@ -9,6 +9,7 @@ import ./phrases { Found }
 import ./scene { Role, Scene }
 import ./story { Case, Character, Clause, Link, Phrase, Piece, Sentence, Twin, Verb, Word }
 import ./tokens { Token, Typed, key_at }
+import ./transfers
 import ./usage
 import ./verbs
 import ./words { class }
@@ -59,7 +60,8 @@ type Reader {
   scene: Scene,
   is_question: Bool,
   at: Int = 0,
-  particle: Particle? = none,  // of the latest verb that has one
+  particle: Particle? = none,            // of the latest verb that has one
+  prepositions: Map<Int, Twin> = Map(),  // those that turn with their verbs, by place
   // The rest are about the clause that's being read.
   clause: Clause = Clause { pieces: [] },
   verb: Text = "",                  // the latest one, as it was written
@@ -317,12 +319,19 @@ fn Reader.take_verb(edit self, form: verbs.Form) {
 }
 
 fn Reader.verb_twin(edit self, form: verbs.Form) -> Twin? {
+  own_twin = verbs.twin(try verbs.base_of(@tokens[@at].key), form)
+  var twin = own_twin
   if particles.of_verb(@unquoted, @at, form) is some(particle) {
     @particle = particle
-    return particle.verb_twin
+    twin = particle.verb_twin
   }
 
-  verbs.twin(try verbs.base_of(@tokens[@at].key), form)
+  // "Took off" becomes "put on", which has no use for a "to".
+  if twin == own_twin {
+    for (at, turned) in transfers.prepositions_of(@unquoted, @at) { @prepositions[at] = turned }
+  }
+
+  twin
 }
 
 fn Reader.take_word(edit self) {
@@ -333,6 +342,7 @@ fn Reader.take_word(edit self) {
     return @keep(if particle.is_movable { :particle(word) } else { :word(word) })
   }
 
+  if @prepositions.get(@at) is some(turned) { return @keep(:word(words.word(token, turned))) }
   twin = if token.usage is :verb(form) { @verb_twin(form) } else { usage.twin(token) }
   @keep(:word(words.word(token, twin)))
 }

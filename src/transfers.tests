@@ -51,7 +51,7 @@ table Frame | text: Str                       | form: verbs.Form {
 }
 
 const things = ["it", "the ball", "her sweets", "a bag of apples", "it back", "the bat and ball"]
-const ends = ["Tom", "us", "the dog", "her mum", "Ben and Zoe", "the shop next door"]
+const ends = ["Tom", "us", "the dog", "her mum", "Ben and Zoe", "the boy next door"]
 
 // Each has a "to", an "at" or a "from" that isn't the verb's.
 const tails = [
@@ -95,4 +95,23 @@ test "a verb's own preposition turns with it in any form, and no other does" (
       expect story_after(moves) == lines[1]
     }
   }
+}
+
+test "each thing that's handed over has its own preposition" {
+  expect sideways("Mia gave a cake to Tom and a lolly to Zoe.")
+    == "Mia took a cake from Tom and a lolly from Zoe."
+  expect sideways("Mia gave the key to the shed to Tom.")
+    == "Mia took the key to the shed from Tom."
+  expect sideways("Mia gave her skipping rope to little Tom.")
+    == "Mia took her skipping rope from big Tom."
+  expect sideways("The ball was thrown to Tom.") == "The ball was caught from Tom."
+  expect sideways("Lily took the ball away from Max.") == "Lily gave the ball away to Max."
+}
+
+test "a preposition stays if it says something else, or the verb turns in two parts" {
+  expect sideways("Mia gave Tom a ticket to the zoo.") == "Mia took Tom a ticket to the zoo."
+  expect sideways("Mia threw a stick to distract Rex.") == "Mia caught a stick to distract Rex."
+  expect sideways("Mia threw it to Tom and Zoe at the gate.")
+    == "Mia caught it from Tom and Zoe at the gate."
+  expect sideways("Mia took off a hat from Spain.") == "Mia put on a hat from Spain."
 }

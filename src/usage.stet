@@ -105,6 +105,7 @@ fn Marker.usage_at(self, at: Int) -> Usage {
   key = @key(at)
   if key == "" or @sentence[at].mark is not none { return :other }
   if phrases.is_name(@sentence, at) and not key.contains("'") { return :name }
+  if @after is :article and key == "can" { return :noun }
   if helper_in(key) is not none { return :helper }
   if class(key) is :adverb { return @small_word_usage(at) }
 
@@ -187,7 +188,10 @@ fn Marker.is_new_verb(self, at: Int) -> Bool {
   key = @key(at)
   is_verbs_place =
     @after is :subject | :to or (@after is :helper and verbs.helped_forms(@verb) is [:base])
-  if class(key) is :quality { return is_verbs_place and @has_object(at) }
+  if class(key) is :quality {
+    return is_verbs_place and @has_object(at) and not @is_before_noun(at)
+  }
+
   follows_doer = @verb == ""
     and (@after is :subject and @last != "that" or @after is :noun and @last_usage is :name)
   follows_doer and @is_open(at) and not nouns.is_known(key)
@@ -262,7 +266,8 @@ fn Marker.is_verb_after_noun(self, at: Int, form: Form) -> Bool {
       and (form is :past or nouns.is_plural(@last))
   }
 
-  if form is not :base | :third_person { return true }
+  is_owned = @last == "her" and @is_open(at + 1) and not verbs.takes_doing(@verb)
+  if form is not :base | :third_person { return not is_owned }
 
   // A noun may go on, as in "the rope swing" and "the bike rides were fun".
   is_whole = is_someone or nouns.is_plural(@last)
