@@ -15,3 +15,81 @@ test "the verb stays between them" {
 test "a name moves with its capitals" {
   expect forwards("Miss Green helped me.") == "I helped Miss Green."
 }
+
+// Each is written as it is in the middle of a sentence.
+const singulars = [
+  "Mia",
+  "Miss Green",
+  "Miss Little",
+  "Mrs. May",
+  "Dr Read",
+  "Aunt Sally",
+  "King Kong",
+  "Little Red Riding Hood",
+  "Snow White",
+  "Miss Green's dog",
+  "my dog",
+  "the girl",
+  "the rope swing",
+  "a game of catch",
+  "a box of paints",
+  "a cup of orange",
+  "a game of hide and seek",
+  "hide and seek",
+]
+
+const plurals = ["the monkey bars", "Tom and Miss Green", "two scared cats", "my games of chase"]
+
+table Action | one: Str        | many: Str {
+  loves      | "loves"         | "love"
+  played     | "played"        | "played"
+  looks_like | "looks like"    | "look like"
+  jumps_like | "jumps like"    | "jump like"
+  has_scared | "has scared"    | "have scared"
+  has_lost   | "has lost"      | "have lost"
+  has_upset  | "has upset"     | "have upset"
+  is_good_at | "is good at"    | "are good at"
+  took_turns | "took turns at" | "took turns at"
+}
+
+fn sentence(doer: Str, action: Action, receiver: Str) -> Text {
+  verb = if plurals.has(doer) { action.many } else { action.one }
+  "{doer[..1].upper_ascii()}{doer[1..]} {verb} {receiver}."
+}
+
+test "any doer and receiver change places whole, with any verb between them" {
+  action = each(Action.all)
+  other = each("Zoe", "the monkey bars")
+  for one in singulars[..] + plurals {
+    if one == other { continue }
+    expect forwards(sentence(one, action, other)) == sentence(other, action, one)
+    expect forwards(sentence(other, action, one)) == sentence(one, action, other)
+  }
+}
+
+const awkward = [
+  "one of the dogs",
+  "some of the cake",
+  "half the cake",
+  "more cake",
+  "so much cake",
+  "cake or jelly",
+  "frozen peas",
+  "tag and catch",
+  "catch and tag",
+  "the cake she made",
+  "the cake that Tom made",
+  "the dog Tom found",
+  "the boy who pushed Tom",
+  "the girl next to Tom",
+  "Winnie the Pooh",
+  "push and pull",
+]
+
+test "a doer or a receiver that's hard to make out moves whole or not at all" {
+  one = each(awkward)
+  for (doer, receiver) in [(one, "Zoe"[..]), ("Zoe"[..], one)] {
+    typed = sentence(doer, :played, receiver)
+    expect [typed, sentence(receiver, :played, doer)].has(forwards(typed))
+  }
+}
