@@ -146,7 +146,7 @@ pub fn settle_capitals(sentence: [Token]) -> List<Token> {
   for at, token in sentence {
     is_letter = token.text == "A" and tokens.key_at(sentence, at - 1) is "an" | "the"
     if token.is_spoken or token.mark is not none or is_letter { continue }
-    if token.key == "i" or is_name(token, at == 0, sentence.get(at + 1)?.key else "") {
+    if token.key == "i" or is_name(sentence, at) {
       if not token.is_capitalized() {
         settled[at].text = words.capitalize(unicode.lower(token.text))
       }
@@ -158,8 +158,11 @@ pub fn settle_capitals(sentence: [Token]) -> List<Token> {
   settled
 }
 
-fn is_name(token: Token, is_first: Bool, next: Str) -> Bool {
+fn is_name(sentence: [Token], at: Int) -> Bool {
+  token = sentence[at]
   key = owner_in(token.key) else token.key
+  before = tokens.key_at(sentence, at - 1)
+  next = sentence.get(at + 1)?.key else ""
   class = words.class(key)
   if class is :determiner | :preposition | :small_word or pronoun_of(key) is not none {
     return false
@@ -168,17 +171,49 @@ fn is_name(token: Token, is_first: Bool, next: Str) -> Bool {
   is_listed = girls_names.has(key) or boys_names.has(key)
   is_verb = verbs.base_of(key) is not none or verbs.is_helper(key)
   if tokens.is_title(key) and not is_verb { return true }
+  if tokens.is_title(before) and (before != "miss" or sentence[at - 1].is_capitalized()) {
+    // "Mrs. May" and "mr green", but not "Miss helped".
+    is_word = class is :open | :quality and not is_verb and not verbs.is_past(key)
+    if token.is_capitalized() or (is_word and before != "miss") { return true }
+  }
+
   if not token.is_capitalized() { return is_listed and not is_known(key) and not is_verb }
-  if not is_first {
-    return is_listed or not (verbs.is_form(key, :past) or verbs.is_helper(key))
+  if at > 0 {
+    is_object = verbs.is_past(before) and not sentence[at - 1].is_capitalized()  // "pushed Drew"
+    return is_listed or is_object or not (verbs.is_form(key, :past) or verbs.is_helper(key))
   }
 
   // Any first word has a capital, so we need more to go on.
   has_verb =
     verbs.is_form(next, :past) or verbs.is_form(next, :third_person) or verbs.is_helper(next)
   if is_listed { return has_verb or not verbs.is_helper(key) }
+  if key == "miss" {
+    return words.class(next) is not :determiner and pronoun_of(next) is none
+  }
+
+  if sentence.get(1) is some(second) and begins_name(key, second) { return true }
+  if has_verb and (women.has(key) or men.has(key)) { return true }  // "Auntie hugged me"
   if is_known(key) or verbs.is_form(key, :ing) or class is not :open | :quality { return false }
   if verbs.takes_quality(key) { return false }  // "Turn left"
   if is_plural(key) { return verbs.is_form(next, :third_person) or next == "was" }
-  if class is :quality { has_verb and not is_known(next) } else { has_verb or not is_verb }
+  if class is :open { return has_verb or not is_verb }
+
+  // "Lucky scared Mia" begins with a name, and "Poor scared dogs ran" doesn't.
+  describes_third = words.class(next) is :quality and is_known(tokens.key_at(sentence, 2))
+  has_verb and not is_known(next) and not describes_third
+}
+
+// The first word belongs to the name in "Aunt Sally" and "Snow White", but not in "Poor Tom".
+fn begins_name(first: Str, second: Token) -> Bool {
+  if not second.is_capitalized() or second.is_spoken or pronoun_of(second.key) is not none {
+    return false
+  }
+
+  kind = known_kind(first)
+  if kind is some(:person | :animal) { return not is_plural(first) }
+  key = owner_in(second.key) else second.key
+  is_name_by_itself = girls_names.has(key) or boys_names.has(key) or tokens.is_title(key)
+  (kind is some(:thing) or words.class(first) is :quality)
+    and not is_name_by_itself
+    and (words.class(key) is :quality or known_kind(key) is some(:person | :animal | :thing))
 }
