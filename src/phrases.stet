@@ -96,7 +96,9 @@ fn member_at(sentence: [Token], at: Int, place: Place) -> Found? {
     is_tail = key == "of"
       or (place is :subject and key is "in" | "on" | "with" | "from" | "at" | "under" | "by")
     if not is_tail { break }
-    tail = owned_at(sentence, found.end + 1, place) else break
+    tail = owned_at(sentence, found.end + 1, place)
+      else noun_after_of(sentence, found.end + 1, place)
+      else break
     found.mentions = join(take found.mentions, :preposition(key)) + tail.mentions
     found.end = tail.end
   }
@@ -104,8 +106,53 @@ fn member_at(sentence: [Token], at: Int, place: Place) -> Found? {
   found
 }
 
+// In "a game of catch" and "a cup of orange", the last word needs no article to be a noun.
+fn noun_after_of(sentence: [Token], at: Int, place: Place) -> Found? {
+  if key_at(sentence, at - 1) != "of" or sentence.get(at)?.usage is some(:verb(_)) { return none }
+  (mention, end) = try noun_at(sentence, at, place, is_owned: true)
+  if mention.joint is :owns { return none }
+  Found { mentions: [mention], end, traits: mention.traits }
+}
+
+// Games whose names would otherwise be read as grammar.
+const games = [
+  "hide and seek",
+  "hide and go seek",
+  "follow the leader",
+  "follow my leader",
+  "stuck in the mud",
+  "piggy in the middle",
+  "kiss chase",
+  "simon says",
+  "i spy",
+]
+
+// There's one in "we played follow the leader", and none in "we follow the leader".
+fn game_at(sentence: [Token], at: Int) -> Found? {
+  game = try games.first_where(name => is_spelled_at(sentence, at, name))
+  end = at + game.words().count()
+  before = key_at(sentence, at - 1)
+  is_doer = at == 0 and sentence.get(end)?.usage is some(:helper | :verb(:past | :third_person))
+  is_played = before == "of" or verbs.base_of(before) is some("play")
+  if not is_doer and not is_played and sentence[at].usage is not :noun { return none }
+  name = sentence[at..end].map(token => Word { text: token.text })
+  traits = Traits { kind: :thing, pronoun: :it }
+  Found { mentions: [Mention { form: :bare, traits, words: name, description: name }], end, traits }
+}
+
+fn is_spelled_at(sentence: [Token], start: Int, text: Str) -> Bool {
+  var at = start
+  for key in text.words() {
+    if key_at(sentence, at) != key { return false }
+    at += 1
+  }
+
+  true
+}
+
 // A noun or a pronoun, with any owners that come before it.
 fn owned_at(sentence: [Token], start: Int, place: Place) -> Found? {
+  if game_at(sentence, start) is some(game) { return game }
   var mentions = List<Mention>(), at = start
   key = key_at(sentence, at)
   if nouns.pronoun_of(key) is some(pronoun) {
@@ -135,11 +182,14 @@ pub fn traits_of(pronoun: Pronoun) -> Traits {
   }
 }
 
-// It is in "found her ball", but not in "made her cry" or "gave her sweets".
+// It is in "found her ball" and "took her turn", but not in "made her cry" or "gave her sweets".
 fn is_her_an_owner(sentence: [Token], at: Int, place: Place) -> Bool {
-  (next, end) = noun_at(sentence, at + 1, place, is_owned: false) else return false
+  is_giving = verbs.is_giving(key_at(sentence, at - 1))
+  (next, end) = noun_at(sentence, at + 1, place, is_owned: false)
+    else return is_open(sentence, at + 1) and sentence[at + 1].usage is :noun and not is_giving
+
   if next.form is not :bare | :counted or is_name(sentence, at + 1) { return false }
-  is_gift = verbs.is_giving(key_at(sentence, at - 1)) and next.traits.is_plural
+  is_gift = is_giving and next.traits.is_plural
   not is_gift or key_at(sentence, end) is "to" | "away"
 }
 
@@ -246,7 +296,7 @@ fn find_head(sentence: [Token], start: Int, place: Place, is_owned: Bool) -> Int
     if not is_open(sentence, at) or is_verb or is_noun_used_as_verb(sentence, at) { return none }
   } else if at > qualities_start {
     // "The light fell" and "the big one" end at their last quality.
-    is_event = is_verb and verbs.is_past(key) and not is_open(sentence, at + 1)
+    is_event = ends_qualities(sentence, at) or sentence.get(at)?.usage is some(:verb(:third_person))
     if not is_open(sentence, at) or is_event { return at - 1 }
   } else if not is_open(sentence, at)
       and key is not "back" | "home" | "while" | "inside" | "splash" | "bang" | "crash" {
@@ -255,6 +305,13 @@ fn find_head(sentence: [Token], start: Int, place: Place, is_owned: Bool) -> Int
 
   while goes_on(sentence, at, place) { at += 1 }
   at
+}
+
+// Whether a verb in the past stands here, as in "the light fell" and not "the big painted hat".
+pub fn ends_qualities(sentence: [Token], at: Int) -> Bool {
+  key = key_at(sentence, at)
+  is_only_past = verbs.is_form(key, :past) and not verbs.is_form(key, :participle)
+  verbs.is_past(key) and not nouns.is_known(key) and (is_only_past or not is_open(sentence, at + 1))
 }
 
 // As in "made Tom lie down". It takes more than this to tell what "swings and slides" are.

@@ -43,3 +43,11 @@ test "her is an owner only when something is owned" {
   expect object("Tom found her red ball.") == "her red ball"
   expect object(each("Tom made her cry.", "Tom made her happy.", "Tom gave her sweets.")) == "her"
 }
+
+test "a noun that's spelled like a verb stays in its phrase" {
+  expect object("Tom broke her watch.") == "her watch"
+  expect object("Tom found a box of paints.") == "a box of paints"
+  expect object("We played follow the leader.") == "follow the leader"
+  expect doer("Hide and seek is fun.") == "hide and seek"
+  expect doer("We hide and seek.") == "we"
+}

@@ -150,9 +150,13 @@ fn Marker.verb_form(self, at: Int) -> Form? {
     :joiner => @is_joined_verb(at, form)
     :noun => @is_verb_after_noun(at, form)
 
+    :modifier if form is :third_person => @last_usage is :quality and @is_first_verb(at)
+
     // As in "good at running", "the biggest fell" and "both ran".
     :modifier => not is_also_quality(key)
-      and (form is :ing or (form is :past and not (@last_usage is :quality and @is_open(at + 1))))
+      and (form is :ing
+        or (form is :past
+          and (@last_usage is not :quality or phrases.ends_qualities(@sentence, at))))
 
     // As in "helped push", "got scared by" and "started crying", but not "played catch".
     :verb => if form is :base {
@@ -280,6 +284,16 @@ fn Marker.is_verb_after_noun(self, at: Int, form: Form) -> Bool {
     and (is_whole or not nouns.is_known(key) or (is_creature and @verb != ""))
 }
 
+// There's a verb after the quality in "the light scares Mia", and none in "the big smiles faded".
+fn Marker.is_first_verb(self, at: Int) -> Bool {
+  key = @key(at)
+  @verb == ""
+    and verbs.is_form(key, :third_person)
+    and not nouns.is_known(key)
+    and @key(at + 1) is not "" | "," | "and" | "of"
+    and not @is_before_verb(at)
+}
+
 // Whether this word, which could be a plural or a verb, has its own verb after it.
 fn Marker.is_before_verb(self, at: Int) -> Bool {
   key = @key(at)
@@ -299,7 +313,7 @@ fn Marker.quality_usage(self, at: Int) -> Usage {
   key = @key(at)
   next = @key(at + 1)
   if @after is :article {
-    is_event = verbs.is_past(next) and not nouns.is_known(next) and not @is_open(at + 2)
+    is_event = @is_first_verb(at + 1) or phrases.ends_qualities(@sentence, at + 1)
     goes_on = @is_open(at + 1) or class(next) is :quality | :number or next is "and" | ","
     return if (goes_on and not is_event) or @is_before_noun(at) { :quality } else { :noun }
   }
