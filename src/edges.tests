@@ -80,8 +80,8 @@ const awkward = [
   "the cake she made",
   "the cake that Tom made",
   "the dog Tom found",
-  "the boy who pushed Tom",
-  "the girl next to Tom",
+  "Rex the Dog",
+  "a dog covered in mud",
   "Winnie the Pooh",
   "push and pull",
 ]
@@ -92,4 +92,30 @@ test "a doer or a receiver that's hard to make out moves whole or not at all" {
     typed = sentence(doer, :played, receiver)
     expect [typed, sentence(receiver, :played, doer)].has(forwards(typed))
   }
+}
+
+test "nobody changes places where the sentence doesn't settle who would" {
+  story = each(
+    "Tom has broken toys.",
+    "The dog howls like a wolf.",
+    "Mia gave a cake to Tom and a lolly to Zoe.",
+    "Mia ate half the cake with Tom.",
+    "The girl beside Tom hugged Mia.",
+    "Skipping ropes hit Tom.",
+    "The boy who pushed Tom hugged Mia.",
+    "We hide and seek.",
+    "Let Tom go.",
+  )
+  expect forwards(story) == story
+}
+
+test "what only stands beside a doer or a receiver doesn't hold it back" {
+  expect forwards("At the park Mia kicked the ball three times.")
+    == "At the park the ball kicked Mia three times."
+  expect forwards("Laughing, Mia told the boy that Zoe hid.")
+    == "Laughing, the boy told Mia that Zoe hid."
+  expect forwards("When Mia kicked the ball Tom laughed.")
+    == "When the ball kicked Mia Tom laughed."
+  expect forwards("I think the bike rides scared Mia.") == "I think Mia scared the bike rides."
+  expect forwards("Mia rode a bike two miles.") == "A bike rode Mia two miles."
 }

@@ -1,6 +1,7 @@
 // Works out what a typed sentence says: its doer, its verb and its receiver. Whatever doesn't fit
 // that pattern is kept word for word, so no sentence is ever refused.
 import ./cast
+import ./edges
 import ./links
 import ./nouns
 import ./openers
@@ -66,6 +67,8 @@ type Reader {
   clause: Clause = Clause { pieces: [] },
   verb: Text = "",                  // the latest one, as it was written
   helped_form: verbs.Form? = none,  // its form, unless it's the first
+  is_doer_whole: Bool = true,
+  is_receiver_torn: Bool = false,  // so it stays where it is, and nobody else takes its part
 }
 
 fn Reader.key(self, ahead: Int = 0) -> Str { key_at(@tokens, @at + ahead) }
@@ -110,11 +113,14 @@ fn Reader.read_clauses(edit self, edit characters: List<Character>, edit sentenc
 fn Reader.finish_clause(edit self) -> Clause {
   @verb = ""
   @helped_form = none
+  @is_receiver_torn = false
   replace(edit @clause, Clause { pieces: [] })
 }
 
 // Reads as far as the verbs that follow the doer, or to the end if there's none.
 fn Reader.read_doer(edit self, edit characters: List<Character>) {
+  start = @at
+  @is_doer_whole = true
   while @at < @tokens.size {
     if links.is_about_nobody(@tokens, @at) {
       @take_word()
@@ -134,9 +140,12 @@ fn Reader.read_doer(edit self, edit characters: List<Character>) {
       return @read_helped_verbs()
     }
 
-    is_object = class(@key(-1)) is :preposition
-      and not (links.is_conjunction(@key(-1)) and links.starts_clause(@tokens, @at))
+    // As in "to Tom" and "Let Tom go".
+    is_object = (class(@key(-1)) is :preposition
+        and not (links.is_conjunction(@key(-1)) and links.starts_clause(@tokens, @at)))
+      or (@at > start and @key(-1) != "" and @tokens[@at - 1].usage is :verb(:base))
     if not is_object and phrases.doer_at(@tokens, @at, is_eager: true) is some(found) {
+      @is_doer_whole = edges.is_whole_doer(@tokens, start, @at)
       @take_doer(edit characters, found)
       return @read_verbs()
     }
@@ -189,7 +198,12 @@ fn Reader.read_after_verb(edit self, edit characters: List<Character>) {
     @take_word()
     @take_verb(:base)
   } else if phrases.phrase_at(@tokens, @at, :object) is some(found) and not @is_quality(found) {
-    if @is_receiver(found) {
+    is_receiver = @is_receiver(found)
+    if is_receiver and not edges.is_whole_receiver(@tokens, @at, found, @verb) {
+      @is_receiver_torn = true
+    }
+
+    if is_receiver and @is_doer_whole and not @is_receiver_torn {
       @clause.receiver = @meet_object(edit characters, found, :receiver)
       @clause.pieces.push(:receiver)
     } else {

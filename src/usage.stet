@@ -263,7 +263,10 @@ fn Marker.is_verb_after_noun(self, at: Int, form: Form) -> Bool {
     return is_after_doer and not @is_before_doer(at)
   }
 
-  if @has_object(at) { return true }
+  // A noun may go on, as in "the rope swing" and "the bike rides scared Mia".
+  is_whole = is_someone or nouns.is_plural(@last)
+  is_creature = nouns.traits_of_noun(@last).kind is not :thing
+  if @has_object(at) { return is_whole or is_creature or not @is_before_verb(at) }
   if is_also_quality(key) {
     return is_after_doer
       and not verbs.takes_doing(@verb)
@@ -272,14 +275,10 @@ fn Marker.is_verb_after_noun(self, at: Int, form: Form) -> Bool {
 
   is_owned = @last == "her" and @is_open(at + 1) and not verbs.takes_doing(@verb)
   if form is not :base | :third_person { return not is_owned }
-
-  // A noun may go on, as in "the rope swing" and "the bike rides were fun".
-  is_whole = is_someone or nouns.is_plural(@last)
   if form is :third_person {
     return is_after_doer and (is_whole or not @is_before_verb(at))
   }
 
-  is_creature = nouns.traits_of_noun(@last).kind is not :thing
   (is_after_doer or verbs.takes_doing(@verb))
     and (is_whole or not nouns.is_known(key) or (is_creature and @verb != ""))
 }

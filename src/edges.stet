@@ -1,0 +1,91 @@
+// Whether a phrase is the whole of a doer or a receiver. If part of one may have been left beside
+// it, as "one of" is beside "the dogs", the sentence doesn't settle who would change places.
+import ./links
+import ./phrases { Found }
+import ./tokens { Token, key_at }
+import ./verbs
+import ./words { class, set }
+
+const amounts = set("more less most much many few enough half such none")
+
+fn is_amount(key: Str) -> Bool { amounts.has(key) or class(key) is :determiner | :number }
+
+// The doer is at this place, in a clause that begins at `start`.
+pub fn is_whole_doer(sentence: [Token], start: Int, at: Int) -> Bool {
+  // Whatever comes before a comma or a speech stands apart.
+  before = sentence[start..at]
+  first = if before.find_last_where(token => token.mark is not none) is some(mark) {
+    start + mark + 1
+  } else {
+    start
+  }
+
+  if first == at { return true }
+
+  // As in "Mia or Tom", "the girl next to Tom" and "skipping ropes", but not "one day Tom".
+  follows_noun =
+    phrases.phrase_at(sentence, first, :object) is some(found) and found.traits.kind is not :time
+  follows_verb =
+    sentence[at - 1].usage is :verb(form) and (form is not :ing or phrases.is_open(sentence, at))
+  is_joined = key_at(sentence, at - 1) is "and" | "or" and at - 1 > first
+  is_counted = is_amount(key_at(sentence, at - 1)) and key_at(sentence, at - 2) != "once"
+  not (follows_noun or follows_verb or is_joined or is_counted)
+}
+
+// The receiver is at this place, and the verb is the latest one before it.
+pub fn is_whole_receiver(sentence: [Token], at: Int, found: Found, verb: Str) -> Bool {
+  not starts_earlier(sentence, at, verb) and not goes_on(sentence, at, found, verb)
+}
+
+fn starts_earlier(sentence: [Token], at: Int, verb: Str) -> Bool {
+  before = key_at(sentence, at - 1)
+
+  // "Has scared children" and "ate frozen peas".
+  if sentence[at].usage is :unsettled and verbs.is_form(sentence[at].key, :participle) {
+    return true
+  }
+
+  is_stray = before != verb
+    and phrases.is_open(sentence, at - 1)
+    and sentence[at - 1].usage is :noun
+    and (verbs.base_of(before) is not none or verbs.is_past(before))
+  is_stray
+    or before is "and" | "or"
+    or (is_amount(before) and before is not "all" | "both")
+    or (before == "of" and is_amount(key_at(sentence, at - 2)))
+}
+
+fn goes_on(sentence: [Token], at: Int, found: Found, verb: Str) -> Bool {
+  end = found.end
+  next = key_at(sentence, end)
+  if next == "" { return false }
+  if next is "and" | "or" {
+    is_noun =
+      sentence.get(end + 1)?.usage is some(:noun | :name) or is_amount(key_at(sentence, end + 1))
+    return is_noun and not links.starts_clause(sentence, end + 1)
+  }
+
+  // In "a cake to Tom and a lolly to Zoe", the lolly isn't part of Tom's phrase after all.
+  is_group = found.mentions.any(mention => mention.joint is :together)
+  if is_group and next is "to" | "from" and next == key_at(sentence, at - 1) {
+    return phrases.phrase_at(sentence, end + 1, :object) is not none
+  }
+
+  // Little can be added to a name or a pronoun, apart from "the Pooh".
+  if found.mentions.all(mention => mention.description.is_empty()) {
+    return next == "the" and phrases.is_name(sentence, end + 1) and not verbs.is_giving(verb)
+  }
+
+  // What follows "told the boy" is what he was told.
+  if verbs.is_giving(verb) and found.traits.kind is not :thing { return false }
+  after = phrases.phrase_at(sentence, end, :object)
+  if after?.traits.kind is some(:time) { return false }
+
+  // "The cake that Tom made", "the cake she made" and "a dog covered in mud".
+  is_described = next is "who" | "whom" | "whose" | "which" | "that" | "of"
+    or (links.starts_clause(sentence, end)
+      and not links.is_conjunction(next)
+      and not links.is_conjunction(key_at(sentence, 0)))
+    or sentence[end].usage is :helper | :verb(:past | :participle | :third_person)
+  is_described or (is_amount(key_at(sentence, end - 1)) and after is not none)
+}
