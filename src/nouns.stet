@@ -193,6 +193,12 @@ fn is_name(sentence: [Token], at: Int) -> Bool {
 
   if sentence.get(1) is some(second) and begins_name(key, second) { return true }
   if has_verb and (women.has(key) or men.has(key)) { return true }  // "Auntie hugged me"
+
+  // "Kelly"
+  if has_verb and key.ends_with("ly") and not opposites.adverbs.has(key) and not is_known(key) {
+    return true
+  }
+
   if is_known(key) or verbs.is_form(key, :ing) or class is not :open | :quality { return false }
   if verbs.takes_quality(key) { return false }  // "Turn left"
   if is_plural(key) { return verbs.is_form(next, :third_person) or next == "was" }

@@ -1,5 +1,6 @@
 // How each word of a sentence is used, going by its neighbors. Spelling can't tell, since "fun" is
 // a quality in "it was fun" and a noun in "we had fun". A word only ever turns into its own kind.
+import ./links
 import ./nouns
 import ./opposites
 import ./phrases
@@ -50,7 +51,9 @@ type Marker {
   verb: Text = "",
   form: Form? = none,
   is_asking: Bool = false,  // it's a helper that came before its doer
-  is_joined: Bool = false,  // a joiner has followed it, so another doer may have
+  is_joined: Bool = false,  // a conjunction has followed it, so another doer may have
+  // as in "When Mia fell" or "The boy who fell", with a verb yet to come
+  is_in_aside: Bool = false,
 }
 
 fn Marker.key(self, at: Int) -> Str { key_at(@sentence, at) }
@@ -64,13 +67,25 @@ fn Marker.pass(edit self, at: Int, usage: Usage) {
   }
 
   is_adverb = class(key) is :adverb or (key is "all" | "both" and @after is :subject | :helper)
-  if is_adverb and usage is not :noun { return }
+  if is_adverb and usage is not :noun | :name { return }
   after = @after_word(at, usage)
+  if @verb == "" and (links.is_conjunction(key) or (after is :subject and @after is :noun)) {
+    @is_in_aside = true
+  }
+
+  // As in "cried after Tom left" and "was glad Tom left".
+  is_feeling = usage is :quality and @after is :helper | :verb and verbs.is_linking(@verb)
+  if links.is_conjunction(key) or (is_feeling and phrases.is_name(@sentence, at + 1)) {
+    @is_joined = true
+  }
+
   if after is :start | :subject and not (@is_asking and @after is :helper) {
     @verb = ""
     @form = none
     @is_asking = false
+    @is_joined = false
   } else if after is :helper | :verb {
+    if @verb != "" and usage is :verb(:past | :third_person) { @is_in_aside = false }
     @is_asking = after is :helper and @after is :start
     @verb = helper_in(key) else key
     @form = if usage is :verb(form) { form } else { none }
@@ -117,7 +132,7 @@ fn Marker.usage_at(self, at: Int) -> Usage {
 
   if @verb_form(at) is some(form) { return :verb(form) }
   if is_also_quality(key) { return @quality_usage(at) }
-  if key == "one" and @last_usage is :quality { return :noun }
+  if key == "one" and (@last_usage is :quality or not @is_before_noun(at)) { return :noun }
   if class(key) is not :open { return @small_word_usage(at) }
 
   // "The dog howls like a wolf" is spelled no differently from "the dog owners like a wolf".
@@ -164,8 +179,10 @@ fn Marker.verb_form(self, at: Int) -> Form? {
         and (not is_also_quality(key) or @has_object(at))
     } else if is_also_quality(key) {
       next == "by" and form is not :ing
+    } else if form is :third_person {
+      @is_in_aside
     } else {
-      form is :ing or (form is not :third_person and not @is_before_noun(at))
+      form is :ing or not @is_before_noun(at)
     }
   }
 
@@ -230,7 +247,9 @@ fn Marker.is_opening_verb(self, at: Int, form: Form) -> Bool {
 fn Marker.is_joined_verb(self, at: Int, form: Form) -> Bool {
   key = @key(at)
   if key == "like" {
-    return @form is some(:base) and @key(at - 1) != "," and @has_object(at)
+    return @form is some(:base)
+      and @key(at - 1) != ","
+      and phrases.phrase_at(@sentence, at + 1, :object) is not none
   }
 
   if @has_object(at) { return true }
@@ -255,12 +274,21 @@ fn Marker.is_joined_verb(self, at: Int, form: Form) -> Bool {
 fn Marker.is_verb_after_noun(self, at: Int, form: Form) -> Bool {
   key = @key(at)
   if @is_asking and verbs.helped_forms(@verb).has(form) { return @is_helped(at, form) }
-  is_after_doer = @verb == "" or @is_joined or verbs.is_reporting(@verb)
+  is_after_doer = @verb == "" or @is_joined or @is_in_aside or verbs.is_reporting(@verb)
   is_someone = @last_usage is :name or (nouns.pronoun_of(@last) is not none and @last != "her")
   if key == "like" {
     // In "saw dogs like Rex" and "made cakes like mine", it's a preposition.
     if verbs.takes_doing(@verb) { return is_someone and @last != "it" }
-    return is_after_doer and not @is_before_doer(at)
+    is_single = nouns.is_known(@last)
+      and not nouns.is_plural(@last)
+      and @last is not "sheep" | "fish" | "deer"
+    agrees = if @verb == "" {
+      @is_joined or not is_single
+    } else {
+      nouns.is_plural(@last) or (is_someone and verbs.is_reporting(@verb))
+    }
+
+    return is_after_doer and agrees and not @is_before_doer(at)
   }
 
   // A noun may go on, as in "the rope swing" and "the bike rides scared Mia".
@@ -389,7 +417,10 @@ fn Marker.has_object(self, at: Int) -> Bool {
     and (first.form is not :bare or first.name is not none or class(next) is :determiner)
 }
 
-// Whether what follows has a helper of its own, as in "dogs like Rex are big".
+// Whether what follows has a verb of its own, as in "dogs like Rex are big".
 fn Marker.is_before_doer(self, at: Int) -> Bool {
-  phrases.phrase_at(@sentence, at + 1, :object) is some(found) and verbs.is_helper(@key(found.end))
+  found = phrases.phrase_at(@sentence, at + 1, :object) else return false
+  next = @key(found.end)
+  verbs.is_helper(next)
+    or (@key(at) == "like" and verbs.is_past(next) and not is_also_quality(next))
 }

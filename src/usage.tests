@@ -150,3 +150,22 @@ test "an order and a contraction have their verbs too" {
   expect sideways(`"Turn left! Let's play catch!" said Mia.`)
     == `"Turn left! Let's play catch!" said Mia.`
 }
+
+test "a verb is found after any doer, in any clause" {
+  frame = each(
+    "Emily _.",
+    "Kelly _.",
+    "One _.",
+    "Zoe hid until Tom _.",
+    "When Zoe hid Tom _.",
+    "Zoe was sure Tom _.",
+    "The boy who tagged us _.",
+  )
+  (word, turned) = each(("left", "entered"), ("likes cake", "dislikes cake"))
+  expect_in_frame(each(Setting.all), frame, word, turned)
+}
+
+test "like is a preposition after a noun that it doesn't agree with, or that has another verb" {
+  story = each("A dog like Rex hid.", "Dogs like Rex hid.", "Mia has a cat and a dog like Rex.")
+  expect_turn(each(Setting.all), story, story)
+}
