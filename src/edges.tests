@@ -119,3 +119,5 @@ test "what only stands beside a doer or a receiver doesn't hold it back" {
   expect forwards("I think the bike rides scared Mia.") == "I think Mia scared the bike rides."
   expect forwards("Mia rode a bike two miles.") == "A bike rode Mia two miles."
 }
+
+expect forwards("He's scared Mia.") == "Mia has scared him."

@@ -1,7 +1,9 @@
 // Splits a typed line into sentences, and each sentence into words and punctuation marks.
 import unicode
+import ./phrases
 import ./story { Attachment }
 import ./usage { Usage }
+import ./verbs
 
 pub data Token {
   text: Text,
@@ -48,7 +50,7 @@ pub fn sentences(line: Str) -> List<Typed> {
 
     found.push(Typed {
       text: line[spans[first].start..spans[at].end],
-      tokens: spans[first..=at].flat_map(span => expand_contraction(span.token)),
+      tokens: expand_contractions(spans[first..=at].map(span => span.token)),
     })
 
     first = at + 1
@@ -146,14 +148,32 @@ fn ends_sentence(so_far: [Span], next: Token) -> Bool {
 }
 
 // Writes "she's" out as "she is", since a swing may take "she" somewhere else.
-fn expand_contraction(token: Token) -> List<Token> {
-  (pronoun, ending) = token.key.cut('\'')
-  if token.is_spoken or pronoun is not "i" | "you" | "he" | "she" | "it" | "we" | "they" {
-    return [token]
+fn expand_contractions(sentence: [Token]) -> List<Token> {
+  var expanded = List<Token>()
+  for at, token in sentence {
+    (pronoun, ending) = token.key.cut('\'')
+    is_pronoun = pronoun is "i" | "you" | "he" | "she" | "it" | "we" | "they"
+    if token.is_spoken or not is_pronoun or contracted_verb(ending else "") is not some(verb) {
+      expanded.push(token)
+      continue
+    }
+
+    key = perfect_helper(verb, sentence[at + 1..]) else verb
+    expanded += [Token { text: pronoun, key: pronoun }, Token { text: key, key }]
   }
 
-  verb = contracted_verb(ending else "") else return [token]
-  [Token { text: pronoun, key: pronoun }, Token { text: verb, key: verb }]
+  expanded
+}
+
+// "She's shut the gate" has "has" in it, and "she's scared" and "she's called Mia" have "is".
+fn perfect_helper(verb: Str, rest: [Token]) -> Str? {
+  next = key_at(rest, 0)
+  if not verbs.is_form(next, :participle) or next == "called" { return none }
+  if verb == "would" and not verbs.is_form(next, :base) { return "had" }
+  has_object = phrases.phrase_at(rest, 1, :object) is some(object)
+    and object.traits.kind is not :time
+    and not verbs.is_helper(key_at(rest, object.end))
+  if verb == "is" and has_object { "has" } else { none }
 }
 
 pub table contracted_verb(ending: Str) -> Str? {

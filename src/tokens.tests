@@ -21,3 +21,11 @@ expect keys(`She's glad. "I'm not."`) == `she|is|glad|.|"|i'm|not|.|"`
 test "splitting loses nothing but the space between sentences" (line: Text) {
   expect unicode.words(split(line).join("")).join("") == unicode.words(line).join("")
 }
+
+test "a contraction before a verb and its object is has or had" {
+  expect keys("She's shut the gate") == "she|has|shut|the|gate"
+  expect keys("He'd scared Mia") == "he|had|scared|mia"
+  expect keys("He'd shut it") == "he|would|shut|it"
+  rest = each("scared", "scared all day", "scared the dog will bite", "called mia")
+  expect keys("She's {rest}") == "she|is|{rest.replace(" ", "|")}"
+}
