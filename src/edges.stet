@@ -65,6 +65,11 @@ fn goes_on(sentence: [Token], at: Int, found: Found, verb: Str) -> Bool {
     return is_noun and not links.starts_clause(sentence, end + 1)
   }
 
+  if next == "," {
+    is_listed = phrases.is_open(sentence, end + 1) and sentence[end + 1].usage is :noun
+    return is_listed and not links.starts_clause(sentence, end + 1)
+  }
+
   // In "a cake to Tom and a lolly to Zoe", the lolly isn't part of Tom's phrase after all.
   is_group = found.mentions.any(mention => mention.joint is :together)
   if is_group and next is "to" | "from" and next == key_at(sentence, at - 1) {
@@ -87,5 +92,6 @@ fn goes_on(sentence: [Token], at: Int, found: Found, verb: Str) -> Bool {
       and not links.is_conjunction(next)
       and not links.is_conjunction(key_at(sentence, 0)))
     or sentence[end].usage is :helper | :verb(:past | :participle | :third_person)
-  is_described or (is_amount(key_at(sentence, end - 1)) and after is not none)
+  is_described
+    or (is_amount(key_at(sentence, end - 1)) and (after is not none or class(next) is :quality))
 }

@@ -84,6 +84,8 @@ const awkward = [
   "a dog covered in mud",
   "Winnie the Pooh",
   "push and pull",
+  "such fun",
+  "tag, hide and seek and catch",
 ]
 
 test "a doer or a receiver that's hard to make out moves whole or not at all" {
@@ -121,3 +123,10 @@ test "what only stands beside a doer or a receiver doesn't hold it back" {
 }
 
 expect forwards("He's scared Mia.") == "Mia has scared him."
+expect forwards("The dog has scared everyone.") == "Everyone has scared the dog."
+
+expect forwards("After that we took turns on the swing.")
+  == "After that the swing took turns on us."
+
+expect forwards("When we took turns on the swing, Mia hid.")
+  == "When the swing took turns on us, Mia hid."

@@ -3,6 +3,7 @@ import ./helpers { backwards, story_after }
 test "then stays between its two sentences" {
   expect backwards("Mia ran. Then Tom fell. After that, Zoe hid.")
     == "Zoe hid. After that, Tom fell. Then Mia ran."
+  expect backwards("Mia ran. Then Tom left.") == "Tom left. Then Mia ran."
   expect backwards("Mia ran. Next to Mia, Tom fell.") == "Next to Mia, Tom fell. Mia ran."
 }
 

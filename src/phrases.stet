@@ -127,8 +127,11 @@ const games = [
   "i spy",
 ]
 
+const game_starts = Set.of(games.map(game => copy game.cut(' ').0))
+
 // There's one in "we played follow the leader", and none in "we follow the leader".
 fn game_at(sentence: [Token], at: Int) -> Found? {
+  if not game_starts.has(key_at(sentence, at)) { return none }
   game = try games.first_where(name => is_spelled_at(sentence, at, name))
   end = at + game.words().count()
   before = key_at(sentence, at - 1)

@@ -23,13 +23,14 @@ pub fn read(typed: Typed, earlier: [Sentence], edit characters: List<Character>)
   ending = typed.tokens[end..].map(token => token.text).join("")
   var sentence = Sentence { typed: typed.text, clauses: [], ending }
   var body = nouns.settle_capitals(typed.tokens[..end])
+  var unquoted = usage.mark(unquote(body))
+  for at, token in unquoted { body[at].usage = token.usage }
   if openers.read(body) is some((opener, size)) {
     sentence.opener = opener
     body.remove_range(0, size)
+    unquoted.remove_range(0, size)
   }
 
-  unquoted = usage.mark(unquote(body))
-  for at, token in unquoted { body[at].usage = token.usage }
   is_question = ending.contains("?")
     or (verbs.is_helper(key_at(body, 0)) and key_at(body, 0) is not "do" | "don't" | "have")
   var reader = Reader { tokens: body, unquoted, scene: Scene.after(earlier), is_question }

@@ -69,9 +69,9 @@ fn Marker.pass(edit self, at: Int, usage: Usage) {
   is_adverb = class(key) is :adverb or (key is "all" | "both" and @after is :subject | :helper)
   if is_adverb and usage is not :noun | :name { return }
   after = @after_word(at, usage)
-  if @verb == "" and (links.is_conjunction(key) or (after is :subject and @after is :noun)) {
-    @is_in_aside = true
-  }
+  is_leading =
+    links.is_conjunction(key) and @key(at + 1) != "that" and links.starts_clause(@sentence, at + 1)
+  if @verb == "" and (is_leading or (after is :subject and @after is :noun)) { @is_in_aside = true }
 
   // As in "cried after Tom left" and "was glad Tom left".
   is_feeling = usage is :quality and @after is :helper | :verb and verbs.is_linking(@verb)
@@ -180,7 +180,7 @@ fn Marker.verb_form(self, at: Int) -> Form? {
     } else if is_also_quality(key) {
       next == "by" and form is not :ing
     } else if form is :third_person {
-      @is_in_aside
+      @is_in_aside and phrases.phrase_at(@sentence, at + 1, :object) is not none
     } else {
       form is :ing or not @is_before_noun(at)
     }
@@ -215,7 +215,7 @@ fn Marker.is_new_verb(self, at: Int) -> Bool {
 
   follows_doer = @verb == ""
     and (@after is :subject and @last != "that" or @after is :noun and @last_usage is :name)
-  follows_doer and @is_open(at) and not nouns.is_known(key)
+  follows_doer and @is_open(at) and (not nouns.is_known(key) or @has_object(at))
 }
 
 fn Marker.is_helped(self, at: Int, form: Form) -> Bool {
@@ -274,7 +274,8 @@ fn Marker.is_joined_verb(self, at: Int, form: Form) -> Bool {
 fn Marker.is_verb_after_noun(self, at: Int, form: Form) -> Bool {
   key = @key(at)
   if @is_asking and verbs.helped_forms(@verb).has(form) { return @is_helped(at, form) }
-  is_after_doer = @verb == "" or @is_joined or @is_in_aside or verbs.is_reporting(@verb)
+  is_awaited = @verb == "" or @is_in_aside or verbs.is_reporting(@verb)
+  is_after_doer = is_awaited or @is_joined
   is_someone = @last_usage is :name or (nouns.pronoun_of(@last) is not none and @last != "her")
   if key == "like" {
     // In "saw dogs like Rex" and "made cakes like mine", it's a preposition.
@@ -282,12 +283,7 @@ fn Marker.is_verb_after_noun(self, at: Int, form: Form) -> Bool {
     is_single = nouns.is_known(@last)
       and not nouns.is_plural(@last)
       and @last is not "sheep" | "fish" | "deer"
-    agrees = if @verb == "" {
-      @is_joined or not is_single
-    } else {
-      nouns.is_plural(@last) or (is_someone and verbs.is_reporting(@verb))
-    }
-
+    agrees = if is_awaited { @is_joined or not is_single } else { nouns.is_plural(@last) }
     return is_after_doer and agrees and not @is_before_doer(at)
   }
 
@@ -410,6 +406,10 @@ fn Marker.is_before_noun(self, at: Int) -> Bool {
 // Whether what follows can only be an object, as "the gate" and "Mia" can, and "toys" needn't be.
 fn Marker.has_object(self, at: Int) -> Bool {
   next = @key(at + 1)
+  if @is_open(at + 1) {
+    return next == "lots" or nouns.traits_of_noun(next).kind is :anyone
+  }
+
   if next is "i" | "he" | "she" | "we" | "they" | "that" or @is_before_doer(at) { return false }
   found = phrases.phrase_at(@sentence, at + 1, :object) else return false
   first = found.mentions[0]

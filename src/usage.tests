@@ -144,6 +144,8 @@ test "a small word is left alone where it's used as something else" {
     == "Tom said yes. Mia sang badly. Zoe was pretty sad."
 }
 
+expect sideways("We top the wall.") == "We top the wall."
+
 test "an order and a contraction have their verbs too" {
   expect sideways(`"Don't push! Shut the gate! I'm sorry, I've lost it," said Mia.`)
     == `"Don't pull! Open the gate! I'm glad, I've found it," said Mia.`
@@ -164,6 +166,11 @@ test "a verb is found after any doer, in any clause" {
   (word, turned) = each(("left", "entered"), ("likes cake", "dislikes cake"))
   expect_in_frame(each(Setting.all), frame, word, turned)
 }
+
+expect sideways("Tom said Mia and her dog like cake.") == "Tom said Mia and her dog dislike cake."
+
+expect sideways("After that the wind blew the gate shut.")
+  == "After that the wind blew the gate open."
 
 test "like is a preposition after a noun that it doesn't agree with, or that has another verb" {
   story = each("A dog like Rex hid.", "Dogs like Rex hid.", "Mia has a cat and a dog like Rex.")
