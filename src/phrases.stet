@@ -89,7 +89,7 @@ fn join(take mentions: List<Mention>, joint: Joint) -> List<Mention> {
 }
 
 // "The top of the slide", or before a verb, "the girl with the red hat".
-fn member_at(sentence: [Token], at: Int, place: Place) -> Found? {
+pub fn member_at(sentence: [Token], at: Int, place: Place) -> Found? {
   var found = try owned_at(sentence, at, place)
   while found.traits.kind is not :time and found.mentions.last()?.form is not some(:pronoun) {
     key = key_at(sentence, found.end)

@@ -180,7 +180,7 @@ fn Marker.verb_form(self, at: Int) -> Form? {
     } else if is_also_quality(key) {
       next == "by" and form is not :ing
     } else if form is :third_person {
-      @is_in_aside and phrases.phrase_at(@sentence, at + 1, :object) is not none
+      @is_in_aside and phrases.member_at(@sentence, at + 1, :object) is not none
     } else {
       form is :ing or not @is_before_noun(at)
     }
@@ -249,7 +249,7 @@ fn Marker.is_joined_verb(self, at: Int, form: Form) -> Bool {
   if key == "like" {
     return @form is some(:base)
       and @key(at - 1) != ","
-      and phrases.phrase_at(@sentence, at + 1, :object) is not none
+      and phrases.member_at(@sentence, at + 1, :object) is not none
   }
 
   if @has_object(at) { return true }
@@ -385,7 +385,7 @@ fn Marker.small_word_usage(self, at: Int) -> Usage {
   is_something_else = match key {
     "no" => not is_last
     "well" => @verb == "" or verbs.is_linking(@verb) or @last == "as"
-    "over" | "down" => is_state and phrases.phrase_at(@sentence, at + 1, :object) is none
+    "over" | "down" => is_state and phrases.member_at(@sentence, at + 1, :object) is none
     else => false
   }
 
@@ -398,7 +398,7 @@ fn Marker.is_open(self, at: Int) -> Bool { phrases.is_open(@sentence, at) }
 fn Marker.is_before_noun(self, at: Int) -> Bool {
   next = @key(at + 1)
   if next is "last" | "next" or class(next) is :number or next.ends_with("ing") { return false }
-  phrases.phrase_at(@sentence, at + 1, :object) is some(found)
+  phrases.member_at(@sentence, at + 1, :object) is some(found)
     and found.mentions[0].form is :bare
     and class(next) is not :determiner
 }
@@ -410,17 +410,17 @@ fn Marker.has_object(self, at: Int) -> Bool {
     return next == "lots" or nouns.traits_of_noun(next).kind is :anyone
   }
 
-  if next is "i" | "he" | "she" | "we" | "they" | "that" or @is_before_doer(at) { return false }
-  found = phrases.phrase_at(@sentence, at + 1, :object) else return false
+  if next is "i" | "he" | "she" | "we" | "they" | "that" { return false }
+  found = phrases.member_at(@sentence, at + 1, :object) else return false
   first = found.mentions[0]
   found.traits.kind is not :time
+    and not verbs.is_helper(@key(found.end))
     and (first.form is not :bare or first.name is not none or class(next) is :determiner)
 }
 
-// Whether what follows has a verb of its own, as in "dogs like Rex are big".
+// Whether what follows has a verb after it, as in "dogs like Rex are big".
 fn Marker.is_before_doer(self, at: Int) -> Bool {
   found = phrases.phrase_at(@sentence, at + 1, :object) else return false
   next = @key(found.end)
-  verbs.is_helper(next)
-    or (@key(at) == "like" and verbs.is_past(next) and not is_also_quality(next))
+  verbs.is_helper(next) or (verbs.is_past(next) and not is_also_quality(next))
 }
