@@ -48,7 +48,10 @@ Here's a game, with `>` in front of what the writer types:
     (* came back with you from over the bar)
 
 It knows a playground's worth of English, and guesses at the rest, so a long or unusual sentence may
-turn clumsily or not at all.
+turn clumsily or not at all. Where a sentence doesn't settle how a word is used, that word is left
+as it is: "Tom has broken toys" may say what he has or what he has done, so "broken" doesn't turn.
+Where it doesn't settle where the doer or the receiver ends, as in "Mia ate the cake she made", they
+stay in their places.
 
 ## What's proved
 The program reads each sentence into who did what to whom, and the swings work on that. These are
@@ -58,10 +61,13 @@ proved of the story in that form (src/swing.stet and src/trip.stet):
 - No swing loses a sentence or makes one up, and only the swing of time moves them.
 - A sentence that's added in a turned world comes home turned back through each swing. It's last
   there, or first if time was reversed, and the other sentences all keep their order.
-- A swing leaves a word alone if no opposite was found for it. Finding opposites is only tested.
+- A swing leaves a word alone if no opposite was found for it. Working out how the word is used, and
+  finding its opposite, are only tested.
 
 ## What's only tested
 Reading English, and putting the story back into words with the right pronouns, verbs and articles.
-So is the fact that your sentences come home spelled just as you typed them, and so are the commands.
-The tests compare whole games with a plain model, swing jumbles of words, read turned stories afresh
-to check their pronouns, and run 10,000 sentences through the built program.
+So is the fact that your sentences come home spelled just as you typed them, and so are the
+commands. The tests compare whole games with a plain model, swing jumbles of words, read turned
+stories afresh to check their pronouns, and run 10,000 sentences through the built program. They
+also try words in sentences that settle their use, each verb of giving and taking in every form, and
+long doers and receivers with awkward verbs between them.
