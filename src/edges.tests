@@ -1,4 +1,4 @@
-import ./helpers { forwards }
+import ./helpers { forwards, story_after }
 
 test "the doer and the receiver each move whole" {
   expect forwards("We played hide and seek.") == "Hide and seek played us."
@@ -130,3 +130,13 @@ expect forwards("After that we took turns on the swing.")
 
 expect forwards("When we took turns on the swing, Mia hid.")
   == "When the swing took turns on us, Mia hid."
+
+test "the repairs hold through one swing after another" {
+  story =
+    "The dog has scared Mia. Tom has lost Ben. Zoe has shut the gate. My dog looks like a wolf."
+  expect story_after([story, "forwards", "sideways"])
+    == "Mia has comforted the dog. Ben has found Tom. The gate has opened Zoe. A wolf looks like my dog."
+  expect story_after([story, "forwards", "sideways", "forwards"])
+    == "The dog has comforted Mia. Tom has found Ben. Zoe has opened the gate. My dog looks like a wolf."
+  expect story_after([story, "forwards", "sideways", "home"]) == story
+}

@@ -8,6 +8,7 @@ const vocabulary = """
   friend day morning lunch everyone big little very red light first pushed pushes push gave threw
   picked put woke said thought called named running was is are has do don't didn't will can't she's
   there rained not quickly back up on in to with by after and and but so then because when if why
+  like left fun scared shut catch took from at or more hide seek Miss
   Then Finally , , . ! ? " ' ( ) … — zorble zorble glomped glomps 8 é 😀
   """.words()
   .map(word => copy word)
@@ -55,13 +56,20 @@ test "with nothing added elsewhere, home shows just what was typed" (
     == lines.map(picks => jumble(picks)).join("").replace(" ", "")
 }
 
+const non_letters = ascii_set_where(c => c is not 'a'..='z')
+
+// The "red" inside "scared" isn't a word.
+fn count_starting(text: Str, start: Str) -> Int {
+  text.split_in(non_letters).list().count(word => word.starts_with(start))
+}
+
 test "the swing of opposites leaves every unknown word alone" (lines: List<List<u8>>) {
   var session = play(lines.map(picks => Step.write(picks)))
   before = shown(edit session).join(" ").lower_ascii()
   _ = session.reply("sideways")
   after = shown(edit session).join(" ").lower_ascii()
   for word in ["zorble", "zibbet", "zork", "glomp", "ball", "dog", "mia", "red"] {
-    expect after.count(word) == before.count(word)
+    expect count_starting(after, word) == count_starting(before, word)
   }
 }
 
