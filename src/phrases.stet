@@ -57,13 +57,16 @@ pub fn phrase_at(sentence: [Token], at: Int, place: Place) -> Found? {
   var found = try member_at(sentence, at, place)
   if found.traits.kind is :time { return found }
   var waiting = List<Mention>(), end = found.end  // A comma only counts once "and" has followed.
+  var starts = List<Int>()                        // of those who are waiting
   while key_at(sentence, end) is "and" | "," {
     start = if key_at(sentence, end + 1) == "and" { end + 2 } else { end + 1 }
     member = member_at(sentence, start, place) else break
-    if place is :object and starts_event(sentence, start, found) { break }
+    starts.push(start)
     waiting += join(member.mentions, :together)
     end = member.end
     if key_at(sentence, start - 1) == "and" {
+      if place is :object and starts.any(each => starts_event(sentence, each, found)) { break }
+      starts.clear()
       mentions = join(take found.mentions, :together) + join(replace(edit waiting, []), :last)
       traits = Traits { kind: found.traits.kind, pronoun: :they, is_plural: true }
       found = Found { mentions, end, traits }

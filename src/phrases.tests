@@ -1,3 +1,5 @@
+import ./helpers { story_after }
+
 fn words_of(line: Str) -> List<Token> {
   usage.mark(nouns.settle_capitals(tokens.sentences(line)[0].tokens))
 }
@@ -50,4 +52,9 @@ test "a noun that's spelled like a verb stays in its phrase" {
   expect object("We played follow the leader.") == "follow the leader"
   expect doer("Hide and seek is fun.") == "hide and seek"
   expect doer("We hide and seek.") == "we"
+}
+
+test "a long list with no and in it is read in good time" {
+  list = "{"ii, ".repeat(520)}ii."
+  expect story_after([list]) == list
 }
