@@ -2,6 +2,7 @@
 import ./story {
   Character, Clause, Noun, Opener, Phrase, Piece, Sentence, Story, Turns, Twin, Verb, Way, Word,
 }
+import ./turned
 
 pub fn over(story: Story, way: Way) -> Story {
   // No sentence is lost or made up, and only time moves them.
@@ -31,6 +32,8 @@ pub fn turn_sentence(sentence: Sentence, way: Way) -> Sentence {
 }
 
 fn turn_clause(clause: Clause, way: Way) -> Clause {
+  claim turned.is_clause(clause, result, way)
+
   // Doer and receiver change places in the swing of roles, and in no other.
   claim if clause.doer is some(doer) and clause.receiver is some(receiver) {
     result.doer is some(new_doer)
@@ -50,6 +53,8 @@ fn turn_clause(clause: Clause, way: Way) -> Clause {
 }
 
 fn turn_piece(piece: Piece, way: Way) -> Piece {
+  claim turned.is_piece(piece, result, way)
+
   match piece {
     :word(word) => :word(turn_word(word, way))
     :particle(word) => :particle(turn_word(word, way))
@@ -64,6 +69,8 @@ fn turn_verb(verb: Verb, way: Way) -> Verb {
 }
 
 fn turn_phrase(phrase: Phrase, way: Way) -> Phrase {
+  claim turned.is_phrase(phrase, result, way)
+
   Phrase { ..phrase, nouns: phrase.nouns.map(noun => turn_noun(noun, way)) }
 }
 
@@ -72,10 +79,14 @@ fn turn_noun(noun: Noun, way: Way) -> Noun {
 }
 
 fn turn_character(character: Character, way: Way) -> Character {
+  claim turned.is_character(character, result, way)
+
   Character { ..character, description: character.description.map(word => turn_word(word, way)) }
 }
 
 fn turn_word(word: Word, way: Way) -> Word {
+  claim turned.is_word(word, result, way)
+
   // A word with no known opposite is left alone.
   claim if word.twin is none { result == word }
   claim if word.twin is some(twin) {

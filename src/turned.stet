@@ -1,0 +1,65 @@
+// What a swing has to do to each part of a story, for the claims in swing.stet. Each rule compares
+// the part before the swing with the part after it, and none calls the code that it judges.
+import ./story { Character, Clause, Noun, Phrase, Piece, Way, Word }
+
+// A word whose twin belongs to this swing changes places with it. Any other is left alone.
+pub spec fn is_word(before: Word, after: Word, way: Way) -> Bool {
+  if before.twin is some(twin) and twin.way == way {
+    after.text == twin.text
+      and after.twin is some(back)
+      and back.text == before.text
+      and back.way == way
+  } else {
+    after == before
+  }
+}
+
+spec fn are_words(before: [Word], after: [Word], way: Way) -> Bool {
+  after.size == before.size and every at, word in before { is_word(word, after[at], way) }
+}
+
+// Only the description turns, so a name or an owner never changes.
+pub spec fn is_character(before: Character, after: Character, way: Way) -> Bool {
+  are_words(before.description, after.description, way)
+    and Character { ..after, description: before.description } == before
+}
+
+// It's about the same characters, in the same order, and only the words of its nouns turn.
+pub spec fn is_phrase(before: Phrase, after: Phrase, way: Way) -> Bool {
+  after.who == before.who
+    and after.nouns.size == before.nouns.size
+    and every at, noun in before.nouns {
+      are_words(noun.words, after.nouns[at].words, way)
+        and Noun { ..after.nouns[at], words: noun.words } == noun
+    }
+}
+
+pub spec fn is_piece(before: Piece, after: Piece, way: Way) -> Bool {
+  match before {
+    :word(word) => after is :word(new) and is_word(word, new, way)
+    :particle(word) => after is :particle(new) and is_word(word, new, way)
+    :verb(verb) => after is :verb(new)
+      and is_word(verb.singular, new.singular, way)
+      and is_word(verb.plural, new.plural, way)
+    :bystander(phrase, case) =>
+      after is :bystander(new, new_case) and is_phrase(phrase, new, way) and new_case == case
+    :mark(_, _) | :doer | :receiver | :doer_again(_) | :receiver_again => after == before
+  }
+}
+
+// Every piece stays in its place, so the verb stays between the doer and the receiver. Those two
+// change places, each of them whole, in the swing of roles and only if there are both.
+pub spec fn is_clause(before: Clause, after: Clause, way: Way) -> Bool {
+  is_exchanged = way is :roles and before.doer is not none and before.receiver is not none
+  after.pieces.size == before.pieces.size
+    and (every at, piece in before.pieces { is_piece(piece, after.pieces[at], way) })
+    and is_role(before.doer, if is_exchanged { after.receiver } else { after.doer }, way)
+    and is_role(before.receiver, if is_exchanged { after.doer } else { after.receiver }, way)
+}
+
+spec fn is_role(before: Phrase?, after: Phrase?, way: Way) -> Bool {
+  match before {
+    some(phrase) => after is some(new) and is_phrase(phrase, new, way)
+    none => after is none
+  }
+}
