@@ -1,4 +1,4 @@
-import ./helpers { backwards, forwards }
+import ./helpers { backwards, forwards, sideways }
 
 test "time reverses the events inside a sentence" {
   expect backwards("One day Mia ran, jumped and fell.") == "One day Mia fell, jumped and ran."
@@ -27,4 +27,14 @@ test "a second mention of the doer or receiver changes places too" {
   expect forwards("Mia took Tom with her.") == "Tom took Mia with him."
   expect forwards("Mia wanted to catch Tom and tickle him.")
     == "Tom wanted to catch Mia and tickle her."
+}
+
+test "the events of a question, or on either side of an if, stay in order" {
+  story = each("Did Mia run and Tom hide?", "Mia ran and Tom hid?", "Mia will hide if Tom runs.")
+  expect backwards(story) == story
+}
+
+test "the other two swings leave a sentence's events in order" {
+  expect forwards("Mia ran, Tom hid and Zoe sang.") == "Mia ran, Tom hid and Zoe sang."
+  expect sideways("Mia won, Tom hid and Zoe cried.") == "Mia lost, Tom hid and Zoe laughed."
 }

@@ -5,6 +5,8 @@ import ./story {
 import ./turned
 
 pub fn over(story: Story, way: Way) -> Story {
+  claim turned.is_story(story, result, way)
+
   // No sentence is lost or made up, and only time moves them.
   claim result.sentences.size == story.sentences.size
   claim every at, sentence in result.sentences {
@@ -21,6 +23,8 @@ pub fn over(story: Story, way: Way) -> Story {
 }
 
 pub fn turn_sentence(sentence: Sentence, way: Way) -> Sentence {
+  claim turned.is_sentence(sentence, result, way)
+
   clauses = sentence.clauses.map(clause => turn_clause(clause, way))
   Sentence {
     ..sentence,

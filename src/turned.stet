@@ -1,6 +1,52 @@
 // What a swing has to do to each part of a story, for the claims in swing.stet. Each rule compares
 // the part before the swing with the part after it, and none calls the code that it judges.
-import ./story { Character, Clause, Noun, Phrase, Piece, Way, Word }
+import ./story { Character, Clause, Noun, Opener, Phrase, Piece, Sentence, Story, Turns, Way, Word }
+
+// Every sentence and every character is turned. Time reverses the sentences, and nothing else moves
+// them.
+pub spec fn is_story(before: Story, after: Story, way: Way) -> Bool {
+  count = before.sentences.size
+  after.sentences.size == count
+    and (every at, sentence in before.sentences {
+      is_sentence(sentence, after.sentences[if way is :time { count - 1 - at } else { at }], way)
+    })
+    and after.cast.size == before.cast.size
+    and (every who, character in before.cast { is_character(character, after.cast[who], way) })
+    and is_counted(before.world, after.world, way)
+}
+
+// Time reverses the events inside a sentence, unless one of its links holds them in place. The
+// other swings leave them in order. The opener, the setting, the links and the ending never move.
+pub spec fn is_sentence(before: Sentence, after: Sentence, way: Way) -> Bool {
+  count = before.clauses.size
+  is_reversed = way is :time and before.links.all(link => not link.is_fixed)
+  after.clauses.size == count
+    and (every at, clause in before.clauses {
+      is_clause(clause, after.clauses[if is_reversed { count - 1 - at } else { at }], way)
+    })
+    and is_opener(before.opener, after.opener, way)
+    and is_clause(before.setting, after.setting, way)
+    and after.links == before.links
+    and after.ending == before.ending
+    and after.typed == before.typed
+    and is_counted(before.turns, after.turns, way)
+}
+
+// This way is now inside out if it wasn't, or right again if it was. The others are as they were.
+spec fn is_counted(before: Turns, after: Turns, way: Way) -> Bool {
+  (after.roles != before.roles) == (way is :roles)
+    and (after.opposites != before.opposites) == (way is :opposites)
+    and (after.time != before.time) == (way is :time)
+}
+
+spec fn is_opener(before: Opener?, after: Opener?, way: Way) -> Bool {
+  match before {
+    some(opener) => after is some(new)
+      and is_word(opener.word, new.word, way)
+      and new.has_comma == opener.has_comma
+    none => after is none
+  }
+}
 
 // A word whose twin belongs to this swing changes places with it. Any other is left alone.
 pub spec fn is_word(before: Word, after: Word, way: Way) -> Bool {
