@@ -38,8 +38,8 @@ None.
   Words in speech turn, but nobody in speech changes places.
 - Reversing time reverses the order of events, and doesn't change the tense.
 - Time also exchanges first and finally, before and after, morning and evening and the like. The
-  events inside one sentence change places, unless it's a question or has "that", "if" or a report
-  such as "Mia thought Tom hid".
+  events inside one sentence change places, unless it's a question, has an "if" outside speech, or
+  has a report such as "Mia said that Tom hid" or "Mia thought Tom hid".
 - A pronoun that could mean two characters is taken for the one who last played the same part. One
   that fits nobody stays a pronoun. A turned story uses a pronoun only for a character that the
   writer did, and goes back to the name where it would be unclear.

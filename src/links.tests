@@ -38,3 +38,17 @@ test "the other two swings leave a sentence's events in order" {
   expect forwards("Mia ran, Tom hid and Zoe sang.") == "Mia ran, Tom hid and Zoe sang."
   expect sideways("Mia won, Tom hid and Zoe cried.") == "Mia lost, Tom hid and Zoe laughed."
 }
+
+test "an if holds the events in order when it comes first too" {
+  story = each(
+    "If Mia runs, Tom hides.",
+    "If Mia runs Tom hides.",
+    "Then if Mia runs, Tom hides.",
+    "If it rains, we hide and Tom sings.",
+  )
+  expect backwards(story) == story
+}
+
+test "an if in speech doesn't hold the events around it" {
+  expect backwards(`Mia said "Go if you like" and ran.`) == `Mia ran and said "Go if you like".`
+}

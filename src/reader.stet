@@ -83,6 +83,8 @@ fn Reader.read_clauses(edit self, edit characters: List<Character>, edit sentenc
     sentence.setting.pieces = replace(edit @clause.pieces, rest)
   }
 
+  // The "if" of "If Mia runs, Tom hides" is in no link, but it ties the clauses together.
+  is_fixed = @is_question or @tokens.any(token => token.key == "if" and not token.is_spoken)
   while @at < @tokens.size {
     doer = @clause.doer?.who
     before = links.Before {
@@ -97,7 +99,7 @@ fn Reader.read_clauses(edit self, edit characters: List<Character>, edit sentenc
     }
 
     sentence.clauses.push(@finish_clause())
-    sentence.links.push(Link { ..link, is_fixed: link.is_fixed or @is_question })
+    sentence.links.push(Link { ..link, is_fixed: link.is_fixed or is_fixed })
     @at = end
     @scene.begin_event()
     if link.omits_doer {
