@@ -1,9 +1,9 @@
 // The conversation with the writer: a line comes in, and whole lines go out.
-import ./commands { Move }
+import ./commands { Command, Move }
 import ./story { Way }
 import ./teller
 import ./tokens
-import ./trip { Trip }
+import ./trip { Trip, afternoon }
 
 pub type Game { trip: Trip, moves: List<Move> = [], pub readonly is_over: Bool = false }
 
@@ -31,11 +31,17 @@ fn help() -> List<Text> {
 }
 
 pub fn Game.reply(edit self, bytes: [u8]) -> List<Text> {
-  line = bytes.utf8() else return [unreadable]
-  if line.char_list().any(c => c != '\t' and c.is_unsafe_to_print()) { return [unreadable] }
-  match commands.parse(line) {
+  // Going home and leaving both end at the real afternoon, and going home ends by showing it.
+  claim if command_in(bytes) is some(:move(:go_home) | :quit) {
+    @trip.is_home() and @trip.story == afternoon(old @trip.story)
+  }
+
+  claim if command_in(bytes) is some(:move(:go_home)) { result.ends_with(page(@trip)) }
+
+  command = command_in(bytes) else return [unreadable]
+  match command {
     :move(move) => @make(move)
-    :show => @page()
+    :show => page(@trip)
     :undo => @undo()
     :help => help()
     :quit => @leave()
@@ -47,22 +53,30 @@ pub fn Game.reply(edit self, bytes: [u8]) -> List<Text> {
   }
 }
 
+fn command_in(bytes: [u8]) -> Command? {
+  line = try bytes.utf8()
+  if line.char_list().any(c => c != '\t' and c.is_unsafe_to_print()) { return none }
+  commands.parse(line)
+}
+
 const unreadable = "That line has a character that I can't read. Please type it again."
 
 // The writer comes home first, so as not to miss what became of the story.
 pub fn Game.leave(edit self) -> List<Text> {
+  claim @is_over and @trip.is_home() and @trip.story == afternoon(old @trip.story)
+
   @is_over = true
-  (if @trip.path.is_empty() { [] } else { @go_home() }) + ["You jump off the swing. Goodbye!"]
+  (if @trip.is_home() { [] } else { go_home(edit @trip) }) + ["You jump off the swing. Goodbye!"]
 }
 
 fn Game.make(edit self, move: Move) -> List<Text> {
-  if move is :go_home and @trip.path.is_empty() { return @page() }
+  if move is :go_home and @trip.is_home() { return page(@trip) }
   @moves.push(move)
   match move {
     :write(line) => {
       write(edit @trip, line)
       count = @trip.story.sentences.size.with_noun("sentence", "sentences")
-      if @trip.path.is_empty() {
+      if @trip.is_home() {
         ["(The story has {count}.)"]
       } else {
         ["(The story has {count}. Type home to see what you did to the real afternoon.)"]
@@ -70,9 +84,9 @@ fn Game.make(edit self, move: Move) -> List<Text> {
     }
     :swing(way) => {
       @trip.swing(way)
-      [@announce(way)] + @page()
+      [announce(@trip, way)] + page(@trip)
     }
-    :go_home => @go_home()
+    :go_home => go_home(edit @trip)
     :start_again => {
       @trip = Trip.new()
       ["A new afternoon begins. (Type undo if you want the old one back.)"]
@@ -84,9 +98,20 @@ fn write(edit trip: Trip, line: Str) {
   for typed in tokens.sentences(line) { trip.write(typed) }
 }
 
-fn Game.go_home(edit self) -> List<Text> {
+// Swings back one way at a time, and shows each world on the way.
+fn go_home(edit trip: Trip) -> List<Text> {
+  claim trip.is_home() and trip.story == afternoon(old trip.story)
+  claim if not (old trip).is_home() { result.ends_with(page(trip)) }
+
   var lines = List<Text>()
-  while @trip.swing_back() is some(way) { lines += [@announce(way)] + @page() }
+  while trip.swing_back() is some(way) {
+    invariant afternoon(trip.story) == afternoon(old trip.story)
+    invariant trip == old trip or lines.ends_with(page(trip))
+    decreases trip.path.size
+
+    lines += [announce(trip, way)] + page(trip)
+  }
+
   lines
 }
 
@@ -103,11 +128,11 @@ fn Game.undo(edit self) -> List<Text> {
     }
   }
 
-  ["Undone."] + @page()
+  ["Undone."] + page(@trip)
 }
 
-fn Game.announce(self, way: Way) -> Text {
-  is_turned = @trip.story.world.has(way)
+fn announce(trip: Trip, way: Way) -> Text {
+  is_turned = trip.story.world.has(way)
   "{if is_turned { "Over" } else { "Back over" }} the bar, {commands.direction(way)}! "
     + effect(way, is_turned)
 }
@@ -122,16 +147,16 @@ table effect(way: Way, is_turned: Bool) -> Str {
 }
 
 // The story as it is now, a sentence to a line. At home, a star marks what came from elsewhere.
-fn Game.page(self) -> List<Text> {
-  sentences = @trip.story.sentences
+fn page(trip: Trip) -> List<Text> {
+  sentences = trip.story.sentences
   if sentences.is_empty() {
     return ["There's no story yet. Type a sentence to begin one.", ""]
   }
 
-  is_home = @trip.path.is_empty()
-  ways = @trip.path.map(way => commands.direction(way)).join(", ")
+  is_home = trip.is_home()
+  ways = trip.path.map(way => commands.direction(way)).join(", ")
   var lines: List<Text> = [if is_home { "The real afternoon:" } else { "Inside out ({ways}):" }]
-  for at, line in teller.tell(@trip.story) {
+  for at, line in teller.tell(trip.story) {
     margin = if is_home and not sentences[at].turns.is_upright() { "  * " } else { "    " }
     lines.push(margin + line)
   }

@@ -20,3 +20,15 @@ test "a line with bad bytes or an arrow key in it is refused" {
   expect session.reply("Mia \u{1b}[A ran.") == [unreadable]
   expect session.trip.story.sentences.is_empty()
 }
+
+test "leaving swings home first, by the same way as home" {
+  var session = Game.new()
+  for line in ["Mia pushed Tom.", "forwards", "backwards", "Zoe hugged Ben."] {
+    _ = session.reply(line)
+  }
+
+  var other = copy session
+  expect session.reply(each("quit", "exit"))
+    == other.reply("home") + ["You jump off the swing. Goodbye!"]
+  expect session.is_over and not other.is_over
+}

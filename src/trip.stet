@@ -14,6 +14,13 @@ pub type Trip {
 
 pub fn Trip.new() -> Trip { Trip {} }
 
+pub fn Trip.is_home(self) -> Bool {
+  claim result == (@story.world == Turns {})
+  claim if result { @story == afternoon(@story) }
+
+  @path.is_empty()
+}
+
 pub fn Trip.swing(edit self, way: Way) {
   claim @story == swing.over(old @story, way)
 
@@ -68,7 +75,11 @@ spec fn is_carried_home(added: Sentence, before: Story, after: Story) -> Bool {
 }
 
 // The story as it would be at home.
-spec fn afternoon(story: Story) -> Story { undo(undo(undo(story, :roles), :opposites), :time) }
+pub spec fn afternoon(story: Story) -> Story {
+  claim result.world == Turns {}
+
+  undo(undo(undo(story, :roles), :opposites), :time)
+}
 
 spec fn undo(story: Story, way: Way) -> Story {
   if story.world.has(way) { swing.over(story, way) } else { story }
