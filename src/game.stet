@@ -1,13 +1,25 @@
 // The conversation with the writer: a line comes in, and whole lines go out.
 import ./commands { Command, Move }
-import ./story { Way }
+import ./story { Story, Way }
+import ./swing
 import ./teller
 import ./tokens
 import ./trip { Trip, afternoon }
 
-pub type Game { trip: Trip, moves: List<Move> = [], pub readonly is_over: Bool = false }
+pub type Game {
+  trip: Trip,
+  moves: List<Move> = [],          // those that haven't been undone, oldest first
+  history: ProofOnly<List<Trip>>,  // the trip at the start, and as each of those moves left it
+  pub readonly is_over: Bool = false,
+}
+  claim @history.size == @moves.size + 1 and is_new(@history[0]) and @history.last() == @trip
+  claim every at, move in @moves { leads_to(@history[at], move, @history[at + 1]) }
 
-pub fn Game.new() -> Game { Game { trip: Trip.new() } }
+pub fn Game.new() -> Game {
+  claim is_new(result.trip) and result.moves.is_empty() and not result.is_over
+
+  Game { trip: Trip.new(), history: proof_only([Trip.new()]) }
+}
 
 pub fn welcome() -> List<Text> {
   [
@@ -38,6 +50,26 @@ pub fn Game.reply(edit self, bytes: [u8]) -> List<Text> {
 
   claim if command_in(bytes) is some(:move(:go_home)) { result.ends_with(page(@trip)) }
 
+  // Undo gives back the trip as it was before the latest move that hasn't been undone.
+  claim if command_in(bytes) is some(:undo) {
+    @history == (old @history)[..max((old @history).size - 1, 1)]
+  }
+
+  // Any move can be undone, apart from going home when already there.
+  claim if command_in(bytes) is some(:move(move)) {
+    leads_to(old @trip, move, @trip)
+      and @history
+        == if move is :go_home and (old @trip).is_home() {
+          old @history
+        } else {
+          old @history + [@trip]
+        }
+  }
+
+  // No other line changes anything, and only quit ends the game.
+  claim if command_in(bytes) is not some(:move(_) | :undo | :quit) { @history == old @history }
+  claim @is_over == (old @is_over or command_in(bytes) is some(:quit))
+
   command = command_in(bytes) else return [unreadable]
   match command {
     :move(move) => @make(move)
@@ -66,15 +98,21 @@ pub fn Game.leave(edit self) -> List<Text> {
   claim @is_over and @trip.is_home() and @trip.story == afternoon(old @trip.story)
 
   @is_over = true
-  (if @trip.is_home() { [] } else { go_home(edit @trip) }) + ["You jump off the swing. Goodbye!"]
+  (if @trip.is_home() { [] } else { @make(:go_home) }) + ["You jump off the swing. Goodbye!"]
 }
 
 fn Game.make(edit self, move: Move) -> List<Text> {
+  claim if move is :go_home | :swing(_) { result.ends_with(page(@trip)) }
+
   if move is :go_home and @trip.is_home() { return page(@trip) }
+  var worlds = List<Text>()
+  play(edit @trip, move, (trip, way) => worlds += [announce(trip, way)] + page(trip))
+  prove if move is :go_home | :swing(_) { @trip != old @trip }
+  prove @trip == old @trip or move is :write(_) | :start_again or worlds.ends_with(page(@trip))
   @moves.push(move)
+  @history = proof_only(@history + [@trip])
   match move {
-    :write(line) => {
-      write(edit @trip, line)
+    :write(_) => {
       count = @trip.story.sentences.size.with_noun("sentence", "sentences")
       if @trip.is_home() {
         ["(The story has {count}.)"]
@@ -82,15 +120,44 @@ fn Game.make(edit self, move: Move) -> List<Text> {
         ["(The story has {count}. Type home to see what you did to the real afternoon.)"]
       }
     }
+    :swing(_) | :go_home => worlds
+    :start_again => ["A new afternoon begins. (Type undo if you want the old one back.)"]
+  }
+}
+
+// Playing the earlier moves again also takes back whatever the last one said about the characters.
+fn Game.undo(edit self) -> List<Text> {
+  claim @history == (old @history)[..max((old @history).size - 1, 1)]
+
+  if @moves.pop() is none { return ["There's nothing to undo."] }
+  @history = proof_only(@history[..@moves.size + 1])
+  @trip = Trip.new()
+  for at, move in @moves {
+    invariant @trip == @history[at]
+
+    play(edit @trip, move, (_, _) => {})
+  }
+
+  ["Undone."] + page(@trip)
+}
+
+// Makes a move, for the first time or again. Going home takes one swing at a time.
+fn play(edit trip: Trip, move: Move, after_each_swing: fn(Trip, Way)) {
+  claim leads_to(old trip, move, trip)
+
+  match move {
+    :write(line) => write(edit trip, line)
     :swing(way) => {
-      @trip.swing(way)
-      [announce(@trip, way)] + page(@trip)
+      trip.swing(way)
+      after_each_swing(trip, way)
     }
-    :go_home => go_home(edit @trip)
-    :start_again => {
-      @trip = Trip.new()
-      ["A new afternoon begins. (Type undo if you want the old one back.)"]
+    :go_home => while trip.swing_back() is some(way) {
+      invariant afternoon(trip.story) == afternoon(old trip.story)
+      decreases trip.path.size
+
+      after_each_swing(trip, way)
     }
+    :start_again => trip = Trip.new()
   }
 }
 
@@ -98,38 +165,31 @@ fn write(edit trip: Trip, line: Str) {
   for typed in tokens.sentences(line) { trip.write(typed) }
 }
 
-// Swings back one way at a time, and shows each world on the way.
-fn go_home(edit trip: Trip) -> List<Text> {
-  claim trip.is_home() and trip.story == afternoon(old trip.story)
-  claim if not (old trip).is_home() { result.ends_with(page(trip)) }
-
-  var lines = List<Text>()
-  while trip.swing_back() is some(way) {
-    invariant afternoon(trip.story) == afternoon(old trip.story)
-    invariant trip == old trip or lines.ends_with(page(trip))
-    decreases trip.path.size
-
-    lines += [announce(trip, way)] + page(trip)
+// What a move has to do. It leaves no choice, so playing it again gives the same trip.
+spec fn leads_to(before: Trip, move: Move, after: Trip) -> Bool {
+  match move {
+    :write(line) => written(before, line) == after
+    :swing(way) => after.story == swing.over(before.story, way)
+      and after.path
+        == if before.path.has(way) {
+          before.path.filter(each => each != way)
+        } else {
+          before.path + [way]
+        }
+    :go_home => after.story == afternoon(before.story) and after.path.is_empty()
+    :start_again => is_new(after)
   }
-
-  lines
 }
 
-// Playing the earlier moves again also takes back whatever the last one said about the characters.
-fn Game.undo(edit self) -> List<Text> {
-  if @moves.pop() is none { return ["There's nothing to undo."] }
-  @trip = Trip.new()
-  for move in @moves {
-    match move {
-      :write(line) => write(edit @trip, line)
-      :swing(way) => @trip.swing(way)
-      :go_home => while @trip.swing_back() is not none {}
-      :start_again => @trip = Trip.new()
-    }
-  }
-
-  ["Undone."] + page(@trip)
+// For claims, which can't make a call that edits. It's optional so that they needn't show that
+// the reader returns.
+fn written(trip: Trip, line: Str) -> Trip? {
+  var longer = copy trip
+  write(edit longer, line)
+  longer
 }
+
+spec fn is_new(trip: Trip) -> Bool { trip.story == Story {} and trip.path.is_empty() }
 
 fn announce(trip: Trip, way: Way) -> Text {
   is_turned = trip.story.world.has(way)
