@@ -1,7 +1,6 @@
 // Plays whole games against a plain model, which is written from the spec and shares no code with
 // the program.
 import ./game { Game }
-import ./helpers { shown }
 
 table Actor | name: Str  | as_doer: Str | as_receiver: Str {
   mia       | "Mia"      | "she"        | "her"
@@ -18,12 +17,27 @@ table Action | one: Str       | many: Str    | opposite_one: Str | opposite_many
   glomp      | "glomped"      | "glomped"    | "glomped"         | "glomped"
 }
 
-data Event { doer: Actor, action: Action, receiver: Actor, is_opposite: Bool = false }
+data Event {
+  doer: Actor,
+  action: Action,
+  receiver: Actor,
+  is_opposite: Bool = false,
+  is_from_elsewhere: Bool,
+}
 
 type Swing = forwards | sideways | backwards
-type Step = write(Actor, Action, Actor, with_pronouns: Bool) | swing(Swing) | home
+type Step = write(Actor, Action, Actor, with_pronouns: Bool) | swing(Swing) | home | undo | new
 
-type Model { events: List<Event> = [], swings: List<Swing> = [], is_owl_old: Bool = true }
+type Model {
+  events: List<Event> = [],
+  swings: List<Swing> = [],  // all that were taken since the last `home`, even those that cancel
+  is_owl_old: Bool = true,
+  has_pronouns: Bool = false,
+}
+
+fn Model.is_turned(self, swing: Swing) -> Bool { @swings.count(each => each == swing) % 2 == 1 }
+
+fn Model.is_home(self) -> Bool { not Swing.all.any(swing => @is_turned(swing)) }
 
 fn Model.turn(edit self, swing: Swing) {
   match swing {
@@ -65,38 +79,89 @@ fn Model.sentence(self, at: Int, doer_pronoun: Bool, receiver_pronoun: Bool) -> 
   "{doer[..1].upper_ascii()}{doer[1..]} {verb} {receiver}."
 }
 
-test "a game agrees with the model after every step" (steps: List<Step>) {
-  var session = Game.new(), model = Model {}, has_pronouns = false
+// The swings that are still in force, each at the place where it was last taken.
+fn Model.heading(self) -> Text {
+  if @events.is_empty() { return "There's no story yet. Type a sentence to begin one." }
+  if @is_home() { return "The real afternoon:" }
+  in_force = Swing.all
+    .filter(swing => @is_turned(swing))
+    .sorted_by(swing => @swings.find_last_where(each => each == swing) else 0)
+  "Inside out ({in_force.map(swing => swing.name).join(", ")}):"
+}
+
+fn expect_page(model: Model, page: [Text]) {
+  has_stars = model.is_home() and model.events.any(event => event.is_from_elsewhere)
+  footing: List<Text> = if has_stars {
+    ["(* came back with you from over the bar)", ""]
+  } else {
+    [""]
+  }
+
+  expect page.size == 1 + model.events.size + footing.size
+  expect page[0] == model.heading() and page.ends_with(footing)
+
+  // The program may choose between a name and a pronoun, but only if the writer uses pronouns.
+  may = model.has_pronouns
+  choices = [(false, false), (may, false), (false, may), (may, may)]
+  for at, event in model.events {
+    margin = if model.is_home() and event.is_from_elsewhere { "  * " } else { "    " }
+    expect choices
+      .map(((doer, receiver)) => margin + model.sentence(at, doer, receiver))
+      .has(page[at + 1])
+  }
+}
+
+// The model undoes by keeping whole copies, each with the very page that was shown for it.
+data Saved { model: Model, page: List<Text> }
+
+fn play_both(steps: [Step]) {
+  var session = Game.new(), model = Model {}, saved = List<Saved>()
   for step in steps {
+    before = Saved { model, page: session.reply("story") }
     match step {
       :write(doer, action, receiver, with_pronouns) => {
         if doer == receiver { continue }
-        model.events.push(Event { doer, action, receiver })
-        has_pronouns = has_pronouns or with_pronouns
+        saved.push(before)
+        model.events.push(Event { doer, action, receiver, is_from_elsewhere: not model.is_home() })
+        model.has_pronouns = model.has_pronouns or with_pronouns
         _ = session.reply(model.sentence(model.events.size - 1, with_pronouns, with_pronouns))
       }
       :swing(swing) => {
+        saved.push(before)
         model.swings.push(swing)
         model.turn(swing)
-        _ = session.reply(swing.name)
+        expect_page(model, session.reply(swing.name)[1..])
       }
       :home => {
+        if not model.is_home() { saved.push(before) }
         while model.swings.pop() is some(swing) { model.turn(swing) }
-        _ = session.reply("home")
+        expect session.reply("home").ends_with(session.reply("story"))
+      }
+      :new => {
+        saved.push(before)
+        model = Model {}
+        _ = session.reply("new")
+      }
+      :undo => if saved.pop() is some(earlier) {
+        model = earlier.model
+        expect session.reply("undo") == ["Undone."] + earlier.page
+      } else {
+        expect session.reply("undo") == ["There's nothing to undo."]
       }
     }
 
-    lines = shown(edit session)
-    expect lines.size == model.events.size
-    for at, line in lines {
-      // The program may choose between a name and a pronoun, but only if the writer uses pronouns.
-      choices = [
-        (false, false),
-        (has_pronouns, false),
-        (false, has_pronouns),
-        (has_pronouns, has_pronouns),
-      ]
-      expect choices.map(((doer, receiver)) => model.sentence(at, doer, receiver)).has(line)
-    }
+    expect_page(model, session.reply("story"))
   }
+}
+
+// With undo and new as often as the rest, a drawn story seldom grows long, so this leaves them out.
+test "a game agrees with the model after every step" (steps: List<Step>) {
+  play_both(steps.filter(step => step is not :undo | :new))
+}
+
+test "so does a game with undo and new in it" (steps: List<Step>) { play_both(steps) }
+
+test "a long game can be undone all the way to its start" (steps: List<Step>) {
+  moves = steps.filter(step => step is not :undo)
+  play_both(moves + List.filled(moves.size + 1, Step.undo))
 }
