@@ -4,7 +4,7 @@ import ./story { Story, Way }
 import ./swing
 import ./teller
 import ./tokens
-import ./trip { Trip, afternoon }
+import ./trip { Trip, afternoon, is_written }
 
 pub type Game {
   trip: Trip,
@@ -146,7 +146,7 @@ fn play(edit trip: Trip, move: Move, after_each_swing: fn(Trip, Way)) {
   claim leads_to(old trip, move, trip)
 
   match move {
-    :write(line) => write(edit trip, line)
+    :write(line) => trip.write_line(line)
     :swing(way) => {
       trip.swing(way)
       after_each_swing(trip, way)
@@ -161,14 +161,12 @@ fn play(edit trip: Trip, move: Move, after_each_swing: fn(Trip, Way)) {
   }
 }
 
-fn write(edit trip: Trip, line: Str) {
-  for typed in tokens.sentences(line) { trip.write(typed) }
-}
-
 // What a move has to do. It leaves no choice, so playing it again gives the same trip.
 spec fn leads_to(before: Trip, move: Move, after: Trip) -> Bool {
   match move {
     :write(line) => written(before, line) == after
+      and is_written(tokens.sentences(line), before.story, after.story)
+      and after.path == before.path
     :swing(way) => after.story == swing.over(before.story, way)
       and after.path
         == if before.path.has(way) {
@@ -185,7 +183,7 @@ spec fn leads_to(before: Trip, move: Move, after: Trip) -> Bool {
 // the reader returns.
 fn written(trip: Trip, line: Str) -> Trip? {
   var longer = copy trip
-  write(edit longer, line)
+  longer.write_line(line)
   longer
 }
 

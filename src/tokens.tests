@@ -29,3 +29,45 @@ test "a contraction before a verb and its object is has or had" {
   rest = each("scared", "scared all day", "scared the dog will bite", "called mia")
   expect keys("She's {rest}") == "she|is|{rest.replace(" ", "|")}"
 }
+
+const scraps: List<Str> = [
+  "Mia",
+  "ran",
+  "Zoë",
+  "she’s",
+  "Mr.",
+  "3",
+  "😀",
+  ".",
+  ".",
+  "!",
+  "?",
+  "…",
+  ",",
+  "\"",
+  "'",
+  "“",
+  "”",
+  "(",
+  ")",
+  "—",
+  " ",
+  " ",
+  " ",
+  "  ",
+  "\t",
+  "\u{a0}",
+  "\u{3000}",
+]
+
+test "each sentence is a piece of the line, byte for byte and in order" (picks: List<u8>) {
+  line = picks.map(pick => scraps[Int(pick) % scraps.size]).join("")
+  var rest = unicode.trim(line)
+  for sentence in split(line) {
+    expect not sentence.is_empty() and sentence == unicode.trim(sentence)
+    expect rest.starts_with(sentence)
+    rest = unicode.trim(rest[sentence.size..])
+  }
+
+  expect rest == ""
+}

@@ -43,11 +43,46 @@ pub fn Trip.swing_back(edit self) -> Way? {
   way
 }
 
+// Adds each sentence of a line.
+pub fn Trip.write_line(edit self, line: Str) {
+  claim is_written(tokens.sentences(line), old @story, @story) and @path == old @path
+
+  sentences = tokens.sentences(line)
+  for at, typed in sentences {
+    invariant is_written(sentences[..at], old @story, @story) and @path == old @path
+
+    @write(typed)
+  }
+}
+
+// The sentences are at the end of the story, in the order typed, and the rest are as they were. At
+// home each is turned back through every swing. They're last there too, unless time was reversed,
+// when they're first, with the newest in front.
+pub spec fn is_written(typed: [Typed], before: Story, after: Story) -> Bool {
+  count = before.sentences.size
+  home = afternoon(after).sentences
+  after.world == before.world
+    and after.sentences.size == count + typed.size
+    and after.sentences[..count] == before.sentences
+    and home.size == count + typed.size
+    and (if before.world.time { home[typed.size..] } else { home[..count] })
+      == afternoon(before).sentences
+    and every at, each in typed {
+      added = after.sentences[count + at]
+      added.typed == each.text
+        and added.turns == Turns {}
+        and home[if before.world.time { typed.size - 1 - at } else { count + at }]
+          == carried(added, before.world)
+    }
+}
+
 // Reads a sentence, and adds it at the end of the story as it is now.
 pub fn Trip.write(edit self, typed: Typed) {
   // Reading it doesn't disturb what has been written, here or at home.
   claim @story.world == old @story.world
     and @story.sentences.size == (old @story.sentences).size + 1
+  claim @story.sentences[..(old @story.sentences).size] == old @story.sentences
+    and @path == old @path
   claim @story.sentences.last() is some(added)
     and added.typed == typed.text
     and added.turns.is_upright()
@@ -76,7 +111,7 @@ spec fn is_carried_home(added: Sentence, before: Story, after: Story) -> Bool {
 
 // The story as it would be at home.
 pub spec fn afternoon(story: Story) -> Story {
-  claim result.world == Turns {}
+  claim result.world == Turns {} and result.sentences.size == story.sentences.size
 
   undo(undo(undo(story, :roles), :opposites), :time)
 }
