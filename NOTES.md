@@ -43,6 +43,8 @@ None.
 - A pronoun that could mean two characters is taken for the one who last played the same part. One
   that fits nobody stays a pronoun. A turned story uses a pronoun only for a character that the
   writer did, and goes back to the name where it would be unclear.
+- "Himself" is the doer, unless it only fits someone after the verb, as in "Mia told Tom to wash
+  himself". Nobody changes places in "Mia herself hugged Tom".
 - Commands ignore capitals and a final . or !, and a swing may start with `swing` or `go`. Any other
   single word is taken for a mistyped command unless it ends with . ! or ?.
 - A line with a control character or bad UTF-8 is refused, and the game goes on.

@@ -74,8 +74,8 @@ fn resolve(
   role: Role,
 ) -> Who {
   pronoun = mention.traits.pronoun else panic("a mention with no words is a pronoun")
-  meant = if mention.form is :reflexive and scene.doer is some(doer) {
-    [doer]
+  meant = if mention.form is :reflexive and scene.reflexive_meaning(cast, pronoun) is some(who) {
+    [who]
   } else {
     scene.meaning(cast, pronoun, near, role)
   }

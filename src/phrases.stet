@@ -55,6 +55,7 @@ pub fn skip_adverbs(sentence: [Token], from: Int) -> Int {
 // A phrase such as "Mia", or a group such as "Mia, Tom and the big dog".
 pub fn phrase_at(sentence: [Token], at: Int, place: Place) -> Found? {
   var found = try member_at(sentence, at, place)
+  if place is :subject and found.mentions[0].form is :reflexive { return none }
   if found.traits.kind is :time { return found }
   var waiting = List<Mention>(), end = found.end  // A comma only counts once "and" has followed.
   var starts = List<Int>()                        // of those who are waiting
@@ -94,7 +95,8 @@ fn join(take mentions: List<Mention>, joint: Joint) -> List<Mention> {
 // "The top of the slide", or before a verb, "the girl with the red hat".
 pub fn member_at(sentence: [Token], at: Int, place: Place) -> Found? {
   var found = try owned_at(sentence, at, place)
-  while found.traits.kind is not :time and found.mentions.last()?.form is not some(:pronoun) {
+  while found.traits.kind is not :time
+      and found.mentions.last()?.form is not some(:pronoun | :reflexive) {
     key = key_at(sentence, found.end)
     is_tail = key == "of"
       or (place is :subject and key is "in" | "on" | "with" | "from" | "at" | "under" | "by")

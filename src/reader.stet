@@ -287,7 +287,7 @@ fn Reader.take_bystander(edit self, edit characters: List<Character>, found: Fou
     if is_pronoun and phrase.who == @clause.doer?.who {
       :doer_again(phrase.nouns[0].form)
     } else if is_pronoun and phrase.who == @clause.receiver?.who {
-      :receiver_again
+      :receiver_again(phrase.nouns[0].form)
     } else {
       :bystander(phrase, case)
     }

@@ -107,6 +107,16 @@ pub fn Scene.meaning(
   }
 }
 
+// "Himself" is the doer, unless it only fits someone after the verb: "Mia told Tom to wash
+// himself".
+pub fn Scene.reflexive_meaning(self, cast: [Character], pronoun: Pronoun) -> Who? {
+  doer = try @doer
+  event = @events.last() else panic("an event has begun")
+  ([doer] + event.others).first_where(
+    who => is_called(cast[who], pronoun) or could_be_called(cast[who], pronoun)
+  ) else doer
+}
+
 pub fn is_called(character: Character, pronoun: Pronoun) -> Bool {
   character.pronoun() == pronoun and character.traits.kind is not :time
 }

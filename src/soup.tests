@@ -83,3 +83,13 @@ test "any bytes at all can be typed and swung" (line: List<u8>, text: Text) {
     expect shown(edit session).size == size
   }
 }
+
+// The teller may mend "Tom hurt herself", but "her" would be someone else.
+test "the swing of opposites keeps every reflexive" (picks: List<u8>, place: u8) {
+  at = Int(place) % (picks.size + 1)
+  line = "{jumble(picks[..at]).trim_suffix(" zibbet .")} herself {jumble(picks[at..])}"
+  var session = Game.new()
+  for typed in [line, "sideways"] { _ = session.reply(typed) }
+  told = shown(edit session).join(" ").lower_ascii()
+  expect told.count("self") + told.count("selves") == line.count("herself")
+}

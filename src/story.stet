@@ -112,7 +112,7 @@ pub type Piece =
   | doer                     // the place of the clause's doer
   | receiver                 // the place of its receiver
   | doer_again(Form)         // "her" in "Mia took the dog with her"
-  | receiver_again           // "it" in "Mia wanted to catch the ball and keep it"
+  | receiver_again(Form)     // "it" in "Mia wanted to catch the ball and keep it"
   | bystander(Phrase, Case)  // anyone or anything else
 
 // One event.

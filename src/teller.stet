@@ -108,7 +108,8 @@ fn Teller.say_piece(edit self, piece: Piece, clause: Clause) {
     :receiver => @say_object(receiver_of(clause), is_receiver: true)
     :doer_again(form) =>
       @say_object(Phrase.pronoun_for(doer_of(clause).who, form), is_receiver: false)
-    :receiver_again => @say_object(Phrase.pronoun_for(receiver_of(clause).who), is_receiver: false)
+    :receiver_again(form) =>
+      @say_object(Phrase.pronoun_for(receiver_of(clause).who, form), is_receiver: false)
     :bystander(phrase, :object) => @say_object(phrase, is_receiver: false)
     :bystander(phrase, case) => @say_in_full(phrase, case)
   }
@@ -155,11 +156,12 @@ fn speaker_last(nouns: [Noun], cast: [Character]) -> List<Noun> {
 
 fn Teller.say_object(edit self, phrase: Phrase, is_receiver: Bool) {
   // "Mia hid it behind her" can stay as it is, but "Mia pushed her" would be someone else.
-  is_reflexive = phrase.nouns[0].form is :reflexive or (is_receiver and not @is_in_place)
-  if is_reflexive
+  is_reflexive = (phrase.nouns is [only] and only.form is :reflexive)
+    or (is_receiver
+      and not @is_in_place
       and phrase.who == @listener.doer
-      and @adds_nothing(phrase.nouns)
-      and @cast[phrase.who].pronoun() is some(pronoun) {
+      and @adds_nothing(phrase.nouns))
+  if is_reflexive and @cast[phrase.who].pronoun() is some(pronoun) {
     return @say_object_pronoun(phrase.who, pronoun.reflexive)
   }
 
@@ -203,7 +205,11 @@ fn Teller.say_in_full(edit self, phrase: Phrase, case: Case) {
     noun_case: Case = if noun.joint is :owns { :owner } else { place }
     may_shorten = noun.words.is_empty() or (noun.joint is :owns and not is_owned)
     if may_shorten and @pronoun_for(noun.who, [noun], noun_case) is some(pronoun) {
-      @say_pronoun(noun.who, pronoun.in_case(noun_case))
+      is_reflexive = noun.form is :reflexive and (@is_in_place or noun.who == @listener.doer)
+      @say_pronoun(
+        noun.who,
+        if is_reflexive { pronoun.reflexive } else { pronoun.in_case(noun_case) },
+      )
     } else if noun.words.is_empty() {
       @describe(noun.who, noun_case, is_brief: false)
     } else {

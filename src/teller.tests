@@ -100,3 +100,23 @@ test "a turned sentence has one full stop" {
   expect backwards(`Mia shouted "Stop!" and ran.`) == `Mia ran and shouted "Stop!"`
   expect backwards(`Mia ran and shouted "Stop!"`) == `Mia shouted "Stop!" and ran.`
 }
+
+test "herself loses nothing that follows it" {
+  story = "Tom sang. Mia reminded herself of Tom."
+  expect each(sideways(story), forwards(story)) == story
+  expect sideways("Mia pushed herself of Mia zibbet .") == "Mia pulled herself of Mia zibbet."
+}
+
+test "herself stays herself, with no doer, beside the doer or in a group" {
+  story = each("Wash yourself.", "Mia herself hugged Tom.", "Mia hugged herself and Tom.")
+  expect each(sideways(story), backwards(story)) == story
+  expect forwards("Mia herself hugged Tom.") == "Mia herself hugged Tom."
+  expect sideways(`"Stop!" said herself.`).ends_with(" said herself.")
+}
+
+test "himself means the receiver if it can't mean the doer" {
+  expect backwards("Mia told Tom to wash himself.") == "Mia told Tom to wash himself."
+  expect forwards("Mia told Tom to wash himself.") == "Tom told Mia to wash herself."
+  expect forwards("Mia told us to wash ourselves.") == "We told Mia to wash herself."
+  expect forwards("Mia hugged Tom by herself.") == "Tom hugged Mia by himself."
+}
