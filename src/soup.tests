@@ -56,6 +56,18 @@ test "with nothing added elsewhere, home shows just what was typed" (
     == lines.map(picks => jumble(picks)).join("").replace(" ", "")
 }
 
+// Once anything has landed in front, the teller may repair a sentence. This one calls for no
+// repair.
+test "a sentence that lands in front, and mentions nobody, leaves the rest as typed" (
+  lines: List<List<u8>>,
+) {
+  var session = play(lines.map(picks => Step.write(picks)))
+  before = shown(edit session)
+  for line in ["backwards", "Oh no!", "home"] { _ = session.reply(line) }
+  expect shown(edit session) == ["Oh no!"] + before
+  expect before.join(" ") == lines.map(picks => copy jumble(picks).trim()).join(" ")
+}
+
 const non_letters = ascii_set_where(c => c is not 'a'..='z')
 
 // The "red" inside "scared" isn't a word.

@@ -4,8 +4,8 @@ import ./listener { Listener }
 import ./openers
 import ./page { Line }
 import ./story {
-  Case, Character, Clause, Form, Link, Noun, Opener, Phrase, Piece, Pronoun, Sentence, Story, Verb,
-  Who, Word,
+  Case, Character, Clause, Form, Link, Noun, Opener, Phrase, Piece, Pronoun, Sentence, Story, Turns,
+  Verb, Who, Word,
 }
 import ./tokens
 import ./verbs
@@ -14,17 +14,30 @@ import ./words
 // Returns one line for each sentence.
 pub fn tell(story: Story) -> List<Text> {
   claim result.size == story.sentences.size
+  claim every at, sentence in story.sentences {
+    if is_undisturbed(story, at) { result[at] == sentence.typed }
+  }
 
   var teller = Teller { cast: story.cast, pronounced: ever_a_pronoun(story) }, lines = List<Text>()
   for character in story.cast {
     if character.description.last() is some(noun) { teller.noun_counts.increment(noun.text) }
   }
 
+  // Only a sentence that time has put in front of another can take over its "a" or its opener.
+  overtaker = story.sentences.find_where(sentence => sentence.turns.time) else story.sentences.size
   for at, opener in openers.arrange(story.sentences) {
-    lines.push(teller.tell_sentence(story.sentences[at], opener))
+    lines.push(teller.tell_sentence(story.sentences[at], opener, is_overtaken: at > overtaker))
   }
 
   lines
+}
+
+// The sentence at this place is in the world where it was written, and nothing in front of it was
+// written with time running the other way.
+pub spec fn is_undisturbed(story: Story, at: Int) -> Bool {
+  0 <= at < story.sentences.size
+    and story.sentences[at].turns == Turns {}
+    and every earlier in 0..at { not story.sentences[earlier].turns.time }
 }
 
 // We only use pronouns for the characters that the writer did.
@@ -55,7 +68,14 @@ type Teller {
   is_doer_they: Bool = false,
 }
 
-fn Teller.tell_sentence(edit self, sentence: Sentence, opener: Opener?) -> Text {
+fn Teller.tell_sentence(
+  edit self,
+  sentence: Sentence,
+  opener: Opener?,
+  is_overtaken: Bool,
+) -> Text {
+  claim if sentence.turns == Turns {} and not is_overtaken { result == sentence.typed }
+
   @listener.begin_sentence()
   @line = Line.new()
   @is_in_place = not sentence.turns.roles and not sentence.turns.time
@@ -78,7 +98,7 @@ fn Teller.tell_sentence(edit self, sentence: Sentence, opener: Opener?) -> Text 
 
   // In its own world a sentence is told just as it was typed, unless a sentence that has landed in
   // front of it has taken over an introduction or an opener.
-  if sentence.turns.is_upright() and not @is_repaired { return sentence.typed }
+  if sentence.turns.is_upright() and not (is_overtaken and @is_repaired) { return sentence.typed }
   if tokens.is_shouted(sentence.typed) { unicode.upper(@line.text()) } else { @line.text() }
 }
 
