@@ -1,6 +1,6 @@
 // The conversation with the writer: a line comes in, and whole lines go out.
 import ./commands { Command, Move }
-import ./story { Story, Way }
+import ./story { Story, Turns, Way }
 import ./swing
 import ./teller
 import ./tokens
@@ -43,12 +43,19 @@ fn help() -> List<Text> {
 }
 
 pub fn Game.reply(edit self, bytes: [u8]) -> List<Text> {
-  // Going home and leaving both end at the real afternoon, and going home ends by showing it.
+  // Going home and leaving both end at the real afternoon.
   claim if command_in(bytes) is some(:move(:go_home) | :quit) {
     @trip.is_home() and @trip.story == afternoon(old @trip.story)
   }
 
-  claim if command_in(bytes) is some(:move(:go_home)) { result.ends_with(page(@trip)) }
+  // The writer is shown the story as it now is.
+  claim if command_in(bytes) is some(:move(:go_home | :swing(_)) | :show) {
+    result.ends_with(page(@trip))
+  }
+
+  claim if command_in(bytes) is some(:undo) and (old @moves).size > 0 {
+    result.ends_with(page(@trip))
+  }
 
   // Undo gives back the trip as it was before the latest move that hasn't been undone.
   claim if command_in(bytes) is some(:undo) {
@@ -129,6 +136,8 @@ fn Game.make(edit self, move: Move) -> List<Text> {
 fn Game.undo(edit self) -> List<Text> {
   claim @history == (old @history)[..max((old @history).size - 1, 1)]
 
+  claim if (old @moves).size > 0 { result.ends_with(page(@trip)) }
+
   if @moves.pop() is none { return ["There's nothing to undo."] }
   @history = proof_only(@history[..@moves.size + 1])
   @trip = Trip.new()
@@ -204,24 +213,48 @@ table effect(way: Way, is_turned: Bool) -> Str {
   :time      | false => "Time runs the right way again."
 }
 
-// The story as it is now, a sentence to a line. At home, a star marks what came from elsewhere.
-fn page(trip: Trip) -> List<Text> {
-  sentences = trip.story.sentences
-  if sentences.is_empty() {
-    return ["There's no story yet. Type a sentence to begin one.", ""]
+fn page(trip: Trip) -> List<Text> { [heading(trip)] + listing(trip.story) }
+
+fn heading(trip: Trip) -> Text {
+  if trip.story.sentences.is_empty() {
+    return "There's no story yet. Type a sentence to begin one."
   }
 
-  is_home = trip.is_home()
-  ways = trip.path.map(way => commands.direction(way)).join(", ")
-  var lines: List<Text> = [if is_home { "The real afternoon:" } else { "Inside out ({ways}):" }]
-  for at, line in teller.tell(trip.story) {
-    margin = if is_home and not sentences[at].turns.is_upright() { "  * " } else { "    " }
+  if trip.is_home() { return "The real afternoon:" }
+  "Inside out ({trip.path.map(way => commands.direction(way)).join(", ")}):"
+}
+
+// The story, a sentence to a line. At home, a star marks what came from elsewhere.
+fn listing(story: Story) -> List<Text> {
+  // Each sentence has its line, and after them there's only the star's note and a blank line.
+  claim result.size >= story.sentences.size
+  claim every at, line in teller.tell(story) {
+    result[at]
+      == (if story.world == Turns {} and story.sentences[at].turns != Turns {} {
+        "  * "
+      } else {
+        "    "
+      }) + line
+  }
+
+  claim every line in result[story.sentences.size..] { line == star_note or line == "" }
+
+  claim every at, sentence in story.sentences {
+    if teller.is_undisturbed(story, at) { result[at] == "    " + sentence.typed }
+  }
+
+  is_home = story.world.is_upright()
+  var lines = List<Text>()
+  for at, line in teller.tell(story) {
+    margin = if is_home and not story.sentences[at].turns.is_upright() { "  * " } else { "    " }
     lines.push(margin + line)
   }
 
-  if is_home and sentences.any(sentence => not sentence.turns.is_upright()) {
-    lines.push("(* came back with you from over the bar)")
+  if is_home and story.sentences.any(sentence => not sentence.turns.is_upright()) {
+    lines.push(star_note)
   }
 
   lines + [""]
 }
+
+const star_note = "(* came back with you from over the bar)"
