@@ -1,4 +1,6 @@
 // The conversation with the writer: a line comes in, and whole lines go out.
+part promises
+
 import ./commands { Command, Move }
 import ./story { Story, Turns, Way }
 import ./swing

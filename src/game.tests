@@ -32,3 +32,10 @@ test "leaving swings home first, by the same way as home" {
     == other.reply("home") + ["You jump off the swing. Goodbye!"]
   expect session.is_over and not other.is_over
 }
+
+test "real lines meet what the promises require" {
+  var session = Game.new()
+  for line in ["A dog bit Mia.", "sideways", "It won.", "home"] { _ = session.reply(line) }
+  expect paired_swings_show_the_same_lines(session, ["time", "roles", "backwards", "Forwards!"])
+  expect sentences_come_home_as_typed(session, "she  hid.Tom ran", ["time", "roles"], "home")
+}

@@ -129,7 +129,25 @@ spec fn carry(sentence: Sentence, world: Turns, way: Way) -> Sentence {
   if world.has(way) { swing.turn_sentence(sentence, way) } else { sentence }
 }
 
-proof fn swinging_keeps_the_afternoon(story: Story, way: Way) {
+// There's only one story in each world for an afternoon, whichever swings led there.
+pub proof fn afternoon_and_world_settle_the_story(a: Story, b: Story) {
+  require afternoon(a) == afternoon(b) and a.world == b.world
+  claim a == b
+
+  undoing_loses_nothing(undo(undo(a, :roles), :opposites), undo(undo(b, :roles), :opposites), :time)
+  undoing_loses_nothing(undo(a, :roles), undo(b, :roles), :opposites)
+  undoing_loses_nothing(a, b, :roles)
+}
+
+proof fn undoing_loses_nothing(a: Story, b: Story, way: Way) {
+  require undo(a, way) == undo(b, way) and a.world == b.world
+  claim a == b
+
+  swing.twice_restores(a, way)
+  swing.twice_restores(b, way)
+}
+
+pub proof fn swinging_keeps_the_afternoon(story: Story, way: Way) {
   claim afternoon(swing.over(story, way)) == afternoon(story)
 
   // The swing moves out past each undoing in turn, until it meets its own and they cancel.
