@@ -105,3 +105,17 @@ test "the swing of opposites keeps every reflexive" (picks: List<u8>, place: u8)
   told = shown(edit session).join(" ").lower_ascii()
   expect told.count("self") + told.count("selves") == line.count("herself")
 }
+
+// A pronoun may stand in for a word that has been heard, so this asks only that each is told once.
+test "no swing loses a word that it doesn't know, or makes one up" (
+  lines: List<List<u8>>,
+  swings: List<Swing>,
+) {
+  var session = play(lines.map(picks => Step.write(picks)))
+  before = shown(edit session).join(" ").lower_ascii()
+  for swing in swings.first_items(4) { _ = session.reply(swing.name) }
+  after = shown(edit session).join(" ").lower_ascii()
+  for word in ["zorble", "zibbet", "zork", "glomp", "ball", "dog", "mia", "tom", "red", "lunch"] {
+    expect (count_starting(after, word) > 0) == (count_starting(before, word) > 0)
+  }
+}
