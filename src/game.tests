@@ -39,3 +39,38 @@ test "real lines meet what the promises require" {
   expect paired_swings_show_the_same_lines(session, ["time", "roles", "backwards", "Forwards!"])
   expect sentences_come_home_as_typed(session, "she  hid.Tom ran", ["time", "roles"], "home")
 }
+
+test "a tab isn't refused" {
+  expect story_after(["Mia\tpushed Tom.", "forwards"]) == "Tom pushed Mia."
+}
+
+test "each swing says what it did, going over and coming back" {
+  (line, over, back) = each(
+    ("forwards", "Doers and receivers change places.", "Doers and receivers change back."),
+    ("sideways", "Things turn into their opposites.", "The opposites turn back."),
+    ("backwards", "Time runs the other way.", "Time runs the right way again."),
+  )
+
+  var session = Game.new()
+  empty: List<Text> = ["There's no story yet. Type a sentence to begin one.", ""]
+  expect session.reply(line) == ["Over the bar, {line}! {over}"] + empty
+  expect session.reply(each(line, "home")) == ["Back over the bar, {line}! {back}"] + empty
+}
+
+test "home shows each world on the way, latest swing first" {
+  var session = Game.new()
+  for line in ["Mia pushed Tom.", "forwards", "sideways", "Zoe won."] { _ = session.reply(line) }
+  expect session.reply("home").join("\n") == """
+    Back over the bar, sideways! The opposites turn back.
+    Inside out (forwards):
+        Tom pushed Mia.
+        Zoe lost.
+
+    Back over the bar, forwards! Doers and receivers change back.
+    The real afternoon:
+        Mia pushed Tom.
+      * Zoe lost.
+    (* came back with you from over the bar)
+
+    """
+}

@@ -38,3 +38,15 @@ test "each line is answered as it's typed, and quit ends the program" with scena
 test "an unknown argument is refused" with scenarios {
   scenarios.run(main, autostart: false, () => { expect run_command("--fast").exit_code == 2 })
 }
+
+test "a refused line doesn't end the game, and nothing is read after quit" with scenarios {
+  scenarios.run(main, autostart: false, () => {
+    replies = """
+      That line has a character that I can't read. Please type it again.
+      (The story has 1 sentence.)
+      You jump off the swing. Goodbye!
+      """
+    expect run_command("", input: "Tom\u{7} hid.\n\nMia ran.\nquit\nZoe sang.\n")
+      == CommandResult { stdout: "{game.welcome().join("\n")}\n{replies}\n" }
+  })
+}
