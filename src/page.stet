@@ -42,7 +42,11 @@ pub fn Line.finish(edit self, ending: Str) {
     and stop.text is "." | "!" | "?" | "…"
     and close.mark is not none
   if ending is not "" | "." { return @add_mark(ending, :left) }
-  if not has_stop and @last_text() is not "," | ";" | ":" { @add_mark(".", :left) }
+
+  // Speech that's never closed has the sentence's own stop inside it.
+  if not has_stop and @last_text() is not "," | ";" | ":" | "." | "!" | "?" | "…" {
+    @add_mark(".", :left)
+  }
 }
 
 pub fn Line.last_text(self) -> Str {

@@ -120,3 +120,8 @@ test "himself means the receiver if it can't mean the doer" {
   expect forwards("Mia told us to wash ourselves.") == "We told Mia to wash herself."
   expect forwards("Mia hugged Tom by herself.") == "Tom hugged Mia by himself."
 }
+
+test "speech that's never closed has one full stop too" {
+  story = each(`Mia said "hush.`, `Mia said "hush!`, `Mia said 'why?`, `Mia said "hush…`)
+  expect backwards(story) == story
+}
