@@ -125,3 +125,86 @@ test "speech that's never closed has one full stop too" {
   story = each(`Mia said "hush.`, `Mia said "hush!`, `Mia said 'why?`, `Mia said "hush…`)
   expect backwards(story) == story
 }
+
+test "a sentence that ends with a comma gets no full stop" {
+  expect forwards("Mia pushed Tom,") == "Tom pushed Mia,"
+}
+
+// Each with its forms of "chase", "be", "not be", "be" in the past, "have" and "not do".
+const agreeing = [
+  ("I", "me", "chase,am,am not,was,have,don't"),
+  ("You", "you", "chase,are,aren't,were,have,don't"),
+  ("He", "him", "chases,is,isn't,was,has,doesn't"),
+  ("She", "her", "chases,is,isn't,was,has,doesn't"),
+  ("We", "us", "chase,are,aren't,were,have,don't"),
+  ("They", "them", "chase,are,aren't,were,have,don't"),
+  ("The mouse", "the mouse", "chases,is,isn't,was,has,doesn't"),
+  ("The children", "the children", "chase,are,aren't,were,have,don't"),
+  ("A lot of bees", "a lot of bees", "chase,are,aren't,were,have,don't"),
+  ("Ben and Zoe", "Ben and Zoe", "chase,are,aren't,were,have,don't"),
+]
+
+test "every kind of verb agrees with every kind of doer that it's given" {
+  (doer, receiver, forms) = each(agreeing)
+  (old_doer, new_receiver, old_forms) = each(
+    ("Mia", "Mia", "chases,is,isn't,was,has,doesn't"),
+    ("The dogs", "the dogs", "chase,are,aren't,were,have,don't"),
+  )
+
+  for at, rest in ["", " chasing", " chasing", " chasing", " chased", " chase"] {
+    verb = forms.split(',').list()[at]
+    old_verb = old_forms.split(',').list()[at]
+    expect forwards("{old_doer} {old_verb}{rest} {receiver}.")
+      == "{doer} {verb}{rest} {new_receiver}."
+  }
+}
+
+test "each contraction is written out, and then agrees" {
+  expect forwards("They're chasing Mia.") == "Mia is chasing them."
+  expect forwards("We'll chase Mia.") == "Mia will chase us."
+  expect forwards("I've chased Mia.") == "Mia has chased me."
+  expect forwards("I'd chase Mia.") == "Mia would chase me."
+  expect sideways("They're happy.") == "They are sad."
+}
+
+test "an owner who takes a pronoun's place gets the right apostrophe" {
+  expect backwards("The dogs ran. Their ball popped.") == "The dogs' ball popped. They ran."
+  expect backwards("The children ran. Their ball popped.")
+    == "The children's ball popped. They ran."
+}
+
+test "a number or some introduces a character as a does" {
+  expect backwards("Three dogs barked. The three dogs ran.")
+    == "Three dogs ran. The three dogs barked."
+  expect backwards("Mia ate some cake. The cake was sticky.")
+    == "Some cake was sticky. Mia ate the cake."
+}
+
+test "a pronoun never takes the place of a word that hasn't been heard yet" {
+  expect forwards("A dog barked. It chased Mia. Tom hugged the big dog.")
+    == "A dog barked. Mia chased it. The big dog hugged Tom."
+  expect backwards("There was a dog. It barked.") == "A dog barked. There was the dog."
+}
+
+test "a group is spelled out as a list, unless the writer is in it" {
+  expect backwards("Mia, Tom and Zoe ran. They hid.") == "Mia, Tom and Zoe hid. They ran."
+  expect backwards("Mia and I ran. We hid.") == "We hid. Mia and I ran."
+}
+
+test "another dog, or someone else's, isn't the same dog" {
+  expect backwards("A dog barked. Another dog ran. It hid.")
+    == "Another dog hid. It ran. A dog barked."
+  expect backwards("Mia's dog barked. Tom's dog ran. It hid.")
+    == "Tom's dog hid. It ran. Mia's dog barked."
+}
+
+test "words of time turn with time, and with no other swing" {
+  story = "Mia sang before lunch. Tom hid in the morning."
+  expect backwards(story) == "Tom hid in the evening. Mia sang after lunch."
+  expect each(sideways(story), forwards(story)) == story
+}
+
+test "names never change, and nor do boy and girl" {
+  expect sideways("The boy pushed the girl. Miss White met Snow White.")
+    == "The boy pulled the girl. Miss White met Snow White."
+}
