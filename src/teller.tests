@@ -189,6 +189,7 @@ test "a pronoun never takes the place of a word that hasn't been heard yet" {
 test "a group is spelled out as a list, unless the writer is in it" {
   expect backwards("Mia, Tom and Zoe ran. They hid.") == "Mia, Tom and Zoe hid. They ran."
   expect backwards("Mia and I ran. We hid.") == "We hid. Mia and I ran."
+  expect backwards("Mia and I hurt ourselves.") == "Mia and I hurt ourselves."
 }
 
 test "another dog, or someone else's, isn't the same dog" {

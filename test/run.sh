@@ -25,9 +25,11 @@ cat > expected <<'END'
 END
 diff expected stories
 
-# Ten thousand sentences go over the bar in every way, and come home just as they were typed.
+# Ten thousand sentences are thrown away and brought back by undo. Then they go over the bar in every
+# way, and come home just as they were typed.
 awk 'BEGIN {
   for (i = 0; i < 5000; i++) print "A big dog chased Mia.\nShe threw ball number " i " to Tom."
 }' > story
-{ cat story; printf 'forwards\nsideways\nbackwards\nhome\n'; } | "$PROGRAM" > out
-sed -n '/^The real afternoon:/,/^$/s/^    //p' out | diff story -
+{ cat story; printf 'new\nundo\nforwards\nsideways\nbackwards\nhome\n'; } | "$PROGRAM" > out
+sed -n '/^The real afternoon:/,/^$/s/^    //p' out > pages
+cat story story | diff - pages
