@@ -116,6 +116,8 @@ fn Game.make(edit self, move: Move) -> List<Text> {
   if move is :go_home and @trip.is_home() { return page(@trip) }
   var worlds = List<Text>()
   play(edit @trip, move, (trip, way) => worlds += [announce(trip, way)] + page(trip))
+
+  // These moves swing at least once, and the last page that's added is of where they ended.
   prove if move is :go_home | :swing(_) { @trip != old @trip }
   prove @trip == old @trip or move is :write(_) | :start_again or worlds.ends_with(page(@trip))
   @moves.push(move)
@@ -215,7 +217,11 @@ table effect(way: Way, is_turned: Bool) -> Str {
   :time      | false => "Time runs the right way again."
 }
 
-fn page(trip: Trip) -> List<Text> { [heading(trip)] + listing(trip.story) }
+fn page(trip: Trip) -> List<Text> {
+  claim result.size > 0 and result[1..] == listing(trip.story)
+
+  [heading(trip)] + listing(trip.story)
+}
 
 fn heading(trip: Trip) -> Text {
   if trip.story.sentences.is_empty() {

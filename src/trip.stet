@@ -134,6 +134,7 @@ pub proof fn afternoon_and_world_settle_the_story(a: Story, b: Story) {
   require afternoon(a) == afternoon(b) and a.world == b.world
   claim a == b
 
+  // From home outward, the two are the same before each undoing if they are after it.
   undoing_loses_nothing(undo(undo(a, :roles), :opposites), undo(undo(b, :roles), :opposites), :time)
   undoing_loses_nothing(undo(a, :roles), undo(b, :roles), :opposites)
   undoing_loses_nothing(a, b, :roles)
@@ -143,6 +144,7 @@ proof fn undoing_loses_nothing(a: Story, b: Story, way: Way) {
   require undo(a, way) == undo(b, way) and a.world == b.world
   claim a == b
 
+  // Swinging again gives each of them back.
   swing.twice_restores(a, way)
   swing.twice_restores(b, way)
 }
