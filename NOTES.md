@@ -48,5 +48,7 @@ None.
 - Commands ignore capitals and a final . or !, and a swing may start with `swing` or `go`. Any other
   single word is taken for a mistyped command unless it ends with . ! or ?.
 - A line with a control character or bad UTF-8 is refused, and the game goes on.
-- `undo` takes back the last line that wrote, swung, went home or started again.
+- `undo` takes back the last line that wrote, swung, went home or started again. A `home` that was
+  typed at home doesn't count.
+- The heading of a turned story lists the swings in force, in the order that they were last taken.
 - Leaving, by `quit` or the end of the input, swings home first.

@@ -54,20 +54,49 @@ Where it doesn't settle where the doer or the receiver ends, as in "Mia ate the 
 stay in their places.
 
 ## What's proved
-The program reads each sentence into who did what to whom, and the swings work on that. These are
-proved of the story in that form (src/swing.stet and src/trip.stet):
+The program reads each sentence into who did what to whom, swings the story in that form, and puts
+it back into words. The proofs cover the swings, the commands' effects and the lines of each reply.
+They hold for every reply that's given, and don't show that the program can't crash or hang.
+
+**The swings** (src/swing.stet and src/turned.stet), of the story as it was read:
+- A swing turns every word for which it has an opposite, in a verb, a noun, an opener, a character's
+  description or anywhere else, and leaves every other word alone. Working out how a word is used,
+  and finding its opposite, are only tested.
+- Forwards exchanges doer and receiver, each of them whole, in every event that has both. Finding
+  them is only tested.
+- Backwards reverses the sentences, and the events inside each one unless they were marked as
+  staying in order. Marking a question, an "if" or a report that way is only tested.
+- A swing does nothing else. It loses no sentence and makes none up, and only backwards moves a
+  sentence or an event.
 - Going over the same way twice restores the story exactly, and the order of two swings makes no
   difference.
-- No swing loses a sentence or makes one up, and only the swing of time moves them.
-- A sentence that's added in a turned world comes home turned back through each swing. It's last
-  there, or first if time was reversed, and the other sentences all keep their order.
-- A swing leaves a word alone if no opposite was found for it. Working out how the word is used, and
-  finding its opposite, are only tested.
+
+**The game** (src/trip.stet and src/game.stet):
+- A line's sentences are added at the end of the story, in order. They come home turned back through
+  each swing. They're last there, or first and newest first if time was reversed, and the other
+  sentences all keep their order.
+- Swinging never changes what's waiting at home. `home` and leaving both end at that real afternoon.
+- `undo` gives back the story, its characters and the way home exactly as they were before the last
+  line that wrote, swung, went home or started again, and so on back to the start. `story`, `help`,
+  a mistyped command and a refused line change nothing.
+
+**What you see** (src/teller.stet, src/game.stet and src/promises.stet):
+- The reply to a swing, `home`, `story` or an `undo` that undid something ends with the story as it
+  now is, one line to a sentence. A line has a star just if you're home and it came from elsewhere.
+- After swings that take each way an even number of times, in any order, you see the same lines
+  again. Only the heading may differ.
+- A sentence that you typed at home is shown there just as you typed it, whatever swings came
+  between, unless one that was written with time reversed has landed in front of it. It may then be
+  retold with another article or opener, and when that happens is only tested.
 
 ## What's only tested
-Reading English, and putting the story back into words with the right pronouns, verbs and articles.
-So is the fact that your sentences come home spelled just as you typed them, and so are the
-commands. The tests compare whole games with a plain model, swing jumbles of words, read turned
-stories afresh to check their pronouns, and run 10,000 sentences through the built program. They
-also try words in sentences that settle their use, each verb of giving and taking in every form, and
-long doers and receivers with awkward verbs between them.
+- Telling which command a line is, splitting a line into sentences without changing them, and
+  printing the replies.
+- Reading English, and putting a turned story back into words with the right pronouns, verbs and
+  articles. So it's only tested that a turned sentence's line has that sentence's words in it.
+
+The tests compare whole games, with `undo` and `new`, against a plain model. They swing jumbles of
+words to see that none is lost, read turned stories afresh to check their pronouns, and run 10,000
+sentences through the built program. They also try words in sentences that settle their use, each
+verb of giving and taking in every form, each kind of verb with each kind of doer, and long doers
+and receivers with awkward verbs between them.
