@@ -1,0 +1,1 @@
+// Sentences whose helper comes before the doer, as in "Did Mia run?"
