@@ -13,3 +13,70 @@ test "the words that ask stay in front" {
 
 expect forwards("Isn't Tom chasing me?") == "Aren't I chasing Tom?"
 expect sideways("Sam ran. Do they like Tom?") == "Sam walked. Do they dislike Tom?"
+
+table Asked | one: Str  | many: Str | me: Str | verb: Str | opposite: Str {
+  did       | "did"     | "did"     | "did"   | "push"    | "pull"
+  does      | "does"    | "do"      | "do"    | "like"    | "dislike"
+  doesnt    | "doesn't" | "don't"   | "don't" | "help"    | "hinder"
+  can       | "can"     | "can"     | "can"   | "find"    | "lose"
+  has       | "has"     | "have"    | "have"  | "found"   | "lost"
+  unknown   | "did"     | "did"     | "did"   | "glomp"   | "glomp"
+}
+
+table Someone | as_doer: Str | as_receiver: Str {
+  mia         | "Mia"        | "Mia"
+  dogs        | "the dogs"   | "the dogs"
+  me          | "I"          | "me"
+  you         | "you"        | "you"
+}
+
+fn question(front: Str, asked: Asked, doer: Someone, verb: Str, receiver: Someone) -> Text {
+  helper = match doer {
+    :mia => asked.one
+    :dogs | :you => asked.many
+    :me => asked.me
+  }
+
+  text = "{front}{helper} {doer.as_doer} {verb} {receiver.as_receiver}"
+  "{text[..1].upper_ascii()}{text[1..]}"
+}
+
+const fronts = [
+  "",
+  "Why ",
+  "So ",
+  "Then ",
+  "But where ",
+  "Zoe, ",
+  "How many times ",
+  "In which game ",
+  "Zoe hid, but ",
+  "Zoe hid and why ",
+]
+
+test "a question turns as a statement does, whatever is in front and with or without its mark" {
+  front = each(fronts)
+  asked = each(Asked.all)
+  (typed_end, end) = each(("?", "?"), ("", "."))
+  for doer in Someone.all {
+    for receiver in Someone.all.filter(other => other != doer) {
+      typed = question(front, asked, doer, asked.verb, receiver)
+      expect forwards(typed + typed_end) == question(front, asked, receiver, asked.verb, doer) + end
+      expect sideways(typed + typed_end)
+        == question(front, asked, doer, asked.opposite, receiver) + end
+      expect backwards(typed + typed_end) == typed + end
+    }
+  }
+}
+
+test "a helper isn't asking just because a noun follows it" {
+  story = each(
+    "Do your homework.",
+    "Have a cake.",
+    "Who has the balls?",
+    "Mia, my sister, has two dogs.",
+    "The girl who had the dogs washed is Mia.",
+  )
+  expect each(forwards(story), backwards(story)) == story
+  expect backwards("Mia sang and did a hand stand.") == "Mia did a hand stand and sang."
+}
