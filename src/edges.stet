@@ -29,7 +29,8 @@ pub fn is_whole_doer(sentence: [Token], start: Int, at: Int) -> Bool {
     sentence[at - 1].usage is :verb(form) and (form is not :ing or phrases.is_open(sentence, at))
   is_joined = key_at(sentence, at - 1) is "and" | "or" and at - 1 > first
   is_counted = is_amount(key_at(sentence, at - 1)) and key_at(sentence, at - 2) != "once"
-  not (follows_noun or follows_verb or is_joined or is_counted)
+  is_asked = key_at(sentence, at - 1) is "which" | "what" | "whose" | "how"
+  not (follows_noun or follows_verb or is_joined or is_counted or is_asked)
 }
 
 // The receiver is at this place, and the verb is the latest one before it.

@@ -1,5 +1,6 @@
 // Finds where one clause of a sentence ends and the next begins.
 import ./phrases
+import ./questions
 import ./story { Link, Traits }
 import ./tokens { Token, key_at }
 import ./verbs
@@ -29,6 +30,7 @@ pub fn link_at(sentence: [Token], at: Int, before: Before) -> (Link, Int)? {
 
   keys = sentence[start..end].map(token => token.key)
   link = Link { has_comma, text: keys.join(" "), is_fixed: keys.last() is some("that" | "if") }
+  if questions.question_at(sentence, end) is not none { return (link, end) }
   if end == at {
     return if runs_on(sentence, at, before) is some(is_fixed) {
       (Link { is_fixed }, at)

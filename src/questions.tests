@@ -48,7 +48,7 @@ const fronts = [
   "Then ",
   "But where ",
   "Zoe, ",
-  "How many times ",
+  "How much further ",
   "In which game ",
   "Zoe hid, but ",
   "Zoe hid and why ",

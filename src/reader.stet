@@ -7,6 +7,7 @@ import ./nouns
 import ./openers
 import ./particles { Particle }
 import ./phrases { Found }
+import ./questions
 import ./scene { Role, Scene }
 import ./story { Case, Character, Clause, Link, Phrase, Piece, Sentence, Twin, Verb, Word }
 import ./tokens { Token, Typed, key_at }
@@ -33,6 +34,7 @@ pub fn read(typed: Typed, earlier: [Sentence], edit characters: List<Character>)
 
   is_question = ending.contains("?")
     or (verbs.is_helper(key_at(body, 0)) and key_at(body, 0) is not "do" | "don't" | "have")
+    or any at in 0..body.size { questions.question_at(body, at) is not none }
   var reader = Reader { tokens: body, unquoted, scene: Scene.after(earlier), is_question }
   reader.read_clauses(edit characters, edit sentence)
   sentence
@@ -137,11 +139,12 @@ fn Reader.read_doer(edit self, edit characters: List<Character>) {
       continue
     }
 
-    if @doer_after_verb() is some(found) {
-      @take_first_verb()
-      @take_doer(edit characters, found)
-      return @read_helped_verbs()
+    if questions.question_at(@tokens, @at) is some(question) {
+      while @at < question.helper_at { @take_word() }
+      return @read_verb_and_doer(edit characters, question.doer)
     }
+
+    if @speaker_after_verb() is some(found) { return @read_verb_and_doer(edit characters, found) }
 
     // As in "to Tom" and "Let Tom go".
     is_object = (class(@key(-1)) is :preposition
@@ -162,14 +165,17 @@ fn Reader.read_doer(edit self, edit characters: List<Character>) {
 }
 
 // The doer comes second in "Does the dog like cats?" and in `"Stop!" said Mia.`
-fn Reader.doer_after_verb(self) -> Found? {
-  is_asking = @is_question
-    and verbs.is_helper(@key())
-    and (@at == 0 or @key(-1) is "why" | "where" | "when" | "how" | "what")
+fn Reader.read_verb_and_doer(edit self, edit characters: List<Character>, doer: Found) {
+  @take_first_verb()
+  @take_doer(edit characters, doer)
+  @read_helped_verbs()
+}
+
+fn Reader.speaker_after_verb(self) -> Found? {
   is_speaker = @tokens.get(@at - if @key(-1) == "," { 2 } else { 1 }) is some(token)
     and token.is_spoken
     and verbs.can_follow_doer(@key(), false)
-  if is_asking or is_speaker { phrases.phrase_at(@tokens, @at + 1, :subject) } else { none }
+  if is_speaker { phrases.phrase_at(@tokens, @at + 1, :subject) } else { none }
 }
 
 fn Reader.read_verbs(edit self) {
@@ -185,8 +191,10 @@ fn Reader.read_helped_verbs(edit self) {
     at = phrases.skip_adverbs(@tokens, @at)
     key = key_at(@tokens, at)
     forms = verbs.helped_forms(@verb)
+
+    // "Did" is the only verb in "Mia did maths", but a question has another.
     is_new_verb = forms is [:base]
-      and @verb is not "do" | "does" | "did"
+      and (@verb is not "do" | "does" | "did" or @clause.pieces.last() is some(:doer))
       and phrases.is_open(@tokens, at)
       and not nouns.is_known(key)
     form = forms.first_where(each => is_new_verb or verbs.is_form(key, each)) else return

@@ -143,12 +143,20 @@ fn receiver_of(clause: Clause) -> read Phrase {
 
 fn Teller.say_verb(edit self, verb: Verb, doer: Phrase) {
   traits = @cast[doer.who].traits
+  is_before_doer = @listener.doer is none
   if traits.pronoun is some(:i) {
+    if is_before_doer and verb.singular.text == "isn't" { return @line.add_word("aren't") }
     return @line.add_word(verbs.after_i(verb.singular.text, verb.plural.text))
   }
 
   // One person can be "they", as in "Sam runs. They run."
-  is_plural = traits.is_plural or traits.pronoun is some(:you) or @is_doer_they
+  is_they = if is_before_doer {
+    @pronoun_for(doer.who, doer.nouns, :subject) is some(:they)
+  } else {
+    @is_doer_they
+  }
+
+  is_plural = traits.is_plural or traits.pronoun is some(:you) or is_they
   @line.add_word(if is_plural { verb.plural.text } else { verb.singular.text })
 }
 

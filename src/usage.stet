@@ -4,6 +4,7 @@ import ./links
 import ./nouns
 import ./opposites
 import ./phrases
+import ./questions
 import ./story { Twin }
 import ./tokens { Token, key_at }
 import ./verbs { Form }
@@ -86,7 +87,8 @@ fn Marker.pass(edit self, at: Int, usage: Usage) {
     @is_joined = false
   } else if after is :helper | :verb {
     if @verb != "" and usage is :verb(:past | :third_person) { @is_in_aside = false }
-    @is_asking = after is :helper and @after is :start
+    @is_asking =
+      after is :helper and (@after is :start or questions.is_asking_helper(@sentence, at))
     @verb = helper_in(key) else key
     @form = if usage is :verb(form) { form } else { none }
     @is_joined = false
