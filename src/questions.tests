@@ -80,3 +80,14 @@ test "a helper isn't asking just because a noun follows it" {
   expect each(forwards(story), backwards(story)) == story
   expect backwards("Mia sang and did a hand stand.") == "Mia did a hand stand and sang."
 }
+
+test "a question at the end follows the doer" {
+  expect sideways("Tom pushed Mia, didn't he?") == "Tom pulled Mia, didn't he?"
+  expect forwards("You like Tom, don't you?") == "Tom likes you, doesn't he?"
+}
+
+test "so did I stays as it is" {
+  expect sideways("Mia likes Tom and so do I.") == "Mia dislikes Tom and so do I."
+  expect each(forwards("Mia ran and so did Tom."), backwards("Mia ran and so did Tom."))
+    == "Mia ran and so did Tom."
+}
