@@ -91,3 +91,52 @@ test "so did I stays as it is" {
   expect each(forwards("Mia ran and so did Tom."), backwards("Mia ran and so did Tom."))
     == "Mia ran and so did Tom."
 }
+
+table Tagged | as_doer: Str | as_receiver: Str | likes: Str | tag: Str {
+  mia        | "Mia"        | "Mia"            | "loves"    | "doesn't she"
+  tom        | "Tom"        | "Tom"            | "loves"    | "doesn't he"
+  ball       | "The ball"   | "the ball"       | "loves"    | "doesn't it"
+  dogs       | "The dogs"   | "the dogs"       | "love"     | "don't they"
+  someone    | "Someone"    | "someone"        | "loves"    | "don't they"
+  me         | "I"          | "me"             | "love"     | "don't I"
+  you        | "You"        | "you"            | "love"     | "don't you"
+  us         | "Zoe and I"  | "Zoe and me"     | "love"     | "don't we"
+}
+
+test "a tag is about whoever is the doer now" {
+  doer = each(Tagged.all)
+  for receiver in Tagged.all.filter(other => other != doer) {
+    typed = "{doer.as_doer} {doer.likes} {receiver.as_receiver}, {doer.tag}?"
+    expect forwards(typed)
+      == "{receiver.as_doer} {receiver.likes} {doer.as_receiver}, {receiver.tag}?"
+    expect sideways(typed) == typed.replace("love", "hate")
+    expect backwards(typed) == typed
+  }
+}
+
+test "an ending with a helper and no verb has no receiver, and stays at the end" {
+  first = each("Mia hid", "Mia is hiding", "It rained", "We can't hide")
+  ending = each(
+    ", didn't she?",
+    ", did you?",
+    ", wasn't it?",
+    ", is she not?",
+    ", did Tom?",
+    " and so did Tom.",
+    " and so do the dogs.",
+    " and so was the ball.",
+    ", and so am I.",
+    " and neither can you.",
+    ", nor did a cat.",
+  )
+
+  story = "Zoe had a hat. {first}{ending}"
+  expect sideways(story) == story
+  expect forwards(story) == "A hat had Zoe. {first}{ending}"
+  expect backwards(story) == "{first}{ending} Zoe had a hat."
+}
+
+expect backwards("Mia hid. So did Tom.") == "So did Tom. Mia hid."
+expect forwards("Mia was hot so had a drink.") == "Mia was hot so a drink had her."
+expect forwards("Zork chased me, didn't he?") == "I chased Zork, didn't I?"
+expect forwards("I am chasing Zork, aren't I?") == "Zork is chasing me, aren't they?"
