@@ -2,7 +2,7 @@
 import unicode
 import ./phrases { Found, Mention }
 import ./scene { Role, Scene }
-import ./story { Character, Noun, Phrase, Traits, Who, Word }
+import ./story { Character, Noun, Phrase, Pronoun, Traits, Who, Word }
 import ./words
 
 pub fn meet(edit cast: List<Character>, scene: Scene, found: Found, role: Role) -> Phrase {
@@ -88,6 +88,14 @@ fn resolve(
     }
     else => group(edit cast, meant)
   }
+}
+
+// Whether the pronoun can be this character's. If so, and it wasn't known, it is from now on.
+pub fn take_pronoun(edit character: Character, pronoun: Pronoun) -> Bool {
+  if character.traits.kind is :anyone { return pronoun is :they }
+  if not scene.fits(character, pronoun) { return false }
+  character.traits.pronoun = pronoun
+  true
 }
 
 fn identify(edit cast: List<Character>, mention: Mention, owner: Who?) -> Who {

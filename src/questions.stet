@@ -3,6 +3,7 @@
 import ./links
 import ./nouns
 import ./phrases { Found }
+import ./story { Pronoun }
 import ./tokens { Token, key_at }
 import ./verbs
 import ./words { class }
@@ -31,10 +32,24 @@ pub fn is_asking_helper(sentence: [Token], at: Int) -> Bool {
   false
 }
 
+// The ", didn't she" or ", is she not" that ends a sentence.
+pub data Tag { comma_at: Int, pronoun: Pronoun }
+
+pub fn tag_of(sentence: [Token]) -> Tag? {
+  comma_at = sentence.size - if key_at(sentence, sentence.size - 1) == "not" { 4 } else { 3 }
+  if key_at(sentence, comma_at) != "," or not verbs.is_helper(key_at(sentence, comma_at + 1)) {
+    return none
+  }
+
+  key = key_at(sentence, comma_at + 2)
+  pronoun = try nouns.pronoun_of(key)
+  if key.equals_no_case_ascii(pronoun.subject) { Tag { comma_at, pronoun } } else { none }
+}
+
 fn helper_from(sentence: [Token], start: Int) -> Int? {
   reach = match key_at(sentence, start) {
     "which" | "what" | "whose" | "how" => longest_asking
-    "who" | "whom" | "why" | "where" | "when" | "never" => 1
+    "who" | "whom" | "why" | "where" | "when" | "never" | "neither" | "nor" => 1
     else => 0
   }
 
@@ -54,7 +69,7 @@ fn is_asking(sentence: [Token], start: Int, question: Question) -> Bool {
   follows_link = before == "," or links.is_conjunction(before)
   is_helping = helps_a_verb(sentence, question)
   if question.helper_at == start + 1 {
-    if first is "why" | "where" | "when" | "how" { return true }
+    if first is "why" | "where" | "when" | "how" | "neither" | "nor" { return true }
     if first == "what" and verbs.is_be(helper) { return true }
   }
 
@@ -72,8 +87,18 @@ fn is_asking(sentence: [Token], start: Int, question: Question) -> Bool {
     return helper is not "do" | "don't" | "have" or is_helping or is_subject or doer_key == "you"
   }
 
-  // "And did a hand stand" and "and had the dog washed" go on with the doer that they have.
+  // "And so did the ball" and ", did Tom?" have no more to say, but nor has "so had a drink".
   mention = question.doer.mentions[0]
+  after = key_at(sentence, question.doer.end)
+  if after is "" | "," or links.is_conjunction(after) {
+    if before == "so" and (question.doer.traits.kind is not :thing or mention.form is :the) {
+      return true
+    }
+
+    if before == "," and after == "" and mention.name is not none { return true }
+  }
+
+  // "And did a hand stand" and "and had the dog washed" go on with the doer that they have.
   is_plain = mention.name is not none
     or doer_key == "you"
     or (not mention.form.is_indefinite() and mention.joint is not :owns)

@@ -7,7 +7,7 @@ import ./nouns
 import ./openers
 import ./particles { Particle }
 import ./phrases { Found }
-import ./questions
+import ./questions { Tag }
 import ./scene { Role, Scene }
 import ./story { Case, Character, Clause, Link, Phrase, Piece, Sentence, Twin, Verb, Word }
 import ./tokens { Token, Typed, key_at }
@@ -32,12 +32,36 @@ pub fn read(typed: Typed, earlier: [Sentence], edit characters: List<Character>)
     unquoted.remove_range(0, size)
   }
 
+  tag = questions.tag_of(body)
+  tag_start = tag?.comma_at else body.size
+  tag_tokens = body.split_off(tag_start)
+  unquoted.truncate(tag_start)
   is_question = ending.contains("?")
+    or tag is not none
     or (verbs.is_helper(key_at(body, 0)) and key_at(body, 0) is not "do" | "don't" | "have")
     or any at in 0..body.size { questions.question_at(body, at) is not none }
   var reader = Reader { tokens: body, unquoted, scene: Scene.after(earlier), is_question }
   reader.read_clauses(edit characters, edit sentence)
+  if tag is some(found) and edit sentence.clauses.last() is some(clause) {
+    add_tag(edit clause, found, tag_tokens, edit characters)
+  }
+
   sentence
+}
+
+// A tag that's about the doer follows the doer. Any other, as in "Mia hid, did you?", is only
+// words.
+fn add_tag(edit clause: Clause, tag: Tag, typed: [Token], edit characters: List<Character>) {
+  clause.pieces.push(:mark(",", :left))
+  var rest = typed[1..]
+  if clause.doer?.who is some(who) and cast.take_pronoun(edit characters[who], tag.pronoun) {
+    helper = rest[0].key
+    (singular, plural) = verbs.agreeing_helper(helper) else (helper, helper)
+    clause.pieces.push(:tag(singular, plural))
+    rest = rest[2..]
+  }
+
+  for token in rest { clause.pieces.push(:word(Word { text: token.text })) }
 }
 
 // Makes each speech a sentence of its own, between its quotation marks.

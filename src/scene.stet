@@ -112,9 +112,11 @@ pub fn Scene.meaning(
 pub fn Scene.reflexive_meaning(self, cast: [Character], pronoun: Pronoun) -> Who? {
   doer = try @doer
   event = @events.last() else panic("an event has begun")
-  ([doer] + event.others).first_where(
-    who => is_called(cast[who], pronoun) or could_be_called(cast[who], pronoun)
-  ) else doer
+  ([doer] + event.others).first_where(who => fits(cast[who], pronoun)) else doer
+}
+
+pub fn fits(character: Character, pronoun: Pronoun) -> Bool {
+  is_called(character, pronoun) or could_be_called(character, pronoun)
 }
 
 pub fn is_called(character: Character, pronoun: Pronoun) -> Bool {

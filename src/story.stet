@@ -113,6 +113,7 @@ pub type Piece =
   | receiver                 // the place of its receiver
   | doer_again(Form)         // "her" in "Mia took the dog with her"
   | receiver_again(Form)     // "it" in "Mia wanted to catch the ball and keep it"
+  | tag(Text, Text)          // the helper of "isn't she?", singular and plural, and the doer again
   | bystander(Phrase, Case)  // anyone or anything else
 
 // One event.

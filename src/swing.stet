@@ -64,7 +64,7 @@ fn turn_piece(piece: Piece, way: Way) -> Piece {
     :particle(word) => :particle(turn_word(word, way))
     :verb(verb) => :verb(turn_verb(verb, way))
     :bystander(phrase, case) => :bystander(turn_phrase(phrase, way), case)
-    :mark(_, _) | :doer | :receiver | :doer_again(_) | :receiver_again(_) => piece
+    :mark(_, _) | :doer | :receiver | :doer_again(_) | :receiver_again(_) | :tag(_, _) => piece
   }
 }
 

@@ -130,6 +130,7 @@ fn Teller.say_piece(edit self, piece: Piece, clause: Clause) {
       @say_object(Phrase.pronoun_for(doer_of(clause).who, form), is_receiver: false)
     :receiver_again(form) =>
       @say_object(Phrase.pronoun_for(receiver_of(clause).who, form), is_receiver: false)
+    :tag(singular, plural) => @say_tag(singular, plural, doer_of(clause).who)
     :bystander(phrase, :object) => @say_object(phrase, is_receiver: false)
     :bystander(phrase, case) => @say_in_full(phrase, case)
   }
@@ -145,8 +146,7 @@ fn Teller.say_verb(edit self, verb: Verb, doer: Phrase) {
   traits = @cast[doer.who].traits
   is_before_doer = @listener.doer is none
   if traits.pronoun is some(:i) {
-    if is_before_doer and verb.singular.text == "isn't" { return @line.add_word("aren't") }
-    return @line.add_word(verbs.after_i(verb.singular.text, verb.plural.text))
+    return @line.add_word(verbs.with_i(verb.singular.text, verb.plural.text, is_before_doer))
   }
 
   // One person can be "they", as in "Sam runs. They run."
@@ -158,6 +158,18 @@ fn Teller.say_verb(edit self, verb: Verb, doer: Phrase) {
 
   is_plural = traits.is_plural or traits.pronoun is some(:you) or is_they
   @line.add_word(if is_plural { verb.plural.text } else { verb.singular.text })
+}
+
+// Someone whose pronoun we don't know is "they".
+fn Teller.say_tag(edit self, singular: Str, plural: Str, doer: Who) {
+  pronoun = @cast[doer].pronoun() else :they
+  @line.add_word(match pronoun {
+    :i => verbs.with_i(singular, plural, is_before: true)
+    :he | :she | :it => singular
+    :you | :we | :they => plural
+  })
+
+  @say_pronoun(doer, pronoun.subject)
 }
 
 fn Teller.say_doer(edit self, doer: Phrase) {

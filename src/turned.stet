@@ -89,7 +89,8 @@ pub spec fn is_piece(before: Piece, after: Piece, way: Way) -> Bool {
       and is_word(verb.plural, new.plural, way)
     :bystander(phrase, case) =>
       after is :bystander(new, new_case) and is_phrase(phrase, new, way) and new_case == case
-    :mark(_, _) | :doer | :receiver | :doer_again(_) | :receiver_again(_) => after == before
+    :mark(_, _) | :doer | :receiver | :doer_again(_) | :receiver_again(_) | :tag(_, _) =>
+      after == before
   }
 }
 

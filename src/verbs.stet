@@ -155,11 +155,11 @@ pub table agreeing_helper(key: Str) -> (Str, Str)? {
 }
 
 // "I" takes a plural verb, except for "to be".
-pub table after_i(singular: Str, plural: Str) -> Str {
-  "is"              | _ => "am"
-  "isn't"           | _ => "am not"
-  "was" or "wasn't" | _ => singular
-  _                 | _ => plural
+pub table with_i(singular: Str, plural: Str, is_before: Bool) -> Str {
+  "is"              | _ | _     => "am"
+  "isn't"           | _ | false => "am not"
+  "was" or "wasn't" | _ | _     => singular
+  _                 | _ | _     => plural
 }
 
 const steady_helpers = set("""
