@@ -1,4 +1,4 @@
-import ./helpers { forwards, story_after }
+import ./helpers { forwards, sideways, story_after }
 
 test "doer and receiver change places" {
   expect forwards("The big dog chased Mia.") == "Mia chased the big dog."
@@ -48,4 +48,10 @@ test "a doer can come after its verb" {
 test "a noun stays with the clause that describes it" {
   expect forwards("Mia found boxes that were empty.") == "Mia found boxes that were empty."
   expect forwards("Mia sees dogs that chase Tom.") == "Tom sees dogs that chase Mia."
+}
+
+test "a doer whose spelling doesn't give its number keeps the writer's verb" {
+  expect sideways("The sheep are big.") == "The sheep are small."
+  expect sideways("The news is good.") == "The news is bad."
+  expect forwards("Mia likes the snowmen.") == "The snowmen like Mia."
 }
