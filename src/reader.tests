@@ -1,4 +1,4 @@
-import ./helpers { forwards, sideways, story_after }
+import ./helpers { backwards, forwards, sideways, story_after }
 
 test "doer and receiver change places" {
   expect forwards("The big dog chased Mia.") == "Mia chased the big dog."
@@ -54,4 +54,47 @@ test "a doer whose spelling doesn't give its number keeps the writer's verb" {
   expect sideways("The sheep are big.") == "The sheep are small."
   expect sideways("The news is good.") == "The news is bad."
   expect forwards("Mia likes the snowmen.") == "The snowmen like Mia."
+}
+
+const plurals_without_s = ["sheep", "fish", "deer", "police", "firemen", "family", "team", "cacti"]
+const singulars_like_them = ["sheep", "fish", "family", "team", "news", "lens", "gas", "omen"]
+
+// Each with its verb for one doer and for many.
+const agreeing_frames = [
+  ("The _ # here.", "is", "are"),
+  ("The _ # not here.", "was", "were"),
+  ("Mia's _ # Tom.", "chases", "chase"),
+  ("The _ always # Tom.", "chases", "chase"),
+  ("The _ of the park # fun.", "has", "have"),
+  ("Why # the _ hide?", "doesn't", "don't"),
+  ("Zoe knows that the _ # here.", "is", "are"),
+]
+
+test "a verb that agrees as it was typed still does when its doer hasn't moved" {
+  (frame, one, many) = each(agreeing_frames)
+  for (nouns, verb) in [(plurals_without_s[..], many), (singulars_like_them[..], one)] {
+    for noun in nouns {
+      typed = frame.replace("_", noun).replace("#", verb)
+      expect backwards(typed) == typed
+    }
+  }
+}
+
+test "what the writer has told of a number holds when the character moves" {
+  noun = each("sheep", "fish", "deer", "cacti")
+  expect forwards("The {noun} are here. Tom feeds the {noun}.")
+    == "The {noun} are here. The {noun} feed Tom."
+  expect backwards("The {noun} is here. The {noun} are here.")
+    == "The {noun} are here. The {noun} is here."
+  expect backwards("The {noun} are here. They hid.") == "The {noun} hid. They are here."
+}
+
+test "so does a word in front that means more than one" {
+  many = each("some", "these", "those", "many", "lots of", "a few")
+  expect forwards("Mia sees {many} sheep.").lower_ascii() == "{many} sheep see mia."
+}
+
+test "a verb that can't be right is still mended" {
+  expect backwards("The dogs was here. The boy don't hide.")
+    == "The boy doesn't hide. The dogs were here."
 }
