@@ -134,6 +134,7 @@ fn find(cast: [Character], mention: Mention, owner: Who?) -> Who? {
         and character.owner is not none
         and character.owner != owner)
       or (mention.name is not none and character.name is not none)
+      or (mention.is_number_told and mention.traits.is_plural != character.traits.is_plural)
     if is_someone_else { continue }
     news = mention.description.filter(word => not has_word(character.description, word.text))
     if news.is_empty() { return who }

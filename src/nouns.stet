@@ -79,10 +79,20 @@ table irregular_singular(key: Str) -> Str? {
   else       => none
 }
 
+const only_look_plural = set("news maths gas lens omen amen ramen carmen specimen abdomen")
+
 pub fn is_plural(key: Str) -> Bool {
+  if only_look_plural.has(key) { return false }
   irregular_singular(key) is not none
+    or key is "police" | "cattle"
+    or key.ends_with("men")
     or (key.ends_with("s") and not ["ss", "us", "is", "'s"].any(end => key.ends_with(end)))
 }
+
+const one_or_many = set("sheep fish goldfish deer reindeer family team class")
+
+// Whether both "is" and "are" can follow it.
+pub fn may_be_one_or_many(key: Str) -> Bool { one_or_many.has(key) }
 
 // A regular plural is spelled like a verb's third person.
 fn singular(key: Str) -> Text {

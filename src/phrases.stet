@@ -17,7 +17,18 @@ pub data Mention {
   description: List<Word> = [],  // "big dog", and empty for a name by itself
   name: Text? = none,            // "Rex"
   joint: Joint = :last,
+  is_number_told: Bool = false,  // by a word other than the noun, as in "the sheep are"
 }
+
+fn Mention.tell_number(edit self, is_plural: Bool) {
+  @is_number_told = true
+  if is_plural == @traits.is_plural { return }
+  pronoun: Pronoun = if is_plural { :they } else { :it }
+  @traits = Traits { ..@traits, pronoun, is_plural }
+}
+
+// In lower case, and empty for a pronoun or a name by itself.
+fn Mention.noun(self) -> Text { unicode.lower(@description.last()?.text else "") }
 
 pub data Found { mentions: List<Mention>, end: Int, traits: Traits }
 
@@ -40,7 +51,28 @@ pub fn doer_at(sentence: [Token], at: Int, is_eager: Bool) -> Found? {
       and not nouns.is_known(verb)
       and found.traits.kind is not :time
       and takes_plural != nouns.is_plural(verb))
-  if verbs.can_follow_doer(verb, takes_plural) or (is_eager and is_likely) { found } else { none }
+  agrees = verbs.can_follow_doer(verb, takes_plural)
+    or (found.mentions.any(mention => nouns.may_be_one_or_many(mention.noun()))
+      and verbs.can_follow_doer(verb, true))
+  if agrees or (is_eager and is_likely) { found } else { none }
+}
+
+// Takes a doer's number from its verb, unless we know its noun well enough to mend the verb.
+pub fn numbered_by(verb: Str, take doer: Found) -> Found {
+  is_plural = verbs.is_for_many(verb) else return doer
+  if doer.mentions.any(mention => mention.joint is :together) { return doer }
+  edit head = doer.mentions.first_where(mention => mention.joint is not :owns)
+    else panic("an owner has a noun after it")
+  noun = head.noun()
+  is_open = noun != "" and (nouns.may_be_one_or_many(noun) or not nouns.is_known(noun))
+
+  // There's one in "a sheep", but there may be more in "a group of children".
+  if is_open and (head.form is :the | :bare or head.joint is :preposition(_)) {
+    head.tell_number(is_plural)
+    doer.traits = head.traits
+  }
+
+  doer
 }
 
 pub fn skip_adverbs(sentence: [Token], from: Int) -> Int {
@@ -208,6 +240,8 @@ table article(key: Str) -> Form? {
   else        => none
 }
 
+const words_for_many = words.set("some these those many few lot lots both")
+
 // An article, qualities and a noun, or a name. Returns it with the place where it ends.
 fn noun_at(sentence: [Token], at: Int, place: Place, is_owned: Bool) -> (Mention, Int)? {
   first = key_at(sentence, at)
@@ -239,7 +273,10 @@ fn noun_at(sentence: [Token], at: Int, place: Place, is_owned: Bool) -> (Mention
     end = name_at + 1
     for token in sentence[head + 1..end] { mention.words.push(Word { text: token.text }) }
   } else if form is :counted and first is not "one" | "1" {
-    mention.traits = Traits { ..mention.traits, pronoun: :they, is_plural: true }  // "three sheep"
+    mention.tell_number(is_plural: true)  // "three sheep"
+  } else if nouns.may_be_one_or_many(key)
+      and sentence[at..head].any(token => words_for_many.has(token.key)) {
+    mention.tell_number(is_plural: true)
   }
 
   (mention, end)

@@ -176,7 +176,7 @@ fn Reader.read_doer(edit self, edit characters: List<Character>) {
       or (@at > start and @key(-1) != "" and @tokens[@at - 1].usage is :verb(:base))
     if not is_object and phrases.doer_at(@tokens, @at, is_eager: true) is some(found) {
       @is_doer_whole = edges.is_whole_doer(@tokens, start, @at)
-      @take_doer(edit characters, found)
+      @take_doer(edit characters, found, verb_at: phrases.skip_adverbs(@tokens, found.end))
       return @read_verbs()
     }
 
@@ -191,7 +191,7 @@ fn Reader.read_doer(edit self, edit characters: List<Character>) {
 // The doer comes second in "Does the dog like cats?" and in `"Stop!" said Mia.`
 fn Reader.read_verb_and_doer(edit self, edit characters: List<Character>, doer: Found) {
   @take_first_verb()
-  @take_doer(edit characters, doer)
+  @take_doer(edit characters, doer, verb_at: @at - 1)
   @read_helped_verbs()
 }
 
@@ -299,8 +299,9 @@ fn Reader.is_receiver(self, found: Found) -> Bool {
   not is_passed_on
 }
 
-fn Reader.take_doer(edit self, edit characters: List<Character>, found: Found) {
-  doer = cast.meet(edit characters, @scene, found, :doer)
+fn Reader.take_doer(edit self, edit characters: List<Character>, found: Found, verb_at: Int) {
+  numbered = phrases.numbered_by(key_at(@tokens, verb_at), found)
+  doer = cast.meet(edit characters, @scene, numbered, :doer)
   @set_doer(doer)
   @at = found.end
 }

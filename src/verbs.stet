@@ -185,6 +185,16 @@ pub fn can_follow_doer(key: Str, is_plural: Bool) -> Bool {
   is_helper(key) or is_past(key) or is_form(key, if is_plural { :base } else { :third_person })
 }
 
+// Whether this first verb is for more than one doer. It's none where it would be the same for one.
+pub fn is_for_many(key: Str) -> Bool? {
+  if agreeing_helper(key) is some((_, plural)) {
+    return key.replace("'", "") == plural.replace("'", "")
+  }
+
+  if is_form(key, :third_person) { return false }
+  if is_form(key, :base) and not is_past(key) { true } else { none }
+}
+
 // These can have two objects, as in "gave the dog food".
 const giving = set("give hand pass send show offer lend sell bring buy feed teach tell read pay")
 
