@@ -52,3 +52,11 @@ test "an if holds the events in order when it comes first too" {
 test "an if in speech doesn't hold the events around it" {
   expect backwards(`Mia said "Go if you like" and ran.`) == `Mia ran and said "Go if you like".`
 }
+
+test "the doer of the next event isn't this one's receiver" {
+  story = each("Mia ran; Tom hid.", "Mia ran unless Tom hid.", "Mia knows where Tom hid.")
+  expect forwards(story) == story
+}
+
+expect forwards("Mia saw the dogs chase Tom.") == "The dogs saw Mia chase Tom."
+expect backwards("Unless Mia runs, Tom hides.") == "Unless Mia runs, Tom hides."
