@@ -60,3 +60,35 @@ test "the doer of the next event isn't this one's receiver" {
 
 expect forwards("Mia saw the dogs chase Tom.") == "The dogs saw Mia chase Tom."
 expect backwards("Unless Mia runs, Tom hides.") == "Unless Mia runs, Tom hides."
+
+const joins_in_turn = ["; ", " - ", " – ", " — ", ", ", " and ", " but ", " because ", " while "]
+const joins_that_hold = [": ", " if ", " unless ", " where ", " whether "]
+const joins_unknown = [" & ", " whenever ", " coz ", " except ", " / ", " zorbly ", " once "]
+
+test "whatever joins two events, nobody crosses from one to the other" {
+  join = each(joins_in_turn[..] + joins_that_hold + joins_unknown)
+  second = each("Tom hid", "the dogs hide", "the big dog is hiding")
+  typed = "Mia sang{join}{second}."
+  expect forwards(typed) == typed
+}
+
+test "each event turns by itself, and only some joins let time reverse them" {
+  for join in joins_in_turn[..] + joins_that_hold {
+    typed = "Mia pushed Ben{join}Tom hugged Zoe."
+    expect forwards(typed) == "Ben pushed Mia{join}Zoe hugged Tom."
+    expect backwards(typed)
+      == if joins_that_hold.has(join) { typed } else { "Tom hugged Zoe{join}Mia pushed Ben." }
+  }
+}
+
+test "what's reported is an event of its own" {
+  verb =
+    each("said", "thought", "dreamed", "shouted", "guessed", "asked why", "knows who", "saw how")
+  expect forwards("Mia {verb} Tom hugged Zoe.") == "Mia {verb} Zoe hugged Tom."
+}
+
+test "whoever is seen to do something is the receiver, whether one or many" {
+  verb = each("saw", "heard", "watched", "noticed", "made", "let")
+  (doer, receiver) = each(("Tom", "Tom"), ("The dogs", "the dogs"), ("Ben and Tom", "Ben and Tom"))
+  expect forwards("Mia {verb} {receiver} chase Zoe.") == "{doer} {verb} Mia chase Zoe."
+}
