@@ -50,7 +50,12 @@ fn starts_earlier(sentence: [Token], at: Int, verb: Str) -> Bool {
     and phrases.is_open(sentence, at - 1)
     and sentence[at - 1].usage is :noun
     and (verbs.base_of(before) is not none or verbs.is_past(before))
+
+  // Whatever joins "Mia sang & Tom hid", Tom has a verb of his own.
+  is_next_doer =
+    before != verb and class(before) is not :preposition and links.starts_clause(sentence, at)
   is_stray
+    or is_next_doer
     or before is "and" | "or"
     or (is_amount(before) and before is not "all" | "both")
     or (before == "of" and is_amount(key_at(sentence, at - 2)))

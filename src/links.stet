@@ -10,26 +10,35 @@ import ./words { class, set }
 pub data Before { verb: Str, helped_form: verbs.Form?, doer: Traits? }
 
 const coordinating = set("and but or so then yet")
-const subordinating = set("because when while before after until as since if although though")
+
+const subordinating =
+  set("because when while before after until as since if unless although though")
 
 pub fn is_conjunction(key: Str) -> Bool { coordinating.has(key) or subordinating.has(key) }
 
+// These begin a clause that belongs to the one before it, as in "Mia knows where Tom hid".
+const embedding = set("that why where how what whether who whom")
+
 // The link that starts here, and the place where the next clause starts.
 pub fn link_at(sentence: [Token], at: Int, before: Before) -> (Link, Int)? {
-  has_comma = key_at(sentence, at) == ","
-  start = if has_comma { at + 1 } else { at }
+  first = key_at(sentence, at)
+  has_pause = first is "," | ";" | ":" or tokens.is_dash(first)
+  start = if has_pause { at + 1 } else { at }
   var end = start
-  while is_conjunction(key_at(sentence, end)) or key_at(sentence, end) == "that" {
-    // In "and that dog ran", it's part of the doer.
-    if end > start and key_at(sentence, end) == "that" and not starts_clause(sentence, end + 1) {
-      break
-    }
 
+  // In "and that dog ran", the "that" is part of the doer.
+  while is_conjunction(key_at(sentence, end))
+      or (embedding.has(key_at(sentence, end)) and starts_clause(sentence, end + 1)) {
     end += 1
   }
 
   keys = sentence[start..end].map(token => token.key)
-  link = Link { has_comma, text: keys.join(" "), is_fixed: keys.last() is some("that" | "if") }
+  link = Link {
+    pause: if has_pause { first } else { none },
+    text: keys.join(" "),
+    is_fixed: first == ":" or keys.any(key => embedding.has(key)),
+  }
+
   if questions.question_at(sentence, end) is not none { return (link, end) }
   if end == at {
     return if runs_on(sentence, at, before) is some(is_fixed) {
@@ -50,7 +59,9 @@ pub fn link_at(sentence: [Token], at: Int, before: Before) -> (Link, Int)? {
 // as in "Mia thought Tom was silly" and not "When Mia fell she cried".
 fn runs_on(sentence: [Token], at: Int, before: Before) -> Bool? {
   is_subject = key_at(sentence, at) is "i" | "he" | "she" | "we" | "they"
-  is_reported = key_at(sentence, at - 1) == before.verb and verbs.is_reporting(before.verb)
+  is_reported = key_at(sentence, at - 1) == before.verb
+    and verbs.is_reporting(before.verb)
+    and not (verbs.takes_doing(before.verb) and is_seen_doing(sentence, at))
   is_awaited =
     subordinating.has(key_at(sentence, 0)) and class(key_at(sentence, at - 1)) is not :preposition
   if not (is_subject or is_reported or is_awaited) or not starts_clause(sentence, at) {
@@ -58,6 +69,13 @@ fn runs_on(sentence: [Token], at: Int, before: Before) -> Bool? {
   }
 
   is_reported or not is_awaited
+}
+
+// The dogs in "saw the dogs chase Tom" are what was seen, as Zoe is in "saw Zoe chase Tom".
+fn is_seen_doing(sentence: [Token], at: Int) -> Bool {
+  found = phrases.phrase_at(sentence, at, :subject) else return false
+  verb = key_at(sentence, phrases.skip_adverbs(sentence, found.end))
+  verbs.is_form(verb, :base) and not verbs.is_past(verb) and not verbs.is_helper(verb)
 }
 
 pub fn starts_clause(sentence: [Token], from: Int) -> Bool {

@@ -110,7 +110,8 @@ fn Reader.read_clauses(edit self, edit characters: List<Character>, edit sentenc
   }
 
   // The "if" of "If Mia runs, Tom hides" is in no link, but it ties the clauses together.
-  is_fixed = @is_question or @tokens.any(token => token.key == "if" and not token.is_spoken)
+  is_fixed =
+    @is_question or @tokens.any(token => token.key is "if" | "unless" and not token.is_spoken)
   while @at < @tokens.size {
     doer = @clause.doer?.who
     before = links.Before {

@@ -132,7 +132,7 @@ pub fn Clause.objects(self) -> List<Phrase> {
 
 // What joins two clauses. When they change places, it stays between them.
 pub data Link {
-  has_comma: Bool = false,
+  pause: Text? = none,       // a comma, a semicolon or a dash
   text: Text = "",           // "and then", "because"
   omits_doer: Bool = false,  // as in "Mia ran and hid"
   is_fixed: Bool = false,    // the clauses aren't events in turn, as in "Mia said that Tom hid"

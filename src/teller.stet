@@ -89,7 +89,10 @@ fn Teller.tell_sentence(
   for piece in sentence.setting.pieces { @say_piece(piece, sentence.setting) }
   for at, clause in sentence.clauses {
     link = if at == 0 { Link {} } else { sentence.links[at - 1] }
-    if link.has_comma { @line.add_mark(",", :left) }
+    if link.pause is some(mark) {
+      @line.add_mark(mark, if tokens.is_dash(mark) { :neither } else { :left })
+    }
+
     if not link.text.is_empty() { @line.add_word(link.text) }
     @say_clause(clause, link.omits_doer)
   }

@@ -73,7 +73,12 @@ fn scan(chars: [Char]) -> List<Span> {
     }
 
     was_spoken = quote is not none
-    var mark = attachment(chars[at])
+    var mark = if is_lone_hyphen(chars, at) {
+      some(Attachment.neither)
+    } else {
+      attachment(chars[at])
+    }
+
     if quote is some(opener) and closes_speech(opener, chars, at) {
       quote = none
       mark = :left
@@ -99,6 +104,12 @@ table attachment(c: Char) -> Attachment? {
   '(' or '“' => :right
   '—' or '–' => :neither
   else       => none
+}
+
+pub fn is_dash(key: Str) -> Bool { key is "-" | "–" | "—" }
+
+fn is_lone_hyphen(chars: [Char], at: Int) -> Bool {
+  chars[at] == '-' and chars.get(at + 1) is some(next) and next.is_space()
 }
 
 fn closes_speech(opener: Char, chars: [Char], at: Int) -> Bool {

@@ -217,8 +217,10 @@ pub fn takes_doing(key: Str) -> Bool {
 }
 
 // These can be followed by a whole clause, as in "thought Tom hid".
-const reporting =
-  set("say think know hope wish believe decide remember forget pretend see hear notice")
+const reporting = set("""
+  say think know hope wish believe decide remember forget pretend see hear notice dream guess shout
+  whisper yell
+  """)
 
 pub fn is_reporting(key: Str) -> Bool { base_of(key) is some(base) and reporting.has(base) }
 

@@ -41,7 +41,7 @@ const prepositions = set("""
   """)
 
 const small_words = set("""
-  and but or nor because when while if as although though since unless who whom whose which what
+  and but or nor because when while if as although though since unless whether who whom whose which what
   where why how oh wow ouch oops hey hi okay ok whee splash bang boom crash thanks
   """)
 
