@@ -140,3 +140,13 @@ test "the repairs hold through one swing after another" {
     == "The dog has comforted Mia. Tom has found Ben. Zoe has opened the gate. My dog looks like a wolf."
   expect story_after([story, "forwards", "sideways", "home"]) == story
 }
+
+test "nobody changes places if a word would be left without what it leans on" {
+  story = each(
+    "Mia and Tom hugged each other.",
+    "We all like Tom.",
+    "Tom likes us all.",
+    "Mia didn't see anything.",
+  )
+  expect forwards(story) == story
+}
