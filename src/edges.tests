@@ -150,3 +150,51 @@ test "nobody changes places if a word would be left without what it leans on" {
   )
   expect forwards(story) == story
 }
+
+const groups = [
+  ("We", "us"),
+  ("They", "them"),
+  ("The dogs", "the dogs"),
+  ("Mia and Ben", "Mia and Ben"),
+]
+
+test "a word that counts a group stays with the group" {
+  (doer, receiver) = each(groups)
+  all = each("all", "both", "each")
+  frames = [
+    "_ # like Tom.",
+    "_ # ran to Tom.",
+    "_ were # chasing Tom.",
+    "_ can # see Tom.",
+    "_ are # taller than Tom.",
+  ]
+  for frame in frames {
+    typed = frame.replace("_", doer).replace("#", all)
+    expect forwards(typed) == typed
+  }
+
+  for rest in [".", " at the park.", " and ran."] {
+    typed = "Tom hugged {receiver} {all}{rest}"
+    expect forwards(typed) == typed
+  }
+}
+
+test "a receiver that can't be a doer stays a receiver" {
+  verb = each("hugged", "are chasing", "waved at", "sat next to")
+  for receiver in ["each other", "one another", "each other's dogs"] {
+    expect forwards("We {verb} {receiver}.") == "We {verb} {receiver}."
+  }
+
+  denial = each("Mia didn't see", "Mia can not see", "Mia never saw", "Nobody saw", "Mia cant see")
+  for receiver in ["anyone", "anybody", "anything", "any dogs", "anyone's hat"] {
+    expect forwards("{denial} {receiver}.") == "{denial} {receiver}."
+  }
+}
+
+test "those words hold nobody back where they lean on nothing" {
+  expect forwards("We had all the cake.") == "All the cake had us."
+  expect forwards("Mia chased them all day.") == "They chased Mia all day."
+  expect forwards("Mia chased us all over the park.") == "We chased Mia all over the park."
+  expect forwards("Mia was all over Tom.") == "Tom was all over Mia."
+  expect forwards("Did Mia see anyone?") == "Did anyone see Mia?"
+}
