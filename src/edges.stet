@@ -1,6 +1,7 @@
 // Whether a phrase is the whole of a doer or a receiver. If part of one may have been left beside
 // it, as "one of" is beside "the dogs", the sentence doesn't settle who would change places.
 import ./links
+import ./nouns
 import ./phrases { Found }
 import ./tokens { Token, key_at }
 import ./verbs
@@ -11,7 +12,9 @@ const amounts = set("more less most much many few enough half such none")
 fn is_amount(key: Str) -> Bool { amounts.has(key) or class(key) is :determiner | :number }
 
 // The doer is at this place, in a clause that begins at `start`.
-pub fn is_whole_doer(sentence: [Token], start: Int, at: Int) -> Bool {
+pub fn is_whole_doer(sentence: [Token], start: Int, at: Int, doer: Found) -> Bool {
+  if is_counted_later(sentence, doer) { return false }
+
   // Whatever comes before a comma or a speech stands apart.
   before = sentence[start..at]
   first = if before.find_last_where(token => token.mark is not none) is some(mark) {
@@ -33,9 +36,43 @@ pub fn is_whole_doer(sentence: [Token], start: Int, at: Int) -> Bool {
   not (follows_noun or follows_verb or is_joined or is_counted or is_asked)
 }
 
+fn is_group(found: Found) -> Bool { found.traits.is_plural or found.traits.pronoun is some(:you) }
+
+// As in "we all like Tom" and "we were both chasing Tom", but not "we had all the cake".
+pub fn is_counted_later(sentence: [Token], doer: Found) -> Bool {
+  var at = doer.end
+  while class(key_at(sentence, at)) is :adverb or verbs.is_helper(key_at(sentence, at)) { at += 1 }
+  key = key_at(sentence, at)
+  is_group(doer)
+    and key is "all" | "both" | "each"
+    and (at == doer.end
+      or verbs.base_of(key_at(sentence, at + 1)) is not none
+      or class(key_at(sentence, at + 1)) is :quality | :preposition | :adverb)
+}
+
 // The receiver is at this place, and the verb is the latest one before it.
 pub fn is_whole_receiver(sentence: [Token], at: Int, found: Found, verb: Str) -> Bool {
-  not starts_earlier(sentence, at, verb) and not goes_on(sentence, at, found, verb)
+  not (leans_back(sentence, at)
+    or starts_earlier(sentence, at, verb)
+    or goes_on(sentence, at, found, verb))
+}
+
+// "Each other" needs its doer in front of it, and the "anyone" of "didn't see anyone" its "not".
+fn leans_back(sentence: [Token], at: Int) -> Bool {
+  first = word_at(sentence, at)
+  if (first, word_at(sentence, at + 1)) is ("each", "other") { return true }
+  first is "any" | "anyone" | "anybody" | "anything"
+    and sentence[..at].any(token => not token.is_spoken and is_denial(token.key))
+}
+
+// Without any "'s".
+fn word_at(sentence: [Token], at: Int) -> Str {
+  nouns.owner_in(key_at(sentence, at)) else key_at(sentence, at)
+}
+
+fn is_denial(key: Str) -> Bool {
+  key is "not" | "never" | "no" | "nobody" | "nothing" | "cannot"
+    or (verbs.is_helper(key) and key.replace("'", "").ends_with("nt"))
 }
 
 fn starts_earlier(sentence: [Token], at: Int, verb: Str) -> Bool {
@@ -76,9 +113,15 @@ fn goes_on(sentence: [Token], at: Int, found: Found, verb: Str) -> Bool {
     return is_listed and not links.starts_clause(sentence, end + 1)
   }
 
+  // "Hugged us all", but not "all day" or "all over the park".
+  if next is "all" | "both" | "each" and is_group(found) {
+    return phrases.phrase_at(sentence, end, :object)?.traits.kind is not some(:time)
+      and key_at(sentence, end + 1) is not "over" | "around" | "round" | "through" | "along"
+  }
+
   // In "a cake to Tom and a lolly to Zoe", the lolly isn't part of Tom's phrase after all.
-  is_group = found.mentions.any(mention => mention.joint is :together)
-  if is_group and next is "to" | "from" and next == key_at(sentence, at - 1) {
+  is_list = found.mentions.any(mention => mention.joint is :together)
+  if is_list and next is "to" | "from" and next == key_at(sentence, at - 1) {
     return phrases.phrase_at(sentence, end + 1, :object) is not none
   }
 

@@ -176,7 +176,7 @@ fn Reader.read_doer(edit self, edit characters: List<Character>) {
         and not (links.is_conjunction(@key(-1)) and links.starts_clause(@tokens, @at)))
       or (@at > start and @key(-1) != "" and @tokens[@at - 1].usage is :verb(:base))
     if not is_object and phrases.doer_at(@tokens, @at, is_eager: true) is some(found) {
-      @is_doer_whole = edges.is_whole_doer(@tokens, start, @at)
+      @is_doer_whole = edges.is_whole_doer(@tokens, start, @at, found)
       @take_doer(edit characters, found, verb_at: phrases.skip_adverbs(@tokens, found.end))
       return @read_verbs()
     }
@@ -192,6 +192,7 @@ fn Reader.read_doer(edit self, edit characters: List<Character>) {
 // The doer comes second in "Does the dog like cats?" and in `"Stop!" said Mia.`
 fn Reader.read_verb_and_doer(edit self, edit characters: List<Character>, doer: Found) {
   @take_first_verb()
+  @is_doer_whole = not edges.is_counted_later(@tokens, doer)
   @take_doer(edit characters, doer, verb_at: @at - 1)
   @read_helped_verbs()
 }
