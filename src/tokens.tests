@@ -1,3 +1,5 @@
+import ./helpers { backwards, forwards }
+
 fn split(line: Str) -> List<Text> { sentences(line).map(typed => typed.text) }
 
 fn keys(line: Str) -> Text {
@@ -70,4 +72,14 @@ test "each sentence is a piece of the line, byte for byte and in order" (picks: 
   }
 
   expect rest == ""
+}
+
+test "the dot of a short form doesn't end a sentence" {
+  expect backwards("Mia went to St. James Park.") == "Mia went to St. James Park."
+  expect backwards("Mia ran at 3 p.m. and Tom hid.") == "Tom hid and Mia ran at 3 p.m."
+}
+
+test "an apostrophe or an inch doesn't begin a speech" {
+  expect backwards("Mia sang 'til lunch. Tom hid.") == "Tom hid. Mia sang 'til lunch."
+  expect backwards(`It is 6" tall. Tom hid.`) == `Tom hid. It is 6" tall.`
 }
