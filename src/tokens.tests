@@ -83,3 +83,39 @@ test "an apostrophe or an inch doesn't begin a speech" {
   expect backwards("Mia sang 'til lunch. Tom hid.") == "Tom hid. Mia sang 'til lunch."
   expect backwards(`It is 6" tall. Tom hid.`) == `Tom hid. It is 6" tall.`
 }
+
+const tricky_sentences = [
+  "Mia sang.",
+  "Mia sang at 3 p.m.",
+  "At 9 a.m. Tom hid.",
+  "Zoe hid at 4 P.M. today!",
+  "The U.S.A. is far.",
+  "St. George hid.",
+  "Ben is at St. Mary's.",
+  "Ben is on High St.",
+  "Prof. Plum is on Mt. Fuji.",
+  "It was red, blue etc.",
+  "It was red, blue etc. again.",
+  "Zoe got an A.",
+  "Tom sang 'til lunch.",
+  "Tom sang ‘til lunch.",
+  "'Twas brillig.",
+  `Ben is 4' 6" now.`,
+  "The dogs' hats are red.",
+  `Mia said "I am 6".`,
+  "Mia said 'hush'.",
+]
+
+test "any two sentences on a line are told apart, and time only exchanges them" {
+  first = each(tricky_sentences)
+  for second in tricky_sentences {
+    expect split("{first} {second}") == [first, second]
+    expect backwards("{first} {second}") == "{second} {first}"
+  }
+}
+
+test "a short form is understood as its long form is" {
+  expect forwards("Mia hugged Prof. Plum at 3 p.m.") == "Prof. Plum hugged Mia at 3 p.m."
+  expect forwards("Mia got 'em.") == "They got Mia."
+  expect forwards("Mia hid 'cause Tom pushed Zoe.") == "Mia hid because Zoe pushed Tom."
+}
