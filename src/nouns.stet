@@ -39,7 +39,7 @@ const things = set("""
 const times = set("""
   day night morning afternoon evening time while week year hour minute moment ages playtime
   bedtime summer winter spring autumn beginning end way lot bit monday tuesday wednesday thursday
-  friday saturday sunday
+  friday saturday sunday a.m. p.m.
   """)
 
 const indefinites = set("""

@@ -38,16 +38,18 @@ pub fn Line.add_mark(edit self, text: Str, attachment: Attachment) {
 
 // Speech such as "Stop!" can end a sentence by itself. Anything else needs at least a full stop.
 pub fn Line.finish(edit self, ending: Str) {
-  has_stop = @items.last_items(2) is [stop, close]
-    and stop.text is "." | "!" | "?" | "…"
-    and close.mark is not none
+  has_stop =
+    @items.last_items(2) is [stop, close] and ends_with_stop(stop.text) and close.mark is not none
   if ending is not "" | "." { return @add_mark(ending, :left) }
 
   // Speech that's never closed has the sentence's own stop inside it.
-  if not has_stop and @last_text() is not "," | ";" | ":" | "." | "!" | "?" | "…" {
+  if not has_stop and not ends_with_stop(@last_text()) and @last_text() is not "," | ";" | ":" {
     @add_mark(".", :left)
   }
 }
+
+// The dot of "p.m." will do for one.
+fn ends_with_stop(text: Str) -> Bool { text is "!" | "?" | "…" or text.ends_with(".") }
 
 pub fn Line.last_text(self) -> Str {
   if @items.last() is some(item) { item.text } else { "" }

@@ -4,6 +4,7 @@ import ./phrases
 import ./story { Attachment }
 import ./usage { Usage }
 import ./verbs
+import ./words
 
 pub data Token {
   text: Text,
@@ -17,6 +18,9 @@ pub data Token {
 pub data Typed { text: Text, tokens: List<Token> } where not tokens.is_empty()
 
 pub fn Token.is_full_stop(self) -> Bool { @key is "." | "!" | "?" | "…" }
+
+// Such as "Mr." or "p.m."
+fn Token.is_short_form(self) -> Bool { @mark is none and @key.ends_with(".") }
 
 // A word in ALL CAPITALS is being shouted, which doesn't make it a name.
 pub fn Token.is_capitalized(self) -> Bool { starts_with_capital(@text) and not is_shouted(@text) }
@@ -38,7 +42,9 @@ pub fn is_shouted(text: Str) -> Bool {
   letters.count(unicode.is_upper) > 1 and not letters.any(unicode.is_lower)
 }
 
-pub fn is_title(key: Str) -> Bool { key.trim_suffix(".") is "mr" | "mrs" | "ms" | "dr" | "miss" }
+pub fn is_title(key: Str) -> Bool {
+  key.trim_suffix(".") is "mr" | "mrs" | "ms" | "dr" | "prof" | "st" | "mt" | "miss"
+}
 
 pub fn sentences(line: Str) -> List<Typed> {
   spans = scan(line.char_list())
@@ -82,14 +88,14 @@ fn scan(chars: [Char]) -> List<Span> {
     if quote is some(opener) and closes_speech(opener, chars, at) {
       quote = none
       mark = :left
-    } else if quote is none and chars[at] is '"' | '“' | '\'' | '‘' {
+    } else if quote is none and opens_speech(chars, at) {
       quote = chars[at]
       mark = :right
     }
 
     end = if mark is none { word_end(chars, at, quote) } else { at + 1 }
     text = text_of(chars[at..end])
-    key = unicode.lower(text).replace("’", "'")
+    key = key_of(text)
     token = Token { text, key, mark, is_spoken: was_spoken or quote is not none }
     spans.push(Span { token, start: offset, end: offset + text.size })
     offset += text.size
@@ -112,9 +118,31 @@ fn is_lone_hyphen(chars: [Char], at: Int) -> Bool {
   chars[at] == '-' and chars.get(at + 1) is some(next) and next.is_space()
 }
 
+fn key_of(text: Str) -> Text {
+  key = unicode.lower(text).replace("’", "'").replace("‘", "'")
+  long_form(key) else key
+}
+
+// The words that begin with an apostrophe.
+table long_form(key: Str) -> Str? {
+  "'til" or "'till"  => "until"
+  "'cause" or "'cos" => "because"
+  "'em"              => "them"
+  "'bout"            => "about"
+  "'tis" or "'twas"  => key
+  else               => none
+}
+
+fn opens_speech(chars: [Char], at: Int) -> Bool {
+  if chars[at] is not '\'' | '‘' { return chars[at] is '"' | '“' }
+  rest = chars[at + 1..]
+  word = text_of(rest[..rest.find_where(c => not unicode.is_letter(c)) else rest.size])
+  long_form("'{word.lower_ascii()}") is none
+}
+
 fn closes_speech(opener: Char, chars: [Char], at: Int) -> Bool {
   if opener is '"' | '“' { return chars[at] is '"' | '”' }
-  is_apostrophe = chars.get(at + 1) is some(next) and unicode.is_letter(next)
+  is_apostrophe = is_letter_at(chars, at + 1)
   chars[at] is '\'' | '’' and not is_apostrophe
 }
 
@@ -128,12 +156,29 @@ fn word_end(chars: [Char], start: Int, quote: Char?) -> Int {
       and chars[at - 1].is_digit()
       and chars.get(at + 1) is some(next)
       and next.is_digit()
-    if attachment(chars[at]) is none or is_in_number { continue }
+    is_inches =
+      chars[at] is '"' | '”' and chars[at - 1].is_digit() and not is_letter_at(chars, at + 1)
+    is_in_initials = chars[at] == '.' and is_initial(chars, at - 1) and is_initial(chars, at + 1)
+    if attachment(chars[at]) is none or is_in_number or is_inches or is_in_initials { continue }
+
+    // A short form keeps its dot.
     word = text_of(chars[start..at]).lower_ascii()
-    return if chars[at] == '.' and is_title(word) and word != "miss" { at + 1 } else { at }
+    is_short = (is_title(word) and word != "miss")
+      or word == "etc"
+      or (word.contains(".") and is_initial(chars, at - 1) and chars[at - 2] == '.')
+    return if chars[at] == '.' and is_short { at + 1 } else { at }
   }
 
   chars.size
+}
+
+fn is_letter_at(chars: [Char], at: Int) -> Bool {
+  chars.get(at) is some(c) and unicode.is_letter(c)
+}
+
+// A letter by itself, as both are in "p.m."
+fn is_initial(chars: [Char], at: Int) -> Bool {
+  is_letter_at(chars, at) and not is_letter_at(chars, at - 1) and not is_letter_at(chars, at + 1)
 }
 
 fn text_of(chars: [Char]) -> Text {
@@ -146,7 +191,11 @@ fn ends_sentence(so_far: [Span], next: Token) -> Bool {
   [.., last] = so_far else return false
   if next.mark is :left { return false }
   before = so_far.get(so_far.size - 2)?.token
-  follows_stop = before is some(token) and token.is_full_stop()
+  follows_stop = before is some(token) and (token.is_full_stop() or token.is_short_form())
+  if last.token.is_short_form() {
+    return not last.token.is_spoken and ends_at_short_form(so_far, next)
+  }
+
   if last.token.is_full_stop() {
     is_pause = follows_stop and last.token.key == "." and not starts_with_capital(next.text)
     return not last.token.is_spoken and not is_pause
@@ -156,6 +205,20 @@ fn ends_sentence(so_far: [Span], next: Token) -> Bool {
   is_closing = last.token.mark is :left and last.token.key is not "," | ";" | ":"
   goes_on = next.mark is none and (so_far[0].token.is_spoken or not starts_with_capital(next.text))
   is_closing and follows_stop and not goes_on
+}
+
+// Its dot is a full stop too in "Mia ran at 3 p.m. Tom hid", but not in "At 3 p.m. Tom hid".
+fn ends_at_short_form(so_far: [Span], next: Token) -> Bool {
+  [.., before, last] = so_far else return false
+  is_street = last.token.key == "st." and starts_with_capital(before.token.text)
+  (is_street or not is_title(last.token.key))
+    and words.capitalize(next.text) == next.text
+    and next.mark is not :neither
+    and so_far.any(
+      span => verbs.is_helper(span.token.key)
+        or verbs.is_past(span.token.key)
+        or verbs.base_of(span.token.key) is not none
+    )
 }
 
 // Writes "she's" out as "she is", since a swing may take "she" somewhere else.

@@ -94,8 +94,8 @@ const tricky_sentences = [
   "Ben is at St. Mary's.",
   "Ben is on High St.",
   "Prof. Plum is on Mt. Fuji.",
-  "It was red, blue etc.",
-  "It was red, blue etc. again.",
+  "Jam is red, blue etc.",
+  "Jam is red, blue etc. again.",
   "Zoe got an A.",
   "Tom sang 'til lunch.",
   "Tom sang ‘til lunch.",
