@@ -154,8 +154,7 @@ pub fn owner_in(word: Str) -> Str? {
 pub fn settle_capitals(sentence: [Token]) -> List<Token> {
   var settled = copy sentence
   for at, token in sentence {
-    is_letter = token.text == "A" and tokens.key_at(sentence, at - 1) is "an" | "the"
-    if token.is_spoken or token.mark is not none or is_letter { continue }
+    if token.is_spoken or token.mark is not none or is_letter_a(sentence, at) { continue }
     if token.key == "i" or is_name(sentence, at) {
       if not token.is_capitalized() {
         settled[at].text = words.capitalize(unicode.lower(token.text))
@@ -166,6 +165,17 @@ pub fn settle_capitals(sentence: [Token]) -> List<Token> {
   }
 
   settled
+}
+
+// As in "an A in art" and "Team A won", but not "saw A big dog".
+fn is_letter_a(sentence: [Token], at: Int) -> Bool {
+  if at == 0 or sentence[at].text != "A" { return false }
+  if tokens.key_at(sentence, at - 1) is "an" | "the" { return true }
+  next = sentence.get(at + 1) else return true
+  not (tokens.starts_with_capital(next.text)
+    or is_known(next.key)
+    or words.class(next.key) is :quality | :number
+    or words.intensifiers.has(next.key))
 }
 
 fn is_name(sentence: [Token], at: Int) -> Bool {

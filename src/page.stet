@@ -1,5 +1,7 @@
 // Sets a sentence's words and marks out on a line, with its spaces, its capital, and "a" or "an".
 import ./story { Attachment }
+import ./tokens
+import ./verbs
 import ./words
 
 pub type Line { items: List<Item> = [] }
@@ -9,15 +11,26 @@ data Item { text: Text, mark: Attachment?, is_particle: Bool = false }
 pub fn Line.new() -> Line { Line {} }
 
 pub fn Line.add_word(edit self, text: Str) {
-  is_letter = @items.get(@items.size - 2)?.text is some("an" | "the")  // as in "an A in art"
-  if not is_letter
-      and edit @items.last() is some(previous)
-      and previous.text is "a" | "an" | "A" | "An" {
-    article = words.a_or_an(text)
-    previous.text = if previous.text.starts_with("A") { words.capitalize(article) } else { article }
+  // An opening quote or bracket may stand between an article and its word.
+  if @items.find_last_where(item => item.mark is not :right) is some(at) and @is_article(at, text) {
+    typed = @items[at].text
+    model = if typed == "A" and tokens.is_shouted(text) { text } else { typed }
+    @items[at].text = words.in_case_of(model, words.a_or_an(text))
   }
 
   @items.push(Item { text, mark: none })
+}
+
+// It's a letter in "an A in art", "Team A ate" and "a or b".
+fn Line.is_article(self, at: Int, next: Str) -> Bool {
+  text = @items[at].text
+  if text is "an" | "An" | "AN" { return true }
+  if text is not "a" | "A" { return false }
+  follows_word = @items.get(at - 1) is some(before) and before.mark is none
+  if text == "A" and follows_word and not tokens.is_shouted(next) { return false }
+  key = next.lower_ascii()
+  key is "inside" | "outside"
+    or not (verbs.is_helper(key) or words.class(key) is :small_word | :preposition)
 }
 
 pub fn Line.add_particle(edit self, text: Str) {

@@ -80,13 +80,35 @@ pub fn capitalize(text: Str) -> Text {
 const silent_h = ["hour", "honest", "honor", "honour", "heir"]
 
 const sounds_of_y_or_w = [
-  "unic", "unif", "univ", "uniq", "unio", "unit", "use", "usu", "uk", "ufo", "eu", "ewe", "once",
-  "one-",
+  "unic", "unif", "univ", "uniq", "unio", "unit", "uk", "eu", "ewe", "once", "one-",
 ]
+
+const vowels = ascii_set("aeiouy")
+const non_letters = ascii_set_where(c => c is not 'a'..='z')
+
+// The letters whose names begin with a vowel.
+const said_with_vowel = ascii_set("aefhilmnorsx")
 
 // Chooses by the sound of the word that follows, as in "an hour" and "a unicorn".
 pub fn a_or_an(next: Str) -> Str {
   key = unicode.nfd(unicode.lower(next))
+  letters = key[..key.find_in(non_letters) else key.size]
+
+  // "X-ray" and "MP3" are spelled out.
+  is_spelled_out = (letters.size == 1 and key.is_ascii())
+    or (letters.size > 1 and letters.find_in(vowels) is none and tokens.is_shouted(next))
+  if is_spelled_out {
+    return if said_with_vowel.has(key[0]) { "an" } else { "a" }
+  }
+
+  // The "u" of "utensil" has one consonant after it, as in "use". Those of "un" and "up" are short.
+  if letters.bytes is ['u', second, third, ..]
+      and second is not 'n' | 'p'
+      and not vowels.has(second)
+      and vowels.has(third) {
+    return "a"
+  }
+
   if key == "one" or sounds_of_y_or_w.any(start => key.starts_with(start)) { return "a" }
   is_vowel = key.get(0) is some('a' | 'e' | 'i' | 'o' | 'u' | '8')
     or key.cut('-').0 is "11" | "18"
