@@ -11,3 +11,8 @@ test "a pronoun goes between the parts" {
   expect forwards("I picked up a stick.") == "A stick picked me up."
   expect forwards("I climbed up a tree.") == "A tree climbed up me."
 }
+
+test "a verb in two parts doesn't turn into one that can't take its object" {
+  story = each("Mia woke Tom up.", "Mia fell over the ball.", "The plane took off.")
+  expect sideways(story) == story
+}
