@@ -20,6 +20,16 @@ const separable = set("""
 // With these, "up" isn't a direction.
 const completed_by_up = set("eat gobble blow dress hurry end grow cheer tie lock clean make fill")
 
+// "Woke up" has "fell asleep", but "woke Tom up" has nothing, and nor has a plane's "took off".
+table has_opposite(base: Str, particle: Str, has_object: Bool) -> Bool {
+  "wake" or "give"  | "up"           | true  => false
+  "fall"            | "over"         | true  => false
+  "pick" or "throw" | "up"           | false => false
+  "put"             | "on" or "down" | false => false
+  "take"            | "off"          | false => false
+  _                 | _              | _     => true
+}
+
 // The particle of the verb at this place, which is in this form.
 pub fn of_verb(sentence: [Token], verb_at: Int, form: verbs.Form) -> Particle? {
   base = try verbs.base_of(key_at(sentence, verb_at))
@@ -34,12 +44,27 @@ pub fn of_verb(sentence: [Token], verb_at: Int, form: verbs.Form) -> Particle? {
   key = key_at(sentence, at)
   if key_at(sentence, at + 1) == "of" { return none }
   is_movable = separable.has(base) and at == verb_at + 1
+  has_object = at > verb_at + 1
+    or phrases.phrase_at(sentence, at + 1, :object) is some(found)
+      and found.traits.kind is not :time
+    or (form is :participle and is_passive(sentence, verb_at))
+  if not has_opposite(base, key, has_object) {
+    return Particle { at, twin: none, verb_twin: none, is_movable }
+  }
+
   if verbs.phrasal_twins(base, key, form) is some((verb_twin, twin)) {
-    return Particle { at, twin, verb_twin, is_movable }
+    // "Went in the house" becomes "came out of the house".
+    text = if has_object and twin.text == "out" { "out of" } else { twin.text }
+    return Particle { at, twin: Twin { ..twin, text }, verb_twin, is_movable }
   }
 
   is_completing = (key == "up" and completed_by_up.has(base)) or (base, key) == ("knock", "over")
   if not is_completing and key is not "up" | "down" | "away" { return none }
   twin = if is_completing { none } else { usage.twin(sentence[at]) }
   Particle { at, twin, verb_twin: verbs.twin(base, form), is_movable }
+}
+
+fn is_passive(sentence: [Token], verb_at: Int) -> Bool {
+  sentence[..verb_at].last_where(token => words.class(token.key) is not :adverb) is some(before)
+    and verbs.is_be(before.key)
 }
