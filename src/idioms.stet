@@ -1,1 +1,56 @@
 // Words whose usual opposites would be wrong, because of the words beside them.
+import ./nouns
+import ./phrases
+import ./tokens { Token, key_at }
+import ./verbs
+import ./words { class, set }
+
+// Whether the word at this place is part of a set phrase, and so has no opposite there.
+pub fn holds(sentence: [Token], at: Int) -> Bool {
+  before = key_at(sentence, at - 1)
+  next = key_at(sentence, at + 1)
+  match key_at(sentence, at) {
+    "few" => before == "a"
+    "little" => before == "a"
+      and (next == "bit"
+        or (class(next) is :quality | :adverb
+          and phrases.phrase_at(sentence, at + 1, :object) is none))
+    "better" => before == "had" and (next == "not" or verbs.is_form(next, :base))
+    "last" => is_lasting(sentence, at) or is_latest(sentence, at)
+    "night" => before == "last" and is_latest(sentence, at - 1)
+    "after" => verbs.base_of(before) is some("look" | "chase")
+    "going" => next == "to" and sentence.get(at + 2)?.usage is some(:verb(:base) | :helper)
+    else => false
+  }
+}
+
+// The verb in "it will last".
+fn is_lasting(sentence: [Token], at: Int) -> Bool {
+  before = key_at(sentence, if key_at(sentence, at - 1) == "not" { at - 2 } else { at - 1 })
+  before == "to" or (verbs.is_helper(before) and verbs.helped_forms(before) is [:base])
+}
+
+// "Last week" is the one before this, and "the last week" is the other end from the first.
+fn is_latest(sentence: [Token], at: Int) -> Bool {
+  before = key_at(sentence, at - 1)
+  is_owned = nouns.owner_in(before) is not none or nouns.pronoun_of(before)?.owner == before
+  class(before) is not :determiner
+    and not is_owned
+    and nouns.traits_of_noun(key_at(sentence, at + 1)).kind is :time
+}
+
+const contests = set("race races game games match matches fight fights contest competition")
+
+// Whether this "lose" is the opposite of "win", and not of "find".
+pub fn is_defeat(sentence: [Token], verb_at: Int) -> Bool {
+  if verbs.base_of(key_at(sentence, verb_at)) != "lose" { return false }
+  found = phrases.phrase_at(sentence, verb_at + 1, :object) else {
+    next = key_at(sentence, verb_at + 1)
+    is_passive =
+      sentence[verb_at].usage is :verb(:participle) and verbs.is_be(key_at(sentence, verb_at - 1))
+    return not is_passive and next != "by" and class(next) is not :determiner | :number
+  }
+
+  noun = key_at(sentence, found.end - 1)
+  contests.has(noun) or (found.traits.kind is :time and noun != "way")
+}

@@ -256,7 +256,7 @@ fn noun_at(sentence: [Token], at: Int, place: Place, is_owned: Bool) -> (Mention
   for token in sentence[start..head] { mention.words.push(word(token, usage.twin(token))) }
 
   text = nouns.owner_in(sentence[head].text) else sentence[head].text
-  mention.words.push(word(Token { text, key }, opposites.of_noun(key)))
+  mention.words.push(word(Token { ..sentence[head], text, key }, opposites.of_noun(key)))
   if owner is not none { mention.joint = :owns }
   if is_name(sentence, head) {
     parts = mention.words.map(each => each.text).filter(each => tokens.starts_with_capital(each))

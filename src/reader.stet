@@ -2,6 +2,7 @@
 // that pattern is kept word for word, so no sentence is ever refused.
 import ./cast
 import ./edges
+import ./idioms
 import ./links
 import ./nouns
 import ./openers
@@ -25,7 +26,11 @@ pub fn read(typed: Typed, earlier: [Sentence], edit characters: List<Character>)
   var sentence = Sentence { typed: typed.text, clauses: [], ending }
   var body = nouns.settle_capitals(typed.tokens[..end])
   var unquoted = usage.mark(unquote(body))
-  for at, token in unquoted { body[at].usage = token.usage }
+  for at, token in unquoted {
+    body[at].usage = token.usage
+    body[at].is_in_idiom = idioms.holds(unquoted, at)
+  }
+
   if openers.read(body) is some((opener, size)) {
     sentence.opener = opener
     body.remove_range(0, size)
@@ -371,6 +376,10 @@ fn Reader.take_verb(edit self, form: verbs.Form) {
 }
 
 fn Reader.verb_twin(edit self, form: verbs.Form) -> Twin? {
+  if idioms.is_defeat(@unquoted, @at) {
+    return Twin { text: verbs.conjugate("win", form), way: :opposites }
+  }
+
   own_twin = verbs.twin(try verbs.base_of(@tokens[@at].key), form)
   var twin = own_twin
   if particles.of_verb(@unquoted, @at, form) is some(particle) {

@@ -12,6 +12,7 @@ pub data Token {
   mark: Attachment? = none,
   is_spoken: Bool = false,  // inside quotation marks, or one of them
   usage: Usage = :unsettled,
+  is_in_idiom: Bool = false,  // so it has no opposite
 }
 
 // One sentence, exactly as it was typed, and its tokens.

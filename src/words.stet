@@ -59,6 +59,7 @@ pub fn class(key: Str) -> Class {
 
 // The token as a word of the story, whose twin has the same capitals.
 pub fn word(token: Token, twin: Twin?) -> Word {
+  if token.is_in_idiom { return Word { text: token.text } }
   Word {
     text: token.text,
     twin: twin.map(found => Twin { ..found, text: in_case_of(token.text, found.text) }),
