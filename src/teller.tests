@@ -194,7 +194,7 @@ test "a group is spelled out as a list, unless the writer is in it" {
 
 test "another dog, or someone else's, isn't the same dog" {
   expect backwards("A dog barked. Another dog ran. It hid.")
-    == "Another dog hid. It ran. A dog barked."
+    == "A dog hid. It ran. Another dog barked."
   expect backwards("Mia's dog barked. Tom's dog ran. It hid.")
     == "Tom's dog hid. It ran. Mia's dog barked."
 }
@@ -209,3 +209,8 @@ test "names never change, and nor do boy and girl" {
   expect sideways("The boy pushed the girl. Miss White met Snow White.")
     == "The boy pulled the girl. Miss White met Snow White."
 }
+
+expect forwards("A dog chased another dog.") == "A dog chased another dog."
+
+expect backwards("Mia had a cup of tea. She drank it.")
+  == "Mia drank a cup of tea. She had the cup of tea."
