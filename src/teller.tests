@@ -214,3 +214,42 @@ expect forwards("A dog chased another dog.") == "A dog chased another dog."
 
 expect backwards("Mia had a cup of tea. She drank it.")
   == "Mia drank a cup of tea. She had the cup of tea."
+
+type Deed = barked | hid | sang
+
+test "of several dogs, one is a dog and the rest are another, and a dog comes first" (
+  first: Deed,
+  rest: List<Deed>,
+) {
+  deeds = [first] + rest.first_items(5)
+  expect backwards(dogs_doing(deeds)) == dogs_doing(deeds.reversed())
+}
+
+fn dogs_doing(deeds: [Deed]) -> Text {
+  var told = List<Text>()
+  for at, deed in deeds {
+    told.push("{if at == 0 { "A" } else { "Another" }} dog {deed.name}.")
+  }
+
+  told.join(" ")
+}
+
+test "another stays where there's no a to change places with" {
+  expect backwards("Mia sang. She ate another cake.") == "Mia ate another cake. She sang."
+  expect backwards("The dog barked. Another dog hid.") == "Another dog hid. The dog barked."
+  expect backwards("Another dog hid. The dog sang.") == "Another dog sang. The dog hid."
+}
+
+test "a pronoun that lands first gives way to all that the thing was called" {
+  thing = each(
+    "a cake",
+    "an old cake",
+    "a piece of cake",
+    "a bag of red sweets",
+    "a picture of Tom",
+    "the top of a tree",
+    "a game of hide and seek",
+    "my cup of tea",
+  )
+  expect backwards("Mia saw {thing}. Zoe drew it.").starts_with("Zoe drew {thing}. Mia saw ")
+}
