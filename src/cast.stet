@@ -18,6 +18,12 @@ pub fn meet(edit cast: List<Character>, scene: Scene, found: Found, role: Role) 
       identify(edit cast, mention, owner)
     }
 
+    if nouns.last() is some(whole)
+        and whole.joint is :preposition("of")
+        and cast[whole.who].made_of is none {
+      cast[whole.who].made_of = who
+    }
+
     nouns.push(Noun {
       who,
       form: mention.form,
@@ -115,7 +121,7 @@ fn identify(edit cast: List<Character>, mention: Mention, owner: Who?) -> Who {
 
 fn find(cast: [Character], mention: Mention, owner: Who?) -> Who? {
   // So a character has at most one "a", which the teller can move to wherever it's first met.
-  if mention.form.is_indefinite() or has_word(mention.words, "another") { return none }
+  if mention.form.is_indefinite() { return none }
   if mention.name is some(name) and cast.find_last_where(each => each.name == name) is some(who) {
     return who
   }

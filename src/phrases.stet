@@ -235,6 +235,7 @@ fn is_her_an_owner(sentence: [Token], at: Int, place: Place) -> Bool {
 
 table article(key: Str) -> Form? {
   "a" or "an" => :a
+  "another"   => :another
   "some"      => :some_of
   "the"       => :the
   else        => none

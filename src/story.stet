@@ -56,6 +56,7 @@ pub data Character {
   description: List<Word> = [],  // "big dog", ending with the noun
   form: Form = :pronoun,         // as first mentioned
   owner: Who? = none,
+  made_of: Who? = none,     // the tea of "a cup of tea"
   members: List<Who> = [],  // of a group, and none of them is a group
 }
 
@@ -78,9 +79,9 @@ pub fn Character.is_one_creature(self) -> Bool {
 pub type Who = Size
 
 // How the writer pointed at a character. "Three dogs" is counted, and "Mia" and "cake" are bare.
-pub type Form = pronoun | reflexive | a | some_of | counted | the | bare
+pub type Form = pronoun | reflexive | a | another | some_of | counted | the | bare
 
-pub fn Form.is_indefinite(self) -> Bool { self is :a | :some_of | :counted }
+pub fn Form.is_indefinite(self) -> Bool { self is :a | :another | :some_of | :counted }
 
 // How a noun is joined to the next in its phrase: "Mia's dog", "Mia and Tom" or "a cup of tea".
 pub type Joint = last | owns | together | preposition(Text)

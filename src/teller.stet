@@ -19,8 +19,10 @@ pub fn tell(story: Story) -> List<Text> {
   }
 
   var teller = Teller { cast: story.cast, pronounced: ever_a_pronoun(story) }, lines = List<Text>()
-  for character in story.cast {
-    if character.description.last() is some(noun) { teller.noun_counts.increment(noun.text) }
+  for who, character in story.cast {
+    noun = character.description.last() else continue
+    teller.noun_counts.increment(noun.text)
+    if character.form is :a { _ = teller.first_of_kind.get_or_insert(noun.text, who) }
   }
 
   // Only a sentence that time has put in front of another can take over its "a" or its opener.
@@ -59,7 +61,9 @@ fn ever_a_pronoun(story: Story) -> Set<Who> {
 type Teller {
   cast: [Character],
   pronounced: Set<Who>,
-  noun_counts: Map<Text, Int> = Map(),  // how many dogs there are, and so on
+  noun_counts: Map<Text, Int> = Map(),    // how many dogs there are, and so on
+  first_of_kind: Map<Text, Who> = Map(),  // the first that the writer called "a dog", and so on
+  overtaken_kinds: Set<Text> = Set(),     // those where another dog has been met before that one
   listener: Listener = Listener.new(),
   // The rest are about the sentence that's being told.
   line: Line = Line.new(),
@@ -317,7 +321,12 @@ fn Teller.describe(edit self, who: Who, case: Case, is_brief: Bool) {
     if is_like_name or not @listener.has_met(who) { noun.form = :bare }
   }
 
+  is_new = not @listener.has_met(who)
   @say_noun(noun, case)
+  if is_new and not is_brief and case is not :owner and character.made_of is some(part) {
+    @line.add_word("of")
+    @describe(part, :object, is_brief: true)
+  }
 }
 
 // Once it has been met, "another big brown dog" is only "dog", unless there are other dogs.
@@ -342,10 +351,11 @@ fn Teller.say_owner(edit self, who: Who) {
 }
 
 fn Teller.say_noun(edit self, noun: Noun, case: Case) {
-  form = @article_for(noun)
+  form = @in_turn(noun.who, @article_for(noun))
   if form != noun.form { @is_repaired = true }
   match form {
     :a => @line.add_word("a")
+    :another => @line.add_word("another")
     :some_of => @line.add_word("some")
     :the => @line.add_word("the")
     :counted | :bare | :pronoun | :reflexive => {}
@@ -372,5 +382,21 @@ fn Teller.article_for(self, noun: Noun) -> Form {
 
   if noun.form is not :the or not character.form.is_indefinite() { return noun.form }
   if noun.words.first() is some(first) and words.class(first.text) is :number { return :counted }
-  if character.traits.is_plural or character.form is :some_of { :some_of } else { :a }
+  if character.traits.is_plural or character.form is :some_of { return :some_of }
+  if character.form is :another { :another } else { :a }
+}
+
+// If "another dog" is met before the "a dog" that it came after, they exchange articles.
+fn Teller.in_turn(edit self, who: Who, form: Form) -> Form {
+  character = @cast[who]
+  kind = character.description.last() else return form
+  first = @first_of_kind.get(kind.text) else return form
+  if character.traits.is_plural or @listener.has_met(first) { return form }
+  is_overtaken = @overtaken_kinds.has(kind.text)
+  if form is :another and first < who and not is_overtaken {
+    @overtaken_kinds.add(kind.text)
+    return :a
+  }
+
+  if form is :a and who == first and is_overtaken { :another } else { form }
 }
