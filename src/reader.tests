@@ -98,3 +98,9 @@ test "a verb that can't be right is still mended" {
   expect backwards("The dogs was here. The boy don't hide.")
     == "The boy doesn't hide. The dogs were here."
 }
+
+test "a doer is found when another word runs into it" {
+  expect forwards("Tom'll chase Mia.") == "Mia will chase Tom."
+  expect forwards("Mia's chasing Tom.") == "Tom is chasing Mia."
+  expect forwards("On Monday Mia pushed Tom.") == "On Monday Tom pushed Mia."
+}
