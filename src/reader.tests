@@ -104,3 +104,49 @@ test "a doer is found when another word runs into it" {
   expect forwards("Mia's chasing Tom.") == "Tom is chasing Mia."
   expect forwards("On Monday Mia pushed Tom.") == "On Monday Tom pushed Mia."
 }
+
+test "a contraction turns as its long form does, after any doer" {
+  doer = each("She", "Mia", "Miss Green", "The dog", "Tom's big dog", "Zoe hid and Mia")
+  (short, long) = each(
+    ("'ll push Tom", " will push Tom"),
+    ("’ll push Tom", " will push Tom"),
+    ("'d love Tom", " would love Tom"),
+    ("'d lost Tom", " had lost Tom"),
+    ("'s pushing Tom", " is pushing Tom"),
+    ("'s not pushing the cats", " is not pushing the cats"),
+    ("'s got a hat", " has got a hat"),
+    ("'s lost her hat", " has lost her hat"),
+    ("'s just lost her hat", " has just lost her hat"),
+    ("'s been pushing Tom", " has been pushing Tom"),
+    ("'s fallen over", " has fallen over"),
+    ("'s got to go", " has got to go"),
+    ("'s happy", " is happy"),
+    ("'s very tall", " is very tall"),
+    ("'s a good friend", " is a good friend"),
+  )
+
+  swing = each("forwards", "sideways")
+  expect story_after(["{doer}{short}.", swing]) == story_after(["{doer}{long}.", swing])
+}
+
+test "an owner's s isn't written out" {
+  story = each(
+    "Mia's skipping rope is here.",
+    "Mia's red hat is here.",
+    "Mia's very own hat is here.",
+    "Mia's painting is here.",
+    "Tom hid at Mia's the next week.",
+    "Zoe hid in Mia's orange.",
+    "Let's hide Tom.",
+  )
+  expect backwards(story) == story
+}
+
+test "a name that sets the scene isn't part of the doer" {
+  scene =
+    each("On Monday", "On Mondays", "At Christmas", "In June", "In New York", "With Aunt Sally")
+  doer = each("Mia", "Zork", "Miss Green", "Aunt Jo")
+  expect forwards("{scene} {doer} pushed Tom.") == "{scene} Tom pushed {doer}."
+}
+
+expect forwards("After Tom Smith pushed Mia, Zoe hid.") == "After Mia pushed Tom Smith, Zoe hid."
