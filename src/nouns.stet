@@ -125,7 +125,7 @@ pub fn traits_of_noun(key: Str) -> Traits {
 }
 
 pub fn traits_of_name(key: Str) -> Traits {
-  kind: Kind = if times.has(key) { :time } else { :person }
+  kind: Kind = if known_kind(key) is some(:time) { :time } else { :person }
   Traits { kind, pronoun: gender(key.trim_suffix(".")) }
 }
 

@@ -1,6 +1,7 @@
 // Finds the noun phrases in a sentence whose capitals have been settled. It only looks at words.
 // Which characters they stand for is up to the cast.
 import unicode
+import ./links
 import ./nouns
 import ./opposites
 import ./story { Form, Joint, Pronoun, Traits, Twin, Word }
@@ -332,7 +333,7 @@ fn find_head(sentence: [Token], start: Int, place: Place, is_owned: Bool) -> Int
       at += 1
     }
 
-    return at
+    return end_of_scene(sentence, start, at) else at
   }
 
   key = key_at(sentence, at)
@@ -351,6 +352,23 @@ fn find_head(sentence: [Token], start: Int, place: Place, is_owned: Bool) -> Int
 
   while goes_on(sentence, at, place) { at += 1 }
   at
+}
+
+// In "On Monday Mia ran", the doer follows at once. Returns the last word in front of the doer.
+fn end_of_scene(sentence: [Token], start: Int, last: Int) -> Int? {
+  first = key_at(sentence, 0)
+  is_scene = start == 1 and class(first) is :preposition and not links.is_conjunction(first)
+  verb = key_at(sentence, skip_adverbs(sentence, last + 1))
+
+  // "In Hyde Park stood a tree" and "In New York lived a dog" have their doers at the end.
+  is_place = verbs.base_of(verb) is some("live")
+    or (nouns.is_known(sentence[last].key)
+      and nouns.traits_of_noun(sentence[last].key).kind is :thing)
+  if not is_scene or not verbs.can_follow_doer(verb, false) or is_place { return none }
+  before = key_at(sentence, last - 1)
+  has_title = tokens.is_title(before) or nouns.traits_of_noun(before).kind is :person
+  end = if has_title { last - 2 } else { last - 1 }
+  if is_name(sentence, end) { end } else { none }
 }
 
 // Whether a verb in the past stands here, as in "the light fell" and not "the big painted hat".

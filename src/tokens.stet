@@ -1,6 +1,6 @@
 // Splits a typed line into sentences, and each sentence into words and punctuation marks.
 import unicode
-import ./phrases
+import ./contractions
 import ./story { Attachment }
 import ./usage { Usage }
 import ./verbs
@@ -57,7 +57,7 @@ pub fn sentences(line: Str) -> List<Typed> {
 
     found.push(Typed {
       text: line[spans[first].start..spans[at].end],
-      tokens: expand_contractions(spans[first..=at].map(span => span.token)),
+      tokens: contractions.expand(spans[first..=at].map(span => span.token)),
     })
 
     first = at + 1
@@ -119,7 +119,7 @@ fn is_lone_hyphen(chars: [Char], at: Int) -> Bool {
   chars[at] == '-' and chars.get(at + 1) is some(next) and next.is_space()
 }
 
-fn key_of(text: Str) -> Text {
+pub fn key_of(text: Str) -> Text {
   key = unicode.lower(text).replace("’", "'").replace("‘", "'")
   long_form(key) else key
 }
@@ -182,7 +182,7 @@ fn is_initial(chars: [Char], at: Int) -> Bool {
   is_letter_at(chars, at) and not is_letter_at(chars, at - 1) and not is_letter_at(chars, at + 1)
 }
 
-fn text_of(chars: [Char]) -> Text {
+pub fn text_of(chars: [Char]) -> Text {
   var text = ""
   for c in chars { text.push_char(c) }
   text
@@ -220,43 +220,4 @@ fn ends_at_short_form(so_far: [Span], next: Token) -> Bool {
         or verbs.is_past(span.token.key)
         or verbs.base_of(span.token.key) is not none
     )
-}
-
-// Writes "she's" out as "she is", since a swing may take "she" somewhere else.
-fn expand_contractions(sentence: [Token]) -> List<Token> {
-  var expanded = List<Token>()
-  for at, token in sentence {
-    (pronoun, ending) = token.key.cut('\'')
-    is_pronoun = pronoun is "i" | "you" | "he" | "she" | "it" | "we" | "they"
-    if token.is_spoken or not is_pronoun or contracted_verb(ending else "") is not some(verb) {
-      expanded.push(token)
-      continue
-    }
-
-    key = perfect_helper(verb, sentence[at + 1..]) else verb
-    expanded += [Token { text: pronoun, key: pronoun }, Token { text: key, key }]
-  }
-
-  expanded
-}
-
-// "She's shut the gate" has "has" in it, and "she's scared" and "she's called Mia" have "is".
-fn perfect_helper(verb: Str, rest: [Token]) -> Str? {
-  next = key_at(rest, 0)
-  if not verbs.is_form(next, :participle) or next == "called" { return none }
-  if verb == "would" and not verbs.is_form(next, :base) { return "had" }
-  has_object = phrases.phrase_at(rest, 1, :object) is some(object)
-    and object.traits.kind is not :time
-    and not verbs.is_helper(key_at(rest, object.end))
-  if verb == "is" and has_object { "has" } else { none }
-}
-
-pub table contracted_verb(ending: Str) -> Str? {
-  "m"  => "am"
-  "s"  => "is"
-  "re" => "are"
-  "ve" => "have"
-  "ll" => "will"
-  "d"  => "would"
-  else => none
 }

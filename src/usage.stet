@@ -1,5 +1,6 @@
 // How each word of a sentence is used, going by its neighbors. Spelling can't tell, since "fun" is
 // a quality in "it was fun" and a noun in "we had fun". A word only ever turns into its own kind.
+import ./contractions
 import ./links
 import ./nouns
 import ./opposites
@@ -148,7 +149,7 @@ fn helper_in(key: Str) -> Str? {
   if key == "let's" { return "will" }
   (first, ending) = key.cut('\'')
   is_pronoun = nouns.pronoun_of(first) is not none or first is "that" | "there" | "what" | "who"
-  if is_pronoun { tokens.contracted_verb(try ending) } else { none }
+  if is_pronoun { contractions.contracted_verb(try ending) } else { none }
 }
 
 fn is_also_quality(key: Str) -> Bool { class(key) is :quality or key == "left" }
