@@ -32,7 +32,8 @@ pub fn is_whole_doer(sentence: [Token], start: Int, at: Int, doer: Found) -> Boo
     sentence[at - 1].usage is :verb(form) and (form is not :ing or phrases.is_open(sentence, at))
   is_joined = key_at(sentence, at - 1) is "and" | "or" and at - 1 > first
   is_counted = is_amount(key_at(sentence, at - 1)) and key_at(sentence, at - 2) != "once"
-  is_asked = key_at(sentence, at - 1) is "which" | "what" | "whose" | "how"
+  is_asked = key_at(sentence, at - 1) is "which" | "what" | "whose"
+    or (key_at(sentence, at - 1) == "how" and class(key_at(sentence, at)) is :quality)
   not (follows_noun or follows_verb or is_joined or is_counted or is_asked)
 }
 
@@ -61,8 +62,14 @@ pub fn is_whole_receiver(sentence: [Token], at: Int, found: Found, verb: Str) ->
 fn leans_back(sentence: [Token], at: Int) -> Bool {
   first = word_at(sentence, at)
   if (first, word_at(sentence, at + 1)) is ("each", "other") { return true }
-  first is "any" | "anyone" | "anybody" | "anything"
-    and sentence[..at].any(token => not token.is_spoken and is_denial(token.key))
+  if first is not "any" | "anyone" | "anybody" | "anything" { return false }
+  for earlier in reverse 0..at {
+    key = key_at(sentence, earlier)
+    if is_denial(key) { return true }
+    if links.is_conjunction(key) and links.starts_clause(sentence, earlier + 1) { break }
+  }
+
+  false
 }
 
 // Without any "'s".
@@ -113,10 +120,11 @@ fn goes_on(sentence: [Token], at: Int, found: Found, verb: Str) -> Bool {
     return is_listed and not links.starts_clause(sentence, end + 1)
   }
 
-  // "Hugged us all", but not "all day" or "all over the park".
+  // "Hugged us all", but not "all day", "all the cake" or "all over the park".
   if next is "all" | "both" | "each" and is_group(found) {
     return phrases.phrase_at(sentence, end, :object)?.traits.kind is not some(:time)
-      and key_at(sentence, end + 1) is not "over" | "around" | "round" | "through" | "along"
+      and key_at(sentence, end + 1) is not "the" | "by" | "over" | "around" | "round" | "through"
+        | "along"
   }
 
   // In "a cake to Tom and a lolly to Zoe", the lolly isn't part of Tom's phrase after all.

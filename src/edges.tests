@@ -198,3 +198,9 @@ test "those words hold nobody back where they lean on nothing" {
   expect forwards("Mia was all over Tom.") == "Tom was all over Mia."
   expect forwards("Did Mia see anyone?") == "Did anyone see Mia?"
 }
+
+expect forwards("Mia fed the ducks all by herself.") == "The ducks fed Mia all by themselves."
+expect forwards("Mia gave the dogs all the cake.") == "The dogs gave Mia all the cake."
+
+expect forwards("Mia didn't hide and Tom likes any dog.")
+  == "Mia didn't hide and any dog likes Tom."

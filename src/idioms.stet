@@ -1,4 +1,5 @@
 // Words whose usual opposites would be wrong, because of the words beside them.
+import ./links
 import ./nouns
 import ./phrases
 import ./tokens { Token, key_at }
@@ -27,7 +28,8 @@ pub fn holds(sentence: [Token], at: Int) -> Bool {
 // The verb in "it will last".
 fn is_lasting(sentence: [Token], at: Int) -> Bool {
   before = key_at(sentence, if key_at(sentence, at - 1) == "not" { at - 2 } else { at - 1 })
-  before == "to" or (verbs.is_helper(before) and verbs.helped_forms(before) is [:base])
+  is_infinitive = before == "to" and not phrases.is_open(sentence, at + 1)
+  is_infinitive or (verbs.is_helper(before) and verbs.helped_forms(before) is [:base])
 }
 
 // "Last week" is the one before this, and "the last week" is the other end from the first.
@@ -48,9 +50,30 @@ pub fn is_defeat(sentence: [Token], verb_at: Int) -> Bool {
     next = key_at(sentence, verb_at + 1)
     is_passive =
       sentence[verb_at].usage is :verb(:participle) and verbs.is_be(key_at(sentence, verb_at - 1))
-    return not is_passive and next != "by" and class(next) is not :determiner | :number
+    may_be_object = class(next) is :determiner | :number or phrases.is_open(sentence, verb_at + 1)
+    return not (is_passive
+      or next == "by"
+      or may_be_object
+      or has_object_in_front(sentence, verb_at))
   }
 
   noun = key_at(sentence, found.end - 1)
   contests.has(noun) or (found.traits.kind is :time and noun != "way")
+}
+
+// As in "what Tom lost", "the hat that Tom lost" and "the hat she lost".
+fn has_object_in_front(sentence: [Token], verb_at: Int) -> Bool {
+  for at in reverse 0..verb_at {
+    key = key_at(sentence, at)
+    if key is "" | "," or links.is_conjunction(key) { break }
+    next = if key_at(sentence, at + 1) == "that" { at + 2 } else { at + 1 }
+    is_described = sentence[at].usage is :noun
+      and phrases.phrase_at(sentence, at, :object)?.traits.kind is not some(:time)
+      and (sentence.get(next)?.usage is some(:name)
+        or nouns.pronoun_of(key_at(sentence, next)) is not none
+        or key_at(sentence, next) == "the")
+    if key is "what" | "which" | "whose" or is_described { return true }
+  }
+
+  false
 }

@@ -52,3 +52,15 @@ test "whoever loses a game wins it, and whoever loses a thing finds it" {
     expect_turn("Tom {lose}{rest}", "Tom {find}{rest}")
   }
 }
+
+test "a thing that was lost is found, wherever it stands" {
+  typed = each(
+    "Zoe saw the hat that Tom lost",
+    "The hat she lost is red",
+    "Tom lost count",
+    "Zoe knows what Tom lost",
+  )
+  expect_turn(typed, typed.replace("lost", "found"))
+}
+
+expect backwards("Mia hopped to last place.") == "Mia hopped to first place."

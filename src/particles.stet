@@ -45,8 +45,7 @@ pub fn of_verb(sentence: [Token], verb_at: Int, form: verbs.Form) -> Particle? {
   if key_at(sentence, at + 1) == "of" { return none }
   is_movable = separable.has(base) and at == verb_at + 1
   has_object = at > verb_at + 1
-    or phrases.phrase_at(sentence, at + 1, :object) is some(found)
-      and found.traits.kind is not :time
+    or is_object_at(sentence, at + 1)
     or (form is :participle and is_passive(sentence, verb_at))
   if not has_opposite(base, key, has_object) {
     return Particle { at, twin: none, verb_twin: none, is_movable }
@@ -62,6 +61,15 @@ pub fn of_verb(sentence: [Token], verb_at: Int, form: verbs.Form) -> Particle? {
   if not is_completing and key is not "up" | "down" | "away" { return none }
   twin = if is_completing { none } else { usage.twin(sentence[at]) }
   Particle { at, twin, verb_twin: verbs.twin(base, form), is_movable }
+}
+
+// "The box" is one, and so is "those" by itself, but "this week" isn't.
+fn is_object_at(sentence: [Token], at: Int) -> Bool {
+  if phrases.phrase_at(sentence, at, :object) is some(found) {
+    return found.traits.kind is not :time
+  }
+
+  words.class(key_at(sentence, at)) is :determiner | :number
 }
 
 fn is_passive(sentence: [Token], verb_at: Int) -> Bool {

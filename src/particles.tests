@@ -57,3 +57,6 @@ test "the object may come between the parts, or in front of the verb" {
 }
 
 expect sideways("Mia threw up. Tom threw the ball up.") == "Mia threw up. Tom caught the ball down."
+
+expect sideways("Mia picked up those. Tom put down two.")
+  == "Mia put down those. Tom picked up two."

@@ -277,6 +277,7 @@ fn noun_at(sentence: [Token], at: Int, place: Place, is_owned: Bool) -> (Mention
   } else if form is :counted and first is not "one" | "1" {
     mention.tell_number(is_plural: true)  // "three sheep"
   } else if nouns.may_be_one_or_many(key)
+      and (first, key) != ("some", "fish")  // which may be a meal
       and sentence[at..head].any(token => words_for_many.has(token.key)) {
     mention.tell_number(is_plural: true)
   }
@@ -366,7 +367,9 @@ fn end_of_scene(sentence: [Token], start: Int, last: Int) -> Int? {
       and nouns.traits_of_noun(sentence[last].key).kind is :thing)
   if not is_scene or not verbs.can_follow_doer(verb, false) or is_place { return none }
   before = key_at(sentence, last - 1)
-  has_title = tokens.is_title(before) or nouns.traits_of_noun(before).kind is :person
+  has_title = tokens.is_title(before)
+    or class(before) is :quality
+    or nouns.traits_of_noun(before).kind is :person
   end = if has_title { last - 2 } else { last - 1 }
   if is_name(sentence, end) { end } else { none }
 }

@@ -150,3 +150,4 @@ test "a name that sets the scene isn't part of the doer" {
 }
 
 expect forwards("After Tom Smith pushed Mia, Zoe hid.") == "After Mia pushed Tom Smith, Zoe hid."
+expect forwards("On Sunday Big Ben fell on Tom.") == "On Sunday Tom fell on Big Ben."

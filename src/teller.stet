@@ -381,9 +381,9 @@ fn Teller.article_for(self, noun: Noun) -> Form {
   }
 
   if noun.form is not :the or not character.form.is_indefinite() { return noun.form }
+  if character.form is :another { return :another }
   if noun.words.first() is some(first) and words.class(first.text) is :number { return :counted }
-  if character.traits.is_plural or character.form is :some_of { return :some_of }
-  if character.form is :another { :another } else { :a }
+  if character.traits.is_plural or character.form is :some_of { :some_of } else { :a }
 }
 
 // If "another dog" is met before the "a dog" that it came after, they exchange articles.

@@ -253,3 +253,8 @@ test "a pronoun that lands first gives way to all that the thing was called" {
   )
   expect backwards("Mia saw {thing}. Zoe drew it.").starts_with("Zoe drew {thing}. Mia saw ")
 }
+
+expect backwards("Mia had another two cakes. She ate them.")
+  == "Mia ate another two cakes. She had them."
+
+expect backwards("Mia ate some fish. It was red.") == "Some fish was red. Mia ate it."

@@ -138,7 +138,13 @@ fn opens_speech(chars: [Char], at: Int) -> Bool {
   if chars[at] is not '\'' | '‘' { return chars[at] is '"' | '“' }
   rest = chars[at + 1..]
   word = text_of(rest[..rest.find_where(c => not unicode.is_letter(c)) else rest.size])
-  long_form("'{word.lower_ascii()}") is none
+  if long_form("'{word.lower_ascii()}") is none { return true }
+
+  // It's speech after all in `'Cause I say so,' said Mia`, whose next single quote closes it.
+  next = rest.find_where(c => c is '\'' | '‘' | '’') else return false
+  closes_speech(chars[at], rest, next)
+    and rest[next - 1] is not 's'
+    and not rest[next - 1].is_digit()
 }
 
 fn closes_speech(opener: Char, chars: [Char], at: Int) -> Bool {

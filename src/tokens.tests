@@ -104,6 +104,7 @@ const tricky_sentences = [
   "The dogs' hats are red.",
   `Mia said "I am 6".`,
   "Mia said 'hush'.",
+  "Mia said 'cause it is red'.",
 ]
 
 test "any two sentences on a line are told apart, and time only exchanges them" {

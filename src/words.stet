@@ -102,9 +102,10 @@ pub fn a_or_an(next: Str) -> Str {
     return if said_with_vowel.has(key[0]) { "an" } else { "a" }
   }
 
-  // The "u" of "utensil" has one consonant after it, as in "use". Those of "un" and "up" are short.
+  // The "u" of "utensil" has one consonant after it, as in "use". It doesn't sound so in "un", "up"
+  // or "Uber".
   if letters.bytes is ['u', second, third, ..]
-      and second is not 'n' | 'p'
+      and second is not 'b' | 'n' | 'p'
       and not vowels.has(second)
       and vowels.has(third) {
     return "a"
