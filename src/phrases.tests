@@ -58,3 +58,5 @@ test "a long list with no and in it is read in good time" {
   list = "{"ii, ".repeat(520)}ii."
   expect story_after([list]) == list
 }
+
+expect story_after(["Of A hannah does.", "backwards"]) == "Of a Hannah does."
