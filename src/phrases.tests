@@ -60,3 +60,22 @@ test "a long list with no and in it is read in good time" {
 }
 
 expect story_after(["Of A hannah does.", "backwards"]) == "Of a Hannah does."
+
+const noun_scraps = [
+  "A", "The", "the", "Big", "big", "Aunt", "Miss", "mia", "Zork", "Zork's", "dog", "",
+]
+
+test "any three words of a noun can be read, and the phrase ends inside the sentence" {
+  front = each("", "On", "Tom saw")
+  first = each(noun_scraps)
+  for second in noun_scraps {
+    for third in noun_scraps {
+      sentence = words_of("{front} {first} {second} {third} ran")
+      for at in 0..sentence.size {
+        if phrase_at(sentence, at, :object) is some(found) {
+          expect at < found.end <= sentence.size
+        }
+      }
+    }
+  }
+}
