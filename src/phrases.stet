@@ -328,13 +328,14 @@ fn find_head(sentence: [Token], start: Int, place: Place, is_owned: Bool) -> Int
   qualities_start = at
   while is_modifier(sentence, at, qualities_start) { at += 1 }
   if is_name(sentence, at) {
+    name_start = at
     while is_name(sentence, at + 1)
         and nouns.owner_in(sentence[at].key) is none
         and not follows_giving(sentence, at) {
       at += 1
     }
 
-    return end_of_scene(sentence, start, at) else at
+    return if start == 1 { end_of_scene(sentence, name_start, at) else at } else { at }
   }
 
   key = key_at(sentence, at)
@@ -355,10 +356,13 @@ fn find_head(sentence: [Token], start: Int, place: Place, is_owned: Bool) -> Int
   at
 }
 
-// In "On Monday Mia ran", the doer follows at once. Returns the last word in front of the doer.
-fn end_of_scene(sentence: [Token], start: Int, last: Int) -> Int? {
+// In "On Monday Mia ran", the doer follows at once. Given the first and last of the capitalized
+// words, returns the last one in front of the doer.
+fn end_of_scene(sentence: [Token], name_start: Int, last: Int) -> Int? {
+  claim if result is some(end) { name_start <= end < last }
+
   first = key_at(sentence, 0)
-  is_scene = start == 1 and class(first) is :preposition and not links.is_conjunction(first)
+  is_scene = class(first) is :preposition and not links.is_conjunction(first)
   verb = key_at(sentence, skip_adverbs(sentence, last + 1))
 
   // "In Hyde Park stood a tree" and "In New York lived a dog" have their doers at the end.
@@ -371,7 +375,7 @@ fn end_of_scene(sentence: [Token], start: Int, last: Int) -> Int? {
     or class(before) is :quality
     or nouns.traits_of_noun(before).kind is :person
   end = if has_title { last - 2 } else { last - 1 }
-  if is_name(sentence, end) { end } else { none }
+  if end >= name_start { end } else { none }
 }
 
 // Whether a verb in the past stands here, as in "the light fell" and not "the big painted hat".
