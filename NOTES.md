@@ -1,7 +1,17 @@
 # Notes
 
 ## Open questions about the spec
-None.
+1. Should going over the same way twice restore the heading too? The story's lines come back
+   exactly, but after `forwards`, `sideways`, `forwards`, `forwards` the heading says "(sideways,
+   forwards)", and `home` goes back by that order. The swings could be listed in a fixed order.
+2. May a swing change a sentence that was typed at home? "A dog barked" becomes "The dog barked"
+   when "The dog yawned" comes home in front of it. It could be left as typed, and read less well.
+3. May reversing time drop an opener? "First Mia ran. The next day Tom hid" becomes "Tom hid.
+   Finally Mia ran", until time turns back. The story could begin with "The next day" instead.
+4. Should a verb turn where its opposite is good grammar but poor sense? "Left her hat" becomes
+   "entered her hat", and "gave Tom a hug" becomes "took Tom a hug". They could be left alone.
+5. Is it enough to leave a doubtful sentence unturned, without saying so? Forwards does nothing to
+   "Mia ate the cake she made" or "We all like Tom". The page could mark such lines.
 
 ## Rules that must always hold
 1. Going over the same way twice gives me the same story exactly, even with other swings in between.
@@ -19,14 +29,22 @@ None.
 - In the world where it was written, a sentence is shown just as it was typed, mistakes and all. The
   exception is when a sentence that has landed in front of it takes over its "a", or its "Once upon
   a time", or hands it a "Then".
-- A turned sentence gets a capital and a full stop, and "she's" is written out as "she is", or as
-  "she has" before a verb and its object.
+- A turned sentence gets a capital and a full stop, even a question that was typed with no "?".
+  "She's" and "Mia's" are written out with "is", or with "has" before "been", "got" or a verb and
+  its object. "Mia's" stays wherever she could own what follows.
+- The dot of "Mr.", "St.", "p.m." or "etc." is part of its word. Where it's a full stop too, the
+  sentence has to have a verb, and the next has to begin with a capital. A single initial, as in
+  "J. Smith", is taken for the end of a sentence.
+- The writer's verb says whether "the sheep", or a noun that the program doesn't know, is one or
+  many. After any other noun, a verb that doesn't agree is mended.
+- A tag such as "didn't he?" follows the doer, and says "they" if the doer's pronoun isn't known.
+- "Another dog" and "a dog" exchange articles when a swing makes them change places.
 - The receiver is the first person or thing after the verb, or whoever a thing is passed to. A time
   ("all day"), a description ("was a pirate") and a noun followed by "who" or "that" aren't
   receivers. A sentence with no receiver keeps its doer.
 - A phrase such as "with a hat" goes with a doer, but stays behind when it follows a receiver,
-  unless it begins with "of". Nobody changes places if "one of", "more", "or" or the like would be
-  left behind.
+  unless it begins with "of". Nobody changes places if "one of", "more", "or", "all" or the like
+  would be left behind, or if the receiver is "each other" or the "anyone" of "didn't see anyone".
 - A first word keeps its capital when it moves if it's a title or part of a name, as in "Aunt Sally"
   and "Snow White". The "Little" of "Little Tom" is taken for a quality.
 - When throw, give or sell turns, the "to" that says where the thing goes becomes "from", and so
@@ -34,12 +52,18 @@ None.
   as in "gave Tom a ticket to the zoo", "to eat", "at playtime" and "at the park".
 - After "was" or "got", "shut", "scared", "lost" and "broken" are qualities unless "by" follows, so
   "was shut" becomes "was open", and "was broken" has no opposite.
+- A word has no opposite in a set phrase, such as "a few", "last night", "looked after" or "going to
+  rain". Nor has "woke up" with an object, or "took off" without one. "Lost" becomes "won" if it has
+  no object or a game is lost, and otherwise "found".
 - Opposites include verbs, adverbs and a few nouns. Names never change, and nor do boy and girl.
   Words in speech turn, but nobody in speech changes places.
 - Reversing time reverses the order of events, and doesn't change the tense.
 - Time also exchanges first and finally, before and after, morning and evening and the like. The
-  events inside one sentence change places, unless it's a question, has an "if" outside speech, or
-  has a report such as "Mia said that Tom hid" or "Mia thought Tom hid".
+  events inside one sentence change places, unless it's a question, has an "if" or "unless"
+  outside speech, or has a clause that leans on another, as in "Mia said that Tom hid", "Mia knows
+  where Tom hid", "and so did Tom" or after a colon.
+- When time is reversed, "Then", "But" or "The next day" stays between its two sentences. It's left
+  out if that would put it at the start of the story.
 - A pronoun that could mean two characters is taken for the one who last played the same part. One
   that fits nobody stays a pronoun. A turned story uses a pronoun only for a character that the
   writer did, and goes back to the name where it would be unclear.
@@ -47,6 +71,7 @@ None.
   himself". Nobody changes places in "Mia herself hugged Tom".
 - Commands ignore capitals and a final . or !, and a swing may start with `swing` or `go`. Any other
   single word is taken for a mistyped command unless it ends with . ! or ?.
+- A line with only dots or exclamation marks is ignored.
 - A line with a control character or bad UTF-8 is refused, and the game goes on.
 - `undo` takes back the last line that wrote, swung, went home or started again. A `home` that was
   typed at home doesn't count.

@@ -51,7 +51,7 @@ It knows a playground's worth of English, and guesses at the rest, so a long or 
 turn clumsily or not at all. Where a sentence doesn't settle how a word is used, that word is left
 as it is: "Tom has broken toys" may say what he has or what he has done, so "broken" doesn't turn.
 Where it doesn't settle where the doer or the receiver ends, as in "Mia ate the cake she made", they
-stay in their places.
+stay in their places. Sentences that are run together with no full stops turn badly.
 
 ## What's proved
 The program reads each sentence into who did what to whom, swings the story in that form, and puts
@@ -99,4 +99,5 @@ The tests compare whole games, with `undo` and `new`, against a plain model. The
 words to see that none is lost, read turned stories afresh to check their pronouns, and run 10,000
 sentences through the built program. They also try words in sentences that settle their use, each
 verb of giving and taking in every form, each kind of verb with each kind of doer, and long doers
-and receivers with awkward verbs between them.
+and receivers with awkward verbs between them. Others cross questions with doers, join events in
+every way, and compare contractions with their long forms.
