@@ -53,8 +53,8 @@ pub fn doer_at(sentence: [Token], at: Int, is_eager: Bool) -> Found? {
       and found.traits.kind is not :time
       and takes_plural != nouns.is_plural(verb))
   agrees = verbs.can_follow_doer(verb, takes_plural)
-    or (found.mentions.any(mention => nouns.may_be_one_or_many(mention.noun()))
-      and verbs.can_follow_doer(verb, true))
+    or (verbs.can_follow_doer(verb, true)
+      and found.mentions.any(mention => nouns.may_be_one_or_many(mention.noun())))
   if agrees or (is_eager and is_likely) { found } else { none }
 }
 
