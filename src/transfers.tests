@@ -9,7 +9,7 @@ test "to and from turn with their verb" {
 }
 
 test "any other to stays" {
-  expect sideways("Dad gave me a lolly to eat.") == "Dad took me a lolly to eat."
+  expect sideways("Dad gave me a lolly to eat.") == "Dad gave me a lolly to eat."
   expect sideways("Emma took her dog to the park.") == "Emma gave her dog to the park."
 }
 
@@ -109,9 +109,17 @@ test "each thing that's handed over has its own preposition" {
 }
 
 test "a preposition stays if it says something else, or the verb turns in two parts" {
-  expect sideways("Mia gave Tom a ticket to the zoo.") == "Mia took Tom a ticket to the zoo."
+  expect sideways("Mia gave Tom a ticket to the zoo.") == "Mia gave Tom a ticket to the zoo."
+  expect sideways("Mia sold Tom a ticket to the zoo.") == "Mia bought Tom a ticket to the zoo."
   expect sideways("Mia threw a stick to distract Rex.") == "Mia caught a stick to distract Rex."
   expect sideways("Mia threw it to Tom and Zoe at the gate.")
     == "Mia caught it from Tom and Zoe at the gate."
   expect sideways("Mia took off a hat from Spain.") == "Mia put on a hat from Spain."
+}
+
+test "give and throw don't turn with two objects, or in the passive with one" {
+  expect sideways("Mia gave Tom a big hug. Ben threw me the ball. Zoe was given a new kite.")
+    == "Mia gave Tom a small hug. Ben threw me the ball. Zoe was given an old kite."
+  expect sideways("Dad bought Ava a lolly. Lily gave the bucket to Max.")
+    == "Dad sold Ava a lolly. Lily took the bucket from Max."
 }
