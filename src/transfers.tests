@@ -92,7 +92,9 @@ test "a verb's own preposition turns with it in any form, and no other does" (
         [typed, "sideways", ""]
       }
 
-      expect story_after(moves) == lines[1]
+      // With nobody else to have them, it's her who is given the sweets.
+      is_gift = transfer is :give and pick(things, thing) == "her sweets" and not has_end
+      expect story_after(moves) == if is_gift { lines[0] } else { lines[1] }
     }
   }
 }
@@ -122,4 +124,118 @@ test "give and throw don't turn with two objects, or in the passive with one" {
     == "Mia gave Tom a small hug. Ben threw me the ball. Zoe was given an old kite."
   expect sideways("Dad bought Ava a lolly. Lily gave the bucket to Max.")
     == "Dad sold Ava a lolly. Lily took the bucket from Max."
+}
+
+// Whether it's swung, or written upside down and brought home.
+fn expect_turn(typed: Str, turned: Str) {
+  expect sideways(typed) == turned
+  expect story_after(["sideways", typed, "home"]) == turned
+}
+
+// Tries an event such as "_ the ball" in every frame, where this verb has to become that one.
+fn expect_in_frames(event: Str, verb: Str, turned: Str) {
+  for frame in Frame.all {
+    expect_turn(
+      frame.text.replace("_", event.replace("_", verbs.conjugate(verb, frame.form))),
+      frame.text.replace("_", event.replace("_", verbs.conjugate(turned, frame.form))),
+    )
+  }
+}
+
+const takers = [
+  "Tom",
+  "me",
+  "her",
+  "it",
+  "us all",
+  "the dog",
+  "her mum",
+  "the postman",
+  "Ben and Zoe",
+  "everyone",
+  "the boy next door",
+  "the girl in the red hat",
+]
+
+const gifts = ["a ball", "the red hat", "two sticks", "Zoe's kite", "a bit of cake", "back the bat"]
+
+test "nobody is taken or caught a thing, but they may be bought or sold one" {
+  taker = each(takers)
+  for gift in gifts {
+    // "Her two sticks" may be one object.
+    if (taker, gift) == ("her", "two sticks") { continue }
+    for (verb, turned) in [("give", "give"), ("throw", "throw"), ("buy", "sell"), ("sell", "buy")] {
+      expect_in_frames("_ {taker} {gift}", verb, turned)
+    }
+  }
+}
+
+test "anything can be given anything" {
+  objects = each(
+    "the swing a push",
+    "the ducks bread",
+    "the dog food",
+    "her cake",
+    "her two sticks",
+    "Tom one",
+    "Tom some",
+    "Tom hers",
+    "Tom five minutes",
+    "Tom swimming lessons",
+    "Tom what he wanted",
+    "Tom a cake covered in jam",
+  )
+  expect_in_frames("_ {objects}", "give", "give")
+}
+
+test "a passive has lost one object, and turns only if it had no other" {
+  frame = each(
+    "Zoe was _.",
+    "Zoe wasn't _.",
+    "Zoe is not _.",
+    "Zoe has just been _.",
+    "Zoe will be _.",
+    "Zoe got _.",
+    "Was Zoe _?",
+    "Zoe was hugged and _.",
+    `Zoe said, "I'm _."`,
+  )
+
+  for (verb, turned) in [("given", "taken"), ("thrown", "caught")] {
+    for gift in gifts {
+      typed = frame.replace("_", "{verb} {gift}")
+      expect_turn(typed, typed)
+    }
+
+    expect_turn(frame.replace("_", "{verb} to Tom"), frame.replace("_", "{turned} from Tom"))
+    expect_turn(frame.replace("_", "{verb} twice"), frame.replace("_", "{turned} twice"))
+  }
+}
+
+test "one of the two objects may be in front of the verb" {
+  typed = each(
+    "What did Mia give Tom?",
+    "Which ball did Mia throw me?",
+    "Tom has the hat that Mia gave him.",
+    "The ball Mia threw me was red.",
+    "What was Zoe given?",
+  )
+  expect_turn(typed, typed)
+}
+
+test "how far or when isn't a second object" {
+  rest = each("", " ten metres", " a mile", " next door", " three times", " a bit")
+  for thing in ["it", "the ball", "the teddy", "the frisbee"] {
+    expect_in_frames("_ {thing}{rest}", "throw", "catch")
+  }
+}
+
+test "nor is the next doer, or the second half of a noun" {
+  expect_turn("When Mia threw the teddy Tom hid.", "When Mia caught the teddy Tom hid.")
+  expect_turn("At the park Mia threw the teddy.", "At the park Mia caught the teddy.")
+  expect_turn("Mia threw the ball Tom made.", "Mia caught the ball Tom made.")
+  expect_turn("Mia threw the teddy she made.", "Mia caught the teddy she made.")
+  expect_turn("Mia threw the teddy herself.", "Mia caught the teddy herself.")
+  expect_turn("Mia gave the baby doll to Tom.", "Mia took the baby doll from Tom.")
+  expect_turn("Mia gave her hat back.", "Mia took her hat back.")
 }
