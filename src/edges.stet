@@ -9,7 +9,7 @@ import ./words { class, set }
 
 const amounts = set("more less most much many few enough half such none")
 
-fn is_amount(key: Str) -> Bool { amounts.has(key) or class(key) is :determiner | :number }
+pub fn is_amount(key: Str) -> Bool { amounts.has(key) or class(key) is :determiner | :number }
 
 // The doer is at this place, in a clause that begins at `start`.
 pub fn is_whole_doer(sentence: [Token], start: Int, at: Int, doer: Found) -> Bool {

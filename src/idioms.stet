@@ -1,12 +1,13 @@
 // Words whose usual opposites would be wrong, because of the words beside them.
-import ./links
 import ./nouns
+import ./objects
 import ./phrases
 import ./tokens { Token, key_at }
+import ./transfers
 import ./verbs
 import ./words { class, set }
 
-// Whether the word at this place is part of a set phrase, and so has no opposite there.
+// Whether the word at this place has no opposite there, as in a set phrase.
 pub fn holds(sentence: [Token], at: Int) -> Bool {
   before = key_at(sentence, at - 1)
   next = key_at(sentence, at + 1)
@@ -21,7 +22,7 @@ pub fn holds(sentence: [Token], at: Int) -> Bool {
     "night" => before == "last" and is_latest(sentence, at - 1)
     "after" => verbs.base_of(before) is some("look" | "chase")
     "going" => next == "to" and sentence.get(at + 2)?.usage is some(:verb(:base) | :helper)
-    else => false
+    else => transfers.cannot_turn(sentence, at)
   }
 }
 
@@ -54,26 +55,9 @@ pub fn is_defeat(sentence: [Token], verb_at: Int) -> Bool {
     return not (is_passive
       or next == "by"
       or may_be_object
-      or has_object_in_front(sentence, verb_at))
+      or objects.in_front(sentence, verb_at) is not none)
   }
 
   noun = key_at(sentence, found.end - 1)
   contests.has(noun) or (found.traits.kind is :time and noun != "way")
-}
-
-// As in "what Tom lost", "the hat that Tom lost" and "the hat she lost".
-fn has_object_in_front(sentence: [Token], verb_at: Int) -> Bool {
-  for at in reverse 0..verb_at {
-    key = key_at(sentence, at)
-    if key is "" | "," or links.is_conjunction(key) { break }
-    next = if key_at(sentence, at + 1) == "that" { at + 2 } else { at + 1 }
-    is_described = sentence[at].usage is :noun
-      and phrases.phrase_at(sentence, at, :object)?.traits.kind is not some(:time)
-      and (sentence.get(next)?.usage is some(:name)
-        or nouns.pronoun_of(key_at(sentence, next)) is not none
-        or key_at(sentence, next) == "the")
-    if key is "what" | "which" | "whose" or is_described { return true }
-  }
-
-  false
 }

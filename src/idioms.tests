@@ -64,3 +64,8 @@ test "a thing that was lost is found, wherever it stands" {
 }
 
 expect backwards("Mia hopped to last place.") == "Mia hopped to first place."
+
+test "a noun in front of the doer isn't what was lost, if nothing else is said of it" {
+  typed = each("At the park Mia lost", "Which team lost", "My dog Rex lost", "Mia told us she lost")
+  expect_turn(typed, typed.replace("lost", "won"))
+}

@@ -16,6 +16,8 @@ const subordinating =
 
 pub fn is_conjunction(key: Str) -> Bool { coordinating.has(key) or subordinating.has(key) }
 
+pub fn is_subordinating(key: Str) -> Bool { subordinating.has(key) }
+
 // These begin a clause that belongs to the one before it, as in "Mia knows where Tom hid".
 const embedding = set("that why where how what whether who whom")
 

@@ -60,6 +60,8 @@ const boys_names = set("""
   dad daddy father grandpa grandad
   """)
 
+pub fn is_first_name(key: Str) -> Bool { girls_names.has(key) or boys_names.has(key) }
+
 table irregular_singular(key: Str) -> Str? {
   "children" => "child"
   "people"   => "person"
@@ -188,7 +190,7 @@ fn is_name(sentence: [Token], at: Int) -> Bool {
     return false
   }
 
-  is_listed = girls_names.has(key) or boys_names.has(key)
+  is_listed = is_first_name(key)
   is_verb = verbs.base_of(key) is not none or verbs.is_helper(key)
   if tokens.is_title(key) and not is_verb { return true }
   if tokens.is_title(before) and (before != "miss" or sentence[at - 1].is_capitalized()) {
@@ -238,7 +240,7 @@ fn begins_name(first: Str, second: Token) -> Bool {
   kind = known_kind(first)
   if kind is some(:person | :animal) { return not is_plural(first) }
   key = owner_in(second.key) else second.key
-  is_name_by_itself = girls_names.has(key) or boys_names.has(key) or tokens.is_title(key)
+  is_name_by_itself = is_first_name(key) or tokens.is_title(key)
   (kind is some(:thing) or words.class(first) is :quality)
     and not is_name_by_itself
     and (words.class(key) is :quality or known_kind(key) is some(:person | :animal | :thing))

@@ -427,7 +427,7 @@ fn goes_on(sentence: [Token], at: Int, place: Place) -> Bool {
 }
 
 // Whether this word is in the first object of a verb that can have two.
-fn follows_giving(sentence: [Token], at: Int) -> Bool {
+pub fn follows_giving(sentence: [Token], at: Int) -> Bool {
   var before = at - 1
   while class(key_at(sentence, before)) is :determiner | :quality
       or nouns.pronoun_of(key_at(sentence, before)) is some(pronoun)

@@ -387,6 +387,8 @@ fn Reader.verb_twin(edit self, form: verbs.Form) -> Twin? {
     twin = particle.verb_twin
   }
 
+  if @tokens[@at].is_in_idiom { return none }
+
   // "Took off" becomes "put on", which has no use for a "to".
   if twin == own_twin {
     for (at, turned) in transfers.prepositions_of(@unquoted, @at) { @prepositions[at] = turned }

@@ -1,7 +1,8 @@
 // Verbs that move a thing between two people, and the "to" or "from" that has to turn with them.
 import ./links
 import ./nouns
-import ./phrases
+import ./objects
+import ./phrases { Found, Mention }
 import ./story { Twin }
 import ./tokens { Token, key_at }
 import ./verbs
@@ -50,18 +51,88 @@ pub fn prepositions_of(sentence: [Token], verb_at: Int) -> List<(Int, Twin)> {
   found
 }
 
+// Whether this is a give or a throw whose opposite can't be used the same way. Nobody "takes Tom a
+// hug", though they may buy or sell Tom a lolly.
+pub fn cannot_turn(sentence: [Token], at: Int) -> Bool {
+  match verbs.base_of(key_at(sentence, at)) {
+    some("give") => has_two_objects(sentence, at) or may_be_gift(sentence, at)
+    some("throw") => has_two_objects(sentence, at)
+    else => false
+  }
+}
+
 // "Gave Tom a ticket to the zoo" has said already where the ticket goes, and so has "was given".
 fn has_two_objects(sentence: [Token], verb_at: Int) -> Bool {
-  first = phrases.phrase_at(sentence, verb_at + 1, :object) else return false
-  if first.traits.kind is :time { return false }
-  is_passive =
-    sentence[verb_at].usage is :verb(:participle) and verbs.is_be(key_at(sentence, verb_at - 1))
-  if is_passive { return true }
-  second = phrases.phrase_at(sentence, first.end, :object) else return false
+  is_gift = verbs.base_of(key_at(sentence, verb_at)) == "give"
+  if objects.is_passive(sentence, verb_at) {
+    return is_handed_over(sentence, verb_at + 1, is_gift)
+      or objects.in_front(sentence, verb_at) is not none
+  }
 
-  // "The baby doll" is more likely one thing than two.
-  is_one_thing = phrases.is_open(sentence, first.end) and phrases.is_open(sentence, first.end - 1)
-  first.traits.kind is not :thing and second.traits.kind is not :time and not is_one_thing
+  first = phrases.phrase_at(sentence, verb_at + 1, :object) else return false
+  if first.traits.kind is :time or may_be_one_noun(sentence, first) { return false }
+
+  if first.mentions.any(is_two_people) { return true }
+
+  // "Gave the swing a push" has two, but "threw the ball Tom made" has one.
+  if first.traits.kind is :thing {
+    return not links.starts_clause(sentence, first.end)
+      and is_handed_over(sentence, first.end, is_gift)
+  }
+
+  // The first object may go on, as "the girl in the red hat" does.
+  end = phrases.phrase_at(sentence, verb_at + 1, :subject)?.end else first.end
+  is_described = phrases.is_name(sentence, first.end) and links.starts_clause(sentence, first.end)
+  (not is_described and is_handed_over(sentence, first.end, is_gift))
+    or (end > first.end and is_handed_over(sentence, end, is_gift))
+    or objects.in_front(sentence, verb_at) is not none
+}
+
+// "Threw Tom Zoe's kite" is read as if Tom Zoe were one owner.
+fn is_two_people(mention: Mention) -> Bool {
+  mention.joint is :owns
+    and mention.words.size == 2
+    and mention.words.all(word => nouns.is_first_name(word.text.lower_ascii()))
+}
+
+// "The baby doll" and "her skipping rope" may be one thing or two.
+fn may_be_one_noun(sentence: [Token], first: Found) -> Bool {
+  phrases.is_open(sentence, first.end)
+    and (phrases.is_open(sentence, first.end - 1) or key_at(sentence, first.end - 1) == "her")
+    and not first.traits.is_plural
+}
+
+// "Gave the dog food" and "gave her cake" have two objects, unless they go on to say where it goes.
+fn may_be_gift(sentence: [Token], verb_at: Int) -> Bool {
+  first = phrases.phrase_at(sentence, verb_at + 1, :object) else return false
+  is_divisible = key_at(sentence, verb_at + 1) == "her" and first.mentions[0].joint is :owns
+    or (first.traits.kind is :person | :animal and may_be_one_noun(sentence, first))
+  end = if may_be_one_noun(sentence, first) { first.end + 1 } else { first.end }
+  is_divisible
+    and key_at(sentence, end) is not "away" | "back" | "up" | "out"
+    and prepositions_of(sentence, verb_at).is_empty()
+}
+
+// These say how a thing is thrown, or how far, as "the highest" and "a little" do.
+const throws = set("""
+  overarm underarm overboard distance furthest farthest hardest mile miles metre metres meter
+  meters yard yards foot feet inch inches
+  """)
+
+// Whether the thing that's handed over starts here, or after a word such as "back".
+fn is_handed_over(sentence: [Token], from: Int, is_gift: Bool) -> Bool {
+  var at = from
+  if (key_at(sentence, at), key_at(sentence, at + 1)) == ("next", "door") { at += 2 }
+  while key_at(sentence, at) is "back" | "all" | "both" { at += 1 }
+  found = phrases.phrase_at(sentence, at, :object) else return objects.starts_at(sentence, at)
+  form = found.mentions[0].form
+  noun = key_at(sentence, found.end - 1)
+  is_manner = not is_gift and (throws.has(noun) or class(noun) is :quality)
+  if form is :reflexive or is_manner { return false }
+
+  // Tom can be given five minutes, but not three times or every day.
+  is_while = found.traits.kind is :time and form.is_indefinite() and noun is not "times" | "day"
+  objects.starts_at(sentence, at) or (is_gift and is_while)
 }
 
 fn ends_event(sentence: [Token], at: Int, verb_at: Int) -> Bool {

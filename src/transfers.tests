@@ -152,7 +152,7 @@ const takers = [
   "her mum",
   "the postman",
   "Ben and Zoe",
-  "everyone",
+  "someone",
   "the boy next door",
   "the girl in the red hat",
 ]
@@ -224,7 +224,7 @@ test "one of the two objects may be in front of the verb" {
 }
 
 test "how far or when isn't a second object" {
-  rest = each("", " ten metres", " a mile", " next door", " three times", " a bit")
+  rest = each("", " ten metres", " a mile", " next door", " three times", " a bit", " one by one")
   for thing in ["it", "the ball", "the teddy", "the frisbee"] {
     expect_in_frames("_ {thing}{rest}", "throw", "catch")
   }
@@ -235,6 +235,7 @@ test "nor is the next doer, or the second half of a noun" {
   expect_turn("At the park Mia threw the teddy.", "At the park Mia caught the teddy.")
   expect_turn("Mia threw the ball Tom made.", "Mia caught the ball Tom made.")
   expect_turn("Mia threw the teddy she made.", "Mia caught the teddy she made.")
+  expect_turn("Mia threw the teddy that was red.", "Mia caught the teddy that was red.")
   expect_turn("Mia threw the teddy herself.", "Mia caught the teddy herself.")
   expect_turn("Mia gave the baby doll to Tom.", "Mia took the baby doll from Tom.")
   expect_turn("Mia gave her hat back.", "Mia took her hat back.")
