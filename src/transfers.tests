@@ -10,7 +10,7 @@ test "to and from turn with their verb" {
 
 test "any other to stays" {
   expect sideways("Dad gave me a lolly to eat.") == "Dad gave me a lolly to eat."
-  expect sideways("Emma took her dog to the park.") == "Emma gave her dog to the park."
+  expect sideways("Emma took her dog to the park.") == "Emma took her dog to the park."
 }
 
 test "the writer's own at comes back" {
@@ -239,4 +239,12 @@ test "nor is the next doer, or the second half of a noun" {
   expect_turn("Mia threw the teddy herself.", "Mia caught the teddy herself.")
   expect_turn("Mia gave the baby doll to Tom.", "Mia took the baby doll from Tom.")
   expect_turn("Mia gave her hat back.", "Mia took her hat back.")
+}
+
+test "take doesn't turn when a to says where the thing is taken" {
+  expect sideways("Dad took me to the big park.") == "Dad took me to the small park."
+  expect sideways("We took a picnic from home to the beach.")
+    == "We took a picnic from home to the beach."
+  expect sideways("Ben took the ball from Max to tease Lily.")
+    == "Ben gave the ball to Max to tease Lily."
 }
