@@ -248,3 +248,33 @@ test "take doesn't turn when a to says where the thing is taken" {
   expect sideways("Ben took the ball from Max to tease Lily.")
     == "Ben gave the ball to Max to tease Lily."
 }
+
+test "whatever is taken anywhere stays taken, and so does where it came from" {
+  place = each(
+    "school",
+    "the park",
+    "Tom",
+    "Zoe's house",
+    "hospital",
+    "work",
+    "swimming lessons",
+    "dance class",
+    "the end",
+  )
+
+  for thing in ["me", "a bag of apples", "it back", "Tom off"] {
+    for way in ["to _", "from the gate to _", "to _ from home", "all the way to _ to hide"] {
+      expect_in_frames("_ {thing} {way.replace("_", place)}", "take", "take")
+    }
+  }
+
+  typed = each("Tom was taken to {place}.", "Zoe has the hat that Mia took to {place}.")
+  expect_turn(typed, typed)
+}
+
+test "a to that doesn't say where lets take turn" {
+  tail = each(" to annoy him", " to hand to Zoe", " next to Zoe", " on the way to hospital")
+  expect_turn("Mia took a hat from Tom{tail}.", "Mia gave a hat to Tom{tail}.")
+  expect_turn("Mia took a hat and hopped to Tom.", "Mia gave a hat and hopped to Tom.")
+  expect_turn("Mia took the key to the shed from Tom.", "Mia gave the key to the shed to Tom.")
+}
