@@ -7,8 +7,14 @@ import ./transfers
 import ./verbs
 import ./words { class, set }
 
-// Whether the word at this place has no opposite there, as in a set phrase.
-pub fn holds(sentence: [Token], at: Int) -> Bool {
+// Marks each word that has no opposite where it stands.
+pub fn mark(edit sentence: List<Token>) {
+  for at in 0..sentence.size {
+    if holds(sentence, at) { sentence[at].is_in_idiom = true }
+  }
+}
+
+fn holds(sentence: [Token], at: Int) -> Bool {
   before = key_at(sentence, at - 1)
   next = key_at(sentence, at + 1)
   match key_at(sentence, at) {

@@ -51,7 +51,9 @@ pub fn of_verb(sentence: [Token], verb_at: Int, form: verbs.Form) -> Particle? {
     return Particle { at, twin: none, verb_twin: none, is_movable }
   }
 
-  if verbs.phrasal_twins(base, key, form) is some((verb_twin, twin)) {
+  // If the verb can't turn, as in "took me off to bed", the two don't turn as a whole.
+  if not sentence[verb_at].is_in_idiom
+      and verbs.phrasal_twins(base, key, form) is some((verb_twin, twin)) {
     // "Went in the house" becomes "came out of the house".
     text = if has_object and twin.text == "out" { "out of" } else { twin.text }
     return Particle { at, twin: Twin { ..twin, text }, verb_twin, is_movable }

@@ -26,9 +26,10 @@ pub fn read(typed: Typed, earlier: [Sentence], edit characters: List<Character>)
   var sentence = Sentence { typed: typed.text, clauses: [], ending }
   var body = nouns.settle_capitals(typed.tokens[..end])
   var unquoted = usage.mark(unquote(body))
+  idioms.mark(edit unquoted)
   for at, token in unquoted {
     body[at].usage = token.usage
-    body[at].is_in_idiom = idioms.holds(unquoted, at)
+    body[at].is_in_idiom = token.is_in_idiom
   }
 
   if openers.read(body) is some((opener, size)) {

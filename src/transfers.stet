@@ -51,13 +51,51 @@ pub fn prepositions_of(sentence: [Token], verb_at: Int) -> List<(Int, Twin)> {
   found
 }
 
-// Whether this is a give or a throw whose opposite can't be used the same way. Nobody "takes Tom a
-// hug", though they may buy or sell Tom a lolly.
+// Whether this is a verb whose opposite can't be used the same way. Nobody "takes Tom a hug" or
+// "gives me to school", though they may buy or sell Tom a lolly.
 pub fn cannot_turn(sentence: [Token], at: Int) -> Bool {
   match verbs.base_of(key_at(sentence, at)) {
     some("give") => has_two_objects(sentence, at) or may_be_gift(sentence, at)
     some("throw") => has_two_objects(sentence, at)
+    some("take") => says_where_to(sentence, at)
     else => false
+  }
+}
+
+fn says_where_to(sentence: [Token], verb_at: Int) -> Bool {
+  start = phrases.phrase_at(sentence, verb_at + 1, :object)?.end else (verb_at + 1)
+
+  // The first "to" is the key's in "took the key to the shed from Tom".
+  has_own_to = key_at(sentence, start - 1).trim_suffix("s") is "key" | "ticket" | "invitation"
+    and key_at(sentence, start) == "to"
+    and not prepositions_of(sentence, verb_at).is_empty()
+  for at in (if has_own_to { start + 1 } else { start })..sentence.size {
+    if ends_event(sentence, at, verb_at) { break }
+    if key_at(sentence, at) == "to" and is_before_noun(sentence, at) { return true }
+  }
+
+  false
+}
+
+// Whether this "to" points the way, or leads to a noun that's harder to be sure of.
+fn is_before_noun(sentence: [Token], at: Int) -> Bool {
+  if points_the_way(sentence, at) { return true }
+  if is_in_set_phrase(sentence, at) { return false }
+  next = key_at(sentence, at + 1)
+
+  // "To work", "to swimming" and "to dance class" are places.
+  if sentence.get(at + 1)?.usage is some(:verb(form)) {
+    return form is :ing
+      or (next == "work" and key_at(sentence, at + 2) != "on")
+      or key_at(sentence, at + 2) is "class" | "club" | "lessons" | "practice"
+  }
+
+  // So are "to hospital" and "to the end", but "to annoy him" has a verb.
+  found = phrases.phrase_at(sentence, at + 1, :object) else return false
+  if found.traits.kind is :time {
+    next == "the"
+  } else {
+    not objects.starts_at(sentence, found.end)
   }
 }
 
@@ -150,14 +188,18 @@ const places = set("""
   park playground school nursery home house garden beach seaside pool farm zoo fair party picnic shop
   """)
 
+// As in "next to Tom" and "on the way to school".
+fn is_in_set_phrase(sentence: [Token], at: Int) -> Bool {
+  before = key_at(sentence, at - 1)
+  before is "next" | "close" | "near" | "far" | "apart" | "thanks"
+    or (before == "way" and key_at(sentence, at - 3) == "on")
+}
+
 // It doesn't in "next to Tom", "to hit the wall" or "at playtime".
 fn points_the_way(sentence: [Token], at: Int) -> Bool {
   key = key_at(sentence, at)
-  before = key_at(sentence, at - 1)
   next = key_at(sentence, at + 1)
-  is_idiom = before is "next" | "close" | "near" | "far" | "apart" | "thanks"
-    or (before == "way" and key_at(sentence, at - 3) == "on")
-  if is_idiom or next == "and" or class(next) is :preposition { return false }
+  if is_in_set_phrase(sentence, at) or next == "and" or class(next) is :preposition { return false }
   if sentence.get(at + 1)?.usage is some(:verb(_) | :helper) { return false }
   found = phrases.phrase_at(sentence, at + 1, :object)
     else return key != "at" or key_at(sentence, at + 2) == "of"
