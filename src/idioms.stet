@@ -28,6 +28,7 @@ fn holds(sentence: [Token], at: Int) -> Bool {
     "night" => before == "last" and is_latest(sentence, at - 1)
     "after" => verbs.base_of(before) is some("look" | "chase")
     "going" => next == "to" and sentence.get(at + 2)?.usage is some(:verb(:base) | :helper)
+    "leave" | "leaves" | "left" | "leaving" => not could_enter(sentence, at)
     else => transfers.cannot_turn(sentence, at)
   }
 }
@@ -46,6 +47,28 @@ fn is_latest(sentence: [Token], at: Int) -> Bool {
   class(before) is not :determiner
     and not is_owned
     and nouns.traits_of_noun(key_at(sentence, at + 1)).kind is :time
+}
+
+// Whether this "leave" has no object, or only a place for one.
+fn could_enter(sentence: [Token], verb_at: Int) -> Bool {
+  if objects.is_passive(sentence, verb_at) {
+    subject = sentence[..verb_at].last_where(token => token.usage is :noun | :name)
+    return subject is some(noun) and nouns.is_place(noun.key)
+  }
+
+  at = if key_at(sentence, verb_at + 1) is "behind" | "out" { verb_at + 2 } else { verb_at + 1 }
+  if objects.starts_at(sentence, at) { return is_place_at(sentence, at) }
+  front = objects.in_front(sentence, verb_at) else return true
+  is_place_at(sentence, if key_at(sentence, front) is "which" | "what" { front + 1 } else { front })
+}
+
+// "Tom's house" and "Hyde Park" are places, and "the park's gate" and "Mr. Park" aren't.
+fn is_place_at(sentence: [Token], at: Int) -> Bool {
+  found = phrases.phrase_at(sentence, at, :object) else return false
+  not tokens.is_title(key_at(sentence, at)) and found.mentions.all(mention => {
+    mention.joint is :owns
+      or (mention.words.last() is some(noun) and nouns.is_place(noun.text.lower_ascii()))
+  })
 }
 
 const contests = set("race races game games match matches fight fights contest competition")

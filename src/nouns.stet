@@ -36,6 +36,16 @@ const things = set("""
   building string ring thing sled shed seed light cross tire
   """)
 
+// Whoever throws a ball at one of these is more likely there than aiming at it.
+pub const venues = set("""
+  park playground school nursery home house garden beach seaside pool farm zoo fair party picnic shop
+  """)
+
+const other_places = set("""
+  room classroom bedroom bathroom kitchen hall library building castle shed tent cave sandpit sandbox
+  field yard forest town village
+  """)
+
 const times = set("""
   day night morning afternoon evening time while week year hour minute moment ages playtime
   bedtime summer winter spring autumn beginning end way lot bit monday tuesday wednesday thursday
@@ -112,6 +122,9 @@ fn known_kind(key: Str) -> Kind? {
 }
 
 pub fn is_known(key: Str) -> Bool { known_kind(key) is not none }
+
+// Whether it's somewhere that can be entered.
+pub fn is_place(key: Str) -> Bool { venues.has(singular(key)) or other_places.has(singular(key)) }
 
 pub fn traits_of_noun(key: Str) -> Traits {
   kind = known_kind(key) else :thing

@@ -183,11 +183,6 @@ fn ends_event(sentence: [Token], at: Int, verb_at: Int) -> Bool {
   }
 }
 
-// Whoever throws a ball at one of these is more likely there than aiming at it.
-const places = set("""
-  park playground school nursery home house garden beach seaside pool farm zoo fair party picnic shop
-  """)
-
 // As in "next to Tom" and "on the way to school".
 fn is_in_set_phrase(sentence: [Token], at: Int) -> Bool {
   before = key_at(sentence, at - 1)
@@ -208,7 +203,7 @@ fn points_the_way(sentence: [Token], at: Int) -> Bool {
   is_bare = phrases.is_open(sentence, at + 1) and not nouns.is_plural(noun)
   if found.traits.kind is :time { return key != "at" and key_at(sentence, found.end) == "of" }
   match key {
-    "at" => not places.has(noun)
+    "at" => not nouns.venues.has(noun)
       and noun != "o'clock"
       and (not is_bare or found.traits.kind is not :thing)
 

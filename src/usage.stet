@@ -130,7 +130,8 @@ fn Marker.usage_at(self, at: Int) -> Usage {
   // "Tom has broken toys" may say what he has, or what he has done.
   is_perfect = @after is :helper and verbs.helped_forms(@verb) is [:participle]
   if is_perfect and is_also_quality(key) and verbs.is_form(key, :participle) {
-    return if @is_before_noun(at) and not @has_object(at) { :unsettled } else { :verb(:participle) }
+    has_object = @has_object(at) or (key == "left" and nouns.is_place(@key(at + 1)))
+    return if @is_before_noun(at) and not has_object { :unsettled } else { :verb(:participle) }
   }
 
   if @verb_form(at) is some(form) { return :verb(form) }
