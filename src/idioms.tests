@@ -69,3 +69,12 @@ test "a noun in front of the doer isn't what was lost, if nothing else is said o
   typed = each("At the park Mia lost", "Which team lost", "My dog Rex lost", "Mia told us she lost")
   expect_turn(typed, typed.replace("lost", "won"))
 }
+
+test "neither word turns in inside out, upside down, line up and the like" {
+  story = "The world turned inside out. We lined up. Ben is calming down. Tom cheered Mia up."
+  expect sideways(story) == story
+  expect sideways("I hung upside down on the high bar. Zoe tripped over. The puppy grew up.")
+    == "I hung upside down on the low bar. Zoe tripped over. The puppy grew up."
+  expect sideways("Ava climbed up the slide. Max stayed inside.")
+    == "Ava climbed down the slide. Max stayed outside."
+}
