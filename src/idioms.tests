@@ -78,3 +78,71 @@ test "neither word turns in inside out, upside down, line up and the like" {
   expect sideways("Ava climbed up the slide. Max stayed inside.")
     == "Ava climbed down the slide. Max stayed outside."
 }
+
+// The forms of each verb, and its other word.
+const fixed_verbs = [
+  ("line lines lined lined lining", "up"),
+  ("grow grows grew grown growing", "up"),
+  ("shut shuts shut shut shutting", "up"),
+  ("cheer cheers cheered cheered cheering", "up"),
+  ("trip trips tripped tripped tripping", "up"),
+  ("trip trips tripped tripped tripping", "over"),
+  ("calm calms calmed calmed calming", "down"),
+  ("slow slows slowed slowed slowing", "down"),
+  ("knock knocks knocked knocked knocking", "down"),
+]
+
+// Each with the place of its form among those.
+const verb_frames = [
+  ("We _", 0),
+  ("Please _", 0),
+  ("Mia wanted to _", 0),
+  ("Dad made her _", 0),
+  ("The children _", 0),
+  ("Mia _", 1),
+  ("The dog _", 1),
+  ("Mia _", 2),
+  ("Mia has _", 3),
+  ("Mia is _", 4),
+]
+
+test "these verbs have no opposite in any form, with any object or none" {
+  (forms, particle) = each(fixed_verbs)
+  rests = ["_", "_ again", "_ the toys", "right _"]
+    + [
+      "Tom",
+      "her",
+      "them all",
+      "those",
+      "the tower of bricks",
+      "the boy in the hat",
+      "Ben and Zoe",
+    ].map(object => "{object} _")
+  for (frame, form) in verb_frames {
+    for rest in rests {
+      typed = frame.replace("_", "{forms.words().list()[form]} {rest.replace("_", particle)}")
+      expect_turn(typed, typed)
+    }
+  }
+
+  passive = "Tom was {forms.words().list()[3]} {particle} by Mia"
+  expect_turn(passive, passive)
+}
+
+test "the same words turn where they aren't those phrases, and so do the words between them" {
+  (typed, turned) = each(
+    ("Mia knocked the big tower down", "Mia knocked the small tower down"),
+    ("Mia wore an inside out hat inside", "Mia wore an inside out hat outside"),
+    ("Mia hid inside out of the rain", "Mia hid outside out of the rain"),
+    ("Mia hopped down upside down", "Mia hopped up upside down"),
+    ("A grown up cheered", "A grown up booed"),
+    ("Mia cheered at the boy up the tree", "Mia booed at the boy down the tree"),
+    ("Mia shut the gate down the road", "Mia opened the gate up the road"),
+    ("Mia drew a line up the wall", "Mia drew a line down the wall"),
+    ("Mia drew lines up the wall", "Mia drew lines down the wall"),
+    ("We had a trip over the bridge", "We had a trip under the bridge"),
+    ("We had a slow ride down the road", "We had a fast ride up the road"),
+    ("Mia was very slow down the slide", "Mia was very fast up the slide"),
+  )
+  expect_turn(typed, turned)
+}
