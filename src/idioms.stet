@@ -1,4 +1,5 @@
 // Words whose usual opposites would be wrong, because of the words beside them.
+import ./edges
 import ./nouns
 import ./objects
 import ./phrases
@@ -11,6 +12,10 @@ import ./words { class, set }
 pub fn mark(edit sentence: List<Token>) {
   for at in 0..sentence.size {
     if holds(sentence, at) { sentence[at].is_in_idiom = true }
+    if fixed_particle(sentence, at) is some(particle_at) {
+      sentence[at].is_in_idiom = true
+      sentence[particle_at].is_in_idiom = true
+    }
   }
 }
 
@@ -28,9 +33,65 @@ fn holds(sentence: [Token], at: Int) -> Bool {
     "night" => before == "last" and is_latest(sentence, at - 1)
     "after" => verbs.base_of(before) is some("look" | "chase")
     "going" => next == "to" and sentence.get(at + 2)?.usage is some(:verb(:base) | :helper)
+    "inside" => next == "out" and key_at(sentence, at + 2) != "of"
+    "down" => before == "upside"
     "leave" | "leaves" | "left" | "leaving" => not could_enter(sentence, at)
     else => transfers.cannot_turn(sentence, at)
   }
+}
+
+// Verbs in two parts, of which neither has an opposite.
+const fixed_particles = in_every_form("""
+  line+up grow+up shut+up cheer+up trip+up trip+over calm+down slow+down knock+down
+  """)
+
+// The particles that go with each form of each verb.
+fn in_every_form(list: Str) -> Map<Text, Set<Text>> {
+  var found = Map<Text, Set<Text>>()
+  for entry in list.words() {
+    (base, some(particle)) = entry.cut('+') else panic("a two-part verb has a plus")
+    for form in verbs.Form.all {
+      found.get_or_insert(verbs.conjugate(base, form), Set()).add(particle)
+    }
+  }
+
+  found
+}
+
+// If one of those verbs is here, the place of its particle, as in "cheered Mia right up".
+fn fixed_particle(sentence: [Token], verb_at: Int) -> Int? {
+  particles = try fixed_particles.get(key_at(sentence, verb_at))
+  if not may_be_verb(sentence, verb_at) { return none }
+
+  // An object may end at "the boy", or go on to "the boy in the hat".
+  ends = [phrases.Place.object, :subject].filter_map(
+    place => phrases.phrase_at(sentence, verb_at + 1, place)?.end
+  )
+  for end in [verb_at + 1] + ends {
+    var at = end
+    while edges.is_amount(key_at(sentence, at)) or key_at(sentence, at) is "right" | "back" {
+      at += 1
+    }
+
+    if particles.has(key_at(sentence, at)) { return at }
+  }
+
+  none
+}
+
+// It isn't in "drew a line up the wall" or "was slow down the slide", but "a grown up" counts.
+fn may_be_verb(sentence: [Token], at: Int) -> Bool {
+  key = key_at(sentence, at)
+  is_inflected = verbs.is_past(key) or key == "grown" or key.ends_with("ing")
+  if sentence[at].usage is :verb(_) or is_inflected { return true }
+  before = sentence[..at].last_where(token => class(token.key) is not :adverb) else return true
+  is_owner = nouns.owner_in(before.key) is not none
+    or (nouns.pronoun_of(before.key)?.owner == before.key and before.key != "her")
+  not (before.key is "a" | "an" | "the"
+    or is_owner
+    or before.usage is :quality
+    or verbs.is_be(before.key)
+    or (before.usage is :verb(_) and not verbs.takes_doing(before.key)))
 }
 
 // The verb in "it will last".

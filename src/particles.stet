@@ -18,7 +18,7 @@ const separable = set("""
   """)
 
 // With these, "up" isn't a direction.
-const completed_by_up = set("eat gobble blow dress hurry end grow cheer tie lock clean make fill")
+const completed_by_up = set("eat gobble blow dress hurry end tie lock clean make fill")
 
 // "Woke up" has "fell asleep", but "woke Tom up" has nothing, and nor has a plane's "took off".
 table has_opposite(base: Str, particle: Str, has_object: Bool) -> Bool {
