@@ -278,3 +278,8 @@ test "a to that doesn't say where lets take turn" {
   expect_turn("Mia took a hat and hopped to Tom.", "Mia gave a hat and hopped to Tom.")
   expect_turn("Mia took the key to the shed from Tom.", "Mia gave the key to the shed to Tom.")
 }
+
+test "whoever lost to someone wins against them" {
+  expect sideways("Mia lost to Tom. Ben lost the race to Zoe. Max won against Lily.")
+    == "Mia won against Tom. Ben won the race against Zoe. Max lost against Lily."
+}
