@@ -283,3 +283,33 @@ test "whoever lost to someone wins against them" {
   expect sideways("Mia lost to Tom. Ben lost the race to Zoe. Max won against Lily.")
     == "Mia won against Tom. Ben won the race against Zoe. Max lost against Lily."
 }
+
+const defeats = ["", " again", " at skipping", " the game", " the race", " the race to the gate"]
+
+test "the to before the winner becomes against, and no other does" (contest: u8, tail: u8) {
+  winners = ["Tom", "us", "the dog", "Ben and Zoe", "the red team", "Class Two", "sam"]
+  for winner in winners {
+    for frame in Frame.all {
+      event = "_{pick(defeats, contest)} # {winner}{pick(tails, tail)}"
+      lost = event.replace("_", verbs.conjugate("lose", frame.form)).replace("#", "to")
+      won = event.replace("_", verbs.conjugate("win", frame.form)).replace("#", "against")
+      expect_turn(frame.text.replace("_", lost), frame.text.replace("_", won))
+    }
+  }
+}
+
+test "with no winner, every to stays" {
+  contest = each(defeats)
+  for rest in tails { expect_in_frames("_{contest}{rest}", "lose", "win") }
+  for rest in [" thanks to Tom", " by two goals to one", " due to mud"] {
+    expect_in_frames("_ again{rest}", "lose", "win")
+  }
+
+  expect_turn("Mia lost a hat to Tom.", "Mia found a hat to Tom.")
+}
+
+test "the winner may be in front, and there may be several" {
+  typed =
+    each("Who did Mia lose to?", "The team that Mia lost to hid.", "Mia lost to Tom and to Zoe.")
+  expect_turn(typed, typed.replace("lose", "win").replace("lost", "won").replace(" to", " against"))
+}
