@@ -60,7 +60,7 @@ pub fn is_passive(sentence: [Token], verb_at: Int) -> Bool {
 // The place of an object that comes before its verb's doer, as in "what Tom lost", "the hat that
 // Tom lost" and "the hat she lost".
 pub fn in_front(sentence: [Token], verb_at: Int) -> Int? {
-  if has_stranded_preposition(sentence, verb_at) { return none }
+  if is_stranded(sentence, verb_at + 1) { return none }
   for at in reverse 0..verb_at {
     key = key_at(sentence, at)
     if is_edge(sentence, at) { break }
@@ -80,11 +80,14 @@ fn is_edge(sentence: [Token], at: Int) -> Bool {
   key_at(sentence, at) is "" | "," | "." | "!" | "?" or links.is_conjunction(key_at(sentence, at))
 }
 
-// What's in front belongs to the "to" of "the team that Mia lost to".
-fn has_stranded_preposition(sentence: [Token], verb_at: Int) -> Bool {
-  key_at(sentence, verb_at + 1) is "to" | "against" | "with" | "for" | "from" | "by"
-    and (is_edge(sentence, verb_at + 2)
-      or sentence[verb_at + 2].usage is :helper | :verb(:past | :third_person))
+// Whether this is a preposition whose own object is in front, as in "the team that Mia lost to".
+pub fn is_stranded(sentence: [Token], at: Int) -> Bool {
+  next = key_at(sentence, at + 1)
+  is_main_verb = verbs.can_follow_doer(next, false)
+    and not verbs.is_form(next, :base)
+    and phrases.phrase_at(sentence, at + 1, :object) is none
+  key_at(sentence, at) is "to" | "against" | "with" | "for" | "from" | "by"
+    and (is_edge(sentence, at + 1) or is_main_verb)
 }
 
 // "Which hat did Tom lose?" asks for an object, and "Which team lost?" for a doer.

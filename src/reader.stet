@@ -378,6 +378,10 @@ fn Reader.take_verb(edit self, form: verbs.Form) {
 
 fn Reader.verb_twin(edit self, form: verbs.Form) -> Twin? {
   if idioms.is_defeat(@unquoted, @at) {
+    for (at, turned) in transfers.prepositions_of_defeat(@unquoted, @at) {
+      @prepositions[at] = turned
+    }
+
     return Twin { text: verbs.conjugate("win", form), way: :opposites }
   }
 

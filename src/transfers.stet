@@ -1,4 +1,5 @@
-// Verbs that move a thing between two people, and the "to" or "from" that has to turn with them.
+// Verbs that move a thing or a victory between two people, and the "to" or "from" that has to turn
+// with them.
 import ./links
 import ./nouns
 import ./objects
@@ -49,6 +50,38 @@ pub fn prepositions_of(sentence: [Token], verb_at: Int) -> List<(Int, Twin)> {
   }
 
   found
+}
+
+// The place and the twin of each "to" that says who won, after a "lose" that turns into "win".
+pub fn prepositions_of_defeat(sentence: [Token], verb_at: Int) -> List<(Int, Twin)> {
+  var found = List<(Int, Twin)>(), at = verb_at + 1
+  while at < sentence.size {
+    // "Lost at skipping" goes on.
+    if ends_event(sentence, at, verb_at) and key_at(sentence, at - 1) != "at" { break }
+    is_awaited = found.is_empty() or key_at(sentence, at - 1) is "and" | "or" | ","
+    if is_awaited and key_at(sentence, at) == "to" and is_before_winner(sentence, at) {
+      found.push((at, Twin { text: "against", way: :opposites }))
+    }
+
+    at = phrases.phrase_at(sentence, at, :object)?.end else (at + 1)
+  }
+
+  found
+}
+
+// It isn't in "the race to the gate" or "two goals to one", but is in "the team she lost to hid".
+fn is_before_winner(sentence: [Token], at: Int) -> Bool {
+  if objects.is_stranded(sentence, at) { return true }
+  found = phrases.phrase_at(sentence, at + 1, :object) else {
+    is_score = class(key_at(sentence, at + 1)) is :number and key_at(sentence, at + 2) != "of"
+    return not is_score and points_the_way(sentence, at)
+  }
+
+  noun = key_at(sentence, found.end - 1)
+  is_finish = key_at(sentence, at - 1) is "race" | "races"
+    and found.traits.kind is :thing | :time
+    and (nouns.is_known(noun) or nouns.is_place(noun) or noun is "finish" | "line" | "corner")
+  not is_finish and is_before_noun(sentence, at)
 }
 
 // Whether this is a verb whose opposite can't be used the same way. Nobody "takes Tom a hug" or
@@ -186,7 +219,7 @@ fn ends_event(sentence: [Token], at: Int, verb_at: Int) -> Bool {
 // As in "next to Tom" and "on the way to school".
 fn is_in_set_phrase(sentence: [Token], at: Int) -> Bool {
   before = key_at(sentence, at - 1)
-  before is "next" | "close" | "near" | "far" | "apart" | "thanks"
+  before is "next" | "close" | "near" | "far" | "apart" | "thanks" | "due"
     or (before == "way" and key_at(sentence, at - 3) == "on")
 }
 
