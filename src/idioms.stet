@@ -64,8 +64,9 @@ fn fixed_particle(sentence: [Token], verb_at: Int) -> Int? {
   if not may_be_verb(sentence, verb_at) { return none }
 
   // An object may end at "the boy", or go on to "the boy in the hat".
+  start = if key_at(sentence, verb_at + 2) == "of" { verb_at + 3 } else { verb_at + 1 }  // "one of"
   ends = [phrases.Place.object, :subject].filter_map(
-    place => phrases.phrase_at(sentence, verb_at + 1, place)?.end
+    place => phrases.phrase_at(sentence, start, place)?.end
   )
   for end in [verb_at + 1] + ends {
     var at = end

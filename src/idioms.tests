@@ -113,6 +113,7 @@ test "these verbs have no opposite in any form, with any object or none" {
       "Tom",
       "her",
       "them all",
+      "one of the toys",
       "those",
       "the tower of bricks",
       "the boy in the hat",
