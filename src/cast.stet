@@ -29,6 +29,7 @@ pub fn meet(edit cast: List<Character>, scene: Scene, found: Found, role: Role) 
       form: mention.form,
       words: as_known(mention.words, cast[who]),
       joint: mention.joint,
+      is_shouted: mention.is_shouted,
     })
 
     if mention.joint is not :owns {
@@ -106,13 +107,18 @@ pub fn take_pronoun(edit character: Character, pronoun: Pronoun) -> Bool {
 
 fn identify(edit cast: List<Character>, mention: Mention, owner: Who?) -> Who {
   if find(cast, mention, owner) is some(who) {
-    if cast[who].name is none { cast[who].name = mention.name }
+    if cast[who].name is none {
+      cast[who].name = mention.name
+      cast[who].spelling = mention.spelling
+    }
+
     return who
   }
 
   enter(edit cast, Character {
     traits: mention.traits,
     name: mention.name,
+    spelling: mention.spelling,
     description: mention.description,
     form: mention.form,
     owner,

@@ -1,7 +1,7 @@
 // Words such as "she's" and "Tom'll", which have a doer and a verb in them.
 import ./links
 import ./phrases
-import ./tokens { Token, has_letter, key_at, key_of, text_of }
+import ./tokens { Token, has_letter, is_shouted, key_at, key_of, text_of }
 import ./verbs
 import ./words
 
@@ -15,7 +15,8 @@ pub fn expand(sentence: [Token]) -> List<Token> {
     }
 
     key = perfect_helper(verb, sentence[phrases.skip_adverbs(sentence, at + 1)..]) else verb
-    expanded += [Token { text: doer, key: key_of(doer) }, Token { text: key, key }]
+    helper = Token { text: words.shouted_if(is_shouted(token.text), key), key }
+    expanded += [Token { ..token, text: doer, key: key_of(doer) }, helper]
   }
 
   expanded
@@ -25,9 +26,11 @@ pub fn expand(sentence: [Token]) -> List<Token> {
 fn split_contraction(sentence: [Token], at: Int) -> (Text, Text)? {
   (doer, ending) = key_at(sentence, at).cut_last('\'')
   verb = try contracted_verb(try ending)
-  if doer is "i" | "you" | "he" | "she" | "it" | "we" | "they" { return (copy doer, copy verb) }
-  is_noun = has_letter(doer) and words.class(doer) is :open | :quality and doer != "let"
-  if not is_noun or verb == "am" or (verb == "is" and may_own(sentence, at)) { return none }
+  if doer is not "i" | "you" | "he" | "she" | "it" | "we" | "they" {
+    is_noun = has_letter(doer) and words.class(doer) is :open | :quality and doer != "let"
+    if not is_noun or verb == "am" or (verb == "is" and may_own(sentence, at)) { return none }
+  }
+
   letters = sentence[at].text.char_list()
   (text_of(letters[..try letters.find_last_where(c => c is '\'' | '’' | '‘')]), copy verb)
 }

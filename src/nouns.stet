@@ -173,6 +173,7 @@ pub fn settle_capitals(sentence: [Token]) -> List<Token> {
     if token.key == "i" or is_name(sentence, at) {
       if not token.is_capitalized() {
         settled[at].text = words.capitalize(unicode.lower(token.text))
+        settled[at].is_shouted_name = tokens.is_shouted(token.text)
       }
     } else if token.is_capitalized() {
       settled[at].text = unicode.lower(token.text)

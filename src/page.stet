@@ -6,7 +6,7 @@ import ./words
 
 pub type Line { items: List<Item> = [] }
 
-data Item { text: Text, mark: Attachment?, is_particle: Bool = false }
+data Item { text: Text, mark: Attachment?, is_particle: Bool = false, keeps_case: Bool = false }
 
 pub fn Line.new() -> Line { Line {} }
 
@@ -19,6 +19,12 @@ pub fn Line.add_word(edit self, text: Str) {
   }
 
   @items.push(Item { text, mark: none })
+}
+
+// A name that the writer didn't put here, and didn't shout, stays quiet in a shouted sentence.
+pub fn Line.add_name(edit self, name: Str, ending: Str) {
+  @add_word("{name}{ending}")
+  @items[@items.size - 1].keeps_case = not tokens.is_shouted(name)
 }
 
 // It's a letter in "an A in art", "Team A ate" and "a or b".
@@ -68,11 +74,11 @@ pub fn Line.last_text(self) -> Str {
   if @items.last() is some(item) { item.text } else { "" }
 }
 
-pub fn Line.text(self) -> Text {
+pub fn Line.text(self, is_shouted: Bool) -> Text {
   var text = ""
   for at, item in @items {
     if at > 0 and item.mark is not :left and @items[at - 1].mark is not :right { text.push(' ') }
-    text.add(item.text)
+    text.add(words.shouted_if(is_shouted and not item.keeps_case, item.text))
   }
 
   words.capitalize(text)

@@ -17,7 +17,9 @@ pub data Mention {
   words: List<Word> = [],        // "big dog called Rex"
   description: List<Word> = [],  // "big dog", and empty for a name by itself
   name: Text? = none,            // "Rex"
+  spelling: List<Text> = [],     // the words of the name, as they were typed
   joint: Joint = :last,
+  is_shouted: Bool = false,      // of a pronoun
   is_number_told: Bool = false,  // by a word other than the noun, as in "the sheep are"
 }
 
@@ -27,6 +29,14 @@ fn Mention.tell_number(edit self, is_plural: Bool) {
   pronoun: Pronoun = if is_plural { :they } else { :it }
   @traits = Traits { ..@traits, pronoun, is_plural }
 }
+
+fn Mention.take_name(edit self, parts: [Token]) {
+  @name = parts.map(part => copy without_s(part)).join(" ")
+  @spelling = parts.map(part => words.shouted_if(part.is_shouted_name, without_s(part)))
+}
+
+// "Mia" for "Mia's".
+fn without_s(token: Token) -> Str { nouns.owner_in(token.text) else token.text }
 
 // In lower case, and empty for a pronoun or a name by itself.
 fn Mention.noun(self) -> Text { unicode.lower(@description.last()?.text else "") }
@@ -199,11 +209,12 @@ fn owned_at(sentence: [Token], start: Int, place: Place) -> Found? {
   if nouns.pronoun_of(key) is some(pronoun) {
     traits = traits_of(pronoun)
     form: Form = if key == pronoun.reflexive { :reflexive } else { :pronoun }
+    mention = Mention { form, traits, is_shouted: tokens.is_shouted(sentence[at].text) }
     if key != pronoun.owner or (key == "her" and not is_her_an_owner(sentence, at, place)) {
-      return Found { mentions: [Mention { form, traits }], end: at + 1, traits }
+      return Found { mentions: [mention], end: at + 1, traits }
     }
 
-    mentions.push(Mention { form, traits, joint: :owns })
+    mentions.push(Mention { ..mention, joint: :owns })
     at += 1
   }
 
@@ -257,20 +268,20 @@ fn noun_at(sentence: [Token], at: Int, place: Place, is_owned: Bool) -> (Mention
   var mention = Mention { form, traits: nouns.traits_of_noun(key) }, end = head + 1
   for token in sentence[start..head] { mention.words.push(word(token, usage.twin(token))) }
 
-  text = nouns.owner_in(sentence[head].text) else sentence[head].text
+  text = without_s(sentence[head])
   mention.words.push(word(Token { ..sentence[head], text, key }, opposites.of_noun(key)))
   if owner is not none { mention.joint = :owns }
   if is_name(sentence, head) {
-    parts = mention.words.map(each => each.text).filter(each => tokens.starts_with_capital(each))
-    mention.name = parts.join(" ")
-    mention.traits = nouns.traits_of_name(unicode.lower(parts[0]))
+    parts = sentence[start..=head].filter(each => tokens.starts_with_capital(each.text))
+    mention.take_name(parts)
+    mention.traits = nouns.traits_of_name(unicode.lower(without_s(parts[0])))
     return (mention, end)
   }
 
   mention.description = mention.words
   if owner is none and name_after(sentence, head, mention.traits) is some(name_at) {
     name = sentence[name_at]
-    mention.name = name.text
+    mention.take_name(sentence[name_at..=name_at])
     mention.traits.pronoun = nouns.traits_of_name(name.key).pronoun else mention.traits.pronoun
     end = name_at + 1
     for token in sentence[head + 1..end] { mention.words.push(Word { text: token.text }) }

@@ -63,7 +63,14 @@ fn add_tag(edit clause: Clause, tag: Tag, typed: [Token], edit characters: List<
   if clause.doer?.who is some(who) and cast.take_pronoun(edit characters[who], tag.pronoun) {
     helper = rest[0].key
     (singular, plural) = verbs.agreeing_helper(helper) else (helper, helper)
-    clause.pieces.push(:tag(singular, plural))
+    is_shouted = tokens.is_shouted(rest[0].text)
+    clause.pieces.push(
+      :tag(
+        words.shouted_if(is_shouted, singular),
+        words.shouted_if(is_shouted, plural),
+        tokens.is_shouted(rest[1].text),
+      )
+    )
     rest = rest[2..]
   }
 
@@ -120,6 +127,7 @@ fn Reader.read_clauses(edit self, edit characters: List<Character>, edit sentenc
     @is_question or @tokens.any(token => token.key is "if" | "unless" and not token.is_spoken)
   while @at < @tokens.size {
     doer = @clause.doer?.who
+    is_shouted = @clause.doer is some(phrase) and story.is_shouted_pronoun(phrase.nouns)
     before = links.Before {
       verb: @verb,
       helped_form: @helped_form,
@@ -136,7 +144,8 @@ fn Reader.read_clauses(edit self, edit characters: List<Character>, edit sentenc
     @at = end
     @scene.begin_event()
     if link.omits_doer {
-      @set_doer(Phrase.pronoun_for(doer else panic("only a doer can be omitted")))
+      who = doer else panic("only a doer can be omitted")
+      @set_doer(Phrase.pronoun_for(who, :pronoun, is_shouted))
       @read_verbs()
     } else {
       @read_doer(edit characters)
@@ -326,9 +335,9 @@ fn Reader.take_bystander(edit self, edit characters: List<Character>, found: Fou
   is_pronoun = case is :object and phrase.nouns is [only] and only.words.is_empty()
   @clause.pieces.push(
     if is_pronoun and phrase.who == @clause.doer?.who {
-      :doer_again(phrase.nouns[0].form)
+      :doer_again(phrase.nouns[0].form, phrase.nouns[0].is_shouted)
     } else if is_pronoun and phrase.who == @clause.receiver?.who {
-      :receiver_again(phrase.nouns[0].form)
+      :receiver_again(phrase.nouns[0].form, phrase.nouns[0].is_shouted)
     } else {
       :bystander(phrase, case)
     }
@@ -351,22 +360,27 @@ fn Reader.meet_object(
 fn Reader.take_first_verb(edit self) {
   token = @tokens[@at]
   if verbs.agreeing_helper(token.key) is some((singular, plural)) {
-    @keep(:verb(Verb { singular: Word { text: singular }, plural: Word { text: plural } }))
+    @keep(:verb(Verb {
+      singular: form_of(token, singular, none),
+      plural: form_of(token, plural, none),
+    }))
   } else if verbs.is_helper(token.key) or verbs.is_past(token.key) {
     is_base = token.usage is :verb(:base)  // as in "we jump and shut it"
     @keep(:word(words.word(token, @verb_twin(if is_base { :base } else { :past }))))
   } else {
     is_singular = nouns.is_plural(token.key)  // "swings" is spelled the same either way
     base = if is_singular { verbs.guess_base(token.key) } else { token.key }
-    singular = Word {
-      text: if is_singular { token.key } else { verbs.conjugate(base, :third_person) },
-      twin: @verb_twin(:third_person),
-    }
-
-    @keep(:verb(Verb { singular, plural: Word { text: base, twin: @verb_twin(:base) } }))
+    third = if is_singular { token.key } else { verbs.conjugate(base, :third_person) }
+    singular = form_of(token, third, @verb_twin(:third_person))
+    @keep(:verb(Verb { singular, plural: form_of(token, base, @verb_twin(:base)) }))
   }
 
   @verb = token.key
+}
+
+// A form of the typed verb. If that was shouted, so are this and its twin.
+fn form_of(typed: Token, text: Str, twin: Twin?) -> Word {
+  words.word(Token { ..typed, text: words.shouted_if(tokens.is_shouted(typed.text), text) }, twin)
 }
 
 fn Reader.take_verb(edit self, form: verbs.Form) {

@@ -53,6 +53,7 @@ pub data Traits { kind: Kind, pronoun: Pronoun?, is_plural: Bool = false }
 pub data Character {
   traits: Traits,
   name: Text? = none,
+  spelling: List<Text> = [],     // the words of the name, as they were first typed
   description: List<Word> = [],  // "big dog", ending with the noun
   form: Form = :pronoun,         // as first mentioned
   owner: Who? = none,
@@ -86,15 +87,23 @@ pub fn Form.is_indefinite(self) -> Bool { self is :a | :another | :some_of | :co
 // How a noun is joined to the next in its phrase: "Mia's dog", "Mia and Tom" or "a cup of tea".
 pub type Joint = last | owns | together | preposition(Text)
 
-// One mention of a character. A pronoun has no words.
-pub data Noun { who: Who, form: Form, words: List<Word> = [], joint: Joint = :last }
+// One mention of a character. A pronoun has no words, so only `is_shouted` tells of its capitals.
+pub data Noun {
+  who: Who,
+  form: Form,
+  words: List<Word> = [],
+  joint: Joint = :last,
+  is_shouted: Bool = false,
+}
 
 // "Mia's dog and Tom" is a phrase of three nouns, and its `who` is the group of the dog and Tom.
 pub data Phrase { who: Who, nouns: List<Noun> }
 
-pub fn Phrase.pronoun_for(who: Who, form: Form = :pronoun) -> Phrase {
-  Phrase { who, nouns: [Noun { who, form }] }
+pub fn Phrase.pronoun_for(who: Who, form: Form, is_shouted: Bool) -> Phrase {
+  Phrase { who, nouns: [Noun { who, form, is_shouted }] }
 }
+
+pub fn is_shouted_pronoun(nouns: [Noun]) -> Bool { nouns is [only] and only.is_shouted }
 
 // Everyone in the phrase, with the one that it's about first.
 pub fn Phrase.characters(self) -> List<Who> { [@who] + @nouns.map(noun => noun.who) }
@@ -105,17 +114,18 @@ pub data Verb { singular: Word, plural: Word }
 // The side on which a punctuation mark touches its neighbor.
 pub type Attachment = left | right | neither
 
+// A Bool says whether the pronoun was shouted.
 pub type Piece =
   | word(Word)
   | mark(Text, Attachment)
   | verb(Verb)
-  | particle(Word)           // the "up" of "picked up", which a pronoun goes in front of
-  | doer                     // the place of the clause's doer
-  | receiver                 // the place of its receiver
-  | doer_again(Form)         // "her" in "Mia took the dog with her"
-  | receiver_again(Form)     // "it" in "Mia wanted to catch the ball and keep it"
-  | tag(Text, Text)          // the helper of "isn't she?", singular and plural, and the doer again
-  | bystander(Phrase, Case)  // anyone or anything else
+  | particle(Word)              // the "up" of "picked up", which a pronoun goes in front of
+  | doer                        // the place of the clause's doer
+  | receiver                    // the place of its receiver
+  | doer_again(Form, Bool)      // "her" in "Mia took the dog with her"
+  | receiver_again(Form, Bool)  // "it" in "Mia wanted to catch the ball and keep it"
+  | tag(Text, Text, Bool)       // the helper of "isn't she?", singular and plural, and the doer
+  | bystander(Phrase, Case)     // anyone or anything else
 
 // One event.
 pub data Clause { pieces: List<Piece>, doer: Phrase? = none, receiver: Phrase? = none }

@@ -64,7 +64,8 @@ fn turn_piece(piece: Piece, way: Way) -> Piece {
     :particle(word) => :particle(turn_word(word, way))
     :verb(verb) => :verb(turn_verb(verb, way))
     :bystander(phrase, case) => :bystander(turn_phrase(phrase, way), case)
-    :mark(_, _) | :doer | :receiver | :doer_again(_) | :receiver_again(_) | :tag(_, _) => piece
+    :mark(_, _) | :doer | :receiver | :doer_again(_, _) | :receiver_again(_, _) | :tag(_, _, _) =>
+      piece
   }
 }
 

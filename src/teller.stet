@@ -1,5 +1,4 @@
 // Puts a story into words, choosing each pronoun, verb and article to suit where it now stands.
-import unicode
 import ./listener { Listener }
 import ./openers
 import ./page { Line }
@@ -70,6 +69,7 @@ type Teller {
   is_in_place: Bool = true,   // nobody has moved, so the writer's own pronouns still work
   is_repaired: Bool = false,  // it has an article or an opener that the writer didn't choose
   is_doer_they: Bool = false,
+  is_doer_shouted: Bool = false,  // the latest one that was said
 }
 
 fn Teller.tell_sentence(
@@ -85,6 +85,7 @@ fn Teller.tell_sentence(
   @is_in_place = not sentence.turns.roles and not sentence.turns.time
   @is_repaired = opener != sentence.opener
   @is_doer_they = false
+  @is_doer_shouted = false
   if opener is some(said) {
     @line.add_word(said.word.text)
     if said.has_comma { @line.add_mark(",", :left) }
@@ -106,7 +107,7 @@ fn Teller.tell_sentence(
   // In its own world a sentence is told just as it was typed, unless a sentence that has landed in
   // front of it has taken over an introduction or an opener.
   if sentence.turns.is_upright() and not (is_overtaken and @is_repaired) { return sentence.typed }
-  if tokens.is_shouted(sentence.typed) { unicode.upper(@line.text()) } else { @line.text() }
+  @line.text(tokens.is_shouted(sentence.typed))
 }
 
 fn Teller.say_clause(edit self, clause: Clause, may_omit_doer: Bool) {
@@ -115,7 +116,8 @@ fn Teller.say_clause(edit self, clause: Clause, may_omit_doer: Bool) {
         and may_omit_doer
         and piece is :doer
         and clause.doer?.who == @listener.last_doer
-        and @adds_nothing(doer_of(clause).nouns) {
+        and @adds_nothing(doer_of(clause).nouns)
+        and (@is_doer_shouted or not story.is_shouted_pronoun(doer_of(clause).nouns)) {
       @listener.hear_doer(doer_of(clause).who)
     } else {
       @say_piece(piece, clause)
@@ -133,11 +135,12 @@ fn Teller.say_piece(edit self, piece: Piece, clause: Clause) {
     :verb(verb) => @say_verb(verb, doer_of(clause))
     :doer => @say_doer(doer_of(clause))
     :receiver => @say_object(receiver_of(clause), is_receiver: true)
-    :doer_again(form) =>
-      @say_object(Phrase.pronoun_for(doer_of(clause).who, form), is_receiver: false)
-    :receiver_again(form) =>
-      @say_object(Phrase.pronoun_for(receiver_of(clause).who, form), is_receiver: false)
-    :tag(singular, plural) => @say_tag(singular, plural, doer_of(clause).who)
+    :doer_again(form, is_shouted) =>
+      @say_object(Phrase.pronoun_for(doer_of(clause).who, form, is_shouted), is_receiver: false)
+    :receiver_again(form, is_shouted) =>
+      @say_object(Phrase.pronoun_for(receiver_of(clause).who, form, is_shouted), is_receiver: false)
+    :tag(singular, plural, is_shouted) =>
+      @say_tag(singular, plural, doer_of(clause).who, is_shouted)
     :bystander(phrase, :object) => @say_object(phrase, is_receiver: false)
     :bystander(phrase, case) => @say_in_full(phrase, case)
   }
@@ -153,7 +156,7 @@ fn Teller.say_verb(edit self, verb: Verb, doer: Phrase) {
   traits = @cast[doer.who].traits
   is_before_doer = @listener.doer is none
   if traits.pronoun is some(:i) {
-    return @line.add_word(verbs.with_i(verb.singular.text, verb.plural.text, is_before_doer))
+    return @line.add_word(with_i(verb.singular.text, verb.plural.text, is_before_doer))
   }
 
   // One person can be "they", as in "Sam runs. They run."
@@ -167,23 +170,28 @@ fn Teller.say_verb(edit self, verb: Verb, doer: Phrase) {
   @line.add_word(if is_plural { verb.plural.text } else { verb.singular.text })
 }
 
+fn with_i(singular: Str, plural: Str, is_before: Bool) -> Text {
+  words.in_case_of(singular, verbs.with_i(singular.lower_ascii(), plural, is_before))
+}
+
 // Someone whose pronoun we don't know is "they".
-fn Teller.say_tag(edit self, singular: Str, plural: Str, doer: Who) {
+fn Teller.say_tag(edit self, singular: Str, plural: Str, doer: Who, is_shouted: Bool) {
   pronoun = @cast[doer].pronoun() else :they
   @line.add_word(match pronoun {
-    :i => verbs.with_i(singular, plural, is_before: true)
+    :i => with_i(singular, plural, is_before: true)
     :he | :she | :it => singular
     :you | :we | :they => plural
   })
 
-  @say_pronoun(doer, pronoun.subject)
+  @say_pronoun(doer, words.shouted_if(is_shouted, pronoun.subject))
 }
 
 fn Teller.say_doer(edit self, doer: Phrase) {
   pronoun = @pronoun_for(doer.who, doer.nouns, :subject)
   @is_doer_they = pronoun is some(:they)
+  @is_doer_shouted = story.is_shouted_pronoun(doer.nouns)
   if pronoun is some(chosen) {
-    @say_pronoun(doer.who, chosen.subject)
+    @say_pronoun(doer.who, words.shouted_if(@is_doer_shouted, chosen.subject))
   } else {
     @say_in_full(Phrase { ..doer, nouns: speaker_last(doer.nouns, @cast) }, :subject)
   }
@@ -202,6 +210,8 @@ fn speaker_last(nouns: [Noun], cast: [Character]) -> List<Noun> {
 }
 
 fn Teller.say_object(edit self, phrase: Phrase, is_receiver: Bool) {
+  is_shouted = story.is_shouted_pronoun(phrase.nouns)
+
   // "Mia hid it behind her" can stay as it is, but "Mia pushed her" would be someone else.
   is_reflexive = (phrase.nouns is [only] and only.form is :reflexive)
     or (is_receiver
@@ -209,20 +219,21 @@ fn Teller.say_object(edit self, phrase: Phrase, is_receiver: Bool) {
       and phrase.who == @listener.doer
       and @adds_nothing(phrase.nouns))
   if is_reflexive and @cast[phrase.who].pronoun() is some(pronoun) {
-    return @say_object_pronoun(phrase.who, pronoun.reflexive)
+    return @say_object_pronoun(phrase.who, words.shouted_if(is_shouted, pronoun.reflexive))
   }
 
   // "There was a dog" never becomes "There was it".
-  is_presented = not @is_in_place and verbs.is_be(@line.last_text())
+  is_presented = not @is_in_place and verbs.is_be(@line.last_text().lower_ascii())
   if not is_presented and @pronoun_for(phrase.who, phrase.nouns, :object) is some(pronoun) {
-    @say_object_pronoun(phrase.who, pronoun.object)
+    @say_object_pronoun(phrase.who, words.shouted_if(is_shouted, pronoun.object))
   } else {
     @say_in_full(phrase, :object)
   }
 }
 
+// Whether one pronoun could stand for these nouns. It would lose the shout of "MY hat".
 fn Teller.adds_nothing(self, nouns: [Noun]) -> Bool {
-  nouns.all(noun => @listener.knows_all_of(noun))
+  nouns.all(noun => @listener.knows_all_of(noun) and (nouns.size == 1 or not noun.is_shouted))
 }
 
 // The pronoun to say in place of these nouns, if one would do.
@@ -253,10 +264,8 @@ fn Teller.say_in_full(edit self, phrase: Phrase, case: Case) {
     may_shorten = noun.words.is_empty() or (noun.joint is :owns and not is_owned)
     if may_shorten and @pronoun_for(noun.who, [noun], noun_case) is some(pronoun) {
       is_reflexive = noun.form is :reflexive and (@is_in_place or noun.who == @listener.doer)
-      @say_pronoun(
-        noun.who,
-        if is_reflexive { pronoun.reflexive } else { pronoun.in_case(noun_case) },
-      )
+      text = if is_reflexive { pronoun.reflexive } else { pronoun.in_case(noun_case) }
+      @say_pronoun(noun.who, words.shouted_if(noun.is_shouted, text))
     } else if noun.words.is_empty() {
       @describe(noun.who, noun_case, is_brief: false)
     } else {
@@ -292,11 +301,9 @@ fn Teller.describe(edit self, who: Who, case: Case, is_brief: Bool) {
     return @say_pronoun(who, pronoun.in_case(case))
   }
 
-  if character.name is some(name) {
-    return @say_noun(
-      Noun { who, form: :bare, words: name.words().map(part => Word { text: part }) },
-      case,
-    )
+  if character.name is not none {
+    @line.add_name(character.spelling.join(" "), if case is :owner { "'s" } else { "" })
+    return @listener.hear(who, character.spelling)
   }
 
   if not character.members.is_empty() {

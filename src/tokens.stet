@@ -12,7 +12,8 @@ pub data Token {
   mark: Attachment? = none,
   is_spoken: Bool = false,  // inside quotation marks, or one of them
   usage: Usage = :unsettled,
-  is_in_idiom: Bool = false,  // so it has no opposite
+  is_in_idiom: Bool = false,      // so it has no opposite
+  is_shouted_name: Bool = false,  // it was typed "TOM", though its text is now "Tom"
 }
 
 // One sentence, exactly as it was typed, and its tokens.

@@ -89,7 +89,7 @@ pub spec fn is_piece(before: Piece, after: Piece, way: Way) -> Bool {
       and is_word(verb.plural, new.plural, way)
     :bystander(phrase, case) =>
       after is :bystander(new, new_case) and is_phrase(phrase, new, way) and new_case == case
-    :mark(_, _) | :doer | :receiver | :doer_again(_) | :receiver_again(_) | :tag(_, _) =>
+    :mark(_, _) | :doer | :receiver | :doer_again(_, _) | :receiver_again(_, _) | :tag(_, _, _) =>
       after == before
   }
 }

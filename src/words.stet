@@ -71,6 +71,10 @@ pub fn in_case_of(model: Str, text: Str) -> Text {
   if tokens.starts_with_capital(model) { capitalize(text) } else { text }
 }
 
+pub fn shouted_if(is_shouted: Bool, text: Str) -> Text {
+  if is_shouted { unicode.upper(text) } else { text }
+}
+
 // Gives the first letter a capital, unless a digit comes before it.
 pub fn capitalize(text: Str) -> Text {
   (marks, rest) = unicode.split_prefix_where(text, c => not (unicode.is_letter(c) or c.is_digit()))
