@@ -34,6 +34,9 @@ const shouts = [
   ("Tom and |we| pushed Mia.", "Mia pushed Tom and |us|."),
   ("Mia hugged Tom by |herself|.", "Tom hugged Mia by |himself|."),
   ("Mia took Tom with |her|.", "Tom took Mia with |him|."),
+  ("Mia hurt |herself|.", "Mia hurt |herself|."),
+  ("|She| hurt herself.", "|She| hurt herself."),
+  ("We'|ll| push Tom.", "Tom |will| push us."),
   ("|She's| pushing us.", "We |are| pushing |her|."),
   ("|I'm| pushing Tom.", "Tom |is| pushing me."),
 ]
@@ -55,7 +58,9 @@ test "the shout stays with its word, whatever form that takes, and spreads to no
   expect story_after(["forwards", loud(typed), "home"]) == loud(turned)
 }
 
-fn has_shout(text: Str) -> Bool { text.words().any(word => tokens.is_shouted(word)) }
+fn has_shout(text: Str) -> Bool {
+  text.words().any(word => tokens.is_shouted(word) or word.ends_with("'LL"))
+}
 
 type Swing = forwards | sideways | backwards
 

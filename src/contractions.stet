@@ -15,7 +15,8 @@ pub fn expand(sentence: [Token]) -> List<Token> {
     }
 
     key = perfect_helper(verb, sentence[phrases.skip_adverbs(sentence, at + 1)..]) else verb
-    helper = Token { text: words.shouted_if(is_shouted(token.text), key), key }
+    is_loud = is_shouted(token.text) or is_shouted(token.text.last_bytes(2))  // as in "we'LL"
+    helper = Token { text: words.shouted_if(is_loud, key), key }
     expanded += [Token { ..token, text: doer, key: key_of(doer) }, helper]
   }
 

@@ -127,7 +127,7 @@ fn Reader.read_clauses(edit self, edit characters: List<Character>, edit sentenc
     @is_question or @tokens.any(token => token.key is "if" | "unless" and not token.is_spoken)
   while @at < @tokens.size {
     doer = @clause.doer?.who
-    is_shouted = @clause.doer is some(phrase) and story.is_shouted_pronoun(phrase.nouns)
+    is_shouted = @has_shouted_doer()
     before = links.Before {
       verb: @verb,
       helped_form: @helped_form,
@@ -251,7 +251,9 @@ fn Reader.read_after_verb(edit self, edit characters: List<Character>) {
     @take_verb(:base)
   } else if phrases.phrase_at(@tokens, @at, :object) is some(found) and not @is_quality(found) {
     is_receiver = @is_receiver(found)
-    if is_receiver and not edges.is_whole_receiver(@tokens, @at, found, @verb) {
+    if is_receiver
+        and (not edges.is_whole_receiver(@tokens, @at, found, @verb)
+          or @would_only_move_shout(found)) {
       @is_receiver_torn = true
     }
 
@@ -264,6 +266,15 @@ fn Reader.read_after_verb(edit self, edit characters: List<Character>) {
   } else {
     @take_word()
   }
+}
+
+// In "Mia hurt HERSELF" there's nobody to change places with, and the shout stays where it is.
+fn Reader.would_only_move_shout(self, found: Found) -> Bool {
+  found.mentions is [only] and only.form is :reflexive and (only.is_shouted or @has_shouted_doer())
+}
+
+fn Reader.has_shouted_doer(self) -> Bool {
+  @clause.doer is some(doer) and story.is_shouted_pronoun(doer.nouns)
 }
 
 // "To swing" and "to glomp the dog" have verbs, and "to school" doesn't.
