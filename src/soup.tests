@@ -10,6 +10,7 @@ const vocabulary = """
   there rained not quickly back up on in to with by after and and but so then because when if why
   like left fun scared shut catch took from at or more hide seek Miss
   which how who where unless so neither each other both any sheep few last lost over off A X-ray
+  Sam B. J. B.'s LOVES ME IS line down upside lose given leave park
   Monday On St. p.m. 'em 'til 6" Tom'll dog's been ; : -
   Then Finally , , . ! ? " ' ( ) … — zorble zorble glomped glomps 8 é 😀
   """.words()
