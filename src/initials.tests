@@ -21,6 +21,7 @@ const stories = [
   "Mia pushed _.",
   "Mia pushed _ off the slide!",
   "Did _ push Mia?",
+  "(_ pushed Mia.)",
   "_ and Tom like the dogs.",
   "Mia, _ and Tom pushed Zoe.",
   "Mia hugged _, and Tom hid.",
@@ -58,7 +59,9 @@ test "a name with an initial goes wherever a plain name does, whole and with one
   for story in stories {
     plain = story.replace("_", "Zork")
     expected = play(plain, moves, is_added_upside_down)
-    for name in ["Sam B.", "Sam A.", "Sam I.", "Will É.", "Hope B.", "Mr. B."] {
+    for name in [
+      "Sam B.", "Sam A.", "Sam I.", "Will É.", "Hope B.", "Giles B.", "Summer B.", "Mr. B.",
+    ] {
       expect play(named(plain, name), moves, is_added_upside_down) == named(expected, name)
     }
   }

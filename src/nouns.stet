@@ -141,7 +141,7 @@ pub fn traits_of_noun(key: Str) -> Traits {
 
 pub fn traits_of_name(key: Str) -> Traits {
   kind: Kind = if known_kind(key) is some(:time) { :time } else { :person }
-  Traits { kind, pronoun: gender(key.trim_suffix(".")) }
+  Traits { kind, pronoun: gender(key.cut(' ').0.trim_suffix(".")) }
 }
 
 fn gender(key: Str) -> Pronoun? {
@@ -170,7 +170,9 @@ pub fn settle_capitals(sentence: [Token]) -> List<Token> {
   var settled = copy sentence
   for at, token in sentence {
     if token.is_spoken or token.mark is not none or is_letter_a(sentence, at) { continue }
-    if token.key == "i" or is_name(sentence, at) {
+    if token.has_initial {
+      settled[at].text = words.capitalize(token.text)
+    } else if token.key == "i" or is_name(sentence, at) {
       if not token.is_capitalized() {
         settled[at].text = words.capitalize(unicode.lower(token.text))
         settled[at].is_shouted_name = tokens.is_shouted(token.text)
@@ -192,6 +194,33 @@ fn is_letter_a(sentence: [Token], at: Int) -> Bool {
     or is_known(next.key)
     or words.class(next.key) is :quality | :number
     or words.intensifiers.has(next.key))
+}
+
+// Whether the sentence so far ends with someone's name, given the initial and the token after it.
+pub fn can_take_initial(so_far: [Token], initial: Token, next: Token?) -> Bool {
+  [.., last] = so_far else return false
+  key = last.key
+  is_day = key.ends_with("day") and is_known(key)
+  if last.mark is not none or owner_in(key) is not none or is_day { return false }
+  if last.has_initial { return true }
+
+  // Capitals don't show that "SAM" or a first word is a name, so we go by what else it could be.
+  if words.class(key) is :open or key.ends_with("ly") {
+    is_verb = verbs.base_of(key) is not none or verbs.is_helper(key) or verbs.is_past(key)
+    is_noun = not is_verb and pronoun_of(key) is none
+    if tokens.is_shouted(last.text) and is_noun and not is_known(key) { return true }
+
+    // As in "Will B.", "Giles B. ran" and "Hope B. and Tom", but not "Pick B. then run".
+    is_doer = is_first_name(key)
+      or (is_noun and next is some(token) and not token.is_capitalized())
+      or (pronoun_of(key) is none and (initial.key.contains("'") or next?.key is some("and" | ",")))
+    if so_far.size == 1 and last.is_capitalized() and is_doer { return true }
+  }
+
+  var nearby = copy so_far.last_items(2)
+  at = nearby.size - 1
+  if next is some(token) { nearby.push(token) }
+  is_name(nearby, at)
 }
 
 fn is_name(sentence: [Token], at: Int) -> Bool {

@@ -77,9 +77,19 @@ pub fn Line.last_text(self) -> Str {
 pub fn Line.text(self, is_shouted: Bool) -> Text {
   var text = ""
   for at, item in @items {
+    if @is_second_dot(at) { continue }
     if at > 0 and item.mark is not :left and @items[at - 1].mark is not :right { text.push(' ') }
     text.add(words.shouted_if(is_shouted and not item.keeps_case, item.text))
   }
 
   words.capitalize(text)
+}
+
+// The dot of "Sam B." does for the full stop of "(Mia pushed Sam B.)" too.
+fn Line.is_second_dot(self, at: Int) -> Bool {
+  @items[at].text == "."
+    and @items.get(at + 1)?.text != "."
+    and @items.get(at - 1) is some(word)
+    and word.mark is none
+    and word.text.ends_with(".")
 }

@@ -1,6 +1,7 @@
 // Splits a typed line into sentences, and each sentence into words and punctuation marks.
 import unicode
 import ./contractions
+import ./nouns
 import ./story { Attachment }
 import ./usage { Usage }
 import ./verbs
@@ -13,6 +14,7 @@ pub data Token {
   is_spoken: Bool = false,  // inside quotation marks, or one of them
   usage: Usage = :unsettled,
   is_in_idiom: Bool = false,      // so it has no opposite
+  has_initial: Bool = false,      // "Sam B." is one token, so nothing can come between its parts
   is_shouted_name: Bool = false,  // it was typed "TOM", though its text is now "Tom"
 }
 
@@ -21,11 +23,13 @@ pub data Typed { text: Text, tokens: List<Token> } where not tokens.is_empty()
 
 pub fn Token.is_full_stop(self) -> Bool { @key is "." | "!" | "?" | "…" }
 
-// Such as "Mr." or "p.m."
+// Such as "Mr.", "p.m." or "Sam B."
 fn Token.is_short_form(self) -> Bool { @mark is none and @key.ends_with(".") }
 
 // A word in ALL CAPITALS is being shouted, which doesn't make it a name.
-pub fn Token.is_capitalized(self) -> Bool { starts_with_capital(@text) and not is_shouted(@text) }
+pub fn Token.is_capitalized(self) -> Bool {
+  starts_with_capital(@text) and (@has_initial or not is_shouted(@text))
+}
 
 // The key of the token at this place. It's empty past either end, and in speech, whose grammar is
 // left alone.
@@ -50,21 +54,66 @@ pub fn is_title(key: Str) -> Bool {
 
 pub fn sentences(line: Str) -> List<Typed> {
   spans = scan(line.char_list())
-  var found = List<Typed>(), first = 0
-  for at in 0..spans.size {
-    if at + 1 < spans.size and not ends_sentence(spans[first..=at], spans[at + 1].token) {
-      continue
+  var found = List<Typed>(), sentence = List<Token>(), first = 0, at = 0
+  while at < spans.size {
+    if initial_at(spans, at) is some((initial, end))
+        and add_initial(edit sentence, initial, spans.get(end)?.token) {
+      at = end
+    } else {
+      sentence.push(spans[at].token)
+      at += 1
     }
 
+    if at < spans.size and not ends_sentence(sentence, spans[at].token) { continue }
     found.push(Typed {
-      text: line[spans[first].start..spans[at].end],
-      tokens: contractions.expand(spans[first..=at].map(span => span.token)),
+      text: line[spans[first].start..spans[at - 1].end],
+      tokens: contractions.expand(sentence),
     })
 
-    first = at + 1
+    sentence.clear()
+    first = at
   }
 
   found
+}
+
+// A capital letter and its dot, as one token, and the place after them. It may be "B.'s" or "J.K."
+fn initial_at(spans: [Span], at: Int) -> (Token, Int)? {
+  token = spans[at].token
+  if not starts_with_capital(token.text) or token.key is "a.m." | "p.m." { return none }
+  letters = token.text.char_list()
+  if letters is [_, '.', _, ..] and (token.is_short_form() or token.key.contains(".'")) {
+    return (Token { ..token, has_initial: true }, at + 1)
+  }
+
+  // The dots of "I..." are a pause.
+  dot = try spans.get(at + 1)
+  is_dotted = dot.token.key == "." and dot.start == spans[at].end
+  if letters.size > 1 or not is_dotted or spans.get(at + 2)?.token.key == "." { return none }
+  (Token { ..token, text: "{token.text}.", key: "{token.key}.", has_initial: true }, at + 2)
+}
+
+// Returns false if this letter isn't an initial, since it's neither first nor after a name.
+fn add_initial(edit sentence: List<Token>, initial: Token, next: Token?) -> Bool {
+  // Nothing moves in speech, and its dot may be a full stop.
+  if initial.is_spoken
+      and initial.is_short_form()
+      and next is some(word)
+      and word.is_capitalized() {
+    return false
+  }
+
+  if sentence.all(token => token.mark is :right) {
+    sentence.push(initial)
+    return true
+  }
+
+  if not nouns.can_take_initial(sentence, initial, next) { return false }
+  edit name = sentence.last() else panic("there's a name")
+  name.text.add(" {initial.text}")
+  name.key.add(" {initial.key}")
+  name.has_initial = true
+  true
 }
 
 // A token, and the bytes of the line that it came from.
@@ -167,6 +216,7 @@ fn word_end(chars: [Char], start: Int, quote: Char?) -> Int {
     is_inches =
       chars[at] is '"' | '”' and chars[at - 1].is_digit() and not is_letter_at(chars, at + 1)
     is_in_initials = chars[at] == '.' and is_initial(chars, at - 1) and is_initial(chars, at + 1)
+    if is_initial_with_ending(chars, at - 1) { continue }
     if attachment(chars[at]) is none or is_in_number or is_inches or is_in_initials { continue }
 
     // A short form keeps its dot.
@@ -178,6 +228,14 @@ fn word_end(chars: [Char], start: Int, quote: Char?) -> Int {
   }
 
   chars.size
+}
+
+// The apostrophe of "B.'s" or "B.'ll" doesn't begin a speech.
+fn is_initial_with_ending(chars: [Char], at: Int) -> Bool {
+  [letter, '.', '\'' | '’', ..] = chars[at..] else return false
+  rest = chars[at + 3..]
+  ending = text_of(rest[..rest.find_where(c => not unicode.is_letter(c)) else rest.size])
+  is_initial(chars, at) and unicode.is_upper(letter) and ending.lower_ascii() is "s" | "ll" | "d"
 }
 
 fn is_letter_at(chars: [Char], at: Int) -> Bool {
@@ -195,36 +253,44 @@ pub fn text_of(chars: [Char]) -> Text {
   text
 }
 
-fn ends_sentence(so_far: [Span], next: Token) -> Bool {
+fn ends_sentence(so_far: [Token], next: Token) -> Bool {
   [.., last] = so_far else return false
   if next.mark is :left { return false }
-  before = so_far.get(so_far.size - 2)?.token
+  before = so_far.get(so_far.size - 2)
   follows_stop = before is some(token) and (token.is_full_stop() or token.is_short_form())
-  if last.token.is_short_form() {
-    return not last.token.is_spoken and ends_at_short_form(so_far, next)
+  if last.is_short_form() {
+    return not last.is_spoken and ends_at_short_form(so_far, next)
   }
 
-  if last.token.is_full_stop() {
-    is_pause = follows_stop and last.token.key == "." and not starts_with_capital(next.text)
-    return not last.token.is_spoken and not is_pause
+  if last.is_full_stop() {
+    is_pause = follows_stop and last.key == "." and not starts_with_capital(next.text)
+    return not last.is_spoken and not is_pause
   }
 
   // After a closing mark, `"Stop!" Mia said` goes on, but `Mia said "Stop!" Tom ran` doesn't.
-  is_closing = last.token.mark is :left and last.token.key is not "," | ";" | ":"
-  goes_on = next.mark is none and (so_far[0].token.is_spoken or not starts_with_capital(next.text))
+  is_closing = last.mark is :left and last.key is not "," | ";" | ":"
+  goes_on = next.mark is none and (so_far[0].is_spoken or not starts_with_capital(next.text))
   is_closing and follows_stop and not goes_on
 }
 
 // Its dot is a full stop too in "Mia ran at 3 p.m. Tom hid", but not in "At 3 p.m. Tom hid".
-fn ends_at_short_form(so_far: [Span], next: Token) -> Bool {
+fn ends_at_short_form(so_far: [Token], next: Token) -> Bool {
   [.., before, last] = so_far else return false
-  is_street = last.token.key == "st." and starts_with_capital(before.token.text)
-  (is_street or not is_title(last.token.key))
+  is_street = last.key == "st." and starts_with_capital(before.text)
+
+  // No sentence begins with the verb of "Zoe said Sam B. LOVES Mia".
+  is_doer = last.has_initial
+    and is_shouted(next.text)
+    and verbs.likeliest_form(next.key) is some(:past | :third_person)
+    and not verbs.is_form(next.key, :base)
+    and not verbs.is_helper(next.key)
+  (is_street or not is_title(last.key))
+    and not is_doer
     and words.capitalize(next.text) == next.text
     and next.mark is not :neither
     and so_far.any(
-      span => verbs.is_helper(span.token.key)
-        or verbs.is_past(span.token.key)
-        or verbs.base_of(span.token.key) is not none
+      token => verbs.is_helper(token.key)
+        or verbs.is_past(token.key)
+        or verbs.base_of(token.key) is not none
     )
 }
