@@ -135,7 +135,8 @@ fn goes_on(sentence: [Token], at: Int, found: Found, verb: Str) -> Bool {
 
   // Little can be added to a name or a pronoun, apart from "the Pooh".
   if found.mentions.all(mention => mention.description.is_empty()) {
-    return next == "the" and phrases.is_name(sentence, end + 1) and not verbs.is_giving(verb)
+    if verbs.is_giving(verb) { return may_be_surname(sentence, end) }
+    return next == "the" and phrases.is_name(sentence, end + 1)
   }
 
   // What follows "told the boy" is what he was told.
@@ -151,4 +152,20 @@ fn goes_on(sentence: [Token], at: Int, found: Found, verb: Str) -> Bool {
     or sentence[end].usage is :helper | :verb(:past | :participle | :third_person)
   is_described
     or (is_amount(key_at(sentence, end - 1)) and (after is not none or class(next) is :quality))
+}
+
+// "Told Tom Smith" is spelled like "gave Tom Lego".
+fn may_be_surname(sentence: [Token], at: Int) -> Bool {
+  if not phrases.is_name(sentence, at - 1) or not phrases.is_name(sentence, at) { return false }
+
+  // "Gave Tom Smith's ball" has two objects, unless it goes on to say who gets it.
+  if nouns.owner_in(sentence[at].key) is not none {
+    end = phrases.phrase_at(sentence, at, :object)?.end else (at + 1)
+    if key_at(sentence, end) != "to" { return false }
+  }
+
+  not (nouns.is_first_name(word_at(sentence, at))
+    or tokens.is_title(sentence[at].key)
+    or sentence[at].has_initial
+    or links.starts_clause(sentence, at))
 }

@@ -33,8 +33,11 @@ test "a name of several words goes wherever a name of one does" {
 test "two names stay two, and nobody moves if they may be one" {
   expect forwards("Mia showed Tom Zoe.") == "Tom showed Mia Zoe."
   expect forwards("Mia gave Mr. Green Sam's hat.") == "Mr. Green gave Mia Sam's hat."
+  expect forwards("Mia told Miss Tom hid.") == "Miss told Mia Tom hid."
+  expect forwards("On Monday Mary Jane pushed Tom.") == "On Monday Tom pushed Mary Jane."
   expect forwards("Mia told Tom Sam hid.") == "Tom told Mia Sam hid."
-  expect forwards("When Mia saw my friend Tom Zoe hid.") == "When my friend Tom saw Mia Zoe hid."
+  expect forwards("When Mia hugged my friend Tom Zoe hid.")
+    == "When my friend Tom hugged Mia Zoe hid."
   story = each(
     "Mia told Tom Smith.",
     "Mia gave Tom Lego this morning.",

@@ -279,11 +279,11 @@ fn noun_at(sentence: [Token], at: Int, place: Place, is_owned: Bool) -> (Mention
   }
 
   mention.description = mention.words
-  if owner is none and name_after(sentence, head, mention.traits) is some(name_at) {
+  if owner is none and name_after(sentence, head, mention.traits) is some((name_at, last)) {
     name = sentence[name_at]
-    mention.take_name(sentence[name_at..=name_at])
+    mention.take_name(sentence[name_at..=last])
     mention.traits.pronoun = nouns.traits_of_name(name.key).pronoun else mention.traits.pronoun
-    end = name_at + 1
+    end = last + 1
     for token in sentence[head + 1..end] { mention.words.push(Word { text: token.text }) }
   } else if form is :counted and first is not "one" | "1" {
     mention.tell_number(is_plural: true)  // "three sheep"
@@ -309,24 +309,31 @@ fn after_lots_of(sentence: [Token], at: Int) -> Int {
   }
 }
 
-// The place of the name in "a dog called Rex" or "her friend Tom".
-fn name_after(sentence: [Token], head: Int, traits: Traits) -> Int? {
+// The first and last place of the name in "a dog called Rex" or "her friend Tom Smith".
+fn name_after(sentence: [Token], head: Int, traits: Traits) -> (Int, Int)? {
   if traits.kind is :time or traits.is_plural { return none }
   next = key_at(sentence, head + 1)
+  first = if next is "named" | "called" { head + 2 } else { head + 1 }
+  if not is_name(sentence, first) { return none }
+  var last = last_of_name(sentence, first)
+  is_after_verb = sentence[..head].any(token => verbs.can_follow_doer(token.key, false))
+
+  // Zoe is the next doer in "When Mia hugged my friend Tom Zoe hid".
+  if is_after_verb
+      and last > first
+      and is_next_doer(sentence, last)
+      and not leads_name(sentence[last - 1].key) {
+    last -= 1
+  }
 
   // In "The teacher called Mia.", it's the verb.
-  is_naming = next == "named"
-    or (next == "called"
-      and (verbs.can_follow_doer(key_at(sentence, head + 3), false)
-        or sentence[..head].any(token => verbs.can_follow_doer(token.key, false))))
-  at = if is_naming { head + 2 } else { head + 1 }
-  is_someone =
-    is_naming or (traits.kind is :person | :animal and not follows_giving(sentence, head))
-  if is_someone and is_name(sentence, at) and nouns.owner_in(sentence[at].key) is none {
-    at
-  } else {
-    none
+  is_someone = match next {
+    "named" => true
+    "called" => is_after_verb or verbs.can_follow_doer(key_at(sentence, last + 1), false)
+    else => traits.kind is :person | :animal and not follows_giving(sentence, head)
   }
+
+  if is_someone and nouns.owner_in(sentence[last].key) is none { (first, last) } else { none }
 }
 
 // The place of the main word of the noun that starts here, as "frame" is of "the old climbing
@@ -339,14 +346,8 @@ fn find_head(sentence: [Token], start: Int, place: Place, is_owned: Bool) -> Int
   qualities_start = at
   while is_modifier(sentence, at, qualities_start) { at += 1 }
   if is_name(sentence, at) {
-    name_start = at
-    while is_name(sentence, at + 1)
-        and nouns.owner_in(sentence[at].key) is none
-        and not follows_giving(sentence, at) {
-      at += 1
-    }
-
-    return if start == 1 { end_of_scene(sentence, name_start, at) else at } else { at }
+    last = last_of_name(sentence, at)
+    return if start == 1 { end_of_scene(sentence, at, last) else last } else { last }
   }
 
   key = key_at(sentence, at)
@@ -367,6 +368,41 @@ fn find_head(sentence: [Token], start: Int, place: Place, is_owned: Bool) -> Int
   at
 }
 
+// The place of the last word of the name that starts here.
+fn last_of_name(sentence: [Token], start: Int) -> Int {
+  is_given = follows_giving(sentence, start)
+  var at = start
+  while is_name(sentence, at + 1) and nouns.owner_in(sentence[at].key) is none {
+    // There are two names in "showed Tom Zoe" and "told Miss Tom hid", but one in "gave Tom Smith a
+    // hug".
+    key = sentence[at].key
+    is_led = leads_name(key) and not (key == "miss" and is_next_doer(sentence, at + 1))
+    if is_given and not is_led and not is_before_gift(sentence, at + 1) { break }
+    at += 1
+  }
+
+  at
+}
+
+// A first name with a verb after it.
+fn is_next_doer(sentence: [Token], at: Int) -> Bool {
+  nouns.is_first_name(sentence[at].key) and verbs.can_follow_doer(key_at(sentence, at + 1), false)
+}
+
+// As "Mr." and "Aunt" do.
+fn leads_name(key: Str) -> Bool {
+  tokens.is_title(key)
+    or (nouns.traits_of_noun(key).kind is :person and not nouns.is_first_name(key))
+}
+
+// Whether "a hug" or "her hat" follows this word, and not "this morning".
+fn is_before_gift(sentence: [Token], at: Int) -> Bool {
+  next = key_at(sentence, at + 1)
+  (class(next) is :determiner | :number or nouns.pronoun_of(next)?.owner == next)
+    and nouns.owner_in(sentence[at].key) is none
+    and nouns.traits_of_noun(key_at(sentence, at + 2)).kind is not :time
+}
+
 // In "On Monday Mia ran", the doer follows at once. Given the first and last of the capitalized
 // words, returns the last one in front of the doer.
 fn end_of_scene(sentence: [Token], name_start: Int, last: Int) -> Int? {
@@ -381,13 +417,33 @@ fn end_of_scene(sentence: [Token], name_start: Int, last: Int) -> Int? {
     or (nouns.is_known(sentence[last].key)
       and nouns.traits_of_noun(sentence[last].key).kind is :thing)
   if not is_scene or not verbs.can_follow_doer(verb, false) or is_place { return none }
-  before = key_at(sentence, last - 1)
+
+  // The doer's name reaches back over a first name and a title, as in "Mr. Tom Smith".
+  first_at = if last > name_start + 1 and starts_own_name(sentence, last - 1) {
+    last - 1
+  } else {
+    last
+  }
+
+  before = key_at(sentence, first_at - 1)
   has_title = tokens.is_title(before)
     or class(before) is :quality
     or nouns.traits_of_noun(before).kind is :person
-  end = if has_title { last - 2 } else { last - 1 }
+  end = if has_title { first_at - 2 } else { first_at - 1 }
   if end >= name_start { end } else { none }
 }
+
+// Sam does in "On Monday Sam Smith" and Tom in "In June Tom Smith", but not Sally in "With Aunt
+// Sally Zork".
+fn starts_own_name(sentence: [Token], at: Int) -> Bool {
+  before = key_at(sentence, at - 1)
+  nouns.traits_of_noun(before).kind is :time
+    or (is_first_name(sentence[at])
+      and not is_first_name(sentence[at + 1])
+      and not (leads_name(before) and at == 2))
+}
+
+fn is_first_name(token: Token) -> Bool { nouns.is_first_name(token.key) or token.has_initial }
 
 // Whether a verb in the past stands here, as in "the light fell" and not "the big painted hat".
 pub fn ends_qualities(sentence: [Token], at: Int) -> Bool {
