@@ -129,7 +129,8 @@ fn has_verb_beside(sentence: [Token], from: Int, step: Int) -> Bool {
   var at = from + step
   while not is_edge(sentence, at) {
     is_infinitive = step > 0 and key_at(sentence, at - 1) == "to"
-    if is_finite_verb(sentence[at]) and not is_infinitive { return true }
+    is_naming = key_at(sentence, at) is "called" | "named" and phrases.is_name(sentence, at + 1)
+    if is_finite_verb(sentence[at]) and not is_infinitive and not is_naming { return true }
     at += step
   }
 

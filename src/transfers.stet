@@ -151,11 +151,13 @@ fn has_two_objects(sentence: [Token], verb_at: Int) -> Bool {
       and is_handed_over(sentence, first.end, is_gift)
   }
 
+  // "Threw the teddy Tom made" has one too.
+  is_described = phrases.is_name(sentence, first.end) and links.starts_clause(sentence, first.end)
+  if not is_described and is_handed_over(sentence, first.end, is_gift) { return true }
+
   // The first object may go on, as "the girl in the red hat" does.
   end = phrases.phrase_at(sentence, verb_at + 1, :subject)?.end else first.end
-  is_described = phrases.is_name(sentence, first.end) and links.starts_clause(sentence, first.end)
-  (not is_described and is_handed_over(sentence, first.end, is_gift))
-    or (end > first.end and is_handed_over(sentence, end, is_gift))
+  (end > first.end and is_handed_over(sentence, end, is_gift))
     or objects.in_front(sentence, verb_at) is not none
 }
 
@@ -173,13 +175,18 @@ fn may_be_one_noun(sentence: [Token], first: Found) -> Bool {
     and not first.traits.is_plural
 }
 
+// These need no "a", as the hat of "gave her a hat" does.
+const uncounted = set("cake food water juice milk tea ice cream lunch dinner breakfast sand mud")
+
 // "Gave the dog food" and "gave her cake" have two objects, unless they go on to say where it goes.
 fn may_be_gift(sentence: [Token], verb_at: Int) -> Bool {
   first = phrases.phrase_at(sentence, verb_at + 1, :object) else return false
   is_divisible = key_at(sentence, verb_at + 1) == "her" and first.mentions[0].joint is :owns
     or (first.traits.kind is :person | :animal and may_be_one_noun(sentence, first))
   end = if may_be_one_noun(sentence, first) { first.end + 1 } else { first.end }
+  noun = key_at(sentence, end - 1)
   is_divisible
+    and (nouns.is_plural(noun) or not nouns.is_known(noun) or uncounted.has(noun))
     and key_at(sentence, end) is not "away" | "back" | "up" | "out"
     and prepositions_of(sentence, verb_at).is_empty()
 }

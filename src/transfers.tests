@@ -238,7 +238,9 @@ test "nor is the next doer, or the second half of a noun" {
   expect_turn("Mia threw the teddy that was red.", "Mia caught the teddy that was red.")
   expect_turn("Mia threw the teddy herself.", "Mia caught the teddy herself.")
   expect_turn("Mia gave the baby doll to Tom.", "Mia took the baby doll from Tom.")
-  expect_turn("Mia gave her hat back.", "Mia took her hat back.")
+  expect_turn("Mia gave her cake back.", "Mia took her cake back.")
+  expect_turn("Mia gave her hat.", "Mia took her hat.")
+  expect_turn("At the park I gave a dog called Rex.", "At the park I took a dog called Rex.")
 }
 
 test "take doesn't turn when a to says where the thing is taken" {
