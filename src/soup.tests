@@ -122,3 +122,19 @@ test "no swing loses a word that it doesn't know, or makes one up" (
     expect (count_starting(after, word) > 0) == (count_starting(before, word) > 0)
   }
 }
+
+// The jumbles have "LOVES" only in capitals.
+test "no swing takes a shouted verb's capitals away, wherever it stands" (
+  picks: List<u8>,
+  place: u8,
+  swings: List<Swing>,
+) {
+  at = Int(place) % (picks.size + 1)
+  var session = Game.new()
+  _ = session.reply("{jumble(picks[..at]).trim_suffix(" zibbet .")} LOVES {jumble(picks[at..])}")
+  for swing in swings.first_items(4) { _ = session.reply(swing.name) }
+  told = shown(edit session).join(" ")
+  shouts = told.count("LOVE") + told.count("HATE")
+  expect shouts > 0
+  expect told.lower_ascii().count("love") + told.lower_ascii().count("hate") == shouts
+}
