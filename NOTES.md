@@ -1,17 +1,11 @@
 # Notes
 
 ## Open questions about the spec
-1. Should going over the same way twice restore the heading too? The story's lines come back
-   exactly, but after `forwards`, `sideways`, `forwards`, `forwards` the heading says "(sideways,
-   forwards)", and `home` goes back by that order. The swings could be listed in a fixed order.
-2. May a swing change a sentence that was typed at home? "A dog barked" becomes "The dog barked"
-   when "The dog yawned" comes home in front of it. It could be left as typed, and read less well.
-3. May reversing time drop an opener? "First Mia ran. The next day Tom hid" becomes "Tom hid.
-   Finally Mia ran", until time turns back. The story could begin with "The next day" instead.
-4. Should a verb turn where its opposite is good grammar but poor sense? "Left her hat" becomes
-   "entered her hat", and "gave Tom a hug" becomes "took Tom a hug". They could be left alone.
-5. Is it enough to leave a doubtful sentence unturned, without saying so? Forwards does nothing to
-   "Mia ate the cake she made" or "We all like Tom". The page could mark such lines.
+1. Should take turn in "Dad took me home" or "Dad took me to see the ducks"? No "to" says where, so
+   it becomes "gave me home". It could be left alone whenever what's taken is a person.
+2. Should other shouted words keep their capitals? In a sentence that isn't all capitals, "TOM"
+   becomes "Tom" unless it takes a pronoun's place, and "THE" and the "AND" between two events go
+   quiet.
 
 ## Rules that must always hold
 1. Going over the same way twice gives me the same story exactly, even with other swings in between.
@@ -24,6 +18,7 @@
    doers, and "a", "an" and "the" are where they belong. A verb turns only into a verb, and a
    quality only into a quality. The doer and the receiver each move whole, a name with its capitals,
    and the verb stays between them.
+6. No swing cuts a name in two, or takes a shouted verb's capitals away.
 
 ## Other rules
 - In the world where it was written, a sentence is shown just as it was typed, mistakes and all. The
@@ -33,8 +28,13 @@
   "She's" and "Mia's" are written out with "is", or with "has" before "been", "got" or a verb and
   its object. "Mia's" stays wherever she could own what follows.
 - The dot of "Mr.", "St.", "p.m." or "etc." is part of its word. Where it's a full stop too, the
-  sentence has to have a verb, and the next has to begin with a capital. A single initial, as in
-  "J. Smith", is taken for the end of a sentence.
+  sentence has to have a verb, and the next has to begin with a capital.
+- An initial is a capital letter and a dot, straight after a name or at the start of a sentence. It's
+  part of that name, and its dot does for a full stop. It ends a sentence when the dot of "p.m."
+  would, except before a shouted verb such as "LOVES". A day of the week takes no initial.
+- A verb, helper or pronoun that was typed all in capitals keeps them in any place or form, and both
+  halves of "SHE'S" do. A lone "I" or "A" isn't a shout. A name that takes a pronoun's place is
+  spelled as it was first typed, even in a shouted sentence, though "mia" gets its capital.
 - The writer's verb says whether "the sheep", or a noun that the program doesn't know, is one or
   many. After any other noun, a verb that doesn't agree is mended.
 - A tag such as "didn't he?" follows the doer, and says "they" if the doer's pronoun isn't known.
@@ -45,16 +45,27 @@
 - A phrase such as "with a hat" goes with a doer, but stays behind when it follows a receiver,
   unless it begins with "of". Nobody changes places if "one of", "more", "or", "all" or the like
   would be left behind, or if the receiver is "each other" or the "anyone" of "didn't see anyone".
+- Nobody changes places in "Mia told Tom Smith" or "Mia gave Tom Lego", which may have one name or
+  two. They do in "Mia gave Tom Smith a hug".
 - A first word keeps its capital when it moves if it's a title or part of a name, as in "Aunt Sally"
   and "Snow White". The "Little" of "Little Tom" is taken for a quality.
 - When throw, give or sell turns, the "to" that says where the thing goes becomes "from", and so
   does the "at" of throw. When catch, take or buy turns, its "from" becomes "to". Any other stays,
-  as in "gave Tom a ticket to the zoo", "to eat", "at playtime" and "at the park".
+  as in "sold Tom a ticket to the zoo", "to eat", "at playtime" and "at the park".
+- Give and throw don't turn when they have two objects, or are passive and have one. An object in
+  front counts, as in "What did Mia give Tom?" Buy and sell still turn.
+- Take doesn't turn when a "to" says where the thing is taken, and then its "from" stays too.
+- Leave turns only if it has no object, or its object is a place that the program knows, such as a
+  park, playground, school, house or room. In "was left by Mia", what was left counts as its object.
+- Neither word turns in "inside out" or "upside down", or in any form of line up, grow up, shut up,
+  cheer up, trip up, trip over, calm down, slow down or knock down, even with an object between them
+  or after them. So "knocked the ball down the road" stays.
 - After "was" or "got", "shut", "scared", "lost" and "broken" are qualities unless "by" follows, so
   "was shut" becomes "was open", and "was broken" has no opposite.
 - A word has no opposite in a set phrase, such as "a few", "last night", "looked after" or "going to
   rain". Nor has "woke up" with an object, or "took off" without one. "Lost" becomes "won" if it has
-  no object or a game is lost, and otherwise "found".
+  no object or a game is lost, and then the "to" before the winner becomes "against". Otherwise it
+  becomes "found".
 - Opposites include verbs, adverbs and a few nouns. Names never change, and nor do boy and girl.
   Words in speech turn, but nobody in speech changes places.
 - Reversing time reverses the order of events, and doesn't change the tense.
@@ -75,5 +86,7 @@
 - A line with a control character or bad UTF-8 is refused, and the game goes on.
 - `undo` takes back the last line that wrote, swung, went home or started again. A `home` that was
   typed at home doesn't count.
-- The heading of a turned story lists the swings in force, in the order that they were last taken.
+- The heading of a turned story lists the swings in force, in the order that they were last taken,
+  so going over twice may change the heading, and the way home.
+- A sentence that's left unturned because it's doubtful gets no mark.
 - Leaving, by `quit` or the end of the input, swings home first.

@@ -53,6 +53,13 @@ as it is: "Tom has broken toys" may say what he has or what he has done, so "bro
 Where it doesn't settle where the doer or the receiver ends, as in "Mia ate the cake she made", they
 stay in their places. Sentences that are run together with no full stops turn badly.
 
+An initial is part of a name if it comes straight after one, as in "Sam B.", or begins the sentence,
+as in "J. Smith chased Mia". Any other letter and dot ends the sentence, since "Mia pushed J. Smith."
+can't be told from "We picked B. Tom laughed." An initial ends it too if a capital follows and there
+has been a verb, so "Mia pushed Sam B. Smith." is two sentences. Capitals are the only clue to a
+name that the program doesn't know, so it misreads "sam B.", and can't tell that "Sam Smith" is one
+person in "At Christmas Sam Smith ran".
+
 ## What's proved
 The program reads each sentence into who did what to whom, swings the story in that form, and puts
 it back into words. The proofs cover the swings, the commands' effects and the lines of each reply.
@@ -93,11 +100,13 @@ They hold for every reply that's given, and don't show that the program can't cr
 - Telling which command a line is, splitting a line into sentences without changing them, and
   printing the replies.
 - Reading English, and putting a turned story back into words with the right pronouns, verbs and
-  articles. So it's only tested that a turned sentence's line has that sentence's words in it.
+  articles. So it's only tested that a turned sentence's line has that sentence's words in it, that
+  a name is read as one piece, and that a shouted word keeps its capitals.
 
 The tests compare whole games, with `undo` and `new`, against a plain model. They swing jumbles of
 words to see that none is lost, read turned stories afresh to check their pronouns, and run 10,000
 sentences through the built program. They also try words in sentences that settle their use, each
 verb of giving and taking in every form, each kind of verb with each kind of doer, and long doers
 and receivers with awkward verbs between them. Others cross questions with doers, join events in
-every way, and compare contractions with their long forms.
+every way, and compare contractions with their long forms, names that have initials with plain ones,
+and shouted sentences with quiet ones.
