@@ -29,9 +29,9 @@
   its object. "Mia's" stays wherever she could own what follows.
 - The dot of "Mr.", "St.", "p.m." or "etc." is part of its word. Where it's a full stop too, the
   sentence has to have a verb, and the next has to begin with a capital.
-- An initial is a capital letter and a dot, straight after a name or at the start of a sentence. It's
-  part of that name, and its dot does for a full stop. It ends a sentence when the dot of "p.m."
-  would, except before a shouted verb such as "LOVES". A day of the week takes no initial.
+- An initial is a capital letter and a dot, straight after a name or at the start of a sentence.
+  It's part of that name, and its dot does for a full stop. It ends a sentence when the dot of
+  "p.m." would, except before a shouted verb such as "LOVES". A day of the week takes no initial.
 - A verb, helper or pronoun that was typed all in capitals keeps them in any place or form, and both
   halves of "SHE'S" do. A lone "I" or "A" isn't a shout. A name that takes a pronoun's place is
   spelled as it was first typed, even in a shouted sentence, though "mia" gets its capital.

@@ -54,11 +54,11 @@ Where it doesn't settle where the doer or the receiver ends, as in "Mia ate the 
 stay in their places. Sentences that are run together with no full stops turn badly.
 
 An initial is part of a name if it comes straight after one, as in "Sam B.", or begins the sentence,
-as in "J. Smith chased Mia". Any other letter and dot ends the sentence, since "Mia pushed J. Smith."
-can't be told from "We picked B. Tom laughed." An initial ends it too if a capital follows and there
-has been a verb, so "Mia pushed Sam B. Smith." is two sentences. Capitals are the only clue to a
-name that the program doesn't know, so it misreads "sam B.", and can't tell that "Sam Smith" is one
-person in "At Christmas Sam Smith ran".
+as in "J. Smith chased Mia". Any other letter and dot ends the sentence, since "Mia pushed J.
+Smith." can't be told from "We picked B. Tom laughed." An initial ends it too if a capital follows
+and there has been a verb, so "Mia pushed Sam B. Smith." is two sentences. Capitals are the only
+clue to a name that the program doesn't know, so it misreads "sam B.", and can't tell that "Sam
+Smith" is one person in "At Christmas Sam Smith ran".
 
 ## What's proved
 The program reads each sentence into who did what to whom, swings the story in that form, and puts
