@@ -1,14 +1,12 @@
 # Notes
 
 ## Open questions about the spec
-1. Should take turn in "Dad took me home" or "Dad took me to see the ducks"? No "to" says where, so
-   it becomes "gave me home". It could be left alone whenever what's taken is a person.
-2. Should other shouted words keep their capitals? In a sentence that isn't all capitals, "TOM"
-   becomes "Tom" unless it takes a pronoun's place, and "THE" and the "AND" between two events go
-   quiet.
+1. Should take stay for an animal too? It's only left alone for a person, so "Dad took the dog home"
+   still becomes "gave the dog home".
 
 ## Rules that must always hold
-1. Going over the same way twice gives me the same story exactly, even with other swings in between.
+1. Going over the same way twice gives me the same story exactly, even with other swings in between,
+   and whatever I've taught.
 2. What I add while upside down comes home through every swing I took, with the same repairs, and
    in the correct order. A sentence goes at the end of the story as I see it, so those written while
    time runs backwards come home at the start, newest first.
@@ -19,6 +17,9 @@
    quality only into a quality. The doer and the receiver each move whole, a name with its capitals,
    and the verb stays between them.
 6. No swing cuts a name in two, or takes a shouted verb's capitals away.
+7. It makes no difference when I teach. In every world, my story is just as if the lessons now in
+   force, and no others, had been given before its first sentence.
+8. A taught word turns only where it's used as that kind, and the story still reads properly.
 
 ## Other rules
 - In the world where it was written, a sentence is shown just as it was typed, mistakes and all. The
@@ -35,6 +36,8 @@
 - A verb, helper or pronoun that was typed all in capitals keeps them in any place or form, and both
   halves of "SHE'S" do. A lone "I" or "A" isn't a shout. A name that takes a pronoun's place is
   spelled as it was first typed, even in a shouted sentence, though "mia" gets its capital.
+  Otherwise, in a sentence that isn't all capitals, "TOM" becomes "Tom", and "THE" and the "AND"
+  between two events go quiet.
 - The writer's verb says whether "the sheep", or a noun that the program doesn't know, is one or
   many. After any other noun, a verb that doesn't agree is mended.
 - A tag such as "didn't he?" follows the doer, and says "they" if the doer's pronoun isn't known.
@@ -54,7 +57,8 @@
   as in "sold Tom a ticket to the zoo", "to eat", "at playtime" and "at the park".
 - Give and throw don't turn when they have two objects, or are passive and have one. An object in
   front counts, as in "What did Mia give Tom?" Buy and sell still turn.
-- Take doesn't turn when a "to" says where the thing is taken, and then its "from" stays too.
+- Take doesn't turn when what's taken is a person, or a "to" says where the thing is taken, and then
+  its "from" stays too.
 - Leave turns only if it has no object, or its object is a place that the program knows, such as a
   park, playground, school, house or room. In "was left by Mia", what was left counts as its object.
 - Neither word turns in "inside out" or "upside down", or in any form of line up, grow up, shut up,
@@ -66,8 +70,8 @@
   rain". Nor has "woke up" with an object, or "took off" without one. "Lost" becomes "won" if it has
   no object or a game is lost, and then the "to" before the winner becomes "against". Otherwise it
   becomes "found".
-- Opposites include verbs, adverbs and a few nouns. Names never change, and nor do boy and girl.
-  Words in speech turn, but nobody in speech changes places.
+- Opposites include verbs, adverbs and a few nouns. Names never change, and nor do boy and girl
+  unless they're taught. Words in speech turn, but nobody in speech changes places.
 - Reversing time reverses the order of events, and doesn't change the tense.
 - Time also exchanges first and finally, before and after, morning and evening and the like. The
   events inside one sentence change places, unless it's a question, has an "if" or "unless"
@@ -81,12 +85,29 @@
 - "Himself" is the doer, unless it only fits someone after the verb, as in "Mia told Tom to wash
   himself". Nobody changes places in "Mia herself hugged Tom".
 - Commands ignore capitals and a final . or !, and a swing may start with `swing` or `go`. Any other
-  single word is taken for a mistyped command unless it ends with . ! or ?.
+  single word is taken for a mistyped command unless it ends with . ! or ?. So is any other line
+  whose first word is teach, keep or forget, unless it ends as a sentence does.
 - A line with only dots or exclamation marks is ignored.
 - A line with a control character or bad UTF-8 is refused, and the game goes on.
-- `undo` takes back the last line that wrote, swung, went home or started again. A `home` that was
-  typed at home doesn't count.
+- `undo` takes back the last line that wrote, swung, went home, started again, taught, kept or
+  forgot. A `home` that was typed at home doesn't count, and nor does a refused lesson or a `forget`
+  with no lesson.
 - The heading of a turned story lists the swings in force, in the order that they were last taken,
   so going over twice may change the heading, and the way home.
 - A sentence that's left unturned because it's doubtful gets no mark.
 - Leaving, by `quit` or the end of the input, swings home first.
+- A word has at most one lesson of each kind. A new lesson replaces, whole, any of its kind that has
+  either word, and `forget` drops the whole lesson. `new` keeps the lessons.
+- A lesson overrules the usual opposites of its own words only, so after `teach adjective old new`,
+  young still becomes old. It covers each form of a verb, and a noun's plural and "'s".
+- A word that the program had never met is read like any other of its kind once it's taught, under
+  every swing.
+- When a noun turns into one that's only for a he or only for a she, its pronouns follow. Otherwise
+  they stay, so with boy and cat taught, "A boy lost his hat" becomes "A cat found his hat".
+- "To", "from" and "at" change only when the verb turns into the opposite that it has without
+  lessons.
+- Lessons don't touch a name, a set phrase, a pair that turns as a whole such as "took off", or a
+  use that these notes leave alone, such as "gave Tom a hug".
+- A lesson is refused if both its words are the same, or if a word has anything but letters, is one
+  that backwards turns, is a helper, or is only ever an article, pronoun, number, preposition or
+  joining word. So is a verb that's another form of a known verb, or the plural of a known noun.
