@@ -46,8 +46,16 @@ pub fn read(typed: Typed, earlier: [Sentence], edit characters: List<Character>)
     or tag is not none
     or (verbs.is_helper(key_at(body, 0)) and key_at(body, 0) is not "do" | "don't" | "have")
     or any at in 0..body.size { questions.question_at(body, at) is not none }
-  var reader = Reader { tokens: body, unquoted, scene: Scene.after(earlier), is_question }
-  reader.read_clauses(edit characters, edit sentence)
+  var reader = Reader {
+    tokens: body,
+    unquoted,
+    characters: replace(edit characters, []),
+    scene: Scene.after(earlier),
+    is_question,
+  }
+
+  reader.read_clauses(edit sentence)
+  characters = take reader.characters
   if tag is some(found) and edit sentence.clauses.last() is some(clause) {
     add_tag(edit clause, found, tag_tokens, edit characters)
   }
@@ -98,6 +106,7 @@ fn is_spoken_word(token: Token) -> Bool {
 type Reader {
   tokens: List<Token>,
   unquoted: List<Token>,  // the same, for looking inside speech
+  characters: List<Character>,
   scene: Scene,
   is_question: Bool,
   at: Int = 0,
@@ -113,9 +122,9 @@ type Reader {
 
 fn Reader.key(self, ahead: Int = 0) -> Str { key_at(@tokens, @at + ahead) }
 
-fn Reader.read_clauses(edit self, edit characters: List<Character>, edit sentence: Sentence) {
+fn Reader.read_clauses(edit self, edit sentence: Sentence) {
   @scene.begin_event()
-  @read_doer(edit characters)
+  @read_doer()
   is_plain = not @is_question and not @tokens[..@at].any(token => token.is_spoken)
   if is_plain and @clause.pieces.find(:doer) is some(place) {
     rest = @clause.pieces.split_off(place)
@@ -131,11 +140,11 @@ fn Reader.read_clauses(edit self, edit characters: List<Character>, edit sentenc
     before = links.Before {
       verb: @verb,
       helped_form: @helped_form,
-      doer: doer.map(who => characters[who].traits),
+      doer: doer.map(who => @characters[who].traits),
     }
 
     if links.link_at(@tokens, @at, before) is not some((link, end)) {
-      @read_after_verb(edit characters)
+      @read_after_verb()
       continue
     }
 
@@ -148,7 +157,7 @@ fn Reader.read_clauses(edit self, edit characters: List<Character>, edit sentenc
       @set_doer(Phrase.pronoun_for(who, :pronoun, is_shouted))
       @read_verbs()
     } else {
-      @read_doer(edit characters)
+      @read_doer()
     }
   }
 
@@ -163,7 +172,7 @@ fn Reader.finish_clause(edit self) -> Clause {
 }
 
 // Reads as far as the verbs that follow the doer, or to the end if there's none.
-fn Reader.read_doer(edit self, edit characters: List<Character>) {
+fn Reader.read_doer(edit self) {
   start = @at
   @is_doer_whole = true
   while @at < @tokens.size {
@@ -181,10 +190,10 @@ fn Reader.read_doer(edit self, edit characters: List<Character>) {
 
     if questions.question_at(@tokens, @at) is some(question) {
       while @at < question.helper_at { @take_word() }
-      return @read_verb_and_doer(edit characters, question.doer)
+      return @read_verb_and_doer(question.doer)
     }
 
-    if @speaker_after_verb() is some(found) { return @read_verb_and_doer(edit characters, found) }
+    if @speaker_after_verb() is some(found) { return @read_verb_and_doer(found) }
 
     // As in "to Tom" and "Let Tom go".
     is_object = (class(@key(-1)) is :preposition
@@ -192,12 +201,12 @@ fn Reader.read_doer(edit self, edit characters: List<Character>) {
       or (@at > start and @key(-1) != "" and @tokens[@at - 1].usage is :verb(:base))
     if not is_object and phrases.doer_at(@tokens, @at, is_eager: true) is some(found) {
       @is_doer_whole = edges.is_whole_doer(@tokens, start, @at, found)
-      @take_doer(edit characters, found, verb_at: phrases.skip_adverbs(@tokens, found.end))
+      @take_doer(found, verb_at: phrases.skip_adverbs(@tokens, found.end))
       return @read_verbs()
     }
 
     if phrases.phrase_at(@tokens, @at, :object) is some(found) {
-      @take_bystander(edit characters, found)
+      @take_bystander(found)
     } else {
       @take_word()
     }
@@ -205,10 +214,10 @@ fn Reader.read_doer(edit self, edit characters: List<Character>) {
 }
 
 // The doer comes second in "Does the dog like cats?" and in `"Stop!" said Mia.`
-fn Reader.read_verb_and_doer(edit self, edit characters: List<Character>, doer: Found) {
+fn Reader.read_verb_and_doer(edit self, doer: Found) {
   @take_first_verb()
   @is_doer_whole = not edges.is_counted_later(@tokens, doer)
-  @take_doer(edit characters, doer, verb_at: @at - 1)
+  @take_doer(doer, verb_at: @at - 1)
   @read_helped_verbs()
 }
 
@@ -245,7 +254,7 @@ fn Reader.read_helped_verbs(edit self) {
   }
 }
 
-fn Reader.read_after_verb(edit self, edit characters: List<Character>) {
+fn Reader.read_after_verb(edit self) {
   if @key() == "to" and @is_infinitive() {
     @take_word()
     @take_verb(:base)
@@ -258,10 +267,10 @@ fn Reader.read_after_verb(edit self, edit characters: List<Character>) {
     }
 
     if is_receiver and @is_doer_whole and not @is_receiver_torn {
-      @clause.receiver = @meet_object(edit characters, found, :receiver)
+      @clause.receiver = @meet_object(found, :receiver)
       @clause.pieces.push(:receiver)
     } else {
-      @take_bystander(edit characters, found)
+      @take_bystander(found)
     }
   } else {
     @take_word()
@@ -327,9 +336,9 @@ fn Reader.is_receiver(self, found: Found) -> Bool {
   not is_passed_on
 }
 
-fn Reader.take_doer(edit self, edit characters: List<Character>, found: Found, verb_at: Int) {
+fn Reader.take_doer(edit self, found: Found, verb_at: Int) {
   numbered = phrases.numbered_by(key_at(@tokens, verb_at), found)
-  doer = cast.meet(edit characters, @scene, numbered, :doer)
+  doer = cast.meet(edit @characters, @scene, numbered, :doer)
   @set_doer(doer)
   @at = found.end
 }
@@ -340,9 +349,9 @@ fn Reader.set_doer(edit self, take doer: Phrase) {
   @clause.pieces.push(:doer)
 }
 
-fn Reader.take_bystander(edit self, edit characters: List<Character>, found: Found) {
+fn Reader.take_bystander(edit self, found: Found) {
   case: Case = if @key() is "i" | "he" | "she" | "we" | "they" { :subject } else { :object }
-  phrase = @meet_object(edit characters, found, :bystander)
+  phrase = @meet_object(found, :bystander)
   is_pronoun = case is :object and phrase.nouns is [only] and only.words.is_empty()
   @clause.pieces.push(
     if is_pronoun and phrase.who == @clause.doer?.who {
@@ -355,13 +364,8 @@ fn Reader.take_bystander(edit self, edit characters: List<Character>, found: Fou
   )
 }
 
-fn Reader.meet_object(
-  edit self,
-  edit characters: List<Character>,
-  found: Found,
-  role: Role,
-) -> Phrase {
-  phrase = cast.meet(edit characters, @scene, found, role)
+fn Reader.meet_object(edit self, found: Found, role: Role) -> Phrase {
+  phrase = cast.meet(edit @characters, @scene, found, role)
   @scene.add(phrase)
   @at = found.end
   phrase
