@@ -41,6 +41,45 @@ pub fn meet(edit cast: List<Character>, scene: Scene, found: Found, role: Role) 
   Phrase { who: if members is [only] { only } else { group(edit cast, members) }, nouns }
 }
 
+// Whether a phrase would stand for a person, or for a group with one in it. Nobody joins the cast.
+pub fn has_person(cast: [Character], scene: Scene, found: Found) -> Bool {
+  var is_in_tail = false
+  for mention in found.mentions.filter(each => each.joint is not :owns) {
+    meant = if mention.form is :pronoun and mention.traits.pronoun is some(pronoun) {
+      scene.meaning(cast, pronoun, [], :receiver)
+    } else if mention.name is not none and find(cast, mention, none) is some(who) {
+      [who]
+    } else {
+      []
+    }
+
+    is_someone = if meant.is_empty() {
+      is_person_called(mention.traits, mention.description)
+    } else {
+      meant.any(who => is_person(cast, who))
+    }
+
+    if is_someone and not is_in_tail { return true }
+    is_in_tail = mention.joint is :preposition(_)
+  }
+
+  false
+}
+
+pub fn is_person(cast: [Character], who: Who) -> Bool {
+  ([who] + cast[who].members).any(
+    each => is_person_called(cast[each].traits, cast[each].description)
+  )
+}
+
+// "Everyone" is, and "everything" isn't.
+fn is_person_called(traits: Traits, description: [Word]) -> Bool {
+  traits.kind is :person
+    or (traits.kind is :anyone
+      and description.last() is some(noun)
+      and not noun.text.lower_ascii().ends_with("thing"))
+}
+
 // Where "the large dog" has turned into "the small dog", a "small" that's written for it has to
 // come home as "large" too.
 fn as_known(written: [Word], character: Character) -> List<Word> {

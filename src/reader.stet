@@ -5,6 +5,7 @@ import ./edges
 import ./idioms
 import ./links
 import ./nouns
+import ./objects
 import ./openers
 import ./particles { Particle }
 import ./phrases { Found }
@@ -414,6 +415,7 @@ fn Reader.verb_twin(edit self, form: verbs.Form) -> Twin? {
     return Twin { text: verbs.conjugate("win", form), way: :opposites }
   }
 
+  if @takes_person() { @unquoted[@at].is_in_idiom = true }
   own_twin = verbs.twin(try verbs.base_of(@tokens[@at].key), form)
   var twin = own_twin
   if particles.of_verb(@unquoted, @at, form) is some(particle) {
@@ -421,7 +423,7 @@ fn Reader.verb_twin(edit self, form: verbs.Form) -> Twin? {
     twin = particle.verb_twin
   }
 
-  if @tokens[@at].is_in_idiom { return none }
+  if @unquoted[@at].is_in_idiom { return none }
 
   // "Took off" becomes "put on", which has no use for a "to".
   if twin == own_twin {
@@ -430,6 +432,31 @@ fn Reader.verb_twin(edit self, form: verbs.Form) -> Twin? {
 
   twin
 }
+
+// Nobody "gives me home". It's not among the idioms, since only the cast knows who "them" is.
+fn Reader.takes_person(self) -> Bool {
+  if verbs.base_of(@tokens[@at].key) != "take" { return false }
+  is_spoken = @tokens[@at].is_spoken
+  if objects.is_passive(@unquoted, @at)
+      and not is_spoken
+      and @clause.objects().is_empty()
+      and @clause.doer is some(doer) {
+    return cast.is_person(@characters, doer.who)
+  }
+
+  found = transfers.what_is_taken(@unquoted, @at) else return false
+
+  // The sweets of "I saw some sweets and took them" aren't in the cast if that's said aloud.
+  if is_spoken
+      and key_at(@unquoted, @at + 1) == "them"
+      and @unquoted[..@at].last_where(is_plural_noun) is some(noun) {
+    return nouns.traits_of_noun(noun.key).kind is :person
+  }
+
+  cast.has_person(@characters, @scene, found)
+}
+
+fn is_plural_noun(token: Token) -> Bool { token.usage is :noun and nouns.is_plural(token.key) }
 
 fn Reader.take_word(edit self) {
   token = @tokens[@at]

@@ -1,5 +1,6 @@
 // Verbs that move a thing or a victory between two people, and the "to" or "from" that has to turn
 // with them.
+import ./edges
 import ./links
 import ./nouns
 import ./objects
@@ -93,6 +94,39 @@ pub fn cannot_turn(sentence: [Token], at: Int) -> Bool {
     some("take") => says_where_to(sentence, at)
     else => false
   }
+}
+
+// The phrase for whatever this "take" takes, wherever it stands.
+pub fn what_is_taken(sentence: [Token], verb_at: Int) -> Found? {
+  if objects.is_passive(sentence, verb_at) {
+    subject = try sentence[..verb_at].find_last_where(token => token.usage is :noun | :name)
+    return phrases.phrase_at(sentence, subject, :object)
+  }
+
+  // As in "took away the baby" and "took one of the boys".
+  var at = verb_at + 1
+  while key_at(sentence, at) is "away" | "back" | "home" | "off" | "out" { at += 1 }
+  if edges.is_amount(key_at(sentence, at)) and key_at(sentence, at + 1) == "of" { at += 2 }
+  found = phrases.phrase_at(sentence, at, :object) else {
+    front = try objects.in_front(sentence, verb_at)
+    if key_at(sentence, front) is "who" | "whom" {
+      traits = phrases.traits_of(:they)
+      return Found { mentions: [Mention { form: :bare, traits }], end: front + 1, traits }
+    }
+
+    is_asked = key_at(sentence, front) is "which" | "what" | "whose"
+    return phrases.phrase_at(sentence, if is_asked { front + 1 } else { front }, :object)
+  }
+
+  // It's the drink in "took Tom a drink", but Tom in "took Tom ashore".
+  second = phrases.phrase_at(sentence, found.end, :object) else return found
+  is_thing =
+    second.mentions[0].form is not :bare or nouns.is_known(key_at(sentence, second.end - 1))
+  is_brought = is_thing
+    and found.traits.kind is not :thing
+    and is_handed_over(sentence, found.end, is_gift: false)
+    and not links.starts_clause(sentence, found.end)
+  if is_brought { second } else { found }
 }
 
 fn says_where_to(sentence: [Token], verb_at: Int) -> Bool {

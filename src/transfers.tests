@@ -274,6 +274,47 @@ test "whatever is taken anywhere stays taken, and so does where it came from" {
   expect_turn(typed, typed)
 }
 
+test "take doesn't turn when what's taken is a person" {
+  person =
+    each("me", "her", "us", "them", "Tom", "the baby", "his sister", "someone", "Tom and a dog")
+  for event in ["_ # home", "_ # swimming", "_ # from Zoe", "_ # out", "_ # off"] {
+    expect_in_frames(event.replace("#", person), "take", "take")
+  }
+}
+
+test "the person may stand anywhere" {
+  typed = each(
+    "Dad took me to see the ducks.",
+    "Dad took Tom ashore.",
+    "Dad took away the baby.",
+    "Dad took one of the boys.",
+    "Tom was taken home.",
+    "The girl with the hat got taken home.",
+    `"Tom was taken home," said Mia.`,
+    "Who did Dad take?",
+    "Which boy did Dad take?",
+    "Zoe saw the boy that Dad took.",
+    "The boys hid. Dad took them home.",
+  )
+  expect_turn(typed, typed)
+}
+
+test "a person who isn't what's taken lets take turn" {
+  typed = each(
+    "Mia took Tom's hat.",
+    "Mia took her hat.",
+    "Mia took a photo of Tom.",
+    "Mia took Tom a drink.",
+    "Mia took something.",
+    "Mia saw some sweets. She took them.",
+    "Mia saw a dog called Rex. She took Rex.",
+    `"I saw some sweets and took them," said Mia.`,
+    "The photo of Tom was taken.",
+    "Mia saw a hat that was taken.",
+  )
+  expect_turn(typed, typed.replace("took", "gave").replace("taken", "given"))
+}
+
 test "a to that doesn't say where lets take turn" {
   tail = each(" to annoy him", " to hand to Zoe", " next to Zoe", " on the way to hospital")
   expect_turn("Mia took a hat from Tom{tail}.", "Mia gave a hat to Tom{tail}.")
