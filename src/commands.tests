@@ -22,6 +22,13 @@ test "so does every other command" {
     ("swing home", Command.move(:go_home)),
     ("new", Command.move(:start_again)),
     ("story", Command.show),
+    ("lessons", Command.list_lessons),
+    (
+      "teach verb sing hum",
+      Command.move(:teach(:learn(Lesson { kind: :verb, word: "sing", opposite: "hum" }))),
+    ),
+    ("keep adverb well", Command.move(:teach(:learn(Lesson { kind: :adverb, word: "well" })))),
+    ("forget noun cat", Command.move(:teach(:forget(:noun, "cat")))),
     ("undo", Command.undo),
     ("help", Command.help),
     ("?", Command.help),
@@ -37,4 +44,19 @@ test "a sentence that only has a command's word in it goes in the story" {
   line =
     each("Time flies", "We go home.", "New shoes!", "Swing high!", "Go away", "Home?", "Help me!")
   expect parse(line) == :move(:write(line))
+}
+
+test "any other line that begins as a lesson does is mistyped, unless it ends as a sentence does" {
+  line = each(
+    "teach cat dog",
+    `teach "cat" "dog"`,
+    "teach verb tickle",
+    "keep verb take give",
+    "forget like",
+    "Keep off the grass",
+    "keep",
+  )
+  expect parse(line) == :unknown
+  sentence = line + each(".", "!", "?", `!"`)
+  expect parse(sentence) == :move(:write(sentence))
 }

@@ -2,6 +2,7 @@
 part promises
 
 import ./commands { Command, Move }
+import ./lessons { Lesson }
 import ./story { Story, Turns, Way }
 import ./swing
 import ./teller
@@ -39,7 +40,11 @@ fn help() -> List<Text> {
     "  sideways    things turn into their opposites",
     "  backwards   time runs the other way",
     "  home        swing all the way back, with everything you added",
-    "You can also type story, undo, new, help or quit.",
+    "Teach me your own opposites, for a noun, verb, adjective or adverb.",
+    "  teach noun cat dog   each turns into the other",
+    "  keep verb take       it stays as it is",
+    "  forget noun cat      back to what I knew before",
+    "You can also type story, lessons, undo, new, help or quit.",
     "",
   ]
 }
@@ -64,15 +69,13 @@ pub fn Game.reply(edit self, bytes: [u8]) -> List<Text> {
     @history == (old @history)[..max((old @history).size - 1, 1)]
   }
 
-  // Any move can be undone, apart from going home when already there.
+  // Any move can be undone, apart from one that's idle.
   claim if command_in(bytes) is some(:move(move)) {
-    leads_to(old @trip, move, @trip)
-      and @history
-        == if move is :go_home and (old @trip).is_home() {
-          old @history
-        } else {
-          old @history + [@trip]
-        }
+    if is_idle(old @trip, move) {
+      @history == old @history
+    } else {
+      leads_to(old @trip, move, @trip) and @history == old @history + [@trip]
+    }
   }
 
   // No other line changes anything, and only quit ends the game.
@@ -83,6 +86,7 @@ pub fn Game.reply(edit self, bytes: [u8]) -> List<Text> {
   match command {
     :move(move) => @make(move)
     :show => page(@trip)
+    :list_lessons => lesson_list(@trip.lessons)
     :undo => @undo()
     :help => help()
     :quit => @leave()
@@ -113,7 +117,10 @@ pub fn Game.leave(edit self) -> List<Text> {
 fn Game.make(edit self, move: Move) -> List<Text> {
   claim if move is :go_home | :swing(_) { result.ends_with(page(@trip)) }
 
-  if move is :go_home and @trip.is_home() { return page(@trip) }
+  if is_idle(@trip, move) {
+    return if move is :go_home { page(@trip) } else { ["I have no lesson for that word."] }
+  }
+
   var worlds = List<Text>()
   play(edit @trip, move, (trip, way) => worlds += [announce(trip, way)] + page(trip))
 
@@ -121,6 +128,7 @@ fn Game.make(edit self, move: Move) -> List<Text> {
   prove if move is :go_home | :swing(_) { @trip != old @trip }
   prove @trip == old @trip or move is :write(_) | :start_again or worlds.ends_with(page(@trip))
   @moves.push(move)
+  if move is :teach(change) { @trip = replay(lessons.after(@trip.lessons, change), @moves) }
   @history = proof_only(@history + [@trip])
   match move {
     :write(_) => {
@@ -133,6 +141,17 @@ fn Game.make(edit self, move: Move) -> List<Text> {
     }
     :swing(_) | :go_home => worlds
     :start_again => ["A new afternoon begins. (Type undo if you want the old one back.)"]
+    :teach(:learn(_)) => ["Learned."] + page(@trip)
+    :teach(:forget(_, _)) => ["Forgotten."] + page(@trip)
+  }
+}
+
+// Whether there's nothing for the move to do, and so nothing to undo.
+fn is_idle(trip: Trip, move: Move) -> Bool {
+  match move {
+    :go_home => trip.is_home()
+    :teach(:forget(kind, word)) => not trip.lessons.any(lesson => lesson.has(kind, word))
+    :write(_) | :swing(_) | :start_again | :teach(:learn(_)) => false
   }
 }
 
@@ -144,14 +163,24 @@ fn Game.undo(edit self) -> List<Text> {
 
   if @moves.pop() is none { return ["There's nothing to undo."] }
   @history = proof_only(@history[..@moves.size + 1])
-  @trip = Trip.new()
-  for at, move in @moves {
-    invariant @trip == @history[at]
-
-    play(edit @trip, move, (_, _) => {})
+  var taught = List<Lesson>()
+  for move in @moves {
+    if move is :teach(change) { taught = lessons.after(taught, change) }
   }
 
+  @trip = replay(taught, @moves)
   ["Undone."] + page(@trip)
+}
+
+// Plays the latest afternoon again, as if these lessons had been given before its first sentence.
+fn replay(taught: [Lesson], moves: [Move]) -> Trip {
+  var trip = Trip.new(taught)
+  start = moves.find_last_where(move => move is :start_again) else 0
+  for move in moves[start..] {
+    play(edit trip, move, (_, _) => {})
+  }
+
+  trip
 }
 
 // Makes a move, for the first time or again. Going home takes one swing at a time.
@@ -170,7 +199,8 @@ fn play(edit trip: Trip, move: Move, after_each_swing: fn(Trip, Way)) {
 
       after_each_swing(trip, way)
     }
-    :start_again => trip = Trip.new()
+    :start_again => trip = Trip.new(trip.lessons)
+    :teach(_) => {}  // A trip has all its lessons from the start.
   }
 }
 
@@ -189,6 +219,7 @@ spec fn leads_to(before: Trip, move: Move, after: Trip) -> Bool {
         }
     :go_home => after.story == afternoon(before.story) and after.path.is_empty()
     :start_again => is_new(after)
+    :teach(change) => after.lessons == lessons.after(before.lessons, change)
   }
 }
 
@@ -215,6 +246,11 @@ table effect(way: Way, is_turned: Bool) -> Str {
   :opposites | false => "The opposites turn back."
   :time      | true  => "Time runs the other way."
   :time      | false => "Time runs the right way again."
+}
+
+fn lesson_list(taught: [Lesson]) -> List<Text> {
+  if taught.is_empty() { return ["There are no lessons yet."] }
+  ["Your lessons:"] + taught.map(lesson => "    " + lesson.command()) + [""]
 }
 
 fn page(trip: Trip) -> List<Text> {

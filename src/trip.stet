@@ -1,10 +1,12 @@
 // A story on its way through the turned worlds, and the way back home.
+import ./lessons { Lesson }
 import ./reader
 import ./story { Sentence, Story, Turns, Way }
 import ./swing
 import ./tokens { Typed }
 
 pub type Trip {
+  pub readonly lessons: List<Lesson>,  // every sentence is read with the same ones
   pub readonly story: Story = Story {},
   pub readonly path: List<Way> = [],  // the swings that haven't been undone, oldest first
 }
@@ -12,7 +14,7 @@ pub type Trip {
     @path.count(each => each == way) == if @story.world.has(way) { 1 } else { 0 }
   }
 
-pub fn Trip.new() -> Trip { Trip {} }
+pub fn Trip.new(take lessons: List<Lesson> = []) -> Trip { Trip { lessons } }
 
 pub fn Trip.is_home(self) -> Bool {
   claim result == (@story.world == Turns {})
