@@ -3,6 +3,7 @@ part promises
 
 import ./commands { Command, Move }
 import ./lessons { Lesson }
+import ./refusals
 import ./story { Story, Turns, Way }
 import ./swing
 import ./teller
@@ -118,7 +119,11 @@ fn Game.make(edit self, move: Move) -> List<Text> {
   claim if move is :go_home | :swing(_) { result.ends_with(page(@trip)) }
 
   if is_idle(@trip, move) {
-    return if move is :go_home { page(@trip) } else { ["I have no lesson for that word."] }
+    return match move {
+      :teach(:learn(_)) => ["I can't learn that. Try plain words, like run, cat or big."]
+      :teach(:forget(_, _)) => ["I have no lesson for that word."]
+      else => page(@trip)
+    }
   }
 
   var worlds = List<Text>()
@@ -151,7 +156,8 @@ fn is_idle(trip: Trip, move: Move) -> Bool {
   match move {
     :go_home => trip.is_home()
     :teach(:forget(kind, word)) => not trip.lessons.any(lesson => lesson.has(kind, word))
-    :write(_) | :swing(_) | :start_again | :teach(:learn(_)) => false
+    :teach(:learn(lesson)) => not refusals.can_learn(lesson)
+    :write(_) | :swing(_) | :start_again => false
   }
 }
 

@@ -9,6 +9,10 @@ pub fn Lesson.has(self, kind: Kind, word: Str) -> Bool {
   @kind == kind and (@word == word or @opposite == word)
 }
 
+pub fn Lesson.words(self) -> List<Text> {
+  if @opposite is some(opposite) { [@word, opposite] } else { [@word] }
+}
+
 // As it would be typed.
 pub fn Lesson.command(self) -> Text {
   opposite = @opposite else return "keep {@kind.name} {@word}"

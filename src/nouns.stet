@@ -123,6 +123,13 @@ fn known_kind(key: Str) -> Kind? {
 
 pub fn is_known(key: Str) -> Bool { known_kind(key) is not none }
 
+pub fn is_known_plural(key: Str) -> Bool {
+  is_plural(key)
+    and [singular(key), copy key.trim_suffix("s")].any(
+      one => one != key and (is_known(one) or is_place(one))
+    )
+}
+
 // Whether it's somewhere that can be entered.
 pub fn is_place(key: Str) -> Bool { venues.has(singular(key)) or other_places.has(singular(key)) }
 

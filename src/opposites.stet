@@ -57,7 +57,7 @@ pub const nouns = pairs("""
   everyone/nobody everybody/nobody everything/nothing
   """)
 
-const times = pairs("""
+pub const times = pairs("""
   before/after earlier/later first/last morning/evening beginning/end sunrise/sunset dawn/dusk
   """)
 
