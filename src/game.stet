@@ -7,8 +7,8 @@ import ./refusals
 import ./story { Story, Turns, Way }
 import ./swing
 import ./teller
-import ./tokens
-import ./trip { Trip, afternoon, is_written }
+import ./trip { Trip, afternoon, is_written, sentences_of }
+import ./vocabulary { Taught, Vocabulary }
 
 pub type Game {
   trip: Trip,
@@ -50,7 +50,7 @@ fn help() -> List<Text> {
   ]
 }
 
-pub fn Game.reply(edit self, bytes: [u8]) -> List<Text> {
+pub fn Game.reply(edit self, bytes: [u8]) -> List<Text> uses nothing {
   // Going home and leaving both end at the real afternoon.
   claim if command_in(bytes) is some(:move(:go_home) | :quit) {
     @trip.is_home() and @trip.story == afternoon(old @trip.story)
@@ -87,7 +87,7 @@ pub fn Game.reply(edit self, bytes: [u8]) -> List<Text> {
   match command {
     :move(move) => @make(move)
     :show => page(@trip)
-    :list_lessons => lesson_list(@trip.lessons)
+    :list_lessons => lesson_list(@trip.taught.lessons)
     :undo => @undo()
     :help => help()
     :quit => @leave()
@@ -133,7 +133,10 @@ fn Game.make(edit self, move: Move) -> List<Text> {
   prove if move is :go_home | :swing(_) { @trip != old @trip }
   prove @trip == old @trip or move is :write(_) | :start_again or worlds.ends_with(page(@trip))
   @moves.push(move)
-  if move is :teach(change) { @trip = replay(lessons.after(@trip.lessons, change), @moves) }
+  if move is :teach(change) {
+    @trip = replay(lessons.after(@trip.taught.lessons, change), @moves)
+  }
+
   @history = proof_only(@history + [@trip])
   match move {
     :write(_) => {
@@ -155,8 +158,8 @@ fn Game.make(edit self, move: Move) -> List<Text> {
 fn is_idle(trip: Trip, move: Move) -> Bool {
   match move {
     :go_home => trip.is_home()
-    :teach(:forget(kind, word)) => not trip.lessons.any(lesson => lesson.has(kind, word))
-    :teach(:learn(lesson)) => not refusals.can_learn(lesson)
+    :teach(:forget(kind, word)) => not trip.taught.lessons.any(lesson => lesson.has(kind, word))
+    :teach(:learn(lesson)) => with Taught = trip.taught { not refusals.can_learn(lesson) }
     :write(_) | :swing(_) | :start_again => false
   }
 }
@@ -180,7 +183,7 @@ fn Game.undo(edit self) -> List<Text> {
 
 // Plays the latest afternoon again, as if these lessons had been given before its first sentence.
 fn replay(taught: [Lesson], moves: [Move]) -> Trip {
-  var trip = Trip.new(taught)
+  var trip = Trip.new(Vocabulary.of(taught))
   start = moves.find_last_where(move => move is :start_again) else 0
   for move in moves[start..] {
     play(edit trip, move, (_, _) => {})
@@ -205,7 +208,7 @@ fn play(edit trip: Trip, move: Move, after_each_swing: fn(Trip, Way)) {
 
       after_each_swing(trip, way)
     }
-    :start_again => trip = Trip.new(trip.lessons)
+    :start_again => trip = Trip.new(trip.taught)
     :teach(_) => {}  // A trip has all its lessons from the start.
   }
 }
@@ -214,7 +217,7 @@ fn play(edit trip: Trip, move: Move, after_each_swing: fn(Trip, Way)) {
 spec fn leads_to(before: Trip, move: Move, after: Trip) -> Bool {
   match move {
     :write(line) => written(before, line) == after
-      and is_written(tokens.sentences(line), before.story, after.story)
+      and is_written(sentences_of(line, before.taught), before.story, after.story)
       and after.path == before.path
     :swing(way) => after.story == swing.over(before.story, way)
       and after.path
@@ -225,7 +228,7 @@ spec fn leads_to(before: Trip, move: Move, after: Trip) -> Bool {
         }
     :go_home => after.story == afternoon(before.story) and after.path.is_empty()
     :start_again => is_new(after)
-    :teach(change) => after.lessons == lessons.after(before.lessons, change)
+    :teach(change) => after.taught.lessons == lessons.after(before.taught.lessons, change)
   }
 }
 
@@ -260,9 +263,9 @@ fn lesson_list(taught: [Lesson]) -> List<Text> {
 }
 
 fn page(trip: Trip) -> List<Text> {
-  claim result.size > 0 and result[1..] == listing(trip.story)
+  claim result.size > 0 and result[1..] == listing(trip.story, trip.taught)
 
-  [heading(trip)] + listing(trip.story)
+  [heading(trip)] + listing(trip.story, trip.taught)
 }
 
 fn heading(trip: Trip) -> Text {
@@ -275,10 +278,10 @@ fn heading(trip: Trip) -> Text {
 }
 
 // The story, a sentence to a line. At home, a star marks what came from elsewhere.
-fn listing(story: Story) -> List<Text> {
+fn listing(story: Story, taught: Vocabulary) -> List<Text> {
   // Each sentence has its line, and after them there's only the star's note and a blank line.
   claim result.size >= story.sentences.size
-  claim every at, line in teller.tell(story) {
+  claim every at, line in teller.tell(story, taught) {
     result[at]
       == (if story.world == Turns {} and story.sentences[at].turns != Turns {} {
         "  * "
@@ -295,7 +298,7 @@ fn listing(story: Story) -> List<Text> {
 
   is_home = story.world.is_upright()
   var lines = List<Text>()
-  for at, line in teller.tell(story) {
+  for at, line in teller.tell(story, taught) {
     margin = if is_home and not story.sentences[at].turns.is_upright() { "  * " } else { "    " }
     lines.push(margin + line)
   }

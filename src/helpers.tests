@@ -14,3 +14,11 @@ pub fn shown(edit session: Game) -> List<Text> {
 pub fn forwards(story: Str) -> Text { story_after([story, "forwards"]) }
 pub fn sideways(story: Str) -> Text { story_after([story, "sideways"]) }
 pub fn backwards(story: Str) -> Text { story_after([story, "backwards"]) }
+
+// It makes no difference whether the lessons come first or last, or which world the story is
+// written in.
+pub fn expect_taught(lessons: [Str], typed: Str, turned: Str) {
+  expect story_after(lessons + [typed, "sideways"]) == turned
+  expect story_after([typed, "sideways"] + lessons) == turned
+  expect story_after(["sideways", typed] + lessons + ["home"]) == turned
+}

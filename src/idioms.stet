@@ -32,6 +32,7 @@ fn holds(sentence: [Token], at: Int) -> Bool {
     "last" => is_lasting(sentence, at) or is_latest(sentence, at)
     "night" => before == "last" and is_latest(sentence, at - 1)
     "after" => verbs.base_of(before) is some("look" | "chase")
+    "look" | "looks" | "looked" | "looking" => next == "after"
     "going" => next == "to" and sentence.get(at + 2)?.usage is some(:verb(:base) | :helper)
     "inside" => next == "out" and key_at(sentence, at + 2) != "of"
     "down" => before == "upside"

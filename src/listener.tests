@@ -59,5 +59,6 @@ test "someone who reads the turned story afresh takes each pronoun for the right
 
   var trip = trip_of(lines)
   for way in ways { trip.swing(way) }
-  expect who_pushed_whom(trip_of(teller.tell(trip.story)).story) == who_pushed_whom(trip.story)
+  expect who_pushed_whom(trip_of(teller.tell(trip.story, trip.taught)).story)
+    == who_pushed_whom(trip.story)
 }

@@ -62,7 +62,7 @@ pub fn of_verb(sentence: [Token], verb_at: Int, form: verbs.Form) -> Particle? {
   is_completing = (key == "up" and completed_by_up.has(base)) or (base, key) == ("knock", "over")
   if not is_completing and key is not "up" | "down" | "away" { return none }
   twin = if is_completing { none } else { usage.twin(sentence[at]) }
-  Particle { at, twin, verb_twin: verbs.twin(base, form), is_movable }
+  Particle { at, twin, verb_twin: verbs.as_taught(base, form, verbs.twin(base, form)), is_movable }
 }
 
 // "The box" is one, and so is "those" by itself, but "this week" isn't.

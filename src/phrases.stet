@@ -8,6 +8,7 @@ import ./story { Form, Joint, Pronoun, Traits, Twin, Word }
 import ./tokens { Token, key_at }
 import ./usage
 import ./verbs
+import ./vocabulary { Taught }
 import ./words { class }
 
 // A noun that hasn't yet been matched with a character.
@@ -452,9 +453,11 @@ pub fn ends_qualities(sentence: [Token], at: Int) -> Bool {
   verbs.is_past(key) and not nouns.is_known(key) and (is_only_past or not is_open(sentence, at + 1))
 }
 
-// As in "made Tom lie down". It takes more than this to tell what "swings and slides" are.
+// As in "made Tom lie down", or "the cat that bit Tom" if bite has to turn. It takes more than this
+// to tell what "swings and slides" are.
 fn is_noun_used_as_verb(sentence: [Token], at: Int) -> Bool {
   sentence[at].usage is :verb(:base)
+    or (sentence[at].usage is :verb(:past) and Taught.find(:verb, sentence[at].key) is not none)
     or (sentence[at].usage is :verb(:third_person) and key_at(sentence, at - 1) is not "and" | ",")
 }
 

@@ -45,7 +45,7 @@ pub fn sentences_come_home_as_typed(take game: Game, line: Str, swings: [Text], 
   claim result
 
   count = game.trip.story.sentences.size
-  typed = tokens.sentences(line)
+  typed = sentences_of(line, game.trip.taught)
   _ = game.reply(line)
   spec start = game.trip.story
   for each in swings {

@@ -16,6 +16,7 @@ import ./tokens { Token, Typed, key_at }
 import ./transfers
 import ./usage
 import ./verbs
+import ./vocabulary { Taught }
 import ./words { class }
 
 pub fn read(typed: Typed, earlier: [Sentence], edit characters: List<Character>) -> Sentence {
@@ -406,28 +407,38 @@ fn Reader.take_verb(edit self, form: verbs.Form) {
   @keep(:word(words.word(@tokens[@at], twin)))
 }
 
-fn Reader.verb_twin(edit self, form: verbs.Form) -> Twin? {
-  if idioms.is_defeat(@unquoted, @at) {
-    for (at, turned) in transfers.prepositions_of_defeat(@unquoted, @at) {
-      @prepositions[at] = turned
-    }
+fn Reader.verb_twin(edit self, read_form: verbs.Form) -> Twin? {
+  base = try verbs.base_of(@tokens[@at].key)
 
-    return Twin { text: verbs.conjugate("win", form), way: :opposites }
+  // "Got tickled" is spelled like the past, but has to become "got bitten".
+  is_after_get = verbs.base_of(key_at(@unquoted, @at - 1)) == "get"
+  is_done = read_form is :past and is_after_get and Taught.find(:verb, base) is not none
+  form: verbs.Form = if is_done { :participle } else { read_form }
+  if @takes_person() { @unquoted[@at].is_in_idiom = true }
+  is_defeat = idioms.is_defeat(@unquoted, @at)
+  usual = if is_defeat {
+    some(Twin { text: verbs.conjugate("win", form), way: :opposites })
+  } else {
+    verbs.twin(base, form)
   }
 
-  if @takes_person() { @unquoted[@at].is_in_idiom = true }
-  own_twin = verbs.twin(try verbs.base_of(@tokens[@at].key), form)
-  var twin = own_twin
-  if particles.of_verb(@unquoted, @at, form) is some(particle) {
+  var twin = verbs.as_taught(base, form, usual)
+  if not is_defeat and particles.of_verb(@unquoted, @at, form) is some(particle) {
     @particle = particle
     twin = particle.verb_twin
   }
 
   if @unquoted[@at].is_in_idiom { return none }
 
-  // "Took off" becomes "put on", which has no use for a "to".
-  if twin == own_twin {
-    for (at, turned) in transfers.prepositions_of(@unquoted, @at) { @prepositions[at] = turned }
+  // "Took off" becomes "put on", which has no use for a "to". Nor has a verb from a lesson.
+  if twin == usual {
+    turning = if is_defeat {
+      transfers.prepositions_of_defeat(@unquoted, @at)
+    } else {
+      transfers.prepositions_of(@unquoted, @at)
+    }
+
+    for (at, turned) in turning { @prepositions[at] = turned }
   }
 
   twin

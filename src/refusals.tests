@@ -53,3 +53,9 @@ test "a word that only looks like one of those is learned" {
   )
   expect Game.new().reply(line)[0] == "Learned."
 }
+
+test "a taught verb is a known one" {
+  var session = Game.new()
+  _ = session.reply("teach verb zap glomp")
+  expect session.reply("teach verb zapped hop") == [refusal]
+}

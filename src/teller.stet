@@ -8,10 +8,11 @@ import ./story {
 }
 import ./tokens
 import ./verbs
+import ./vocabulary { Taught, Vocabulary }
 import ./words
 
 // Returns one line for each sentence.
-pub fn tell(story: Story) -> List<Text> {
+pub fn tell(story: Story, taught: Vocabulary) -> List<Text> {
   claim result.size == story.sentences.size
   claim every at, sentence in story.sentences {
     if is_undisturbed(story, at) { result[at] == sentence.typed }
@@ -27,7 +28,9 @@ pub fn tell(story: Story) -> List<Text> {
   // Only a sentence that time has put in front of another can take over its "a" or its opener.
   overtaker = story.sentences.find_where(sentence => sentence.turns.time) else story.sentences.size
   for at, opener in openers.arrange(story.sentences) {
-    lines.push(teller.tell_sentence(story.sentences[at], opener, is_overtaken: at > overtaker))
+    with Taught = taught {
+      lines.push(teller.tell_sentence(story.sentences[at], opener, is_overtaken: at > overtaker))
+    }
   }
 
   lines

@@ -1,12 +1,12 @@
 // A story on its way through the turned worlds, and the way back home.
-import ./lessons { Lesson }
 import ./reader
 import ./story { Sentence, Story, Turns, Way }
 import ./swing
 import ./tokens { Typed }
+import ./vocabulary { Taught, Vocabulary }
 
 pub type Trip {
-  pub readonly lessons: List<Lesson>,  // every sentence is read with the same ones
+  pub readonly taught: Vocabulary,  // every sentence is read with the same lessons
   pub readonly story: Story = Story {},
   pub readonly path: List<Way> = [],  // the swings that haven't been undone, oldest first
 }
@@ -14,7 +14,7 @@ pub type Trip {
     @path.count(each => each == way) == if @story.world.has(way) { 1 } else { 0 }
   }
 
-pub fn Trip.new(take lessons: List<Lesson> = []) -> Trip { Trip { lessons } }
+pub fn Trip.new(take taught: Vocabulary = Vocabulary.of([])) -> Trip { Trip { taught } }
 
 pub fn Trip.is_home(self) -> Bool {
   claim result == (@story.world == Turns {})
@@ -45,11 +45,16 @@ pub fn Trip.swing_back(edit self) -> Way? {
   way
 }
 
+// Where a sentence ends may depend on whether it has had a verb.
+pub fn sentences_of(line: Str, taught: Vocabulary) -> List<Typed> {
+  with Taught = taught { tokens.sentences(line) }
+}
+
 // Adds each sentence of a line.
 pub fn Trip.write_line(edit self, line: Str) {
-  claim is_written(tokens.sentences(line), old @story, @story) and @path == old @path
+  claim is_written(sentences_of(line, @taught), old @story, @story) and @path == old @path
 
-  sentences = tokens.sentences(line)
+  sentences = sentences_of(line, @taught)
   for at, typed in sentences {
     invariant is_written(sentences[..at], old @story, @story) and @path == old @path
 
@@ -90,7 +95,7 @@ pub fn Trip.write(edit self, typed: Typed) {
     and added.turns.is_upright()
   claim @story.sentences.last() is some(added) and is_carried_home(added, old @story, @story)
 
-  sentence = reader.read(typed, @story.sentences, edit @story.cast)
+  sentence = with Taught = @taught { reader.read(typed, @story.sentences, edit @story.cast) }
   @add(sentence)
 }
 

@@ -1,7 +1,8 @@
 // English verbs: their forms, their opposites, and which of them agree with a doer.
 import ./opposites
 import ./story { Twin }
-import ./words { class, set }
+import ./vocabulary { Taught }
+import ./words { listed_class, set }
 
 // As in go, goes, went, gone and going.
 pub type Form = base | third_person | past | participle | ing
@@ -73,7 +74,9 @@ fn index_forms() -> Map<Text, Text> {
   found
 }
 
-pub fn base_of(key: Str) -> Str? { try bases.get(key) }
+pub fn base_of(key: Str) -> Text? {
+  if bases.get(key) is some(base) { base } else { Taught.find(:verb, key)?.word }
+}
 
 pub fn is_form(key: Str, form: Form) -> Bool {
   base_of(key) is some(base) and conjugate(base, form) == key
@@ -104,7 +107,7 @@ fn regular_past(base: Str) -> Text {
 
 fn with_ing(base: Str) -> Text {
   if base.strip_suffix("ie") is some(stem) { return "{stem}ying" }
-  if base == "be" or base.ends_with("ee") { return "{base}ing" }
+  if base == "be" or ["ee", "oe", "ye"].any(end => base.ends_with(end)) { return "{base}ing" }
   "{base.strip_suffix("e") else doubled(base)}ing"
 }
 
@@ -114,10 +117,11 @@ fn ends_in_consonant_and_y(base: Str) -> Bool {
   base.bytes is [.., before, 'y'] and not is_vowel(before)
 }
 
-// "Hop" doubles its last letter before an ending, and "jump" and "open" don't.
+// "Hop", "unzip" and "squat" double the last letter before an ending, and "jump" and "open" don't.
 fn doubled(base: Str) -> Text {
   [.., before, last] = base.bytes else return base
-  is_stressed = base.bytes.count(is_vowel) == 1 or base is "begin" | "forget"
+  is_stressed = base.trim_prefix("un").bytes.count(is_vowel) - base.count("qu") == 1
+    or base is "begin" | "forget"
   is_closed = is_vowel(before) and not is_vowel(last) and last is not 'w' | 'x' | 'y'
   if is_stressed and is_closed { "{base}{Char(last)}" } else { base }
 }
@@ -130,9 +134,15 @@ pub fn guess_base(third: Str) -> Text {
   third.trim_suffix(if has_e { "es" } else { "s" })
 }
 
-// The opposite verb, in this form.
+// The verb's usual opposite, in this form.
 pub fn twin(base: Str, form: Form) -> Twin? {
   Twin { text: conjugate(try opposite_verbs.get(base), form), way: :opposites }
+}
+
+// The same, unless a lesson overrules it.
+pub fn as_taught(base: Str, form: Form, usual: Twin?) -> Twin? {
+  entry = Taught.find(:verb, base) else return usual
+  Twin { text: conjugate(try entry.opposite, form), way: :opposites }
 }
 
 // The opposites of a verb and its particle, such as "pick" and "up". The verb's is in this form.
@@ -176,8 +186,8 @@ pub fn is_be(key: Str) -> Bool {
 
 // A word such as "glomped" is taken for a verb in the past, even if we don't know it.
 pub fn is_past(key: Str) -> Bool {
-  is_form(key, :past)
-    or (key.size > 4 and key.ends_with("ed") and not key.ends_with("eed") and class(key) is :open)
+  if base_of(key) is some(base) { return conjugate(base, :past) == key }
+  key.size > 4 and key.ends_with("ed") and not key.ends_with("eed") and listed_class(key) is none
 }
 
 // Whether this can be the first verb after a doer.

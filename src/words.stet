@@ -3,6 +3,7 @@ import unicode
 import ./opposites
 import ./story { Twin, Word }
 import ./tokens { Token }
+import ./vocabulary { Taught }
 
 // An open word may be a noun, a name or a verb, or one that we've never met.
 pub type Class = determiner | number | quality | adverb | preposition | small_word | open
@@ -48,13 +49,18 @@ const small_words = set("""
 const nouns_in_ly = set("family belly jelly lolly dolly bully fly butterfly dragonfly trolley lily")
 
 pub fn class(key: Str) -> Class {
+  if listed_class(key) is some(listed) { return listed }
+  is_adverb = key.size > 4 and key.ends_with("ly") and not nouns_in_ly.has(key)
+  if is_adverb and Taught.find(:verb, key) is none { :adverb } else { :open }
+}
+
+pub fn listed_class(key: Str) -> Class? {
   if determiners.has(key) { return :determiner }
   if numbers.has(key) or (key.get(0) is some(first) and first.is_digit()) { return :number }
   if opposites.qualities.has(key) or colors.has(key) or other_qualities.has(key) { return :quality }
   if prepositions.has(key) or opposites.prepositions.has(key) { return :preposition }
   if adverbs.has(key) or intensifiers.has(key) or opposites.adverbs.has(key) { return :adverb }
-  if small_words.has(key) { return :small_word }
-  if key.size > 4 and key.ends_with("ly") and not nouns_in_ly.has(key) { :adverb } else { :open }
+  if small_words.has(key) { :small_word } else { none }
 }
 
 // The token as a word of the story, whose twin has the same capitals.
