@@ -4,6 +4,7 @@ import ./opposites
 import ./story { Kind, Pronoun, Traits }
 import ./tokens { Token }
 import ./verbs
+import ./vocabulary { is_taught }
 import ./words { set }
 
 const women = set("""
@@ -249,7 +250,10 @@ fn is_name(sentence: [Token], at: Int) -> Bool {
     if token.is_capitalized() or (is_word and before != "miss") { return true }
   }
 
-  if not token.is_capitalized() { return is_listed and not is_known(key) and not is_verb }
+  if not token.is_capitalized() {
+    return is_listed and not is_known(key) and not is_verb and not is_taught(:adjective, key)
+  }
+
   if at > 0 {
     is_object = verbs.is_past(before) and not sentence[at - 1].is_capitalized()  // "pushed Drew"
     return is_listed or is_object or not (verbs.is_form(key, :past) or verbs.is_helper(key))

@@ -27,7 +27,13 @@ pub fn read(sentence: [Token]) -> (Opener, Int)? {
   }
 
   for step in steps {
-    if opener_of(sentence, step, none) is some(found) { return found }
+    twin = if sentence.first() is some(first) and first.key == step {
+      first.effect.twin(none)
+    } else {
+      none
+    }
+
+    if opener_of(sentence, step, twin) is some(found) { return found }
   }
 
   none
@@ -43,7 +49,7 @@ fn opener_of(sentence: [Token], text: Str, twin: Twin?) -> (Opener, Int)? {
   (Opener { word: Word { text, twin }, has_comma }, if has_comma { size + 1 } else { size })
 }
 
-fn is_step(opener: Opener?) -> Bool { opener is some(found) and found.word.twin is none }
+fn is_step(opener: Opener?) -> Bool { opener is some(found) and found.word.twin?.way != :time }
 
 fn is_start(opener: Opener?) -> Bool {
   opener is some(found) and bookends.any(((start, _)) => start == found.word.text)

@@ -8,7 +8,7 @@ import ./story { Form, Joint, Pronoun, Traits, Twin, Word }
 import ./tokens { Token, key_at }
 import ./usage
 import ./verbs
-import ./vocabulary { Taught }
+import ./vocabulary { is_taught }
 import ./words { class }
 
 // A noun that hasn't yet been matched with a character.
@@ -270,7 +270,8 @@ fn noun_at(sentence: [Token], at: Int, place: Place, is_owned: Bool) -> (Mention
   for token in sentence[start..head] { mention.words.push(word(token, usage.twin(token))) }
 
   text = without_s(sentence[head])
-  mention.words.push(word(Token { ..sentence[head], text, key }, opposites.of_noun(key)))
+  twin = sentence[head].effect.twin(opposites.of_noun(key))
+  mention.words.push(word(Token { ..sentence[head], text, key }, twin))
   if owner is not none { mention.joint = :owns }
   if is_name(sentence, head) {
     parts = sentence[start..=head].filter(each => tokens.starts_with_capital(each.text))
@@ -339,7 +340,7 @@ fn name_after(sentence: [Token], head: Int, traits: Traits) -> (Int, Int)? {
 
 // The place of the main word of the noun that starts here, as "frame" is of "the old climbing
 // frame".
-fn find_head(sentence: [Token], start: Int, place: Place, is_owned: Bool) -> Int? {
+pub fn find_head(sentence: [Token], start: Int, place: Place, is_owned: Bool) -> Int? {
   var at = after_lots_of(sentence, start)
   while class(key_at(sentence, at)) is :determiner { at += 1 }
   has_determiner =
@@ -457,7 +458,7 @@ pub fn ends_qualities(sentence: [Token], at: Int) -> Bool {
 // to tell what "swings and slides" are.
 fn is_noun_used_as_verb(sentence: [Token], at: Int) -> Bool {
   sentence[at].usage is :verb(:base)
-    or (sentence[at].usage is :verb(:past) and Taught.find(:verb, sentence[at].key) is not none)
+    or (sentence[at].usage is :verb(:past) and is_taught(:verb, sentence[at].key))
     or (sentence[at].usage is :verb(:third_person) and key_at(sentence, at - 1) is not "and" | ",")
 }
 

@@ -3,6 +3,7 @@
 import ./cast
 import ./edges
 import ./idioms
+import ./kinds
 import ./links
 import ./nouns
 import ./objects
@@ -16,7 +17,7 @@ import ./tokens { Token, Typed, key_at }
 import ./transfers
 import ./usage
 import ./verbs
-import ./vocabulary { Taught }
+import ./vocabulary { is_taught }
 import ./words { class }
 
 pub fn read(typed: Typed, earlier: [Sentence], edit characters: List<Character>) -> Sentence {
@@ -29,9 +30,11 @@ pub fn read(typed: Typed, earlier: [Sentence], edit characters: List<Character>)
   var body = nouns.settle_capitals(typed.tokens[..end])
   var unquoted = usage.mark(unquote(body))
   idioms.mark(edit unquoted)
+  kinds.mark(edit unquoted)
   for at, token in unquoted {
     body[at].usage = token.usage
     body[at].is_in_idiom = token.is_in_idiom
+    body[at].effect = token.effect
   }
 
   if openers.read(body) is some((opener, size)) {
@@ -412,7 +415,7 @@ fn Reader.verb_twin(edit self, read_form: verbs.Form) -> Twin? {
 
   // "Got tickled" is spelled like the past, but has to become "got bitten".
   is_after_get = verbs.base_of(key_at(@unquoted, @at - 1)) == "get"
-  is_done = read_form is :past and is_after_get and Taught.find(:verb, base) is not none
+  is_done = read_form is :past and is_after_get and is_taught(:verb, base)
   form: verbs.Form = if is_done { :participle } else { read_form }
   if @takes_person() { @unquoted[@at].is_in_idiom = true }
   is_defeat = idioms.is_defeat(@unquoted, @at)

@@ -1,6 +1,7 @@
 // Splits a typed line into sentences, and each sentence into words and punctuation marks.
 import unicode
 import ./contractions
+import ./kinds { Effect }
 import ./nouns
 import ./story { Attachment }
 import ./usage { Usage }
@@ -13,6 +14,7 @@ pub data Token {
   mark: Attachment? = none,
   is_spoken: Bool = false,  // inside quotation marks, or one of them
   usage: Usage = :unsettled,
+  effect: Effect = :usual,        // of the lessons
   is_in_idiom: Bool = false,      // so it has no opposite
   has_initial: Bool = false,      // "Sam B." is one token, so nothing can come between its parts
   is_shouted_name: Bool = false,  // it was typed "TOM", though its text is now "Tom"

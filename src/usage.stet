@@ -9,12 +9,15 @@ import ./questions
 import ./story { Twin }
 import ./tokens { Token, key_at }
 import ./verbs { Form }
+import ./vocabulary { is_taught }
 import ./words { class, set }
 
 // A noun may be a pronoun. Adverbs, prepositions and the other small words are `other`.
 pub type Usage = verb(Form) | helper | quality | noun | name | other | unsettled
 
-pub fn twin(token: Token) -> Twin? {
+pub fn twin(token: Token) -> Twin? { token.effect.twin(usual_twin(token)) }
+
+fn usual_twin(token: Token) -> Twin? {
   match token.usage {
     :verb(form) => verbs.twin(try verbs.base_of(token.key), form)
     :quality => opposites.of_quality(token.key)
@@ -380,9 +383,8 @@ fn Marker.small_word_usage(self, at: Int) -> Usage {
   key = @key(at)
   next = @key(at + 1)
   is_last = not @is_open(at + 1) and class(next) is not :quality | :adverb | :number
-  if @after is :article and class(key) is :adverb and (is_last or verbs.is_past(next)) {
-    return :noun
-  }
+  is_doer = verbs.is_past(next) and not is_taught(:adjective, next)
+  if @after is :article and class(key) is :adverb and (is_last or is_doer) { return :noun }
 
   is_state =
     @after is :helper | :verb and (verbs.is_be(@verb) or verbs.base_of(@verb) is some("feel"))

@@ -10,6 +10,8 @@ pub port Taught {
   find(kind: Kind, key: Str) pure -> Entry?
 }
 
+pub fn is_taught(kind: Kind, key: Str) -> Bool { Taught.find(kind, key) is not none }
+
 // For tests of the grammar. The game always provides its own.
 default Taught = Vocabulary.of([])
 

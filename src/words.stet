@@ -1,9 +1,11 @@
 // What kind of word each word is, as far as its spelling tells. Verbs are in verbs.stet.
 import unicode
+import ./nouns
 import ./opposites
 import ./story { Twin, Word }
 import ./tokens { Token }
-import ./vocabulary { Taught }
+import ./verbs
+import ./vocabulary { is_taught }
 
 // An open word may be a noun, a name or a verb, or one that we've never met.
 pub type Class = determiner | number | quality | adverb | preposition | small_word | open
@@ -50,8 +52,12 @@ const nouns_in_ly = set("family belly jelly lolly dolly bully fly butterfly drag
 
 pub fn class(key: Str) -> Class {
   if listed_class(key) is some(listed) { return listed }
-  is_adverb = key.size > 4 and key.ends_with("ly") and not nouns_in_ly.has(key)
-  if is_adverb and Taught.find(:verb, key) is none { :adverb } else { :open }
+
+  // A noun is still one after it has been taught as something else, and so is a verb.
+  if is_taught(:adjective, key) and not nouns.is_known(key) { return :quality }
+  is_adverb = (key.size > 4 and key.ends_with("ly") and not nouns_in_ly.has(key))
+    or (is_taught(:adverb, key) and not nouns.is_known(key) and verbs.base_of(key) is none)
+  if is_adverb and not is_taught(:verb, key) { :adverb } else { :open }
 }
 
 pub fn listed_class(key: Str) -> Class? {
