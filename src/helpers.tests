@@ -22,3 +22,9 @@ pub fn expect_taught(lessons: [Str], typed: Str, turned: Str) {
   expect story_after([typed, "sideways"] + lessons) == turned
   expect story_after(["sideways", typed] + lessons + ["home"]) == turned
 }
+
+// Said aloud, it has to turn in the same way.
+pub fn expect_lesson(lesson: Str, typed: Str, turned: Str) {
+  expect_taught([lesson], typed, turned)
+  expect_taught([lesson], "Mia said, \"{typed}\"", "Mia said, \"{turned}\"")
+}

@@ -26,11 +26,35 @@ pub fn Effect.twin(self, usual: Twin?) -> Twin? {
 // The sentence's usages have been marked.
 pub fn mark(edit sentence: List<Token>) {
   for at in 0..sentence.size {
-    key = key_at(sentence, at)
+    key = copy key_at(sentence, at).cut('\'').0
     if not Kind.all.any(kind => is_taught(kind, key)) { continue }
     entry = Taught.find(kind_at(sentence, at) else continue, key) else continue
-    sentence[at].effect = if entry.opposite is some(word) { :turns_into(word) } else { :stays }
+    if sentence[at].usage is :verb(_) { sentence[at].usage = :noun }
+    sentence[at].effect = match entry.opposite {
+      none => :stays
+      some(noun) if entry.kind is :noun and is_many(sentence, at, key) =>
+        :turns_into(nouns.plural(noun))
+      some(word) => :turns_into(word)
+    }
   }
+}
+
+// Only the words around "sheep" tell whether it becomes "cat" or "cats".
+fn is_many(sentence: [Token], at: Int, noun: Str) -> Bool {
+  if not nouns.may_be_one_or_many(noun) { return nouns.is_plural(noun) }
+  var start = at
+  while is_in_description(sentence, start - 1) { start -= 1 }
+  is_bare =
+    after_article(sentence, at) is none and class(key_at(sentence, start - 1)) is not :determiner
+  if class(key_at(sentence, start - 1)) is :determiner { start -= 1 }
+  found = phrases.member_at(sentence, start, :object) else return false
+  if found.mentions[0].words.last()?.text.lower_ascii() != noun { return false }
+  verb = key_at(sentence, phrases.skip_adverbs(sentence, at + 1))
+  if is_bare and found.mentions[0].form is :bare and nouns.plural(noun) == noun {
+    return verbs.is_for_many(verb) != false
+  }
+
+  phrases.numbered_by(verb, found).mentions[0].traits.is_plural
 }
 
 fn kind_at(sentence: [Token], at: Int) -> Kind? {
@@ -40,8 +64,17 @@ fn kind_at(sentence: [Token], at: Int) -> Kind? {
     :quality => if is_manner(sentence, at) { :adverb } else { :adjective }
     :noun => if describes(sentence, at) { :adjective } else { :noun }
     :other => small_word_kind(sentence, at)
+    :verb(:third_person) if is_listed_noun(sentence, at) => :noun
     :verb(_) | :helper | :name | :unsettled => none
   }
+}
+
+// As in "has slides and swings".
+fn is_listed_noun(sentence: [Token], at: Int) -> Bool {
+  key_at(sentence, at - 1) is "and" | ","
+    and sentence.get(at - 2)?.usage == :noun
+    and nouns.is_plural(key_at(sentence, at - 2))
+    and not objects.starts_at(sentence, at + 1)
 }
 
 // Whether it's the noun of its phrase, as "orange" is in "a big orange and a pear".

@@ -1,10 +1,4 @@
-import ./helpers { expect_taught, story_after }
-
-// Said aloud, it has to turn in the same way.
-fn expect_turn(lesson: Str, typed: Str, turned: Str) {
-  expect_taught([lesson], typed, turned)
-  expect_taught([lesson], "Mia said, \"{typed}\"", "Mia said, \"{turned}\"")
-}
+import ./helpers { expect_taught, expect_lesson, story_after }
 
 test "a lesson overrules only its own words, and a and an are mended" {
   expect_taught(
@@ -12,8 +6,8 @@ test "a lesson overrules only its own words, and a and an are mended" {
     "An old gate creaked. A young duck chased a purple owl. Tom hopped wildly. Ben ate an orange.",
     "A new gate creaked. An old duck chased an orange owl. Tom hopped calmly. Ben ate an orange.",
   )
-  expect_turn("keep adjective big", "A big dog saw a small cat.", "A big dog saw a big cat.")
-  expect_turn("keep adverb slowly", "Tom hopped slowly.", "Tom hopped slowly.")
+  expect_lesson("keep adjective big", "A big dog saw a small cat.", "A big dog saw a big cat.")
+  expect_lesson("keep adverb slowly", "Tom hopped slowly.", "Tom hopped slowly.")
 }
 
 test "an adjective turns wherever it is one, whatever the program took it for" {
@@ -28,12 +22,12 @@ test "an adjective turns wherever it is one, whatever the program took it for" {
     "Tom doesn't look _.",
   ]
   for frame in frames {
-    expect_turn(
+    expect_lesson(
       "teach adjective {word} dusty",
       frame.replace("_", word),
       frame.replace("_", "dusty"),
     )
-    expect_turn(
+    expect_lesson(
       "teach adjective {word} dusty",
       frame.replace("_", "dusty"),
       frame.replace("_", word),
@@ -67,7 +61,7 @@ test "an adjective's lesson doesn't touch a noun, a verb, an adverb or a name" {
     ("near", "Tom was near the gate.", "Tom was near the gate."),
     ("few", "Tom had a few hats.", "Tom had a few hats."),
   )
-  expect_turn("teach adjective {word} dusty", typed, turned)
+  expect_lesson("teach adjective {word} dusty", typed, turned)
 }
 
 expect story_after(["teach adjective near far", "The park was near. The zoo is far.", "sideways"])
@@ -76,12 +70,12 @@ expect story_after(["teach adjective near far", "The park was near. The zoo is f
 test "an adverb turns wherever it is one" {
   word = each("wildly", "slowly", "aloud", "fast", "early", "here", "up", "out")
   for frame in ["Tom hopped _.", "Tom hopped _ and sang.", "Did the dog hop _?", "We will hop _!"] {
-    expect_turn(
+    expect_lesson(
       "teach adverb {word} calmly",
       frame.replace("_", word),
       frame.replace("_", "calmly"),
     )
-    expect_turn(
+    expect_lesson(
       "teach adverb {word} calmly",
       frame.replace("_", "calmly"),
       frame.replace("_", word),
@@ -104,7 +98,7 @@ test "an adverb's lesson doesn't touch an adjective, a preposition or a pair tha
     ("out", "Tom hopped out of the box.", "Tom hopped out of the box."),
     ("home", "Tom hid at home.", "Tom hid at home."),
   )
-  expect_turn("teach adverb {word} calmly", typed, turned)
+  expect_lesson("teach adverb {word} calmly", typed, turned)
 }
 
 test "an adverb that opens a sentence turns, and still stays between its sentences" {

@@ -4,7 +4,7 @@ import ./opposites
 import ./story { Kind, Pronoun, Traits }
 import ./tokens { Token }
 import ./verbs
-import ./vocabulary { is_taught }
+import ./vocabulary { Taught, is_taught }
 import ./words { set }
 
 const women = set("""
@@ -73,33 +73,37 @@ const boys_names = set("""
 
 pub fn is_first_name(key: Str) -> Bool { girls_names.has(key) or boys_names.has(key) }
 
-table irregular_singular(key: Str) -> Str? {
-  "children" => "child"
-  "people"   => "person"
-  "men"      => "man"
-  "women"    => "woman"
-  "mice"     => "mouse"
-  "geese"    => "goose"
-  "feet"     => "foot"
-  "teeth"    => "tooth"
-  "leaves"   => "leaf"
-  "wolves"   => "wolf"
-  "elves"    => "elf"
-  "thieves"  => "thief"
-  "heroes"   => "hero"
-  "buses"    => "bus"
-  "cookies"  => "cookie"
-  else       => none
-}
+const irregular_plurals = Map.of(
+  """
+    child/children person/people man/men woman/women mouse/mice goose/geese foot/feet tooth/teeth
+    leaf/leaves wolf/wolves elf/elves thief/thieves hero/heroes bus/buses cookie/cookies
+    """.words()
+    .list(),
+  pair => (copy pair.cut('/').0, copy (pair.cut('/').1 else panic("a pair has a slash"))),
+)
+
+const irregular_singulars =
+  Map.of_pairs(irregular_plurals.map((one, many) => (copy many, copy one)))
 
 const only_look_plural = set("news maths gas lens omen amen ramen carmen specimen abdomen")
 
 pub fn is_plural(key: Str) -> Bool {
+  is_spelled_as_plural(key) or (Taught.find(:noun, key) is some(entry) and entry.word != key)
+}
+
+fn is_spelled_as_plural(key: Str) -> Bool {
   if only_look_plural.has(key) { return false }
-  irregular_singular(key) is not none
+  irregular_singulars.has(key)
     or key is "police" | "cattle"
     or key.ends_with("men")
     or (key.ends_with("s") and not ["ss", "us", "is", "'s"].any(end => key.ends_with(end)))
+}
+
+// A regular plural is spelled like a verb's third person.
+pub fn plural(one: Str) -> Text {
+  if irregular_plurals.get(one) is some(many) { return many }
+  is_same = one is "sheep" | "fish" | "goldfish" | "deer" | "reindeer" or is_spelled_as_plural(one)
+  if is_same { one } else { verbs.conjugate(one, :third_person) }
 }
 
 const one_or_many = set("sheep fish goldfish deer reindeer family team class")
@@ -107,10 +111,10 @@ const one_or_many = set("sheep fish goldfish deer reindeer family team class")
 // Whether both "is" and "are" can follow it.
 pub fn may_be_one_or_many(key: Str) -> Bool { one_or_many.has(key) }
 
-// A regular plural is spelled like a verb's third person.
 fn singular(key: Str) -> Text {
-  if irregular_singular(key) is some(one) { return one }
-  if is_plural(key) { verbs.guess_base(key) } else { key }
+  if irregular_singulars.get(key) is some(one) { return one }
+  if Taught.find(:noun, key) is some(entry) { return entry.word }
+  if is_spelled_as_plural(key) { verbs.guess_base(key) } else { key }
 }
 
 fn known_kind(key: Str) -> Kind? {
@@ -119,7 +123,13 @@ fn known_kind(key: Str) -> Kind? {
   if animals.has(one) { return :animal }
   if times.has(one) or times.has(key) { return :time }
   if indefinites.has(one) { return :anyone }
-  if things.has(one) or opposites.nouns.has(one) { :thing } else { none }
+  if things.has(one) or opposites.nouns.has(one) or is_new(one) { :thing } else { none }
+}
+
+// Whether only a lesson has told us of this noun. One that we know as a verb, as we do "run", is
+// still read as before.
+fn is_new(one: Str) -> Bool {
+  is_taught(:noun, one) and verbs.base_of(one) is none and words.listed_class(one) is none
 }
 
 pub fn is_known(key: Str) -> Bool { known_kind(key) is not none }
@@ -127,7 +137,7 @@ pub fn is_known(key: Str) -> Bool { known_kind(key) is not none }
 pub fn is_known_plural(key: Str) -> Bool {
   is_plural(key)
     and [singular(key), copy key.trim_suffix("s")].any(
-      one => one != key and (is_known(one) or is_place(one))
+      one => one != key and (is_known(one) or is_place(one) or is_taught(:noun, one))
     )
 }
 

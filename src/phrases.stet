@@ -52,7 +52,8 @@ pub fn doer_at(sentence: [Token], at: Int, is_eager: Bool) -> Found? {
   found = try phrase_at(sentence, at, :subject)
   first = key_at(sentence, at)
   if found.end == at + 1 and first is "me" | "him" | "her" | "us" | "them" { return none }
-  token = try sentence.get(skip_adverbs(sentence, found.end))
+  verb_at = skip_adverbs(sentence, found.end)
+  token = try sentence.get(verb_at)
   if token.is_spoken or usage.only_looks_like_verb(token) { return none }
   verb = token.key
   takes_plural = found.traits.is_plural or found.traits.pronoun is some(:i | :you)
@@ -60,7 +61,7 @@ pub fn doer_at(sentence: [Token], at: Int, is_eager: Bool) -> Found? {
     or verbs.is_form(verb, :third_person)
     or (is_open(sentence, found.end)
       and not verb.ends_with("ing")
-      and not nouns.is_known(verb)
+      and not is_known_noun(sentence, verb_at)
       and found.traits.kind is not :time
       and takes_plural != nouns.is_plural(verb))
   agrees = verbs.can_follow_doer(verb, takes_plural)
@@ -485,6 +486,7 @@ fn goes_on(sentence: [Token], at: Int, place: Place) -> Bool {
     return false
   }
 
+  if is_taught_noun_as_verb(sentence[at + 1]) { return false }
   kind = nouns.traits_of_noun(key).kind
   if kind is :time | :anyone { return nouns.is_known(next) and not nouns.is_plural(next) }
   if kind is :person | :animal and follows_giving(sentence, at) { return false }
@@ -507,6 +509,15 @@ pub fn follows_giving(sentence: [Token], at: Int) -> Bool {
   }
 
   verbs.is_giving(key_at(sentence, before))
+}
+
+// A lesson doesn't make a noun of the verb in "the dog zaps Mia".
+pub fn is_known_noun(sentence: [Token], at: Int) -> Bool {
+  nouns.is_known(key_at(sentence, at)) and not is_taught_noun_as_verb(sentence[at])
+}
+
+fn is_taught_noun_as_verb(token: Token) -> Bool {
+  token.usage is :verb(_) and is_taught(:noun, token.key)
 }
 
 pub fn is_name(sentence: [Token], at: Int) -> Bool {

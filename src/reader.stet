@@ -251,7 +251,7 @@ fn Reader.read_helped_verbs(edit self) {
     is_new_verb = forms is [:base]
       and (@verb is not "do" | "does" | "did" or @clause.pieces.last() is some(:doer))
       and phrases.is_open(@tokens, at)
-      and not nouns.is_known(key)
+      and not phrases.is_known_noun(@tokens, at)
     form = forms.first_where(each => is_new_verb or verbs.is_form(key, each)) else return
     if usage.only_looks_like_verb(@tokens[at]) { return }
     while @at < at { @take_word() }
@@ -297,7 +297,7 @@ fn Reader.is_infinitive(self) -> Bool {
   if phrases.is_name(@tokens, @at + 1) or nouns.pronoun_of(next) is not none { return false }
   verbs.is_form(next, :base)
     or (class(next) is :open
-      and not nouns.is_known(next)
+      and not phrases.is_known_noun(@tokens, @at + 1)
       and phrases.phrase_at(@tokens, @at + 2, :object) is not none)
 }
 

@@ -54,8 +54,9 @@ test "a word that only looks like one of those is learned" {
   expect Game.new().reply(line)[0] == "Learned."
 }
 
-test "a taught verb is a known one" {
+test "a taught verb or noun is a known one" {
   var session = Game.new()
-  _ = session.reply("teach verb zap glomp")
-  expect session.reply("teach verb zapped hop") == [refusal]
+  for line in ["teach verb zap glomp", "teach noun kiwi run"] { _ = session.reply(line) }
+  expect session.reply(each("teach verb zapped hop", "keep noun kiwis", "keep noun runs"))
+    == [refusal]
 }

@@ -15,7 +15,15 @@ import ./words { class, set }
 // A noun may be a pronoun. Adverbs, prepositions and the other small words are `other`.
 pub type Usage = verb(Form) | helper | quality | noun | name | other | unsettled
 
-pub fn twin(token: Token) -> Twin? { token.effect.twin(usual_twin(token)) }
+pub fn twin(token: Token) -> Twin? {
+  found = try token.effect.twin(usual_twin(token))
+  (word, some(ending)) = token.key.cut('\'') else return found
+
+  // "The cats' tails" become "the mice's tails".
+  is_owner = ending is "" | "s"
+  has_s = is_owner and not (nouns.is_plural(word) and found.text.ends_with("s"))
+  Twin { ..found, text: "{found.text}'{if has_s { "s" } else if is_owner { "" } else { ending }}" }
+}
 
 fn usual_twin(token: Token) -> Twin? {
   match token.usage {
@@ -222,7 +230,30 @@ fn Marker.is_new_verb(self, at: Int) -> Bool {
 
   follows_doer = @verb == ""
     and (@after is :subject and @last != "that" or @after is :noun and @last_usage is :name)
-  follows_doer and @is_open(at) and (not nouns.is_known(key) or @has_object(at))
+  if not @is_open(at) { return false }
+  (follows_doer and (not nouns.is_known(key) or @has_object(at)))
+    or (is_taught(:noun, key) and @is_noun_as_verb(at, follows_doer))
+}
+
+// A taught noun mustn't turn in "Tom will fish" or "the boys water the flowers".
+fn Marker.is_noun_as_verb(self, at: Int, follows_doer: Bool) -> Bool {
+  is_after_modal = @form is none and @verb != "" and verbs.helped_forms(@verb) is [:base]
+  match @after {
+    :helper => is_after_modal
+      and not @is_asking
+      and (@verb is not "do" | "does" | "did" or @key(at - 1) == "not" or @has_object(at))
+    :to => @has_object(at) or verbs.takes_infinitive(@verb)
+    :start | :joiner => @has_object(at)
+    :subject | :noun => {
+      is_whole = follows_doer
+        or @last_usage is :name
+        or nouns.pronoun_of(@last) is not none
+        or nouns.is_plural(@last)
+      (@verb == "" or (@is_asking and is_after_modal))
+        and (@has_object(at) or (is_whole and @last != "her" and not @is_before_verb(at)))
+    }
+    :article | :modifier | :verb => false
+  }
 }
 
 fn Marker.is_helped(self, at: Int, form: Form) -> Bool {

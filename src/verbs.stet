@@ -226,6 +226,14 @@ pub fn takes_doing(key: Str) -> Bool {
   base_of(key) is some("make" | "let" | "help" | "see" | "hear" | "watch" | "feel" | "notice")
 }
 
+// A "to" after one of these leads to a verb, and not to a place.
+pub fn takes_infinitive(key: Str) -> Bool {
+  base_of(key) is some(
+    "want" | "like" | "love" | "hate" | "try" | "learn" | "need" | "start" | "begin" | "decide"
+      | "forget" | "hope" | "pretend"
+  )
+}
+
 // These can be followed by a whole clause, as in "thought Tom hid".
 const reporting = set("""
   say think know hope wish believe decide remember forget pretend see hear notice dream guess shout

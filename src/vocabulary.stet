@@ -35,7 +35,8 @@ pub fn Vocabulary.of(lessons: [Lesson]) -> Vocabulary {
 fn entries_for(kind: Kind, word: Str, opposite: Str?) -> List<Entry> {
   forms: List<Text> = match kind {
     :verb => verbs.Form.all.map(form => verbs.conjugate(word, form))
-    :noun | :adjective | :adverb => [word]
+    :noun => [word, nouns.plural(word)]
+    :adjective | :adverb => [word]
   }
 
   forms

@@ -57,7 +57,11 @@ pub fn class(key: Str) -> Class {
   if is_taught(:adjective, key) and not nouns.is_known(key) { return :quality }
   is_adverb = (key.size > 4 and key.ends_with("ly") and not nouns_in_ly.has(key))
     or (is_taught(:adverb, key) and not nouns.is_known(key) and verbs.base_of(key) is none)
-  if is_adverb and not is_taught(:verb, key) { :adverb } else { :open }
+  if is_adverb and not is_taught(:verb, key) and not is_taught(:noun, key) {
+    :adverb
+  } else {
+    :open
+  }
 }
 
 pub fn listed_class(key: Str) -> Class? {
