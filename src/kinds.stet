@@ -9,7 +9,7 @@ import ./phrases
 import ./story { Twin }
 import ./tokens { Token, key_at }
 import ./verbs
-import ./vocabulary { Taught, is_taught }
+import ./vocabulary { Taught, has_lesson, is_taught }
 import ./words { class, set }
 
 // What the lessons do to a word where it stands.
@@ -27,7 +27,7 @@ pub fn Effect.twin(self, usual: Twin?) -> Twin? {
 pub fn mark(edit sentence: List<Token>) {
   for at in 0..sentence.size {
     key = copy key_at(sentence, at).cut('\'').0
-    if not Kind.all.any(kind => is_taught(kind, key)) { continue }
+    if not has_lesson(key) { continue }
     entry = Taught.find(kind_at(sentence, at) else continue, key) else continue
     if sentence[at].usage is :verb(_) { sentence[at].usage = :noun }
     sentence[at].effect = match entry.opposite {
@@ -58,7 +58,7 @@ fn is_many(sentence: [Token], at: Int, noun: Str) -> Bool {
 }
 
 fn kind_at(sentence: [Token], at: Int) -> Kind? {
-  if phrases.is_name(sentence, at) { return none }
+  if phrases.is_name(sentence, at) or is_quiet_name(sentence, at) { return none }
   match sentence[at].usage {
     :quality | :other if is_head(sentence, at) => :noun
     :quality => if is_manner(sentence, at) { :adverb } else { :adjective }
@@ -67,6 +67,14 @@ fn kind_at(sentence: [Token], at: Int) -> Kind? {
     :verb(:third_person) if is_listed_noun(sentence, at) => :noun
     :verb(_) | :helper | :name | :unsettled => none
   }
+}
+
+// As in "hugged daisy", where there's no capital to go by.
+fn is_quiet_name(sentence: [Token], at: Int) -> Bool {
+  sentence[at].usage is :noun
+    and nouns.is_first_name(key_at(sentence, at).cut('\'').0)
+    and after_article(sentence, at) is none
+    and class(key_at(sentence, at - 1)) is not :determiner | :number
 }
 
 // As in "has slides and swings".

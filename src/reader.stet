@@ -5,6 +5,7 @@ import ./edges
 import ./idioms
 import ./kinds
 import ./links
+import ./namesakes
 import ./nouns
 import ./objects
 import ./openers
@@ -28,13 +29,18 @@ pub fn read(typed: Typed, earlier: [Sentence], edit characters: List<Character>)
   ending = typed.tokens[end..].map(token => token.text).join("")
   var sentence = Sentence { typed: typed.text, clauses: [], ending }
   var body = nouns.settle_capitals(typed.tokens[..end])
-  var unquoted = usage.mark(unquote(body))
+  var unquoted = unquote(body)
+  namesakes.capitalize(edit unquoted, typed.tokens, characters)
+  unquoted = usage.mark(unquoted)
   idioms.mark(edit unquoted)
   kinds.mark(edit unquoted)
   for at, token in unquoted {
-    body[at].usage = token.usage
-    body[at].is_in_idiom = token.is_in_idiom
-    body[at].effect = token.effect
+    // Speech keeps the capitals that it was typed with.
+    body[at] = if body[at].is_spoken {
+      Token { ..token, text: body[at].text, is_spoken: true }
+    } else {
+      token
+    }
   }
 
   if openers.read(body) is some((opener, size)) {

@@ -12,6 +12,8 @@ pub port Taught {
 
 pub fn is_taught(kind: Kind, key: Str) -> Bool { Taught.find(kind, key) is not none }
 
+pub fn has_lesson(key: Str) -> Bool { Kind.all.any(kind => is_taught(kind, key)) }
+
 // For tests of the grammar. The game always provides its own.
 default Taught = Vocabulary.of([])
 
