@@ -6,12 +6,16 @@ import ./phrases
 import ./tokens { Token, key_at }
 import ./transfers
 import ./verbs
+import ./vocabulary { has_lesson }
 import ./words { class, set }
 
 // Marks each word that has no opposite where it stands.
 pub fn mark(edit sentence: List<Token>) {
   for at in 0..sentence.size {
-    if holds(sentence, at) { sentence[at].is_in_idiom = true }
+    if holds(sentence, at) or (has_lesson(key_at(sentence, at)) and resists_lesson(sentence, at)) {
+      sentence[at].is_in_idiom = true
+    }
+
     if fixed_particle(sentence, at) is some(particle_at) {
       sentence[at].is_in_idiom = true
       sentence[particle_at].is_in_idiom = true
@@ -32,13 +36,37 @@ fn holds(sentence: [Token], at: Int) -> Bool {
     "last" => is_lasting(sentence, at) or is_latest(sentence, at)
     "night" => before == "last" and is_latest(sentence, at - 1)
     "after" => verbs.base_of(before) is some("look" | "chase")
-    "look" | "looks" | "looked" | "looking" => next == "after"
     "going" => next == "to" and sentence.get(at + 2)?.usage is some(:verb(:base) | :helper)
     "inside" => next == "out" and key_at(sentence, at + 2) != "of"
     "down" => before == "upside"
     "leave" | "leaves" | "left" | "leaving" => not could_enter(sentence, at)
     else => transfers.cannot_turn(sentence, at)
   }
+}
+
+// Without lessons, none of their words would turn, or `holds` would see to it.
+const set_phrases = [
+  "a little bit", "a lot", "lots of", "inside out", "upside down", "each other", "in front",
+  "next to", "next door", "of course", "once upon a time", "no one",
+]
+
+const longest_phrase = 4  // in words, of those and of the games
+
+// Whether the word is in a set phrase or a game, or is the "climbing" of "the old climbing frame".
+fn resists_lesson(sentence: [Token], at: Int) -> Bool {
+  next = key_at(sentence, at + 1)
+  is_describing = sentence[at].usage is :verb(:ing)
+    and sentence.get(at - 1)?.usage == :quality
+    and phrases.is_open(sentence, at + 1)
+  if is_describing or (next == "after" and holds(sentence, at + 1)) { return true }
+  for start in max(at - longest_phrase + 1, 0)..=at {
+    size = set_phrases
+      .first_where(text => phrases.is_spelled_at(sentence, start, text))
+      .map(text => text.words().count())
+    if (phrases.game_at(sentence, start)?.end else (start + (size else 0))) > at { return true }
+  }
+
+  false
 }
 
 // Verbs in two parts, of which neither has an opposite.

@@ -1,4 +1,4 @@
-import ./helpers { backwards, sideways, story_after }
+import ./helpers { expect_lesson, backwards, sideways, story_after }
 
 test "a word in a set phrase is left alone" {
   story = each("Mia had a few sweets.", "The game will last.", "Mia looked after Tom.")
@@ -146,4 +146,32 @@ test "the same words turn where they aren't those phrases, and so do the words b
     ("Mia was very slow down the slide", "Mia was very fast up the slide"),
   )
   expect_turn(typed, turned)
+}
+
+test "no lesson touches a set phrase or a game" {
+  (word, typed) = each(
+    ("few", "Tom had a few hats."),
+    ("bit", "Tom was a little bit red."),
+    ("lot", "Tom had lots of hats and a lot of cake."),
+    ("night", "Tom hid last night."),
+    ("better", "Tom had better hop."),
+    ("chase", "Tom chased after Zoe."),
+    ("out", "It turned inside out."),
+    ("upside", "Tom hung upside down."),
+    ("other", "They hugged each other."),
+    ("front", "Tom hid in front of Zoe."),
+    ("next", "Tom hid next to Zoe."),
+    ("time", "Once upon a time there was a dog."),
+    ("hide", "We played hide and seek."),
+    ("seek", "We played hide and seek."),
+    ("leader", "We played follow the leader."),
+    ("climb", "Tom saw the red climbing frame."),
+  )
+  expect_lesson("teach {each("noun", "verb", "adjective", "adverb")} {word} zap", typed, typed)
+}
+
+test "the same words turn anywhere else" {
+  expect_lesson("teach verb look zap", "Tom looked at Zoe.", "Tom zapped at Zoe.")
+  expect_lesson("teach noun leader zap", "We saw the leader.", "We saw the zap.")
+  expect_lesson("teach verb climb zap", "Tom is climbing trees.", "Tom is zapping trees.")
 }

@@ -180,7 +180,7 @@ const games = [
 const game_starts = Set.of(games.map(game => copy game.cut(' ').0))
 
 // There's one in "we played follow the leader", and none in "we follow the leader".
-fn game_at(sentence: [Token], at: Int) -> Found? {
+pub fn game_at(sentence: [Token], at: Int) -> Found? {
   if not game_starts.has(key_at(sentence, at)) { return none }
   game = try games.first_where(name => is_spelled_at(sentence, at, name))
   end = at + game.words().count()
@@ -193,7 +193,7 @@ fn game_at(sentence: [Token], at: Int) -> Found? {
   Found { mentions: [Mention { form: :bare, traits, words: name, description: name }], end, traits }
 }
 
-fn is_spelled_at(sentence: [Token], start: Int, text: Str) -> Bool {
+pub fn is_spelled_at(sentence: [Token], start: Int, text: Str) -> Bool {
   var at = start
   for key in text.words() {
     if key_at(sentence, at) != key { return false }
