@@ -1,5 +1,6 @@
 // Decides which character each mention stands for, and adds the new ones to the cast.
 import unicode
+import ./nouns as lexicon
 import ./phrases { Found, Mention }
 import ./scene { Role, Scene }
 import ./story { Character, Noun, Phrase, Pronoun, Traits, Who, Word }
@@ -129,7 +130,7 @@ fn resolve(
   match meant {
     [] => enter(edit cast, Character { traits: mention.traits })
     [who] => {
-      if cast[who].traits.pronoun is none { cast[who].traits.pronoun = pronoun }
+      cast[who].settle_pronoun(pronoun)
       who
     }
     else => group(edit cast, meant)
@@ -140,7 +141,7 @@ fn resolve(
 pub fn take_pronoun(edit character: Character, pronoun: Pronoun) -> Bool {
   if character.traits.kind is :anyone { return pronoun is :they }
   if not scene.fits(character, pronoun) { return false }
-  character.traits.pronoun = pronoun
+  character.settle_pronoun(pronoun)
   true
 }
 
@@ -154,14 +155,30 @@ fn identify(edit cast: List<Character>, mention: Mention, owner: Who?) -> Who {
     return who
   }
 
+  // The writer may call a goblin "he" if it's the opposite of a girl.
+  twin = twin_traits(mention)
+  is_creature =
+    twin is not none and mention.traits.kind is :thing and lexicon.is_new(mention.noun())
   enter(edit cast, Character {
-    traits: mention.traits,
+    traits: if is_creature { Traits { kind: :animal, pronoun: none } } else { mention.traits },
+    twin,
     name: mention.name,
     spelling: mention.spelling,
     description: mention.description,
     form: mention.form,
     owner,
   })
+}
+
+// A ball that stands for a boy may be "he" or "it", as an animal may.
+fn twin_traits(mention: Mention) -> Traits? {
+  twin = unicode.lower(try mention.description.last()?.twin?.text)
+  pronoun = lexicon.only_pronoun(twin)
+  if mention.traits.is_plural or pronoun == lexicon.only_pronoun(mention.noun()) { return none }
+  Traits {
+    kind: if lexicon.traits_of_noun(twin).kind is :person { :person } else { :animal },
+    pronoun,
+  }
 }
 
 fn find(cast: [Character], mention: Mention, owner: Who?) -> Who? {

@@ -14,6 +14,17 @@ const women = set("""
 
 const men = set("boy man dad daddy father brother uncle grandpa grandad son king prince wizard mr")
 
+// These are only known once they've been taught.
+const more_women = set("""
+  niece wife lass bride grandmother granddaughter stepmother policewoman waitress actress empress
+  goddess heroine cowgirl schoolgirl
+  """)
+
+const more_men = set("""
+  nephew husband lad gentleman grandfather grandson stepfather policeman fireman postman emperor lord
+  cowboy schoolboy
+  """)
+
 const people = set("""
   child kid baby person friend enemy teacher bully cousin twin neighbor neighbour doctor dr pirate
   hero villain giant dwarf elf knight clown winner loser parent stranger caretaker thief
@@ -119,7 +130,7 @@ fn singular(key: Str) -> Text {
 
 fn known_kind(key: Str) -> Kind? {
   one = singular(key)
-  if women.has(one) or men.has(one) or people.has(one) { return :person }
+  if only_pronoun(one) is not none or people.has(one) { return :person }
   if animals.has(one) { return :animal }
   if times.has(one) or times.has(key) { return :time }
   if indefinites.has(one) { return :anyone }
@@ -128,7 +139,7 @@ fn known_kind(key: Str) -> Kind? {
 
 // Whether only a lesson has told us of this noun. One that we know as a verb, as we do "run", is
 // still read as before.
-fn is_new(one: Str) -> Bool {
+pub fn is_new(one: Str) -> Bool {
   is_taught(:noun, one) and verbs.base_of(one) is none and words.listed_class(one) is none
 }
 
@@ -163,8 +174,16 @@ pub fn traits_of_name(key: Str) -> Traits {
 }
 
 fn gender(key: Str) -> Pronoun? {
-  if women.has(key) or girls_names.has(key) { return :she }
-  if men.has(key) or boys_names.has(key) { :he } else { none }
+  if girls_names.has(key) { return :she }
+  if boys_names.has(key) { :he } else { only_pronoun(key) }
+}
+
+// Of a noun that's only for a he or only for a she.
+pub fn only_pronoun(key: Str) -> Pronoun? {
+  if women.has(key) { return :she }
+  if men.has(key) { return :he }
+  if not is_taught(:noun, key) { return none }
+  if more_women.has(key) { :she } else if more_men.has(key) { :he } else { none }
 }
 
 pub fn pronoun_of(key: Str) -> Pronoun? {

@@ -40,7 +40,7 @@ fn Mention.take_name(edit self, parts: [Token]) {
 fn without_s(token: Token) -> Str { nouns.owner_in(token.text) else token.text }
 
 // In lower case, and empty for a pronoun or a name by itself.
-fn Mention.noun(self) -> Text { unicode.lower(@description.last()?.text else "") }
+pub fn Mention.noun(self) -> Text { unicode.lower(@description.last()?.text else "") }
 
 pub data Found { mentions: List<Mention>, end: Int, traits: Traits }
 

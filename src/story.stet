@@ -52,6 +52,7 @@ pub data Traits { kind: Kind, pronoun: Pronoun?, is_plural: Bool = false }
 // no description.
 pub data Character {
   traits: Traits,
+  twin: Traits? = none,  // what sideways makes of it, if its noun turns into or from a he or a she
   name: Text? = none,
   spelling: List<Text> = [],     // the words of the name, as they were first typed
   description: List<Word> = [],  // "big dog", ending with the noun
@@ -68,6 +69,12 @@ pub fn Character.is_nameless(self) -> Bool {
 // An animal is "it" until the writer says otherwise.
 pub fn Character.pronoun(self) -> Pronoun? {
   if @traits.pronoun is none and @traits.kind is :animal { :it } else { @traits.pronoun }
+}
+
+// The writer has used this pronoun. It holds sideways too, unless the noun there has its own.
+pub fn Character.settle_pronoun(edit self, pronoun: Pronoun) {
+  if @traits.pronoun is none { @traits.pronoun = pronoun }
+  if edit @twin is some(twin) and twin.pronoun is none { twin.pronoun = @traits.pronoun }
 }
 
 pub fn Character.is_one_creature(self) -> Bool {

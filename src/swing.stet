@@ -86,7 +86,12 @@ fn turn_noun(noun: Noun, way: Way) -> Noun {
 fn turn_character(character: Character, way: Way) -> Character {
   claim turned.is_character(character, result, way)
 
-  Character { ..character, description: character.description.map(word => turn_word(word, way)) }
+  description = character.description.map(word => turn_word(word, way))
+  if way is :opposites and character.twin is some(twin) {
+    Character { ..character, description, traits: twin, twin: character.traits }
+  } else {
+    Character { ..character, description }
+  }
 }
 
 fn turn_word(word: Word, way: Way) -> Word {

@@ -64,10 +64,21 @@ spec fn are_words(before: [Word], after: [Word], way: Way) -> Bool {
   after.size == before.size and every at, word in before { is_word(word, after[at], way) }
 }
 
-// Only the description turns, so a name or an owner never changes.
+// The description turns, and traits that have a twin change places with it in the swing of
+// opposites. A name or an owner never changes.
 pub spec fn is_character(before: Character, after: Character, way: Way) -> Bool {
   are_words(before.description, after.description, way)
-    and Character { ..after, description: before.description } == before
+    and (if way is :opposites and before.twin is some(twin) {
+      after.traits == twin and after.twin == before.traits
+    } else {
+      after.traits == before.traits and after.twin == before.twin
+    })
+    and Character {
+      ..after,
+      description: before.description,
+      traits: before.traits,
+      twin: before.twin,
+    } == before
 }
 
 // It's about the same characters, in the same order, and only the words of its nouns turn.

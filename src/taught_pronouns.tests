@@ -1,0 +1,62 @@
+import ./helpers { expect_taught, story_after }
+
+// For a doer, a receiver, an owner and oneself.
+const he: List<Text> = ["he", "him", "his", "himself"]
+const she: List<Text> = ["she", "her", "her", "herself"]
+const it: List<Text> = ["it", "it", "its", "itself"]
+
+fn story_of(noun: Str, pronouns: [Text]) -> Text {
+  [subject, object, owner, reflexive] = pronouns else panic("there are four")
+  "The {noun} had {owner} tea. Then {subject} hurt {reflexive}. We hugged {object}. "
+    + "The {noun} hops, doesn't {subject}?"
+}
+
+test "pronouns follow a noun that's only for a he or only for a she" {
+  (noun, pronouns) = each(
+    ("boy", he),
+    ("queen", she),
+    ("cat", it),
+    ("cat", he),
+    ("teacher", she),
+    ("ball", it),
+    ("goblin", it),
+    ("goblin", he),
+  )
+  (other, other_pronouns) = each(("girl", she), ("wizard", he), ("niece", she))
+  expect_taught(
+    ["teach noun {noun} {other}"],
+    story_of(noun, pronouns),
+    story_of(other, other_pronouns),
+  )
+}
+
+test "otherwise pronouns stay" {
+  (noun, pronouns) = each(("boy", he), ("queen", she), ("dog", it), ("dog", he))
+  other = each("cat", "teacher", "ball", "goblin", "daisy")
+  expect_taught(["teach noun {noun} {other}"], story_of(noun, pronouns), story_of(other, pronouns))
+}
+
+test "so do those of a plural, and of anyone else" {
+  expect_taught(
+    ["teach noun boy girl"],
+    "The boys had their tea. Tom saw a boy. He hid.",
+    "The girls had their tea. Tom saw a girl. He hid.",
+  )
+}
+
+test "a pronoun that's written upside down comes home for the same character" {
+  (lesson, typed, added, home) = each(
+    ("boy girl", "A boy lost his hat.", "She hugged a cat.", "He hugged a cat."),
+    ("boy cat", "A boy hid.", "It licked its paw.", "He licked his paw."),
+    ("boy cat", "A boy had his tea.", "He sang.", "He sang."),
+    ("boy cat", "A cat had its tea.", "He sang.", "It sang."),
+    ("boy cat", "A cat hid.", "He sang.", "He sang."),
+  )
+  expect story_after(["teach noun {lesson}", typed, "sideways", added, "home"]) == "{typed} {home}"
+}
+
+test "they follow under the other swings too, and keep a shout" {
+  lines: List<Str> = ["teach noun boy girl", "A boy hid. HE hugged the dog.", "sideways"]
+  expect story_after(lines + ["forwards"]) == "A girl hid. The dog hugged HER."
+  expect story_after(lines + ["backwards"]) == "A girl hugged the dog. She hid."
+}
