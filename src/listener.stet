@@ -41,12 +41,37 @@ pub fn Listener.would_understand(
   case: Case,
 ) -> Bool {
   if not @last_sentence.has(who) and not @this_sentence.has(who) { return false }
+  not @has_rival(who, case, other => could_be_taken_for(cast[other], pronoun))
+}
 
+// Whether it could be taken for someone that it couldn't before the swing of opposites, as when the
+// "he" of "Mia hugged a boy. He laughed" has become "she".
+pub fn Listener.would_now_mistake(
+  self,
+  cast: [Character],
+  who: Who,
+  pronoun: Pronoun,
+  case: Case,
+) -> Bool {
+  before = as_twin(cast[who]).pronoun() else return false
+  @has_rival(who, case, other => {
+    (cast[who].twin is not none or cast[other].twin is not none)
+      and could_be_taken_for(cast[other], pronoun)
+      and not could_be_taken_for(as_twin(cast[other]), before)
+  })
+}
+
+fn as_twin(character: Character) -> Character {
+  Character { traits: character.twin else character.traits }
+}
+
+// Whether anyone else who was mentioned lately could stand here, and fits.
+fn Listener.has_rival(self, who: Who, case: Case, fits: fn(Who) -> Bool) -> Bool {
   // A doer is taken to carry on, and to own what they act on.
-  if who == if case is :subject { @last_doer } else { @doer } { return true }
-  not (@last_sentence.keys() + @this_sentence.keys()).any(other => {
+  if who == if case is :subject { @last_doer } else { @doer } { return false }
+  (@last_sentence.keys() + @this_sentence.keys()).any(other => {
     is_ruled_out = other == who or (case is :object and other == @doer)
-    not is_ruled_out and could_be_taken_for(cast[other], pronoun)
+    not is_ruled_out and fits(other)
   })
 }
 

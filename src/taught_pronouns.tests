@@ -60,3 +60,23 @@ test "they follow under the other swings too, and keep a shout" {
   expect story_after(lines + ["forwards"]) == "A girl hid. The dog hugged HER."
   expect story_after(lines + ["backwards"]) == "A girl hugged the dog. She hid."
 }
+
+test "a pronoun that would now be taken for someone else is spelled out" {
+  (typed, turned) = each(
+    ("Mia hugged a boy. He sang.", "Mia hugged a girl. The girl sang."),
+    ("A boy hugged Mia. She sang.", "A girl hugged Mia. Mia sang."),
+    ("Mia had a boy's hat and his bag.", "Mia had a girl's hat and the girl's bag."),
+  )
+  expect_taught(["teach noun boy girl"], typed, turned)
+}
+
+test "one that's as clear as the writer made it isn't" {
+  (typed, turned) = each(
+    ("A boy hugged Mia. He sang.", "A girl hugged Mia. She sang."),
+    ("A boy hugged a girl. She sang.", "A girl hugged a boy. He sang."),
+    ("Mia saw a boy. She hugged him.", "Mia saw a girl. She hugged her."),
+    ("A boy saw another boy. We hugged him.", "A girl saw another girl. We hugged her."),
+    ("Mia saw Zoe. We hugged her.", "Mia saw Zoe. We hugged her."),
+  )
+  expect_taught(["teach noun boy girl"], typed, turned)
+}

@@ -70,6 +70,7 @@ type Teller {
   // The rest are about the sentence that's being told.
   line: Line = Line.new(),
   is_in_place: Bool = true,   // nobody has moved, so the writer's own pronouns still work
+  is_sideways: Bool = false,  // unless a noun has turned into a he or a she
   is_repaired: Bool = false,  // it has an article or an opener that the writer didn't choose
   is_doer_they: Bool = false,
   is_doer_shouted: Bool = false,  // the latest one that was said
@@ -86,6 +87,7 @@ fn Teller.tell_sentence(
   @listener.begin_sentence()
   @line = Line.new()
   @is_in_place = not sentence.turns.roles and not sentence.turns.time
+  @is_sideways = sentence.turns.opposites
   @is_repaired = opener != sentence.opener
   @is_doer_they = false
   @is_doer_shouted = false
@@ -244,7 +246,12 @@ fn Teller.pronoun_for(self, who: Who, nouns: [Noun], case: Case) -> Pronoun? {
   character = @cast[who]
   pronoun = try character.pronoun()
   was_pronoun = nouns is [only] and only.words.is_empty()
-  if was_pronoun and (@is_in_place or character.is_nameless() or pronoun is :we) { return pronoun }
+  if was_pronoun and (character.is_nameless() or pronoun is :we) { return pronoun }
+  if was_pronoun and @is_in_place {
+    is_unclear = @is_sideways and @listener.would_now_mistake(@cast, who, pronoun, case)
+    return if is_unclear { none } else { pronoun }
+  }
+
   is_wanted = not @is_in_place and (was_pronoun or @pronounced.has(who)) and @adds_nothing(nouns)
   if is_wanted and @listener.would_understand(@cast, who, pronoun, case) { pronoun } else { none }
 }
