@@ -5,6 +5,7 @@ import ./edges
 import ./idioms
 import ./kinds
 import ./links
+import ./loose_pronouns
 import ./namesakes
 import ./nouns
 import ./objects
@@ -269,6 +270,8 @@ fn Reader.read_after_verb(edit self) {
   if @key() == "to" and @is_infinitive() {
     @take_word()
     @take_verb(:base)
+  } else if @key() == "hers" and @pronoun_twin() is not none {
+    @take_word()
   } else if phrases.phrase_at(@tokens, @at, :object) is some(found) and not @is_quality(found) {
     is_receiver = @is_receiver(found)
     if is_receiver
@@ -487,8 +490,17 @@ fn Reader.take_word(edit self) {
   }
 
   if @prepositions.get(@at) is some(turned) { return @keep(:word(words.word(token, turned))) }
-  twin = if token.usage is :verb(form) { @verb_twin(form) } else { usage.twin(token) }
+  twin = if token.usage is :verb(form) {
+    @verb_twin(form)
+  } else {
+    usage.twin(token) else @pronoun_twin()
+  }
+
   @keep(:word(words.word(token, twin)))
+}
+
+fn Reader.pronoun_twin(self) -> Twin? {
+  loose_pronouns.twin(@tokens, @unquoted, @at, @characters, @scene)
 }
 
 fn Reader.keep(edit self, take piece: Piece) {

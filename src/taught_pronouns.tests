@@ -80,3 +80,43 @@ test "one that's as clear as the writer made it isn't" {
   )
   expect_taught(["teach noun boy girl"], typed, turned)
 }
+
+test "pronouns follow in speech, whether the noun is inside it or came before" {
+  (noun, pronouns) = each(("boy", he), ("girl", she), ("cat", it))
+  (other, other_pronouns) = each(("queen", she), ("wizard", he))
+  frame = each(`Mia said, "#"`, `The _ hid. We said, "@ sang, and we hugged %."`)
+  expect_taught(
+    ["teach noun {noun} {other}"],
+    in_frame(frame, noun, pronouns),
+    in_frame(frame, other, other_pronouns),
+  )
+}
+
+fn in_frame(frame: Str, noun: Str, pronouns: [Text]) -> Text {
+  frame
+    .replace("#", story_of(noun, pronouns))
+    .replace("_", noun)
+    .replace("@", pronouns[0])
+    .replace("%", pronouns[1])
+}
+
+test "so do his and hers by themselves, and a pronoun with its verb" {
+  (typed, turned) = each(
+    ("A boy said the hat was his.", "A girl said the hat was hers."),
+    ("A girl said the hat was hers.", "A boy said the hat was his."),
+    (
+      `A boy hid. "HE'S here! He'll hop," said Mia.`,
+      `A girl hid. "SHE'S here! She'll hop," said Mia.`,
+    ),
+  )
+  expect_taught(["teach noun boy girl"], typed, turned)
+}
+
+test "a pronoun in speech stays if it's for someone else" {
+  (typed, turned) = each(
+    (`A boy said, "Tom had his tea."`, `A girl said, "Tom had his tea."`),
+    (`A boy said, "He hid."`, `A girl said, "He hid."`),
+    (`A cat hid. "It rained," said Mia.`, `A king hid. "It rained," said Mia.`),
+  )
+  expect_taught(["teach noun boy girl", "teach noun cat king"], typed, turned)
+}
