@@ -1,9 +1,11 @@
 // Decides which character each mention stands for, and adds the new ones to the cast.
 import unicode
 import ./nouns as lexicon
+import ./opposites
 import ./phrases { Found, Mention }
 import ./scene { Role, Scene }
 import ./story { Character, Noun, Phrase, Pronoun, Traits, Who, Word }
+import ./vocabulary { has_lesson }
 import ./words
 
 pub fn meet(edit cast: List<Character>, scene: Scene, found: Found, role: Role) -> Phrase {
@@ -224,5 +226,12 @@ fn clashes(quality: Word, description: [Word]) -> Bool {
     or words.class(quality.text) is :number
     or (quality.twin is some(twin) and has_word(description, twin.text))
     or description.any(word => word.twin?.text == quality.text)
+    or description.any(word => were_opposites(quality.text, word.text))
     or (words.colors.has(quality.text) and description.any(word => words.colors.has(word.text)))
+}
+
+// The big dog isn't the small one, whatever those words have been taught to turn into.
+fn were_opposites(one: Str, other: Str) -> Bool {
+  (has_lesson(one) or has_lesson(other))
+    and (opposites.qualities.get(one) == other or opposites.qualities.get(other) == one)
 }

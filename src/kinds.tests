@@ -106,3 +106,9 @@ test "an adverb that opens a sentence turns, and still stays between its sentenc
   expect story_after(lines) == "Mia hid. Eventually Tom sang."
   expect story_after(lines + ["backwards"]) == "Tom sang. Eventually Mia hid."
 }
+
+test "overruled opposites still tell two characters apart" {
+  story = "A big dog chased the small dog."
+  expect story_after(["keep adjective big", "keep adjective small", story, "forwards"])
+    == "The small dog chased a big dog."
+}

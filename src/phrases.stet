@@ -496,6 +496,12 @@ fn goes_on(sentence: [Token], at: Int, place: Place) -> Bool {
     return nouns.is_known(next) or verbs.can_follow_doer(key_at(sentence, at + 2), true)
   }
 
+  if sentence[at + 1].usage is :noun
+      and is_taught(:verb, next)
+      and verbs.can_follow_doer(key_at(sentence, at + 2), false) {
+    return true
+  }
+
   nouns.is_known(next) or not (verbs.base_of(next) is not none or next.ends_with("ing"))
 }
 

@@ -69,8 +69,13 @@ test "a new verb is read like any other, under every swing" {
 }
 
 test "a taught verb stays where it's a noun" {
-  story = each("Max had a _.", "Tom asked for _s.", "We played _.", "Mia saw a red _.")
-    .replace("_", each("tickle", "zap"))
+  story = each(
+    "Max had a _.",
+    "Tom asked for _s.",
+    "We played _.",
+    "Mia saw a red _.",
+    "The school _ was red.",
+  ).replace("_", each("tickle", "zap"))
   expect_taught(["teach verb tickle zap"], story, story)
 }
 

@@ -329,6 +329,16 @@ fn Marker.is_verb_after_noun(self, at: Int, form: Form) -> Bool {
   is_whole = is_someone or nouns.is_plural(@last)
   is_creature = nouns.traits_of_noun(@last).kind is not :thing
   if @has_object(at) { return is_whole or is_creature or not @is_before_verb(at) }
+
+  // A taught verb mustn't turn in "the school play was fun".
+  if form is :base
+      and @verb == ""
+      and not is_whole
+      and is_taught(:verb, key)
+      and @is_before_verb(at) {
+    return false
+  }
+
   if is_also_quality(key) {
     return is_after_doer
       and not verbs.takes_doing(@verb)
