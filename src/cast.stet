@@ -14,7 +14,13 @@ pub fn meet(edit cast: List<Character>, scene: Scene, found: Found, role: Role) 
     owner = if nouns.last() is some(last) and last.joint is :owns { some(last.who) } else { none }
     who = if mention.words.is_empty() {
       // The "her" of "Mia and her dog" looks inside its own phrase first.
-      near = if mention.joint is :owns { nouns.map(noun => noun.who) } else { [] }
+      var near = if mention.joint is :owns { nouns.map(noun => noun.who) } else { [] }
+
+      // The hat is taken for the doer of "The boy who lost his hat cried", but "his" has to turn.
+      if mention.joint is :owns and role is :doer {
+        near += scene.others().filter(other => cast[other].twin is not none)
+      }
+
       is_owner = mention.joint is :owns and role is not :doer
       resolve(edit cast, scene, mention, near, if is_owner { :owner } else { role })
     } else {

@@ -45,6 +45,9 @@ pub fn Scene.add_doer(edit self, phrase: Phrase) {
   @doer = phrase.who
 }
 
+// Those who have been mentioned in this event, apart from its doer.
+pub fn Scene.others(self) -> [Who] { (@events.last() else panic("an event has begun")).others }
+
 // Those whom a pronoun could mean, with the likeliest first. Characters tend to keep their parts,
 // so after "Mia pushed Zoe", "she" is Mia and "her" is Zoe. And "Mia pushed her" doesn't mean Mia.
 fn Scene.candidates(self, role: Role) -> List<Who> {

@@ -65,7 +65,7 @@ test "a pronoun that would now be taken for someone else is spelled out" {
   (typed, turned) = each(
     ("Mia hugged a boy. He sang.", "Mia hugged a girl. The girl sang."),
     ("A boy hugged Mia. She sang.", "A girl hugged Mia. Mia sang."),
-    ("Mia had a boy's hat and his bag.", "Mia had a girl's hat and the girl's bag."),
+    ("Mia showed a boy his hat.", "Mia showed a girl the girl's hat."),
   )
   expect_taught(["teach noun boy girl"], typed, turned)
 }
@@ -76,6 +76,8 @@ test "one that's as clear as the writer made it isn't" {
     ("A boy hugged a girl. She sang.", "A girl hugged a boy. He sang."),
     ("Mia saw a boy. She hugged him.", "Mia saw a girl. She hugged her."),
     ("A boy saw another boy. We hugged him.", "A girl saw another girl. We hugged her."),
+    ("Mia saw a boy and his dog.", "Mia saw a girl and her dog."),
+    ("The boy who had his hat sang.", "The girl who had her hat sang."),
     ("Mia saw Zoe. We hugged her.", "Mia saw Zoe. We hugged her."),
   )
   expect_taught(["teach noun boy girl"], typed, turned)

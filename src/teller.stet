@@ -241,14 +241,22 @@ fn Teller.adds_nothing(self, nouns: [Noun]) -> Bool {
   nouns.all(noun => @listener.knows_all_of(noun) and (nouns.size == 1 or not noun.is_shouted))
 }
 
-// The pronoun to say in place of these nouns, if one would do.
-fn Teller.pronoun_for(self, who: Who, nouns: [Noun], case: Case) -> Pronoun? {
+// The pronoun to say in place of these nouns, if one would do. It's near if its character is in the
+// same phrase, as in "a girl and her dog".
+fn Teller.pronoun_for(
+  self,
+  who: Who,
+  nouns: [Noun],
+  case: Case,
+  is_near: Bool = false,
+) -> Pronoun? {
   character = @cast[who]
   pronoun = try character.pronoun()
   was_pronoun = nouns is [only] and only.words.is_empty()
   if was_pronoun and (character.is_nameless() or pronoun is :we) { return pronoun }
   if was_pronoun and @is_in_place {
-    is_unclear = @is_sideways and @listener.would_now_mistake(@cast, who, pronoun, case)
+    is_unclear =
+      @is_sideways and not is_near and @listener.would_now_mistake(@cast, who, pronoun, case)
     return if is_unclear { none } else { pronoun }
   }
 
@@ -272,7 +280,8 @@ fn Teller.say_in_full(edit self, phrase: Phrase, case: Case) {
     is_owned = at > 0 and phrase.nouns[at - 1].joint is :owns
     noun_case: Case = if noun.joint is :owns { :owner } else { place }
     may_shorten = noun.words.is_empty() or (noun.joint is :owns and not is_owned)
-    if may_shorten and @pronoun_for(noun.who, [noun], noun_case) is some(pronoun) {
+    is_near = noun.words.is_empty() and phrase.nouns[..at].any(earlier => earlier.who == noun.who)
+    if may_shorten and @pronoun_for(noun.who, [noun], noun_case, is_near) is some(pronoun) {
       is_reflexive = noun.form is :reflexive and (@is_in_place or noun.who == @listener.doer)
       text = if is_reflexive { pronoun.reflexive } else { pronoun.in_case(noun_case) }
       @say_pronoun(noun.who, words.shouted_if(noun.is_shouted, text))
