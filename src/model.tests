@@ -10,11 +10,30 @@ table Actor | name: Str  | as_doer: Str | as_receiver: Str {
   me        | ""         | "I"          | "me"
 }
 
-table Action | one: Str       | many: Str    | opposite_one: Str | opposite_many: Str {
-  push       | "pushes"       | "push"       | "pulls"           | "pull"
-  threw      | "threw"        | "threw"      | "caught"          | "caught"
-  like       | "doesn't love" | "don't love" | "doesn't hate"    | "don't hate"
-  glomp      | "glomped"      | "glomped"    | "glomped"         | "glomped"
+table Verb | third_person: Str | past: Str {
+  push     | "pushes"          | "pushed"
+  pull     | "pulls"           | "pulled"
+  throw    | "throws"          | "threw"
+  catch    | "catches"         | "caught"
+  snag     | "snags"           | "snagged"
+  love     | "loves"           | "loved"
+  hate     | "hates"           | "hated"
+  glomp    | "glomps"          | "glomped"
+}
+
+table Action | verb: Verb | usual_opposite: Verb {
+  push       | :push      | :pull
+  threw      | :throw     | :catch
+  like       | :love      | :hate
+  glomp      | :glomp     | :glomp
+}
+
+fn Action.spelled(self, verb: Verb, is_many: Bool) -> Text {
+  match self {
+    :push => if is_many { verb.name } else { verb.third_person }
+    :like => "{if is_many { "don't" } else { "doesn't" }} {verb.name}"
+    :threw | :glomp => verb.past
+  }
 }
 
 data Event {
@@ -26,13 +45,36 @@ data Event {
 }
 
 type Swing = forwards | sideways | backwards
-type Step = write(Actor, Action, Actor, with_pronouns: Bool) | swing(Swing) | home | undo | new
+
+type Step =
+  | write(Actor, Action, Actor, with_pronouns: Bool)
+  | swing(Swing)
+  | home
+  | undo
+  | new
+  | teach(Verb, Verb)
+  | keep(Verb)
+  | forget(Verb)
 
 type Model {
   events: List<Event> = [],
   swings: List<Swing> = [],  // all that were taken since the last `home`, even those that cancel
   is_owl_old: Bool = true,
   has_pronouns: Bool = false,
+  lessons: List<(Verb, Verb)> = [],  // a verb that's kept is paired with itself
+}
+
+fn Model.forget(edit self, verb: Verb) {
+  @lessons.retain(((one, other)) => one != verb and other != verb)
+}
+
+fn Model.opposite(self, action: Action) -> Verb {
+  for (one, other) in @lessons {
+    if one == action.verb { return other }
+    if other == action.verb { return one }
+  }
+
+  action.usual_opposite
 }
 
 fn Model.is_turned(self, swing: Swing) -> Bool { @swings.count(each => each == swing) % 2 == 1 }
@@ -67,13 +109,10 @@ fn Model.mention(self, at: Int, actor: Actor, pronoun: Str, wants_pronoun: Bool)
 
 fn Model.sentence(self, at: Int, doer_pronoun: Bool, receiver_pronoun: Bool) -> Text {
   event = @events[at]
-  verb = match (event.doer is :dogs | :me, event.is_opposite) {
-    (false, false) => event.action.one
-    (true, false) => event.action.many
-    (false, true) => event.action.opposite_one
-    (true, true) => event.action.opposite_many
-  }
-
+  verb = event.action.spelled(
+    if event.is_opposite { @opposite(event.action) } else { event.action.verb },
+    is_many: event.doer is :dogs | :me,
+  )
   doer = @mention(at, event.doer, event.doer.as_doer, doer_pronoun)
   receiver = @mention(at, event.receiver, event.receiver.as_receiver, receiver_pronoun)
   "{doer[..1].upper_ascii()}{doer[1..]} {verb} {receiver}."
@@ -139,8 +178,27 @@ fn play_both(steps: [Step]) {
       }
       :new => {
         saved.push(before)
-        model = Model {}
+        model = Model { lessons: model.lessons }
         _ = session.reply("new")
+      }
+      :teach(one, other) => {
+        reply = session.reply("teach verb {one.name} {other.name}")
+        if one == other { continue }
+        saved.push(before)
+        for verb in [one, other] { model.forget(verb) }
+        model.lessons.push((one, other))
+        expect_page(model, reply[1..])
+      }
+      :keep(verb) => {
+        saved.push(before)
+        model.forget(verb)
+        model.lessons.push((verb, verb))
+        expect_page(model, session.reply("keep verb {verb.name}")[1..])
+      }
+      :forget(verb) => {
+        model.forget(verb)
+        if model.lessons != before.model.lessons { saved.push(before) }
+        _ = session.reply("forget verb {verb.name}")
       }
       :undo => if saved.pop() is some(earlier) {
         model = earlier.model
@@ -157,6 +215,10 @@ fn play_both(steps: [Step]) {
 // With undo and new as often as the rest, a drawn story seldom grows long, so this leaves them out.
 test "a game agrees with the model after every step" (steps: List<Step>) {
   play_both(steps.filter(step => step is not :undo | :new))
+}
+
+test "so does a game with no lessons, whose story grows longer" (steps: List<Step>) {
+  play_both(steps.filter(step => step is :write(_, _, _, _) | :swing(_) | :home))
 }
 
 test "so does a game with undo and new in it" (steps: List<Step>) { play_both(steps) }

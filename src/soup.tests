@@ -24,15 +24,16 @@ fn jumble(picks: [u8]) -> Text {
   "{picks.map(pick => vocabulary[Int(pick) % vocabulary.size]).join(" ")} zibbet ."
 }
 
+fn line_of(step: Step) -> Text {
+  match step {
+    :write(picks) => jumble(picks)
+    :swing(swing) => swing.name
+  }
+}
+
 fn play(steps: [Step]) -> Game {
   var session = Game.new()
-  for step in steps {
-    _ = session.reply(match step {
-      :write(picks) => jumble(picks)
-      :swing(swing) => swing.name
-    })
-  }
-
+  for step in steps { _ = session.reply(line_of(step)) }
   session
 }
 
@@ -137,4 +138,52 @@ test "no swing takes a shouted verb's capitals away, wherever it stands" (
   shouts = told.count("LOVE") + told.count("HATE")
   expect shouts > 0
   expect told.lower_ascii().count("love") + told.lower_ascii().count("hate") == shouts
+}
+
+type Kind = noun | verb | adjective | adverb
+type Lesson = teach(Kind, u8, u8) | keep(Kind, u8) | forget(Kind, u8)
+
+// Most of them are in the jumbles.
+const teachable = """
+  dog ball swing friend day lunch boy girl queen sheep big little red light very quickly back up in
+  push give throw take pick say run like lose leave fun scared hide zorble zibbet glomp zork mia
+  """.words()
+  .map(word => copy word)
+
+fn command(lesson: Lesson) -> Text {
+  match lesson {
+    :teach(kind, one, other) => "teach {kind.name} {taught_word(one)} {taught_word(other)}"
+    :keep(kind, word) => "keep {kind.name} {taught_word(word)}"
+    :forget(kind, word) => "forget {kind.name} {taught_word(word)}"
+  }
+}
+
+fn taught_word(pick: u8) -> Str { teachable[Int(pick) % teachable.size] }
+
+test "it makes no difference when I teach" (steps: List<(Step, Lesson)>) {
+  var late = Game.new(), early = Game.new()
+  for (step, lesson) in steps {
+    for line in [line_of(step), command(lesson)] { _ = late.reply(line) }
+  }
+
+  for line in late.reply("lessons").filter(each => each.starts_with("  ")) {
+    expect early.reply(line)[0] == "Learned."
+  }
+
+  for (step, _) in steps { _ = early.reply(line_of(step)) }
+  for line in ["story", "sideways", "forwards", "backwards", "home"] {
+    expect late.reply(line) == early.reply(line)
+  }
+}
+
+test "whatever I've taught, the same way twice gives the same lines" (
+  steps: List<Step>,
+  lessons: List<Lesson>,
+  way: Swing,
+) {
+  var session = Game.new()
+  for line in lessons.map(command) + steps.map(line_of) { _ = session.reply(line) }
+  before = shown(edit session)
+  for _ in 0..2 { _ = session.reply(way.name) }
+  expect shown(edit session) == before
 }
