@@ -33,3 +33,8 @@ awk 'BEGIN {
 { cat story; printf 'new\nundo\nforwards\nsideways\nbackwards\nhome\n'; } | "$PROGRAM" > out
 sed -n '/^The real afternoon:/,/^$/s/^    //p' out > pages
 cat story story | diff - pages
+
+# They're taught in the other world, after they've all been written.
+{ cat story; printf 'sideways\nteach noun dog mouse\nteach verb chase bite\n'; } | "$PROGRAM" > out
+test "$(grep -c '^    A small mouse chased Mia\.$' out)" = 5000
+test "$(grep -c '^    A small mouse bit Mia\.$' out)" = 5000
