@@ -17,7 +17,12 @@ pub type Game {
   pub readonly is_over: Bool = false,
 }
   claim @history.size == @moves.size + 1 and is_new(@history[0]) and @history.last() == @trip
+  claim @history[0].taught.lessons.is_empty()
+  claim every trip in @history { lessons.has_no_rivals(trip.taught.lessons) }
   claim every at, move in @moves { leads_to(@history[at], move, @history[at + 1]) }
+
+  // It makes no difference when the writer teaches.
+  claim every at, trip in @history { is_replay(@moves[..at], trip) }
 
 pub fn Game.new() -> Game {
   claim is_new(result.trip) and result.moves.is_empty() and not result.is_over
@@ -58,6 +63,11 @@ pub fn Game.reply(edit self, bytes: [u8]) -> List<Text> uses nothing {
 
   // The writer is shown the story as it now is.
   claim if command_in(bytes) is some(:move(:go_home | :swing(_)) | :show) {
+    result.ends_with(page(@trip))
+  }
+
+  claim if command_in(bytes) is some(:move(:teach(change)))
+      and not is_idle(old @trip, :teach(change)) {
     result.ends_with(page(@trip))
   }
 
@@ -116,7 +126,9 @@ pub fn Game.leave(edit self) -> List<Text> {
 }
 
 fn Game.make(edit self, move: Move) -> List<Text> {
-  claim if move is :go_home | :swing(_) { result.ends_with(page(@trip)) }
+  claim if move is :go_home | :swing(_) or (move is :teach(_) and not is_idle(old @trip, move)) {
+    result.ends_with(page(@trip))
+  }
 
   if is_idle(@trip, move) {
     return match move {
@@ -133,8 +145,10 @@ fn Game.make(edit self, move: Move) -> List<Text> {
   prove if move is :go_home | :swing(_) { @trip != old @trip }
   prove @trip == old @trip or move is :write(_) | :start_again or worlds.ends_with(page(@trip))
   @moves.push(move)
+  proof replay_goes_on(old @moves, move, old @trip, @trip)
   if move is :teach(change) {
     @trip = replay(lessons.after(@trip.taught.lessons, change), @moves)
+    proof replays_agree(@moves, old @trip, @trip)
   }
 
   @history = proof_only(@history + [@trip])
@@ -156,6 +170,10 @@ fn Game.make(edit self, move: Move) -> List<Text> {
 
 // Whether there's nothing for the move to do, and so nothing to undo.
 fn is_idle(trip: Trip, move: Move) -> Bool {
+  claim if move is not :teach(_) {
+    result == (move is :go_home and trip.story.world == Turns {})
+  }
+
   match move {
     :go_home => trip.is_home()
     :teach(:forget(kind, word)) => not trip.taught.lessons.any(lesson => lesson.has(kind, word))
@@ -173,20 +191,29 @@ fn Game.undo(edit self) -> List<Text> {
   if @moves.pop() is none { return ["There's nothing to undo."] }
   @history = proof_only(@history[..@moves.size + 1])
   var taught = List<Lesson>()
-  for move in @moves {
+  for at, move in @moves {
+    invariant taught == @history[at].taught.lessons
+
     if move is :teach(change) { taught = lessons.after(taught, change) }
   }
 
   @trip = replay(taught, @moves)
+  proof replays_agree(@moves, @trip, @history[@moves.size])
   ["Undone."] + page(@trip)
 }
 
 // Plays the latest afternoon again, as if these lessons had been given before its first sentence.
 fn replay(taught: [Lesson], moves: [Move]) -> Trip {
+  claim is_replay(moves, result) and result.taught.lessons == taught
+
   var trip = Trip.new(Vocabulary.of(taught))
-  start = moves.find_last_where(move => move is :start_again) else 0
-  for move in moves[start..] {
-    play(edit trip, move, (_, _) => {})
+  start = (moves.find_last_where(move => move is :start_again) else -1) + 1
+  for at in start..moves.size {
+    invariant is_replay(moves[..at], trip) and trip.taught.lessons == taught
+
+    spec before = trip
+    play(edit trip, moves[at], (_, _) => {})
+    proof replay_goes_on(moves[..at], moves[at], before, trip)
   }
 
   trip
@@ -194,7 +221,7 @@ fn replay(taught: [Lesson], moves: [Move]) -> Trip {
 
 // Makes a move, for the first time or again. Going home takes one swing at a time.
 fn play(edit trip: Trip, move: Move, after_each_swing: fn(Trip, Way)) {
-  claim leads_to(old trip, move, trip)
+  claim is_played(old trip, move, trip)
 
   match move {
     :write(line) => trip.write_line(line)
@@ -213,9 +240,21 @@ fn play(edit trip: Trip, move: Move, after_each_swing: fn(Trip, Way)) {
   }
 }
 
-// What a move has to do. It leaves no choice, so playing it again gives the same trip.
+// What a move has to do. A change of lessons leaves the writer in the same world, and `is_replay`
+// says what becomes of the story.
 spec fn leads_to(before: Trip, move: Move, after: Trip) -> Bool {
-  match move {
+  if move is :teach(change) {
+    after.taught.lessons == lessons.after(before.taught.lessons, change)
+      and after.path == before.path
+  } else {
+    is_played(before, move, after)
+  }
+}
+
+// What a move does while the lessons are fixed. It leaves no choice, so playing it again gives the
+// same trip.
+spec fn is_played(before: Trip, move: Move, after: Trip) -> Bool {
+  after.taught == before.taught and match move {
     :write(line) => written(before, line) == after
       and is_written(sentences_of(line, before.taught), before.story, after.story)
       and after.path == before.path
@@ -228,7 +267,42 @@ spec fn leads_to(before: Trip, move: Move, after: Trip) -> Bool {
         }
     :go_home => after.story == afternoon(before.story) and after.path.is_empty()
     :start_again => is_new(after)
-    :teach(change) => after.taught.lessons == lessons.after(before.taught.lessons, change)
+    :teach(_) => after == before
+  }
+}
+
+// The moves lead to this trip if it has had its lessons, and no others, from its first sentence.
+spec fn is_replay(moves: [Move], trip: Trip) -> Bool {
+  last = moves.last() else return is_new(trip)
+  if last is :start_again { return is_new(trip) }
+  any before: Trip {
+    is_replay(moves[..moves.size - 1], before) and is_played(before, last, trip)
+  }
+}
+
+proof fn replay_goes_on(moves: [Move], move: Move, before: Trip, after: Trip) {
+  require is_replay(moves, before) and is_played(before, move, after)
+  claim is_replay(moves + [move], after)
+
+  prove (moves + [move])[..moves.size] == moves
+}
+
+// The same moves end in the same world, and with the same lessons they make the same story.
+proof fn replays_agree(moves: [Move], a: Trip, b: Trip) {
+  claim if is_replay(moves, a) and is_replay(moves, b) {
+    a.path == b.path and (a.taught.lessons != b.taught.lessons or a == b)
+  }
+
+  vocabulary.lessons_settle_the_vocabulary(a.taught, b.taught)
+  if moves.size > 0 {
+    spec earlier = moves[..moves.size - 1]
+    prove every x: Trip, y: Trip {
+      if is_replay(earlier, x) and is_replay(earlier, y) {
+        x.path == y.path and (x.taught.lessons != y.taught.lessons or x == y)
+      }
+    } by {
+      replays_agree(earlier, x, y)
+    }
   }
 }
 

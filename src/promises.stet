@@ -10,10 +10,11 @@ pub fn paired_swings_show_the_same_lines(take game: Game, lines: [Text]) -> Bool
   claim result
 
   spec start = game.trip.story
+  spec taught = game.trip.taught
   before = page(game.trip)
   var shown = before
   for at, line in lines {
-    invariant shown.ends_with(page(game.trip))
+    invariant shown.ends_with(page(game.trip)) and game.trip.taught == taught
     invariant afternoon(game.trip.story) == afternoon(start)
     invariant every way: Way {
       (game.trip.story.world.has(way) == start.world.has(way))

@@ -22,8 +22,20 @@ pub data Entry { key: Text, kind: Kind, word: Text, opposite: Text? }
 
 // The entries are sorted by key, with a word before any other's form that's spelled like it.
 pub type Vocabulary { pub readonly lessons: List<Lesson>, entries: List<Entry> }
+  claim @entries == index(@lessons)
 
 pub fn Vocabulary.of(lessons: [Lesson]) -> Vocabulary {
+  claim result.lessons == lessons
+
+  Vocabulary { lessons, entries: index(lessons) }
+}
+
+// Nothing but the lessons in force decides what a vocabulary says.
+pub proof fn lessons_settle_the_vocabulary(a: Vocabulary, b: Vocabulary) {
+  claim if a.lessons == b.lessons { a == b }
+}
+
+fn index(lessons: [Lesson]) -> List<Entry> {
   var entries = List<Entry>()
   for lesson in lessons {
     entries += entries_for(lesson.kind, lesson.word, lesson.opposite)
@@ -31,7 +43,7 @@ pub fn Vocabulary.of(lessons: [Lesson]) -> Vocabulary {
   }
 
   entries.sort_by(entry => (entry.key[..], entry.key != entry.word))
-  Vocabulary { lessons, entries }
+  entries
 }
 
 fn entries_for(kind: Kind, word: Str, opposite: Str?) -> List<Entry> {
