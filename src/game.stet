@@ -209,6 +209,7 @@ fn replay(taught: [Lesson], moves: [Move]) -> Trip {
   var trip = Trip.new(Vocabulary.of(taught))
   start = (moves.find_last_where(move => move is :start_again) else -1) + 1
   for at in start..moves.size {
+    // The trip is what the moves so far make of it.
     invariant is_replay(moves[..at], trip) and trip.taught.lessons == taught
 
     spec before = trip
@@ -293,7 +294,6 @@ proof fn replays_agree(moves: [Move], a: Trip, b: Trip) {
     a.path == b.path and (a.taught.lessons != b.taught.lessons or a == b)
   }
 
-  vocabulary.lessons_settle_the_vocabulary(a.taught, b.taught)
   if moves.size > 0 {
     spec earlier = moves[..moves.size - 1]
     prove every x: Trip, y: Trip {

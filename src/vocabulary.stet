@@ -30,11 +30,6 @@ pub fn Vocabulary.of(lessons: [Lesson]) -> Vocabulary {
   Vocabulary { lessons, entries: index(lessons) }
 }
 
-// Nothing but the lessons in force decides what a vocabulary says.
-pub proof fn lessons_settle_the_vocabulary(a: Vocabulary, b: Vocabulary) {
-  claim if a.lessons == b.lessons { a == b }
-}
-
 fn index(lessons: [Lesson]) -> List<Entry> {
   var entries = List<Entry>()
   for lesson in lessons {
