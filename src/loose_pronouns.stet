@@ -7,6 +7,7 @@ import ./questions
 import ./scene { Role, Scene, fits }
 import ./story { Character, Pronoun, Twin }
 import ./tokens { Token, key_at }
+import ./vocabulary { Taught }
 
 type Place = subject | object | owner | alone | reflexive
 
@@ -18,6 +19,7 @@ pub fn twin(
   cast: [Character],
   scene: Scene,
 ) -> Twin? {
+  if Taught.is_empty() { return none }  // which saves searching a long speech for each pronoun
   (word, ending) = sentence[at].key.cut('\'')
   pronoun = if word == "hers" { Pronoun.she } else { try nouns.pronoun_of(word) }
   if pronoun is not :he | :she | :it or links.is_about_nobody(unquoted, at) { return none }

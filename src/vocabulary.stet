@@ -8,6 +8,7 @@ import ./words
 pub port Taught {
   // The lesson of this kind that has the word, in any form.
   find(kind: Kind, key: Str) pure -> Entry?
+  is_empty() pure -> Bool
 }
 
 pub fn is_taught(kind: Kind, key: Str) -> Bool { Taught.find(kind, key) is not none }
@@ -61,6 +62,8 @@ fn is_grammar(key: Str) -> Bool {
 }
 
 pub Vocabulary is Taught {
+  fn is_empty(self) -> Bool { @lessons.is_empty() }
+
   fn find(self, kind: Kind, key: Str) -> Entry? {
     for entry in @entries[@entries.partition_point(each => each.key < key)..] {
       if entry.key != key { break }
