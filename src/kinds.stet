@@ -61,6 +61,7 @@ fn kind_at(sentence: [Token], at: Int) -> Kind? {
   if phrases.is_name(sentence, at) or is_quiet_name(sentence, at) { return none }
   match sentence[at].usage {
     :quality | :other if is_head(sentence, at) => :noun
+    :quality if is_in_verbs_place(sentence, at) => none
     :quality => if is_manner(sentence, at) { :adverb } else { :adjective }
     :noun => if describes(sentence, at) { :adjective } else { :noun }
     :other => small_word_kind(sentence, at)
@@ -75,6 +76,18 @@ fn is_quiet_name(sentence: [Token], at: Int) -> Bool {
     and nouns.is_first_name(key_at(sentence, at).cut('\'').0)
     and after_article(sentence, at) is none
     and class(key_at(sentence, at - 1)) is not :determiner | :number
+}
+
+// As in "the boys round the corner".
+fn is_in_verbs_place(sentence: [Token], at: Int) -> Bool {
+  next = key_at(sentence, at + 1)
+  nouns.is_plural(key_at(sentence, at - 1))
+    and sentence[at - 1].usage is :noun
+    and (class(next) is :determiner
+      or nouns.pronoun_of(next) is not none
+      or phrases.is_name(sentence, at + 1))
+    and objects.starts_at(sentence, at + 1)
+    and not links.starts_clause(sentence, at + 1)
 }
 
 // As in "has slides and swings".

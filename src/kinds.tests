@@ -56,6 +56,7 @@ test "an adjective's lesson doesn't touch a noun, a verb, an adverb or a name" {
     ("giant", "The giant hid.", "The dwarf hid."),
     ("open", "We will open the gate.", "We will close the gate."),
     ("spotted", "Tom spotted a dog.", "Tom spotted a dog."),
+    ("round", "The boys round the corner.", "The boys round the corner."),
     ("fast", "Tom hopped very fast.", "Tom hopped very slow."),
     ("green", "Mia saw Miss Green.", "Mia saw Miss Green."),
     ("near", "Tom was near the gate.", "Tom was near the gate."),
