@@ -3,6 +3,8 @@
 ## Open questions about the spec
 1. Should take stay for an animal too? It's only left alone for a person, so "Dad took the dog home"
    still becomes "gave the dog home".
+2. Should a pronoun follow its noun even when that makes it unclear? With boy and girl taught, "Mia
+   hugged a boy. He sang" becomes "Mia hugged a girl. The girl sang", since "She" would be Mia.
 
 ## Rules that must always hold
 1. Going over the same way twice gives me the same story exactly, even with other swings in between,
@@ -58,7 +60,7 @@
 - Give and throw don't turn when they have two objects, or are passive and have one. An object in
   front counts, as in "What did Mia give Tom?" Buy and sell still turn.
 - Take doesn't turn when what's taken is a person, or a "to" says where the thing is taken, and then
-  its "from" stays too.
+  its "from" stays too. "Them" counts as people unless it stands for things or animals in the story.
 - Leave turns only if it has no object, or its object is a place that the program knows, such as a
   park, playground, school, house or room. In "was left by Mia", what was left counts as its object.
 - Neither word turns in "inside out" or "upside down", or in any form of line up, grow up, shut up,
@@ -111,3 +113,9 @@
 - A lesson is refused if both its words are the same, or if a word has anything but letters, is one
   that backwards turns, is a helper, or is only ever an article, pronoun, number, preposition or
   joining word. So is a verb that's another form of a known verb, or the plural of a known noun.
+  Taught words count as known. "Up", "in", "near" and the like aren't only prepositions, but "under"
+  and "with" are.
+- "Fast" is an adverb in "ran fast", and "up" is one unless it has an object, so each takes only an
+  adverb's lesson there. The "climbing" of "the old climbing frame" takes no lesson.
+- A lesson for lose overrules both "won" and "found".
+- A pronoun that a taught noun makes unclear goes back to the name or the noun, except in speech.

@@ -13,6 +13,10 @@ Build it with `stet build`, and run `tmp/main`. It reads and prints whole lines,
 | `sideways` or `opposites` | turn words into their opposites |
 | `backwards` or `time` | reverse the order of events |
 | `home` | undo each swing, latest first |
+| `teach noun cat dog` | make each word turn into the other, sideways |
+| `keep verb take` | make a word stay as it is |
+| `forget noun cat` | drop the lesson that has that word |
+| `lessons` | list the lessons, oldest first |
 | `story`, `undo`, `new`, `help`, `quit` | show the story, take back a line, start again, get help, leave |
 
 Here's a game, with `>` in front of what the writer types:
@@ -60,6 +64,32 @@ and there has been a verb, so "Mia pushed Sam B. Smith." is two sentences. Capit
 clue to a name that the program doesn't know, so it misreads "sam B.", and can't tell that "Sam
 Smith" is one person in "At Christmas Sam Smith ran".
 
+## Teaching it your own opposites
+A lesson is for a noun, a verb, an adjective or an adverb. It applies at once to the whole story,
+including what you wrote upside down, and lasts until you forget it or leave.
+
+    > A boy tickled his cats.
+    (The story has 1 sentence.)
+    > sideways
+    ...
+    > teach noun boy girl
+    ...
+    > teach noun cat mouse
+    Learned.
+    Inside out (sideways):
+        A girl tickled her mice.
+
+The forms of a word that the program had never met are spelled regularly, so it writes "oxes" and
+"fleed", and doesn't recognize "oxen" or "fled". A new noun that ends like a plural, such as
+"trousers" or "atlas", is taken for one. It can't tell which nouns can be counted, so "a stone" may
+become "a sand". It knows the common nouns for a he or a she, such as "king" and "niece", and no
+others. A pronoun follows only a noun that came before it, so the "he" of "When he fell, the boy
+cried" stays.
+
+A sentence's first word has a capital whether or not it's a name. After `teach noun pip seed`, "Pip
+ran" has the noun in it, unless the story has already used Pip as a name, the same sentence has "a
+pip" too, or it goes on "Pip and Tom". The names that it knows, such as Daisy, are safe.
+
 ## What's proved
 The program reads each sentence into who did what to whom, swings the story in that form, and puts
 it back into words. The proofs cover the swings, the commands' effects and the lines of each reply.
@@ -69,6 +99,8 @@ They hold for every reply that's given, and don't show that the program can't cr
 - A swing turns every word for which it has an opposite, in a verb, a noun, an opener, a character's
   description or anywhere else, and leaves every other word alone. Working out how a word is used,
   and finding its opposite, are only tested.
+- Sideways gives a character the pronoun that was worked out for its opposite, if there is one.
+  Working that out is only tested.
 - Forwards exchanges doer and receiver, each of them whole, in every event that has both. Finding
   them is only tested.
 - Backwards reverses the sentences, and the events inside each one unless they were marked as
@@ -83,13 +115,22 @@ They hold for every reply that's given, and don't show that the program can't cr
   each swing. They're last there, or first and newest first if time was reversed, and the other
   sentences all keep their order.
 - Swinging never changes what's waiting at home. `home` and leaving both end at that real afternoon.
-- `undo` gives back the story, its characters and the way home exactly as they were before the last
-  line that wrote, swung, went home or started again, and so on back to the start. `story`, `help`,
-  a mistyped command and a refused line change nothing.
+- `undo` gives back the story, its characters, the lessons and the way home exactly as they were
+  before the last line that wrote, swung, went home, started again or changed the lessons, and so on
+  back to the start. `story`, `lessons`, `help`, a mistyped command and a refused line change
+  nothing. Which lessons are refused, and when `forget` finds none, are only tested.
+
+**The lessons** (src/lessons.stet and src/game.stet):
+- It makes no difference when you teach. The story is always the one that your lines would have made
+  if the lessons now in force, and no others, had been there from its first sentence. A change of
+  lessons leaves you in the same world, and the rules for swings hold whatever you've taught.
+- A word has at most one lesson of each kind. A new lesson comes last, and a forgotten word has
+  none. No other lesson is lost unless it has one of the words named, and `new` keeps them all.
 
 **What you see** (src/teller.stet, src/game.stet and src/promises.stet):
-- The reply to a swing, `home`, `story` or an `undo` that undid something ends with the story as it
-  now is, one line to a sentence. A line has a star just if you're home and it came from elsewhere.
+- The reply to a swing, `home`, `story`, a change of lessons or an `undo` that undid something ends
+  with the story as it now is, one line to a sentence. A line has a star just if you're home and it
+  came from elsewhere.
 - After swings that take each way an even number of times, in any order, you see the same lines
   again. Only the heading may differ.
 - A sentence that you typed at home is shown there just as you typed it, whatever swings came
@@ -102,11 +143,14 @@ They hold for every reply that's given, and don't show that the program can't cr
 - Reading English, and putting a turned story back into words with the right pronouns, verbs and
   articles. So it's only tested that a turned sentence's line has that sentence's words in it, that
   a name is read as one piece, and that a shouted word keeps its capitals.
+- What a lesson does to a sentence: which words it turns, how they're spelled, and which pronouns
+  follow. So is the order in which `lessons` lists the older ones.
 
-The tests compare whole games, with `undo` and `new`, against a plain model. They swing jumbles of
-words to see that none is lost, read turned stories afresh to check their pronouns, and run 10,000
-sentences through the built program. They also try words in sentences that settle their use, each
-verb of giving and taking in every form, each kind of verb with each kind of doer, and long doers
-and receivers with awkward verbs between them. Others cross questions with doers, join events in
-every way, and compare contractions with their long forms, names that have initials with plain ones,
-and shouted sentences with quiet ones.
+The tests compare whole games, with lessons, `undo` and `new`, against a plain model. They swing
+jumbles of words to see that none is lost, read turned stories afresh to check their pronouns, and
+run 10,000 sentences through the built program. They also try words in sentences that settle their
+use, each verb of giving and taking in every form, each kind of verb with each kind of doer, and
+long doers and receivers with awkward verbs between them. Others cross questions with doers, join
+events in every way, and compare contractions with their long forms, names that have initials with
+plain ones, and shouted sentences with quiet ones. Taught verbs and nouns are crossed with each
+other in every form, and new words are compared with known ones under each swing.
