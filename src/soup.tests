@@ -160,7 +160,10 @@ fn command(lesson: Lesson) -> Text {
 
 fn taught_word(pick: u8) -> Str { teachable[Int(pick) % teachable.size] }
 
-test "it makes no difference when I teach" (steps: List<(Step, Lesson)>) {
+// Each lesson reads the whole story again, so a long game is slow.
+type ShortGame = List<(Step, Lesson)> where it.size <= 40
+
+test "it makes no difference when I teach" (steps: ShortGame) {
   var late = Game.new(), early = Game.new()
   for (step, lesson) in steps {
     for line in [line_of(step), command(lesson)] { _ = late.reply(line) }
