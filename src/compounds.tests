@@ -1,5 +1,6 @@
 // Things with two-word names, whose second word could be something other than a noun.
 import ./helpers { expect_taught, forwards, sideways, story_after }
+import ./nouns
 
 test "the second word of a thing's name gets no verb's ending or opposite" {
   expect sideways("The school trip was fun. The bus ride was long. The dog walk is long.")
@@ -28,4 +29,134 @@ test "after see or make, the second word is still a verb" {
   expect forwards(story) == "The dog saw Mia run. The baby made Tom laugh."
   expect story_after([story, "forwards", "sideways"])
     == "The dog saw Mia walk. The baby made Tom cry."
+}
+
+const names = [
+  "school trip",
+  "school play",
+  "bus ride",
+  "water fight",
+  "pillow fight",
+  "dog walk",
+  "dog show",
+  "class play",
+  "sheep race",
+  "dance show",
+  "playtime walk",
+  "bee sting",
+  "car wash",
+  "rain drop",
+  "paint brush",
+  "school bus ride",
+  "school trip bus",
+]
+
+// A # is for more than one.
+const frames = [
+  "The _ was fun.",
+  "The _ frightened Mia.",
+  "The _ frightens Mia.",
+  "The _ really scared Mia.",
+  "The _ hit Mia.",
+  "The _ started.",
+  "The _ looks fun.",
+  "The _'s fun.",
+  "Tom's long _ has upset the teacher.",
+  "The _ at the park frightened Mia.",
+  "The _ that Mia won was fun.",
+  "The girl at the _ hugged Mia.",
+  "Mia and the _ frightened Tom.",
+  "We had a _.",
+  "Mia loves the _.",
+  "Tom loved her _.",
+  "Mia went to a _ with Tom.",
+  "Mia loved the cake and the _.",
+  "Mia loved the _ and the cake.",
+  "Mia gave the _ to Tom.",
+  "Mia gave the _ a hug.",
+  "Mia remembered the _.",
+  "Mia felt sick at the _.",
+  "Mia said the _ was fun.",
+  "Mia heard that the _ was fun.",
+  "Mia hugged Tom and the _ started.",
+  "Mia saw Tom but the _ was long.",
+  "After the _, Mia hugged Tom.",
+  "After the _ Mia hugged Tom.",
+  "When Mia loved the _, Tom cried.",
+  "When the _ ended Mia cried.",
+  "Was the _ fun?",
+  "Did Mia like the _?",
+  "Did the _ frighten Mia?",
+  "What a _!",
+  `Mia said, "The _ was fun."`,
+  "Mia loved the _. It frightened Tom.",
+  "The # were fun.",
+  "The # frighten Mia.",
+  "The # at the park frightened Mia.",
+  "Mia loved the #.",
+]
+
+const trips: List<List<Text>> = [
+  ["forwards"],
+  ["sideways"],
+  ["backwards"],
+  ["sideways", "forwards", "backwards"],
+]
+
+fn filled(frame: Str, name: Str) -> Text {
+  frame.replace("_", name).replace("#", nouns.plural(name))
+}
+
+// Neither word of "water bottle" can be a verb, so it shows what any name should do.
+fn expect_like_bottle(lessons: [Text], frame: Str, name: Str) {
+  for trip in trips {
+    expect story_after(lessons + [filled(frame, name)] + trip) == filled(
+      story_after([filled(frame, "water bottle")] + trip)
+        .replace("water bottles", "#")
+        .replace("water bottle", "_"),
+      name,
+    )
+  }
+}
+
+test "a two-word name is one thing wherever it stands, under every swing" {
+  name = each(names)
+  for frame in frames { expect_like_bottle([], frame, name) }
+}
+
+test "no verb's lesson touches it, even if the verb is new" {
+  word = each("trip", "walk", "zap")
+  for frame in frames {
+    expect_like_bottle(["teach verb {word} hum"], frame, "school {word}")
+  }
+}
+
+test "a verb after a noun is still a verb" {
+  (typed, turned) = each(
+    ("The dog _ home.", "The dog #s home."),
+    ("The dog _ to the painted gate.", "The dog #s to the painted gate."),
+    ("The dog _s to a gate covered in mud.", "The dog #s to a gate covered in mud."),
+    ("The dog _s after Mia has eaten.", "The dog #s after Mia has eaten."),
+    ("The sheep _.", "The sheep #."),
+    ("The zorble _ home.", "The zorble # home."),
+    ("Mia and the dog _.", "Mia and the dog #."),
+    ("The girls at the park _ home.", "The girls at the park # home."),
+    ("The girls who ride the bus _ home.", "The girls who ride the bus # home."),
+    ("Mia sings and the dog _s.", "Mia sings and the dog #s."),
+    ("Mia sings and Tom and the dog _.", "Mia sings and Tom and the dog #."),
+    ("Mia thinks Tom and the dog _.", "Mia thinks Tom and the dog #."),
+    ("Can the dog _?", "Can the dog #?"),
+    ("Did the robot _ to the park?", "Did the robot # to the park?"),
+    ("Mia noticed the dog _.", "Mia noticed the dog #."),
+    ("Mia saw the dog on the bus _.", "Mia saw the dog on the bus #."),
+    ("Mia made the cat hop and the dog _.", "Mia made the cat hop and the dog #."),
+  )
+  for (verb, opposite) in [("walk", "run"), ("run", "walk")] {
+    expect sideways(typed.replace("_", verb)) == turned.replace("#", opposite)
+  }
+}
+
+test "after any of the seven verbs, even a common name is read as a noun and a verb" {
+  verb = each("saw", "watched", "heard", "felt", "made", "let", "helped")
+  expect forwards("Mia {verb} the school play.") == "The school {verb} Mia play."
 }
