@@ -17,7 +17,8 @@
 5. A turned story reads properly: pronouns point at the right character, verbs agree with their
    doers, and "a", "an" and "the" are where they belong. A verb turns only into a verb, and a
    quality only into a quality. The doer and the receiver each move whole, a name with its capitals,
-   and the verb stays between them.
+   whatever else its words could mean, and the verb stays between them. No swing puts a verb's ending
+   on a noun.
 6. No swing cuts a name in two, or takes a shouted verb's capitals away.
 7. It makes no difference when I teach. In every world, my story is just as if the lessons now in
    force, and no others, had been given before its first sentence.
@@ -42,6 +43,11 @@
   between two events go quiet.
 - The writer's verb says whether "the sheep", or a noun that the program doesn't know, is one or
   many. After any other noun, a verb that doesn't agree is mended.
+- The second word of a name such as "bus ride" is a noun, and takes only a noun's lesson. A word that
+  could as well be a verb that doesn't agree is a noun if another verb follows, as in "the dog walk
+  is long", and is otherwise mended, as in "the dog walk home". Trip, ride, walk, fight, show, play,
+  race, dance and visit are nouns after a thing too, unless they have an object.
+- After notice, "the dog run" has a verb in it, and "a water fight" and "the dog show" don't.
 - A tag such as "didn't he?" follows the doer, and says "they" if the doer's pronoun isn't known.
 - "Another dog" and "a dog" exchange articles when a swing makes them change places.
 - The receiver is the first person or thing after the verb, or whoever a thing is passed to. A time

@@ -57,6 +57,12 @@ as it is: "Tom has broken toys" may say what he has or what he has done, so "bro
 Where it doesn't settle where the doer or the receiver ends, as in "Mia ate the cake she made", they
 stay in their places. Sentences that are run together with no full stops turn badly.
 
+A thing with a two-word name, such as a school trip, moves whole. But after see, watch, hear, feel,
+make, let or help, the second word may really be a verb, as in "Mia saw the dog run", and it's
+taken for one. So "Mia saw the school play" goes forwards as "The school saw Mia play". It's also
+taken for a verb where it would agree with a doer and no other verb follows, as in "Mia and the dog
+walk".
+
 An initial is part of a name if it comes straight after one, as in "Sam B.", or begins the sentence,
 as in "J. Smith chased Mia". Any other letter and dot ends the sentence, since "Mia pushed J.
 Smith." can't be told from "We picked B. Tom laughed." An initial ends it too if a capital follows

@@ -107,13 +107,13 @@ fn filled(frame: Str, name: Str) -> Text {
   frame.replace("_", name).replace("#", nouns.plural(name))
 }
 
-// Neither word of "water bottle" can be a verb, so it shows what any name should do.
+// Neither word of "water balloon" can be a verb, so it shows what any name should do.
 fn expect_like_bottle(lessons: [Text], frame: Str, name: Str) {
   for trip in trips {
     expect story_after(lessons + [filled(frame, name)] + trip) == filled(
-      story_after([filled(frame, "water bottle")] + trip)
-        .replace("water bottles", "#")
-        .replace("water bottle", "_"),
+      story_after([filled(frame, "water balloon")] + trip)
+        .replace("water balloons", "#")
+        .replace("water balloon", "_"),
       name,
     )
   }
@@ -137,6 +137,8 @@ test "a verb after a noun is still a verb" {
     ("The dog _ to the painted gate.", "The dog #s to the painted gate."),
     ("The dog _s to a gate covered in mud.", "The dog #s to a gate covered in mud."),
     ("The dog _s after Mia has eaten.", "The dog #s after Mia has eaten."),
+    ("The zorble _ after Mia has eaten.", "The zorble # after Mia has eaten."),
+    ("The sheep _ to a dog called Rex.", "The sheep # to a dog called Rex."),
     ("The sheep _.", "The sheep #."),
     ("The zorble _ home.", "The zorble # home."),
     ("Mia and the dog _.", "Mia and the dog #."),

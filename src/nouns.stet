@@ -58,6 +58,11 @@ const other_places = set("""
   field yard forest town village
   """)
 
+// Verbs that very often end the name of something that happens, as in "a bike ride".
+const events = set("trip ride walk fight show play race dance visit")
+
+pub fn is_event(key: Str) -> Bool { events.has(key.trim_suffix("s")) }
+
 const times = set("""
   day night morning afternoon evening time while week year hour minute moment ages playtime
   bedtime summer winter spring autumn beginning end way lot bit monday tuesday wednesday thursday

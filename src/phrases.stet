@@ -488,21 +488,35 @@ fn goes_on(sentence: [Token], at: Int, place: Place) -> Bool {
 
   if is_taught_noun_as_verb(sentence[at + 1]) { return false }
   kind = nouns.traits_of_noun(key).kind
+
+  // The dog is given the paint in "gave the dog paint", but not in "gave the dog paint to Tom".
+  is_noun = sentence[at + 1].usage is :noun and verbs.can_be_noun(next)
+  if kind is :person | :animal and follows_giving(sentence, at) {
+    return is_noun
+      and not nouns.is_plural(next)
+      and (nouns.is_event(next)
+        or is_before_gift(sentence, at + 1)
+        or is_passed_on(sentence, at + 1))
+  }
+
+  if is_noun and kind is not :anyone { return true }
   if kind is :time | :anyone { return nouns.is_known(next) and not nouns.is_plural(next) }
-  if kind is :person | :animal and follows_giving(sentence, at) { return false }
   if verbs.is_past(next) { return false }
   if place is :subject and nouns.is_plural(next) {
     if verbs.base_of(next) is not none { return sentence[at + 1].usage is :noun }
     return nouns.is_known(next) or verbs.can_follow_doer(key_at(sentence, at + 2), true)
   }
 
-  if sentence[at + 1].usage is :noun
-      and is_taught(:verb, next)
-      and verbs.can_follow_doer(key_at(sentence, at + 2), false) {
-    return true
-  }
-
   nouns.is_known(next) or not (verbs.base_of(next) is not none or next.ends_with("ing"))
+}
+
+// Whether "to Tom" or "to the boy" follows this word, and not "to eat".
+fn is_passed_on(sentence: [Token], at: Int) -> Bool {
+  next = key_at(sentence, at + 2)
+  key_at(sentence, at + 1) == "to"
+    and (is_name(sentence, at + 2)
+      or class(next) is :determiner
+      or nouns.pronoun_of(next) is not none)
 }
 
 // Whether this word is in the first object of a verb that can have two.

@@ -1,5 +1,7 @@
 // How each word of a sentence is used, going by its neighbors. Spelling can't tell, since "fun" is
 // a quality in "it was fun" and a noun in "we had fun". A word only ever turns into its own kind.
+part compounds
+
 import ./contractions
 import ./links
 import ./nouns
@@ -60,8 +62,10 @@ type Marker {
   after: After = :start,
   last: Text = "",  // the latest word that isn't an adverb or a joiner
   last_usage: Usage = :other,
+  may_be_many: Bool = false,  // the doer so far, as in "Mia and the dog" or "the girls on the bus"
   // The rest are about the clause's latest verb.
   verb: Text = "",
+  verb_at: Int = 0,
   form: Form? = none,
   is_asking: Bool = false,  // it's a helper that came before its doer
   is_joined: Bool = false,  // a conjunction has followed it, so another doer may have
@@ -74,6 +78,7 @@ fn Marker.key(self, at: Int) -> Str { key_at(@sentence, at) }
 fn Marker.pass(edit self, at: Int, usage: Usage) {
   key = copy @key(at)
   if key is "and" | "or" | "but" | "then" | "," or (key == "so" and @after is not :helper | :verb) {
+    @may_be_many = key is "and" | "or" and @after is :noun and @may_be_doer()
     if @after is not :start { @after = :joiner }
     @is_joined = true
     return
@@ -102,9 +107,15 @@ fn Marker.pass(edit self, at: Int, usage: Usage) {
     @is_asking =
       after is :helper and (@after is :start or questions.is_asking_helper(@sentence, at))
     @verb = helper_in(key) else key
+    @verb_at = at
     @form = if usage is :verb(form) { form } else { none }
     @is_joined = false
   }
+
+  // "The girls who ride the bus" have yet to be given their verb.
+  is_described = @is_in_aside and not links.is_subordinating(@key(0))
+  if after is :start | :helper | :verb and not is_described { @may_be_many = false }
+  if usage is :noun and nouns.is_plural(key) { @may_be_many = true }
 
   @after = if after is :subject and @is_asking { :noun } else { after }
   @last = key
@@ -178,7 +189,7 @@ fn Marker.verb_form(self, at: Int) -> Form? {
     :to => form is :base | :ing
     :start => @is_opening_verb(at, form)
     :joiner => @is_joined_verb(at, form)
-    :noun => @is_verb_after_noun(at, form)
+    :noun => @is_verb_after_noun(at, form) and not @is_second_word(at, form)
 
     :modifier if form is :third_person => @last_usage is :quality and @is_first_verb(at)
 
@@ -309,10 +320,12 @@ fn Marker.is_joined_verb(self, at: Int, form: Form) -> Bool {
   not is_game and (@form is none or @form == form)
 }
 
+fn Marker.is_verb_awaited(self) -> Bool { @verb == "" or @is_in_aside or verbs.is_reporting(@verb) }
+
 fn Marker.is_verb_after_noun(self, at: Int, form: Form) -> Bool {
   key = @key(at)
   if @is_asking and verbs.helped_forms(@verb).has(form) { return @is_helped(at, form) }
-  is_awaited = @verb == "" or @is_in_aside or verbs.is_reporting(@verb)
+  is_awaited = @is_verb_awaited()
   is_after_doer = is_awaited or @is_joined
   is_someone = @last_usage is :name or (nouns.pronoun_of(@last) is not none and @last != "her")
   if key == "like" {
@@ -329,16 +342,6 @@ fn Marker.is_verb_after_noun(self, at: Int, form: Form) -> Bool {
   is_whole = is_someone or nouns.is_plural(@last)
   is_creature = nouns.traits_of_noun(@last).kind is not :thing
   if @has_object(at) { return is_whole or is_creature or not @is_before_verb(at) }
-
-  // A taught verb mustn't turn in "the school play was fun".
-  if form is :base
-      and @verb == ""
-      and not is_whole
-      and is_taught(:verb, key)
-      and @is_before_verb(at) {
-    return false
-  }
-
   if is_also_quality(key) {
     return is_after_doer
       and not verbs.takes_doing(@verb)

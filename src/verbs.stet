@@ -205,6 +205,24 @@ pub fn is_for_many(key: Str) -> Bool? {
   if is_form(key, :base) and not is_past(key) { true } else { none }
 }
 
+// These hardly ever end the name of a thing, as "ride" and "wash" do.
+const only_verbs = set("""
+  agree appear arrive ask bake be become begin believe borrow bring buy carry choose come creep decide
+  defend depart destroy disagree disappear dislike do eat enjoy enter excite fetch find follow forget
+  forgive frighten get give go gobble grow happen hate have hear help hide hinder hurry invite keep
+  know learn leave lend like listen live lose love make meet need pretend remember say see seem sell
+  send sing sit speak spend teach tell thank think understand unlock unpack untie vanish want write
+  """)
+
+// Whether this is a verb's base or third person that could also be a noun or its plural.
+pub fn can_be_noun(key: Str) -> Bool {
+  base = base_of(key) else return false
+  (key == base or key == third_person(base))
+    and not only_verbs.has(base)
+    and not is_past(key)
+    and listed_class(key) is none
+}
+
 // These can have two objects, as in "gave the dog food".
 const giving = set("give hand pass send show offer lend sell bring buy feed teach tell read pay")
 
