@@ -61,7 +61,8 @@ A thing with a two-word name, such as a school trip, moves whole. But after see,
 make, let or help, the second word may really be a verb, as in "Mia saw the dog run", and it's
 taken for one. So "Mia saw the school play" goes forwards as "The school saw Mia play". It's also
 taken for a verb where it would agree with a doer and no other verb follows, as in "Mia and the dog
-walk".
+walk". A name whose second word ends in -ing, such as "face painting", still comes apart, and so
+does one that has a capital and no article, such as "Easter eggs".
 
 An initial is part of a name if it comes straight after one, as in "Sam B.", or begins the sentence,
 as in "J. Smith chased Mia". Any other letter and dot ends the sentence, since "Mia pushed J.

@@ -3,18 +3,11 @@ part of usage
 // Tells the second word of a thing's name, as in "the bus ride was long", from a doer's verb, as in
 // "the girls on the bus ride home".
 
-// Whether this word, which is spelled like a verb in this form, ends or goes on with a noun.
+// Whether this word, which is spelled like a verb in this form, goes on with a noun.
 fn Marker.is_second_word(self, at: Int, form: Form) -> Bool {
-  first = @key(at - 1)
-  is_after_noun = first == @last
-    and @is_open(at - 1)
-    and not nouns.is_plural(first)
-    and nouns.traits_of_noun(first).kind is not :anyone
-  if not is_after_noun or form is not :base | :third_person or not verbs.can_be_noun(@key(at)) {
-    return false
-  }
-
+  if not @follows_first_word(at) or not verbs.can_be_noun(@key(at)) { return false }
   if form is :third_person { return @is_plural_second_word(at) }
+  if form is not :base { return @has_verb_later(at, agrees: true) }  // "the hair cut was bad"
   if @may_be_seen_doing(at) {
     is_noticed = verbs.base_of(@verb) == "notice" and @is_common_name(at) and not @has_object(at)
     return is_noticed
@@ -30,6 +23,39 @@ fn Marker.is_second_word(self, at: Int, form: Form) -> Bool {
 
   agrees = @is_asking_for_verb() or @may_be_many or @follows_flock(at)
   @has_verb_later(at, agrees) or if agrees { @is_listed_event(at) } else { @needs_no_verb(at) }
+}
+
+fn Marker.follows_first_word(self, at: Int) -> Bool {
+  first = @key(at - 1)
+  if @after is not :noun or first != @last { return false }
+  if phrases.is_label(@sentence, at - 1) { return true }
+  @is_open(at - 1)
+    and (not nouns.is_plural(first) or nouns.is_leading_plural(first))
+    and nouns.traits_of_noun(first).kind is not :anyone
+}
+
+// As in "the school fair", but not "made the game fair", "is the game fair?" or "hair light brown".
+fn Marker.is_quality_as_second_word(self, at: Int) -> Bool {
+  if not nouns.is_second_quality(@key(at)) or not @follows_first_word(at) { return false }
+  if @has_verb_later(at, agrees: true) { return true }
+  next = @key(at + 1)
+  if @has_object(at) and not verbs.is_giving(@verb) and not links.starts_clause(@sentence, at + 1) {
+    return false
+  }
+
+  may_describe = @is_asking
+    or verbs.takes_doing(@verb)
+    or kinds.can_describe_object(@verb)
+    or @follows_creature(at)
+  if not may_describe or @key(at - 2) is "a" | "an" { return not words.colors.has(next) }
+  (@is_asking and class(next) is :quality) or class(@key(at - 3)) is :preposition
+}
+
+// As in "the Christmas party was fun", but not "the Zork glomps Mia".
+fn Marker.is_labeled_noun(self, at: Int) -> Bool {
+  phrases.is_label(@sentence, at - 1)
+    and (@has_verb_later(at, agrees: false)
+      or (not nouns.is_plural(@key(at)) and @needs_no_verb(at)))
 }
 
 // "The bus rides" is a doer and its verb, unless something shows otherwise.

@@ -49,6 +49,11 @@ const names = [
   "paint brush",
   "school bus ride",
   "school trip bus",
+  "school fair",
+  "traffic light",
+  "Christmas play",
+  "Lego castle",
+  "police car",
 ]
 
 // A # is for more than one.
@@ -161,4 +166,24 @@ test "a verb after a noun is still a verb" {
 test "after any of the seven verbs, even a common name is read as a noun and a verb" {
   verb = each("saw", "watched", "heard", "felt", "made", "let", "helped")
   expect forwards("Mia {verb} the school play.") == "The school {verb} Mia play."
+}
+
+test "a quality, a name or a plural that isn't part of a two-word name is read as itself" {
+  expect sideways("Mia made the game fair. Is the game fair? Did the boy light the fire?")
+    == "Mia made the game unfair. Is the game unfair? Did the boy light the fire?"
+  expect forwards("I made my Mum breakfast. The police chase Mia. The Zork chases Mia.")
+    == "My Mum made me breakfast. Mia chases the police. Mia chases the Zork."
+}
+
+expect forwards("The Christmas party frightened Mia.") == "Mia frightened the Christmas party."
+
+test "whoever is given a thing isn't part of its name" {
+  taker = each("the dog", "the police", "the Gruffalo")
+  gift = each("cake", "paint", "rides", "paint that was red")
+  expect forwards("Mia gave {taker} {gift}.") == "T{taker[1..]} gave Mia {gift}."
+}
+
+test "cut is a noun before another verb" {
+  expect forwards("The hair cut frightened Mia. The boy cut the cake.")
+    == "Mia frightened the hair cut. The cake cut the boy."
 }

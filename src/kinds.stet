@@ -105,7 +105,7 @@ fn is_head(sentence: [Token], at: Int) -> Bool {
 }
 
 // If an article or an owner leads up to this word, the place after it.
-fn after_article(sentence: [Token], at: Int) -> Int? {
+pub fn after_article(sentence: [Token], at: Int) -> Int? {
   var start = at
   while is_in_description(sentence, start - 1) { start -= 1 }
   before = key_at(sentence, start - 1)
@@ -125,7 +125,7 @@ fn is_in_description(sentence: [Token], at: Int) -> Bool {
 }
 
 // As in "made her happy" and "got it wrong".
-fn can_describe_object(verb: Str) -> Bool {
+pub fn can_describe_object(verb: Str) -> Bool {
   verbs.base_of(verb) is some("make" | "find" | "keep" | "get" | "turn" | "leave" | "paint")
 }
 

@@ -63,6 +63,12 @@ const events = set("trip ride walk fight show play race dance visit")
 
 pub fn is_event(key: Str) -> Bool { events.has(key.trim_suffix("s")) }
 
+// A quality that's a noun in "the school fair" and "a night light".
+pub fn is_second_quality(key: Str) -> Bool { key is "fair" | "light" }
+
+// A plural that can begin the name of one thing, as in "a police car".
+pub fn is_leading_plural(key: Str) -> Bool { key is "police" | "sports" | "clothes" }
+
 const times = set("""
   day night morning afternoon evening time while week year hour minute moment ages playtime
   bedtime summer winter spring autumn beginning end way lot bit monday tuesday wednesday thursday

@@ -1,6 +1,7 @@
 // Finds the noun phrases in a sentence whose capitals have been settled. It only looks at words.
 // Which characters they stand for is up to the cast.
 import unicode
+import ./kinds
 import ./links
 import ./nouns
 import ./opposites
@@ -242,7 +243,8 @@ fn is_her_an_owner(sentence: [Token], at: Int, place: Place) -> Bool {
   (next, end) = noun_at(sentence, at + 1, place, is_owned: false)
     else return is_open(sentence, at + 1) and sentence[at + 1].usage is :noun and not is_giving
 
-  if next.form is not :bare | :counted or is_name(sentence, at + 1) { return false }
+  is_named = is_name(sentence, at + 1) and (next.description.is_empty() or is_giving)
+  if next.form is not :bare | :counted or is_named { return false }
   is_gift = is_giving and next.traits.is_plural
   not is_gift or key_at(sentence, end) is "to" | "away"
 }
@@ -348,6 +350,10 @@ pub fn find_head(sentence: [Token], start: Int, place: Place, is_owned: Bool) ->
     is_owned or (at > start and key_at(sentence, at - 1) is not "that" | "all" | "both")
   qualities_start = at
   while is_modifier(sentence, at, qualities_start) { at += 1 }
+  if is_label(sentence, at) and goes_on(sentence, at, place) {
+    return last_of_noun(sentence, at, place)
+  }
+
   if is_name(sentence, at) {
     last = last_of_name(sentence, at)
     return if start == 1 { end_of_scene(sentence, at, last) else last } else { last }
@@ -367,8 +373,25 @@ pub fn find_head(sentence: [Token], start: Int, place: Place, is_owned: Bool) ->
     return none
   }
 
+  last_of_noun(sentence, at, place)
+}
+
+fn last_of_noun(sentence: [Token], start: Int, place: Place) -> Int {
+  var at = start
   while goes_on(sentence, at, place) { at += 1 }
   at
+}
+
+// A name that may say what kind of thing the next word is, as in "the Christmas play". The Mum of
+// "made my Mum breakfast" doesn't.
+pub fn is_label(sentence: [Token], at: Int) -> Bool {
+  key = key_at(sentence, at)
+  is_name(sentence, at)
+    and kinds.after_article(sentence, at) is not none
+    and not nouns.is_first_name(key)
+    and not sentence[at].has_initial
+    and not leads_name(key)
+    and nouns.traits_of_noun(key).kind is not :time
 }
 
 // The place of the last word of the name that starts here.
@@ -482,41 +505,50 @@ fn is_modifier(sentence: [Token], at: Int, first: Int) -> Bool {
 fn goes_on(sentence: [Token], at: Int, place: Place) -> Bool {
   key = key_at(sentence, at)
   next = key_at(sentence, at + 1)
-  if not is_open(sentence, at + 1) or nouns.owner_in(key) is not none or nouns.is_plural(key) {
+  is_noun = sentence.get(at + 1)?.usage == :noun
+  is_named = is_name(sentence, at)
+  is_many = nouns.is_plural(key) and not is_named
+  if nouns.owner_in(key) is not none or (is_many and not nouns.is_leading_plural(key)) {
     return false
   }
 
-  if is_taught_noun_as_verb(sentence[at + 1]) { return false }
+  if nouns.is_second_quality(next) { return is_noun }
+  if not is_open(sentence, at + 1) or is_taught_noun_as_verb(sentence[at + 1]) { return false }
   kind = nouns.traits_of_noun(key).kind
-
-  // The dog is given the paint in "gave the dog paint", but not in "gave the dog paint to Tom".
-  is_noun = sentence[at + 1].usage is :noun and verbs.can_be_noun(next)
-  if kind is :person | :animal and follows_giving(sentence, at) {
-    return is_noun
-      and not nouns.is_plural(next)
-      and (nouns.is_event(next)
-        or is_before_gift(sentence, at + 1)
-        or is_passed_on(sentence, at + 1))
+  if (kind is :person | :animal or is_named or is_many) and follows_giving(sentence, at) {
+    return is_noun and not may_be_gift(sentence, at + 1)
   }
 
-  if is_noun and kind is not :anyone { return true }
+  if is_noun and verbs.can_be_noun(next) and kind is not :anyone { return true }
+
+  // A word that we don't know may be a verb in "the Zork glomps" and "the police glomp".
+  if is_named or is_many {
+    return is_noun and (nouns.is_known(next) or (is_named and not nouns.is_plural(next)))
+  }
+
   if kind is :time | :anyone { return nouns.is_known(next) and not nouns.is_plural(next) }
   if verbs.is_past(next) { return false }
   if place is :subject and nouns.is_plural(next) {
     if verbs.base_of(next) is not none { return sentence[at + 1].usage is :noun }
-    return nouns.is_known(next) or verbs.can_follow_doer(key_at(sentence, at + 2), true)
+    return nouns.is_known(next)
+      or nouns.is_second_quality(next.trim_suffix("s"))
+      or verbs.can_follow_doer(key_at(sentence, at + 2), true)
   }
 
   nouns.is_known(next) or not (verbs.base_of(next) is not none or next.ends_with("ing"))
 }
 
-// Whether "to Tom" or "to the boy" follows this word, and not "to eat".
-fn is_passed_on(sentence: [Token], at: Int) -> Bool {
-  next = key_at(sentence, at + 2)
-  key_at(sentence, at + 1) == "to"
+// Whether this word could be what's given, as it is in "gave the dog paint". It isn't in "gave the
+// dog paint to Tom" or "gave the dog show a prize".
+fn may_be_gift(sentence: [Token], at: Int) -> Bool {
+  key = key_at(sentence, at)
+  taker = key_at(sentence, at + 2)
+  is_passed_on = key_at(sentence, at + 1) == "to"
     and (is_name(sentence, at + 2)
-      or class(next) is :determiner
-      or nouns.pronoun_of(next) is not none)
+      or class(taker) is :determiner
+      or nouns.pronoun_of(taker) is not none)
+  is_taker = key_at(sentence, at + 1) is "a" | "an" and is_before_gift(sentence, at)
+  nouns.is_plural(key) or not (nouns.is_event(key) or is_passed_on or is_taker)
 }
 
 // Whether this word is in the first object of a verb that can have two.

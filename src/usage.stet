@@ -3,6 +3,7 @@
 part compounds
 
 import ./contractions
+import ./kinds
 import ./links
 import ./nouns
 import ./opposites
@@ -156,6 +157,7 @@ fn Marker.usage_at(self, at: Int) -> Usage {
     return if @is_before_noun(at) and not has_object { :unsettled } else { :verb(:participle) }
   }
 
+  if @is_quality_as_second_word(at) { return :noun }
   if @verb_form(at) is some(form) { return :verb(form) }
   if is_also_quality(key) { return @quality_usage(at) }
   if key == "one" and (@last_usage is :quality or not @is_before_noun(at)) { return :noun }
@@ -241,7 +243,7 @@ fn Marker.is_new_verb(self, at: Int) -> Bool {
 
   follows_doer = @verb == ""
     and (@after is :subject and @last != "that" or @after is :noun and @last_usage is :name)
-  if not @is_open(at) { return false }
+  if not @is_open(at) or @is_labeled_noun(at) { return false }
   (follows_doer and (not nouns.is_known(key) or @has_object(at)))
     or (is_taught(:noun, key) and @is_noun_as_verb(at, follows_doer))
 }

@@ -219,7 +219,7 @@ pub fn can_be_noun(key: Str) -> Bool {
   base = base_of(key) else return false
   (key == base or key == third_person(base))
     and not only_verbs.has(base)
-    and not is_past(key)
+    and (not is_past(key) or key == "cut")
     and listed_class(key) is none
 }
 
