@@ -311,9 +311,8 @@ fn is_name(sentence: [Token], at: Int) -> Bool {
   if has_verb and (women.has(key) or men.has(key)) { return true }  // "Auntie hugged me"
 
   // "Kelly"
-  if has_verb and key.ends_with("ly") and not opposites.adverbs.has(key) and not is_known(key) {
-    return true
-  }
+  is_unlisted = class is not :quality and not opposites.adverbs.has(key) and not is_known(key)
+  if has_verb and key.ends_with("ly") and is_unlisted { return true }
 
   if is_known(key) or verbs.is_form(key, :ing) or class is not :open | :quality { return false }
   if verbs.takes_quality(key) { return false }  // "Turn left"

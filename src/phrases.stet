@@ -489,16 +489,52 @@ fn is_noun_used_as_verb(sentence: [Token], at: Int) -> Bool {
 fn is_modifier(sentence: [Token], at: Int, first: Int) -> Bool {
   key = key_at(sentence, at)
   if key == "" or is_name(sentence, at) or sentence[at].usage is :verb(_) { return false }
-  if key is "and" | "," {
-    return at > first and class(key_at(sentence, at + 1)) is :quality
-  }
-
+  if key is "and" | "," { return at > first and describes(sentence, at + 1) }
   if words.intensifiers.has(key) {
-    next = key_at(sentence, at + 1)
-    return words.intensifiers.has(next) or class(next) is :quality
+    return words.intensifiers.has(key_at(sentence, at + 1)) or describes(sentence, at + 1)
   }
 
-  class(key) is :quality | :number
+  describes(sentence, at) or class(key) is :number
+}
+
+fn describes(sentence: [Token], at: Int) -> Bool {
+  class(key_at(sentence, at)) is :quality or is_inside_noun(sentence, at)
+}
+
+fn looks_like_adverb(key: Str) -> Bool { key.ends_with("ly") and class(key) is :adverb }
+
+// Whatever a word in -ly means, it goes with the noun in "her squidgly toy" and "a terribly big
+// cat". It doesn't in "hugged her warmly" or "the light eventually scared dogs".
+fn is_inside_noun(sentence: [Token], at: Int) -> Bool {
+  key = key_at(sentence, at)
+  if not looks_like_adverb(key) { return false }
+  var head = at + 1
+  while may_describe(key_at(sentence, head))
+      or (key_at(sentence, head) is "and" | "," and may_describe(key_at(sentence, head + 1))) {
+    head += 1
+  }
+
+  if not is_open(sentence, head) { return false }
+  before = key_at(sentence, at - 1)
+  is_owner = nouns.pronoun_of(before)?.owner == before
+  if article(before) is not none or (is_owner and before != "her") { return true }
+  earlier = if before is "and" | "," { key_at(sentence, at - 2) } else { before }
+  is_led = is_owner
+    or nouns.owner_in(before) is not none
+    or class(before) is :number
+    or (class(before) is :determiner
+      and before is not "all" | "both"
+      and is_known_noun(sentence, head))
+    or (may_describe(earlier) and not nouns.is_known(earlier))
+  is_led
+    and words.listed_class(key) is none
+    and sentence[head].usage is not :verb(_)
+    and not verbs.is_past(key_at(sentence, at + 1))
+    and nouns.traits_of_noun(key_at(sentence, head)).kind is not :time
+}
+
+fn may_describe(key: Str) -> Bool {
+  class(key) is :quality or words.intensifiers.has(key) or looks_like_adverb(key)
 }
 
 // Whether the next word is part of the same noun, as in "monkey bars" but not "the monkey swings".
