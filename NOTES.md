@@ -3,8 +3,8 @@
 ## Open questions about the spec
 1. Should take stay for an animal too? It's only left alone for a person, so "Dad took the dog home"
    still becomes "gave the dog home".
-2. Should a pronoun follow its noun even when that makes it unclear? With boy and girl taught, "Mia
-   hugged a boy. He sang" becomes "Mia hugged a girl. The girl sang", since "She" would be Mia.
+2. Is "dad" a noun when the noun with the owner comes after it? It's taken for one, so with mum and
+   dad taught, "I hugged dad and my mum" becomes "I hugged mum and my dad".
 
 ## Rules that must always hold
 1. Going over the same way twice gives me the same story exactly, even with other swings in between,
@@ -23,6 +23,7 @@
 7. It makes no difference when I teach. In every world, my story is just as if the lessons now in
    force, and no others, had been given before its first sentence.
 8. A taught word turns only where it's used as that kind, and the story still reads properly.
+9. Nouns that share an owner or an article each take their own lesson.
 
 ## Other rules
 - In the world where it was written, a sentence is shown just as it was typed, mistakes and all. The
@@ -116,6 +117,10 @@
   lessons.
 - Lessons don't touch a name, a set phrase, a pair that turns as a whole such as "took off", or a
   use that these notes leave alone, such as "gave Tom a hug".
+- A word such as "dad" or "daisy" that has no capital is a noun if "and", "or" or a comma joins it to
+  a noun with an owner or an article, even by way of other plain nouns. It's still a name if it begins
+  an event of its own, as in "I hugged my mum and dad laughed", or is spoken to, as in "Look at the
+  dog, dad!" A shouted "DAD" counts as having no capital.
 - A lesson is refused if both its words are the same, or if a word has anything but letters, is one
   that backwards turns, is a helper, or is only ever an article, pronoun, number, preposition or
   joining word. So is a verb that's another form of a known verb, or the plural of a known noun.
@@ -124,4 +129,5 @@
 - "Fast" is an adverb in "ran fast", and "up" is one unless it has an object, so each takes only an
   adverb's lesson there. The "climbing" of "the old climbing frame" takes no lesson.
 - A lesson for lose overrules both "won" and "found".
-- A pronoun that a taught noun makes unclear goes back to the name or the noun, except in speech.
+- A pronoun that a taught noun makes unclear goes back to the name or the noun, except in speech. A
+  clear story matters more than a pronoun that follows its noun.

@@ -6,6 +6,7 @@ import ./links
 import ./nouns
 import ./objects
 import ./phrases
+import ./sharing
 import ./story { Twin }
 import ./tokens { Token, key_at }
 import ./verbs
@@ -76,6 +77,7 @@ fn is_quiet_name(sentence: [Token], at: Int) -> Bool {
     and nouns.is_first_name(key_at(sentence, at).cut('\'').0)
     and after_article(sentence, at) is none
     and class(key_at(sentence, at - 1)) is not :determiner | :number
+    and not sharing.has_partner(sentence, at)
 }
 
 // As in "the boys round the corner".
@@ -100,6 +102,11 @@ fn is_listed_noun(sentence: [Token], at: Int) -> Bool {
 
 // Whether it's the noun of its phrase, as "orange" is in "a big orange and a pear".
 fn is_head(sentence: [Token], at: Int) -> Bool {
+  is_shared = is_taught(:noun, key_at(sentence, at)) and sharing.has_partner(sentence, at)
+  if is_shared {
+    return phrases.find_head(sentence, at, :object, is_owned: true) == at
+  }
+
   start = after_article(sentence, at) else return false
   phrases.find_head(sentence, start, :object, is_owned: true) == at
 }

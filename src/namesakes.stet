@@ -2,8 +2,10 @@
 import unicode
 import ./nouns
 import ./phrases
+import ./sharing
 import ./story { Character }
 import ./tokens { Token, key_at }
+import ./usage
 import ./verbs
 import ./vocabulary { has_lesson }
 import ./words { class }
@@ -11,13 +13,21 @@ import ./words { class }
 // Gives each of them a capital, so that no lesson touches it. The sentence's capitals have been
 // settled, and its speech unquoted.
 pub fn capitalize(edit sentence: List<Token>, typed: [Token], cast: [Character]) {
+  var marked = List<Token>()  // Few sentences need it.
   for at in 0..sentence.size {
-    if has_lesson(word_of(sentence[at].key))
-        and not sentence[at].is_capitalized()
-        and is_name(sentence, at, typed, cast) {
-      sentence[at].text = words.capitalize(unicode.lower(typed[at].text))
-      sentence[at].is_shouted_name = tokens.is_shouted(typed[at].text)
+    if not has_lesson(word_of(sentence[at].key))
+        or sentence[at].is_capitalized()
+        or not is_name(sentence, at, typed, cast) {
+      continue
     }
+
+    if key_at(sentence, at - 1) is "and" | "or" | "," and not typed[at].is_capitalized() {
+      if marked.is_empty() { marked = usage.mark(sentence) }
+      if sharing.has_partner(marked, at) { continue }
+    }
+
+    sentence[at].text = words.capitalize(unicode.lower(typed[at].text))
+    sentence[at].is_shouted_name = tokens.is_shouted(typed[at].text)
   }
 }
 

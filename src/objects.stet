@@ -32,7 +32,7 @@ pub fn starts_at(sentence: [Token], at: Int) -> Bool {
 }
 
 // Whether this is the Mia of "When Tom left Mia cried", where no comma ends the first clause.
-fn is_awaited_doer(sentence: [Token], at: Int) -> Bool {
+pub fn is_awaited_doer(sentence: [Token], at: Int) -> Bool {
   quote = sentence.first_items(at).find_last_where(token => token.is_spoken)
   var start = (quote else -1) + 1
   while key_at(sentence, start) is "and" | "but" | "so" | "then" { start += 1 }

@@ -130,7 +130,16 @@ fn starts_event(sentence: [Token], at: Int, before: Found) -> Bool {
 
   // In "slides and swings", it's a noun after all.
   is_like_before = before.traits.is_plural and before.mentions.last()?.form is some(:bare)
-  (is_verb and not is_like_before) or doer_at(sentence, at, is_eager: false) is not none
+  (is_verb and not is_like_before)
+    or (doer_at(sentence, at, is_eager: false) is not none and not ends_event(sentence, at))
+}
+
+// Dad belongs to the first event in "hugged my mum and dad and we hid" or "and dad, and Tom hid".
+fn ends_event(sentence: [Token], at: Int) -> Bool {
+  is_open(sentence, at) and match (key_at(sentence, at + 1), key_at(sentence, at + 2)) {
+    (",", "and") | ("and", "he" | "she" | "we" | "they") => true
+    else => false
+  }
 }
 
 fn join(take mentions: List<Mention>, joint: Joint) -> List<Mention> {
@@ -533,7 +542,7 @@ fn is_inside_noun(sentence: [Token], at: Int) -> Bool {
     and nouns.traits_of_noun(key_at(sentence, head)).kind is not :time
 }
 
-fn may_describe(key: Str) -> Bool {
+pub fn may_describe(key: Str) -> Bool {
   class(key) is :quality or words.intensifiers.has(key) or looks_like_adverb(key)
 }
 

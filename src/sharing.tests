@@ -42,7 +42,7 @@ const frames = [
   "I hugged my purple _ and purple #.",
   "I hugged my _, # and dog.",
   "I hugged my dog, _, and #.",
-  "I hugged my teddy bear and _ and #.",
+  "I hugged my teddy bear, _ and #.",
   "I hugged my _ and #'s dog.",
   "I hugged my _ and # and then I hid.",
   "I hugged my _ and #, and Tom hid.",
@@ -107,12 +107,14 @@ test "dad is still a name if he begins an event, or isn't joined to a noun with 
     ("I showed Tom a hat and dad hid.", "I showed Tom a hat and Dad hid."),
     ("When I hugged my mum, dad hid.", "When I hugged my dad, Dad hid."),
     ("At the party, mum and dad hid.", "At the party, mum and Dad hid."),
+    ("After the party, dad hid.", "After the party, Dad hid."),
     ("I hid in the park and mum and dad hid.", "I hid in the park and mum and Dad hid."),
     ("I hugged dad and my mum hid.", "I hugged dad and my dad hid."),
     ("I hugged mum and dad.", "I hugged mum and dad."),
     ("I hugged Tom and dad.", "I hugged Tom and dad."),
     ("I showed mum a hat and dad a kite.", "I showed mum a hat and dad a kite."),
     ("I showed a hat to dad and a kite to mum.", "I showed a hat to dad and a kite to mum."),
+    (`"Hold the ball, dad," said Mia.`, `"Hold the ball, dad," said Mia.`),
     ("Look at the dog, dad!", "Look at the dog, dad!"),
   )
   expect_taught(["teach noun mum dad"], typed, turned)
@@ -125,4 +127,10 @@ test "mum and dad stay a pair before another doer" {
     "I hugged my mum and dad and {next} hid.",
     "I hugged my dad and mum and {next} hid.",
   )
+}
+
+test "they move together before another event" {
+  rest = each(" and we hid", ", and Tom hid")
+  expect story_after(["I hugged my mum and dad{rest}.", "forwards"])
+    == "My mum and dad hugged me{rest}."
 }

@@ -256,7 +256,8 @@ fn Marker.is_noun_as_verb(self, at: Int, follows_doer: Bool) -> Bool {
       and not @is_asking
       and (@verb is not "do" | "does" | "did" or @key(at - 1) == "not" or @has_object(at))
     :to => @has_object(at) or verbs.takes_infinitive(@verb)
-    :start | :joiner => @has_object(at)
+    :start => @has_object(at)
+    :joiner => @has_object(at) and not @is_second_taker(at)
     :subject | :noun => {
       is_whole = follows_doer
         or @last_usage is :name
@@ -267,6 +268,13 @@ fn Marker.is_noun_as_verb(self, at: Int, follows_doer: Bool) -> Bool {
     }
     :article | :modifier | :verb => false
   }
+}
+
+// As in "gave my mum and dad a hug", but not "feed the cat and water the flowers".
+fn Marker.is_second_taker(self, at: Int) -> Bool {
+  verbs.is_giving(@verb)
+    and @last_usage is :noun | :name
+    and (@form is some(:past) or nouns.traits_of_noun(@key(at)).kind is :person | :animal)
 }
 
 fn Marker.is_helped(self, at: Int, form: Form) -> Bool {
@@ -313,11 +321,10 @@ fn Marker.is_joined_verb(self, at: Int, form: Form) -> Bool {
   }
 
   if form is not :base | :third_person { return true }
-  if @verb == "" {
-    return not nouns.is_known(key) and not verbs.is_helper(@key(at + 1))
-  }
+  if @verb == "" { return not nouns.is_known(key) and not @is_before_verb(at) }
 
   if @last_usage is not :noun { return true }
+  if form is :base and @verb is "has" | "had" | "is" | "was" { return false }
   is_game = verbs.base_of(@verb) is some("play") and @key(at + 1) is "" | "," | "." | "!"
   not is_game and (@form is none or @form == form)
 }
