@@ -315,6 +315,15 @@ test "a person who isn't what's taken lets take turn" {
   expect_turn(typed, typed.replace("took", "gave").replace("taken", "given"))
 }
 
+test "nothing is given home, and no animal is given for a walk" {
+  expect sideways(
+    "Dad took the dog home. Mia took her rabbit for a walk. Zoe took the kite home. "
+      + "Max took the ball outside. Tom took the cat from Ben."
+  )
+    == "Dad took the dog home. Mia took her rabbit for a walk. Zoe took the kite home. "
+      + "Max took the ball inside. Tom gave the cat to Ben."
+}
+
 test "a to that doesn't say where lets take turn" {
   tail = each(" to annoy him", " to hand to Zoe", " next to Zoe", " on the way to hospital")
   expect_turn("Mia took a hat from Tom{tail}.", "Mia gave a hat to Tom{tail}.")
