@@ -307,7 +307,6 @@ test "a person who isn't what's taken lets take turn" {
     "Mia took Tom a drink.",
     "Mia took something.",
     "Mia saw some sweets. She took them.",
-    "Mia saw a dog called Rex. She took Rex.",
     `"I saw some sweets and took them," said Mia.`,
     "The photo of Tom was taken.",
     "Mia saw a hat that was taken.",
@@ -322,6 +321,98 @@ test "nothing is given home, and no animal is given for a walk" {
   )
     == "Dad took the dog home. Mia took her rabbit for a walk. Zoe took the kite home. "
       + "Max took the ball inside. Tom gave the cat to Ben."
+}
+
+test "whatever is taken home, inside or outside stays taken, and the place still turns" {
+  (place, turned) = each(("home", "home"), ("inside", "outside"), ("outside", "inside"))
+  events = [
+    "_ it #",
+    "_ the kite #",
+    "_ a bag of apples #",
+    "_ the bat and ball back #",
+    "_ the kite all the way #",
+    "_ the kite # from school",
+    "_ the cat # from Ben",
+    "_ # a prize",
+  ]
+  for frame in Frame.all {
+    for event in events {
+      typed = frame.text.replace("_", event.replace("_", verbs.conjugate("take", frame.form)))
+      expect_turn(typed.replace("#", place), typed.replace("#", turned))
+    }
+  }
+
+  for typed in ["The kite was taken #.", "Zoe has the hat that Mia took #."] {
+    expect_turn(typed.replace("#", place), typed.replace("#", turned))
+  }
+}
+
+test "a home, inside or outside that doesn't say where lets take turn" {
+  (typed, turned) = each(
+    ("Mia took the kite at home.", "Mia gave the kite at home."),
+    ("Mia took the kite on the way home.", "Mia gave the kite on the way home."),
+    ("Mia took the kite and hopped home.", "Mia gave the kite and hopped home."),
+    ("Mia took the kite and Tom hid inside.", "Mia gave the kite and Tom hid outside."),
+    ("Mia took the kite from Tom outside.", "Mia gave the kite to Tom inside."),
+    ("Mia took the hat inside out.", "Mia gave the hat inside out."),
+    ("Mia took the snail's home.", "Mia gave the snail's home."),
+    ("Mia took off her hat inside.", "Mia put on her hat outside."),
+    ("Mia took her hat off inside.", "Mia put her hat on outside."),
+  )
+  expect_turn(typed, turned)
+}
+
+const animals = [
+  "the dog",
+  "her cuddly rabbit",
+  "two mice",
+  "the donkey",
+  "Tom's lambs",
+  "a dog called Rex",
+  "the ball and the dog",
+  "one of the cats",
+]
+
+test "an animal stays taken, unless a from says whom it's taken from" {
+  animal = each(animals)
+  for rest in ["", " for a walk", " swimming", " out", " from the box", " from Hyde Park"] {
+    expect_in_frames("_ {animal}{rest}", "take", "take")
+  }
+
+  for owner in ["Ben", "us", "her mum", "the vet", "the postman", "the fox", "someone"] {
+    expect_turn("Mia took {animal} from {owner}.", "Mia gave {animal} to {owner}.")
+  }
+}
+
+test "the animal may stand anywhere" {
+  typed = each(
+    "The dog was taken for a walk.",
+    "Which dog did Dad take?",
+    "Zoe saw the dog that Dad took.",
+    "Mia saw a dog. She took it for a walk.",
+    "Mia saw some ducks. She took them.",
+    "Mia saw a dog called Rex. She took Rex.",
+    `"I saw a dog and took it," said Mia.`,
+    `"I saw some ducks and took them," said Mia.`,
+  )
+  expect_turn(typed, typed)
+}
+
+test "so may whoever it's taken from" {
+  expect_turn("The dog was taken from Ben.", "The dog was given to Ben.")
+  expect_turn("Who did Dad take the dog from?", "Who did Dad give the dog to?")
+  expect_turn("Mia saw a dog. She took it from Ben.", "Mia saw a dog. She gave it to Ben.")
+}
+
+test "an animal that isn't what's taken lets take turn" {
+  typed = each(
+    "Mia took the dog's ball.",
+    "Mia took the dog food.",
+    "Mia took the dog a bone.",
+    "Mia took a photo of the dog.",
+    `"The dog had a ball and I took it," said Mia.`,
+  )
+  expect_turn(typed, typed.replace("took", "gave"))
 }
 
 test "a to that doesn't say where lets take turn" {
