@@ -1,9 +1,7 @@
 # Notes
 
 ## Open questions about the spec
-1. Should take stay for an animal too? It's only left alone for a person, so "Dad took the dog home"
-   still becomes "gave the dog home".
-2. Is "dad" a noun when the noun with the owner comes after it? It's taken for one, so with mum and
+1. Is "dad" a noun when the noun with the owner comes after it? It's taken for one, so with mum and
    dad taught, "I hugged dad and my mum" becomes "I hugged mum and my dad".
 
 ## Rules that must always hold
@@ -66,8 +64,12 @@
   as in "sold Tom a ticket to the zoo", "to eat", "at playtime" and "at the park".
 - Give and throw don't turn when they have two objects, or are passive and have one. An object in
   front counts, as in "What did Mia give Tom?" Buy and sell still turn.
-- Take doesn't turn when what's taken is a person, or a "to" says where the thing is taken, and then
-  its "from" stays too. "Them" counts as people unless it stands for things or animals in the story.
+- Take doesn't turn when what's taken is a person, or a "to", "home", "inside" or "outside" says
+  where the thing is taken, and then its "from" stays too. Inside and outside still turn, and they
+  don't say where after a "from" or an "off". "Them" counts as people unless it stands for things or
+  animals in the story.
+- Take doesn't turn when an animal is taken, unless a "from" says whom it's taken from, so "took the
+  cat from the box" stays. A teddy, a robot and a monster count as animals.
 - Leave turns only if it has no object, or its object is a place that the program knows, such as a
   park, playground, school, house or room. In "was left by Mia", what was left counts as its object.
 - Neither word turns in "inside out" or "upside down", or in any form of line up, grow up, shut up,

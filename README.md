@@ -67,6 +67,10 @@ does one that has a capital and no article, such as "Easter eggs".
 It knows the common qualities in -ly, such as "cuddly". Any other word in -ly goes with a noun that
 follows it if an article, an owner or a quality comes first, and is otherwise taken for an adverb.
 
+It only knows the common animals, so "took the okapi for a walk" still becomes "gave the okapi". A
+name that it doesn't know is a person's, so "took the cat from Spain" becomes "gave the cat to
+Spain".
+
 An initial is part of a name if it comes straight after one, as in "Sam B.", or begins the sentence,
 as in "J. Smith chased Mia". Any other letter and dot ends the sentence, since "Mia pushed J.
 Smith." can't be told from "We picked B. Tom laughed." An initial ends it too if a capital follows

@@ -50,9 +50,16 @@ pub fn meet(edit cast: List<Character>, scene: Scene, found: Found, role: Role) 
   Phrase { who: if members is [only] { only } else { group(edit cast, members) }, nouns }
 }
 
-// Whether a phrase would stand for a person, or for a group with one in it. Nobody joins the cast.
-pub fn has_person(cast: [Character], scene: Scene, found: Found) -> Bool {
-  var is_in_tail = false
+// What the liveliest member of a group is.
+pub type Life = thing | animal | person
+
+fn liveliest(lives: [Life]) -> Life {
+  if lives.has(:person) { :person } else if lives.has(:animal) { :animal } else { :thing }
+}
+
+// What a phrase would stand for. Nobody joins the cast.
+pub fn life_in(cast: [Character], scene: Scene, found: Found) -> Life {
+  var lives = List<Life>(), is_in_tail = false
   for mention in found.mentions.filter(each => each.joint is not :owns) {
     meant = if mention.form is :pronoun and mention.traits.pronoun is some(pronoun) {
       scene.meaning(cast, pronoun, [], :receiver)
@@ -62,31 +69,35 @@ pub fn has_person(cast: [Character], scene: Scene, found: Found) -> Bool {
       []
     }
 
-    is_someone = if meant.is_empty() {
-      is_person_called(mention.traits, mention.description)
+    life = if meant.is_empty() {
+      life_called(mention.traits, mention.description)
     } else {
-      meant.any(who => is_person(cast, who))
+      liveliest(meant.map(who => life_of(cast, who)))
     }
 
-    if is_someone and not is_in_tail { return true }
+    if not is_in_tail { lives.push(life) }
     is_in_tail = mention.joint is :preposition(_)
   }
 
-  false
+  liveliest(lives)
 }
 
-pub fn is_person(cast: [Character], who: Who) -> Bool {
-  ([who] + cast[who].members).any(
-    each => is_person_called(cast[each].traits, cast[each].description)
+pub fn life_of(cast: [Character], who: Who) -> Life {
+  liveliest(
+    ([who] + cast[who].members).map(each => life_called(cast[each].traits, cast[each].description))
   )
 }
 
-// "Everyone" is, and "everything" isn't.
-fn is_person_called(traits: Traits, description: [Word]) -> Bool {
-  traits.kind is :person
-    or (traits.kind is :anyone
-      and description.last() is some(noun)
-      and not noun.text.lower_ascii().ends_with("thing"))
+pub fn life_of_noun(key: Str) -> Life {
+  life_called(lexicon.traits_of_noun(key), [Word { text: key }])
+}
+
+// "Everyone" is a person, and "everything" isn't.
+fn life_called(traits: Traits, description: [Word]) -> Life {
+  if traits.kind is :person { return :person }
+  noun = description.last()?.text.lower_ascii() else return :thing
+  if traits.kind is :anyone and not noun.ends_with("thing") { return :person }
+  if lexicon.is_animal(noun) { :animal } else { :thing }
 }
 
 // Where "the large dog" has turned into "the small dog", a "small" that's written for it has to

@@ -37,6 +37,24 @@ const animals = set("""
   dinosaur unicorn monster ghost troll alien robot teddy
   """)
 
+// These two lists only settle whether take turns.
+const more_animals = set("""
+  animal pet doggy doggie pup kitty gerbil ferret tortoise turtle lizard goldfish budgie parrot chick
+  duckling swan penguin donkey foal lamb calf piglet tadpole caterpillar ladybird ladybug crab badger
+  panda zebra giraffe crocodile
+  """)
+
+const keepers = set("vet farmer owner keeper zookeeper shopkeeper breeder")
+
+pub fn is_animal(key: Str) -> Bool {
+  animals.has(singular(key)) or more_animals.has(singular(key))
+}
+
+pub fn is_keeper(key: Str) -> Bool {
+  one = singular(key)
+  keepers.has(one) or more_women.has(one) or more_men.has(one)
+}
+
 const things = set("""
   swing slide seesaw roundabout sandpit sandbox sand sandcastle castle bar frame ladder rope ball
   bat kite hoop bike scooter skateboard toy doll balloon bucket spade stick stone rock puddle mud

@@ -426,7 +426,7 @@ fn Reader.verb_twin(edit self, read_form: verbs.Form) -> Twin? {
   is_after_get = verbs.base_of(key_at(@unquoted, @at - 1)) == "get"
   is_done = read_form is :past and is_after_get and is_taught(:verb, base)
   form: verbs.Form = if is_done { :participle } else { read_form }
-  if @takes_person() { @unquoted[@at].is_in_idiom = true }
+  if @takes_creature() { @unquoted[@at].is_in_idiom = true }
   is_defeat = idioms.is_defeat(@unquoted, @at)
   usual = if is_defeat {
     some(Twin { text: verbs.conjugate("win", form), way: :opposites })
@@ -456,30 +456,54 @@ fn Reader.verb_twin(edit self, read_form: verbs.Form) -> Twin? {
   twin
 }
 
-// Nobody "gives me home". It's not among the idioms, since only the cast knows who "them" is.
-fn Reader.takes_person(self) -> Bool {
-  if verbs.base_of(@tokens[@at].key) != "take" { return false }
+// Nobody "gives me home" or "gives the dog for a walk". It's not among the idioms, since only the
+// cast knows who "them" is.
+fn Reader.takes_creature(self) -> Bool {
+  verbs.base_of(@tokens[@at].key) == "take" and match @what_is_taken() {
+    :person => true
+    :animal => not transfers.prepositions_of(@unquoted, @at).any(((at, _)) => @says_from_whom(at))
+    :thing => false
+  }
+}
+
+fn Reader.what_is_taken(self) -> cast.Life {
   is_spoken = @tokens[@at].is_spoken
   if objects.is_passive(@unquoted, @at)
       and not is_spoken
       and @clause.objects().is_empty()
       and @clause.doer is some(doer) {
-    return cast.is_person(@characters, doer.who)
+    return cast.life_of(@characters, doer.who)
   }
 
-  found = transfers.what_is_taken(@unquoted, @at) else return false
+  found = transfers.what_is_taken(@unquoted, @at) else return :thing
 
   // The sweets of "I saw some sweets and took them" aren't in the cast if that's said aloud.
+  pronoun = key_at(@unquoted, @at + 1)
   if is_spoken
-      and key_at(@unquoted, @at + 1) == "them"
-      and @unquoted[..@at].last_where(is_plural_noun) is some(noun) {
-    return nouns.traits_of_noun(noun.key).kind is :person
+      and pronoun is "it" | "them"
+      and @unquoted[..@at].last_where(token => is_called(token, pronoun)) is some(noun) {
+    return cast.life_of_noun(noun.key)
   }
 
-  cast.has_person(@characters, @scene, found)
+  cast.life_in(@characters, @scene, found)
 }
 
-fn is_plural_noun(token: Token) -> Bool { token.usage is :noun and nouns.is_plural(token.key) }
+// Whether this is a noun that "it" or "them" could stand for.
+fn is_called(token: Token, pronoun: Str) -> Bool {
+  if token.usage is not :noun { return false }
+  if pronoun == "them" { return nouns.is_plural(token.key) }
+  traits = nouns.traits_of_noun(token.key)
+  traits.kind is :animal | :thing and not traits.is_plural and nouns.pronoun_of(token.key) is none
+}
+
+// The "from" at this place does in "from Ben", but not in "from the box" or "from Hyde Park".
+fn Reader.says_from_whom(self, at: Int) -> Bool {
+  if objects.is_stranded(@unquoted, at) { return key_at(@unquoted, 0) != "where" }
+  found = phrases.phrase_at(@unquoted, at + 1, :object) else return false
+  noun = key_at(@unquoted, found.end - 1)
+  nouns.is_keeper(noun)
+    or (cast.life_in(@characters, @scene, found) is not :thing and not nouns.is_place(noun))
+}
 
 fn Reader.take_word(edit self) {
   token = @tokens[@at]

@@ -1,6 +1,7 @@
 // Verbs that move a thing or a victory between two people, and the "to" or "from" that has to turn
 // with them.
 import ./edges
+import ./kinds
 import ./links
 import ./nouns
 import ./objects
@@ -123,7 +124,7 @@ pub fn what_is_taken(sentence: [Token], verb_at: Int) -> Found? {
   is_thing =
     second.mentions[0].form is not :bare or nouns.is_known(key_at(sentence, second.end - 1))
   is_brought = is_thing
-    and found.traits.kind is not :thing
+    and (found.traits.kind is not :thing or nouns.is_animal(key_at(sentence, found.end - 1)))
     and is_handed_over(sentence, found.end, is_gift: false)
     and not links.starts_clause(sentence, found.end)
   if is_brought { second } else { found }
@@ -138,10 +139,32 @@ fn says_where_to(sentence: [Token], verb_at: Int) -> Bool {
     and not prepositions_of(sentence, verb_at).is_empty()
   for at in (if has_own_to { start + 1 } else { start })..sentence.size {
     if ends_event(sentence, at, verb_at) { break }
-    if key_at(sentence, at) == "to" and is_before_noun(sentence, at) { return true }
+    is_where = match key_at(sentence, at) {
+      "to" => is_before_noun(sentence, at)
+      "home" => is_direction(sentence, at)
+
+      // It says where it happened in "took it from Tom outside" and "took her hat off inside".
+      "inside" | "outside" => is_direction(sentence, at)
+        and not sentence[verb_at..at].any(token => token.key is "from" | "off")
+      else => false
+    }
+
+    if is_where { return true }
   }
 
   false
+}
+
+// "Home" is in "all the way home", but not in "at home", "her home" or "on the way home".
+fn is_direction(sentence: [Token], at: Int) -> Bool {
+  before = key_at(sentence, at - 1)
+  is_with_her = (key_at(sentence, at - 2), before) == ("with", "her")
+  is_inside_out = key_at(sentence, at + 1) == "out" and key_at(sentence, at + 2) != "of"
+  sentence[at].usage is not :noun
+    and (is_with_her or kinds.after_article(sentence, at) is none)
+    and before is not "at" | "from" | "for" | "of" | "near" | "on" | "in"
+    and not is_in_set_phrase(sentence, at)
+    and not is_inside_out
 }
 
 // Whether this "to" points the way, or leads to a noun that's harder to be sure of.

@@ -332,6 +332,8 @@ test "whatever is taken home, inside or outside stays taken, and the place still
     "_ the bat and ball back #",
     "_ the kite all the way #",
     "_ the kite # from school",
+    "_ the kite # out of the rain",
+    "_ the kite along #",
     "_ the cat # from Ben",
     "_ # a prize",
   ]
@@ -346,6 +348,8 @@ test "whatever is taken home, inside or outside stays taken, and the place still
     expect_turn(typed.replace("#", place), typed.replace("#", turned))
   }
 }
+
+expect sideways("Mia took the kite with her outside.") == "Mia took the kite without her inside."
 
 test "a home, inside or outside that doesn't say where lets take turn" {
   (typed, turned) = each(
