@@ -124,10 +124,7 @@ fn Marker.is_listed_event(self, at: Int) -> Bool {
 // As in "loves cake, jelly and the bus ride".
 fn Marker.follows_list(self, at: Int) -> Bool {
   joiner = @sentence[@verb_at + 1..at].find_where(token => token.key is "," | "and" | "but")
-  joiner is some(place)
-    and place > 0
-    and @key(@verb_at + 1 + place) == ","
-    and not @follows_creature(at)
+  joiner is some(place) and place > 0 and @key(@verb_at + 1 + place) == ","
 }
 
 // As a verb, this word wouldn't agree with the noun before it. That may be the writer's slip, as in
@@ -236,5 +233,6 @@ fn Marker.is_plain_verb(self, at: Int, next: Int) -> Bool {
     and not verbs.is_reporting(word)
     and (@has_object(next)
       or not verbs.can_be_noun(key)
+      or (nouns.is_event(word) and key is "start" | "stop" | "end" | "finish")
       or (next == at + 1 and @is_common_name(at) and not nouns.is_known(key)))
 }

@@ -113,7 +113,7 @@ fn filled(frame: Str, name: Str) -> Text {
 }
 
 // Neither word of "water balloon" can be a verb, so it shows what any name should do.
-fn expect_like_bottle(lessons: [Text], frame: Str, name: Str) {
+fn expect_like_balloon(lessons: [Text], frame: Str, name: Str) {
   for trip in trips {
     expect story_after(lessons + [filled(frame, name)] + trip) == filled(
       story_after([filled(frame, "water balloon")] + trip)
@@ -126,13 +126,18 @@ fn expect_like_bottle(lessons: [Text], frame: Str, name: Str) {
 
 test "a two-word name is one thing wherever it stands, under every swing" {
   name = each(names)
-  for frame in frames { expect_like_bottle([], frame, name) }
+  for frame in frames { expect_like_balloon([], frame, name) }
+}
+
+test "an event may end a list, or be what starts" {
+  frame = each("Mia loves cake, jelly and the _.", "Did the _ start?", "The # start soon.")
+  expect_like_balloon([], frame, each("dog walk", "bus ride", "class trip"))
 }
 
 test "no verb's lesson touches it, even if the verb is new" {
   word = each("trip", "walk", "zap")
   for frame in frames {
-    expect_like_bottle(["teach verb {word} hum"], frame, "school {word}")
+    expect_like_balloon(["teach verb {word} hum"], frame, "school {word}")
   }
 }
 
