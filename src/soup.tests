@@ -12,6 +12,7 @@ const vocabulary = """
   which how who where unless so neither each other both any sheep few last lost over off A X-ray
   Sam B. J. B.'s LOVES ME IS line down upside lose given leave park
   Monday On St. p.m. 'em 'til 6" Tom'll dog's been ; : -
+  bus ride walks fair Christmas police cuddly wildly mum dad home outside
   Then Finally , , . ! ? " ' ( ) … — zorble zorble glomped glomps 8 é 😀
   """.words()
   .map(word => copy word)
@@ -147,6 +148,7 @@ type Lesson = teach(Kind, u8, u8) | keep(Kind, u8) | forget(Kind, u8)
 const teachable = """
   dog ball swing friend day lunch boy girl queen sheep big little red light very quickly back up in
   push give throw take pick say run like lose leave fun scared hide zorble zibbet glomp zork mia
+  mum dad ride
   """.words()
   .map(word => copy word)
 
