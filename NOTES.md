@@ -15,8 +15,8 @@
 5. A turned story reads properly: pronouns point at the right character, verbs agree with their
    doers, and "a", "an" and "the" are where they belong. A verb turns only into a verb, and a
    quality only into a quality. The doer and the receiver each move whole, a name with its capitals,
-   whatever else its words could mean, and the verb stays between them. No swing puts a verb's ending
-   on a noun.
+   whatever else its words could mean, and the verb stays between them. No swing puts a verb's
+   ending on a noun.
 6. No swing cuts a name in two, or takes a shouted verb's capitals away.
 7. It makes no difference when I teach. In every world, my story is just as if the lessons now in
    force, and no others, had been given before its first sentence.
@@ -42,10 +42,10 @@
   between two events go quiet.
 - The writer's verb says whether "the sheep", or a noun that the program doesn't know, is one or
   many. After any other noun, a verb that doesn't agree is mended.
-- The second word of a name such as "bus ride" is a noun, and takes only a noun's lesson. A word that
-  could as well be a verb that doesn't agree is a noun if another verb follows, as in "the dog walk
-  is long", and is otherwise mended, as in "the dog walk home". Trip, ride, walk, fight, show, play,
-  race, dance and visit are nouns after a thing too, unless they have an object.
+- The second word of a name such as "bus ride" is a noun, and takes only a noun's lesson. A word
+  that could as well be a verb that doesn't agree is a noun if another verb follows, as in "the dog
+  walk is long", and is otherwise mended, as in "the dog walk home". Trip, ride, walk, fight, show,
+  play, race, dance and visit are nouns after a thing too, unless they have an object.
 - After notice, "the dog run" has a verb in it, and "a water fight" and "the dog show" don't.
 - A tag such as "didn't he?" follows the doer, and says "they" if the doer's pronoun isn't known.
 - "Another dog" and "a dog" exchange articles when a swing makes them change places.
@@ -119,10 +119,10 @@
   lessons.
 - Lessons don't touch a name, a set phrase, a pair that turns as a whole such as "took off", or a
   use that these notes leave alone, such as "gave Tom a hug".
-- A word such as "dad" or "daisy" that has no capital is a noun if "and", "or" or a comma joins it to
-  a noun with an owner or an article, even by way of other plain nouns. It's still a name if it begins
-  an event of its own, as in "I hugged my mum and dad laughed", or is spoken to, as in "Look at the
-  dog, dad!" A shouted "DAD" counts as having no capital.
+- A word such as "dad" or "daisy" that has no capital is a noun if "and", "or" or a comma joins it
+  to a noun with an owner or an article, even by way of other plain nouns. It's still a name if it
+  begins an event of its own, as in "I hugged my mum and dad laughed", or is spoken to, as in "Look
+  at the dog, dad!" A shouted "DAD" counts as having no capital.
 - A lesson is refused if both its words are the same, or if a word has anything but letters, is one
   that backwards turns, is a helper, or is only ever an article, pronoun, number, preposition or
   joining word. So is a verb that's another form of a known verb, or the plural of a known noun.

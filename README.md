@@ -156,7 +156,8 @@ They hold for every reply that's given, and don't show that the program can't cr
   printing the replies.
 - Reading English, and putting a turned story back into words with the right pronouns, verbs and
   articles. So it's only tested that a turned sentence's line has that sentence's words in it, that
-  a name is read as one piece, and that a shouted word keeps its capitals.
+  a name or a two-word thing is read as one piece, that no noun gets a verb's ending, and that a
+  shouted word keeps its capitals.
 - What a lesson does to a sentence: which words it turns, how they're spelled, and which pronouns
   follow. So is the order in which `lessons` lists the older ones.
 
@@ -167,4 +168,6 @@ use, each verb of giving and taking in every form, each kind of verb with each k
 long doers and receivers with awkward verbs between them. Others cross questions with doers, join
 events in every way, and compare contractions with their long forms, names that have initials with
 plain ones, and shouted sentences with quiet ones. Taught verbs and nouns are crossed with each
-other in every form, and new words are compared with known ones under each swing.
+other in every form, and new words are compared with known ones under each swing. Two-word things
+are compared with a water balloon, and qualities in -ly with purple. Nouns that share an owner are
+taught in pairs.

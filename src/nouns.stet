@@ -39,9 +39,9 @@ const animals = set("""
 
 // These two lists only settle whether take turns.
 const more_animals = set("""
-  animal pet doggy doggie pup kitty gerbil ferret tortoise turtle lizard goldfish budgie parrot chick
-  duckling swan penguin donkey foal lamb calf piglet tadpole caterpillar ladybird ladybug crab badger
-  panda zebra giraffe crocodile
+  animal pet doggy doggie pup kitty gerbil ferret tortoise turtle lizard goldfish budgie parrot
+  chick duckling swan penguin donkey foal lamb calf piglet tadpole caterpillar ladybird ladybug crab
+  badger panda zebra giraffe crocodile
   """)
 
 const keepers = set("vet farmer owner keeper zookeeper shopkeeper breeder")

@@ -207,11 +207,12 @@ pub fn is_for_many(key: Str) -> Bool? {
 
 // These hardly ever end the name of a thing, as "ride" and "wash" do.
 const only_verbs = set("""
-  agree appear arrive ask bake be become begin believe borrow bring buy carry choose come creep decide
-  defend depart destroy disagree disappear dislike do eat enjoy enter excite fetch find follow forget
-  forgive frighten get give go gobble grow happen hate have hear help hide hinder hurry invite keep
-  know learn leave lend like listen live lose love make meet need pretend remember say see seem sell
-  send sing sit speak spend teach tell thank think understand unlock unpack untie vanish want write
+  agree appear arrive ask bake be become begin believe borrow bring buy carry choose come creep
+  decide defend depart destroy disagree disappear dislike do eat enjoy enter excite fetch find
+  follow forget forgive frighten get give go gobble grow happen hate have hear help hide hinder
+  hurry invite keep know learn leave lend like listen live lose love make meet need pretend remember
+  say see seem sell send sing sit speak spend teach tell thank think understand unlock unpack untie
+  vanish want write
   """)
 
 // Whether this is a verb's base or third person that could also be a noun or its plural.

@@ -25,10 +25,10 @@ pub const colors =
 const other_qualities = set("""
   other same next first last second third whole own round square fluffy furry spotty stripy rusty
   squeaky wobbly bouncy dizzy thirsty cheeky sneaky lonely jolly chilly cute ready alone sure fine
-  secret special wooden broken lost stuck
-  cuddly sparkly wriggly prickly woolly wooly bubbly frilly grizzly wiggly squiggly giggly snuggly
-  tickly crinkly wrinkly crumbly crackly twinkly jingly jiggly knobbly pebbly freckly spindly drizzly
-  scaly oily hilly ghostly ghastly elderly deadly cowardly burly
+  secret special wooden broken lost stuck cuddly sparkly wriggly prickly woolly wooly bubbly frilly
+  grizzly wiggly squiggly giggly snuggly tickly crinkly wrinkly crumbly crackly twinkly jingly
+  jiggly knobbly pebbly freckly spindly drizzly scaly oily hilly ghostly ghastly elderly deadly
+  cowardly burly
   """)
 
 // These can come between "the" and a quality.
@@ -52,8 +52,8 @@ const small_words = set("""
   """)
 
 const nouns_in_ly = set("""
-  family belly jelly lolly dolly bully fly butterfly dragonfly firefly trolley lily welly telly brolly
-  assembly
+  family belly jelly lolly dolly bully fly butterfly dragonfly firefly trolley lily welly telly
+  brolly assembly
   """)
 
 pub fn class(key: Str) -> Class {
