@@ -1,8 +1,12 @@
 # Notes
 
 ## Open questions about the spec
-1. Is "dad" a noun when the noun with the owner comes after it? It's taken for one, so with mum and
-   dad taught, "I hugged dad and my mum" becomes "I hugged mum and my dad".
+1. Who is "she" once the sentence that named her is erased? The rest are read as if it had never
+   been typed, so nothing of a mistake lingers. After `erase 2`, the "she" of "Mia ran. Zoe hid. She
+   hugged Ben." is Mia, and no longer Zoe.
+2. A lesson can move the end of a sentence, as zorble does in "Mia zorbles at 3 p.m. Tom hid." Does
+   rule 7 then mean the same `erase 2`, or the same erased words? It's taken to mean the words,
+   since the number would bring an erased sentence back, and lose another.
 
 ## Rules that must always hold
 1. Going over the same way twice gives me the same story exactly, even with other swings in between,
@@ -22,6 +26,9 @@
    force, and no others, had been given before its first sentence.
 8. A taught word turns only where it's used as that kind, and the story still reads properly.
 9. Nouns that share an owner or an article each take their own lesson.
+10. Erasing removes that one sentence from every world, and it stays gone until I undo that. No
+    other sentence is lost or changes its place.
+11. Undoing an erase gives me back the story exactly as it was.
 
 ## Other rules
 - In the world where it was written, a sentence is shown just as it was typed, mistakes and all. The
@@ -97,12 +104,18 @@
   himself". Nobody changes places in "Mia herself hugged Tom".
 - Commands ignore capitals and a final . or !, and a swing may start with `swing` or `go`. Any other
   single word is taken for a mistyped command unless it ends with . ! or ?. So is any other line
-  whose first word is teach, keep or forget, unless it ends as a sentence does.
+  whose first word is teach, keep, forget or erase, unless it ends as a sentence does.
+- `erase 2` counts from the top of the story as it's shown now, and leaves me in the same world. The
+  number is in digits, and one that no sentence has, such as 0, changes nothing.
+- The sentences that are left after an erase are read as if the erased one had never been typed, so
+  their pronouns and articles may be told differently in a turned world.
+- If a change of lessons splits an erased sentence, all its parts stay gone. If it would join one to
+  its neighbor, the neighbor stays, as a sentence by itself.
 - A line with only dots or exclamation marks is ignored.
 - A line with a control character or bad UTF-8 is refused, and the game goes on.
-- `undo` takes back the last line that wrote, swung, went home, started again, taught, kept or
-  forgot. A `home` that was typed at home doesn't count, and nor does a refused lesson or a `forget`
-  with no lesson.
+- `undo` takes back the last line that wrote, erased, swung, went home, started again, taught, kept
+  or forgot. A `home` that was typed at home doesn't count, and nor does a refused lesson, a
+  `forget` with no lesson or an `erase` with no sentence.
 - The heading of a turned story lists the swings in force, in the order that they were last taken,
   so going over twice may change the heading, and the way home.
 - A sentence that's left unturned because it's doubtful gets no mark.
@@ -120,9 +133,10 @@
 - Lessons don't touch a name, a set phrase, a pair that turns as a whole such as "took off", or a
   use that these notes leave alone, such as "gave Tom a hug".
 - A word such as "dad" or "daisy" that has no capital is a noun if "and", "or" or a comma joins it
-  to a noun with an owner or an article, even by way of other plain nouns. It's still a name if it
-  begins an event of its own, as in "I hugged my mum and dad laughed", or is spoken to, as in "Look
-  at the dog, dad!" A shouted "DAD" counts as having no capital.
+  to a noun with an owner or an article, even by way of other plain nouns, and whichever comes
+  first, so "I hugged dad and my mum" has two nouns. It's still a name if it begins an event of its
+  own, as in "I hugged my mum and dad laughed", or is spoken to, as in "Look at the dog, dad!" A
+  shouted "DAD" counts as having no capital.
 - A lesson is refused if both its words are the same, or if a word has anything but letters, is one
   that backwards turns, is a helper, or is only ever an article, pronoun, number, preposition or
   joining word. So is a verb that's another form of a known verb, or the plural of a known noun.
