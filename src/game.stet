@@ -19,7 +19,7 @@ pub type Game {
   claim @history.size == @moves.size + 1 and is_new(@history[0]) and @history.last() == @trip
   claim @history[0].taught.lessons.is_empty()
   claim every trip in @history { lessons.has_no_rivals(trip.taught.lessons) }
-  claim every at, move in @moves { leads_to(@history[at], move, @history[at + 1]) }
+  claim every at, move in @moves { leads_to(@history[at], move, at, @history[at + 1]) }
 
   // It makes no difference when the writer teaches.
   claim every at, trip in @history { is_replay(@moves[..at], trip) }
@@ -85,7 +85,7 @@ pub fn Game.reply(edit self, bytes: [u8]) -> List<Text> uses nothing {
     if is_idle(old @trip, move) {
       @history == old @history
     } else {
-      leads_to(old @trip, move, @trip) and @history == old @history + [@trip]
+      leads_to(old @trip, move, (old @moves).size, @trip) and @history == old @history + [@trip]
     }
   }
 
@@ -139,7 +139,7 @@ fn Game.make(edit self, move: Move) -> List<Text> {
   }
 
   var worlds = List<Text>()
-  play(edit @trip, move, (trip, way) => worlds += [announce(trip, way)] + page(trip))
+  play(edit @trip, move, @moves.size, (trip, way) => worlds += [announce(trip, way)] + page(trip))
 
   // These moves swing at least once, and the last page that's added is of where they ended.
   prove if move is :go_home | :swing(_) { @trip != old @trip }
@@ -213,19 +213,20 @@ fn replay(taught: [Lesson], moves: [Move]) -> Trip {
     invariant is_replay(moves[..at], trip) and trip.taught.lessons == taught
 
     spec before = trip
-    play(edit trip, moves[at], (_, _) => {})
+    play(edit trip, moves[at], at, (_, _) => {})
     proof replay_goes_on(moves[..at], moves[at], before, trip)
   }
 
   trip
 }
 
-// Makes a move, for the first time or again. Going home takes one swing at a time.
-fn play(edit trip: Trip, move: Move, after_each_swing: fn(Trip, Way)) {
-  claim is_played(old trip, move, trip)
+// Makes the move that's at this place in the game, for the first time or again. Going home takes
+// one swing at a time.
+fn play(edit trip: Trip, move: Move, at: Size, after_each_swing: fn(Trip, Way)) {
+  claim is_played(old trip, move, at, trip)
 
   match move {
-    :write(line) => trip.write_line(line)
+    :write(line) => trip.write_line(line, at)
     :swing(way) => {
       trip.swing(way)
       after_each_swing(trip, way)
@@ -243,20 +244,21 @@ fn play(edit trip: Trip, move: Move, after_each_swing: fn(Trip, Way)) {
 
 // What a move has to do. A change of lessons leaves the writer in the same world, and `is_replay`
 // says what becomes of the story.
-spec fn leads_to(before: Trip, move: Move, after: Trip) -> Bool {
+spec fn leads_to(before: Trip, move: Move, at: Int, after: Trip) -> Bool {
   if move is :teach(change) {
     after.taught.lessons == lessons.after(before.taught.lessons, change)
       and after.path == before.path
   } else {
-    is_played(before, move, after)
+    is_played(before, move, at, after)
   }
 }
 
 // What a move does while the lessons are fixed. It leaves no choice, so playing it again gives the
 // same trip.
-spec fn is_played(before: Trip, move: Move, after: Trip) -> Bool {
+spec fn is_played(before: Trip, move: Move, at: Int, after: Trip) -> Bool {
   after.taught == before.taught and match move {
-    :write(line) => written(before, line) == after
+    :write(line) => Size.of(at) is some(place)
+      and written(before, line, place) == after
       and is_written(sentences_of(line, before.taught), before.story, after.story)
       and after.path == before.path
     :swing(way) => after.story == swing.over(before.story, way)
@@ -277,12 +279,12 @@ spec fn is_replay(moves: [Move], trip: Trip) -> Bool {
   last = moves.last() else return is_new(trip)
   if last is :start_again { return is_new(trip) }
   any before: Trip {
-    is_replay(moves[..moves.size - 1], before) and is_played(before, last, trip)
+    is_replay(moves[..moves.size - 1], before) and is_played(before, last, moves.size - 1, trip)
   }
 }
 
 proof fn replay_goes_on(moves: [Move], move: Move, before: Trip, after: Trip) {
-  require is_replay(moves, before) and is_played(before, move, after)
+  require is_replay(moves, before) and is_played(before, move, moves.size, after)
   claim is_replay(moves + [move], after)
 
   prove (moves + [move])[..moves.size] == moves
@@ -308,9 +310,9 @@ proof fn replays_agree(moves: [Move], a: Trip, b: Trip) {
 
 // For claims, which can't make a call that edits. It's optional so that they needn't show that
 // the reader returns.
-fn written(trip: Trip, line: Str) -> Trip? {
+fn written(trip: Trip, line: Str, at: Size) -> Trip? {
   var longer = copy trip
-  longer.write_line(line)
+  longer.write_line(line, at)
   longer
 }
 

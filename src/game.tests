@@ -74,3 +74,17 @@ test "home shows each world on the way, latest swing first" {
 
     """
 }
+
+test "each sentence knows where it was typed, through any swing, lesson or undo" {
+  var session = Game.new()
+  for line in ["Zoë ran.  Tom hid.", "backwards", " Mia sang."] { _ = session.reply(line) }
+  for line in [each("forwards", "sideways", "keep verb run", "story"), "home", "new", "undo"] {
+    _ = session.reply(line)
+  }
+
+  expect session.trip.story.sentences.map(each => each.origin) == [
+    story.Origin { move: 2, start: 1, end: 10 },
+    story.Origin { move: 0, start: 0, end: 9 },
+    story.Origin { move: 0, start: 11, end: 19 },
+  ]
+}

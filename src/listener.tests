@@ -17,7 +17,7 @@ data Event { doer: Actor, receiver: Actor, is_doer_pronoun: Bool, is_receiver_pr
 
 fn trip_of(lines: [Text]) -> Trip {
   var trip = Trip.new()
-  for typed in tokens.sentences(lines.join(" ")) { trip.write(typed) }
+  for typed in tokens.sentences(lines.join(" ")) { trip.write(typed, move: 0) }
   trip
 }
 

@@ -159,8 +159,13 @@ pub data Link {
 // "Then" or "Once upon a time".
 pub data Opener { word: Word, has_comma: Bool }
 
+// Where a sentence was typed: the move that wrote its line, counting from the start of the game,
+// and its bytes in that line. A swing or a lesson may change a sentence's number, but not this.
+pub data Origin { move: Size = 0, start: Size = 0, end: Size = 0 }
+
 pub data Sentence {
   typed: Text,
+  origin: Origin = Origin {},
   opener: Opener? = none,
   setting: Clause = Clause { pieces: [] },  // "One day" or "When", which stays in front
   clauses: List<Clause>,

@@ -20,8 +20,10 @@ pub data Token {
   is_shouted_name: Bool = false,  // it was typed "TOM", though its text is now "Tom"
 }
 
-// One sentence, exactly as it was typed, and its tokens.
-pub data Typed { text: Text, tokens: List<Token> } where not tokens.is_empty()
+// One sentence, exactly as it was typed, with its tokens and the bytes of the line that it came
+// from.
+pub data Typed { text: Text, tokens: List<Token>, start: Size, end: Size }
+  where not tokens.is_empty()
 
 pub fn Token.is_full_stop(self) -> Bool { @key is "." | "!" | "?" | "…" }
 
@@ -67,11 +69,8 @@ pub fn sentences(line: Str) -> List<Typed> {
     }
 
     if at < spans.size and not ends_sentence(sentence, spans[at].token) { continue }
-    found.push(Typed {
-      text: line[spans[first].start..spans[at - 1].end],
-      tokens: contractions.expand(sentence),
-    })
-
+    (start, end) = (spans[first].start, spans[at - 1].end)
+    found.push(Typed { text: line[start..end], tokens: contractions.expand(sentence), start, end })
     sentence.clear()
     first = at
   }

@@ -1,6 +1,6 @@
 // A story on its way through the turned worlds, and the way back home.
 import ./reader
-import ./story { Sentence, Story, Turns, Way }
+import ./story { Origin, Sentence, Story, Turns, Way }
 import ./swing
 import ./tokens { Typed }
 import ./vocabulary { Taught, Vocabulary }
@@ -50,15 +50,15 @@ pub fn sentences_of(line: Str, taught: Vocabulary) -> List<Typed> {
   with Taught = taught { tokens.sentences(line) }
 }
 
-// Adds each sentence of a line.
-pub fn Trip.write_line(edit self, line: Str) {
+// Adds each sentence of the line that was typed in this move.
+pub fn Trip.write_line(edit self, line: Str, move: Size) {
   claim is_written(sentences_of(line, @taught), old @story, @story) and @path == old @path
 
   sentences = sentences_of(line, @taught)
   for at, typed in sentences {
     invariant is_written(sentences[..at], old @story, @story) and @path == old @path
 
-    @write(typed)
+    @write(typed, move)
   }
 }
 
@@ -84,7 +84,7 @@ pub spec fn is_written(typed: [Typed], before: Story, after: Story) -> Bool {
 }
 
 // Reads a sentence, and adds it at the end of the story as it is now.
-pub fn Trip.write(edit self, typed: Typed) {
+pub fn Trip.write(edit self, typed: Typed, move: Size) {
   // Reading it doesn't disturb what has been written, here or at home.
   claim @story.world == old @story.world
     and @story.sentences.size == (old @story.sentences).size + 1
@@ -96,7 +96,7 @@ pub fn Trip.write(edit self, typed: Typed) {
   claim @story.sentences.last() is some(added) and is_carried_home(added, old @story, @story)
 
   sentence = with Taught = @taught { reader.read(typed, @story.sentences, edit @story.cast) }
-  @add(sentence)
+  @add(Sentence { ..sentence, origin: Origin { move, start: typed.start, end: typed.end } })
 }
 
 fn Trip.add(edit self, take sentence: Sentence) {

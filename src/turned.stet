@@ -29,6 +29,7 @@ pub spec fn is_sentence(before: Sentence, after: Sentence, way: Way) -> Bool {
     and after.links == before.links
     and after.ending == before.ending
     and after.typed == before.typed
+    and after.origin == before.origin
     and is_counted(before.turns, after.turns, way)
 }
 
