@@ -56,8 +56,8 @@ pub fn is_title(key: Str) -> Bool {
   key.trim_suffix(".") is "mr" | "mrs" | "ms" | "dr" | "prof" | "st" | "mt" | "miss"
 }
 
-pub fn sentences(line: Str) -> List<Typed> {
-  spans = scan(line.char_list())
+pub fn sentences(line: Str, from: Size = 0) -> List<Typed> {
+  spans = scan(line[from..].char_list(), from)
   var found = List<Typed>(), sentence = List<Token>(), first = 0, at = 0
   while at < spans.size {
     if initial_at(spans, at) is some((initial, end))
@@ -120,8 +120,8 @@ fn add_initial(edit sentence: List<Token>, initial: Token, next: Token?) -> Bool
 // A token, and the bytes of the line that it came from.
 data Span { token: Token, start: Size, end: Size }
 
-fn scan(chars: [Char]) -> List<Span> {
-  var spans = List<Span>(), at = 0, offset = 0
+fn scan(chars: [Char], from: Size) -> List<Span> {
+  var spans = List<Span>(), at = 0, offset = from
   var quote: Char? = none  // the mark that opened the speech that we're in
   while at < chars.size {
     if chars[at].is_space() {
