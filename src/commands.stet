@@ -4,7 +4,13 @@ import ./lessons { Change, Kind, Lesson }
 import ./story { Way }
 
 // Something that changes the story, its world or the lessons, and so can be undone.
-pub type Move = write(Text) | swing(Way) | go_home | start_again | teach(Change)
+pub type Move =
+  | write(Text)
+  | erase(Int?)  // the sentence's number, or none if that's too big for an Int
+  | swing(Way)
+  | go_home
+  | start_again
+  | teach(Change)
 
 pub type Command =
   | move(Move)
@@ -41,6 +47,8 @@ pub fn parse(line: Str) -> Command {
     [word] | ["swing", word] | ["go", word] if way_named(word) is some(way) => :move(:swing(way))
     ["home"] | ["go", "home"] | ["swing", "home"] => :move(:go_home)
     ["new"] => :move(:start_again)
+    ["erase", digits] if digits.bytes.all(byte => byte.is_digit()) =>
+      :move(:erase(digits.parse_digits(10)))
     ["story"] => :show
     ["lessons"] => :list_lessons
     ["undo"] => :undo
@@ -49,7 +57,7 @@ pub fn parse(line: Str) -> Command {
     // These are more likely to be mistyped commands than sentences.
     ["swing", _] if not is_punctuated => :which_way
     [_] if not is_punctuated => :unknown
-    ["teach" | "keep" | "forget", _, ..] if not ends_as_sentence(lowered) => :unknown
+    ["teach" | "keep" | "forget" | "erase", _, ..] if not ends_as_sentence(lowered) => :unknown
     else => :move(:write(line))
   }
 }

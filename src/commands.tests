@@ -21,6 +21,9 @@ test "so does every other command" {
     ("go home", Command.move(:go_home)),
     ("swing home", Command.move(:go_home)),
     ("new", Command.move(:start_again)),
+    ("erase 2", Command.move(:erase(2))),
+    ("erase  010", Command.move(:erase(10))),
+    ("erase 99999999999999999999999", Command.move(:erase(none))),
     ("story", Command.show),
     ("lessons", Command.list_lessons),
     (
@@ -46,7 +49,7 @@ test "a sentence that only has a command's word in it goes in the story" {
   expect parse(line) == :move(:write(line))
 }
 
-test "any other line that begins as a lesson does is mistyped, unless it ends as a sentence does" {
+test "any other line that begins as a lesson or an erase does is mistyped, unless it ends in a stop" {
   line = each(
     "teach cat dog",
     `teach "cat" "dog"`,
@@ -55,6 +58,14 @@ test "any other line that begins as a lesson does is mistyped, unless it ends as
     "forget like",
     "Keep off the grass",
     "keep",
+    "erase two",
+    "erase 1 2",
+    "erase -1",
+    "erase +1",
+    "erase 2nd",
+    "erase 1.5",
+    "Erase the board",
+    "erase",
   )
   expect parse(line) == :unknown
   sentence = line + each(".", "!", "?", `!"`)

@@ -2,9 +2,10 @@
 part promises
 
 import ./commands { Command, Move }
+import ./eraser
 import ./lessons { Lesson }
 import ./refusals
-import ./story { Story, Turns, Way }
+import ./story { Origin, Story, Turns, Way }
 import ./swing
 import ./teller
 import ./trip { Trip, afternoon, is_written, sentences_of }
@@ -50,6 +51,7 @@ fn help() -> List<Text> {
     "  teach noun cat dog   each turns into the other",
     "  keep verb take       it stays as it is",
     "  forget noun cat      back to what I knew before",
+    "Type erase 2 to rub out the second sentence.",
     "You can also type story, lessons, undo, new, help or quit.",
     "",
   ]
@@ -134,6 +136,7 @@ fn Game.make(edit self, move: Move) -> List<Text> {
     return match move {
       :teach(:learn(_)) => ["I can't learn that. Try plain words, like run, cat or big."]
       :teach(:forget(_, _)) => ["I have no lesson for that word."]
+      :erase(_) => ["There's no sentence with that number."]
       else => page(@trip)
     }
   }
@@ -147,8 +150,17 @@ fn Game.make(edit self, move: Move) -> List<Text> {
   @moves.push(move)
   proof replay_goes_on(old @moves, move, old @trip, @trip)
   if move is :teach(change) {
-    @trip = replay(lessons.after(@trip.taught.lessons, change), @moves)
+    @trip = replay(lessons.after(@trip.taught.lessons, change), @trip.erased, @moves)
     proof replays_agree(@moves, old @trip, @trip)
+  }
+
+  var rubbed_out = ""
+  if move is :erase(number) {
+    at = place_of(number, @trip.story) else panic("the move isn't idle")
+    rubbed_out = teller.tell(@trip.story, @trip.taught)[at]
+
+    // Reading the rest again takes back whatever that sentence said about the characters.
+    @trip = replay(@trip.taught.lessons, @trip.erased + [@trip.story.sentences[at].origin], @moves)
   }
 
   @history = proof_only(@history + [@trip])
@@ -161,6 +173,7 @@ fn Game.make(edit self, move: Move) -> List<Text> {
         ["(The story has {count}. Type home to see what you did to the real afternoon.)"]
       }
     }
+    :erase(_) => ["Erased: {rubbed_out}"] + page(@trip)
     :swing(_) | :go_home => worlds
     :start_again => ["A new afternoon begins. (Type undo if you want the old one back.)"]
     :teach(:learn(_)) => ["Learned."] + page(@trip)
@@ -170,16 +183,26 @@ fn Game.make(edit self, move: Move) -> List<Text> {
 
 // Whether there's nothing for the move to do, and so nothing to undo.
 fn is_idle(trip: Trip, move: Move) -> Bool {
-  claim if move is not :teach(_) {
+  claim if move is not :teach(_) | :erase(_) {
     result == (move is :go_home and trip.story.world == Turns {})
+  }
+
+  claim if move is :erase(number) {
+    result == not (number is some(n) and 1 <= n <= trip.story.sentences.size)
   }
 
   match move {
     :go_home => trip.is_home()
     :teach(:forget(kind, word)) => not trip.taught.lessons.any(lesson => lesson.has(kind, word))
     :teach(:learn(lesson)) => with Taught = trip.taught { not refusals.can_learn(lesson) }
+    :erase(number) => place_of(number, trip.story) is none
     :write(_) | :swing(_) | :start_again => false
   }
+}
+
+// The writer counts from 1, at the top of the story as it's shown.
+fn place_of(number: Int?, story: Story) -> Int? {
+  if number is some(n) and 1 <= n <= story.sentences.size { n - 1 } else { none }
 }
 
 // Playing the earlier moves again also takes back whatever the last one said about the characters.
@@ -188,7 +211,7 @@ fn Game.undo(edit self) -> List<Text> {
 
   claim if (old @moves).size > 0 { result.ends_with(page(@trip)) }
 
-  if @moves.pop() is none { return ["There's nothing to undo."] }
+  undone = @moves.pop() else return ["There's nothing to undo."]
   @history = proof_only(@history[..@moves.size + 1])
   var taught = List<Lesson>()
   for at, move in @moves {
@@ -197,20 +220,25 @@ fn Game.undo(edit self) -> List<Text> {
     if move is :teach(change) { taught = lessons.after(taught, change) }
   }
 
-  @trip = replay(taught, @moves)
+  var erased = copy @trip.erased
+  if undone is :erase(_) { _ = erased.pop() }
+  @trip = replay(taught, erased, @moves)
   proof replays_agree(@moves, @trip, @history[@moves.size])
   ["Undone."] + page(@trip)
 }
 
-// Plays the latest afternoon again, as if these lessons had been given before its first sentence.
-fn replay(taught: [Lesson], moves: [Move]) -> Trip {
-  claim is_replay(moves, result) and result.taught.lessons == taught
+// Plays the latest afternoon again, as if these lessons had been given before its first sentence,
+// and the erased words had never been typed.
+fn replay(taught: [Lesson], erased: [Origin], moves: [Move]) -> Trip {
+  claim is_replay(moves, result) and result.taught.lessons == taught and result.erased == erased
 
-  var trip = Trip.new(Vocabulary.of(taught))
+  var trip = Trip.new(Vocabulary.of(taught), erased)
   start = (moves.find_last_where(move => move is :start_again) else -1) + 1
   for at in start..moves.size {
     // The trip is what the moves so far make of it.
-    invariant is_replay(moves[..at], trip) and trip.taught.lessons == taught
+    invariant is_replay(moves[..at], trip)
+      and trip.taught.lessons == taught
+      and trip.erased == erased
 
     spec before = trip
     play(edit trip, moves[at], at, (_, _) => {})
@@ -237,29 +265,38 @@ fn play(edit trip: Trip, move: Move, at: Size, after_each_swing: fn(Trip, Way)) 
 
       after_each_swing(trip, way)
     }
-    :start_again => trip = Trip.new(trip.taught)
-    :teach(_) => {}  // A trip has all its lessons from the start.
+    :start_again => trip = Trip.new(trip.taught, trip.erased)
+    :teach(_) | :erase(_) => {}  // A trip has all its lessons and erasures from the start.
   }
 }
 
 // What a move has to do. A change of lessons leaves the writer in the same world, and `is_replay`
 // says what becomes of the story.
 spec fn leads_to(before: Trip, move: Move, at: Int, after: Trip) -> Bool {
-  if move is :teach(change) {
-    after.taught.lessons == lessons.after(before.taught.lessons, change)
+  match move {
+    :teach(change) => after.taught.lessons == lessons.after(before.taught.lessons, change)
+      and after.erased == before.erased
       and after.path == before.path
-  } else {
-    is_played(before, move, at, after)
+    :erase(number) => number is some(n)
+      and before.story.sentences.get(n - 1) is some(sentence)
+      and after.erased == before.erased + [sentence.origin]
+      and after.taught == before.taught
+      and after.path == before.path
+    else => is_played(before, move, at, after)
   }
 }
 
-// What a move does while the lessons are fixed. It leaves no choice, so playing it again gives the
-// same trip.
+// What a move does while the lessons and the erasures are fixed. It leaves no choice, so playing it
+// again gives the same trip.
 spec fn is_played(before: Trip, move: Move, at: Int, after: Trip) -> Bool {
-  after.taught == before.taught and match move {
+  after.taught == before.taught and after.erased == before.erased and match move {
     :write(line) => Size.of(at) is some(place)
       and written(before, line, place) == after
-      and is_written(sentences_of(line, before.taught), before.story, after.story)
+      and is_written(
+        eraser.sentences_left(line, place, before.erased, before.taught),
+        before.story,
+        after.story,
+      )
       and after.path == before.path
     :swing(way) => after.story == swing.over(before.story, way)
       and after.path
@@ -270,11 +307,12 @@ spec fn is_played(before: Trip, move: Move, at: Int, after: Trip) -> Bool {
         }
     :go_home => after.story == afternoon(before.story) and after.path.is_empty()
     :start_again => is_new(after)
-    :teach(_) => after == before
+    :teach(_) | :erase(_) => after == before
   }
 }
 
-// The moves lead to this trip if it has had its lessons, and no others, from its first sentence.
+// The moves lead to this trip if it has had its lessons and its erasures, and no others, from its
+// first sentence.
 spec fn is_replay(moves: [Move], trip: Trip) -> Bool {
   last = moves.last() else return is_new(trip)
   if last is :start_again { return is_new(trip) }
@@ -290,17 +328,19 @@ proof fn replay_goes_on(moves: [Move], move: Move, before: Trip, after: Trip) {
   prove (moves + [move])[..moves.size] == moves
 }
 
-// The same moves end in the same world, and with the same lessons they make the same story.
+// The same moves end in the same world, and with the same lessons and erasures they make the same
+// story.
 proof fn replays_agree(moves: [Move], a: Trip, b: Trip) {
   claim if is_replay(moves, a) and is_replay(moves, b) {
-    a.path == b.path and (a.taught.lessons != b.taught.lessons or a == b)
+    a.path == b.path and (a.taught.lessons != b.taught.lessons or a.erased != b.erased or a == b)
   }
 
   if moves.size > 0 {
     spec earlier = moves[..moves.size - 1]
     prove every x: Trip, y: Trip {
       if is_replay(earlier, x) and is_replay(earlier, y) {
-        x.path == y.path and (x.taught.lessons != y.taught.lessons or x == y)
+        x.path == y.path
+          and (x.taught.lessons != y.taught.lessons or x.erased != y.erased or x == y)
       }
     } by {
       replays_agree(earlier, x, y)

@@ -9,7 +9,7 @@ test "undo takes back one line at a time, whether it wrote, swung or started aga
 }
 
 test "a line that changes nothing isn't what undo takes back" {
-  idle = each("home", "story", "help", "", "swing", "oops")
+  idle = each("home", "story", "help", "", "swing", "oops", "erase 0", "erase 3")
   expect story_after(["Mia ran.", "Tom hid.", idle, "undo"]) == "Mia ran."
   expect Game.new().reply("undo") == ["There's nothing to undo."]
 }

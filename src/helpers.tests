@@ -11,6 +11,12 @@ pub fn shown(edit session: Game) -> List<Text> {
   session.reply("story").filter(line => line.starts_with("  ")).map(line => copy line[4..])
 }
 
+pub fn replies_to(lines: [Text]) -> Text {
+  var session = Game.new(), replies = List<Text>()
+  for line in lines { replies += session.reply(line) }
+  replies.join("\n")
+}
+
 pub fn forwards(story: Str) -> Text { story_after([story, "forwards"]) }
 pub fn sideways(story: Str) -> Text { story_after([story, "sideways"]) }
 pub fn backwards(story: Str) -> Text { story_after([story, "backwards"]) }

@@ -1,11 +1,5 @@
 // Whole games with lessons in them, reply for reply.
-import ./game { Game }
-
-fn replies_to(lines: [Text]) -> Text {
-  var session = Game.new(), replies = List<Text>()
-  for line in lines { replies += session.reply(line) }
-  replies.join("\n")
-}
+import ./helpers { replies_to }
 
 test "the help" {
   expect replies_to(["help"]) == """
@@ -19,6 +13,7 @@ test "the help" {
       teach noun cat dog   each turns into the other
       keep verb take       it stays as it is
       forget noun cat      back to what I knew before
+    Type erase 2 to rub out the second sentence.
     You can also type story, lessons, undo, new, help or quit.
 
     """

@@ -1,4 +1,5 @@
 // A story on its way through the turned worlds, and the way back home.
+import ./eraser
 import ./reader
 import ./story { Origin, Sentence, Story, Turns, Way }
 import ./swing
@@ -6,7 +7,8 @@ import ./tokens { Typed }
 import ./vocabulary { Taught, Vocabulary }
 
 pub type Trip {
-  pub readonly taught: Vocabulary,  // every sentence is read with the same lessons
+  pub readonly taught: Vocabulary,    // every sentence is read with the same lessons
+  pub readonly erased: List<Origin>,  // these words are left out from the start, oldest first
   pub readonly story: Story = Story {},
   pub readonly path: List<Way> = [],  // the swings that haven't been undone, oldest first
 }
@@ -14,7 +16,12 @@ pub type Trip {
     @path.count(each => each == way) == if @story.world.has(way) { 1 } else { 0 }
   }
 
-pub fn Trip.new(take taught: Vocabulary = Vocabulary.of([])) -> Trip { Trip { taught } }
+pub fn Trip.new(
+  take taught: Vocabulary = Vocabulary.of([]),
+  take erased: List<Origin> = [],
+) -> Trip {
+  Trip { taught, erased }
+}
 
 pub fn Trip.is_home(self) -> Bool {
   claim result == (@story.world == Turns {})
@@ -45,16 +52,17 @@ pub fn Trip.swing_back(edit self) -> Way? {
   way
 }
 
-// Where a sentence ends may depend on whether it has had a verb.
+// All the sentences of a line, for claims about one that has just been typed.
 pub fn sentences_of(line: Str, taught: Vocabulary) -> List<Typed> {
   with Taught = taught { tokens.sentences(line) }
 }
 
-// Adds each sentence of the line that was typed in this move.
+// Adds each sentence of the line that was typed in this move, unless it has been erased.
 pub fn Trip.write_line(edit self, line: Str, move: Size) {
-  claim is_written(sentences_of(line, @taught), old @story, @story) and @path == old @path
+  claim is_written(eraser.sentences_left(line, move, @erased, @taught), old @story, @story)
+    and @path == old @path
 
-  sentences = sentences_of(line, @taught)
+  sentences = eraser.sentences_left(line, move, @erased, @taught)
   for at, typed in sentences {
     invariant is_written(sentences[..at], old @story, @story) and @path == old @path
 
