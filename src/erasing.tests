@@ -1,5 +1,6 @@
 // Erasing one sentence, in whole games.
-import ./helpers { replies_to }
+import ./game { Game }
+import ./helpers { replies_to, shown, story_after }
 
 test "the mistake in the middle of a line is erased" {
   lines: List<Text> = [
@@ -263,4 +264,151 @@ test "only one of two sentences that are alike is erased" {
 
     You jump off the swing. Goodbye!
     """
+}
+
+test "an erased sentence stays gone when a lesson gives it another number" {
+  lines: List<Str> = ["Mia zorbles at 3 p.m. Tom hid. Zoe sang.", "erase 2", "keep verb zorble"]
+  expect story_after(lines + ["backwards"]) == "Tom hid. Mia zorbles at 3 p.m."
+  expect story_after(lines + ["undo", "undo"]) == lines[0]
+}
+
+test "forgetting a lesson doesn't join an erased sentence to its neighbor" {
+  lines: List<Str> = ["keep verb zorble", "Mia zorbles at 3 p.m. Tom hid. Zoe sang."]
+  expect story_after(lines + ["erase 1", "forget verb zorble"]) == "Tom hid. Zoe sang."
+  expect story_after(lines + ["erase 2", "forget verb zorble"]) == "Mia zorbles at 3 p.m. Zoe sang."
+}
+
+test "an erase doesn't touch what's typed afterward, in this afternoon or the next" {
+  expect story_after([
+    "Mia ran.",
+    "erase 1",
+    each("story", "new", "undo"),
+    "Tom hid.",
+    "keep verb run",
+  ]).ends_with("Tom hid.")
+  expect story_after(["Mia ran. Tom hid.", "erase 1", "new", "undo"]) == "Tom hid."
+}
+
+test "a pronoun doesn't bring back a word of the erased sentence" {
+  expect story_after(["The dgo barked. It bit Ben.", "erase 1", "forwards"]) == "Ben bit it."
+  expect story_after(["Zoe laughed.", "erase 1", "She pushed Tom.", "forwards"])
+    == "Tom pushed her."
+}
+
+test "a wrong pronoun is erased along with its sentence" {
+  lines: List<Str> = ["Zork ran. She hid.", "erase 2", "He tickled himself.", "Mia chased Zork."]
+  expect story_after(lines + ["backwards"]) == "Mia chased Zork. He tickled himself. He ran."
+}
+
+type Swing = forwards | sideways | backwards
+
+// What's shown here, and then in each of the other seven worlds.
+fn every_world(take session: Game) -> List<List<Text>> {
+  var worlds = [shown(edit session)].map(lines => copy lines)
+  for swing in [Swing.forwards, :sideways, :forwards, :backwards, :forwards, :sideways, :forwards] {
+    _ = session.reply(swing.name)
+    worlds.push(shown(edit session))
+  }
+
+  worlds
+}
+
+// Each of these leans on another, for a pronoun, an article, an opener or an opposite.
+const linked: List<Str> = [
+  "Once upon a time a large dog chased Mia.",
+  "The small dog bit her.",
+  "Then she tickled it.",
+  "Zoe hugged a boy.",
+  "He pushed another dog.",
+  "Sam lost his hat.",
+  "They took them.",
+]
+
+type Step = write(u8) | swing(Swing)
+type ShortGame = List<Step> where it.size <= 20
+
+test "the rest are told as if the erased sentence had never been typed" (
+  steps: ShortGame,
+  pick: u8,
+  is_taught: Bool,
+) {
+  var lines = List<Text>(), order = List<Int>()  // the line of each sentence, as they're shown
+  if is_taught { lines.push("teach noun boy girl") }
+  for step in steps {
+    if step is :write(_) { order.push(lines.size) }
+    if step is :swing(:backwards) { order.reverse() }
+    lines.push(match step {
+      :write(choice) => linked[Int(choice) % linked.size]
+      :swing(swing) => swing.name
+    })
+  }
+
+  if order.is_empty() { return }
+  at = Int(pick) % order.size
+  var erased = Game.new(), retyped = Game.new()
+  for index, line in lines {
+    _ = erased.reply(line)
+    if index != order[at] { _ = retyped.reply(line) }
+  }
+
+  before = copy erased
+  expect erased.reply("erase {at + 1}")
+    == ["Erased: {every_world(before)[0][at]}"] + retyped.reply("story")
+  expect every_world(erased) == every_world(retyped)
+  _ = erased.reply("undo")
+  expect every_world(erased) == every_world(before)
+}
+
+// Whether "zorbles" has a lesson decides where most of these end. Each has a number of its own.
+type Part = zorbles_at_a_time | zorbles_sam | hid
+
+fn Part.numbered(self, number: Int) -> Text {
+  match self {
+    :zorbles_at_a_time => "Zoë zorbles at {number} p.m."
+    :zorbles_sam => "Ben zorbles {number} with Sam B."
+    :hid => "Tom hid {number} times."
+  }
+}
+
+fn numbers_in(line: Str) -> List<Int> { line.words().filter_map(word => word.parse_digits(10)) }
+
+type Edit = write(Part, Part, Part) | erase(u8) | swing(Swing) | change_lesson | undo
+type Edits = List<Edit> where it.size <= 30
+
+test "through any lessons, swings and undoing, just what was erased is gone" (edits: Edits) {
+  var session = Game.new(), count = 0, kept = List<Int>(), saved = List<List<Int>>()
+  for step in [Edit.write(:zorbles_sam, :zorbles_at_a_time, :hid)] + edits {
+    before = shown(edit session).map(line => numbers_in(line))
+    if step is :erase(_) and before.is_empty() { continue }
+    if step is not :undo { saved.push(kept) }
+    match step {
+      :write(a, b, c) => {
+        _ = session.reply("{a.numbered(count)} {b.numbered(count + 1)} {c.numbered(count + 2)}")
+        kept += [count, count + 1, count + 2]
+        count += 3
+      }
+      :erase(pick) => {
+        at = Int(pick) % before.size
+        worlds = every_world(session)
+        expect numbers_in(session.reply("erase {at + 1}")[0]) == before[at]
+        kept.retain(number => not before[at].has(number))
+        for world, lines in every_world(session) {
+          expect lines.map(line => numbers_in(line))
+            == worlds[world]
+              .map(line => numbers_in(line))
+              .filter(each => not each.has(before[at][0]))
+        }
+      }
+      :swing(swing) => _ = session.reply(swing.name)
+      :change_lesson => if session.reply("forget verb zorble")[0] != "Forgotten." {
+        _ = session.reply("teach verb zorble glomp")
+      }
+      :undo => {
+        _ = session.reply("undo")
+        if saved.pop() is some(earlier) { kept = earlier }
+      }
+    }
+
+    expect numbers_in(shown(edit session).join(" ")).sorted() == kept
+  }
 }

@@ -46,8 +46,11 @@ data Event {
 
 type Swing = forwards | sideways | backwards
 
+type Number = Int where 0 <= it <= 6
+
 type Step =
   | write(Actor, Action, Actor, with_pronouns: Bool)
+  | erase(Number)
   | swing(Swing)
   | home
   | undo
@@ -165,6 +168,20 @@ fn play_both(steps: [Step]) {
         model.has_pronouns = model.has_pronouns or with_pronouns
         _ = session.reply(model.sentence(model.events.size - 1, with_pronouns, with_pronouns))
       }
+      :erase(number) => {
+        // The model can't say what becomes of a "she" or a "the" that has lost its character.
+        // src/erasing.tests has those.
+        if model.has_pronouns or has_part(model.events, :owl) { continue }
+        reply = session.reply("erase {number}")
+        if 1 <= number <= model.events.size {
+          saved.push(before)
+          expect reply[0] == "Erased: {model.sentence(number - 1, false, false)}"
+          model.events.remove(number - 1)
+          expect_page(model, reply[1..])
+        } else {
+          expect reply == ["There's no sentence with that number."]
+        }
+      }
       :swing(swing) => {
         saved.push(before)
         model.swings.push(swing)
@@ -222,6 +239,14 @@ test "so does a game with no lessons, whose story grows longer" (steps: List<Ste
 }
 
 test "so does a game with undo and new in it" (steps: List<Step>) { play_both(steps) }
+
+test "so does a game in which anything can be erased" (steps: List<Step>) {
+  play_both(steps.filter_map(step => match step {
+    :write(:owl, _, _, _) | :write(_, _, :owl, _) | :new => none
+    :write(doer, action, receiver, _) => some(Step.write(doer, action, receiver, false))
+    else => some(step)
+  }))
+}
 
 test "a long game can be undone all the way to its start" (steps: List<Step>) {
   moves = steps.filter(step => step is not :undo)

@@ -181,6 +181,26 @@ test "it makes no difference when I teach" (steps: ShortGame) {
   }
 }
 
+// With only sentences from home, each is shown there as it was typed.
+test "an erase takes out just its own words, whatever is taught before and after" (
+  steps: ShortGame,
+  pick: u8,
+) {
+  var session = Game.new()
+  for (step, lesson) in steps {
+    if step is :write(picks) { _ = session.reply(jumble(picks)) }
+    _ = session.reply(command(lesson))
+  }
+
+  var left = shown(edit session)
+  if left.is_empty() { return }
+  at = Int(pick) % left.size
+  expect session.reply("erase {at + 1}")[0] == "Erased: {left.remove(at)}"
+  expect shown(edit session) == left
+  for (_, lesson) in steps.first_items(5) { _ = session.reply(command(lesson)) }
+  expect shown(edit session).join("").replace(" ", "") == left.join("").replace(" ", "")
+}
+
 test "whatever I've taught, the same way twice gives the same lines" (
   steps: List<Step>,
   lessons: List<Lesson>,

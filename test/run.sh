@@ -38,3 +38,12 @@ cat story story | diff - pages
 { cat story; printf 'sideways\nteach noun dog mouse\nteach verb chase bite\n'; } | "$PROGRAM" > out
 test "$(grep -c '^    A small mouse chased Mia\.$' out)" = 5000
 test "$(grep -c '^    A small mouse bit Mia\.$' out)" = 5000
+
+# They're all typed on one line. The first and the last are erased with time reversed, and stay gone
+# through a lesson, and through the undoing of a third erase.
+{
+  tr '\n' ' ' < story
+  printf '\nbackwards\nerase 10000\nerase 1\nkeep verb chase\nerase 5000\nundo\nhome\n'
+} | "$PROGRAM" > out
+sed -n '/^The real afternoon:/,/^$/s/^    //p' out > pages
+sed '1d;$d' story | diff - pages
