@@ -1,14 +1,15 @@
 // The conversation with the writer: a line comes in, and whole lines go out.
-part promises
+part erasures, promises
 
 import ./commands { Command, Move }
-import ./eraser
+import ./eraser { sentences_of }
 import ./lessons { Lesson }
 import ./refusals
-import ./story { Origin, Story, Turns, Way }
+import ./story { Origin, Sentence, Story, Turns, Way }
 import ./swing
 import ./teller
-import ./trip { Trip, afternoon, is_written, sentences_of }
+import ./tokens { Typed }
+import ./trip { Trip, afternoon, is_line_written, is_typed, is_written, undo }
 import ./vocabulary { Taught, Vocabulary }
 
 pub type Game {
@@ -18,7 +19,10 @@ pub type Game {
   pub readonly is_over: Bool = false,
 }
   claim @history.size == @moves.size + 1 and is_new(@history[0]) and @history.last() == @trip
-  claim @history[0].taught.lessons.is_empty()
+  claim @history[0].taught.lessons.is_empty() and @history[0].erased.is_empty()
+  claim every at, trip in @history {
+    every gap in trip.erased { gap.move < at }
+  }
   claim every trip in @history { lessons.has_no_rivals(trip.taught.lessons) }
   claim every at, move in @moves { leads_to(@history[at], move, at, @history[at + 1]) }
 
@@ -71,6 +75,11 @@ pub fn Game.reply(edit self, bytes: [u8]) -> List<Text> uses nothing {
   claim if command_in(bytes) is some(:move(:teach(change)))
       and not is_idle(old @trip, :teach(change)) {
     result.ends_with(page(@trip))
+  }
+
+  claim if command_in(bytes) is some(:move(:erase(some(number))))
+      and 1 <= number <= (old @trip).story.sentences.size {
+    is_erasing_shown(old @trip, number, @trip, result)
   }
 
   claim if command_in(bytes) is some(:undo) and (old @moves).size > 0 {
@@ -132,6 +141,10 @@ fn Game.make(edit self, move: Move) -> List<Text> {
     result.ends_with(page(@trip))
   }
 
+  claim if move is :erase(some(number)) and 1 <= number <= (old @trip).story.sentences.size {
+    is_erasing_shown(old @trip, number, @trip, result)
+  }
+
   if is_idle(@trip, move) {
     return match move {
       :teach(:learn(_)) => ["I can't learn that. Try plain words, like run, cat or big."]
@@ -161,6 +174,8 @@ fn Game.make(edit self, move: Move) -> List<Text> {
 
     // Reading the rest again takes back whatever that sentence said about the characters.
     @trip = replay(@trip.taught.lessons, @trip.erased + [@trip.story.sentences[at].origin], @moves)
+    proof replays_agree(@moves, old @trip, @trip)
+    proof erasing_removes_one(old @moves, move, old @trip, at, @trip)
   }
 
   @history = proof_only(@history + [@trip])
@@ -252,6 +267,9 @@ fn replay(taught: [Lesson], erased: [Origin], moves: [Move]) -> Trip {
 // one swing at a time.
 fn play(edit trip: Trip, move: Move, at: Size, after_each_swing: fn(Trip, Way)) {
   claim is_played(old trip, move, at, trip)
+  claim if move is :write(line) and trip.erased.all(gap => gap.move != at) {
+    is_written(sentences_of(line, trip.taught), at, old trip.story, trip.story)
+  }
 
   match move {
     :write(line) => trip.write_line(line, at)
@@ -278,12 +296,42 @@ spec fn leads_to(before: Trip, move: Move, at: Int, after: Trip) -> Bool {
       and after.erased == before.erased
       and after.path == before.path
     :erase(number) => number is some(n)
-      and before.story.sentences.get(n - 1) is some(sentence)
-      and after.erased == before.erased + [sentence.origin]
+      and is_erased(before.story, n - 1, after.story)
+      and after.erased == before.erased + [before.story.sentences[n - 1].origin]
       and after.taught == before.taught
       and after.path == before.path
-    else => is_played(before, move, at, after)
+    // No earlier erase touches a new line.
+    :write(line) => is_played(before, move, at, after)
+      and is_written(sentences_of(line, before.taught), at, before.story, after.story)
+    :swing(_) | :go_home | :start_again => is_played(before, move, at, after)
   }
+}
+
+// The sentence at this place is gone, here and at home. The others keep their words as typed, their
+// order, and the world that they were written in.
+spec fn is_erased(before: Story, at: Int, after: Story) -> Bool {
+  at_home = if before.world.time { before.sentences.size - 1 - at } else { at }
+  is_without(before, at, after) and is_without(afternoon(before), at_home, afternoon(after))
+}
+
+spec fn is_without(before: Story, gone: Int, after: Story) -> Bool {
+  after.world == before.world
+    and 0 <= gone < before.sentences.size
+    and after.sentences.size == before.sentences.size - 1
+    and every at, sentence in after.sentences {
+      is_same(before.sentences[if at < gone { at } else { at + 1 }], sentence)
+    }
+}
+
+// It may have been read differently, if it leaned on the erased one.
+spec fn is_same(a: Sentence, b: Sentence) -> Bool {
+  a.typed == b.typed and a.origin == b.origin and a.turns == b.turns
+}
+
+spec fn is_erasing_shown(before: Trip, number: Int, after: Trip, reply: [Text]) -> Bool {
+  teller.tell(before.story, before.taught).get(number - 1) is some(line)
+    and reply.first() == "Erased: {line}"
+    and reply[1..] == page(after)
 }
 
 // What a move does while the lessons and the erasures are fixed. It leaves no choice, so playing it
@@ -292,11 +340,7 @@ spec fn is_played(before: Trip, move: Move, at: Int, after: Trip) -> Bool {
   after.taught == before.taught and after.erased == before.erased and match move {
     :write(line) => Size.of(at) is some(place)
       and written(before, line, place) == after
-      and is_written(
-        eraser.sentences_left(line, place, before.erased, before.taught),
-        before.story,
-        after.story,
-      )
+      and is_line_written(line, at, before, after)
       and after.path == before.path
     :swing(way) => after.story == swing.over(before.story, way)
       and after.path

@@ -161,7 +161,12 @@ pub data Opener { word: Word, has_comma: Bool }
 
 // Where a sentence was typed: the move that wrote its line, counting from the start of the game,
 // and its bytes in that line. A swing or a lesson may change a sentence's number, but not this.
-pub data Origin { move: Size = 0, start: Size = 0, end: Size = 0 }
+pub data Origin { move: Size = 0, start: Size = 0, end: Size = 0 } where start <= end
+
+// Whether none of these bytes has been erased.
+pub spec fn is_spared(move: Int, start: Int, end: Int, erased: [Origin]) -> Bool {
+  every gap in erased { gap.move != move or gap.end <= start or end <= gap.start }
+}
 
 pub data Sentence {
   typed: Text,

@@ -14,6 +14,11 @@ pub fn over(story: Story, way: Way) -> Story {
       == story.sentences[if way is :time { story.sentences.size - 1 - at } else { at }].typed
   }
 
+  claim every at, sentence in result.sentences {
+    sentence.origin
+      == story.sentences[if way is :time { story.sentences.size - 1 - at } else { at }].origin
+  }
+
   sentences = story.sentences.map(sentence => turn_sentence(sentence, way))
   Story {
     sentences: if way is :time { sentences.reversed() } else { sentences },

@@ -57,9 +57,20 @@ pub fn is_title(key: Str) -> Bool {
 }
 
 pub fn sentences(line: Str, from: Size = 0) -> List<Typed> {
+  claim are_in_order(result)
+  claim every typed in result { from <= typed.start and typed.end <= line.size }
+
   spans = scan(line[from..].char_list(), from)
   var found = List<Typed>(), sentence = List<Token>(), first = 0, at = 0
   while at < spans.size {
+    invariant 0 <= first <= at and are_in_order(found)
+    invariant every typed in found {
+      from <= typed.start
+        and typed.end <= line.size
+        and first > 0
+        and typed.end <= spans[first - 1].end
+    }
+
     if initial_at(spans, at) is some((initial, end))
         and add_initial(edit sentence, initial, spans.get(end)?.token) {
       at = end
@@ -78,8 +89,17 @@ pub fn sentences(line: Str, from: Size = 0) -> List<Typed> {
   found
 }
 
+// No sentence is empty, and no two share a byte.
+pub spec fn are_in_order(sentences: [Typed]) -> Bool {
+  every at, typed in sentences {
+    typed.start < typed.end and every earlier in 0..at { sentences[earlier].end <= typed.start }
+  }
+}
+
 // A capital letter and its dot, as one token, and the place after them. It may be "B.'s" or "J.K."
 fn initial_at(spans: [Span], at: Int) -> (Token, Int)? {
+  claim if result is some((_, end)) { at < end <= spans.size }
+
   token = spans[at].token
   if not starts_with_capital(token.text) or token.key is "a.m." | "p.m." { return none }
   letters = token.text.char_list()
@@ -121,9 +141,20 @@ fn add_initial(edit sentence: List<Token>, initial: Token, next: Token?) -> Bool
 data Span { token: Token, start: Size, end: Size }
 
 fn scan(chars: [Char], from: Size) -> List<Span> {
+  claim every index, span in result {
+    from <= span.start < span.end
+      and every earlier in 0..index { result[earlier].end <= span.start }
+  }
+
   var spans = List<Span>(), at = 0, offset = from
   var quote: Char? = none  // the mark that opened the speech that we're in
   while at < chars.size {
+    invariant from <= offset
+    invariant every index, span in spans {
+      from <= span.start < span.end <= offset
+        and every earlier in 0..index { spans[earlier].end <= span.start }
+    }
+
     if chars[at].is_space() {
       offset += chars[at].utf8_size()
       at += 1
@@ -205,6 +236,8 @@ fn closes_speech(opener: Char, chars: [Char], at: Int) -> Bool {
 }
 
 fn word_end(chars: [Char], start: Int, quote: Char?) -> Int {
+  claim if start < chars.size { start < result }
+
   for at in start + 1..chars.size {
     if chars[at].is_space() or (quote is some(opener) and closes_speech(opener, chars, at)) {
       return at
@@ -249,6 +282,8 @@ fn is_initial(chars: [Char], at: Int) -> Bool {
 }
 
 pub fn text_of(chars: [Char]) -> Text {
+  claim result.size >= chars.size
+
   var text = ""
   for c in chars { text.push_char(c) }
   text

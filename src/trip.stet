@@ -1,7 +1,7 @@
 // A story on its way through the turned worlds, and the way back home.
 import ./eraser
 import ./reader
-import ./story { Origin, Sentence, Story, Turns, Way }
+import ./story { Origin, Sentence, Story, Turns, Way, is_spared }
 import ./swing
 import ./tokens { Typed }
 import ./vocabulary { Taught, Vocabulary }
@@ -14,6 +14,11 @@ pub type Trip {
 }
   claim every way: Way {
     @path.count(each => each == way) == if @story.world.has(way) { 1 } else { 0 }
+  }
+
+  // What has been erased stays gone.
+  claim every sentence in @story.sentences {
+    is_spared(sentence.origin.move, sentence.origin.start, sentence.origin.end, @erased)
   }
 
 pub fn Trip.new(
@@ -52,28 +57,32 @@ pub fn Trip.swing_back(edit self) -> Way? {
   way
 }
 
-// All the sentences of a line, for claims about one that has just been typed.
-pub fn sentences_of(line: Str, taught: Vocabulary) -> List<Typed> {
-  with Taught = taught { tokens.sentences(line) }
-}
-
 // Adds each sentence of the line that was typed in this move, unless it has been erased.
 pub fn Trip.write_line(edit self, line: Str, move: Size) {
-  claim is_written(eraser.sentences_left(line, move, @erased, @taught), old @story, @story)
-    and @path == old @path
+  claim is_line_written(line, move, old self, self) and @path == old @path
+  claim if @erased.all(gap => gap.move != move) {
+    is_written(eraser.sentences_of(line, @taught), move, old @story, @story)
+  }
 
   sentences = eraser.sentences_left(line, move, @erased, @taught)
   for at, typed in sentences {
-    invariant is_written(sentences[..at], old @story, @story) and @path == old @path
+    invariant is_written(sentences[..at], move, old @story, @story) and @path == old @path
 
     @write(typed, move)
+  }
+}
+
+pub spec fn is_line_written(line: Str, move: Int, before: Trip, after: Trip) -> Bool {
+  any left: List<Typed> {
+    eraser.is_left(line, move, before.erased, before.taught, left)
+      and is_written(left, move, before.story, after.story)
   }
 }
 
 // The sentences are at the end of the story, in the order typed, and the rest are as they were. At
 // home each is turned back through every swing. They're last there too, unless time was reversed,
 // when they're first, with the newest in front.
-pub spec fn is_written(typed: [Typed], before: Story, after: Story) -> Bool {
+pub spec fn is_written(typed: [Typed], move: Int, before: Story, after: Story) -> Bool {
   count = before.sentences.size
   home = afternoon(after).sentences
   after.world == before.world
@@ -84,23 +93,31 @@ pub spec fn is_written(typed: [Typed], before: Story, after: Story) -> Bool {
       == afternoon(before).sentences
     and every at, each in typed {
       added = after.sentences[count + at]
-      added.typed == each.text
-        and added.turns == Turns {}
+      is_typed(each, move, added)
         and home[if before.world.time { typed.size - 1 - at } else { count + at }]
           == carried(added, before.world)
     }
 }
 
+// It has just been typed, in this world, and knows where.
+pub spec fn is_typed(typed: Typed, move: Int, sentence: Sentence) -> Bool {
+  sentence.typed == typed.text
+    and sentence.turns == Turns {}
+    and sentence.origin.move == move
+    and sentence.origin.start == typed.start
+    and sentence.origin.end == typed.end
+}
+
 // Reads a sentence, and adds it at the end of the story as it is now.
 pub fn Trip.write(edit self, typed: Typed, move: Size) {
+  proved require is_spared(move, typed.start, typed.end, @erased)
+
   // Reading it doesn't disturb what has been written, here or at home.
   claim @story.world == old @story.world
     and @story.sentences.size == (old @story.sentences).size + 1
   claim @story.sentences[..(old @story.sentences).size] == old @story.sentences
     and @path == old @path
-  claim @story.sentences.last() is some(added)
-    and added.typed == typed.text
-    and added.turns.is_upright()
+  claim @story.sentences.last() is some(added) and is_typed(typed, move, added)
   claim @story.sentences.last() is some(added) and is_carried_home(added, old @story, @story)
 
   sentence = with Taught = @taught { reader.read(typed, @story.sentences, edit @story.cast) }
@@ -108,6 +125,9 @@ pub fn Trip.write(edit self, typed: Typed, move: Size) {
 }
 
 fn Trip.add(edit self, take sentence: Sentence) {
+  proved require is_spared(
+    sentence.origin.move, sentence.origin.start, sentence.origin.end, @erased,
+  )
   claim @story.sentences == (old @story.sentences) + [old sentence]
   claim is_carried_home(old sentence, old @story, @story)
 
@@ -131,7 +151,7 @@ pub spec fn afternoon(story: Story) -> Story {
   undo(undo(undo(story, :roles), :opposites), :time)
 }
 
-spec fn undo(story: Story, way: Way) -> Story {
+pub spec fn undo(story: Story, way: Way) -> Story {
   if story.world.has(way) { swing.over(story, way) } else { story }
 }
 
