@@ -41,7 +41,6 @@ fn rub_out(take sentences: List<Typed>, line: Str, gap: Origin, taught: Vocabula
 
   var left = List<Typed>()
   for done, typed in take sentences {
-    invariant are_in_order(left)
     invariant every part in left {
       is_beside(part, gap) and any whole in (old sentences)[..done] {
         whole.start <= part.start and part.end <= whole.end
@@ -155,7 +154,6 @@ pub proof fn one_more_gap(
   require is_left(line, move, erased + [gap], taught, after)
   claim lacks_gap(before, after, move, gap)
 
-  prove (erased + [gap])[..erased.size] == erased
   prove every x: List<Typed> {
     if is_left(line, move, erased, taught, x) { x == before }
   } by {

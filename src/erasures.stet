@@ -11,8 +11,6 @@ proof fn erasing_removes_one(moves: [Move], move: Move, before: Trip, at: Int, a
   claim before.story.sentences[at].origin.move < moves.size
 
   spec gap = before.story.sentences[at].origin
-  prove (moves + [move])[..moves.size] == moves
-  prove is_replay(moves, after)
   replays_differ_by_gap(moves, gap, before, after)
   going_home_keeps_the_gap(before.story, after.story, gap, moves.size)
   prove afternoon(before.story).sentences[
@@ -113,14 +111,6 @@ proof fn writing_keeps_the_gap(
       is_typed(whole[at - size], count, sentence)
     }
   }
-
-  prove every at, sentence in b.sentences {
-    if at < y.sentences.size {
-      sentence == y.sentences[at]
-    } else {
-      is_typed(left[at - y.sentences.size], count, sentence)
-    }
-  }
 }
 
 proof fn swinging_keeps_the_gap(a: Story, b: Story, gap: Origin, count: Int, way: Way) {
@@ -132,6 +122,7 @@ proof fn going_home_keeps_the_gap(a: Story, b: Story, gap: Origin, count: Int) {
   require differ_by_gap(a, b, gap, count)
   claim differ_by_gap(afternoon(a), afternoon(b), gap, count)
 
+  // The way home undoes each of the three swings in turn.
   undoing_keeps_the_gap(a, b, gap, count, :roles)
   undoing_keeps_the_gap(undo(a, :roles), undo(b, :roles), gap, count, :opposites)
   undoing_keeps_the_gap(

@@ -149,7 +149,6 @@ fn scan(chars: [Char], from: Size) -> List<Span> {
   var spans = List<Span>(), at = 0, offset = from
   var quote: Char? = none  // the mark that opened the speech that we're in
   while at < chars.size {
-    invariant from <= offset
     invariant every index, span in spans {
       from <= span.start < span.end <= offset
         and every earlier in 0..index { spans[earlier].end <= span.start }
