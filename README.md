@@ -13,6 +13,7 @@ Build it with `stet build`, and run `tmp/main`. It reads and prints whole lines,
 | `sideways` or `opposites` | turn words into their opposites |
 | `backwards` or `time` | reverse the order of events |
 | `home` | undo each swing, latest first |
+| `erase 2` | rub out the second sentence that you see, from every world |
 | `teach noun cat dog` | make each word turn into the other, sideways |
 | `keep verb take` | make a word stay as it is |
 | `forget noun cat` | drop the lesson that has that word |
@@ -78,6 +79,12 @@ and there has been a verb, so "Mia pushed Sam B. Smith." is two sentences. Capit
 clue to a name that the program doesn't know, so it misreads "sam B.", and can't tell that "Sam
 Smith" is one person in "At Christmas Sam Smith ran".
 
+## Erasing a sentence
+`erase 2` counts from the top of the story as it's shown now, and works in any world. The rest are
+then read as if the erased sentence had never been typed. So if you erase the first of "The dgo
+barked. It bit Ben.", forwards gives "Ben bit it", and a "she" may come to mean somebody else.
+`undo` brings the sentence back.
+
 ## Teaching it your own opposites
 A lesson is for a noun, a verb, an adjective or an adverb. It applies at once to the whole story,
 including what you wrote upside down, and lasts until you forget it or leave.
@@ -130,14 +137,24 @@ They hold for every reply that's given, and don't show that the program can't cr
   sentences all keep their order.
 - Swinging never changes what's waiting at home. `home` and leaving both end at that real afternoon.
 - `undo` gives back the story, its characters, the lessons and the way home exactly as they were
-  before the last line that wrote, swung, went home, started again or changed the lessons, and so on
-  back to the start. `story`, `lessons`, `help`, a mistyped command and a refused line change
-  nothing. Which lessons are refused, and when `forget` finds none, are only tested.
+  before the last line that wrote, erased, swung, went home, started again or changed the lessons,
+  and so on back to the start. `story`, `lessons`, `help`, a mistyped command and a refused line
+  change nothing. Which lessons are refused, and when `forget` finds none, are only tested.
+
+**Erasing** (src/game.stet, src/erasures.stet and src/eraser.stet):
+- `erase` removes the sentence with that number, where you are and at home, and leaves you in the
+  same world. The others keep their order, their stars and their words as you typed them. How
+  they're then told in a turned world is only tested. A number that no sentence has changes nothing.
+- Until you undo it, no sentence of the story comes from the part of the line that was erased,
+  whatever you write, teach or forget, and wherever you swing. It takes nothing from a later line.
+  A lesson may split the erased sentence's line differently, and it's only tested that the rest of
+  that line's words are all still there.
 
 **The lessons** (src/lessons.stet and src/game.stet):
 - It makes no difference when you teach. The story is always the one that your lines would have made
-  if the lessons now in force, and no others, had been there from its first sentence. A change of
-  lessons leaves you in the same world, and the rules for swings hold whatever you've taught.
+  if the lessons now in force, and no others, had been there from its first sentence, and you had
+  erased the same words. A change of lessons leaves you in the same world, and the rules for swings
+  hold whatever you've taught.
 - A word has at most one lesson of each kind. A new lesson comes last, and a forgotten word has
   none. No other lesson is lost unless it has one of the words named, and `new` keeps them all.
 
@@ -145,6 +162,8 @@ They hold for every reply that's given, and don't show that the program can't cr
 - The reply to a swing, `home`, `story`, a change of lessons or an `undo` that undid something ends
   with the story as it now is, one line to a sentence. A line has a star just if you're home and it
   came from elsewhere.
+- The reply to an `erase` that removed something is that sentence as it was shown, and then the
+  story as it now is.
 - After swings that take each way an even number of times, in any order, you see the same lines
   again. Only the heading may differ.
 - A sentence that you typed at home is shown there just as you typed it, whatever swings came
@@ -161,13 +180,15 @@ They hold for every reply that's given, and don't show that the program can't cr
 - What a lesson does to a sentence: which words it turns, how they're spelled, and which pronouns
   follow. So is the order in which `lessons` lists the older ones.
 
-The tests compare whole games, with lessons, `undo` and `new`, against a plain model. They swing
-jumbles of words to see that none is lost, read turned stories afresh to check their pronouns, and
-run 10,000 sentences through the built program. They also try words in sentences that settle their
-use, each verb of giving and taking in every form, each kind of verb with each kind of doer, and
-long doers and receivers with awkward verbs between them. Others cross questions with doers, join
-events in every way, and compare contractions with their long forms, names that have initials with
-plain ones, and shouted sentences with quiet ones. Taught verbs and nouns are crossed with each
-other in every form, and new words are compared with known ones under each swing. Two-word things
-are compared with a water balloon, and qualities in -ly with purple. Nouns that share an owner are
-taught in pairs.
+The tests compare whole games, with lessons, `erase`, `undo` and `new`, against a plain model, and a
+game with an erase against one where the sentence was never typed. They swing jumbles of words to
+see that none is lost, read turned stories afresh to check their pronouns, and run 10,000 sentences
+through the built program.
+
+They also try words in sentences that settle their use, each verb of giving and taking in every
+form, each kind of verb with each kind of doer, and long doers and receivers with awkward verbs
+between them. Others cross questions with doers, join events in every way, and compare contractions
+with their long forms, names that have initials with plain ones, and shouted sentences with quiet
+ones. Taught verbs and nouns are crossed with each other in every form, and new words are compared
+with known ones under each swing. Two-word things are compared with a water balloon, and qualities
+in -ly with purple. Nouns that share an owner are taught in pairs.
