@@ -187,9 +187,9 @@ test "an erase takes out just its own words, whatever is taught before and after
   pick: u8,
 ) {
   var session = Game.new()
-  for (step, lesson) in steps {
+  for (_, lesson) in steps { _ = session.reply(command(lesson)) }
+  for (step, _) in steps {
     if step is :write(picks) { _ = session.reply(jumble(picks)) }
-    _ = session.reply(command(lesson))
   }
 
   var left = shown(edit session)
