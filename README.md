@@ -116,25 +116,24 @@ The program reads each sentence into who did what to whom, swings the story in t
 it back into words. The proofs cover the swings, the commands' effects and the lines of each reply.
 They hold for every reply that's given, and don't show that the program can't crash or hang.
 
-**The swings** (src/swing.stet and src/turned.stet), of the story as it was read:
-- A swing turns every word for which it has an opposite, in a verb, a noun, an opener, a character's
-  description or anywhere else, and leaves every other word alone. Working out how a word is used,
-  and finding its opposite, are only tested.
-- Sideways gives a character the pronoun that was worked out for its opposite, if there is one.
-  Working that out is only tested.
-- Forwards exchanges doer and receiver, each of them whole, in every event that has both. Finding
-  them is only tested.
-- Backwards reverses the sentences, and the events inside each one unless they were marked as
-  staying in order. Marking a question, an "if" or a report that way is only tested.
+**The swings** (src/swing.stet and src/turned.stet). These rules take the program's reading of a
+sentence on trust. It's only tested that it finds the right doer, receiver, opposites and pronouns,
+and spots the events that must stay in order, as in a question, an "if" or "Mia said that Tom hid".
+- A swing turns every word for which an opposite was found, wherever it stands, and leaves every
+  other word alone.
+- If a pronoun was found for a character's opposite, such as "she" when a boy turns into a girl,
+  sideways gives the character that pronoun.
+- Forwards exchanges doer and receiver, each of them whole, in every event that has both.
+- Backwards reverses the sentences, and the events inside each one unless they must stay in order.
 - A swing does nothing else. It loses no sentence and makes none up, and only backwards moves a
   sentence or an event.
 - Going over the same way twice restores the story exactly, and the order of two swings makes no
   difference.
 
 **The game** (src/trip.stet and src/game.stet):
-- A line's sentences are added at the end of the story, in order. They come home turned back through
-  each swing. They're last there, or first and newest first if time was reversed, and the other
-  sentences all keep their order.
+- A line's sentences are added at the end of the story, in order, and come home turned back through
+  each swing. At home they come last. If time was reversed they come first, with the newest in
+  front. The other sentences all keep their order.
 - Swinging never changes what's waiting at home. `home` and leaving both end at that real afternoon.
 - `undo` gives back the story, its characters, the lessons and the way home exactly as they were
   before the last line that wrote, erased, swung, went home, started again or changed the lessons,
@@ -143,12 +142,14 @@ They hold for every reply that's given, and don't show that the program can't cr
 
 **Erasing** (src/game.stet, src/erasures.stet and src/eraser.stet):
 - `erase` removes the sentence with that number, where you are and at home, and leaves you in the
-  same world. The others keep their order, their stars and their words as you typed them. How
-  they're then told in a turned world is only tested. A number that no sentence has changes nothing.
-- Until you undo it, no sentence of the story comes from the part of the line that was erased,
-  whatever you write, teach or forget, and wherever you swing. It takes nothing from a later line.
-  A lesson may split the erased sentence's line differently, and it's only tested that the rest of
+  same world. A number that no sentence has changes nothing.
+- The other sentences keep their order and their stars, and what you typed for them is kept. But
+  they're read afresh, so their wording may change in a turned world, and at home if they have a
+  star. The new wording is only tested.
+- The erased sentence stays gone until you undo the erase, whatever you write, teach or forget, and
+  wherever you swing. A lesson may split its line differently, and it's only tested that the rest of
   that line's words are all still there.
+- An erase takes nothing from a line that you type later.
 
 **The lessons** (src/lessons.stet and src/game.stet):
 - It makes no difference when you teach. The story is always the one that your lines would have made
@@ -171,8 +172,8 @@ They hold for every reply that's given, and don't show that the program can't cr
   retold with another article or opener, and when that happens is only tested.
 
 ## What's only tested
-- Telling which command a line is, splitting a line into sentences without changing them, and
-  printing the replies.
+- Telling which command a line is, reading the number after `erase`, splitting a line into sentences
+  without changing or repeating any words, and printing the replies.
 - Reading English, and putting a turned story back into words with the right pronouns, verbs and
   articles. So it's only tested that a turned sentence's line has that sentence's words in it, that
   a name or a two-word thing is read as one piece, that no noun gets a verb's ending, and that a
