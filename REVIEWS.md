@@ -74,3 +74,87 @@ README.md or NOTES.md allows each of these, but a writer could mind.
   school play" is "The school saw Mia play". "Mia pushed J. Smith." is "J pushed Mia. Smith."
 - **Sentences with no full stops are jumbled,** and young writers often leave them out. Forwards,
   "Mia pushed Tom he fell over Zoe helped him" is "Tom pushed Mia Zoe fell over him helped her."
+
+## 2027-01-07, a second look at the same code
+
+### What was tried
+About 500 short games went through the built program, in places that the review above left alone.
+- Stories with several characters: owners, groups, two dogs of a kind, and people known by a job.
+- Speech, comparisons, "who" and "that", verbs that come first, and nouns that are names too.
+- Lessons of all four kinds, and writing upside down under one swing or all three. Sentences always
+  came home in the right order.
+- Size: a list of 3,000 names took 7.5 s, 1,000 lessons 2.4 s, and undoing 1,000 lines one by one
+  15 s in all. Long runs of qualities, owners, "of" and "and" took 1.5 s or less.
+- Piping the program into itself, a byte order mark, and a last line with no newline. All were fine.
+
+There was no crash, and no sentence was lost.
+
+### Bugs, worst first
+Each is a new game, and none is in the list above. All of them break SPEC.md's promise that the new
+story reads properly, which is rule 5 of NOTES.md.
+
+1. **Somebody does it to themselves, and the other character drops out.**
+   - Input: `Tom met Ben. He pushed Tom.`, then `forwards`.
+   - Right: "Tom pushed Ben" or "Tom pushed him". The "he" can't be Tom, who is named as the
+     receiver, so the rule for a pronoun that could mean two characters doesn't apply.
+   - Got: "Ben met Tom. Tom pushed himself."
+   - Likewise `Tom saw a dog. He bit Tom.` goes backwards with "Tom bit himself". It reaches the
+     real afternoon too: `forwards`, `Mia met Zoe. She hugged Mia.`, `home` shows "* Mia hugged
+     herself."
+2. **Two children's dogs become one dog.**
+   - Input: `Mia has a dog. Tom has a dog. Mia's dog bit Tom's dog.`, then `forwards`.
+   - Right: "Tom's dog bit Mia's dog." The writer said whose each one is.
+   - Got: "Tom's dog bit itself."
+   - Likewise `I have a dog. Tom has a dog. My dog chased his dog.` gives "His dog chased itself".
+3. **"They" takes in an owner who did nothing, and leaves out somebody who was there.**
+   - Input: `Mia's mum met Tom. They laughed.`, then `backwards`.
+   - Right: Mia's mum and Tom laughed. They're the two who met.
+   - Got: "The mum and Mia laughed."
+   - Likewise `Mia's dog chased a cat. They fell.` gives "The dog and Mia fell", and with
+     `forwards`, `Mia's dog chased Tom's cat. Zoe fed them.` gives "The cat and Tom fed Zoe".
+4. **"My mum and my dad" become "the mum and the dad".**
+   - Input: `My mum and my dad ran. They hid.`, then `backwards`.
+   - Right: "My mum and my dad hid." It's their first mention, so nothing else says whose they are.
+   - Got: "The mum and the dad hid."
+   - Likewise `Tom and his dog ran. They fell.` gives "Tom and the dog fell", and `Mia's cat and
+     Tom's cat fought. They ran.` gives "The cat and the cat ran".
+5. **A speaker is mixed up with the next event's doer.**
+   - Input: `"Hello," said Mia and she hugged Tom.`, then `forwards`.
+   - Right: `"Hello," said Mia and Tom hugged her.` That's what it gives if the "she" is left out.
+   - Got: `"Hello," said Tom hugged Mia and her.`
+   - Likewise `"I am hungry," said the wolf, and he ate Tom.` gives `"I am hungry," said Tom ate the
+     wolf and him.`
+6. **"As fast as he could" is cut in two.**
+   - Input: `Tom ran as fast as he could.`, then `backwards`.
+   - Right: no change. It's one event, and NOTES.md keeps a clause that leans on another in order.
+   - Got: "Tom could as he ran as fast."
+   - Likewise `Mia jumped as high as she could.` gives "Mia could as she jumped as high".
+7. **Somebody who comes after their verb becomes "him" or "her".**
+   - Input: `Once there lived a king. He had a cat.`, then `backwards`.
+   - Right: the king is still called a king there, or is "he". He's the one who lived.
+   - Got: "A king had a cat. Once there lived him."
+   - Likewise `In came the teacher. She shouted.` gives "In came her".
+8. **A taught noun doesn't agree with its verb, its article or its pronoun.** This breaks rule 8.
+   - Input: `teach noun hat trousers`, `My hat is red.`, then `sideways`.
+   - Right: "My trousers are red." README.md says that "trousers" is taken for a plural.
+   - Got: "My trousers is red." With `teach noun hat shorts`, `Mia has a hat.` gives "a shorts".
+   - Likewise after `teach noun fish bird`, `Mia fed the fish. They swam away.` gives "Mia fed the
+     bird. They swam away."
+9. **A plain noun is made into a name.** This one is slight.
+   - Input: `Mia found a ruby.`, then `sideways`.
+   - Right: "Mia lost a ruby." It has an article and no capital, and rule 3 leaves it alone.
+   - Got: "Mia lost a Ruby."
+   - Likewise `The duck has a big bill.` gives "a small Bill", and `Mia got a good mark.` gives "a
+     bad Mark".
+
+### For the owner to decide
+README.md or NOTES.md allows each of these, but a writer could mind.
+- **A farmer, a policeman or a grandmother can't be "he" or "she" until the word is taught,** so the
+  pronoun goes to somebody else. Backwards, `The policeman chased Tom. He blew his whistle.` has
+  "Tom blew his whistle", and `My grandmother hugged Mia. She smiled.` has "Mia smiled".
+- **A noun followed by "who" or "that" isn't a receiver, but a later one may be.** Forwards, `Mia
+  saw a dog that had a bone.` is "A bone saw a dog that had Mia."
+- **An opposite may not suit the words around it.** Sideways gives "Mia is brave of dogs", "How few
+  sweets did Mia eat?" and, for `Nobody saw anything.`, "Everyone saw anything."
+- **Regular spelling shows a child wrong words.** After `teach noun knife fork`, "two forks" become
+  "two knifes", and "two knives" don't turn.
