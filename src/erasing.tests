@@ -1,6 +1,6 @@
 // Erasing one sentence, in whole games.
 import ./game { Game }
-import ./helpers { replies_to, shown, story_after }
+import ./helpers { every_world, replies_to, shown, story_after }
 
 test "the mistake in the middle of a line is erased" {
   lines: List<Text> = [
@@ -301,17 +301,6 @@ test "a wrong pronoun is erased along with its sentence" {
 }
 
 type Swing = forwards | sideways | backwards
-
-// What's shown here, and then in each of the other seven worlds.
-fn every_world(take session: Game) -> List<List<Text>> {
-  var worlds = [shown(edit session)].map(lines => copy lines)
-  for swing in [Swing.forwards, :sideways, :forwards, :backwards, :forwards, :sideways, :forwards] {
-    _ = session.reply(swing.name)
-    worlds.push(shown(edit session))
-  }
-
-  worlds
-}
 
 // Each of these leans on another, for a pronoun, an article, an opener or an opposite.
 const linked: List<Str> = [

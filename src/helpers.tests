@@ -11,6 +11,17 @@ pub fn shown(edit session: Game) -> List<Text> {
   session.reply("story").filter(line => line.starts_with("  ")).map(line => copy line[4..])
 }
 
+// What's shown here, and then in each of the other seven worlds.
+pub fn every_world(take session: Game) -> List<List<Text>> {
+  var worlds = [shown(edit session)].map(lines => copy lines)
+  for swing in "forwards sideways forwards backwards forwards sideways forwards".words() {
+    _ = session.reply(swing)
+    worlds.push(shown(edit session))
+  }
+
+  worlds
+}
+
 pub fn replies_to(lines: [Text]) -> Text {
   var session = Game.new(), replies = List<Text>()
   for line in lines { replies += session.reply(line) }

@@ -1,5 +1,6 @@
 // Who a writer's pronoun means, in whole games.
-import ./helpers { backwards, forwards, story_after }
+import ./game { Game }
+import ./helpers { backwards, every_world, forwards, story_after }
 
 test "he isn't the one that he pushed" {
   expect forwards("Tom met Ben. He pushed Tom.") == "Ben met Tom. Tom pushed him."
@@ -7,4 +8,72 @@ test "he isn't the one that he pushed" {
   expect forwards("Tom ran. He pushed Tom.") == "Tom ran. Tom pushed him."
   expect story_after(["forwards", "Mia met Zoe. She hugged Mia.", "home"])
     == "Zoe met Mia. Mia hugged her."
+}
+
+// Two characters who have the same pronoun.
+const rivals = [
+  ("Tom", "Ben", "He"),
+  ("Mia", "my sister", "She"),
+  ("the dog", "the cat", "It"),
+  ("Zork", "Sam B.", "She"),
+  ("my dad", "Mia's dad", "He"),
+  ("Tom", "the dog", "He"),
+]
+
+test "a doer that's he, she or it is the other one, however the receiver is named" {
+  (first, second, pronoun) = each(rivals)
+  deed = each(
+    "pushed _",
+    "didn't want to push _",
+    "sat on _",
+    "threw a party at _",
+    "gave _ a hug",
+    "pushed _ and Kim",
+    "pushed _ or Kim",
+    "pushed _, who fell",
+  )
+
+  typed = "{pronoun} {deed.replace("_", first)}."
+  expect backwards("We saw {first} and {second} today. {typed}")
+    .lower_ascii()
+    .starts_with("{second} ".lower_ascii())
+}
+
+test "so is one who's left out of the next event" {
+  expect backwards("Tom met Ben. He ran and pushed Tom.") == "Ben pushed Tom and ran. Tom met him."
+}
+
+test "he may still be the owner of the receiver, or the receiver of another event" {
+  expect backwards("Tom met Ben. He pushed Tom's dog.").starts_with("Tom pushed his dog.")
+  expect backwards("Tom met Ben. He ran and Mia pushed Tom.")
+    .starts_with("Mia pushed Tom and he ran.")
+  expect backwards("My friend ran. She hugged her friend.").starts_with("My friend hugged her ")
+}
+
+type Swing = forwards | sideways | backwards
+type Step = write(doer: u8, receiver: u8) | swing(Swing)
+type ShortGame = List<Step> where it.size <= 12
+
+const doers: List<Str> = ["He", "She", "It", "He", "She", "It", "Ben", "Zoe", "A ball"]
+
+const receivers: List<Str> = [
+  "Tom", "Mia", "Zork", "a dog", "the dog", "its dog", "his dog", "her friend's dog", "the boy",
+  "her mum", "my mum", "the ball",
+]
+
+test "nobody does to themselves what I didn't say that they did, in any world" (
+  steps: ShortGame,
+  is_taught: Bool,
+) {
+  var session = Game.new()
+  if is_taught { _ = session.reply("teach noun boy girl") }
+  for step in steps {
+    _ = session.reply(match step {
+      :write(doer, receiver) =>
+        "{doers[Int(doer) % doers.size]} met {receivers[Int(receiver) % receivers.size]}."
+      :swing(swing) => swing.name
+    })
+  }
+
+  for lines in every_world(session) { expect not lines.join(" ").contains("self") }
 }
