@@ -29,6 +29,8 @@
 10. Erasing removes that one sentence from every world, and it stays gone until I undo that. No
     other sentence is lost or changes its place.
 11. Undoing an erase gives me back the story exactly as it was.
+12. If I write "he", "she" or "it" for the doer and name the receiver, they're two characters in
+    every world.
 
 ## Other rules
 - In the world where it was written, a sentence is shown just as it was typed, mistakes and all. The
@@ -100,6 +102,9 @@
 - A pronoun that could mean two characters is taken for the one who last played the same part. One
   that fits nobody stays a pronoun. A turned story uses a pronoun only for a character that the
   writer did, and goes back to the name where it would be unclear.
+- A doer that's "he", "she" or "it" never means the receiver who is named in that event, or in the
+  next if it shares the doer, as in "He ran and pushed Tom". That holds even where the two can't
+  change places. The doer may be the receiver's owner, as in "He pushed Tom's dog".
 - "Himself" is the doer, unless it only fits someone after the verb, as in "Mia told Tom to wash
   himself". Nobody changes places in "Mia herself hugged Tom".
 - Commands ignore capitals and a final . or !, and a swing may start with `swing` or `go`. Any other

@@ -8,10 +8,18 @@ import ./story { Character, Noun, Phrase, Pronoun, Traits, Who, Word }
 import ./vocabulary { has_lesson }
 import ./words
 
-pub fn meet(edit cast: List<Character>, scene: Scene, found: Found, role: Role) -> Phrase {
+// Those who are ruled out may still be owners in the phrase.
+pub fn meet(
+  edit cast: List<Character>,
+  scene: Scene,
+  found: Found,
+  role: Role,
+  ruled_out: [Who],
+) -> Phrase {
   var nouns = List<Noun>(), members = List<Who>(), is_in_tail = false
   for mention in found.mentions {
     owner = if nouns.last() is some(last) and last.joint is :owns { some(last.who) } else { none }
+    others: [Who] = if mention.joint is :owns or is_in_tail { [] } else { ruled_out }
     who = if mention.words.is_empty() {
       // The "her" of "Mia and her dog" looks inside its own phrase first.
       var near = if mention.joint is :owns { nouns.map(noun => noun.who) } else { [] }
@@ -22,9 +30,9 @@ pub fn meet(edit cast: List<Character>, scene: Scene, found: Found, role: Role) 
       }
 
       is_owner = mention.joint is :owns and role is not :doer
-      resolve(edit cast, scene, mention, near, if is_owner { :owner } else { role })
+      resolve(edit cast, scene, mention, near, if is_owner { :owner } else { role }, others)
     } else {
-      identify(edit cast, mention, owner)
+      identify(edit cast, mention, owner, others)
     }
 
     if nouns.last() is some(whole)
@@ -48,6 +56,33 @@ pub fn meet(edit cast: List<Character>, scene: Scene, found: Found, role: Role) 
   }
 
   Phrase { who: if members is [only] { only } else { group(edit cast, members) }, nouns }
+}
+
+// Those in the cast whom the phrase names, apart from its owners. "Tom's dog" only names a dog
+// that's known to be his.
+pub fn named_in(cast: [Character], scene: Scene, found: Found) -> List<Who> {
+  var named = List<Who>(), owner: Who? = none, is_owned = false, is_in_tail = false
+  for mention in found.mentions {
+    who = if not mention.words.is_empty() {
+      known = find(cast, mention, owner)
+      is_sure = not is_owned
+        or mention.name is not none
+        or (owner is not none and known is some(each) and cast[each].owner == owner)
+      if is_sure { known } else { none }
+    } else if mention.joint is :owns and mention.traits.pronoun is some(pronoun) {
+      scene.meaning(cast, pronoun, [], :owner).first()
+    } else {
+      none
+    }
+
+    is_owned = mention.joint is :owns
+    owner = if is_owned { who } else { none }
+    if is_owned { continue }
+    if not is_in_tail and who is some(member) { named.push(member) }
+    is_in_tail = mention.joint is :preposition(_)
+  }
+
+  named
 }
 
 // What the liveliest member of a group is.
@@ -138,12 +173,13 @@ fn resolve(
   mention: Mention,
   near: [Who],
   role: Role,
+  ruled_out: [Who],
 ) -> Who {
   pronoun = mention.traits.pronoun else panic("a mention with no words is a pronoun")
   meant = if mention.form is :reflexive and scene.reflexive_meaning(cast, pronoun) is some(who) {
     [who]
   } else {
-    scene.meaning(cast, pronoun, near, role)
+    scene.meaning(cast, pronoun, near, role, ruled_out)
   }
 
   match meant {
@@ -164,8 +200,8 @@ pub fn take_pronoun(edit character: Character, pronoun: Pronoun) -> Bool {
   true
 }
 
-fn identify(edit cast: List<Character>, mention: Mention, owner: Who?) -> Who {
-  if find(cast, mention, owner) is some(who) {
+fn identify(edit cast: List<Character>, mention: Mention, owner: Who?, ruled_out: [Who]) -> Who {
+  if find(cast, mention, owner) is some(who) and not ruled_out.has(who) {
     if cast[who].name is none {
       cast[who].name = mention.name
       cast[who].spelling = mention.spelling

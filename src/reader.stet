@@ -14,7 +14,7 @@ import ./particles { Particle }
 import ./phrases { Found }
 import ./questions { Tag }
 import ./scene { Role, Scene }
-import ./story { Case, Character, Clause, Link, Phrase, Piece, Sentence, Twin, Verb, Word }
+import ./story { Case, Character, Clause, Link, Phrase, Piece, Sentence, Twin, Verb, Who, Word }
 import ./tokens { Token, Typed, key_at }
 import ./transfers
 import ./usage
@@ -61,11 +61,20 @@ pub fn read(typed: Typed, earlier: [Sentence], edit characters: List<Character>)
   var reader = Reader {
     tokens: body,
     unquoted,
-    characters: replace(edit characters, []),
-    scene: Scene.after(earlier),
+    characters: [],
+    scene: Scene.after([]),
     is_question,
   }
 
+  // Who "he" is depends on the receiver, so a first reading, with no cast, goes ahead to find it.
+  if reader.tokens.any(token => is_he_she_or_it(token.key)) {
+    var scout = copy reader, draft = copy sentence
+    scout.read_clauses(edit draft)
+    reader.receivers = take scout.receivers
+  }
+
+  reader.characters = replace(edit characters, [])
+  reader.scene = Scene.after(earlier)
   reader.read_clauses(edit sentence)
   characters = take reader.characters
   if tag is some(found) and edit sentence.clauses.last() is some(clause) {
@@ -74,6 +83,8 @@ pub fn read(typed: Typed, earlier: [Sentence], edit characters: List<Character>)
 
   sentence
 }
+
+fn is_he_she_or_it(key: Str) -> Bool { key is "he" | "she" | "it" }
 
 // A tag that's about the doer follows the doer. Any other, as in "Mia hid, did you?", is only
 // words.
@@ -122,8 +133,10 @@ type Reader {
   scene: Scene,
   is_question: Bool,
   at: Int = 0,
-  particle: Particle? = none,            // of the latest verb that has one
-  prepositions: Map<Int, Twin> = Map(),  // those that turn with their verbs, by place
+  particle: Particle? = none,                // of the latest verb that has one
+  prepositions: Map<Int, Twin> = Map(),      // those that turn with their verbs, by place
+  pronoun_at: Int? = none,                   // the latest doer, if it's he, she or it
+  receivers: Map<Int, List<Found>> = Map(),  // those of each such doer, by its place
   // The rest are about the clause that's being read.
   clause: Clause = Clause { pieces: [] },
   verb: Text = "",                  // the latest one, as it was written
@@ -273,7 +286,15 @@ fn Reader.read_after_verb(edit self) {
   } else if @key() == "hers" and @pronoun_twin() is not none {
     @take_word()
   } else if phrases.phrase_at(@tokens, @at, :object) is some(found) and not @is_quality(found) {
-    is_receiver = @is_receiver(found)
+    receives = @receives(found)
+    var ruled_out = List<Who>()
+    is_named = found.mentions.any(mention => not mention.words.is_empty())
+    if receives and is_named and @pronoun_at is some(at) and @clause.doer is some(doer) {
+      @receivers.get_or_insert(at, []).push(found)
+      ruled_out.push(doer.who)
+    }
+
+    is_receiver = receives and not @is_described_after(found)
     if is_receiver
         and (not edges.is_whole_receiver(@tokens, @at, found, @verb)
           or @would_only_move_shout(found)) {
@@ -281,10 +302,10 @@ fn Reader.read_after_verb(edit self) {
     }
 
     if is_receiver and @is_doer_whole and not @is_receiver_torn {
-      @clause.receiver = @meet_object(found, :receiver)
+      @clause.receiver = @meet_object(found, :receiver, ruled_out)
       @clause.pieces.push(:receiver)
     } else {
-      @take_bystander(found)
+      @take_bystander(found, ruled_out)
     }
   } else {
     @take_word()
@@ -322,15 +343,15 @@ fn Reader.is_quality(self, found: Found) -> Bool {
     })
 }
 
-fn Reader.is_receiver(self, found: Found) -> Bool {
-  if @clause.doer is none or @clause.receiver is not none or found.traits.kind is :time {
-    return false
-  }
-
-  // "That were empty" would be left behind, and wouldn't suit whoever took the boxes' place.
+// "That were empty" would be left behind, and wouldn't suit whoever took the boxes' place.
+fn Reader.is_described_after(self, found: Found) -> Bool {
   next = if key_at(@tokens, found.end) == "," { found.end + 1 } else { found.end }
-  if key_at(@tokens, next) is "who" | "which" | "that"
-      and verbs.can_follow_doer(key_at(@tokens, next + 1), found.traits.is_plural) {
+  key_at(@tokens, next) is "who" | "which" | "that"
+    and verbs.can_follow_doer(key_at(@tokens, next + 1), found.traits.is_plural)
+}
+
+fn Reader.receives(self, found: Found) -> Bool {
+  if @clause.doer is none or @clause.receiver is not none or found.traits.kind is :time {
     return false
   }
 
@@ -352,7 +373,13 @@ fn Reader.is_receiver(self, found: Found) -> Bool {
 
 fn Reader.take_doer(edit self, found: Found, verb_at: Int) {
   numbered = phrases.numbered_by(key_at(@tokens, verb_at), found)
-  doer = cast.meet(edit @characters, @scene, numbered, :doer)
+  @pronoun_at = if is_he_she_or_it(@key()) and found.end == @at + 1 { @at } else { none }
+  var named = List<Who>()
+  if @receivers.get(@at) is some(receivers) {
+    for receiver in receivers { named += cast.named_in(@characters, @scene, receiver) }
+  }
+
+  doer = cast.meet(edit @characters, @scene, numbered, :doer, named)
   @set_doer(doer)
   @at = found.end
 }
@@ -363,9 +390,9 @@ fn Reader.set_doer(edit self, take doer: Phrase) {
   @clause.pieces.push(:doer)
 }
 
-fn Reader.take_bystander(edit self, found: Found) {
+fn Reader.take_bystander(edit self, found: Found, ruled_out: [Who] = []) {
   case: Case = if @key() is "i" | "he" | "she" | "we" | "they" { :subject } else { :object }
-  phrase = @meet_object(found, :bystander)
+  phrase = @meet_object(found, :bystander, ruled_out)
   is_pronoun = case is :object and phrase.nouns is [only] and only.words.is_empty()
   @clause.pieces.push(
     if is_pronoun and phrase.who == @clause.doer?.who {
@@ -378,8 +405,8 @@ fn Reader.take_bystander(edit self, found: Found) {
   )
 }
 
-fn Reader.meet_object(edit self, found: Found, role: Role) -> Phrase {
-  phrase = cast.meet(edit @characters, @scene, found, role)
+fn Reader.meet_object(edit self, found: Found, role: Role, ruled_out: [Who]) -> Phrase {
+  phrase = cast.meet(edit @characters, @scene, found, role, ruled_out)
   @scene.add(phrase)
   @at = found.end
   phrase

@@ -68,8 +68,11 @@ pub fn Scene.meaning(
   pronoun: Pronoun,
   near: [Who],
   role: Role,
+  ruled_out: [Who] = [],
 ) -> List<Who> {
-  candidates = near + @candidates(role)
+  claim every who in result { not ruled_out.has(who) }
+
+  candidates = (near + @candidates(role)).filter(who => not ruled_out.has(who))
   likeliest = candidates.first_where(who => is_called(cast[who], pronoun))
 
   // In "Mia gave Tom some sweets. They ran", it's the children who run.
@@ -91,12 +94,18 @@ pub fn Scene.meaning(
   }
 
   // With nobody else about, "Mia took Tom with her" does mean Mia.
-  if role is :bystander and @doer is some(doer) and is_called(cast[doer], pronoun) { return [doer] }
+  if role is :bystander
+      and @doer is some(doer)
+      and is_called(cast[doer], pronoun)
+      and not ruled_out.has(doer) {
+    return [doer]
+  }
 
   // Someone from earlier in the story comes before an animal that may only be an "it".
   if pronoun is not :it {
     for who, character in reverse cast {
       if is_called(character, pronoun)
+          and not ruled_out.has(who)
           and (role is not :receiver or who != @doer or pronoun is :i | :you | :we) {
         return [who]
       }
