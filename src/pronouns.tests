@@ -77,3 +77,12 @@ test "nobody does to themselves what I didn't say that they did, in any world" (
 
   for lines in every_world(session) { expect not lines.join(" ").contains("self") }
 }
+
+test "the box doesn't turn into Mia" {
+  story = "Mia found a box. She put a frog in it."
+  expect forwards(story) == "A box found Mia. A frog put her in it."
+  expect backwards(story) == "Mia put a frog in a box. She found the box."
+  expect forwards("Mia put a frog in it.") == "A frog put Mia in it."
+  expect story_after(["Tom made a sandcastle.", "forwards", "Mia put a flag on it.", "home"])
+    == "Tom made a sandcastle. A flag put Mia on it."
+}
