@@ -1,6 +1,6 @@
 // Who a writer's pronoun means, in whole games.
 import ./game { Game }
-import ./helpers { backwards, every_world, forwards, story_after }
+import ./helpers { backwards, every_world, expect_lesson, forwards, story_after }
 
 test "he isn't the one that he pushed" {
   expect forwards("Tom met Ben. He pushed Tom.") == "Ben met Tom. Tom pushed him."
@@ -85,4 +85,51 @@ test "the box doesn't turn into Mia" {
   expect forwards("Mia put a frog in it.") == "A frog put Mia in it."
   expect story_after(["Tom made a sandcastle.", "forwards", "Mia put a flag on it.", "home"])
     == "Tom made a sandcastle. A flag put Mia on it."
+}
+
+test "a pronoun after in, on or to is the one from before, whatever comes just ahead of it" {
+  (earlier, nearer, pronoun) = each(
+    ("the box", "a frog", "it"),
+    ("the box", "his hat", "it"),
+    ("the box", "a cup of tea", "it"),
+    ("the box", "a frog and a worm", "it"),
+    ("the boxes", "some frogs", "them"),
+    ("Zoe", "my sister", "her"),
+  )
+  link = each("in", "on", "to", "with", "under", "next to", "on top of", "back in", "down on")
+  frame = each("Tom put _", "Tom gave Ben _", "Tom saw Ben drop _", "There was _")
+  typed = "Tom saw {earlier}. {frame.replace("_", nearer)} {link} {pronoun}."
+  expect backwards(typed).contains(" {link} {earlier}.")
+  expect story_after(["backwards", typed, "home"]).contains(" {link} {earlier}.")
+}
+
+test "nor is it a receiver, a doer or a noun of its own phrase that comes just ahead" {
+  expect forwards("Mia took Zoe with her.") == "Zoe took Mia with her."
+  expect backwards("Zoe met Mia. Is Zoe with her?").starts_with("Is Zoe with Mia?")
+  expect backwards("Zoe met Mia. Tom saw the girl. The girl with her ran.")
+    .starts_with("The girl with Zoe ran.")
+  expect backwards("Tom had a cat. Mia drew a picture. Zoe saw the picture of it.")
+    .starts_with("Zoe saw a picture of a cat.")
+}
+
+test "it may be a doer, an owner, or whatever is further back" {
+  (typed, turned) = each(
+    ("Mia took Tom with her.", "Tom took Mia with him."),
+    ("Mia found a box with a frog in it.", "A box found Mia with a frog in her."),
+    ("A box with a frog in it fell on Mia.", "Mia fell on a box with a frog in it."),
+    ("Mia put Tom on his bike.", "Tom put Mia on his bike."),
+    ("Mia told Tom about himself.", "Tom told Mia about herself."),
+    ("Mia ran to Tom and round him.", "Tom ran to Mia and round her."),
+    ("We hid Tom's hat behind him.", "Tom's hat hid us behind him."),
+  )
+  expect forwards(typed) == turned
+}
+
+test "one that has a verb of its own may mean anyone" {
+  expect backwards("We had a ball. Mia hugged the dog like it was a toy.")
+    == "Mia hugged the dog like it was a toy. We had a ball."
+}
+
+test "a lesson for the frog doesn't change the box's pronoun" {
+  expect_lesson("teach noun frog prince", "We had a frog in it.", "We had a prince in it.")
 }
