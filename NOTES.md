@@ -105,6 +105,9 @@
 - A doer that's "he", "she" or "it" never means the receiver who is named in that event, or in the
   next if it shares the doer, as in "He ran and pushed Tom". That holds even where the two can't
   change places. The doer may be the receiver's owner, as in "He pushed Tom's dog".
+- A pronoun after a word such as in, on, to or with never means the person or thing just before
+  that word, or before "next to", "back in" or "on top of". An owner's "his" may, as in "put Tom on
+  his bike", and so may "himself".
 - "Himself" is the doer, unless it only fits someone after the verb, as in "Mia told Tom to wash
   himself". Nobody changes places in "Mia herself hugged Tom".
 - Commands ignore capitals and a final . or !, and a swing may start with `swing` or `go`. Any other

@@ -19,7 +19,16 @@ pub fn meet(
   var nouns = List<Noun>(), members = List<Who>(), is_in_tail = false
   for mention in found.mentions {
     owner = if nouns.last() is some(last) and last.joint is :owns { some(last.who) } else { none }
-    others: [Who] = if mention.joint is :owns or is_in_tail { [] } else { ruled_out }
+    others: List<Who> = if mention.joint is :owns {
+      []
+    } else if not is_in_tail {
+      copy ruled_out
+    } else if mention.words.is_empty() {
+      [nouns[nouns.size - 1].who]  // The "it" of "a frog in it" isn't the frog.
+    } else {
+      []
+    }
+
     who = if mention.words.is_empty() {
       // The "her" of "Mia and her dog" looks inside its own phrase first.
       var near = if mention.joint is :owns { nouns.map(noun => noun.who) } else { [] }

@@ -24,8 +24,18 @@ pub fn twin(
   pronoun = if word == "hers" { Pronoun.she } else { try nouns.pronoun_of(word) }
   if pronoun is not :he | :she | :it or links.is_about_nobody(unquoted, at) { return none }
   place = place_of(unquoted, at, pronoun)
+
+  // The "it" of "a frog in it" isn't the frog.
+  end = if place is :object
+      and unquoted[..at].find_last_where(token => token.usage is :noun | :name) is some(last)
+      and phrases.is_related(unquoted, last + 1, at) {
+    last
+  } else {
+    at
+  }
+
   turned = if sentence[at].is_spoken
-      and noun_in_speech(sentence[..at], pronoun, place) is some(noun) {
+      and noun_in_speech(sentence[..end], pronoun, place) is some(noun) {
     :turns_into(opposite) = noun.effect else return none
     try nouns.only_pronoun(opposite)
   } else {

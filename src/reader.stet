@@ -137,6 +137,7 @@ type Reader {
   prepositions: Map<Int, Twin> = Map(),      // those that turn with their verbs, by place
   pronoun_at: Int? = none,                   // the latest doer, if it's he, she or it
   receivers: Map<Int, List<Found>> = Map(),  // those of each such doer, by its place
+  latest: Met? = none,
   // The rest are about the clause that's being read.
   clause: Clause = Clause { pieces: [] },
   verb: Text = "",                  // the latest one, as it was written
@@ -144,6 +145,9 @@ type Reader {
   is_doer_whole: Bool = true,
   is_receiver_torn: Bool = false,  // so it stays where it is, and nobody else takes its part
 }
+
+// The phrase that ends at this place is about these characters.
+data Met { players: List<Who>, end: Int }
 
 fn Reader.key(self, ahead: Int = 0) -> Str { key_at(@tokens, @at + ahead) }
 
@@ -380,6 +384,7 @@ fn Reader.take_doer(edit self, found: Found, verb_at: Int) {
   }
 
   doer = cast.meet(edit @characters, @scene, numbered, :doer, named)
+  @latest = Met { players: doer.players(), end: found.end }
   @set_doer(doer)
   @at = found.end
 }
@@ -406,7 +411,16 @@ fn Reader.take_bystander(edit self, found: Found, ruled_out: [Who] = []) {
 }
 
 fn Reader.meet_object(edit self, found: Found, role: Role, ruled_out: [Who]) -> Phrase {
-  phrase = cast.meet(edit @characters, @scene, found, role, ruled_out)
+  // The "it" of "put a frog in it" isn't the frog.
+  var others = copy ruled_out
+  if found.mentions[0].words.is_empty()
+      and @latest is some(latest)
+      and phrases.is_related(@tokens, latest.end, @at) {
+    others += latest.players
+  }
+
+  phrase = cast.meet(edit @characters, @scene, found, role, others)
+  @latest = Met { players: phrase.players(), end: found.end }
   @scene.add(phrase)
   @at = found.end
   phrase

@@ -115,6 +115,11 @@ pub fn is_shouted_pronoun(nouns: [Noun]) -> Bool { nouns is [only] and only.is_s
 // Everyone in the phrase, with the one that it's about first.
 pub fn Phrase.characters(self) -> List<Who> { [@who] + @nouns.map(noun => noun.who) }
 
+// The same, without those who are only there as owners.
+pub fn Phrase.players(self) -> List<Who> {
+  [@who] + @nouns.filter(noun => noun.joint is not :owns).map(noun => noun.who)
+}
+
 // A verb that has to agree with its doer, as "chases" and "chase" do.
 pub data Verb { singular: Word, plural: Word }
 
