@@ -133,3 +133,13 @@ test "one that has a verb of its own may mean anyone" {
 test "a lesson for the frog doesn't change the box's pronoun" {
   expect_lesson("teach noun frog prince", "We had a frog in it.", "We had a prince in it.")
 }
+
+test "her dad isn't her mum's dad" {
+  story = "Mia fell. Her mum hugged her. Her dad tickled her."
+  expect backwards(story) == "Mia's dad tickled her. Her mum hugged her. Mia fell."
+  expect forwards(story) == "Mia fell. She hugged her mum. She tickled her dad."
+  expect backwards("Tom fell. His dad hugged him. His mum laughed.")
+    == "Tom's mum laughed. His dad hugged him. Tom fell."
+  expect backwards("Tom lost his hat. Ben ran. His dog barked.")
+    == "Ben's dog barked. He ran. Tom lost his hat."
+}
