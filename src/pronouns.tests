@@ -143,3 +143,53 @@ test "her dad isn't her mum's dad" {
   expect backwards("Tom lost his hat. Ben ran. His dog barked.")
     == "Ben's dog barked. He ran. Tom lost his hat."
 }
+
+type Relative = mum | dad | sister | brother | dog | friend
+type Visit = laughs | comes_and_laughs | hugs_the_child | laughs_before_rain
+type Visits = List<(Relative, Visit)> where it.size <= 8
+
+test "a run of doers that begin with his or her all belong to one child, in every world" (
+  visits: Visits,
+  is_boy: Bool,
+  swings: List<Swing>,
+) {
+  (child, his, him) = if is_boy { ("Tom", "His", "him") } else { ("Mia", "Her", "her") }
+  var session = Game.new()
+  for swing in swings.first_items(3) { _ = session.reply(swing.name) }
+  _ = session.reply("{child} fell.")
+  for (relative, visit) in visits {
+    _ = session.reply(
+      "{his} {relative.name} " + match visit {
+        :laughs => "laughed."
+        :comes_and_laughs => "came and laughed."
+        :hugs_the_child => "hugged {him}."
+        :laughs_before_rain => "laughed. It rained."
+      }
+    )
+  }
+
+  // Only the child owns anyone.
+  for lines in every_world(session) {
+    told = lines.join(" ")
+    expect told.count("'s") == told.count("{child}'s")
+  }
+}
+
+test "the doer's owner is passed on inside a sentence, and when a swing has spelled it out" {
+  expect backwards("Mia fell. Her mum came and her dad ran.").starts_with("Mia's dad ran")
+  expect story_after(["Mia's mum met Ben. Tom hugged her.", "forwards", "Her dad ran.", "time"])
+    .starts_with("Mia's dad ran.")
+}
+
+test "it's passed on even where the words don't settle it, but only to a next doer that it fits" {
+  (typed, first) = each(
+    ("Mia's mum ran. Her phone fell.", "Mia's phone fell."),
+    ("Tom's mum ran. Her phone fell.", "Tom's mum's phone fell."),
+    ("Mia's mum ran. She hid. Her phone fell.", "Mia's mum's phone fell."),
+    ("Mia's mum ran. Zoe hid. Her phone fell.", "Zoe's phone fell."),
+    ("Mia's mum ran. She hid.", "Mia's mum hid."),
+  )
+  expect backwards(typed).starts_with(first)
+  expect forwards("Mia fell. Her mum lost her phone.")
+    == "Mia fell. Her mum's phone lost Mia's mum."
+}
