@@ -7,6 +7,8 @@
 2. A lesson can move the end of a sentence, as zorble does in "Mia zorbles at 3 p.m. Tom hid." Does
    rule 7 then mean the same `erase 2`, or the same erased words? It's taken to mean the words,
    since the number would bring an erased sentence back, and lose another.
+3. Does a doer that's only "she" still have its owner, for the rule about "his" and "her"? It's taken
+   not to, so in "Mia's mum ran. She hid. Her phone fell." the phone is the mum's.
 
 ## Rules that must always hold
 1. Going over the same way twice gives me the same story exactly, even with other swings in between,
@@ -108,6 +110,9 @@
 - A pronoun after a word such as in, on, to or with never means the person or thing just before
   that word, or before "next to", "back in" or "on top of". An owner's "his" may, as in "put Tom on
   his bike", and so may "himself".
+- When a doer has an owner, a "his" or "her" that begins the next doer means that same owner, if it
+  fits. In "Mia's mum's dog" that's the mum, and a group has none. The "her" of "Her mum lost her
+  phone" doesn't begin a doer, so the phone is the mum's.
 - "Himself" is the doer, unless it only fits someone after the verb, as in "Mia told Tom to wash
   himself". Nobody changes places in "Mia herself hugged Tom".
 - Commands ignore capitals and a final . or !, and a swing may start with `swing` or `go`. Any other

@@ -72,6 +72,10 @@ It only knows the common animals, so "took the okapi for a walk" still becomes "
 name that it doesn't know is a person's, so "took the cat from Spain" becomes "gave the cat to
 Spain".
 
+When a doer has an owner, a "his" or "her" that begins the next doer means that same owner, if it
+fits. That's right for "Her mum hugged her. Her dad tickled her.", but the words can't always settle
+it. So in "Mia's mum ran. Her phone fell." the phone is Mia's.
+
 An initial is part of a name if it comes straight after one, as in "Sam B.", or begins the sentence,
 as in "J. Smith chased Mia". Any other letter and dot ends the sentence, since "Mia pushed J.
 Smith." can't be told from "We picked B. Tom laughed." An initial ends it too if a capital follows

@@ -30,16 +30,7 @@ pub fn meet(
     }
 
     who = if mention.words.is_empty() {
-      // The "her" of "Mia and her dog" looks inside its own phrase first.
-      var near = if mention.joint is :owns { nouns.map(noun => noun.who) } else { [] }
-
-      // The hat is taken for the doer of "The boy who lost his hat cried", but "his" has to turn.
-      if mention.joint is :owns and role is :doer {
-        near += scene.others().filter(other => cast[other].twin is not none)
-      }
-
-      is_owner = mention.joint is :owns and role is not :doer
-      resolve(edit cast, scene, mention, near, if is_owner { :owner } else { role }, others)
+      resolve(edit cast, scene, mention, nouns, role, others)
     } else {
       identify(edit cast, mention, owner, others)
     }
@@ -180,15 +171,17 @@ fn resolve(
   edit cast: List<Character>,
   scene: Scene,
   mention: Mention,
-  near: [Who],
+  before: [Noun],
   role: Role,
   ruled_out: [Who],
 ) -> Who {
   pronoun = mention.traits.pronoun else panic("a mention with no words is a pronoun")
   meant = if mention.form is :reflexive and scene.reflexive_meaning(cast, pronoun) is some(who) {
     [who]
+  } else if mention.joint is :owns {
+    scene.owner_meaning(cast, pronoun, before, role)
   } else {
-    scene.meaning(cast, pronoun, near, role, ruled_out)
+    scene.meaning(cast, pronoun, [], role, ruled_out)
   }
 
   match meant {

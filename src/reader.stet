@@ -62,7 +62,7 @@ pub fn read(typed: Typed, earlier: [Sentence], edit characters: List<Character>)
     tokens: body,
     unquoted,
     characters: [],
-    scene: Scene.after([]),
+    scene: Scene.after([], []),
     is_question,
   }
 
@@ -74,7 +74,7 @@ pub fn read(typed: Typed, earlier: [Sentence], edit characters: List<Character>)
   }
 
   reader.characters = replace(edit characters, [])
-  reader.scene = Scene.after(earlier)
+  reader.scene = Scene.after(earlier, reader.characters)
   reader.read_clauses(edit sentence)
   characters = take reader.characters
   if tag is some(found) and edit sentence.clauses.last() is some(clause) {
@@ -183,7 +183,7 @@ fn Reader.read_clauses(edit self, edit sentence: Sentence) {
     @scene.begin_event()
     if link.omits_doer {
       who = doer else panic("only a doer can be omitted")
-      @set_doer(Phrase.pronoun_for(who, :pronoun, is_shouted))
+      @set_doer(Phrase.pronoun_for(who, :pronoun, is_shouted), is_omitted: true)
       @read_verbs()
     } else {
       @read_doer()
@@ -385,12 +385,12 @@ fn Reader.take_doer(edit self, found: Found, verb_at: Int) {
 
   doer = cast.meet(edit @characters, @scene, numbered, :doer, named)
   @latest = Met { players: doer.players(), end: found.end }
-  @set_doer(doer)
+  @set_doer(doer, is_omitted: false)
   @at = found.end
 }
 
-fn Reader.set_doer(edit self, take doer: Phrase) {
-  @scene.add_doer(doer)
+fn Reader.set_doer(edit self, take doer: Phrase, is_omitted: Bool) {
+  @scene.add_doer(doer, is_omitted)
   @clause.doer = doer
   @clause.pieces.push(:doer)
 }
@@ -398,7 +398,7 @@ fn Reader.set_doer(edit self, take doer: Phrase) {
 fn Reader.take_bystander(edit self, found: Found, ruled_out: [Who] = []) {
   case: Case = if @key() is "i" | "he" | "she" | "we" | "they" { :subject } else { :object }
   phrase = @meet_object(found, :bystander, ruled_out)
-  is_pronoun = case is :object and phrase.nouns is [only] and only.words.is_empty()
+  is_pronoun = case is :object and phrase.is_pronoun()
   @clause.pieces.push(
     if is_pronoun and phrase.who == @clause.doer?.who {
       :doer_again(phrase.nouns[0].form, phrase.nouns[0].is_shouted)

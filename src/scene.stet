@@ -1,8 +1,12 @@
 // Works out who a writer's pronoun stands for, from who has been mentioned lately.
-import ./story { Character, Phrase, Pronoun, Sentence, Who }
+import ./story { Character, Noun, Phrase, Pronoun, Sentence, Who }
 
 // The recent events, with the latest last.
-pub type Scene { events: List<Event> = [], pub readonly doer: Who? = none }
+pub type Scene {
+  events: List<Event> = [],
+  pub readonly doer: Who? = none,  // of this event
+  last_owner: Who? = none,         // of the latest doer, in this event or an earlier one
+}
 
 data Event { doers: List<Who> = [], others: List<Who> = [] }
 
@@ -12,14 +16,28 @@ pub type Role = doer | receiver | bystander | owner
 // A pronoun looks back over this many sentences before it tries the rest of the cast.
 const sentences_remembered = 2
 
-pub fn Scene.after(sentences: [Sentence]) -> Scene {
-  var scene = Scene {}
+pub fn Scene.after(sentences: [Sentence], cast: [Character]) -> Scene {
+  var scene = Scene {}, last_doer: Who? = none
   for sentence in sentences.last_items(sentences_remembered) {
     scene.begin_event()
     for phrase in sentence.setting.objects() { scene.add(phrase) }
     for at, clause in sentence.clauses {
       if at > 0 { scene.begin_event() }
-      if clause.doer is some(doer) { scene.add_doer(doer) }
+      if clause.doer is some(doer) {
+        is_again = doer.who == last_doer and doer.is_pronoun()
+        scene.add_doer(
+          doer,
+          is_omitted: is_again and sentence.links.get(at - 1)?.omits_doer == true,
+        )
+
+        // A swing may have spelled it out, with its owner.
+        if doer.is_pronoun() and not is_again and not sentence.is_in_place() {
+          scene.last_owner = cast[doer.who].owner
+        }
+
+        last_doer = doer.who
+      }
+
       for phrase in clause.objects() { scene.add(phrase) }
     }
   }
@@ -38,15 +56,16 @@ pub fn Scene.add(edit self, phrase: Phrase) {
 }
 
 // The "it" of "At the park Mia lost it" isn't the park, so what came before the doer counts least.
-pub fn Scene.add_doer(edit self, phrase: Phrase) {
+pub fn Scene.add_doer(edit self, phrase: Phrase, is_omitted: Bool) {
   setting = @events.pop() else panic("an event has begun")
   if not setting.others.is_empty() { @events.insert(0, setting) }
   @events.push(Event { doers: phrase.characters() })
   @doer = phrase.who
+  if not is_omitted { @last_owner = phrase.owner() }
 }
 
 // Those who have been mentioned in this event, apart from its doer.
-pub fn Scene.others(self) -> [Who] { (@events.last() else panic("an event has begun")).others }
+fn Scene.others(self) -> [Who] { (@events.last() else panic("an event has begun")).others }
 
 // Those whom a pronoun could mean, with the likeliest first. Characters tend to keep their parts,
 // so after "Mia pushed Zoe", "she" is Mia and "her" is Zoe. And "Mia pushed her" doesn't mean Mia.
@@ -59,6 +78,34 @@ fn Scene.candidates(self, role: Role) -> List<Who> {
       event.others + event.doers
     })
     .filter(who => role is :owner or who != @doer)
+}
+
+// Like `meaning`, for the "her" of "her dog". These are the nouns of its phrase that come before
+// it.
+pub fn Scene.owner_meaning(
+  self,
+  cast: [Character],
+  pronoun: Pronoun,
+  before: [Noun],
+  role: Role,
+) -> List<Who> {
+  // The "her" of "Mia and her dog" looks inside its own phrase first.
+  var near = before.map(noun => noun.who)
+  if role is not :doer { return @meaning(cast, pronoun, near, :owner) }
+
+  // The hat is taken for the doer of "The boy who lost his hat cried", but "his" has to turn.
+  near += @others().filter(other => cast[other].twin is not none)
+
+  // After "Mia's mum ran", "her dad" is Mia's.
+  if before.is_empty()
+      and pronoun is :he | :she
+      and not near.any(who => is_called(cast[who], pronoun))
+      and @last_owner is some(owner)
+      and fits(cast[owner], pronoun) {
+    return [owner]
+  }
+
+  @meaning(cast, pronoun, near, role)
 }
 
 // One character, or the two who make up "they". It's empty if nobody fits.

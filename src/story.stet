@@ -110,6 +110,8 @@ pub fn Phrase.pronoun_for(who: Who, form: Form, is_shouted: Bool) -> Phrase {
   Phrase { who, nouns: [Noun { who, form, is_shouted }] }
 }
 
+pub fn Phrase.is_pronoun(self) -> Bool { @nouns is [only] and only.words.is_empty() }
+
 pub fn is_shouted_pronoun(nouns: [Noun]) -> Bool { nouns is [only] and only.is_shouted }
 
 // Everyone in the phrase, with the one that it's about first.
@@ -118,6 +120,12 @@ pub fn Phrase.characters(self) -> List<Who> { [@who] + @nouns.map(noun => noun.w
 // The same, without those who are only there as owners.
 pub fn Phrase.players(self) -> List<Who> {
   [@who] + @nouns.filter(noun => noun.joint is not :owns).map(noun => noun.who)
+}
+
+// Mia, in "Mia's dog". A group has none.
+pub fn Phrase.owner(self) -> Who? {
+  head = try @nouns.find_where(noun => noun.joint is not :owns)
+  if @nouns[head].who == @who { @nouns.get(head - 1)?.who } else { none }
 }
 
 // A verb that has to agree with its doer, as "chases" and "chase" do.
@@ -185,6 +193,9 @@ pub data Sentence {
 }
 
 pub fn Sentence.is_reversible(self) -> Bool { not @links.any(link => link.is_fixed) }
+
+// Whether nobody has moved, so that the writer's own pronouns still work.
+pub fn Sentence.is_in_place(self) -> Bool { not @turns.roles and not @turns.time }
 
 pub data Story {
   sentences: List<Sentence> = [],

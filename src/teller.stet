@@ -86,7 +86,7 @@ fn Teller.tell_sentence(
 
   @listener.begin_sentence()
   @line = Line.new()
-  @is_in_place = not sentence.turns.roles and not sentence.turns.time
+  @is_in_place = sentence.is_in_place()
   @is_sideways = sentence.turns.opposites
   @is_repaired = opener != sentence.opener
   @is_doer_they = false
