@@ -193,3 +193,13 @@ test "it's passed on even where the words don't settle it, but only to a next do
   expect forwards("Mia fell. Her mum lost her phone.")
     == "Mia fell. Her mum's phone lost Mia's mum."
 }
+
+test "they are Mia's mum and Tom" {
+  story = "Mia's mum met Tom. They laughed."
+  expect backwards(story) == "Mia's mum and Tom laughed. Mia's mum met Tom."
+  expect forwards(story) == "Tom met Mia's mum. Mia's mum and Tom laughed."
+  expect backwards("Mia's dog chased a cat. They fell.")
+    == "Mia's dog and a cat fell. Mia's dog chased the cat."
+  expect backwards("My mum and my dad ran. They hid.") == "My mum and my dad hid. They ran."
+  expect backwards("Tom and his dog ran. They fell.") == "Tom and his dog fell. They ran."
+}
