@@ -203,3 +203,68 @@ test "they are Mia's mum and Tom" {
   expect backwards("My mum and my dad ran. They hid.") == "My mum and my dad hid. They ran."
   expect backwards("Tom and his dog ran. They fell.") == "Tom and his dog fell. They ran."
 }
+
+// Each as it begins a sentence, and as it comes later.
+const owned = [
+  ("Tom", "Tom"),
+  ("My dad", "my dad"),
+  ("Mia's mum", "Mia's mum"),
+  ("Sam's cat", "Sam's cat"),
+  ("Zoe's Grandma", "Zoe's Grandma"),
+  ("Ben's Grandma", "Ben's Grandma"),
+  ("Our teacher", "our teacher"),
+  ("The twins' dog", "the twins' dog"),
+  ("Your friend's uncle's horse", "your friend's uncle's horse"),
+]
+
+test "they are the two who were there, each with the owner that I gave them" {
+  (one, _) = each(owned)
+  (other, later) = each(owned)
+  if one == other { return }
+  first = each("{one} met {later}.", "{one} and {later} ran.")
+  typed = "{first} They hid."
+  expect backwards(typed).starts_with("{one} and {later} hid. ")
+  expect story_after(["backwards", typed, "home"]).starts_with("{one} and {later} hid. ")
+}
+
+test "so they are as a receiver or an owner" {
+  expect backwards("Mia's dog chased Tom's cat. Zoe fed them.")
+    .starts_with("Zoe fed Tom's cat and Mia's dog.")
+  expect backwards("Mia's mum met Tom. Their bus came.")
+    .starts_with("Mia's mum and Tom's bus came.")
+  expect backwards("My mum and my dad ran. Their dog hid. It barked.")
+    .starts_with("My mum and my dad's dog barked.")
+}
+
+test "an owner is kept if it's shared, or was given after the first mention" {
+  (typed, first) = each(
+    ("My mum and dad ran. They hid.", "My mum and dad hid."),
+    ("Mia's cat and dog ran. It rained. The dog met Tom. They hid.", "Mia's dog and Tom hid."),
+    ("Mia has a dog. Her dog and Tom ran. They hid.", "Mia's dog and Tom hid."),
+    (
+      "Mia has a cat. Tom has a cat. Mia's cat and Tom's cat fought. They ran.",
+      "Mia's cat and Tom's cat ran.",
+    ),
+  )
+  expect backwards(typed).starts_with(first)
+  expect forwards("Mia's hat and coat hit Tom. It rained. It snowed. They hit Ava.")
+    .ends_with("Ava hit Mia's hat and coat.")
+}
+
+test "an owner is one of them if they did something too, and owners may be they by themselves" {
+  (typed, first) = each(
+    ("Mia fell. Her mum ran. They hid.", "Mia's mum and Mia hid."),
+    ("Mia fell. Her mum met Tom. They hid.", "Mia's mum and Tom hid."),
+    ("Sam's mum ran. They hid.", "They hid."),
+    ("The boys' ball popped. They hid.", "The boys hid."),
+  )
+  expect backwards(typed).starts_with(first)
+}
+
+test "owners who own each other are only spelled out once" {
+  expect backwards("A dog and Tom ran. Their dog and Ben hid. They sang.")
+    .starts_with("A dog and Tom's dog and Ben sang.")
+  story = "A cat and a dog ran. "
+    + "Their hen and their pig ran. Their cow and their fox ran. ".repeat(40)
+  expect backwards(story + "They hid.").size < 100 * story.size
+}
