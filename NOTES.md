@@ -33,6 +33,7 @@
 11. Undoing an erase gives me back the story exactly as it was.
 12. If I write "he", "she" or "it" for the doer and name the receiver, they're two characters in
     every world.
+13. When "they" is spelled out, nobody in it loses the owner that I gave them.
 
 ## Other rules
 - In the world where it was written, a sentence is shown just as it was typed, mistakes and all. The
@@ -113,6 +114,11 @@
 - When a doer has an owner, a "his" or "her" that begins the next doer means that same owner, if it
   fits. In "Mia's mum's dog" that's the mum, and a group has none. The "her" of "Her mum lost her
   phone" doesn't begin a doer, so the phone is the mum's.
+- Somebody who was mentioned only as an owner isn't one of "they". Owners who are "they" by
+  themselves still are if no two others fit, as in "The boys' ball popped. They cried."
+- An owner counts for "they" even if it's shared, as in "my mum and dad", or was given after the
+  first mention. Once "a dog" has been called Mia's, "Tom's dog" is another one. "My Grandma" keeps
+  her owner too, but "my friend Zoe" is just Zoe.
 - "Himself" is the doer, unless it only fits someone after the verb, as in "Mia told Tom to wash
   himself". Nobody changes places in "Mia herself hugged Tom".
 - Commands ignore capitals and a final . or !, and a swing may start with `swing` or `go`. Any other

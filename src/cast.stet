@@ -41,6 +41,11 @@ pub fn meet(
       cast[whole.who].made_of = who
     }
 
+    is_sharing = mention.form is :bare and mention.name is none and mention.joint is not :owns
+    if cast[who].any_owner() is none {
+      cast[who].later_owner = if owner is none and is_sharing { shared_owner(nouns) } else { owner }
+    }
+
     nouns.push(Noun {
       who,
       form: mention.form,
@@ -58,6 +63,13 @@ pub fn meet(
   Phrase { who: if members is [only] { only } else { group(edit cast, members) }, nouns }
 }
 
+// The owner that these nouns pass on to a bare one that follows them, as "my mum and" does to
+// "dad".
+fn shared_owner(before: [Noun]) -> Who? {
+  owner = try before.last_where(noun => noun.joint is not :together or noun.form is not :bare)
+  if owner.joint is :owns { owner.who } else { none }
+}
+
 // Those in the cast whom the phrase names, apart from its owners. "Tom's dog" only names a dog
 // that's known to be his.
 pub fn named_in(cast: [Character], scene: Scene, found: Found) -> List<Who> {
@@ -67,10 +79,10 @@ pub fn named_in(cast: [Character], scene: Scene, found: Found) -> List<Who> {
       known = find(cast, mention, owner)
       is_sure = not is_owned
         or mention.name is not none
-        or (owner is not none and known is some(each) and cast[each].owner == owner)
+        or (owner is not none and known is some(each) and cast[each].any_owner() == owner)
       if is_sure { known } else { none }
     } else if mention.joint is :owns and mention.traits.pronoun is some(pronoun) {
-      scene.meaning(cast, pronoun, [], :owner).first()
+      scene.meaning(cast, pronoun, :owner).first()
     } else {
       none
     }
@@ -97,7 +109,7 @@ pub fn life_in(cast: [Character], scene: Scene, found: Found) -> Life {
   var lives = List<Life>(), is_in_tail = false
   for mention in found.mentions.filter(each => each.joint is not :owns) {
     meant = if mention.form is :pronoun and mention.traits.pronoun is some(pronoun) {
-      scene.meaning(cast, pronoun, [], :receiver)
+      scene.meaning(cast, pronoun, :receiver)
     } else if mention.name is not none and find(cast, mention, none) is some(who) {
       [who]
     } else {
@@ -181,7 +193,7 @@ fn resolve(
   } else if mention.joint is :owns {
     scene.owner_meaning(cast, pronoun, before, role)
   } else {
-    scene.meaning(cast, pronoun, [], role, ruled_out)
+    scene.meaning(cast, pronoun, role, ruled_out)
   }
 
   match meant {
@@ -241,7 +253,13 @@ fn twin_traits(mention: Mention) -> Traits? {
 fn find(cast: [Character], mention: Mention, owner: Who?) -> Who? {
   // So a character has at most one "a", which the teller can move to wherever it's first met.
   if mention.form.is_indefinite() { return none }
-  if mention.name is some(name) and cast.find_last_where(each => each.name == name) is some(who) {
+
+  // "Zoe's Grandma" isn't "Ben's Grandma", but "my friend Zoe" may be "Tom's sister Zoe".
+  if mention.name is some(name)
+      and cast.find_last_where(
+        each => each.name == name
+          and not (mention.description.is_empty() and is_others(each, owner))
+      ) is some(who) {
     return who
   }
 
@@ -255,9 +273,7 @@ fn find(cast: [Character], mention: Mention, owner: Who?) -> Who? {
       continue
     }
 
-    is_someone_else = (owner is not none
-        and character.owner is not none
-        and character.owner != owner)
+    is_someone_else = is_others(character, owner)
       or (mention.name is not none and character.name is not none)
       or (mention.is_number_told and mention.traits.is_plural != character.traits.is_plural)
     if is_someone_else { continue }
@@ -269,6 +285,10 @@ fn find(cast: [Character], mention: Mention, owner: Who?) -> Who? {
   }
 
   possible
+}
+
+fn is_others(character: Character, owner: Who?) -> Bool {
+  owner is not none and character.any_owner() is some(known) and known != owner
 }
 
 fn has_word(description: [Word], text: Str) -> Bool {

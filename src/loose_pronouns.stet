@@ -41,7 +41,7 @@ pub fn twin(
   } else {
     // A speaker doesn't call himself "he".
     role: Role = if sentence[at].is_spoken { :receiver } else { :owner }
-    [who] = scene.meaning(cast, pronoun, [], role) else return none
+    [who] = scene.meaning(cast, pronoun, role) else return none
     try cast[who].twin?.pronoun
   }
 

@@ -8,7 +8,15 @@ pub type Scene {
   last_owner: Who? = none,         // of the latest doer, in this event or an earlier one
 }
 
-data Event { doers: List<Who> = [], others: List<Who> = [] }
+data Event { doers: List<Part> = [], others: List<Part> = [] }
+data Part { who: Who, is_owner: Bool }
+
+// Everyone in the phrase, with the one that it's about first.
+fn parts_in(phrase: Phrase) -> List<Part> {
+  [Part { who: phrase.who, is_owner: false }] + phrase.nouns.map(part_of)
+}
+
+fn part_of(noun: Noun) -> Part { Part { who: noun.who, is_owner: noun.joint is :owns } }
 
 // The part that a pronoun plays in its event.
 pub type Role = doer | receiver | bystander | owner
@@ -52,24 +60,24 @@ pub fn Scene.begin_event(edit self) {
 
 pub fn Scene.add(edit self, phrase: Phrase) {
   edit event = @events.last() else panic("an event has begun")
-  event.others += phrase.characters()
+  event.others += parts_in(phrase)
 }
 
 // The "it" of "At the park Mia lost it" isn't the park, so what came before the doer counts least.
 pub fn Scene.add_doer(edit self, phrase: Phrase, is_omitted: Bool) {
   setting = @events.pop() else panic("an event has begun")
   if not setting.others.is_empty() { @events.insert(0, setting) }
-  @events.push(Event { doers: phrase.characters() })
+  @events.push(Event { doers: parts_in(phrase) })
   @doer = phrase.who
   if not is_omitted { @last_owner = phrase.owner() }
 }
 
 // Those who have been mentioned in this event, apart from its doer.
-fn Scene.others(self) -> [Who] { (@events.last() else panic("an event has begun")).others }
+fn Scene.others(self) -> [Part] { (@events.last() else panic("an event has begun")).others }
 
 // Those whom a pronoun could mean, with the likeliest first. Characters tend to keep their parts,
 // so after "Mia pushed Zoe", "she" is Mia and "her" is Zoe. And "Mia pushed her" doesn't mean Mia.
-fn Scene.candidates(self, role: Role) -> List<Who> {
+fn Scene.candidates(self, role: Role) -> List<Part> {
   events = if role is :doer { @events[..@events.size - 1] } else { @events[..] }
   events.reversed()
     .flat_map(event => if role is :doer | :owner {
@@ -77,7 +85,7 @@ fn Scene.candidates(self, role: Role) -> List<Who> {
     } else {
       event.others + event.doers
     })
-    .filter(who => role is :owner or who != @doer)
+    .filter(part => role is :owner or part.who != @doer)
 }
 
 // Like `meaning`, for the "her" of "her dog". These are the nouns of its phrase that come before
@@ -90,22 +98,24 @@ pub fn Scene.owner_meaning(
   role: Role,
 ) -> List<Who> {
   // The "her" of "Mia and her dog" looks inside its own phrase first.
-  var near = before.map(noun => noun.who)
-  if role is not :doer { return @meaning(cast, pronoun, near, :owner) }
+  var near = before.map(part_of)
+  if role is not :doer {
+    return @likeliest(cast, pronoun, near, :owner, [], is_owner: true)
+  }
 
   // The hat is taken for the doer of "The boy who lost his hat cried", but "his" has to turn.
-  near += @others().filter(other => cast[other].twin is not none)
+  near += @others().filter(other => cast[other.who].twin is not none)
 
   // After "Mia's mum ran", "her dad" is Mia's.
   if before.is_empty()
       and pronoun is :he | :she
-      and not near.any(who => is_called(cast[who], pronoun))
+      and not near.any(part => is_called(cast[part.who], pronoun))
       and @last_owner is some(owner)
       and fits(cast[owner], pronoun) {
     return [owner]
   }
 
-  @meaning(cast, pronoun, near, role)
+  @likeliest(cast, pronoun, near, role, [], is_owner: true)
 }
 
 // One character, or the two who make up "they". It's empty if nobody fits.
@@ -113,25 +123,44 @@ pub fn Scene.meaning(
   self,
   cast: [Character],
   pronoun: Pronoun,
-  near: [Who],
   role: Role,
   ruled_out: [Who] = [],
 ) -> List<Who> {
   claim every who in result { not ruled_out.has(who) }
 
-  candidates = (near + @candidates(role)).filter(who => not ruled_out.has(who))
-  likeliest = candidates.first_where(who => is_called(cast[who], pronoun))
+  @likeliest(cast, pronoun, [], role, ruled_out, is_owner: false)
+}
+
+fn Scene.likeliest(
+  self,
+  cast: [Character],
+  pronoun: Pronoun,
+  near: [Part],
+  role: Role,
+  ruled_out: [Who],
+  is_owner: Bool,
+) -> List<Who> {
+  claim every who in result { not ruled_out.has(who) }
+
+  parts = (near + @candidates(role)).filter(part => not ruled_out.has(part.who))
+
+  // Somebody who was only an owner isn't one of "they".
+  candidates = parts.filter(part => pronoun is not :they or not part.is_owner).map(part => part.who)
+  called = parts.filter(part => is_called(cast[part.who], pronoun))
+  player = called.first_where(part => is_owner or pronoun is not :they or not part.is_owner)?.who
 
   // In "Mia gave Tom some sweets. They ran", it's the children who run.
   is_unlikely = role is :doer
-    and likeliest is some(who)
+    and player is some(who)
     and cast[who].traits.kind is :thing
-    and not @events.any(event => event.doers.has(who))
-  if pronoun is :they and (likeliest is none or is_unlikely) {
+    and not @events.any(event => event.doers.any(part => part.who == who))
+  if pronoun is :they and (player is none or is_unlikely) {
     living = Set.of(candidates.filter(who => cast[who].is_one_creature())).keys()
     if living.size >= 2 { return living[..2] }
   }
 
+  // With nobody else to be "they", the boys are in "The boys' ball popped. They cried".
+  likeliest = player else called.first()?.who
   if likeliest is some(who) { return [who] }
   if pronoun is :he | :she | :they {
     person = candidates.first_where(
@@ -171,7 +200,8 @@ pub fn Scene.meaning(
 pub fn Scene.reflexive_meaning(self, cast: [Character], pronoun: Pronoun) -> Who? {
   doer = try @doer
   event = @events.last() else panic("an event has begun")
-  ([doer] + event.others).first_where(who => fits(cast[who], pronoun)) else doer
+  ([doer] + event.others.map(part => part.who)).first_where(who => fits(cast[who], pronoun))
+    else doer
 }
 
 pub fn fits(character: Character, pronoun: Pronoun) -> Bool {

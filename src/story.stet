@@ -58,13 +58,16 @@ pub data Character {
   description: List<Word> = [],  // "big dog", ending with the noun
   form: Form = :pronoun,         // as first mentioned
   owner: Who? = none,
-  made_of: Who? = none,     // the tea of "a cup of tea"
-  members: List<Who> = [],  // of a group, and none of them is a group
+  later_owner: Who? = none,  // given after its first mention, or shared as in "my mum and dad"
+  made_of: Who? = none,      // the tea of "a cup of tea"
+  members: List<Who> = [],   // of a group, and none of them is a group
 }
 
 pub fn Character.is_nameless(self) -> Bool {
   @name is none and @description.is_empty() and @members.is_empty()
 }
+
+pub fn Character.any_owner(self) -> Who? { @owner else @later_owner }
 
 // An animal is "it" until the writer says otherwise.
 pub fn Character.pronoun(self) -> Pronoun? {
@@ -114,10 +117,7 @@ pub fn Phrase.is_pronoun(self) -> Bool { @nouns is [only] and only.words.is_empt
 
 pub fn is_shouted_pronoun(nouns: [Noun]) -> Bool { nouns is [only] and only.is_shouted }
 
-// Everyone in the phrase, with the one that it's about first.
-pub fn Phrase.characters(self) -> List<Who> { [@who] + @nouns.map(noun => noun.who) }
-
-// The same, without those who are only there as owners.
+// Everyone in the phrase, apart from those who are only there as owners.
 pub fn Phrase.players(self) -> List<Who> {
   [@who] + @nouns.filter(noun => noun.joint is not :owns).map(noun => noun.who)
 }

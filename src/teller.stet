@@ -73,6 +73,7 @@ type Teller {
   is_sideways: Bool = false,  // unless a noun has turned into a he or a she
   is_repaired: Bool = false,  // it has an article or an opener that the writer didn't choose
   is_doer_they: Bool = false,
+  spelled_out: Set<Who> = Set(),  // for the latest pronoun, with their owners
   is_doer_shouted: Bool = false,  // the latest one that was said
 }
 
@@ -286,7 +287,8 @@ fn Teller.say_in_full(edit self, phrase: Phrase, case: Case) {
       text = if is_reflexive { pronoun.reflexive } else { pronoun.in_case(noun_case) }
       @say_pronoun(noun.who, words.shouted_if(noun.is_shouted, text))
     } else if noun.words.is_empty() {
-      @describe(noun.who, noun_case, is_brief: false)
+      @spelled_out.clear()
+      @describe(noun.who, noun_case, :usual)
     } else {
       @say_noun(noun, noun_case)
     }
@@ -311,33 +313,40 @@ fn Teller.say_and(edit self, is_last: Bool) {
   if is_last { @line.add_word("and") } else { @line.add_mark(",", :left) }
 }
 
-// Spells out a character for whom the writer's pronoun no longer works. A brief description leaves
-// out the owner, so that owners of owners don't pile up.
-fn Teller.describe(edit self, who: Who, case: Case, is_brief: Bool) {
+// A brief description leaves out the owner, so that owners of owners don't pile up. A usual one has
+// a brief owner. Each of a group is described in full, with every owner that the writer gave them.
+type Detail = brief | usual | full
+
+// Spells out a character for whom the writer's pronoun no longer works.
+fn Teller.describe(edit self, who: Who, case: Case, detail: Detail) {
   character = @cast[who]
   if character.is_nameless() {
     pronoun = character.pronoun() else panic("a nameless character came from a pronoun")
     return @say_pronoun(who, pronoun.in_case(case))
   }
 
+  if not character.members.is_empty() { return @describe_group(who, case) }
+
+  // Owners may go round in a circle, as in "A dog and Tom ran. Their dog hid".
+  is_brief = detail is :brief or @spelled_out.has(who)
+  @spelled_out.add(who)
   if character.name is not none {
+    // "My friend Zoe" is Zoe, but "my Grandma" isn't just any Grandma.
+    if detail is :full
+        and not is_brief
+        and character.description.is_empty()
+        and character.any_owner() is some(owner) {
+      @say_owner(owner, :full)
+    }
+
     @line.add_name(character.spelling.join(" "), if case is :owner { "'s" } else { "" })
     return @listener.hear(who, character.spelling)
   }
 
-  if not character.members.is_empty() {
-    for at, member in character.members {
-      is_last = at == character.members.size - 1
-      if at > 0 { @say_and(is_last) }
-      @describe(member, if case is :owner and not is_last { :object } else { case }, is_brief: true)
-    }
-
-    return @listener.hear(who)
-  }
-
   var noun = Noun { who, form: :the, words: @reminder_of(who) }
-  if character.owner is some(owner) and not is_brief {
-    @say_owner(owner)
+  given = if detail is :full { character.any_owner() } else { character.owner }
+  if given is some(owner) and not is_brief {
+    @say_owner(owner, if detail is :full { :full } else { :brief })
     noun.form = :bare
   } else if character.owner is none and character.form is :bare {
     // "Cake" is "the cake" the second time, but "mum" is still "mum".
@@ -351,8 +360,33 @@ fn Teller.describe(edit self, who: Who, case: Case, is_brief: Bool) {
   @say_noun(noun, case)
   if is_new and not is_brief and case is not :owner and character.made_of is some(part) {
     @line.add_word("of")
-    @describe(part, :object, is_brief: true)
+    @describe(part, :object, :brief)
   }
+}
+
+fn Teller.describe_group(edit self, who: Who, case: Case) {
+  members = @cast[who].members
+  for at, member in members {
+    is_last = at == members.size - 1
+    member_case: Case = if case is :owner and not is_last { :object } else { case }
+    if at > 0 { @say_and(is_last) }
+    if at > 0 and shares_owner(@cast[member], @cast[members[at - 1]]) {
+      @say_noun(Noun { who: member, form: :bare, words: @reminder_of(member) }, member_case)
+    } else {
+      @describe(member, member_case, :full)
+    }
+  }
+
+  @listener.hear(who)
+}
+
+// As "dad" does in "my mum and dad", and doesn't in "my mum and my dad".
+fn shares_owner(member: Character, previous: Character) -> Bool {
+  member.form is :bare
+    and member.later_owner is not none
+    and member.later_owner == previous.any_owner()
+    and member.name is none
+    and previous.name is none
 }
 
 // Once it has been met, "another big brown dog" is only "dog", unless there are other dogs.
@@ -368,11 +402,11 @@ fn Teller.reminder_of(self, who: Who) -> List<Word> {
   }) + [noun]
 }
 
-fn Teller.say_owner(edit self, who: Who) {
+fn Teller.say_owner(edit self, who: Who, detail: Detail) {
   if @pronoun_for(who, [Noun { who, form: :pronoun }], :owner) is some(pronoun) {
     @say_pronoun(who, pronoun.owner)
   } else {
-    @describe(who, :owner, is_brief: true)
+    @describe(who, :owner, detail)
   }
 }
 
