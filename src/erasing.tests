@@ -295,6 +295,41 @@ test "a pronoun doesn't bring back a word of the erased sentence" {
     == "Tom pushed her."
 }
 
+test "he is still Tom once the sentence that named him is erased" {
+  lines: List<Str> = ["Ben ran. Tom pushed Mia. He said sorry.", "backwards", "erase 2"]
+  expect story_after(lines) == "Tom said sorry. Ben ran."
+  expect story_after(lines + ["home"]) == "Ben ran. Tom said sorry."
+  expect story_after(lines + ["home", "undo", "undo"]) == "Tom said sorry. He pushed Mia. Ben ran."
+  expect story_after(lines + ["undo", "home"]) == lines[0]
+}
+
+test "so he is in a sentence that came home from over the bar" {
+  lines: List<Str> = ["Ben ran.", "sideways", "Tom pushed Mia. He laughed.", "home", "erase 2"]
+  expect story_after(lines) == "Ben ran. Tom cried."
+  expect story_after(lines + ["sideways"]) == "Ben walked. Tom laughed."
+}
+
+test "only the pronouns that have lost their character give way" {
+  story = "Noah found a worm. He showed it to Emma. She ran away. She hid."
+  expect story_after([story, "erase 1"]) == "Noah showed a worm to Emma. She ran away. She hid."
+  expect story_after([story, "erase 2"]) == "Noah found a worm. Emma ran away. She hid."
+  expect story_after([story, "erase 2", "backwards"])
+    == "Emma hid. She ran away. Noah found a worm."
+  expect story_after(["I ran. Ben hid. Tom fell. His dog barked. It bit me.", "erase 3", "erase 1"])
+    == "Ben hid. Tom's dog barked. It bit me."
+}
+
+test "a pronoun that's typed afterward can't mean somebody who has gone" {
+  lines: List<Str> = [
+    "Mia ran. She fell. She cried. Zoe hid.",
+    "erase 2",
+    "erase 3",
+    "She hugged Ben.",
+  ]
+  expect story_after(lines) == "Mia ran. She cried. She hugged Ben."
+  expect story_after(lines + ["backwards"]) == "Mia hugged Ben. She cried. She ran."
+}
+
 test "a wrong pronoun is erased along with its sentence" {
   lines: List<Str> = ["Zork ran. She hid.", "erase 2", "He tickled himself.", "Mia chased Zork."]
   expect story_after(lines + ["backwards"]) == "Mia chased Zork. He tickled himself. He ran."
