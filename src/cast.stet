@@ -4,7 +4,7 @@ import ./nouns as lexicon
 import ./opposites
 import ./phrases { Found, Mention }
 import ./scene { Role, Scene }
-import ./story { Character, Noun, Phrase, Pronoun, Traits, Who, Word }
+import ./story { Character, Noun, Phrase, Pronoun, Spot, Traits, Who, Word }
 import ./vocabulary { has_lesson }
 import ./words
 
@@ -50,8 +50,10 @@ pub fn meet(
       who,
       form: mention.form,
       words: as_known(mention.words, cast[who]),
+      spelling: mention.spelling,
       joint: mention.joint,
       is_shouted: mention.is_shouted,
+      spot: mention.spot.map(spot => Spot { ..spot, ruled_out: others }),
     })
 
     if mention.joint is not :owns {

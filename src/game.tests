@@ -88,3 +88,15 @@ test "each sentence knows where it was typed, through any swing, lesson or undo"
     story.Origin { move: 0, start: 11, end: 19 },
   ]
 }
+
+test "each pronoun knows where it was typed, and whom it can't mean" {
+  line = "Zoë met Mia.  SHE'S hugging Zoë with her toy."
+  var session = Game.new()
+  _ = session.reply(line)
+  clause = session.trip.story.sentences[1].clauses[0]
+  spots = ([clause.doer else panic("there's a doer")] + clause.objects()).flat_map(
+    phrase => phrase.nouns.filter_map(noun => noun.spot)
+  )
+  expect spots.map(spot => (copy line[spot.start..spot.end], spot.ruled_out.size))
+    == [("SHE", 1), ("her", 0)]
+}

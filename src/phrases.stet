@@ -5,7 +5,7 @@ import ./kinds
 import ./links
 import ./nouns
 import ./opposites
-import ./story { Form, Joint, Pronoun, Traits, Twin, Word }
+import ./story { Form, Joint, Pronoun, Spot, Traits, Twin, Word }
 import ./tokens { Token, key_at }
 import ./usage
 import ./verbs
@@ -22,6 +22,7 @@ pub data Mention {
   spelling: List<Text> = [],     // the words of the name, as they were typed
   joint: Joint = :last,
   is_shouted: Bool = false,      // of a pronoun
+  spot: Spot? = none,            // of a pronoun
   is_number_told: Bool = false,  // by a word other than the noun, as in "the sheep are"
 }
 
@@ -236,7 +237,9 @@ fn owned_at(sentence: [Token], start: Int, place: Place) -> Found? {
   if nouns.pronoun_of(key) is some(pronoun) {
     traits = traits_of(pronoun)
     form: Form = if key == pronoun.reflexive { :reflexive } else { :pronoun }
-    mention = Mention { form, traits, is_shouted: tokens.is_shouted(sentence[at].text) }
+    token = sentence[at]
+    spot = Spot { start: token.start, end: token.start + token.text.size }
+    mention = Mention { form, traits, is_shouted: tokens.is_shouted(token.text), spot }
     if key != pronoun.owner or (key == "her" and not is_her_an_owner(sentence, at, place)) {
       return Found { mentions: [mention], end: at + 1, traits }
     }

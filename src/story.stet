@@ -46,7 +46,18 @@ pub fn Pronoun.in_case(self, case: Case) -> Str {
 pub type Kind = person | animal | thing | anyone | time
 
 // The pronoun is none until the spelling or the writer tells us.
-pub data Traits { kind: Kind, pronoun: Pronoun?, is_plural: Bool = false }
+pub data Traits {
+  kind: Kind,
+  pronoun: Pronoun?,
+  is_plural: Bool = false,
+  is_learned: Bool = false,  // it was the writer who told us
+}
+
+fn Traits.learn(edit self, pronoun: Pronoun?) {
+  if @pronoun is not none { return }
+  @pronoun = pronoun
+  @is_learned = true
+}
 
 // Someone or something that the story mentions. One who is only ever "I" or "she" has no name and
 // no description.
@@ -76,8 +87,8 @@ pub fn Character.pronoun(self) -> Pronoun? {
 
 // The writer has used this pronoun. It holds sideways too, unless the noun there has its own.
 pub fn Character.settle_pronoun(edit self, pronoun: Pronoun) {
-  if @traits.pronoun is none { @traits.pronoun = pronoun }
-  if edit @twin is some(twin) and twin.pronoun is none { twin.pronoun = @traits.pronoun }
+  @traits.learn(pronoun)
+  if edit @twin is some(twin) { twin.learn(@traits.pronoun) }
 }
 
 pub fn Character.is_one_creature(self) -> Bool {
@@ -97,13 +108,18 @@ pub fn Form.is_indefinite(self) -> Bool { self is :a | :another | :some_of | :co
 // How a noun is joined to the next in its phrase: "Mia's dog", "Mia and Tom" or "a cup of tea".
 pub type Joint = last | owns | together | preposition(Text)
 
+// The bytes of its line where a pronoun was typed, and those whom its sentence shows it can't mean.
+pub data Spot { start: Size, end: Size, ruled_out: List<Who> = [] }
+
 // One mention of a character. A pronoun has no words, so only `is_shouted` tells of its capitals.
 pub data Noun {
   who: Who,
   form: Form,
   words: List<Word> = [],
+  spelling: List<Text> = [],  // of any name among those words, as it was typed
   joint: Joint = :last,
   is_shouted: Bool = false,
+  spot: Spot? = none,
 }
 
 // "Mia's dog and Tom" is a phrase of three nouns, and its `who` is the group of the dog and Tom.

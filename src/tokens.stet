@@ -10,7 +10,8 @@ import ./words
 
 pub data Token {
   text: Text,
-  key: Text,  // in lower case and with plain apostrophes, for looking it up
+  key: Text,        // in lower case and with plain apostrophes, for looking it up
+  start: Size = 0,  // in its line
   mark: Attachment? = none,
   is_spoken: Bool = false,  // inside quotation marks, or one of them
   usage: Usage = :unsettled,
@@ -178,7 +179,7 @@ fn scan(chars: [Char], from: Size) -> List<Span> {
     end = if mark is none { word_end(chars, at, quote) } else { at + 1 }
     text = text_of(chars[at..end])
     key = key_of(text)
-    token = Token { text, key, mark, is_spoken: was_spoken or quote is not none }
+    token = Token { text, key, start: offset, mark, is_spoken: was_spoken or quote is not none }
     spans.push(Span { token, start: offset, end: offset + text.size })
     offset += text.size
     at = end
