@@ -41,12 +41,7 @@ pub fn meet(
       cast[whole.who].made_of = who
     }
 
-    is_sharing = mention.form is :bare and mention.name is none and mention.joint is not :owns
-    if cast[who].any_owner() is none {
-      cast[who].later_owner = if owner is none and is_sharing { shared_owner(nouns) } else { owner }
-    }
-
-    nouns.push(Noun {
+    noun = Noun {
       who,
       form: mention.form,
       words: as_known(mention.words, cast[who]),
@@ -54,8 +49,13 @@ pub fn meet(
       joint: mention.joint,
       is_shouted: mention.is_shouted,
       spot: mention.spot.map(spot => Spot { ..spot, ruled_out: others }),
-    })
+    }
 
+    if cast[who].any_owner() is none {
+      cast[who].later_owner = owner else shared_owner(nouns, noun)
+    }
+
+    nouns.push(noun)
     if mention.joint is not :owns {
       if not is_in_tail { members.push(who) }
       is_in_tail = mention.joint is :preposition(_)
@@ -65,10 +65,10 @@ pub fn meet(
   Phrase { who: if members is [only] { only } else { group(edit cast, members) }, nouns }
 }
 
-// The owner that these nouns pass on to a bare one that follows them, as "my mum and" does to
-// "dad".
-fn shared_owner(before: [Noun]) -> Who? {
-  owner = try before.last_where(noun => noun.joint is not :together or noun.form is not :bare)
+// The owner that the nouns before it pass on to a bare one, as "my mum and" does to "dad".
+pub fn shared_owner(before: [Noun], noun: Noun) -> Who? {
+  if noun.form is not :bare or not noun.spelling.is_empty() or noun.joint is :owns { return none }
+  owner = try before.last_where(each => each.joint is not :together or each.form is not :bare)
   if owner.joint is :owns { owner.who } else { none }
 }
 

@@ -2,14 +2,17 @@ import ./lessons { Lesson }
 
 fn zorble_taught() -> Vocabulary { Vocabulary.of([Lesson { kind: :verb, word: "zorble" }]) }
 
-// Each of the texts is erased where it first comes in the line.
+// Each of the texts is erased where it first comes in the line. Returns the sentences that stay.
 fn left_of(line: Str, texts: [Str], taught: Vocabulary = Vocabulary.of([])) -> List<Text> {
   erased = texts.map(text => {
     start = line.find_bytes(text) else panic("the line has the text")
-    Origin { move: 3, start, end: start + text.size }
+    Erasure { move: 4, gap: Origin { move: 3, start, end: start + text.size } }
   })
 
-  left = sentences_left(line, 3, erased, taught)
+  left = sentences_cut(line, 3, erased, taught).filter(typed => {
+    not erased.any(each => each.gap.meets(Origin { move: 3, start: typed.start, end: typed.end }))
+  })
+
   expect left.all(typed => line[typed.start..typed.end] == typed.text)
   left.map(typed => typed.text)
 }
@@ -23,7 +26,9 @@ test "only the erased sentences go" {
 }
 
 test "what's erased from one line stays in another" {
-  expect sentences_left("Mia ran.", 4, [Origin { move: 3, end: 8 }], zorble_taught()).size == 1
+  erased = [Erasure { move: 5, gap: Origin { move: 3, end: 3 } }]
+  expect sentences_cut("Mia ran.", 4, erased, zorble_taught()).map(each => each.text)
+    == ["Mia ran."]
 }
 
 test "an erased sentence that a lesson has split is all gone" {

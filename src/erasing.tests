@@ -289,10 +289,28 @@ test "an erase doesn't touch what's typed afterward, in this afternoon or the ne
   expect story_after(["Mia ran. Tom hid.", "erase 1", "new", "undo"]) == "Tom hid."
 }
 
-test "a pronoun doesn't bring back a word of the erased sentence" {
-  expect story_after(["The dgo barked. It bit Ben.", "erase 1", "forwards"]) == "Ben bit it."
+test "a pronoun keeps its character in a turned world, and a new one can't take the erased" {
+  expect story_after(["The dgo barked. It bit Ben.", "erase 1", "forwards"]) == "Ben bit the dgo."
   expect story_after(["Zoe laughed.", "erase 1", "She pushed Tom.", "forwards"])
     == "Tom pushed her."
+}
+
+test "a noun keeps its character too, and a word keeps its opposite" {
+  lines: List<Str> = ["A big dog hid. A small dog ran. The dog bit Tom. It fell.", "erase 2"]
+  expect story_after(lines + ["backwards"]) == "The dog fell. It bit Tom. A big dog hid."
+  expect story_after([
+    "teach noun pip seed",
+    "Mia hugged Pip.",
+    "sideways",
+    "Pip ran.",
+    "home",
+    "erase 1",
+  ]) == "Pip walked."
+}
+
+test "a pronoun that never had a name isn't given somebody else's" {
+  expect story_after(["Ben ran. He pushed Ben. He laughed.", "erase 2", "backwards"])
+    == "He laughed. Ben ran."
 }
 
 test "he is still Tom once the sentence that named him is erased" {
@@ -337,34 +355,37 @@ test "a wrong pronoun is erased along with its sentence" {
 
 type Swing = forwards | sideways | backwards
 
-// Each of these leans on another, for a pronoun, an article, an opener or an opposite.
+// Each of these leans on another, for an article, an opener, an owner, a name or a way of telling.
+// Their pronouns stay inside them, and src/erased_pronouns.tests has those that don't.
 const linked: List<Str> = [
-  "Once upon a time a large dog chased Mia.",
-  "The small dog bit her.",
-  "Then she tickled it.",
-  "Zoe hugged a boy.",
-  "He pushed another dog.",
-  "Sam lost his hat.",
-  "They took them.",
+  "Once upon a time a purple dog called Rex chased MIA.",
+  "The dog bit Mia and he hid.",
+  "Then Mia tickled the purple dog.",
+  "Zoe hugged a boy and a cat.",
+  "The boy pushed another cat and he fell.",
+  "Ben lost his bag of sweets.",
+  "The bag hit Ben and it burst.",
 ]
 
-type Step = write(u8) | swing(Swing)
+type Step = write | skip | swing(Swing)
 type ShortGame = List<Step> where it.size <= 20
 
-test "the rest are told as if the erased sentence had never been typed" (
+test "apart from pronouns, the rest are told as if the erased sentence had never been typed" (
   steps: ShortGame,
   pick: u8,
   is_taught: Bool,
 ) {
   var lines = List<Text>(), order = List<Int>()  // the line of each sentence, as they're shown
+  var waiting = linked.reversed()
   if is_taught { lines.push("teach noun boy girl") }
-  for step in steps {
-    if step is :write(_) { order.push(lines.size) }
-    if step is :swing(:backwards) { order.reverse() }
-    lines.push(match step {
-      :write(choice) => linked[Int(choice) % linked.size]
-      :swing(swing) => swing.name
-    })
+  for step in steps + List.filled(linked.size, Step.write) {
+    if step is :swing(swing) {
+      if swing is :backwards { order.reverse() }
+      lines.push(swing.name)
+    } else if waiting.pop() is some(line) and step is :write {
+      order.push(lines.size)
+      lines.push(line)
+    }
   }
 
   if order.is_empty() { return }

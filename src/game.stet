@@ -5,11 +5,12 @@ import ./commands { Command, Move }
 import ./eraser { sentences_of }
 import ./lessons { Lesson }
 import ./refusals
-import ./story { Origin, Sentence, Story, Turns, Way }
+import ./story { Erasure, Origin, Sentence, Story, Turns, Way }
 import ./swing
 import ./teller
-import ./tokens { Typed }
-import ./trip { Trip, afternoon, is_line_written, is_typed, is_written, undo }
+import ./trip {
+  Trip, afternoon, gap_of, is_carried_out, is_line_written, is_read, is_typed, is_written, undo,
+}
 import ./vocabulary { Taught, Vocabulary }
 
 pub type Game {
@@ -21,7 +22,11 @@ pub type Game {
   claim @history.size == @moves.size + 1 and is_new(@history[0]) and @history.last() == @trip
   claim @history[0].taught.lessons.is_empty() and @history[0].erased.is_empty()
   claim every at, trip in @history {
-    every gap in trip.erased { gap.move < at }
+    every each in trip.erased {
+      each.gap.move < each.move < at
+        and @moves[each.move] is :erase(_)
+        and gap_of(trip.erased, each.move) == each.gap
+    }
   }
   claim every trip in @history { lessons.has_no_rivals(trip.taught.lessons) }
   claim every at, move in @moves { leads_to(@history[at], move, at, @history[at + 1]) }
@@ -154,6 +159,13 @@ fn Game.make(edit self, move: Move) -> List<Text> {
     }
   }
 
+  var rubbed_out = ""
+  if move is :erase(number) {
+    at = place_of(number, @trip.story) else panic("the move isn't idle")
+    rubbed_out = teller.tell(@trip.story, @trip.taught)[at]
+    @trip.plan(Erasure { move: @moves.size, gap: @trip.story.sentences[at].origin })
+  }
+
   var worlds = List<Text>()
   play(edit @trip, move, @moves.size, (trip, way) => worlds += [announce(trip, way)] + page(trip))
 
@@ -165,17 +177,6 @@ fn Game.make(edit self, move: Move) -> List<Text> {
   if move is :teach(change) {
     @trip = replay(lessons.after(@trip.taught.lessons, change), @trip.erased, @moves)
     proof replays_agree(@moves, old @trip, @trip)
-  }
-
-  var rubbed_out = ""
-  if move is :erase(number) {
-    at = place_of(number, @trip.story) else panic("the move isn't idle")
-    rubbed_out = teller.tell(@trip.story, @trip.taught)[at]
-
-    // Reading the rest again takes back whatever that sentence said about the characters.
-    @trip = replay(@trip.taught.lessons, @trip.erased + [@trip.story.sentences[at].origin], @moves)
-    proof replays_agree(@moves, old @trip, @trip)
-    proof erasing_removes_one(old @moves, move, old @trip, at, @trip)
   }
 
   @history = proof_only(@history + [@trip])
@@ -242,9 +243,8 @@ fn Game.undo(edit self) -> List<Text> {
   ["Undone."] + page(@trip)
 }
 
-// Plays the latest afternoon again, as if these lessons had been given before its first sentence,
-// and the erased words had never been typed.
-fn replay(taught: [Lesson], erased: [Origin], moves: [Move]) -> Trip {
+// Plays the latest afternoon again, as if these lessons had been given before its first sentence.
+fn replay(taught: [Lesson], erased: [Erasure], moves: [Move]) -> Trip {
   claim is_replay(moves, result) and result.taught.lessons == taught and result.erased == erased
 
   var trip = Trip.new(Vocabulary.of(taught), erased)
@@ -267,7 +267,7 @@ fn replay(taught: [Lesson], erased: [Origin], moves: [Move]) -> Trip {
 // one swing at a time.
 fn play(edit trip: Trip, move: Move, at: Size, after_each_swing: fn(Trip, Way)) {
   claim is_played(old trip, move, at, trip)
-  claim if move is :write(line) and trip.erased.all(gap => gap.move != at) {
+  claim if move is :write(line) and trip.erased.all(each => each.gap.move != at) {
     is_written(sentences_of(line, trip.taught), at, old trip.story, trip.story)
   }
 
@@ -284,7 +284,8 @@ fn play(edit trip: Trip, move: Move, at: Size, after_each_swing: fn(Trip, Way)) 
       after_each_swing(trip, way)
     }
     :start_again => trip = Trip.new(trip.taught, trip.erased)
-    :teach(_) | :erase(_) => {}  // A trip has all its lessons and erasures from the start.
+    :erase(_) => trip.erase(at)
+    :teach(_) => {}  // A trip has all its lessons from the start.
   }
 }
 
@@ -297,7 +298,10 @@ spec fn leads_to(before: Trip, move: Move, at: Int, after: Trip) -> Bool {
       and after.path == before.path
     :erase(number) => number is some(n)
       and is_erased(before.story, n - 1, after.story)
-      and after.erased == before.erased + [before.story.sentences[n - 1].origin]
+      and after.erased.last() is some(last)
+      and last.move == at
+      and last.gap == before.story.sentences[n - 1].origin
+      and after.erased == before.erased + [last]
       and after.taught == before.taught
       and after.path == before.path
     // No earlier erase touches a new line.
@@ -339,8 +343,7 @@ spec fn is_erasing_shown(before: Trip, number: Int, after: Trip, reply: [Text]) 
 spec fn is_played(before: Trip, move: Move, at: Int, after: Trip) -> Bool {
   after.taught == before.taught and after.erased == before.erased and match move {
     :write(line) => Size.of(at) is some(place)
-      and written(before, line, place) == after
-      and is_line_written(line, at, before, after)
+      and is_line_written(line, place, before, after)
       and after.path == before.path
     :swing(way) => after.story == swing.over(before.story, way)
       and after.path
@@ -351,7 +354,8 @@ spec fn is_played(before: Trip, move: Move, at: Int, after: Trip) -> Bool {
         }
     :go_home => after.story == afternoon(before.story) and after.path.is_empty()
     :start_again => is_new(after)
-    :teach(_) | :erase(_) => after == before
+    :erase(_) => is_carried_out(at, before, after) and after.path == before.path
+    :teach(_) => after == before
   }
 }
 
@@ -390,14 +394,6 @@ proof fn replays_agree(moves: [Move], a: Trip, b: Trip) {
       replays_agree(earlier, x, y)
     }
   }
-}
-
-// For claims, which can't make a call that edits. It's optional so that they needn't show that
-// the reader returns.
-fn written(trip: Trip, line: Str, at: Size) -> Trip? {
-  var longer = copy trip
-  longer.write_line(line, at)
-  longer
 }
 
 spec fn is_new(trip: Trip) -> Bool { trip.story == Story {} and trip.path.is_empty() }

@@ -1,6 +1,5 @@
 import ./story { Phrase, Story, Way }
 import ./teller
-import ./tokens
 import ./trip { Trip }
 
 // Two of each pronoun, so that there's always someone to be mistaken for.
@@ -17,7 +16,7 @@ data Event { doer: Actor, receiver: Actor, is_doer_pronoun: Bool, is_receiver_pr
 
 fn trip_of(lines: [Text]) -> Trip {
   var trip = Trip.new()
-  for typed in tokens.sentences(lines.join(" ")) { trip.write(typed, move: 0) }
+  trip.write_line(lines.join(" "), move: 0)
   trip
 }
 

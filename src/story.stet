@@ -59,6 +59,11 @@ fn Traits.learn(edit self, pronoun: Pronoun?) {
   @is_learned = true
 }
 
+fn Traits.forget(edit self) {
+  if @is_learned { @pronoun = none }
+  @is_learned = false
+}
+
 // Someone or something that the story mentions. One who is only ever "I" or "she" has no name and
 // no description.
 pub data Character {
@@ -89,6 +94,11 @@ pub fn Character.pronoun(self) -> Pronoun? {
 pub fn Character.settle_pronoun(edit self, pronoun: Pronoun) {
   @traits.learn(pronoun)
   if edit @twin is some(twin) { twin.learn(@traits.pronoun) }
+}
+
+pub fn Character.forget_pronoun(edit self) {
+  @traits.forget()
+  if edit @twin is some(twin) { twin.forget() }
 }
 
 pub fn Character.is_one_creature(self) -> Bool {
@@ -177,6 +187,15 @@ pub fn Clause.objects(self) -> List<Phrase> {
   found
 }
 
+// The doer or the receiver, if this piece is a pronoun that follows one of them.
+pub fn Clause.repeated_by(self, piece: Piece) -> Who? {
+  match piece {
+    :doer_again(_, _) | :tag(_, _, _) => @doer?.who
+    :receiver_again(_, _) => @receiver?.who
+    else => none
+  }
+}
+
 // What joins two clauses. When they change places, it stays between them.
 pub data Link {
   pause: Text? = none,       // a comma, a semicolon or a dash
@@ -192,10 +211,13 @@ pub data Opener { word: Word, has_comma: Bool }
 // and its bytes in that line. A swing or a lesson may change a sentence's number, but not this.
 pub data Origin { move: Size = 0, start: Size = 0, end: Size = 0 } where start <= end
 
-// Whether none of these bytes has been erased.
-pub spec fn is_spared(move: Int, start: Int, end: Int, erased: [Origin]) -> Bool {
-  every gap in erased { gap.move != move or gap.end <= start or end <= gap.start }
+// Whether the two share a byte.
+pub fn Origin.meets(self, other: Origin) -> Bool {
+  @move == other.move and @start < other.end and other.start < @end
 }
+
+// The move at this place in the game erased these words.
+pub data Erasure { move: Size, gap: Origin }
 
 pub data Sentence {
   typed: Text,
@@ -209,6 +231,16 @@ pub data Sentence {
 }
 
 pub fn Sentence.is_reversible(self) -> Bool { not @links.any(link => link.is_fixed) }
+
+pub fn Sentence.phrases(self) -> List<Phrase> {
+  var found = @setting.objects()
+  for clause in @clauses {
+    if clause.doer is some(doer) { found.push(doer) }
+    found += clause.objects()
+  }
+
+  found
+}
 
 // Whether nobody has moved, so that the writer's own pronouns still work.
 pub fn Sentence.is_in_place(self) -> Bool { not @turns.roles and not @turns.time }

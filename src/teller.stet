@@ -48,12 +48,8 @@ pub spec fn is_undisturbed(story: Story, at: Int) -> Bool {
 fn ever_a_pronoun(story: Story) -> Set<Who> {
   var found = Set<Who>()
   for sentence in story.sentences {
-    for clause in [sentence.setting] + sentence.clauses {
-      var phrases = clause.objects()
-      if clause.doer is some(doer) { phrases.push(doer) }
-      for phrase in phrases {
-        found.extend(phrase.nouns.filter(noun => noun.words.is_empty()).map(noun => noun.who))
-      }
+    for phrase in sentence.phrases() {
+      found.extend(phrase.nouns.filter(noun => noun.words.is_empty()).map(noun => noun.who))
     }
   }
 

@@ -1,14 +1,15 @@
 // A story on its way through the turned worlds, and the way back home.
 import ./eraser
 import ./reader
-import ./story { Origin, Sentence, Story, Turns, Way, is_spared }
+import ./removal
+import ./story { Erasure, Origin, Sentence, Story, Turns, Way }
 import ./swing
-import ./tokens { Typed }
+import ./tokens { Typed, are_in_order }
 import ./vocabulary { Taught, Vocabulary }
 
 pub type Trip {
-  pub readonly taught: Vocabulary,    // every sentence is read with the same lessons
-  pub readonly erased: List<Origin>,  // these words are left out from the start, oldest first
+  pub readonly taught: Vocabulary,     // every sentence is read with the same lessons
+  pub readonly erased: List<Erasure>,  // oldest first, with those whose moves are still to come
   pub readonly story: Story = Story {},
   pub readonly path: List<Way> = [],  // the swings that haven't been undone, oldest first
 }
@@ -16,14 +17,9 @@ pub type Trip {
     @path.count(each => each == way) == if @story.world.has(way) { 1 } else { 0 }
   }
 
-  // What has been erased stays gone.
-  claim every sentence in @story.sentences {
-    is_spared(sentence.origin.move, sentence.origin.start, sentence.origin.end, @erased)
-  }
-
 pub fn Trip.new(
   take taught: Vocabulary = Vocabulary.of([]),
-  take erased: List<Origin> = [],
+  take erased: List<Erasure> = [],
 ) -> Trip {
   Trip { taught, erased }
 }
@@ -57,26 +53,83 @@ pub fn Trip.swing_back(edit self) -> Way? {
   way
 }
 
-// Adds each sentence of the line that was typed in this move, unless it has been erased.
-pub fn Trip.write_line(edit self, line: Str, move: Size) {
-  claim is_line_written(line, move, old self, self) and @path == old @path
-  claim if @erased.all(gap => gap.move != move) {
-    is_written(eraser.sentences_of(line, @taught), move, old @story, @story)
-  }
+// The erasure is carried out when its move is played.
+pub fn Trip.plan(edit self, erasure: Erasure) {
+  claim @erased == (old @erased) + [erasure] and self == with_erasures_of(old self, self)
 
-  sentences = eraser.sentences_left(line, move, @erased, @taught)
-  for at, typed in sentences {
-    invariant is_written(sentences[..at], move, old @story, @story) and @path == old @path
+  @erased.push(erasure)
+}
 
-    @write(typed, move)
+pub spec fn with_erasures_of(trip: Trip, other: Trip) -> Trip {
+  Trip { ..trip, erased: other.erased }
+}
+
+// Takes out the words that were erased in this move.
+pub fn Trip.erase(edit self, move: Size) {
+  claim is_carried_out(move, old self, self) and @path == old @path
+
+  if gap_of(@erased, move) is some(gap) {
+    @story = removal.without(replace(edit @story, Story {}), gap)
   }
 }
 
-pub spec fn is_line_written(line: Str, move: Int, before: Trip, after: Trip) -> Bool {
-  any left: List<Typed> {
-    eraser.is_left(line, move, before.erased, before.taught, left)
-      and is_written(left, move, before.story, after.story)
+pub spec fn is_carried_out(move: Int, before: Trip, after: Trip) -> Bool {
+  gap = gap_of(before.erased, move) else return after.story == before.story
+  removed(before.story, gap) == after.story
+}
+
+pub fn gap_of(erased: [Erasure], move: Int) -> Origin? {
+  erased.first_where(each => each.move == move)?.gap
+}
+
+// It's optional so that claims needn't show that the removal returns.
+fn removed(story: Story, gap: Origin) -> Story? { removal.without(story, gap) }
+
+// Adds each sentence of the line that was typed in this move.
+pub fn Trip.write_line(edit self, line: Str, move: Size) {
+  claim is_line_written(line, move, old self, self) and @path == old @path
+  claim if @erased.all(each => each.gap.move != move) {
+    is_written(eraser.sentences_of(line, @taught), move, old @story, @story)
   }
+
+  sentences = eraser.sentences_cut(line, move, @erased, @taught)
+  @story = with_sentences(replace(edit @story, Story {}), sentences, move, @taught)
+}
+
+pub spec fn is_line_written(line: Str, move: Size, before: Trip, after: Trip) -> Bool {
+  any parts: List<Typed> {
+    eraser.is_cut(line, move, before.erased, before.taught, parts)
+      and is_read(parts, move, before.taught, before.story, after.story)
+  }
+}
+
+pub spec fn is_read(
+  typed: [Typed],
+  move: Size,
+  taught: Vocabulary,
+  before: Story,
+  after: Story,
+) -> Bool {
+  are_in_order(typed)
+    and is_written(typed, move, before, after)
+    and lengthened(before, typed, move, taught) == after
+}
+
+// It's optional so that claims needn't show that the reader returns.
+fn lengthened(story: Story, typed: [Typed], move: Size, taught: Vocabulary) -> Story? {
+  with_sentences(story, typed, move, taught)
+}
+
+fn with_sentences(take story: Story, sentences: [Typed], move: Size, taught: Vocabulary) -> Story {
+  claim is_written(sentences, move, old story, result)
+
+  for at, typed in sentences {
+    invariant is_written(sentences[..at], move, old story, story)
+
+    write(edit story, typed, move, taught)
+  }
+
+  story
 }
 
 // The sentences are at the end of the story, in the order typed, and the rest are as they were. At
@@ -109,29 +162,23 @@ pub spec fn is_typed(typed: Typed, move: Int, sentence: Sentence) -> Bool {
 }
 
 // Reads a sentence, and adds it at the end of the story as it is now.
-pub fn Trip.write(edit self, typed: Typed, move: Size) {
-  proved require is_spared(move, typed.start, typed.end, @erased)
-
+fn write(edit story: Story, typed: Typed, move: Size, taught: Vocabulary) {
   // Reading it doesn't disturb what has been written, here or at home.
-  claim @story.world == old @story.world
-    and @story.sentences.size == (old @story.sentences).size + 1
-  claim @story.sentences[..(old @story.sentences).size] == old @story.sentences
-    and @path == old @path
-  claim @story.sentences.last() is some(added) and is_typed(typed, move, added)
-  claim @story.sentences.last() is some(added) and is_carried_home(added, old @story, @story)
+  claim story.world == old story.world and story.sentences.size == (old story.sentences).size + 1
+  claim story.sentences[..(old story.sentences).size] == old story.sentences
+  claim story.sentences.last() is some(added) and is_typed(typed, move, added)
+  claim story.sentences.last() is some(added) and is_carried_home(added, old story, story)
 
-  sentence = with Taught = @taught { reader.read(typed, @story.sentences, edit @story.cast) }
-  @add(Sentence { ..sentence, origin: Origin { move, start: typed.start, end: typed.end } })
+  sentence = with Taught = taught { reader.read(typed, story.sentences, edit story.cast) }
+  origin = Origin { move, start: typed.start, end: typed.end }
+  add(edit story, Sentence { ..sentence, origin })
 }
 
-fn Trip.add(edit self, take sentence: Sentence) {
-  proved require is_spared(
-    sentence.origin.move, sentence.origin.start, sentence.origin.end, @erased,
-  )
-  claim @story.sentences == (old @story.sentences) + [old sentence]
-  claim is_carried_home(old sentence, old @story, @story)
+fn add(edit story: Story, take sentence: Sentence) {
+  claim story.sentences == (old story.sentences) + [old sentence]
+  claim is_carried_home(old sentence, old story, story)
 
-  @story.sentences.push(sentence)
+  story.sentences.push(sentence)
 }
 
 // At home, it's turned back through each swing. It's last there, or first if time was reversed.

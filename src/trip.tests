@@ -1,4 +1,4 @@
-fn Trip.jot(edit self, typed: Str) { @add(Sentence { typed, clauses: [] }) }
+fn Trip.jot(edit self, typed: Str) { add(edit @story, Sentence { typed, clauses: [] }) }
 
 test "the way home undoes the latest swing first, and skips those already undone" {
   var trip = Trip.new()
