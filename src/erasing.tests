@@ -359,7 +359,7 @@ type Swing = forwards | sideways | backwards
 // Their pronouns stay inside them, and src/erased_pronouns.tests has those that don't.
 const linked: List<Str> = [
   "Once upon a time a purple dog called Rex chased MIA.",
-  "The dog bit Mia and he hid.",
+  "The dog bit Mia and it hid.",
   "Then Mia tickled the purple dog.",
   "Zoe hugged a boy and a cat.",
   "The boy pushed another cat and he fell.",

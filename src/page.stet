@@ -74,15 +74,24 @@ pub fn Line.last_text(self) -> Str {
   if @items.last() is some(item) { item.text } else { "" }
 }
 
-pub fn Line.text(self, is_shouted: Bool) -> Text {
+pub fn Line.size(self) -> Size { @items.size }
+
+pub fn Line.text(self, is_shouted: Bool) -> Text { words.capitalize(@part(0, @size(), is_shouted)) }
+
+// The words and marks between two sizes that the line has had.
+pub fn Line.part(self, start: Size, end: Size, is_shouted: Bool) -> Text {
   var text = ""
-  for at, item in @items {
+  for at in start..end {
+    item = @items[at]
     if @is_second_dot(at) { continue }
-    if at > 0 and item.mark is not :left and @items[at - 1].mark is not :right { text.push(' ') }
+    if at > start and item.mark is not :left and @items[at - 1].mark is not :right {
+      text.push(' ')
+    }
+
     text.add(words.shouted_if(is_shouted and not item.keeps_case, item.text))
   }
 
-  words.capitalize(text)
+  text
 }
 
 // The dot of "Sam B." does for the full stop of "(Mia pushed Sam B.)" too.

@@ -54,7 +54,7 @@ type Swing = forwards | sideways | backwards
 type Step = write(doer: u8, receiver: u8) | swing(Swing)
 type ShortGame = List<Step> where it.size <= 12
 
-const doers: List<Str> = ["He", "She", "It", "He", "She", "It", "Ben", "Zoe", "A ball"]
+const doers: List<Str> = ["He", "She", "It", "He", "She", "It", "Ben", "Zoe", "A kite"]
 
 const receivers: List<Str> = [
   "Tom", "Mia", "Zork", "a dog", "the dog", "its dog", "his dog", "her friend's dog", "the boy",

@@ -23,7 +23,7 @@ import ./vocabulary { is_taught }
 import ./words { class }
 
 pub fn read(typed: Typed, earlier: [Sentence], edit characters: List<Character>) -> Sentence {
-  claim result.typed == typed.text and result.turns.is_upright()
+  claim result.typed == typed.text and result.turns.is_upright() and not result.is_reworded
 
   last = typed.tokens.find_last_where(token => token.is_spoken or not token.is_full_stop())
   end = if last is some(at) { at + 1 } else { 0 }

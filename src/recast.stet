@@ -31,9 +31,8 @@ pub fn forget(edit cast: List<Character>, erased: [Sentence], left: [Sentence]) 
       mentioned.add(phrase.who)
       for at, noun in phrase.nouns {
         mentioned.add(noun.who)
-        if noun.words.is_empty() {
-          if noun.spot is not none { pronounced.add(noun.who) }
-        } else if edit sightings.get(noun.who) is some(found) {
+        if noun.is_typed_pronoun() { pronounced.add(noun.who) }
+        if not noun.words.is_empty() and edit sightings.get(noun.who) is some(found) {
           found.push(sighting_at(phrase.nouns, at))
         }
       }

@@ -1,6 +1,6 @@
 // Feeds the game jumbles of the words that its grammar cares about, as a young writer might.
 import ./game { Game }
-import ./helpers { shown }
+import ./helpers { every_world, shown }
 
 const vocabulary = """
   Mia mia Tom Zork Mr. Will I me my you he him his she her herself it its we us they them their
@@ -181,24 +181,67 @@ test "it makes no difference when I teach" (steps: ShortGame) {
   }
 }
 
-// With only sentences from home, each is shown there as it was typed.
+const pronouns = Set.of("he him his she her it its we us they them their 'em she's".words().list())
+
+fn has_pronoun(sentence: Str) -> Bool { sentence.words().any(word => pronouns.has(word)) }
+
+// With only sentences from home, each is shown there as it was typed, unless it has a pronoun.
 test "an erase takes out just its own words, whatever is taught before and after" (
   steps: ShortGame,
   pick: u8,
+  has_pronouns: Bool,
 ) {
   var session = Game.new()
   for (_, lesson) in steps { _ = session.reply(command(lesson)) }
   for (step, _) in steps {
-    if step is :write(picks) { _ = session.reply(jumble(picks)) }
+    :write(picks) = step else continue
+    _ = session.reply(jumble(picks.filter(each => has_pronouns or not has_pronoun(jumble([each])))))
   }
 
   var left = shown(edit session)
   if left.is_empty() { return }
   at = Int(pick) % left.size
   expect session.reply("erase {at + 1}")[0] == "Erased: {left.remove(at)}"
-  expect shown(edit session) == left
+  now = shown(edit session)
+  expect now.size == left.size
+  for index, line in left {
+    expect now[index] == line or has_pronoun(line)
+    for word in ["zorble", "zibbet", "zork", "glomp", "ball", "dog", "mia", "tom", "red", "lunch"] {
+      expect count_starting(now[index].lower_ascii(), word)
+        >= count_starting(line.lower_ascii(), word)
+    }
+  }
+
+  if has_pronouns { return }
   for (_, lesson) in steps.first_items(5) { _ = session.reply(command(lesson)) }
   expect shown(edit session).join("").replace(" ", "") == left.join("").replace(" ", "")
+}
+
+test "erasing the last sentence leaves every pronoun before it as it was" (lines: List<List<u8>>) {
+  var session = play(lines.map(picks => Step.write(picks)))
+  before = shown(edit session)
+  if before.is_empty() { return }
+  _ = session.reply("erase {before.size}")
+  expect shown(edit session) == before[..before.size - 1]
+}
+
+test "a jumble can be erased in any world, and undoing that gives back the same lines" (
+  steps: List<Step>,
+  picks: List<u8>,
+) {
+  var session = play(steps.first_items(20)), seen = List<List<Text>>()
+  for pick in picks.first_items(6) {
+    before = shown(edit session)
+    if before.is_empty() { break }
+    _ = session.reply("erase {Int(pick) % before.size + 1}")
+    expect every_world(session).all(lines => lines.size == before.size - 1)
+    seen.push(before)
+  }
+
+  while seen.pop() is some(before) {
+    _ = session.reply("undo")
+    expect shown(edit session) == before
+  }
 }
 
 test "whatever I've taught, the same way twice gives the same lines" (

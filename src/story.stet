@@ -130,7 +130,11 @@ pub data Noun {
   joint: Joint = :last,
   is_shouted: Bool = false,
   spot: Spot? = none,
+  is_recalled: Bool = false,  // an erase has put it in the place of the pronoun at that spot
 }
+
+// A doer that's left out, as in "Mia ran and hid", isn't one.
+pub fn Noun.is_typed_pronoun(self) -> Bool { @words.is_empty() and @spot is not none }
 
 // "Mia's dog and Tom" is a phrase of three nouns, and its `who` is the group of the dog and Tom.
 pub data Phrase { who: Who, nouns: List<Noun> }
@@ -225,9 +229,10 @@ pub data Sentence {
   opener: Opener? = none,
   setting: Clause = Clause { pieces: [] },  // "One day" or "When", which stays in front
   clauses: List<Clause>,
-  links: List<Link> = [],   // one after each clause but the last
-  ending: Text = "",        // "." or "?!"
-  turns: Turns = Turns {},  // since it was typed
+  links: List<Link> = [],     // one after each clause but the last
+  ending: Text = "",          // "." or "?!"
+  turns: Turns = Turns {},    // since it was typed
+  is_reworded: Bool = false,  // it has a recalled noun
 }
 
 pub fn Sentence.is_reversible(self) -> Bool { not @links.any(link => link.is_fixed) }

@@ -84,7 +84,7 @@ fn turn_phrase(phrase: Phrase, way: Way) -> Phrase {
   Phrase { ..phrase, nouns: phrase.nouns.map(noun => turn_noun(noun, way)) }
 }
 
-fn turn_noun(noun: Noun, way: Way) -> Noun {
+pub fn turn_noun(noun: Noun, way: Way) -> Noun {
   Noun { ..noun, words: noun.words.map(word => turn_word(word, way)) }
 }
 

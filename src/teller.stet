@@ -2,9 +2,10 @@
 import ./listener { Listener }
 import ./openers
 import ./page { Line }
+import ./patches { Patch }
 import ./story {
-  Case, Character, Clause, Form, Link, Noun, Opener, Phrase, Piece, Pronoun, Sentence, Story, Turns,
-  Verb, Who, Word,
+  Case, Character, Clause, Form, Joint, Link, Noun, Opener, Phrase, Piece, Pronoun, Sentence, Story,
+  Turns, Verb, Who, Word,
 }
 import ./tokens
 import ./verbs
@@ -18,12 +19,7 @@ pub fn tell(story: Story, taught: Vocabulary) -> List<Text> {
     if is_undisturbed(story, at) { result[at] == sentence.typed }
   }
 
-  var teller = Teller { cast: story.cast, pronounced: ever_a_pronoun(story) }, lines = List<Text>()
-  for who, character in story.cast {
-    noun = character.description.last() else continue
-    teller.noun_counts.increment(noun.text)
-    if character.form is :a { _ = teller.first_of_kind.get_or_insert(noun.text, who) }
-  }
+  var teller = Teller.new(story.cast, ever_a_pronoun(story)), lines = List<Text>()
 
   // Only a sentence that time has put in front of another can take over its "a" or its opener.
   overtaker = story.sentences.find_where(sentence => sentence.turns.time) else story.sentences.size
@@ -36,11 +32,31 @@ pub fn tell(story: Story, taught: Vocabulary) -> List<Text> {
   lines
 }
 
-// The sentence at this place is in the world where it was written, and nothing in front of it was
-// written with time running the other way.
+// The nouns that a swing would give for this pronoun, to someone who has heard the story so far.
+// Nothing else may be left to say whose they are, so they have all their owners.
+pub fn nouns_for(
+  pronoun: Noun,
+  case: Case,
+  cast: [Character],
+  listener: Listener,
+  taught: Vocabulary,
+) -> List<Noun> {
+  var teller = Teller { ..Teller.new(cast, Set()), listener, is_in_place: false }
+  with Taught = taught {
+    teller.describe(pronoun.who, if pronoun.joint is :owns { :owner } else { case }, :full)
+  }
+
+  var nouns = speaker_last(teller.said, cast)
+  nouns[nouns.size - 1].joint = pronoun.joint
+  nouns.map(noun => Noun { ..noun, spot: pronoun.spot, is_recalled: true })
+}
+
+// The sentence at this place is in the world where it was written, no erase has reworded it, and
+// nothing in front of it was written with time running the other way.
 pub spec fn is_undisturbed(story: Story, at: Int) -> Bool {
   0 <= at < story.sentences.size
     and story.sentences[at].turns == Turns {}
+    and not story.sentences[at].is_reworded
     and every earlier in 0..at { not story.sentences[earlier].turns.time }
 }
 
@@ -69,8 +85,22 @@ type Teller {
   is_sideways: Bool = false,  // unless a noun has turned into a he or a she
   is_repaired: Bool = false,  // it has an article or an opener that the writer didn't choose
   is_doer_they: Bool = false,
-  spelled_out: Set<Who> = Set(),  // for the latest pronoun, with their owners
   is_doer_shouted: Bool = false,  // the latest one that was said
+  patches: List<Patch> = [],
+  // These are about the latest pronoun that was spelled out.
+  spelled_out: Set<Who> = Set(),
+  said: List<Noun> = [],
+}
+
+fn Teller.new(cast: [Character], take pronounced: Set<Who>) -> Teller {
+  var teller = Teller { cast, pronounced }
+  for who, character in cast {
+    noun = character.description.last() else continue
+    teller.noun_counts.increment(noun.text)
+    if character.form is :a { _ = teller.first_of_kind.get_or_insert(noun.text, who) }
+  }
+
+  teller
 }
 
 fn Teller.tell_sentence(
@@ -79,7 +109,9 @@ fn Teller.tell_sentence(
   opener: Opener?,
   is_overtaken: Bool,
 ) -> Text {
-  claim if sentence.turns == Turns {} and not is_overtaken { result == sentence.typed }
+  claim if sentence.turns == Turns {} and not is_overtaken and not sentence.is_reworded {
+    result == sentence.typed
+  }
 
   @listener.begin_sentence()
   @line = Line.new()
@@ -88,6 +120,7 @@ fn Teller.tell_sentence(
   @is_repaired = opener != sentence.opener
   @is_doer_they = false
   @is_doer_shouted = false
+  @patches.clear()
   if opener is some(said) {
     @line.add_word(said.word.text)
     if said.has_comma { @line.add_mark(",", :left) }
@@ -108,7 +141,11 @@ fn Teller.tell_sentence(
 
   // In its own world a sentence is told just as it was typed, unless a sentence that has landed in
   // front of it has taken over an introduction or an opener.
-  if sentence.turns.is_upright() and not (is_overtaken and @is_repaired) { return sentence.typed }
+  if sentence.turns.is_upright() and not (is_overtaken and @is_repaired) {
+    if not sentence.is_reworded { return sentence.typed }
+    if patches.apply(sentence, @patches, @line) is some(text) { return text }
+  }
+
   @line.text(tokens.is_shouted(sentence.typed))
 }
 
@@ -277,6 +314,7 @@ fn Teller.say_in_full(edit self, phrase: Phrase, case: Case) {
     is_owned = at > 0 and phrase.nouns[at - 1].joint is :owns
     noun_case: Case = if noun.joint is :owns { :owner } else { place }
     may_shorten = noun.words.is_empty() or (noun.joint is :owns and not is_owned)
+    start = @line.size()
     is_near = noun.words.is_empty() and phrase.nouns[..at].any(earlier => earlier.who == noun.who)
     if may_shorten and @pronoun_for(noun.who, [noun], noun_case, is_near) is some(pronoun) {
       is_reflexive = noun.form is :reflexive and (@is_in_place or noun.who == @listener.doer)
@@ -284,9 +322,17 @@ fn Teller.say_in_full(edit self, phrase: Phrase, case: Case) {
       @say_pronoun(noun.who, words.shouted_if(noun.is_shouted, text))
     } else if noun.words.is_empty() {
       @spelled_out.clear()
+      @said.clear()
       @describe(noun.who, noun_case, :usual)
+    } else if noun.is_recalled and not noun.spelling.is_empty() {
+      @say_name(noun.who, noun.spelling, noun_case)
     } else {
-      @say_noun(noun, noun_case)
+      _ = @say_noun(noun, noun_case)
+    }
+
+    if noun.is_recalled and noun.spot is some(spot) {
+      is_plural = @cast[phrase.who].traits.is_plural
+      @patches.push(Patch { spot, start, end: @line.size(), is_plural })
     }
 
     match noun.joint {
@@ -318,6 +364,7 @@ fn Teller.describe(edit self, who: Who, case: Case, detail: Detail) {
   character = @cast[who]
   if character.is_nameless() {
     pronoun = character.pronoun() else panic("a nameless character came from a pronoun")
+    @note(Noun { who, form: :pronoun }, case)
     return @say_pronoun(who, pronoun.in_case(case))
   }
 
@@ -335,8 +382,9 @@ fn Teller.describe(edit self, who: Who, case: Case, detail: Detail) {
       @say_owner(owner, :full)
     }
 
-    @line.add_name(character.spelling.join(" "), if case is :owner { "'s" } else { "" })
-    return @listener.hear(who, character.spelling)
+    spelling = character.spelling
+    @note(Noun { who, form: :bare, words: spelling.map(text => Word { text }), spelling }, case)
+    return @say_name(who, spelling, case)
   }
 
   var noun = Noun { who, form: :the, words: @reminder_of(who) }
@@ -353,9 +401,11 @@ fn Teller.describe(edit self, who: Who, case: Case, detail: Detail) {
   }
 
   is_new = not @listener.has_met(who)
-  @say_noun(noun, case)
+  noun.form = @say_noun(noun, case)
+  @note(noun, case)
   if is_new and not is_brief and case is not :owner and character.made_of is some(part) {
     @line.add_word("of")
+    @join(:preposition("of"))
     @describe(part, :object, :brief)
   }
 }
@@ -365,9 +415,15 @@ fn Teller.describe_group(edit self, who: Who, case: Case) {
   for at, member in members {
     is_last = at == members.size - 1
     member_case: Case = if case is :owner and not is_last { :object } else { case }
-    if at > 0 { @say_and(is_last) }
+    if at > 0 {
+      @say_and(is_last)
+      @join(:together)
+    }
+
     if at > 0 and shares_owner(@cast[member], @cast[members[at - 1]]) {
-      @say_noun(Noun { who: member, form: :bare, words: @reminder_of(member) }, member_case)
+      noun = Noun { who: member, form: :bare, words: @reminder_of(member) }
+      _ = @say_noun(noun, member_case)
+      @note(noun, member_case)
     } else {
       @describe(member, member_case, :full)
     }
@@ -375,6 +431,12 @@ fn Teller.describe_group(edit self, who: Who, case: Case) {
 
   @listener.hear(who)
 }
+
+fn Teller.note(edit self, take noun: Noun, case: Case) {
+  @said.push(Noun { ..noun, joint: if case is :owner { :owns } else { :last } })
+}
+
+fn Teller.join(edit self, take joint: Joint) { @said[@said.size - 1].joint = joint }
 
 // As "dad" does in "my mum and dad", and doesn't in "my mum and my dad".
 fn shares_owner(member: Character, previous: Character) -> Bool {
@@ -400,13 +462,20 @@ fn Teller.reminder_of(self, who: Who) -> List<Word> {
 
 fn Teller.say_owner(edit self, who: Who, detail: Detail) {
   if @pronoun_for(who, [Noun { who, form: :pronoun }], :owner) is some(pronoun) {
+    @note(Noun { who, form: :pronoun }, :owner)
     @say_pronoun(who, pronoun.owner)
   } else {
     @describe(who, :owner, detail)
   }
 }
 
-fn Teller.say_noun(edit self, noun: Noun, case: Case) {
+fn Teller.say_name(edit self, who: Who, spelling: [Text], case: Case) {
+  @line.add_name(spelling.join(" "), if case is :owner { "'s" } else { "" })
+  @listener.hear(who, spelling)
+}
+
+// Returns the form that it was said in.
+fn Teller.say_noun(edit self, noun: Noun, case: Case) -> Form {
   form = @in_turn(noun.who, @article_for(noun))
   if form != noun.form { @is_repaired = true }
   match form {
@@ -427,6 +496,7 @@ fn Teller.say_noun(edit self, noun: Noun, case: Case) {
   }
 
   @listener.hear(noun.who, noun.words.map(word => word.text))
+  form
 }
 
 // A character who was introduced with "a" has that at their first mention, and "the" afterward.

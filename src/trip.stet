@@ -69,13 +69,13 @@ pub fn Trip.erase(edit self, move: Size) {
   claim is_carried_out(move, old self, self) and @path == old @path
 
   if gap_of(@erased, move) is some(gap) {
-    @story = removal.without(replace(edit @story, Story {}), gap)
+    @story = removal.without(replace(edit @story, Story {}), gap, @taught)
   }
 }
 
 pub spec fn is_carried_out(move: Int, before: Trip, after: Trip) -> Bool {
   gap = gap_of(before.erased, move) else return after.story == before.story
-  removed(before.story, gap) == after.story
+  removed(before.story, gap, before.taught) == after.story
 }
 
 pub fn gap_of(erased: [Erasure], move: Int) -> Origin? {
@@ -83,7 +83,9 @@ pub fn gap_of(erased: [Erasure], move: Int) -> Origin? {
 }
 
 // It's optional so that claims needn't show that the removal returns.
-fn removed(story: Story, gap: Origin) -> Story? { removal.without(story, gap) }
+fn removed(story: Story, gap: Origin, taught: Vocabulary) -> Story? {
+  removal.without(story, gap, taught)
+}
 
 // Adds each sentence of the line that was typed in this move.
 pub fn Trip.write_line(edit self, line: Str, move: Size) {
@@ -156,6 +158,7 @@ pub spec fn is_written(typed: [Typed], move: Int, before: Story, after: Story) -
 pub spec fn is_typed(typed: Typed, move: Int, sentence: Sentence) -> Bool {
   sentence.typed == typed.text
     and sentence.turns == Turns {}
+    and not sentence.is_reworded
     and sentence.origin.move == move
     and sentence.origin.start == typed.start
     and sentence.origin.end == typed.end

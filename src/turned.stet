@@ -30,6 +30,7 @@ pub spec fn is_sentence(before: Sentence, after: Sentence, way: Way) -> Bool {
     and after.ending == before.ending
     and after.typed == before.typed
     and after.origin == before.origin
+    and after.is_reworded == before.is_reworded
     and is_counted(before.turns, after.turns, way)
 }
 
