@@ -233,6 +233,12 @@ test "a pronoun keeps its character when a lesson joins its sentence to the eras
   expect story_after(lines + [each("story", "forget verb zorble")]) == "Mia hid."
 }
 
+test "a doer's pronoun stays if the only one nearer is its receiver" {
+  deed = each("met Ben", "ran and met Ben")
+  expect story_after(["Tom ran. Ben hid. Tom fell. He {deed}.", "erase 3"])
+    == "Tom ran. Ben hid. He {deed}."
+}
+
 test "a pronoun stays if it follows on from a reflexive, as the reader found" {
   jumble = `6" lunch Mia dogs zorble herself lunch she's they zibbet .`
   expect story_after([jumble, "Tom hid.", "erase 2"]) == jumble

@@ -61,20 +61,11 @@ pub fn read(typed: Typed, earlier: [Sentence], edit characters: List<Character>)
   var reader = Reader {
     tokens: body,
     unquoted,
-    characters: [],
-    scene: Scene.after([], []),
+    scene: Scene.after(earlier, characters),
+    characters: replace(edit characters, []),
     is_question,
   }
 
-  // Who "he" is depends on the receiver, so a first reading, with no cast, goes ahead to find it.
-  if reader.tokens.any(token => is_he_she_or_it(token.key)) {
-    var scout = copy reader, draft = copy sentence
-    scout.read_clauses(edit draft)
-    reader.receivers = take scout.receivers
-  }
-
-  reader.characters = replace(edit characters, [])
-  reader.scene = Scene.after(earlier, reader.characters)
   reader.read_clauses(edit sentence)
   characters = take reader.characters
   if tag is some(found) and edit sentence.clauses.last() is some(clause) {
@@ -83,8 +74,6 @@ pub fn read(typed: Typed, earlier: [Sentence], edit characters: List<Character>)
 
   sentence
 }
-
-fn is_he_she_or_it(key: Str) -> Bool { key is "he" | "she" | "it" }
 
 // A tag that's about the doer follows the doer. Any other, as in "Mia hid, did you?", is only
 // words.
@@ -137,6 +126,7 @@ type Reader {
   prepositions: Map<Int, Twin> = Map(),      // those that turn with their verbs, by place
   pronoun_at: Int? = none,                   // the latest doer, if it's he, she or it
   receivers: Map<Int, List<Found>> = Map(),  // those of each such doer, by its place
+  sight: Sight = :blind,
   latest: Met? = none,
   // The rest are about the clause that's being read.
   clause: Clause = Clause { pieces: [] },
@@ -145,6 +135,9 @@ type Reader {
   is_doer_whole: Bool = true,
   is_receiver_torn: Bool = false,  // so it stays where it is, and nobody else takes its part
 }
+
+// Whether a reader knows what's ahead, or is the one that finds out.
+type Sight = blind | scouting | scouted
 
 // The phrase that ends at this place is about these characters.
 data Met { players: List<Who>, end: Int }
@@ -377,16 +370,46 @@ fn Reader.receives(self, found: Found) -> Bool {
 
 fn Reader.take_doer(edit self, found: Found, verb_at: Int) {
   numbered = phrases.numbered_by(key_at(@tokens, verb_at), found)
-  @pronoun_at = if is_he_she_or_it(@key()) and found.end == @at + 1 { @at } else { none }
-  var named = List<Who>()
-  if @receivers.get(@at) is some(receivers) {
-    for receiver in receivers { named += cast.named_in(@characters, @scene, receiver) }
-  }
-
+  @pronoun_at = if @key() is "he" | "she" | "it" and found.end == @at + 1 { @at } else { none }
+  named: List<Who> = if @pronoun_at is none { [] } else { @named_receivers(found) }
   doer = cast.meet(edit @characters, @scene, numbered, :doer, named)
   @latest = Met { players: doer.players(), end: found.end }
   @set_doer(doer, is_omitted: false)
   @at = found.end
+}
+
+// Those who are named as receivers of this doer, which is he, she or it. They're still ahead, so a
+// second reader, with no cast, goes to find them. Few sentences need it.
+fn Reader.named_receivers(edit self, doer: Found) -> List<Who> {
+  if @sight is :blind and @may_name_ahead(doer) {
+    var scout = Reader {
+      tokens: copy @tokens,
+      unquoted: copy @unquoted,
+      characters: [],
+      scene: Scene.after([], []),
+      is_question: @is_question,
+      sight: :scouting,
+    }
+
+    var draft = Sentence { typed: "", clauses: [] }
+    scout.read_clauses(edit draft)
+    @receivers = take scout.receivers
+    @sight = :scouted
+  }
+
+  receivers = @receivers.get(@at) else return []
+  receivers.flat_map(receiver => cast.named_in(@characters, @scene, receiver))
+}
+
+// Whether a word ahead could name the character that this pronoun would otherwise be taken for.
+fn Reader.may_name_ahead(self, doer: Found) -> Bool {
+  pronoun = doer.traits.pronoun else panic("the doer is a pronoun")
+  [who] = @scene.meaning(@characters, pronoun, :doer) else return false
+  character = @characters[who]
+  keys = (character.spelling + character.description.last_items(1).map(word => word.text)).map(
+    text => tokens.key_of(text)
+  )
+  @tokens[@at..].any(token => keys.has(token.key))
 }
 
 fn Reader.set_doer(edit self, take doer: Phrase, is_omitted: Bool) {

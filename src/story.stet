@@ -118,7 +118,7 @@ pub fn Form.is_indefinite(self) -> Bool { self is :a | :another | :some_of | :co
 // How a noun is joined to the next in its phrase: "Mia's dog", "Mia and Tom" or "a cup of tea".
 pub type Joint = last | owns | together | preposition(Text)
 
-// The bytes of its line where a pronoun was typed, and those whom its sentence shows it can't mean.
+// The bytes of its line where a pronoun was typed, and those whom the reader ruled out for it.
 pub data Spot { start: Size, end: Size, ruled_out: List<Who> = [] }
 
 // One mention of a character. A pronoun has no words, so only `is_shouted` tells of its capitals.

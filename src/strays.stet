@@ -30,7 +30,8 @@ type Hearer {
   places: Map<Who, Who> = Map(),
   scene: Scene = Scene.after([], []),
   listener: Listener = Listener.new(),
-  sentence: Int? = none,  // the one that's being heard, if it was written in this world
+  sentence: Int? = none,      // the one that's being heard, if it was written in this world
+  receivers: List<Who> = [],  // those who are named, for the doer that's being heard
   strays: List<Stray> = [],
 }
 
@@ -41,11 +42,29 @@ fn Hearer.hear_sentence(edit self, sentence: Sentence) -> Sentence {
   var clauses = List<Clause>()
   for at, clause in sentence.clauses {
     if at > 0 { @scene.begin_event() }
+    @receivers = named_receivers(sentence, at, @cast)
     clauses.push(@hear_clause(clause, at > 0 and sentence.links[at - 1].omits_doer))
     @listener.end_clause()
   }
 
   Sentence { typed: "", setting, clauses, links: sentence.links, turns: sentence.turns }
+}
+
+// Those of the event at this place, and of the next ones that share its doer.
+fn named_receivers(sentence: Sentence, first: Int, cast: [Character]) -> List<Who> {
+  var named = List<Who>()
+  if sentence.clauses[first].doer is not some(doer) or not doer.nouns[0].is_typed_pronoun() {
+    return named
+  }
+
+  for at in first..sentence.clauses.size {
+    if at > first and not sentence.links[at - 1].omits_doer { break }
+    if sentence.clauses[at].receiver is some(receiver) and not receiver.is_pronoun() {
+      named += [receiver.who] + cast[receiver.who].members
+    }
+  }
+
+  named
 }
 
 fn Hearer.hear_clause(edit self, clause: Clause, is_doer_omitted: Bool) -> Clause {
@@ -121,7 +140,10 @@ fn Hearer.is_stray(self, noun: Noun, before: [Noun], role: Role) -> Bool {
   meant = if noun.joint is :owns {
     @scene.owner_meaning(@met, pronoun, before, role)
   } else {
-    @scene.meaning(@met, pronoun, role, spot.ruled_out.filter_map(who => @places.get(who)))
+    is_one_doer = role is :doer and pronoun is :he | :she | :it
+    ruled_out = spot.ruled_out
+      + if is_one_doer { @receivers.filter(who => who != noun.who) } else { [] }
+    @scene.meaning(@met, pronoun, role, ruled_out.filter_map(who => @places.get(who)))
   }
 
   are_meant = [[noun.who], character.members].any(those => {
