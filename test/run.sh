@@ -40,10 +40,10 @@ test "$(grep -c '^    A small mouse chased Mia\.$' out)" = 5000
 test "$(grep -c '^    A small mouse bit Mia\.$' out)" = 5000
 
 # They're all typed on one line. The first and the last are erased with time reversed, and stay gone
-# through a lesson, and through the undoing of a third erase.
+# through a lesson, and through the undoing of a third erase. The first "she" has lost her Mia.
 {
   tr '\n' ' ' < story
   printf '\nbackwards\nerase 10000\nerase 1\nkeep verb chase\nerase 5000\nundo\nhome\n'
 } | "$PROGRAM" > out
 sed -n '/^The real afternoon:/,/^$/s/^    //p' out > pages
-sed '1d;$d' story | diff - pages
+sed '1d;$d;2s/^She/Mia/' story | diff - pages
