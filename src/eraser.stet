@@ -61,7 +61,7 @@ pub spec fn has_whole(sentences: [Typed], gap: Origin) -> Bool {
   any typed in sentences { typed.start == gap.start and typed.end == gap.end }
 }
 
-// The cuts are made one gap at a time, oldest first.
+// The cuts are made one gap at a time, oldest first. One that's a whole sentence cuts nothing.
 pub spec fn is_cut(
   line: Str,
   move: Int,
@@ -73,7 +73,7 @@ pub spec fn is_cut(
   any before: List<Typed> {
     is_cut(line, move, erased[..erased.size - 1], taught, before)
       and are_in_order(before)
-      and if last.gap.move == move {
+      and if last.gap.move == move and not has_whole(before, last.gap) {
         cut_once(before, line, last.gap, taught) is some(after) and after == parts
       } else {
         parts == before
@@ -110,4 +110,19 @@ pub proof fn same_gaps_cut_the_same(
       same_gaps_cut_the_same(line, move, earlier, taught, x, y)
     }
   }
+}
+
+pub proof fn a_whole_gap_cuts_nothing(
+  line: Str,
+  move: Int,
+  erased: [Erasure],
+  erasure: Erasure,
+  taught: Vocabulary,
+  parts: [Typed],
+) {
+  require is_cut(line, move, erased, taught, parts) and are_in_order(parts)
+  require erasure.gap.move != move or has_whole(parts, erasure.gap)
+  claim is_cut(line, move, erased + [erasure], taught, parts)
+
+  prove (erased + [erasure])[..erased.size] == erased
 }

@@ -5,11 +5,14 @@ import ./commands { Command, Move }
 import ./eraser { sentences_of }
 import ./lessons { Lesson }
 import ./refusals
-import ./story { Erasure, Origin, Sentence, Story, Turns, Way }
+import ./removal { are_apart, has_same_parts, is_same, is_without }
+import ./story { Erasure, Clause, Origin, Sentence, Story, Turns, Way }
 import ./swing
 import ./teller
+import ./tokens { Typed }
 import ./trip {
   Trip, afternoon, gap_of, is_carried_out, is_line_written, is_read, is_typed, is_written, undo,
+  with_erasures_of,
 }
 import ./vocabulary { Taught, Vocabulary }
 
@@ -163,20 +166,30 @@ fn Game.make(edit self, move: Move) -> List<Text> {
   if move is :erase(number) {
     at = place_of(number, @trip.story) else panic("the move isn't idle")
     rubbed_out = teller.tell(@trip.story, @trip.taught)[at]
-    @trip.plan(Erasure { move: @moves.size, gap: @trip.story.sentences[at].origin })
+    erasure = Erasure { move: @moves.size, gap: @trip.story.sentences[at].origin }
+    proof replay_is_tidy(@moves, @trip)
+    @trip.plan(erasure)
+    proof planning_changes_nothing(@moves, erasure, old @trip, @trip)
   }
 
+  spec planned = @trip
   var worlds = List<Text>()
   play(edit @trip, move, @moves.size, (trip, way) => worlds += [announce(trip, way)] + page(trip))
 
   // These moves swing at least once, and the last page that's added is of where they ended.
   prove if move is :go_home | :swing(_) { @trip != old @trip }
-  prove @trip == old @trip or move is :write(_) | :start_again or worlds.ends_with(page(@trip))
+  prove @trip == old @trip
+    or move is :write(_) | :start_again | :erase(_)
+    or worlds.ends_with(page(@trip))
   @moves.push(move)
-  proof replay_goes_on(old @moves, move, old @trip, @trip)
+  proof replay_goes_on(old @moves, move, planned, @trip)
   if move is :teach(change) {
     @trip = replay(lessons.after(@trip.taught.lessons, change), @trip.erased, @moves)
     proof replays_agree(@moves, old @trip, @trip)
+  }
+
+  if move is :erase(some(number)) {
+    proof erasing_removes_one(planned, (old @moves).size, number - 1, @trip)
   }
 
   @history = proof_only(@history + [@trip])
@@ -311,25 +324,11 @@ spec fn leads_to(before: Trip, move: Move, at: Int, after: Trip) -> Bool {
   }
 }
 
-// The sentence at this place is gone, here and at home. The others keep their words as typed, their
-// order, and the world that they were written in.
+// The sentence at this place is gone, here and at home. The others keep their order, their words as
+// typed, the world that they were written in, and who did what in them.
 spec fn is_erased(before: Story, at: Int, after: Story) -> Bool {
   at_home = if before.world.time { before.sentences.size - 1 - at } else { at }
   is_without(before, at, after) and is_without(afternoon(before), at_home, afternoon(after))
-}
-
-spec fn is_without(before: Story, gone: Int, after: Story) -> Bool {
-  after.world == before.world
-    and 0 <= gone < before.sentences.size
-    and after.sentences.size == before.sentences.size - 1
-    and every at, sentence in after.sentences {
-      is_same(before.sentences[if at < gone { at } else { at + 1 }], sentence)
-    }
-}
-
-// It may have been read differently, if it leaned on the erased one.
-spec fn is_same(a: Sentence, b: Sentence) -> Bool {
-  a.typed == b.typed and a.origin == b.origin and a.turns == b.turns
 }
 
 spec fn is_erasing_shown(before: Trip, number: Int, after: Trip, reply: [Text]) -> Bool {
@@ -381,6 +380,17 @@ proof fn replay_goes_on(moves: [Move], move: Move, before: Trip, after: Trip) {
 proof fn replays_agree(moves: [Move], a: Trip, b: Trip) {
   claim if is_replay(moves, a) and is_replay(moves, b) {
     a.path == b.path and (a.taught.lessons != b.taught.lessons or a.erased != b.erased or a == b)
+  }
+
+  if moves.last() is some(:write(line)) {
+    prove every x: List<Typed>, y: List<Typed> {
+      if eraser.is_cut(line, moves.size - 1, a.erased, a.taught, x)
+          and eraser.is_cut(line, moves.size - 1, a.erased, a.taught, y) {
+        x == y
+      }
+    } by {
+      eraser.same_gaps_cut_the_same(line, moves.size - 1, a.erased, a.taught, x, y)
+    }
   }
 
   if moves.size > 0 {

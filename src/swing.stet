@@ -40,7 +40,7 @@ pub fn turn_sentence(sentence: Sentence, way: Way) -> Sentence {
   }
 }
 
-fn turn_clause(clause: Clause, way: Way) -> Clause {
+pub fn turn_clause(clause: Clause, way: Way) -> Clause {
   claim turned.is_clause(clause, result, way)
 
   // Doer and receiver change places in the swing of roles, and in no other.

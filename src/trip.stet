@@ -68,17 +68,18 @@ pub spec fn with_erasures_of(trip: Trip, other: Trip) -> Trip {
 pub fn Trip.erase(edit self, move: Size) {
   claim is_carried_out(move, old self, self) and @path == old @path
 
-  if gap_of(@erased, move) is some(gap) {
+  if @erased.first_where(each => each.move == move)?.gap is some(gap) {
     @story = removal.without(replace(edit @story, Story {}), gap, @taught)
   }
 }
 
 pub spec fn is_carried_out(move: Int, before: Trip, after: Trip) -> Bool {
   gap = gap_of(before.erased, move) else return after.story == before.story
-  removed(before.story, gap, before.taught) == after.story
+  removal.is_removal(before.story, gap, after.story)
+    and removed(before.story, gap, before.taught) == after.story
 }
 
-pub fn gap_of(erased: [Erasure], move: Int) -> Origin? {
+pub spec fn gap_of(erased: [Erasure], move: Int) -> Origin? {
   erased.first_where(each => each.move == move)?.gap
 }
 
