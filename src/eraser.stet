@@ -36,9 +36,7 @@ fn cut(take sentences: List<Typed>, line: Str, gap: Origin, taught: Vocabulary) 
 
   var parts = List<Typed>()
   for done, typed in take sentences {
-    invariant are_in_order(parts)
     invariant every part in parts { done > 0 and part.end <= (old sentences)[done - 1].end }
-    invariant if has_whole(old sentences, gap) { parts == (old sentences)[..done] }
 
     (start, end) = (max(typed.start, gap.start), min(typed.end, gap.end))
     if end <= start or (start, end) == (typed.start, typed.end) {
@@ -123,6 +121,4 @@ pub proof fn a_whole_gap_cuts_nothing(
   require is_cut(line, move, erased, taught, parts) and are_in_order(parts)
   require erasure.gap.move != move or has_whole(parts, erasure.gap)
   claim is_cut(line, move, erased + [erasure], taught, parts)
-
-  prove (erased + [erasure])[..erased.size] == erased
 }

@@ -67,10 +67,6 @@ proof fn swinging_moves_origins(story: Story, way: Way) {
 
 proof fn going_home_moves_origins(story: Story) {
   claim has_origins_of(story, afternoon(story), story.world.time)
-
-  swinging_moves_origins(story, :roles)
-  swinging_moves_origins(undo(story, :roles), :opposites)
-  swinging_moves_origins(undo(undo(story, :roles), :opposites), :time)
 }
 
 // Either its line is still to be written, or the gap is just where a sentence is.
@@ -190,7 +186,6 @@ proof fn turning_keeps_the_parts(a: Clause, b: Clause, way: Way) {
 pub proof fn erased_words_stay_gone(game: Game) {
   claim every erasure in game.trip.erased { is_clear(game.trip.story, erasure.gap) }
 
-  prove game.moves[..game.moves.size] == game.moves and game.history[game.moves.size] == game.trip
   prove every erasure in game.trip.erased { is_clear(game.trip.story, erasure.gap) } by {
     replay_stays_clear(game.moves, game.trip, erasure)
   }

@@ -36,8 +36,6 @@ fn reword(edit story: Story, taught: Vocabulary) {
     invariant are_same(old story, story)
 
     for stray in strays_in(story, turns, taught) {
-      invariant are_same(old story, story)
-
       story.sentences[stray.sentence] = reworded(story.sentences[stray.sentence], stray)
     }
   }
