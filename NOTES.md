@@ -1,14 +1,14 @@
 # Notes
 
 ## Open questions about the spec
-1. Who is "she" once the sentence that named her is erased? The rest are read as if it had never
-   been typed, so nothing of a mistake lingers. After `erase 2`, the "she" of "Mia ran. Zoe hid. She
-   hugged Ben." is Mia, and no longer Zoe.
-2. A lesson can move the end of a sentence, as zorble does in "Mia zorbles at 3 p.m. Tom hid." Does
-   rule 7 then mean the same `erase 2`, or the same erased words? It's taken to mean the words,
-   since the number would bring an erased sentence back, and lose another.
-3. Does a doer that's only "she" still have its owner, for the rule about "his" and "her"? It's taken
-   not to, so in "Mia's mum ran. She hid. Her phone fell." the phone is the mum's.
+1. Does a doer that's only "she" still have its owner, for the rule about "his" and "her"? It's
+   taken not to, so in "Mia's mum ran. She hid. Her phone fell." the phone is the mum's. It does
+   where a swing may have spelled the doer out.
+2. Should an erase respell a pronoun in speech, or the "his" of "it was his"? They stay, as they do
+   under a swing, since the program doesn't follow whom they mean.
+3. Is "we" a pronoun that had names? It's taken to be, so "Mia and I ran. We hid." becomes "Mia and
+   I hid." after `erase 1`, though a swing leaves "we" alone. "Our" always stays, since "Mia and my
+   dog" would say something else.
 
 ## Rules that must always hold
 1. Going over the same way twice gives me the same story exactly, even with other swings in between,
@@ -34,11 +34,12 @@
 12. If I write "he", "she" or "it" for the doer and name the receiver, they're two characters in
     every world.
 13. When "they" is spelled out, nobody in it loses the owner that I gave them.
+14. Erasing a sentence never changes who did what in the others.
 
 ## Other rules
 - In the world where it was written, a sentence is shown just as it was typed, mistakes and all. The
   exception is when a sentence that has landed in front of it takes over its "a", or its "Once upon
-  a time", or hands it a "Then".
+  a time", or hands it a "Then", or when an erase has put a name or a noun in a pronoun's place.
 - A turned sentence gets a capital and a full stop, even a question that was typed with no "?".
   "She's" and "Mia's" are written out with "is", or with "has" before "been", "got" or a verb and
   its object. "Mia's" stays wherever she could own what follows.
@@ -126,10 +127,19 @@
   whose first word is teach, keep, forget or erase, unless it ends as a sentence does.
 - `erase 2` counts from the top of the story as it's shown now, and leaves me in the same world. The
   number is in digits, and one that no sentence has, such as 0, changes nothing.
-- The sentences that are left after an erase are read as if the erased one had never been typed, so
-  their pronouns and articles may be told differently in a turned world.
-- If a change of lessons splits an erased sentence, all its parts stay gone. If it would join one to
-  its neighbor, the neighbor stays, as a sentence by itself.
+- A pronoun keeps its character through an erase. Where it would now be taken for somebody else, or
+  for nobody, the name or the noun takes its place for good, in every world. That's judged in the
+  world where it was written, with the story as it now is. Any other pronoun stays, and so does one
+  that never had a name or a noun.
+- That noun has its article or its owner as a swing would give it, with the owner's owners too, and
+  the writer's spelling. The rest of the sentence stays as typed, unless its verb has to change, as
+  in "he's" or one person's "they run". Then it's written out as a turned sentence is.
+- A noun keeps its character through an erase too, but its words don't change. Whatever only the
+  erased sentence said of a character is forgotten, such as its qualities or its pronoun.
+- A pronoun that's typed after an erase can't mean somebody who is no longer in the story.
+- It's the words that stay erased, and not the number. If a change of lessons splits an erased
+  sentence, all its parts stay gone. If it would join one to its neighbor, the neighbor stays, as a
+  sentence by itself.
 - A line with only dots or exclamation marks is ignored.
 - A line with a control character or bad UTF-8 is refused, and the game goes on.
 - `undo` takes back the last line that wrote, erased, swung, went home, started again, taught, kept

@@ -84,10 +84,16 @@ clue to a name that the program doesn't know, so it misreads "sam B.", and can't
 Smith" is one person in "At Christmas Sam Smith ran".
 
 ## Erasing a sentence
-`erase 2` counts from the top of the story as it's shown now, and works in any world. The rest are
-then read as if the erased sentence had never been typed. So if you erase the first of "The dgo
-barked. It bit Ben.", forwards gives "Ben bit it", and a "she" may come to mean somebody else.
-`undo` brings the sentence back.
+`erase 2` counts from the top of the story as it's shown now, and works in any world. `undo` brings
+the sentence back.
+
+A pronoun keeps its character. Where it would now be taken for somebody else, or for nobody, the
+name or the noun takes its place, as you spelled it. So if you erase the second of "Ben ran. Tom
+pushed Mia. He said sorry.", you're left with "Ben ran. Tom said sorry."
+
+That goes by whom the program took the pronoun for, so erasing the first of "I got a bike. It was my
+birthday." leaves "A bike was my birthday." A pronoun in speech is never replaced, and nor is "our"
+or the "his" of "it was his".
 
 ## Teaching it your own opposites
 A lesson is for a noun, a verb, an adjective or an adverb. It applies at once to the whole story,
@@ -144,12 +150,12 @@ and spots the events that must stay in order, as in a question, an "if" or "Mia 
   and so on back to the start. `story`, `lessons`, `help`, a mistyped command and a refused line
   change nothing. Which lessons are refused, and when `forget` finds none, are only tested.
 
-**Erasing** (src/game.stet, src/erasures.stet and src/eraser.stet):
+**Erasing** (src/game.stet, src/removal.stet, src/erasures.stet and src/eraser.stet):
 - `erase` removes the sentence with that number, where you are and at home, and leaves you in the
   same world. A number that no sentence has changes nothing.
-- The other sentences keep their order and their stars, and what you typed for them is kept. But
-  they're read afresh, so their wording may change in a turned world, and at home if they have a
-  star. The new wording is only tested.
+- The other sentences keep their order and their stars. Each of their events keeps its verb, and the
+  same characters as its doer, its receiver and its bystanders. What those characters are then
+  called is only tested, and so is who owns them and which pronouns give way.
 - The erased sentence stays gone until you undo the erase, whatever you write, teach or forget, and
   wherever you swing. A lesson may split its line differently, and it's only tested that the rest of
   that line's words are all still there.
@@ -173,7 +179,8 @@ and spots the events that must stay in order, as in a question, an "if" or "Mia 
   again. Only the heading may differ.
 - A sentence that you typed at home is shown there just as you typed it, whatever swings came
   between, unless one that was written with time reversed has landed in front of it. It may then be
-  retold with another article or opener, and when that happens is only tested.
+  retold with another article or opener, and when that happens is only tested. An erase may reword
+  it too, and it's only tested that nothing but a pronoun makes it do so.
 
 ## What's only tested
 - Telling which command a line is, reading the number after `erase`, splitting a line into sentences
@@ -182,13 +189,15 @@ and spots the events that must stay in order, as in a question, an "if" or "Mia 
   articles. So it's only tested that a turned sentence's line has that sentence's words in it, that
   a name or a two-word thing is read as one piece, that no noun gets a verb's ending, and that a
   shouted word keeps its capitals.
+- Whom a pronoun means: that "he" is never the receiver who's named, that "in it" skips the thing
+  just before it, whose "her dad" is, and who "they" are, each with their owner.
 - What a lesson does to a sentence: which words it turns, how they're spelled, and which pronouns
   follow. So is the order in which `lessons` lists the older ones.
 
 The tests compare whole games, with lessons, `erase`, `undo` and `new`, against a plain model, and a
 game with an erase against one where the sentence was never typed. They swing jumbles of words to
-see that none is lost, read turned stories afresh to check their pronouns, and run 10,000 sentences
-through the built program.
+see that none is lost, read turned and erased stories afresh to check their pronouns, and run 10,000
+sentences through the built program.
 
 They also try words in sentences that settle their use, each verb of giving and taking in every
 form, each kind of verb with each kind of doer, and long doers and receivers with awkward verbs

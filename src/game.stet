@@ -6,7 +6,7 @@ import ./eraser { sentences_of }
 import ./lessons { Lesson }
 import ./refusals
 import ./removal { are_apart, has_same_parts, is_same, is_without }
-import ./story { Erasure, Clause, Origin, Sentence, Story, Turns, Way }
+import ./story { Clause, Erasure, Origin, Sentence, Story, Turns, Way }
 import ./swing
 import ./teller
 import ./tokens { Typed }
