@@ -64,6 +64,7 @@ type Model {
   swings: List<Swing> = [],  // all that were taken since the last `home`, even those that cancel
   is_owl_old: Bool = true,
   has_pronouns: Bool = false,
+  has_erased: Bool = false,
   lessons: List<(Verb, Verb)> = [],  // a verb that's kept is paired with itself
 }
 
@@ -99,14 +100,15 @@ fn has_part(events: [Event], actor: Actor) -> Bool {
   events.any(event => event.doer == actor or event.receiver == actor)
 }
 
-// A pronoun is only ever for someone from the sentence before.
+// A pronoun is only ever for someone from the sentence before. After an erase it may be for someone
+// further back, but never for someone who hasn't been met.
 fn Model.mention(self, at: Int, actor: Actor, pronoun: Str, wants_pronoun: Bool) -> Text {
   if actor is :owl {
     article = if has_part(@events[..at], :owl) { "the" } else if @is_owl_old { "an" } else { "a" }
     return "{article} {if @is_owl_old { "old" } else { "young" }} owl"
   }
 
-  is_fresh = has_part(@events[..at].last_items(1), actor)
+  is_fresh = has_part(@events[..at].last_items(if @has_erased { at } else { 1 }), actor)
   if actor is :me or (wants_pronoun and is_fresh) { pronoun } else { actor.name }
 }
 
@@ -166,16 +168,20 @@ fn play_both(steps: [Step]) {
         saved.push(before)
         model.events.push(Event { doer, action, receiver, is_from_elsewhere: not model.is_home() })
         model.has_pronouns = model.has_pronouns or with_pronouns
-        _ = session.reply(model.sentence(model.events.size - 1, with_pronouns, with_pronouns))
+
+        // The writer's own pronouns only ever look back one sentence.
+        writer = Model { ..model, has_erased: false }
+        _ = session.reply(writer.sentence(model.events.size - 1, with_pronouns, with_pronouns))
       }
       :erase(number) => {
-        // The model can't say what becomes of a "she" or a "the" that has lost its character.
-        // src/erasing.tests has those.
-        if model.has_pronouns or has_part(model.events, :owl) { continue }
+        // The model can't say what becomes of a "the" that has lost its "a". src/erasing.tests has
+        // those.
+        if has_part(model.events, :owl) { continue }
         reply = session.reply("erase {number}")
         if 1 <= number <= model.events.size {
           saved.push(before)
-          expect reply[0] == "Erased: {model.sentence(number - 1, false, false)}"
+          expect reply[0] == "Erased: {before.page[number][4..]}"
+          model.has_erased = true
           model.events.remove(number - 1)
           expect_page(model, reply[1..])
         } else {
@@ -243,7 +249,6 @@ test "so does a game with undo and new in it" (steps: List<Step>) { play_both(st
 test "so does a game in which anything can be erased" (steps: List<Step>) {
   play_both(steps.filter_map(step => match step {
     :write(:owl, _, _, _) | :write(_, _, :owl, _) | :new => none
-    :write(doer, action, receiver, _) => some(Step.write(doer, action, receiver, false))
     else => some(step)
   }))
 }
