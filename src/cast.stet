@@ -190,6 +190,10 @@ fn resolve(
   ruled_out: [Who],
 ) -> Who {
   pronoun = mention.traits.pronoun else panic("a mention with no words is a pronoun")
+  if mention.traits.kind is :empty {
+    return enter(edit cast, Character { traits: mention.traits })
+  }
+
   meant = if mention.form is :reflexive and scene.reflexive_meaning(cast, pronoun) is some(who) {
     [who]
   } else if mention.joint is :owns {

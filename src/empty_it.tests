@@ -161,6 +161,7 @@ test "so it does in any tense" {
       "Is it still raining?",
       "It slowly grew darker.",
       "It's got dark.",
+      "It has gotten pretty dark.",
     )
   )
 }
@@ -174,6 +175,7 @@ test "it's fair or unfair" {
     "It didn't seem _.",
     "Is it _?",
     "Mia thought it was _.",
+    "Mia thought it _.",
     "IT WAS _!",
   )
   expect_empty(frame.replace("_", each("fair", "unfair")))
@@ -211,6 +213,8 @@ test "any other it is still the bike" {
     "The best part of it was the bell.",
     "The girl who found it was Mia.",
     "The day I rode it was my birthday.",
+    "What I liked about it was the bell.",
+    "I won it fair and square.",
     "Riding it was a treat.",
     "Tom used it to be a knight.",
     "Tom and it were friends.",
@@ -319,6 +323,7 @@ test "the sentence's other words turn as usual, but nobody changes places with i
   typed = each(
     "It was my turn on the swing.",
     "It started to rain on Tom.",
+    "It was fair to help yourself.",
     "Mia wanted it to rain.",
     "Mia realised it was her turn.",
     "When I woke up it was my birthday.",

@@ -22,7 +22,8 @@ pub fn twin(
   if Taught.is_empty() { return none }  // which saves searching a long speech for each pronoun
   (word, ending) = sentence[at].key.cut('\'')
   pronoun = if word == "hers" { Pronoun.she } else { try nouns.pronoun_of(word) }
-  if pronoun is not :he | :she | :it or links.is_about_nobody(unquoted, at) { return none }
+  is_empty = unquoted[at].is_empty_it or links.is_about_nobody(unquoted, at)
+  if pronoun is not :he | :she | :it or is_empty { return none }
   place = place_of(unquoted, at, pronoun)
 
   // The "it" of "a frog in it" isn't the frog.

@@ -118,12 +118,13 @@ fn says_where(key: Str) -> Bool {
 pub fn phrase_at(sentence: [Token], at: Int, place: Place) -> Found? {
   var found = try member_at(sentence, at, place)
   if place is :subject and found.mentions[0].form is :reflexive { return none }
-  if found.traits.kind is :time { return found }
+  if found.traits.kind is :time | :empty { return found }
   var waiting = List<Mention>(), end = found.end  // A comma only counts once "and" has followed.
   var starts = List<Int>()                        // of those who are waiting
   while key_at(sentence, end) is "and" | "," {
     start = if key_at(sentence, end + 1) == "and" { end + 2 } else { end + 1 }
     member = member_at(sentence, start, place) else break
+    if member.traits.kind is :empty { break }
     starts.push(start)
     waiting += join(member.mentions, :together)
     end = member.end
@@ -235,9 +236,9 @@ fn owned_at(sentence: [Token], start: Int, place: Place) -> Found? {
   var mentions = List<Mention>(), at = start
   key = key_at(sentence, at)
   if nouns.pronoun_of(key) is some(pronoun) {
-    traits = traits_of(pronoun)
-    form: Form = if key == pronoun.reflexive { :reflexive } else { :pronoun }
     token = sentence[at]
+    traits = if token.is_empty_it { Traits { kind: :empty, pronoun } } else { traits_of(pronoun) }
+    form: Form = if key == pronoun.reflexive { :reflexive } else { :pronoun }
     spot = Spot { start: token.start, end: token.start + token.text.size }
     mention = Mention { form, traits, is_shouted: tokens.is_shouted(token.text), spot }
     if key != pronoun.owner or (key == "her" and not is_her_an_owner(sentence, at, place)) {

@@ -2,6 +2,7 @@
 // that pattern is kept word for word, so no sentence is ever refused.
 import ./cast
 import ./edges
+import ./empty_it
 import ./idioms
 import ./kinds
 import ./links
@@ -35,6 +36,7 @@ pub fn read(typed: Typed, earlier: [Sentence], edit characters: List<Character>)
   unquoted = usage.mark(unquoted)
   idioms.mark(edit unquoted)
   kinds.mark(edit unquoted)
+  for at in empty_it.places_in(unquoted) { unquoted[at].is_empty_it = true }
   for at, token in unquoted {
     // Speech keeps the capitals that it was typed with.
     body[at] = if body[at].is_spoken {
@@ -293,7 +295,8 @@ fn Reader.read_after_verb(edit self) {
 
     is_receiver = receives and not @is_described_after(found)
     if is_receiver
-        and (not edges.is_whole_receiver(@tokens, @at, found, @verb)
+        and (found.traits.kind is :empty
+          or not edges.is_whole_receiver(@tokens, @at, found, @verb)
           or @would_only_move_shout(found)) {
       @is_receiver_torn = true
     }
@@ -348,7 +351,10 @@ fn Reader.is_described_after(self, found: Found) -> Bool {
 }
 
 fn Reader.receives(self, found: Found) -> Bool {
-  if @clause.doer is none or @clause.receiver is not none or found.traits.kind is :time {
+  doer = @clause.doer else return false
+  if @characters[doer.who].traits.kind is :empty
+      or @clause.receiver is not none
+      or found.traits.kind is :time {
     return false
   }
 
@@ -419,7 +425,8 @@ fn Reader.set_doer(edit self, take doer: Phrase, is_omitted: Bool) {
 }
 
 fn Reader.take_bystander(edit self, found: Found, ruled_out: [Who] = []) {
-  case: Case = if @key() is "i" | "he" | "she" | "we" | "they" { :subject } else { :object }
+  is_subject = @key() is "i" | "he" | "she" | "we" | "they" or found.traits.kind is :empty
+  case: Case = if is_subject { :subject } else { :object }
   phrase = @meet_object(found, :bystander, ruled_out)
   is_pronoun = case is :object and phrase.is_pronoun()
   @clause.pieces.push(

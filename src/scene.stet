@@ -200,8 +200,9 @@ fn Scene.likeliest(
 pub fn Scene.reflexive_meaning(self, cast: [Character], pronoun: Pronoun) -> Who? {
   doer = try @doer
   event = @events.last() else panic("an event has begun")
-  ([doer] + event.others.map(part => part.who)).first_where(who => fits(cast[who], pronoun))
-    else doer
+  fitting =
+    ([doer] + event.others.map(part => part.who)).first_where(who => fits(cast[who], pronoun))
+  if cast[doer].traits.kind is :empty { fitting } else { fitting else doer }
 }
 
 pub fn fits(character: Character, pronoun: Pronoun) -> Bool {
@@ -209,7 +210,7 @@ pub fn fits(character: Character, pronoun: Pronoun) -> Bool {
 }
 
 pub fn is_called(character: Character, pronoun: Pronoun) -> Bool {
-  character.pronoun() == pronoun and character.traits.kind is not :time
+  character.pronoun() == pronoun and character.traits.kind is not :time | :empty
 }
 
 // Whether the writer could be about to tell us that this is a character's pronoun.
@@ -217,6 +218,6 @@ fn could_be_called(character: Character, pronoun: Pronoun) -> Bool {
   character.traits.pronoun is none and match character.traits.kind {
     :person => pronoun is :he | :she | :they
     :animal => pronoun is :he | :she
-    :thing | :anyone | :time => false
+    :thing | :anyone | :time | :empty => false
   }
 }

@@ -42,8 +42,10 @@ pub fn Pronoun.in_case(self, case: Case) -> Str {
   }
 }
 
-// "Somebody" and "nothing" are `anyone`, and "the morning" is a `time`.
-pub type Kind = person | animal | thing | anyone | time
+// "Somebody" and "nothing" are `anyone`, and "the morning" is a `time`. The "it" of "it was my
+// turn" is `empty`. Each such "it" is a character of its own, with no name, whom no other word can
+// mean.
+pub type Kind = person | animal | thing | anyone | time | empty
 
 // The pronoun is none until the spelling or the writer tells us.
 pub data Traits {
