@@ -191,7 +191,7 @@ fn resolve(
 ) -> Who {
   pronoun = mention.traits.pronoun else panic("a mention with no words is a pronoun")
   if mention.traits.kind is :empty {
-    return enter(edit cast, Character { traits: mention.traits })
+    return enter(edit cast, Character { traits: mention.traits, passes_to: scene.passes_to(cast) })
   }
 
   meant = if mention.form is :reflexive and scene.reflexive_meaning(cast, pronoun) is some(who) {

@@ -247,6 +247,25 @@ test "a later it goes past any number of them, to the bike or to nothing" (picks
     .starts_with("It had a bell.")
 }
 
+test "the next pronoun is read as it is after a sunny day" {
+  (before, after) = each(
+    ("The dog found a ball.", "Mia took it."),
+    ("The dog found a ball.", "It barked."),
+    ("A dog ran.", "He barked."),
+    ("Mia's mum ran.", "Her dad hid."),
+  )
+  between = each("It was not fair.", "It was getting dark.", "It started to rain.")
+  command = each("erase 1", "backwards", "forwards")
+  sunny = story_after([before, "It was a sunny day.", after, command])
+  expect story_after([before, between, after, command])
+    == sunny.replace("It was a sunny day.", between)
+}
+
+test "after a verb, it may still be what the empty one was said to be" {
+  expect story_after(["I heard a noise. It was a dog. Mia stroked it.", "erase 2"])
+    == "I heard a noise. Mia stroked a dog."
+}
+
 type Swing = forwards | sideways | backwards
 type Step = write_listed(u8) | write_other(u8) | swing(Swing) | erase(u8) | teach(Kind, u8)
 type ShortGame = List<Step> where it.size <= 20

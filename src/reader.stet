@@ -352,7 +352,7 @@ fn Reader.is_described_after(self, found: Found) -> Bool {
 
 fn Reader.receives(self, found: Found) -> Bool {
   doer = @clause.doer else return false
-  if @characters[doer.who].traits.kind is :empty
+  if @characters[doer.who].is_empty_it()
       or @clause.receiver is not none
       or found.traits.kind is :time {
     return false
@@ -419,7 +419,7 @@ fn Reader.may_name_ahead(self, doer: Found) -> Bool {
 }
 
 fn Reader.set_doer(edit self, take doer: Phrase, is_omitted: Bool) {
-  @scene.add_doer(doer, is_omitted)
+  @scene.add_doer(doer, @characters, is_omitted)
   @clause.doer = doer
   @clause.pieces.push(:doer)
 }

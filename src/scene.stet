@@ -35,13 +35,13 @@ pub fn Scene.after(sentences: [Sentence], cast: [Character]) -> Scene {
         is_again = doer.who == last_doer and doer.is_pronoun()
         scene.add_doer(
           doer,
+          cast,
           is_omitted: is_again and sentence.links.get(at - 1)?.omits_doer == true,
         )
 
         // A swing may have spelled it out, with its owner.
-        if doer.is_pronoun() and not is_again and not sentence.is_in_place() {
-          scene.last_owner = cast[doer.who].owner
-        }
+        may_be_named = doer.is_pronoun() and not is_again and not cast[doer.who].is_empty_it()
+        if may_be_named and not sentence.is_in_place() { scene.last_owner = cast[doer.who].owner }
 
         last_doer = doer.who
       }
@@ -64,12 +64,12 @@ pub fn Scene.add(edit self, phrase: Phrase) {
 }
 
 // The "it" of "At the park Mia lost it" isn't the park, so what came before the doer counts least.
-pub fn Scene.add_doer(edit self, phrase: Phrase, is_omitted: Bool) {
+pub fn Scene.add_doer(edit self, phrase: Phrase, cast: [Character], is_omitted: Bool) {
   setting = @events.pop() else panic("an event has begun")
   if not setting.others.is_empty() { @events.insert(0, setting) }
   @events.push(Event { doers: parts_in(phrase) })
   @doer = phrase.who
-  if not is_omitted { @last_owner = phrase.owner() }
+  if not is_omitted and not cast[phrase.who].is_empty_it() { @last_owner = phrase.owner() }
 }
 
 // Those who have been mentioned in this event, apart from its doer.
@@ -77,16 +77,39 @@ fn Scene.others(self) -> [Part] { (@events.last() else panic("an event has begun
 
 // Those whom a pronoun could mean, with the likeliest first. Characters tend to keep their parts,
 // so after "Mia pushed Zoe", "she" is Mia and "her" is Zoe. And "Mia pushed her" doesn't mean Mia.
-fn Scene.candidates(self, role: Role) -> List<Part> {
+fn Scene.candidates(self, cast: [Character], pronoun: Pronoun, role: Role) -> List<Part> {
   events = if role is :doer { @events[..@events.size - 1] } else { @events[..] }
-  events.reversed()
-    .flat_map(event => if role is :doer | :owner {
-      event.doers + event.others
+  var parts = List<Part>(), last_resorts = List<Part>()
+  for event in reverse events {
+    if role is :doer | :owner {
+      passed = add_run(edit parts, event.doers + event.others, cast, pronoun)
+      parts += passed
     } else {
-      event.others + event.doers
-    })
-    .filter(part => role is :owner or part.who != @doer)
+      last_resorts += add_run(edit parts, event.others, cast, pronoun)
+      last_resorts += add_run(edit parts, event.doers, cast, pronoun)
+    }
+  }
+
+  (parts + last_resorts).filter(part => role is :owner or part.who != @doer)
 }
+
+// The "it" of "I got a bike. It was my birthday. It had a bell" passes over the empty "it" and the
+// birthday. Returns whom it goes on to, since the bike may be too far back to be in the scene.
+fn add_run(edit parts: List<Part>, run: [Part], cast: [Character], pronoun: Pronoun) -> List<Part> {
+  for part in run {
+    if pronoun is :it and cast[part.who].is_empty_it() {
+      who = cast[part.who].passes_to else return []
+      return [Part { who, is_owner: false }]
+    }
+
+    parts.push(part)
+  }
+
+  []
+}
+
+// For an empty "it" that stands here.
+pub fn Scene.passes_to(self, cast: [Character]) -> Who? { @meaning(cast, :it, :doer).first() }
 
 // Like `meaning`, for the "her" of "her dog". These are the nouns of its phrase that come before
 // it.
@@ -142,7 +165,7 @@ fn Scene.likeliest(
 ) -> List<Who> {
   claim every who in result { not ruled_out.has(who) }
 
-  parts = (near + @candidates(role)).filter(part => not ruled_out.has(part.who))
+  parts = (near + @candidates(cast, pronoun, role)).filter(part => not ruled_out.has(part.who))
 
   // Somebody who was only an owner isn't one of "they".
   candidates = parts.filter(part => pronoun is not :they or not part.is_owner).map(part => part.who)
@@ -202,7 +225,7 @@ pub fn Scene.reflexive_meaning(self, cast: [Character], pronoun: Pronoun) -> Who
   event = @events.last() else panic("an event has begun")
   fitting =
     ([doer] + event.others.map(part => part.who)).first_where(who => fits(cast[who], pronoun))
-  if cast[doer].traits.kind is :empty { fitting } else { fitting else doer }
+  if cast[doer].is_empty_it() { fitting } else { fitting else doer }
 }
 
 pub fn fits(character: Character, pronoun: Pronoun) -> Bool {

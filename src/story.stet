@@ -78,12 +78,15 @@ pub data Character {
   owner: Who? = none,
   later_owner: Who? = none,  // given after its first mention, or shared as in "my mum and dad"
   made_of: Who? = none,      // the tea of "a cup of tea"
+  passes_to: Who? = none,    // of an empty "it": whom any other "it" would have meant there
   members: List<Who> = [],   // of a group, and none of them is a group
 }
 
 pub fn Character.is_nameless(self) -> Bool {
   @name is none and @description.is_empty() and @members.is_empty()
 }
+
+pub fn Character.is_empty_it(self) -> Bool { @traits.kind is :empty }
 
 pub fn Character.any_owner(self) -> Who? { @owner else @later_owner }
 

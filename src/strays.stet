@@ -72,7 +72,7 @@ fn Hearer.hear_clause(edit self, clause: Clause, is_doer_omitted: Bool) -> Claus
   for piece in clause.pieces {
     if piece is :doer and clause.doer is some(doer) {
       phrase = @hear_phrase(doer, :doer, :subject)
-      @scene.add_doer(phrase, is_doer_omitted)
+      @scene.add_doer(phrase, @met, is_doer_omitted)
       @listener.hear_doer(doer.who)
       heard.doer = phrase
     } else if piece is :receiver and clause.receiver is some(receiver) {
@@ -121,6 +121,7 @@ fn Hearer.meet(edit self, who: Who) -> Who {
   var known = Character { traits: character.traits, twin: character.twin }
   known.forget_pronoun()
   if character.owner is some(owner) { known.owner = @places.get(owner) }
+  if character.is_empty_it() { known.passes_to = @scene.passes_to(@met) }
   @places[who] = @met.size
   @met.push(known)
   @met.size - 1
