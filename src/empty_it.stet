@@ -15,10 +15,18 @@ pub fn places_in(sentence: [Token]) -> List<Int> {
   var places = List<Int>()
   for at, token in sentence {
     if not is_it(token) { continue }
-    if leads_to_list(sentence, at) or follows_be(sentence, at) { places.push(at) }
+    is_echo = places.last() is some(last) and is_tag_for(sentence, at, last)
+    if is_echo or leads_to_list(sentence, at) or follows_be(sentence, at) { places.push(at) }
   }
 
   places
+}
+
+// As the second "it" is in "it's my turn, isn't it?"
+fn is_tag_for(sentence: [Token], at: Int, doer_at: Int) -> Bool {
+  is_edge(sentence, at + 1)
+    and questions.tag_of(sentence[..=at]) is some(tag)
+    and clause_start(sentence, tag.comma_at) <= doer_at
 }
 
 // "It's" is one word in speech.

@@ -20,7 +20,7 @@ import ./tokens { Token, Typed, key_at }
 import ./transfers
 import ./usage
 import ./verbs
-import ./vocabulary { is_taught }
+import ./vocabulary { Taught, Vocabulary, is_taught }
 import ./words { class }
 
 pub fn read(typed: Typed, earlier: [Sentence], edit characters: List<Character>) -> Sentence {
@@ -36,7 +36,10 @@ pub fn read(typed: Typed, earlier: [Sentence], edit characters: List<Character>)
   unquoted = usage.mark(unquoted)
   idioms.mark(edit unquoted)
   kinds.mark(edit unquoted)
-  for at in empty_it.places_in(unquoted) { unquoted[at].is_empty_it = true }
+  for at in empty_it.places_in(unquoted) + untaught_empty_its(typed.tokens[..end]) {
+    unquoted[at].is_empty_it = true
+  }
+
   for at, token in unquoted {
     // Speech keeps the capitals that it was typed with.
     body[at] = if body[at].is_spoken {
@@ -75,6 +78,15 @@ pub fn read(typed: Typed, earlier: [Sentence], edit characters: List<Character>)
   }
 
   sentence
+}
+
+// A lesson may tell us that "slime" is a thing, but none can make the bike "my birthday". So an
+// "it" stands for nothing if it would with no lessons at all.
+fn untaught_empty_its(typed: [Token]) -> List<Int> {
+  if Taught.is_empty() or not typed.any(empty_it.is_it) { return [] }
+  with Taught = Vocabulary.of([]) {
+    empty_it.places_in(usage.mark(unquote(nouns.settle_capitals(typed))))
+  }
 }
 
 // A tag that's about the doer follows the doer. Any other, as in "Mia hid, did you?", is only
