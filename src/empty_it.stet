@@ -179,6 +179,7 @@ fn needs_no_article(noun: Str) -> Bool {
 
 // What it is comes first in "know who it was" and "whose turn it is", but not in "whose it is".
 fn is_asked(sentence: [Token], at: Int) -> Bool {
+  if asks_for_quality(sentence, at - 1) { return false }
   var first = at - 1
   while (phrases.is_open(sentence, first) and not verbs.is_past(key_at(sentence, first)))
       or class(key_at(sentence, first)) is :quality | :determiner {
@@ -189,12 +190,20 @@ fn is_asked(sentence: [Token], at: Int) -> Bool {
   key is "what" | "which" or key == if first == at - 1 { "who" } else { "whose" }
 }
 
-// Whether the verb after it is another doer's, as in "the girl who found it was Mia".
+// The answer to "what colour is it?" is "it's red".
+fn asks_for_quality(sentence: [Token], at: Int) -> Bool {
+  key_at(sentence, at - 1) is "what" | "which"
+    and key_at(sentence, at) is "colour" | "color" | "size" | "shape"
+}
+
+// Whether the verb after it is another doer's, as in "the girl who found it was Mia" and "Tom rode
+// it then was the winner".
 fn is_object(sentence: [Token], at: Int) -> Bool {
   before = key_at(sentence, at - 1)
   if links.is_conjunction(before) or key_at(sentence, at + 1) == "to" { return false }
   if class(before) is not :preposition {
-    return sentence.get(at - 1)?.usage is some(:verb(_)) and awaits_verb(sentence, at)
+    return sentence.get(at - 1)?.usage is some(:verb(_))
+      and (is_edge(sentence, at + 1) or awaits_verb(sentence, at))
   }
 
   // It's a doer after all in "Later on it was my turn" and "When I woke up it was my birthday".
@@ -256,9 +265,11 @@ fn follows_be(sentence: [Token], at: Int) -> Bool {
     return is_asked_of(sentence, be_at) and not has_more_said(sentence, at)
   }
 
+  doer_at = before_adverbs(sentence, be_at)
+  if asks_for_quality(sentence, doer_at) { return false }
+
   // A contraction has its doer in it.
   (doer, ending) = key.cut('\'')
-  doer_at = before_adverbs(sentence, be_at)
   is_contracted = ending is some("s" | "re" | "m")
   has_doer = if is_contracted {
     doer is not "where" | "how" | "why" | "when" | "there" | "here"
@@ -286,10 +297,13 @@ fn is_asked_of(sentence: [Token], last: Int) -> Bool {
 
 // It's the doer after all in "what is it doing?", "what's it for?" and "the trouble was it broke".
 fn has_more_said(sentence: [Token], it_at: Int) -> Bool {
+  if is_edge(sentence, it_at + 1) { return false }
   at = after_adverbs(sentence, it_at + 1)
   key = key_at(sentence, at)
   sentence.get(at)?.usage is some(:verb(_) | :helper)
     or (class(key) is :quality and key is not "first" | "next" | "last")
-    or (class(key) is :preposition and is_edge(sentence, at + 1))
+    or (class(key) is :preposition
+      and key is not "inside" | "outside"
+      and is_edge(sentence, at + 1))
     or (key.ends_with("ing") and not nouns.is_known(key))
 }

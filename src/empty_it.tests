@@ -119,6 +119,8 @@ test "so it does from the other side" {
       "You're it!",
       "The big boy is always it.",
       "Mia was it first.",
+      "Mia was it outside.",
+      "Mia was it then fell.",
       "Mia was it in the garden.",
       "Mia will be it.",
       "Mia didn't want to be it.",
@@ -206,6 +208,8 @@ test "any other it is still the bike" {
     "Was it red?",
     "Was it a bit wet?",
     "Whose is it?",
+    "What colour is it?",
+    "Guess what size it was.",
     "Where was it last night?",
     "What is it for?",
     "What was it doing?",
@@ -216,6 +220,7 @@ test "any other it is still the bike" {
     "What I liked about it was the bell.",
     "I won it fair and square.",
     "Riding it was a treat.",
+    "Tom rode it then was the winner.",
     "Tom used it to be a knight.",
     "Tom and it were friends.",
     "The trouble was it broke.",

@@ -47,3 +47,9 @@ test "$(grep -c '^    A small mouse bit Mia\.$' out)" = 5000
 } | "$PROGRAM" > out
 sed -n '/^The real afternoon:/,/^$/s/^    //p' out > pages
 sed '1d;$d;2s/^She/Mia/' story | diff - pages
+
+# The last "it" is still the bike, after ten thousand that stand for nothing.
+awk 'BEGIN { for (i = 0; i < 5000; i++) print "It was my turn.\nMia was it." }' > story
+{ echo 'I got a bike.'; cat story; printf 'It had a bell.\nerase 1\n'; } | "$PROGRAM" > out
+sed -n '/^The real afternoon:/,/^$/s/^    //p' out > pages
+{ cat story; echo 'A bike had a bell.'; } | diff - pages
