@@ -1,14 +1,9 @@
 # Notes
 
 ## Open questions about the spec
-1. Does a doer that's only "she" still have its owner, for the rule about "his" and "her"? It's
-   taken not to, so in "Mia's mum ran. She hid. Her phone fell." the phone is the mum's. It does
-   where a swing may have spelled the doer out.
-2. Should an erase respell a pronoun in speech, or the "his" of "it was his"? They stay, as they do
-   under a swing, since the program doesn't follow whom they mean.
-3. Is "we" a pronoun that had names? It's taken to be, so "Mia and I ran. We hid." becomes "Mia and
-   I hid." after `erase 1`, though a swing leaves "we" alone. "Our" always stays, since "Mia and my
-   dog" would say something else.
+1. In "I got a bike. It was my birthday. I rode it.", should the last "it" be the bike? An "it"
+   after a verb is taken for the nearest thing, so it's the birthday. That's what makes it the dog
+   in "It was a dog. Mia stroked it."
 
 ## Rules that must always hold
 1. Going over the same way twice gives me the same story exactly, even with other swings in between,
@@ -34,7 +29,10 @@
 12. If I write "he", "she" or "it" for the doer and name the receiver, they're two characters in
     every world.
 13. When "they" is spelled out, nobody in it loses the owner that I gave them.
-14. Erasing a sentence never changes who did what in the others.
+14. Erasing a sentence never changes who did what in the others. Every pronoun that has a character
+    keeps it.
+15. An "it" that stands for nothing, by the list in README.md, is still "it" in every world,
+    whatever I erase or teach.
 
 ## Other rules
 - In the world where it was written, a sentence is shown just as it was typed, mistakes and all. The
@@ -115,6 +113,16 @@
 - When a doer has an owner, a "his" or "her" that begins the next doer means that same owner, if it
   fits. In "Mia's mum's dog" that's the mum, and a group has none. The "her" of "Her mum lost her
   phone" doesn't begin a doer, so the phone is the mum's.
+- A doer that's only "she" has no owner for that rule, so in "Mia's mum ran. She hid. Her phone
+  fell." the phone is the mum's. It has one where a swing may have spelled the doer out.
+- An "it" that stands for nothing is no mention of anything, and nobody changes places with it or in
+  an event where it's the doer. An "it" doer or an "its" that comes later passes over it, and over
+  the rest of its event, however many such sentences there are.
+- A word with no article or owner is "something" for that list if it's a name, a plural, a noun that
+  the program knows or has been taught, or ends in "time". Any other, such as "fizzy" or "slime", is
+  taken for a quality. A measure such as "two metres long" isn't something, and "the best" is.
+- What it is may be asked for, as in "Whose turn is it?" and "I know who it was". "What colour is
+  it?" asks for a quality, and so is about the bike.
 - Somebody who was mentioned only as an owner isn't one of "they". Owners who are "they" by
   themselves still are if no two others fit, as in "The boys' ball popped. They cried."
 - An owner counts for "they" even if it's shared, as in "my mum and dad", or was given after the
@@ -131,6 +139,8 @@
   for nobody, the name or the noun takes its place for good, in every world. That's judged in the
   world where it was written, with the story as it now is. Any other pronoun stays, and so does one
   that never had a name or a noun.
+- An erase never respells a pronoun in speech, the "his" of "it was his", or "our". It does spell
+  out "we", so "Mia and I ran. We hid." becomes "Mia and I hid.", though a swing leaves "we" alone.
 - That noun has its article or its owner as a swing would give it, with the owner's owners too, and
   the writer's spelling. The rest of the sentence stays as typed, unless its verb has to change, as
   in "he's" or one person's "they run". Then it's written out as a turned sentence is.

@@ -91,9 +91,23 @@ A pronoun keeps its character. Where it would now be taken for somebody else, or
 name or the noun takes its place, as you spelled it. So if you erase the second of "Ben ran. Tom
 pushed Mia. He said sorry.", you're left with "Ben ran. Tom said sorry."
 
-That goes by whom the program took the pronoun for, so erasing the first of "I got a bike. It was my
-birthday." leaves "A bike was my birthday." A pronoun in speech is never replaced, and nor is "our"
-or the "his" of "it was his".
+That goes by whom the program took the pronoun for. A pronoun in speech is never replaced, and nor
+is "our", the "his" of "it was his", or an "it" that stands for nothing.
+
+## An "it" that stands for nothing
+No swing, lesson or erase puts anything in the place of an "it":
+- where a form of be joins it to somebody or something, on either side, as in "It was my birthday",
+  "It was Ben" and "Mia was it"
+- where it rains, snows or gets dark, as in "It started to rain"
+- where it's fair or unfair.
+
+A helper, a "not", an adverb or a contraction makes no difference, and nor does being asked or
+reported, as in "Was it my turn?" and "Mia said it was her turn". "It was sunny" and "It was late"
+stay too.
+
+After "I got a bike", any other "it" means the bike, as in "It was red", "It was Tom's" or the last
+of "It was my birthday. It had a bell." The words can't always settle it, so the list is wrong both
+ways: "It was cold outside" is still taken for the bike, and "It was a present" isn't.
 
 ## Teaching it your own opposites
 A lesson is for a noun, a verb, an adjective or an adverb. It applies at once to the whole story,
@@ -191,6 +205,7 @@ and spots the events that must stay in order, as in a question, an "if" or "Mia 
   shouted word keeps its capitals.
 - Whom a pronoun means: that "he" is never the receiver who's named, that "in it" skips the thing
   just before it, whose "her dad" is, and who "they" are, each with their owner.
+- Which "it" stands for nothing, and that it stays "it" through every swing, lesson and erase.
 - What a lesson does to a sentence: which words it turns, how they're spelled, and which pronouns
   follow. So is the order in which `lessons` lists the older ones.
 
@@ -205,4 +220,5 @@ between them. Others cross questions with doers, join events in every way, and c
 with their long forms, names that have initials with plain ones, and shouted sentences with quiet
 ones. Taught verbs and nouns are crossed with each other in every form, and new words are compared
 with known ones under each swing. Two-word things are compared with a water balloon, and qualities
-in -ly with purple. Nouns that share an owner are taught in pairs.
+in -ly with purple. Nouns that share an owner are taught in pairs. Each kind of "it" that stands
+for nothing is crossed with helpers, questions and reported speech.
