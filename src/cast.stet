@@ -1,5 +1,6 @@
 // Decides which character each mention stands for, and adds the new ones to the cast.
 import unicode
+import ./empty_it
 import ./nouns as lexicon
 import ./opposites
 import ./phrases { Found, Mention }
@@ -190,8 +191,8 @@ fn resolve(
   ruled_out: [Who],
 ) -> Who {
   pronoun = mention.traits.pronoun else panic("a mention with no words is a pronoun")
-  if mention.traits.kind is :empty {
-    return enter(edit cast, Character { traits: mention.traits, passes_to: scene.passes_to(cast) })
+  if empty_it.new_character(mention.traits, scene, cast) is some(character) {
+    return enter(edit cast, character)
   }
 
   meant = if mention.form is :reflexive and scene.reflexive_meaning(cast, pronoun) is some(who) {

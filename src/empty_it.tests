@@ -266,6 +266,11 @@ test "the next pronoun is read as it is after a sunny day" {
     == sunny.replace("It was a sunny day.", between)
 }
 
+test "the simplest weather has no doer to share or to agree with, though it's on the list too" {
+  expect backwards("It rained and got dark.") == "It rained and got dark."
+  expect forwards("It were dark. It were not fair.") == "It were dark. It was not fair."
+}
+
 test "after a verb, it may still be what the empty one was said to be" {
   expect story_after(["I heard a noise. It was a dog. Mia stroked it.", "erase 2"])
     == "I heard a noise. Mia stroked a dog."

@@ -1,4 +1,5 @@
 // Finds where one clause of a sentence ends and the next begins.
+import ./empty_it
 import ./phrases
 import ./questions
 import ./story { Link, Traits }
@@ -82,8 +83,8 @@ fn is_seen_doing(sentence: [Token], at: Int) -> Bool {
 
 pub fn starts_clause(sentence: [Token], from: Int) -> Bool {
   at = phrases.skip_adverbs(sentence, from)
-  is_about_nobody(sentence, from)
-    or is_about_nobody(sentence, at)
+  has_no_doer(sentence, from)
+    or has_no_doer(sentence, at)
     or phrases.doer_at(sentence, at, is_eager: false) is not none
 }
 
@@ -101,17 +102,9 @@ fn shares_doer(sentence: [Token], from: Int, before: Before) -> Bool {
   verbs.can_follow_doer(key, doer.is_plural or doer.pronoun is some(:i | :you | :they))
 }
 
-const weather = set("raining snowing sunny rainy cloudy windy stormy foggy dark late early")
-
-// "There was a dog", "It rained" and "It was a fine day" have no doer.
-pub fn is_about_nobody(sentence: [Token], at: Int) -> Bool {
-  first = key_at(sentence, at)
+// As in "There was a dog" and "It rained", whose first two words are kept as they are.
+pub fn has_no_doer(sentence: [Token], at: Int) -> Bool {
+  if key_at(sentence, at) != "there" { return empty_it.is_plain_word(sentence, at) }
   verb = key_at(sentence, at + 1)
-  if first == "there" { return verbs.is_be(verb) or verb is "lived" | "lives" }
-  if first != "it" { return false }
-  if verbs.base_of(verb) is some("rain" | "snow") { return true }
-  rest = phrases.skip_adverbs(sentence, at + 2)
-  (verbs.is_linking(verb) or verbs.base_of(verb) is some("get" | "start" | "stop"))
-    and (weather.has(key_at(sentence, rest))
-      or phrases.phrase_at(sentence, rest, :object)?.traits.kind is some(:time))
+  verbs.is_be(verb) or verb is "lived" | "lives"
 }

@@ -1,6 +1,6 @@
 // Pronouns that the teller doesn't choose afresh: those in speech, and the "his" of "it was his".
 // They're kept as words, so one that has to follow its noun needs a twin.
-import ./links
+import ./empty_it
 import ./nouns
 import ./phrases
 import ./questions
@@ -22,8 +22,7 @@ pub fn twin(
   if Taught.is_empty() { return none }  // which saves searching a long speech for each pronoun
   (word, ending) = sentence[at].key.cut('\'')
   pronoun = if word == "hers" { Pronoun.she } else { try nouns.pronoun_of(word) }
-  is_empty = unquoted[at].is_empty_it or links.is_about_nobody(unquoted, at)
-  if pronoun is not :he | :she | :it or is_empty { return none }
+  if pronoun is not :he | :she | :it or empty_it.is_at(unquoted, at) { return none }
   place = place_of(unquoted, at, pronoun)
 
   // The "it" of "a frog in it" isn't the frog.

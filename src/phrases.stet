@@ -1,6 +1,7 @@
 // Finds the noun phrases in a sentence whose capitals have been settled. It only looks at words.
 // Which characters they stand for is up to the cast.
 import unicode
+import ./empty_it
 import ./kinds
 import ./links
 import ./nouns
@@ -118,13 +119,13 @@ fn says_where(key: Str) -> Bool {
 pub fn phrase_at(sentence: [Token], at: Int, place: Place) -> Found? {
   var found = try member_at(sentence, at, place)
   if place is :subject and found.mentions[0].form is :reflexive { return none }
-  if found.traits.kind is :time | :empty { return found }
+  if found.traits.kind is :time or not empty_it.can_join_group(found.traits) { return found }
   var waiting = List<Mention>(), end = found.end  // A comma only counts once "and" has followed.
   var starts = List<Int>()                        // of those who are waiting
   while key_at(sentence, end) is "and" | "," {
     start = if key_at(sentence, end + 1) == "and" { end + 2 } else { end + 1 }
     member = member_at(sentence, start, place) else break
-    if member.traits.kind is :empty { break }
+    if not empty_it.can_join_group(member.traits) { break }
     starts.push(start)
     waiting += join(member.mentions, :together)
     end = member.end
@@ -237,7 +238,7 @@ fn owned_at(sentence: [Token], start: Int, place: Place) -> Found? {
   key = key_at(sentence, at)
   if nouns.pronoun_of(key) is some(pronoun) {
     token = sentence[at]
-    traits = if token.is_empty_it { Traits { kind: :empty, pronoun } } else { traits_of(pronoun) }
+    traits = if token.is_empty_it { empty_it.empty_traits } else { traits_of(pronoun) }
     form: Form = if key == pronoun.reflexive { :reflexive } else { :pronoun }
     spot = Spot { start: token.start, end: token.start + token.text.size }
     mention = Mention { form, traits, is_shouted: tokens.is_shouted(token.text), spot }

@@ -15,12 +15,13 @@ import ./particles { Particle }
 import ./phrases { Found }
 import ./questions { Tag }
 import ./scene { Role, Scene }
+import ./speech
 import ./story { Case, Character, Clause, Link, Phrase, Piece, Sentence, Twin, Verb, Who, Word }
 import ./tokens { Token, Typed, key_at }
 import ./transfers
 import ./usage
 import ./verbs
-import ./vocabulary { Taught, Vocabulary, is_taught }
+import ./vocabulary { is_taught }
 import ./words { class }
 
 pub fn read(typed: Typed, earlier: [Sentence], edit characters: List<Character>) -> Sentence {
@@ -31,15 +32,12 @@ pub fn read(typed: Typed, earlier: [Sentence], edit characters: List<Character>)
   ending = typed.tokens[end..].map(token => token.text).join("")
   var sentence = Sentence { typed: typed.text, clauses: [], ending }
   var body = nouns.settle_capitals(typed.tokens[..end])
-  var unquoted = unquote(body)
+  var unquoted = speech.unquote(body)
   namesakes.capitalize(edit unquoted, typed.tokens, characters)
   unquoted = usage.mark(unquoted)
   idioms.mark(edit unquoted)
   kinds.mark(edit unquoted)
-  for at in empty_it.places_in(unquoted) + untaught_empty_its(typed.tokens[..end]) {
-    unquoted[at].is_empty_it = true
-  }
-
+  empty_it.mark(edit unquoted, typed.tokens[..end])
   for at, token in unquoted {
     // Speech keeps the capitals that it was typed with.
     body[at] = if body[at].is_spoken {
@@ -80,15 +78,6 @@ pub fn read(typed: Typed, earlier: [Sentence], edit characters: List<Character>)
   sentence
 }
 
-// A lesson may tell us that "slime" is a thing, but none can make the bike "my birthday". So an
-// "it" stands for nothing if it would with no lessons at all.
-fn untaught_empty_its(typed: [Token]) -> List<Int> {
-  if Taught.is_empty() or not typed.any(empty_it.is_it) { return [] }
-  with Taught = Vocabulary.of([]) {
-    empty_it.places_in(usage.mark(unquote(nouns.settle_capitals(typed))))
-  }
-}
-
 // A tag that's about the doer follows the doer. Any other, as in "Mia hid, did you?", is only
 // words.
 fn add_tag(edit clause: Clause, tag: Tag, typed: [Token], edit characters: List<Character>) {
@@ -109,24 +98,6 @@ fn add_tag(edit clause: Clause, tag: Tag, typed: [Token], edit characters: List<
   }
 
   for token in rest { clause.pieces.push(:word(Word { text: token.text })) }
-}
-
-// Makes each speech a sentence of its own, between its quotation marks.
-fn unquote(sentence: [Token]) -> List<Token> {
-  var unquoted = List<Token>()
-  for part in sentence.chunks_by(token => is_spoken_word(token)) {
-    unquoted += if is_spoken_word(part[0]) {
-      nouns.settle_capitals(part.map(token => Token { ..token, is_spoken: false }))
-    } else {
-      copy part
-    }
-  }
-
-  unquoted
-}
-
-fn is_spoken_word(token: Token) -> Bool {
-  token.is_spoken and (token.mark is none or token.key == ",")
 }
 
 type Reader {
@@ -212,7 +183,8 @@ fn Reader.read_doer(edit self) {
   start = @at
   @is_doer_whole = true
   while @at < @tokens.size {
-    if links.is_about_nobody(@tokens, @at) {
+    // This comes before the search for a doer, so the "it" of "It rained" never joins the cast.
+    if links.has_no_doer(@tokens, @at) {
       @take_word()
       @verb = @key()
       return @take_word()
@@ -307,7 +279,7 @@ fn Reader.read_after_verb(edit self) {
 
     is_receiver = receives and not @is_described_after(found)
     if is_receiver
-        and (found.traits.kind is :empty
+        and (not empty_it.can_change_places(found.traits)
           or not edges.is_whole_receiver(@tokens, @at, found, @verb)
           or @would_only_move_shout(found)) {
       @is_receiver_torn = true
@@ -364,7 +336,7 @@ fn Reader.is_described_after(self, found: Found) -> Bool {
 
 fn Reader.receives(self, found: Found) -> Bool {
   doer = @clause.doer else return false
-  if @characters[doer.who].is_empty_it()
+  if not empty_it.can_change_places(@characters[doer.who].traits)
       or @clause.receiver is not none
       or found.traits.kind is :time {
     return false
@@ -437,7 +409,8 @@ fn Reader.set_doer(edit self, take doer: Phrase, is_omitted: Bool) {
 }
 
 fn Reader.take_bystander(edit self, found: Found, ruled_out: [Who] = []) {
-  is_subject = @key() is "i" | "he" | "she" | "we" | "they" or found.traits.kind is :empty
+  is_subject =
+    @key() is "i" | "he" | "she" | "we" | "they" or empty_it.is_told_as_subject(found.traits)
   case: Case = if is_subject { :subject } else { :object }
   phrase = @meet_object(found, :bystander, ruled_out)
   is_pronoun = case is :object and phrase.is_pronoun()

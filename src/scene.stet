@@ -1,4 +1,5 @@
 // Works out who a writer's pronoun stands for, from who has been mentioned lately.
+import ./empty_it
 import ./story { Character, Noun, Phrase, Pronoun, Sentence, Who }
 
 // The recent events, with the latest last.
@@ -40,8 +41,8 @@ pub fn Scene.after(sentences: [Sentence], cast: [Character]) -> Scene {
         )
 
         // A swing may have spelled it out, with its owner.
-        may_be_named = doer.is_pronoun() and not is_again and not cast[doer.who].is_empty_it()
-        if may_be_named and not sentence.is_in_place() { scene.last_owner = cast[doer.who].owner }
+        may_be_named = doer.is_pronoun() and not is_again and not sentence.is_in_place()
+        if may_be_named { scene.note_owner(cast[doer.who], cast[doer.who].owner) }
 
         last_doer = doer.who
       }
@@ -69,7 +70,11 @@ pub fn Scene.add_doer(edit self, phrase: Phrase, cast: [Character], is_omitted: 
   if not setting.others.is_empty() { @events.insert(0, setting) }
   @events.push(Event { doers: parts_in(phrase) })
   @doer = phrase.who
-  if not is_omitted and not cast[phrase.who].is_empty_it() { @last_owner = phrase.owner() }
+  if not is_omitted { @note_owner(cast[phrase.who], phrase.owner()) }
+}
+
+fn Scene.note_owner(edit self, doer: Character, owner: Who?) {
+  if empty_it.counts_as_doer(doer.traits) { @last_owner = owner }
 }
 
 // Those who have been mentioned in this event, apart from its doer.
@@ -93,11 +98,10 @@ fn Scene.candidates(self, cast: [Character], pronoun: Pronoun, role: Role) -> Li
   (parts + last_resorts).filter(part => role is :owner or part.who != @doer)
 }
 
-// The "it" of "I got a bike. It was my birthday. It had a bell" passes over the empty "it" and the
-// birthday. Returns whom it goes on to, since the bike may be too far back to be in the scene.
+// Adds the run, as far as any empty "it" that the pronoun passes over. Returns whom it goes on to.
 fn add_run(edit parts: List<Part>, run: [Part], cast: [Character], pronoun: Pronoun) -> List<Part> {
   for part in run {
-    if pronoun is :it and cast[part.who].is_empty_it() {
+    if empty_it.is_passed_over(cast[part.who].traits, pronoun) {
       who = cast[part.who].passes_to else return []
       return [Part { who, is_owner: false }]
     }
@@ -107,9 +111,6 @@ fn add_run(edit parts: List<Part>, run: [Part], cast: [Character], pronoun: Pron
 
   []
 }
-
-// For an empty "it" that stands here.
-pub fn Scene.passes_to(self, cast: [Character]) -> Who? { @meaning(cast, :it, :doer).first() }
 
 // Like `meaning`, for the "her" of "her dog". These are the nouns of its phrase that come before
 // it.
@@ -225,7 +226,7 @@ pub fn Scene.reflexive_meaning(self, cast: [Character], pronoun: Pronoun) -> Who
   event = @events.last() else panic("an event has begun")
   fitting =
     ([doer] + event.others.map(part => part.who)).first_where(who => fits(cast[who], pronoun))
-  if cast[doer].is_empty_it() { fitting } else { fitting else doer }
+  if empty_it.counts_as_doer(cast[doer].traits) { fitting else doer } else { fitting }
 }
 
 pub fn fits(character: Character, pronoun: Pronoun) -> Bool {
@@ -233,7 +234,9 @@ pub fn fits(character: Character, pronoun: Pronoun) -> Bool {
 }
 
 pub fn is_called(character: Character, pronoun: Pronoun) -> Bool {
-  character.pronoun() == pronoun and character.traits.kind is not :time | :empty
+  character.pronoun() == pronoun
+    and character.traits.kind is not :time
+    and empty_it.can_be_meant(character.traits)
 }
 
 // Whether the writer could be about to tell us that this is a character's pronoun.

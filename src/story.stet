@@ -43,8 +43,7 @@ pub fn Pronoun.in_case(self, case: Case) -> Str {
 }
 
 // "Somebody" and "nothing" are `anyone`, and "the morning" is a `time`. The "it" of "it was my
-// turn" is `empty`. Each such "it" is a character of its own, with no name, whom no other word can
-// mean.
+// turn" is `empty`, and empty_it.stet has its rules.
 pub type Kind = person | animal | thing | anyone | time | empty
 
 // The pronoun is none until the spelling or the writer tells us.
@@ -85,8 +84,6 @@ pub data Character {
 pub fn Character.is_nameless(self) -> Bool {
   @name is none and @description.is_empty() and @members.is_empty()
 }
-
-pub fn Character.is_empty_it(self) -> Bool { @traits.kind is :empty }
 
 pub fn Character.any_owner(self) -> Who? { @owner else @later_owner }
 

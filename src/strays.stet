@@ -1,5 +1,6 @@
 // Finds the pronouns that an erase has parted from their characters. It goes through the story as
 // the reader would, knowing only what has been said so far.
+import ./empty_it
 import ./listener { Listener }
 import ./scene { Role, Scene }
 import ./story { Case, Character, Clause, Noun, Phrase, Piece, Sentence, Spot, Story, Who }
@@ -118,10 +119,10 @@ fn Hearer.meet(edit self, who: Who) -> Who {
   @listener.hear(who)
   if @places.get(who) is some(place) { return place }
   character = @cast[who]
-  var known = Character { traits: character.traits, twin: character.twin }
+  var known = empty_it.new_character(character.traits, @scene, @met)
+    else Character { traits: character.traits, twin: character.twin }
   known.forget_pronoun()
   if character.owner is some(owner) { known.owner = @places.get(owner) }
-  if character.is_empty_it() { known.passes_to = @scene.passes_to(@met) }
   @places[who] = @met.size
   @met.push(known)
   @met.size - 1

@@ -17,7 +17,7 @@ pub data Token {
   usage: Usage = :unsettled,
   effect: Effect = :usual,        // of the lessons
   is_in_idiom: Bool = false,      // so it has no opposite
-  is_empty_it: Bool = false,      // it stands for nothing
+  is_empty_it: Bool = false,      // it stands for nothing, by the list in empty_it.stet
   has_initial: Bool = false,      // "Sam B." is one token, so nothing can come between its parts
   is_shouted_name: Bool = false,  // it was typed "TOM", though its text is now "Tom"
 }
