@@ -100,56 +100,6 @@ pub fn named_in(cast: [Character], scene: Scene, found: Found) -> List<Who> {
   named
 }
 
-// What the liveliest member of a group is.
-pub type Life = thing | animal | person
-
-fn liveliest(lives: [Life]) -> Life {
-  if lives.has(:person) { :person } else if lives.has(:animal) { :animal } else { :thing }
-}
-
-// What a phrase would stand for. Nobody joins the cast.
-pub fn life_in(cast: [Character], scene: Scene, found: Found) -> Life {
-  var lives = List<Life>(), is_in_tail = false
-  for mention in found.mentions.filter(each => each.joint is not :owns) {
-    meant = if mention.form is :pronoun and mention.traits.pronoun is some(pronoun) {
-      scene.meaning(cast, pronoun, :receiver)
-    } else if mention.name is not none and find(cast, mention, none) is some(who) {
-      [who]
-    } else {
-      []
-    }
-
-    life = if meant.is_empty() {
-      life_called(mention.traits, mention.description)
-    } else {
-      liveliest(meant.map(who => life_of(cast, who)))
-    }
-
-    if not is_in_tail { lives.push(life) }
-    is_in_tail = mention.joint is :preposition(_)
-  }
-
-  liveliest(lives)
-}
-
-pub fn life_of(cast: [Character], who: Who) -> Life {
-  liveliest(
-    ([who] + cast[who].members).map(each => life_called(cast[each].traits, cast[each].description))
-  )
-}
-
-pub fn life_of_noun(key: Str) -> Life {
-  life_called(lexicon.traits_of_noun(key), [Word { text: key }])
-}
-
-// "Everyone" is a person, and "everything" isn't.
-fn life_called(traits: Traits, description: [Word]) -> Life {
-  if traits.kind is :person { return :person }
-  noun = description.last()?.text.lower_ascii() else return :thing
-  if traits.kind is :anyone and not noun.ends_with("thing") { return :person }
-  if lexicon.is_animal(noun) { :animal } else { :thing }
-}
-
 // Where "the large dog" has turned into "the small dog", a "small" that's written for it has to
 // come home as "large" too.
 fn as_known(written: [Word], character: Character) -> List<Word> {
@@ -257,7 +207,8 @@ fn twin_traits(mention: Mention) -> Traits? {
   }
 }
 
-fn find(cast: [Character], mention: Mention, owner: Who?) -> Who? {
+// The character that this name or noun stands for, if it's in the cast already.
+pub fn find(cast: [Character], mention: Mention, owner: Who?) -> Who? {
   // So a character has at most one "a", which the teller can move to wherever it's first met.
   if mention.form.is_indefinite() { return none }
 

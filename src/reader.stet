@@ -9,7 +9,6 @@ import ./links
 import ./loose_pronouns
 import ./namesakes
 import ./nouns
-import ./objects
 import ./openers
 import ./particles { Particle }
 import ./phrases { Found }
@@ -17,6 +16,7 @@ import ./questions { Tag }
 import ./scene { Role, Scene }
 import ./speech
 import ./story { Case, Character, Clause, Link, Phrase, Piece, Sentence, Twin, Verb, Who, Word }
+import ./taking
 import ./tokens { Token, Typed, key_at }
 import ./transfers
 import ./usage
@@ -482,7 +482,12 @@ fn Reader.verb_twin(edit self, read_form: verbs.Form) -> Twin? {
   is_after_get = verbs.base_of(key_at(@unquoted, @at - 1)) == "get"
   is_done = read_form is :past and is_after_get and is_taught(:verb, base)
   form: verbs.Form = if is_done { :participle } else { read_form }
-  if @takes_creature() { @unquoted[@at].is_in_idiom = true }
+  is_spoken = @tokens[@at].is_spoken
+  if base == "take"
+      and taking.takes_creature(@unquoted, @at, is_spoken, @clause, @characters, @scene) {
+    @unquoted[@at].is_in_idiom = true
+  }
+
   is_defeat = idioms.is_defeat(@unquoted, @at)
   usual = if is_defeat {
     some(Twin { text: verbs.conjugate("win", form), way: :opposites })
@@ -510,55 +515,6 @@ fn Reader.verb_twin(edit self, read_form: verbs.Form) -> Twin? {
   }
 
   twin
-}
-
-// Nobody "gives me home" or "gives the dog for a walk". It's not among the idioms, since only the
-// cast knows who "them" is.
-fn Reader.takes_creature(self) -> Bool {
-  verbs.base_of(@tokens[@at].key) == "take" and match @what_is_taken() {
-    :person => true
-    :animal => not transfers.prepositions_of(@unquoted, @at).any(((at, _)) => @says_from_whom(at))
-    :thing => false
-  }
-}
-
-fn Reader.what_is_taken(self) -> cast.Life {
-  is_spoken = @tokens[@at].is_spoken
-  if objects.is_passive(@unquoted, @at)
-      and not is_spoken
-      and @clause.objects().is_empty()
-      and @clause.doer is some(doer) {
-    return cast.life_of(@characters, doer.who)
-  }
-
-  found = transfers.what_is_taken(@unquoted, @at) else return :thing
-
-  // The sweets of "I saw some sweets and took them" aren't in the cast if that's said aloud.
-  pronoun = key_at(@unquoted, @at + 1)
-  if is_spoken
-      and pronoun is "it" | "them"
-      and @unquoted[..@at].last_where(token => is_called(token, pronoun)) is some(noun) {
-    return cast.life_of_noun(noun.key)
-  }
-
-  cast.life_in(@characters, @scene, found)
-}
-
-// Whether this is a noun that "it" or "them" could stand for.
-fn is_called(token: Token, pronoun: Str) -> Bool {
-  if token.usage is not :noun { return false }
-  if pronoun == "them" { return nouns.is_plural(token.key) }
-  traits = nouns.traits_of_noun(token.key)
-  traits.kind is :animal | :thing and not traits.is_plural and nouns.pronoun_of(token.key) is none
-}
-
-// The "from" at this place does in "from Ben", but not in "from the box" or "from Hyde Park".
-fn Reader.says_from_whom(self, at: Int) -> Bool {
-  if objects.is_stranded(@unquoted, at) { return key_at(@unquoted, 0) != "where" }
-  found = phrases.phrase_at(@unquoted, at + 1, :object) else return false
-  noun = key_at(@unquoted, found.end - 1)
-  nouns.is_keeper(noun)
-    or (cast.life_in(@characters, @scene, found) is not :thing and not nouns.is_place(noun))
 }
 
 fn Reader.take_word(edit self) {

@@ -1,12 +1,11 @@
 // Verbs that move a thing or a victory between two people, and the "to" or "from" that has to turn
 // with them.
-import ./edges
-import ./kinds
 import ./links
 import ./nouns
 import ./objects
 import ./phrases { Found, Mention }
 import ./story { Twin }
+import ./taking
 import ./tokens { Token, key_at }
 import ./verbs
 import ./words { class, set }
@@ -92,83 +91,13 @@ pub fn cannot_turn(sentence: [Token], at: Int) -> Bool {
   match verbs.base_of(key_at(sentence, at)) {
     some("give") => has_two_objects(sentence, at) or may_be_gift(sentence, at)
     some("throw") => has_two_objects(sentence, at)
-    some("take") => says_where_to(sentence, at)
+    some("take") => taking.says_where_to(sentence, at)
     else => false
   }
 }
 
-// The phrase for whatever this "take" takes, wherever it stands.
-pub fn what_is_taken(sentence: [Token], verb_at: Int) -> Found? {
-  if objects.is_passive(sentence, verb_at) {
-    subject = try sentence[..verb_at].find_last_where(token => token.usage is :noun | :name)
-    return phrases.phrase_at(sentence, subject, :object)
-  }
-
-  // As in "took away the baby" and "took one of the boys".
-  var at = verb_at + 1
-  while key_at(sentence, at) is "away" | "back" | "home" | "off" | "out" { at += 1 }
-  if edges.is_amount(key_at(sentence, at)) and key_at(sentence, at + 1) == "of" { at += 2 }
-  found = phrases.phrase_at(sentence, at, :object) else {
-    front = try objects.in_front(sentence, verb_at)
-    if key_at(sentence, front) is "who" | "whom" {
-      traits = phrases.traits_of(:they)
-      return Found { mentions: [Mention { form: :bare, traits }], end: front + 1, traits }
-    }
-
-    is_asked = key_at(sentence, front) is "which" | "what" | "whose"
-    return phrases.phrase_at(sentence, if is_asked { front + 1 } else { front }, :object)
-  }
-
-  // It's the drink in "took Tom a drink", but Tom in "took Tom ashore".
-  second = phrases.phrase_at(sentence, found.end, :object) else return found
-  is_thing =
-    second.mentions[0].form is not :bare or nouns.is_known(key_at(sentence, second.end - 1))
-  is_brought = is_thing
-    and (found.traits.kind is not :thing or nouns.is_animal(key_at(sentence, found.end - 1)))
-    and is_handed_over(sentence, found.end, is_gift: false)
-    and not links.starts_clause(sentence, found.end)
-  if is_brought { second } else { found }
-}
-
-fn says_where_to(sentence: [Token], verb_at: Int) -> Bool {
-  start = phrases.phrase_at(sentence, verb_at + 1, :object)?.end else (verb_at + 1)
-
-  // The first "to" is the key's in "took the key to the shed from Tom".
-  has_own_to = key_at(sentence, start - 1).trim_suffix("s") is "key" | "ticket" | "invitation"
-    and key_at(sentence, start) == "to"
-    and not prepositions_of(sentence, verb_at).is_empty()
-  for at in (if has_own_to { start + 1 } else { start })..sentence.size {
-    if ends_event(sentence, at, verb_at) { break }
-    is_where = match key_at(sentence, at) {
-      "to" => is_before_noun(sentence, at)
-      "home" => is_direction(sentence, at)
-
-      // It says where it happened in "took it from Tom outside" and "took her hat off inside".
-      "inside" | "outside" => is_direction(sentence, at)
-        and not sentence[verb_at..at].any(token => token.key is "from" | "off")
-      else => false
-    }
-
-    if is_where { return true }
-  }
-
-  false
-}
-
-// "Home" is in "all the way home", but not in "at home", "her home" or "on the way home".
-fn is_direction(sentence: [Token], at: Int) -> Bool {
-  before = key_at(sentence, at - 1)
-  is_with_her = (key_at(sentence, at - 2), before) == ("with", "her")
-  is_inside_out = key_at(sentence, at + 1) == "out" and key_at(sentence, at + 2) != "of"
-  sentence[at].usage is not :noun
-    and (is_with_her or kinds.after_article(sentence, at) is none)
-    and before is not "at" | "from" | "for" | "of" | "near" | "on" | "in"
-    and not is_in_set_phrase(sentence, at)
-    and not is_inside_out
-}
-
 // Whether this "to" points the way, or leads to a noun that's harder to be sure of.
-fn is_before_noun(sentence: [Token], at: Int) -> Bool {
+pub fn is_before_noun(sentence: [Token], at: Int) -> Bool {
   if points_the_way(sentence, at) { return true }
   if is_in_set_phrase(sentence, at) { return false }
   next = key_at(sentence, at + 1)
@@ -255,7 +184,7 @@ const throws = set("""
   """)
 
 // Whether the thing that's handed over starts here, or after a word such as "back".
-fn is_handed_over(sentence: [Token], from: Int, is_gift: Bool) -> Bool {
+pub fn is_handed_over(sentence: [Token], from: Int, is_gift: Bool) -> Bool {
   var at = from
   if (key_at(sentence, at), key_at(sentence, at + 1)) == ("next", "door") { at += 2 }
   while key_at(sentence, at) is "back" | "all" | "both" { at += 1 }
@@ -270,7 +199,7 @@ fn is_handed_over(sentence: [Token], from: Int, is_gift: Bool) -> Bool {
   objects.starts_at(sentence, at) or (is_gift and is_while)
 }
 
-fn ends_event(sentence: [Token], at: Int, verb_at: Int) -> Bool {
+pub fn ends_event(sentence: [Token], at: Int, verb_at: Int) -> Bool {
   key = key_at(sentence, at)
   match sentence[at].usage {
     :verb(:ing) => at > verb_at + 1  // "Sold skipping ropes" goes on.
@@ -281,7 +210,7 @@ fn ends_event(sentence: [Token], at: Int, verb_at: Int) -> Bool {
 }
 
 // As in "next to Tom" and "on the way to school".
-fn is_in_set_phrase(sentence: [Token], at: Int) -> Bool {
+pub fn is_in_set_phrase(sentence: [Token], at: Int) -> Bool {
   before = key_at(sentence, at - 1)
   before is "next" | "close" | "near" | "far" | "apart" | "thanks" | "due"
     or (before == "way" and key_at(sentence, at - 3) == "on")
