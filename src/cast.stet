@@ -1,6 +1,7 @@
 // Decides which character each mention stands for, and adds the new ones to the cast.
 import unicode
 import ./empty_it
+import ./exclusions
 import ./nouns as lexicon
 import ./opposites
 import ./phrases { Found, Mention }
@@ -9,7 +10,6 @@ import ./story { Character, Noun, Phrase, Pronoun, Spot, Traits, Who, Word }
 import ./vocabulary { has_lesson }
 import ./words
 
-// Those who are ruled out may still be owners in the phrase.
 pub fn meet(
   edit cast: List<Character>,
   scene: Scene,
@@ -20,16 +20,7 @@ pub fn meet(
   var nouns = List<Noun>(), members = List<Who>(), is_in_tail = false
   for mention in found.mentions {
     owner = if nouns.last() is some(last) and last.joint is :owns { some(last.who) } else { none }
-    others: List<Who> = if mention.joint is :owns {
-      []
-    } else if not is_in_tail {
-      copy ruled_out
-    } else if mention.words.is_empty() {
-      [nouns[nouns.size - 1].who]  // The "it" of "a frog in it" isn't the frog.
-    } else {
-      []
-    }
-
+    others = exclusions.for_mention(mention, nouns, is_in_tail, ruled_out)
     who = if mention.words.is_empty() {
       resolve(edit cast, scene, mention, nouns, role, others)
     } else {
@@ -71,33 +62,6 @@ pub fn shared_owner(before: [Noun], noun: Noun) -> Who? {
   if noun.form is not :bare or not noun.spelling.is_empty() or noun.joint is :owns { return none }
   owner = try before.last_where(each => each.joint is not :together or each.form is not :bare)
   if owner.joint is :owns { owner.who } else { none }
-}
-
-// Those in the cast whom the phrase names, apart from its owners. "Tom's dog" only names a dog
-// that's known to be his.
-pub fn named_in(cast: [Character], scene: Scene, found: Found) -> List<Who> {
-  var named = List<Who>(), owner: Who? = none, is_owned = false, is_in_tail = false
-  for mention in found.mentions {
-    who = if not mention.words.is_empty() {
-      known = find(cast, mention, owner)
-      is_sure = not is_owned
-        or mention.name is not none
-        or (owner is not none and known is some(each) and cast[each].any_owner() == owner)
-      if is_sure { known } else { none }
-    } else if mention.joint is :owns and mention.traits.pronoun is some(pronoun) {
-      scene.meaning(cast, pronoun, :owner).first()
-    } else {
-      none
-    }
-
-    is_owned = mention.joint is :owns
-    owner = if is_owned { who } else { none }
-    if is_owned { continue }
-    if not is_in_tail and who is some(member) { named.push(member) }
-    is_in_tail = mention.joint is :preposition(_)
-  }
-
-  named
 }
 
 // Where "the large dog" has turned into "the small dog", a "small" that's written for it has to

@@ -1,6 +1,7 @@
 // Pronouns that the teller doesn't choose afresh: those in speech, and the "his" of "it was his".
 // They're kept as words, so one that has to follow its noun needs a twin.
 import ./empty_it
+import ./exclusions
 import ./nouns
 import ./phrases
 import ./questions
@@ -24,16 +25,7 @@ pub fn twin(
   pronoun = if word == "hers" { Pronoun.she } else { try nouns.pronoun_of(word) }
   if pronoun is not :he | :she | :it or empty_it.is_at(unquoted, at) { return none }
   place = place_of(unquoted, at, pronoun)
-
-  // The "it" of "a frog in it" isn't the frog.
-  end = if place is :object
-      and unquoted[..at].find_last_where(token => token.usage is :noun | :name) is some(last)
-      and phrases.is_related(unquoted, last + 1, at) {
-    last
-  } else {
-    at
-  }
-
+  end = if place is :object { exclusions.end_of_search(unquoted, at) } else { at }
   turned = if sentence[at].is_spoken
       and noun_in_speech(sentence[..end], pronoun, place) is some(noun) {
     :turns_into(opposite) = noun.effect else return none

@@ -100,21 +100,6 @@ pub fn skip_adverbs(sentence: [Token], from: Int) -> Int {
   at
 }
 
-// Whether there's only a word such as "in", or a run such as "back in" or "on top of", from the end
-// of a noun to the pronoun at this place. The "it" of "hugged the dog like it was a toy" has a
-// verb.
-pub fn is_related(sentence: [Token], noun_end: Int, at: Int) -> Bool {
-  class(key_at(sentence, at - 1)) is :preposition
-    and noun_end < at
-    and (every between in noun_end..at { says_where(key_at(sentence, between)) })
-    and not links.starts_clause(sentence, at)
-}
-
-fn says_where(key: Str) -> Bool {
-  class(key) is :preposition
-    or key is "back" | "away" | "right" | "straight" | "next" | "close" | "top" | "front"
-}
-
 // A phrase such as "Mia", or a group such as "Mia, Tom and the big dog".
 pub fn phrase_at(sentence: [Token], at: Int, place: Place) -> Found? {
   var found = try member_at(sentence, at, place)

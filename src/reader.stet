@@ -3,6 +3,7 @@
 import ./cast
 import ./edges
 import ./empty_it
+import ./exclusions { Exclusions }
 import ./idioms
 import ./kinds
 import ./links
@@ -107,12 +108,9 @@ type Reader {
   scene: Scene,
   is_question: Bool,
   at: Int = 0,
-  particle: Particle? = none,                // of the latest verb that has one
-  prepositions: Map<Int, Twin> = Map(),      // those that turn with their verbs, by place
-  pronoun_at: Int? = none,                   // the latest doer, if it's he, she or it
-  receivers: Map<Int, List<Found>> = Map(),  // those of each such doer, by its place
-  sight: Sight = :blind,
-  latest: Met? = none,
+  particle: Particle? = none,            // of the latest verb that has one
+  prepositions: Map<Int, Twin> = Map(),  // those that turn with their verbs, by place
+  exclusions: Exclusions = Exclusions.new(),
   // The rest are about the clause that's being read.
   clause: Clause = Clause { pieces: [] },
   verb: Text = "",                  // the latest one, as it was written
@@ -120,12 +118,6 @@ type Reader {
   is_doer_whole: Bool = true,
   is_receiver_torn: Bool = false,  // so it stays where it is, and nobody else takes its part
 }
-
-// Whether a reader knows what's ahead, or is the one that finds out.
-type Sight = blind | scouting | scouted
-
-// The phrase that ends at this place is about these characters.
-data Met { players: List<Who>, end: Int }
 
 fn Reader.key(self, ahead: Int = 0) -> Str { key_at(@tokens, @at + ahead) }
 
@@ -270,11 +262,10 @@ fn Reader.read_after_verb(edit self) {
     @take_word()
   } else if phrases.phrase_at(@tokens, @at, :object) is some(found) and not @is_quality(found) {
     receives = @receives(found)
-    var ruled_out = List<Who>()
-    is_named = found.mentions.any(mention => not mention.words.is_empty())
-    if receives and is_named and @pronoun_at is some(at) and @clause.doer is some(doer) {
-      @receivers.get_or_insert(at, []).push(found)
-      ruled_out.push(doer.who)
+    ruled_out: List<Who> = if receives and @clause.doer is some(doer) {
+      @exclusions.for_receiver(found, doer.who)
+    } else {
+      []
     }
 
     is_receiver = receives and not @is_described_after(found)
@@ -360,46 +351,29 @@ fn Reader.receives(self, found: Found) -> Bool {
 
 fn Reader.take_doer(edit self, found: Found, verb_at: Int) {
   numbered = phrases.numbered_by(key_at(@tokens, verb_at), found)
-  @pronoun_at = if @key() is "he" | "she" | "it" and found.end == @at + 1 { @at } else { none }
-  named: List<Who> = if @pronoun_at is none { [] } else { @named_receivers(found) }
-  doer = cast.meet(edit @characters, @scene, numbered, :doer, named)
-  @latest = Met { players: doer.players(), end: found.end }
+  @exclusions.begin_doer(@tokens, @at, found)
+  if @exclusions.needs_scout(@tokens, @characters, @scene) { @exclusions.learn_from(@scout()) }
+  ruled_out = @exclusions.for_doer(@characters, @scene)
+  doer = cast.meet(edit @characters, @scene, numbered, :doer, ruled_out)
+  @exclusions.note(doer, found.end)
   @set_doer(doer, is_omitted: false)
   @at = found.end
 }
 
-// Those who are named as receivers of this doer, which is he, she or it. They're still ahead, so a
-// second reader, with no cast, goes to find them. Few sentences need it.
-fn Reader.named_receivers(edit self, doer: Found) -> List<Who> {
-  if @sight is :blind and @may_name_ahead(doer) {
-    var scout = Reader {
-      tokens: copy @tokens,
-      unquoted: copy @unquoted,
-      characters: [],
-      scene: Scene.after([], []),
-      is_question: @is_question,
-      sight: :scouting,
-    }
-
-    var draft = Sentence { typed: "", clauses: [] }
-    scout.read_clauses(edit draft)
-    @receivers = take scout.receivers
-    @sight = :scouted
+// Reads the whole sentence with no cast, only to find out who its receivers are.
+fn Reader.scout(self) -> Exclusions {
+  var scout = Reader {
+    tokens: copy @tokens,
+    unquoted: copy @unquoted,
+    characters: [],
+    scene: Scene.after([], []),
+    is_question: @is_question,
+    exclusions: Exclusions.of_scout(),
   }
 
-  receivers = @receivers.get(@at) else return []
-  receivers.flat_map(receiver => cast.named_in(@characters, @scene, receiver))
-}
-
-// Whether a word ahead could name the character that this pronoun would otherwise be taken for.
-fn Reader.may_name_ahead(self, doer: Found) -> Bool {
-  pronoun = doer.traits.pronoun else panic("the doer is a pronoun")
-  [who] = @scene.meaning(@characters, pronoun, :doer) else return false
-  character = @characters[who]
-  keys = (character.spelling + character.description.last_items(1).map(word => word.text)).map(
-    text => tokens.key_of(text)
-  )
-  @tokens[@at..].any(token => keys.has(token.key))
+  var draft = Sentence { typed: "", clauses: [] }
+  scout.read_clauses(edit draft)
+  take scout.exclusions
 }
 
 fn Reader.set_doer(edit self, take doer: Phrase, is_omitted: Bool) {
@@ -426,16 +400,9 @@ fn Reader.take_bystander(edit self, found: Found, ruled_out: [Who] = []) {
 }
 
 fn Reader.meet_object(edit self, found: Found, role: Role, ruled_out: [Who]) -> Phrase {
-  // The "it" of "put a frog in it" isn't the frog.
-  var others = copy ruled_out
-  if found.mentions[0].words.is_empty()
-      and @latest is some(latest)
-      and phrases.is_related(@tokens, latest.end, @at) {
-    others += latest.players
-  }
-
+  others = @exclusions.for_object(@tokens, @at, found, ruled_out)
   phrase = cast.meet(edit @characters, @scene, found, role, others)
-  @latest = Met { players: phrase.players(), end: found.end }
+  @exclusions.note(phrase, found.end)
   @scene.add(phrase)
   @at = found.end
   phrase

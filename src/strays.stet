@@ -1,6 +1,7 @@
 // Finds the pronouns that an erase has parted from their characters. It goes through the story as
 // the reader would, knowing only what has been said so far.
 import ./empty_it
+import ./exclusions
 import ./listener { Listener }
 import ./scene { Role, Scene }
 import ./story { Case, Character, Clause, Noun, Phrase, Piece, Sentence, Spot, Story, Who }
@@ -43,29 +44,12 @@ fn Hearer.hear_sentence(edit self, sentence: Sentence) -> Sentence {
   var clauses = List<Clause>()
   for at, clause in sentence.clauses {
     if at > 0 { @scene.begin_event() }
-    @receivers = named_receivers(sentence, at, @cast)
+    @receivers = exclusions.named_receivers(sentence, at, @cast)
     clauses.push(@hear_clause(clause, at > 0 and sentence.links[at - 1].omits_doer))
     @listener.end_clause()
   }
 
   Sentence { typed: "", setting, clauses, links: sentence.links, turns: sentence.turns }
-}
-
-// Those of the event at this place, and of the next ones that share its doer.
-fn named_receivers(sentence: Sentence, first: Int, cast: [Character]) -> List<Who> {
-  var named = List<Who>()
-  if sentence.clauses[first].doer is not some(doer) or not doer.nouns[0].is_typed_pronoun() {
-    return named
-  }
-
-  for at in first..sentence.clauses.size {
-    if at > first and not sentence.links[at - 1].omits_doer { break }
-    if sentence.clauses[at].receiver is some(receiver) and not receiver.is_pronoun() {
-      named += [receiver.who] + cast[receiver.who].members
-    }
-  }
-
-  named
 }
 
 fn Hearer.hear_clause(edit self, clause: Clause, is_doer_omitted: Bool) -> Clause {
@@ -142,9 +126,8 @@ fn Hearer.is_stray(self, noun: Noun, before: [Noun], role: Role) -> Bool {
   meant = if noun.joint is :owns {
     @scene.owner_meaning(@met, pronoun, before, role)
   } else {
-    is_one_doer = role is :doer and pronoun is :he | :she | :it
-    ruled_out = spot.ruled_out
-      + if is_one_doer { @receivers.filter(who => who != noun.who) } else { [] }
+    receivers = if role is :doer { @receivers[..] } else { [] }
+    ruled_out = exclusions.after_erase(spot, pronoun, noun.who, receivers)
     @scene.meaning(@met, pronoun, role, ruled_out.filter_map(who => @places.get(who)))
   }
 
