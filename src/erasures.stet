@@ -134,25 +134,25 @@ proof fn erasing_removes_one(before: Trip, count: Int, at: Int, after: Trip) {
   require is_carried_out(count, before, after)
   claim is_erased(before.story, at, after.story)
 
-  // The way home undoes each of the three swings in turn.
+  // The way home turns back each of the three swings.
   spec a = before.story
   spec b = after.story
-  undoing_keeps_the_rest(a, at, b, :roles)
-  undoing_keeps_the_rest(undo(a, :roles), at, undo(b, :roles), :opposites)
-  undoing_keeps_the_rest(
-    undo(undo(a, :roles), :opposites),
+  turning_back_keeps_the_rest(a, at, b, :roles)
+  turning_back_keeps_the_rest(turned_back(a, :roles), at, turned_back(b, :roles), :opposites)
+  turning_back_keeps_the_rest(
+    turned_back(turned_back(a, :roles), :opposites),
     at,
-    undo(undo(b, :roles), :opposites),
+    turned_back(turned_back(b, :roles), :opposites),
     :time,
   )
 }
 
-proof fn undoing_keeps_the_rest(a: Story, gone: Int, b: Story, way: Way) {
+proof fn turning_back_keeps_the_rest(a: Story, gone: Int, b: Story, way: Way) {
   require is_without(a, gone, b)
   claim is_without(
-    undo(a, way),
+    turned_back(a, way),
     if way is :time and a.world.time { a.sentences.size - 1 - gone } else { gone },
-    undo(b, way),
+    turned_back(b, way),
   )
 
   prove every at, sentence in b.sentences {

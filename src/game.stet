@@ -11,8 +11,8 @@ import ./swing
 import ./teller
 import ./tokens { Typed }
 import ./trip {
-  Trip, afternoon, gap_of, is_carried_out, is_line_written, is_read, is_typed, is_written, undo,
-  with_erasures_of,
+  Trip, afternoon, gap_of, is_carried_out, is_line_written, is_read, is_typed, is_written,
+  turned_back, with_erasures_of,
 }
 import ./vocabulary { Taught, Vocabulary }
 

@@ -11,7 +11,7 @@ pub type Trip {
   pub readonly taught: Vocabulary,     // every sentence is read with the same lessons
   pub readonly erased: List<Erasure>,  // oldest first, with those whose moves are still to come
   pub readonly story: Story = Story {},
-  pub readonly path: List<Way> = [],  // the swings that haven't been undone, oldest first
+  pub readonly path: List<Way> = [],  // the swings that haven't been turned back, oldest first
 }
   claim every way: Way {
     @path.count(each => each == way) == if @story.world.has(way) { 1 } else { 0 }
@@ -42,7 +42,7 @@ pub fn Trip.swing(edit self, way: Way) {
   @story = swing.over(@story, way)
 }
 
-// Undoes the latest swing, and returns its way. Returns none at home.
+// Turns back the latest swing, and returns its way. Returns none at home.
 pub fn Trip.swing_back(edit self) -> Way? {
   claim result == (old @path).last()
   claim afternoon(@story) == afternoon(old @story)
@@ -199,10 +199,11 @@ spec fn is_carried_home(added: Sentence, before: Story, after: Story) -> Bool {
 pub spec fn afternoon(story: Story) -> Story {
   claim result.world == Turns {} and result.sentences.size == story.sentences.size
 
-  undo(undo(undo(story, :roles), :opposites), :time)
+  turned_back(turned_back(turned_back(story, :roles), :opposites), :time)
 }
 
-pub spec fn undo(story: Story, way: Way) -> Story {
+// The story with this way the right side out, as it may be already.
+pub spec fn turned_back(story: Story, way: Way) -> Story {
   if story.world.has(way) { swing.over(story, way) } else { story }
 }
 
@@ -220,14 +221,18 @@ pub proof fn afternoon_and_world_settle_the_story(a: Story, b: Story) {
   require afternoon(a) == afternoon(b) and a.world == b.world
   claim a == b
 
-  // From home outward, the two are the same before each undoing if they are after it.
-  undoing_loses_nothing(undo(undo(a, :roles), :opposites), undo(undo(b, :roles), :opposites), :time)
-  undoing_loses_nothing(undo(a, :roles), undo(b, :roles), :opposites)
-  undoing_loses_nothing(a, b, :roles)
+  // From home outward, the two are the same before each turning back if they are after it.
+  turning_back_loses_nothing(
+    turned_back(turned_back(a, :roles), :opposites),
+    turned_back(turned_back(b, :roles), :opposites),
+    :time,
+  )
+  turning_back_loses_nothing(turned_back(a, :roles), turned_back(b, :roles), :opposites)
+  turning_back_loses_nothing(a, b, :roles)
 }
 
-proof fn undoing_loses_nothing(a: Story, b: Story, way: Way) {
-  require undo(a, way) == undo(b, way) and a.world == b.world
+proof fn turning_back_loses_nothing(a: Story, b: Story, way: Way) {
+  require turned_back(a, way) == turned_back(b, way) and a.world == b.world
   claim a == b
 
   // Swinging again gives each of them back.
@@ -238,16 +243,20 @@ proof fn undoing_loses_nothing(a: Story, b: Story, way: Way) {
 pub proof fn swinging_keeps_the_afternoon(story: Story, way: Way) {
   claim afternoon(swing.over(story, way)) == afternoon(story)
 
-  // The swing moves out past each undoing in turn, until it meets its own and they cancel.
-  undo_after_swing(story, way, :roles)
-  undo_after_swing(undo(story, :roles), way, :opposites)
-  undo_after_swing(undo(undo(story, :roles), :opposites), way, :time)
+  // The swing moves out past each turning back in turn, until it meets its own and they cancel.
+  turning_back_after_swing(story, way, :roles)
+  turning_back_after_swing(turned_back(story, :roles), way, :opposites)
+  turning_back_after_swing(turned_back(turned_back(story, :roles), :opposites), way, :time)
 }
 
-proof fn undo_after_swing(story: Story, swung: Way, undone: Way) {
-  claim undo(swing.over(story, swung), undone)
-    == if swung == undone { undo(story, undone) } else { swing.over(undo(story, undone), swung) }
+proof fn turning_back_after_swing(story: Story, swung: Way, back: Way) {
+  claim turned_back(swing.over(story, swung), back)
+    == if swung == back {
+      turned_back(story, back)
+    } else {
+      swing.over(turned_back(story, back), swung)
+    }
 
   swing.twice_restores(story, swung)
-  swing.swings_commute(story, swung, undone)
+  swing.swings_commute(story, swung, back)
 }

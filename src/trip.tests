@@ -1,6 +1,6 @@
 fn Trip.jot(edit self, typed: Str) { add(edit @story, Sentence { typed, clauses: [] }) }
 
-test "the way home undoes the latest swing first, and skips those already undone" {
+test "the way home turns back the latest swing first, and skips those already turned back" {
   var trip = Trip.new()
   for way in [Way.roles, Way.time, Way.opposites, Way.time] { trip.swing(way) }
   expect trip.swing_back() == :opposites
