@@ -15,6 +15,7 @@ import ./trip {
   turned_back, with_erasures_of,
 }
 import ./vocabulary { Taught, Vocabulary }
+import ./wording { page }
 
 pub type Game {
   trip: Trip,
@@ -41,32 +42,6 @@ pub fn Game.new() -> Game {
   claim is_new(result.trip) and result.moves.is_empty() and not result.is_over
 
   Game { trip: Trip.new(), history: proof_only([Trip.new()]) }
-}
-
-pub fn welcome() -> List<Text> {
-  [
-    "OVER THE TOP BAR",
-    "They say that if you swing right over the bar, the world turns inside out.",
-    "",
-  ] + help()
-}
-
-fn help() -> List<Text> {
-  [
-    "Type a few simple sentences, like: A big dog chased Mia. She climbed up the slide.",
-    "Then swing. You can add to the story wherever you are.",
-    "  forwards    doers and receivers change places",
-    "  sideways    things turn into their opposites",
-    "  backwards   time runs the other way",
-    "  home        swing all the way back, with everything you added",
-    "Teach me your own opposites, for a noun, verb, adjective or adverb.",
-    "  teach noun cat dog   each turns into the other",
-    "  keep verb take       it stays as it is",
-    "  forget noun cat      back to what I knew before",
-    "Type erase 2 to rub out the second sentence.",
-    "You can also type story, lessons, undo, new, help or quit.",
-    "",
-  ]
 }
 
 pub fn Game.reply(edit self, bytes: [u8]) -> List<Text> uses nothing {
@@ -112,19 +87,17 @@ pub fn Game.reply(edit self, bytes: [u8]) -> List<Text> uses nothing {
   claim if command_in(bytes) is not some(:move(_) | :undo | :quit) { @history == old @history }
   claim @is_over == (old @is_over or command_in(bytes) is some(:quit))
 
-  command = command_in(bytes) else return [unreadable]
+  command = command_in(bytes) else return [wording.unreadable]
   match command {
     :move(move) => @make(move)
     :show => page(@trip)
-    :list_lessons => lesson_list(@trip.taught.lessons)
+    :list_lessons => wording.lesson_list(@trip.taught.lessons)
     :undo => @undo()
-    :help => help()
+    :help => wording.help()
     :quit => @leave()
     :blank => []
-    :which_way => ["Which way? You can swing forwards, sideways or backwards."]
-    :unknown => [
-      "I don't know that command. Type help, or end it with . or ! to add it to the story.",
-    ]
+    :which_way => [wording.which_way]
+    :unknown => [wording.unknown_command]
   }
 }
 
@@ -134,14 +107,12 @@ fn command_in(bytes: [u8]) -> Command? {
   commands.parse(line)
 }
 
-const unreadable = "That line has a character that I can't read. Please type it again."
-
 // The writer comes home first, so as not to miss what became of the story.
 pub fn Game.leave(edit self) -> List<Text> {
   claim @is_over and @trip.is_home() and @trip.story == afternoon(old @trip.story)
 
   @is_over = true
-  (if @trip.is_home() { [] } else { @make(:go_home) }) + ["You jump off the swing. Goodbye!"]
+  (if @trip.is_home() { [] } else { @make(:go_home) }) + [wording.goodbye]
 }
 
 fn Game.make(edit self, move: Move) -> List<Text> {
@@ -155,9 +126,9 @@ fn Game.make(edit self, move: Move) -> List<Text> {
 
   if is_idle(@trip, move) {
     return match move {
-      :teach(:learn(_)) => ["I can't learn that. Try plain words, like run, cat or big."]
-      :teach(:forget(_, _)) => ["I have no lesson for that word."]
-      :erase(_) => ["There's no sentence with that number."]
+      :teach(:learn(_)) => [wording.cannot_learn]
+      :teach(:forget(_, _)) => [wording.no_lesson]
+      :erase(_) => [wording.no_sentence]
       else => page(@trip)
     }
   }
@@ -174,7 +145,12 @@ fn Game.make(edit self, move: Move) -> List<Text> {
 
   spec planned = @trip
   var worlds = List<Text>()
-  play(edit @trip, move, @moves.size, (trip, way) => worlds += [announce(trip, way)] + page(trip))
+  play(
+    edit @trip,
+    move,
+    @moves.size,
+    (trip, way) => worlds += [wording.announce(trip, way)] + page(trip),
+  )
 
   // These moves swing at least once, and the last page that's added is of where they ended.
   prove if move is :go_home | :swing(_) { @trip != old @trip }
@@ -194,19 +170,12 @@ fn Game.make(edit self, move: Move) -> List<Text> {
 
   @history = proof_only(@history + [@trip])
   match move {
-    :write(_) => {
-      count = @trip.story.sentences.size.with_noun("sentence", "sentences")
-      if @trip.is_home() {
-        ["(The story has {count}.)"]
-      } else {
-        ["(The story has {count}. Type home to see what you did to the real afternoon.)"]
-      }
-    }
-    :erase(_) => ["Erased: {rubbed_out}"] + page(@trip)
+    :write(_) => [wording.sentence_count(@trip)]
+    :erase(_) => [wording.erased(rubbed_out)] + page(@trip)
     :swing(_) | :go_home => worlds
-    :start_again => ["A new afternoon begins. (Type undo if you want the old one back.)"]
-    :teach(:learn(_)) => ["Learned."] + page(@trip)
-    :teach(:forget(_, _)) => ["Forgotten."] + page(@trip)
+    :start_again => [wording.new_afternoon]
+    :teach(:learn(_)) => [wording.learned] + page(@trip)
+    :teach(:forget(_, _)) => [wording.forgotten] + page(@trip)
   }
 }
 
@@ -240,7 +209,7 @@ fn Game.undo(edit self) -> List<Text> {
 
   claim if (old @moves).size > 0 { result.ends_with(page(@trip)) }
 
-  undone = @moves.pop() else return ["There's nothing to undo."]
+  undone = @moves.pop() else return [wording.nothing_to_undo]
   @history = proof_only(@history[..@moves.size + 1])
   var taught = List<Lesson>()
   for at, move in @moves {
@@ -253,7 +222,7 @@ fn Game.undo(edit self) -> List<Text> {
   if undone is :erase(_) { _ = erased.pop() }
   @trip = replay(taught, erased, @moves)
   proof replays_agree(@moves, @trip, @history[@moves.size])
-  ["Undone."] + page(@trip)
+  [wording.undone] + page(@trip)
 }
 
 // Plays the latest afternoon again, as if these lessons had been given before its first sentence.
@@ -407,73 +376,3 @@ proof fn replays_agree(moves: [Move], a: Trip, b: Trip) {
 }
 
 spec fn is_new(trip: Trip) -> Bool { trip.story == Story {} and trip.path.is_empty() }
-
-fn announce(trip: Trip, way: Way) -> Text {
-  is_turned = trip.story.world.has(way)
-  "{if is_turned { "Over" } else { "Back over" }} the bar, {commands.direction(way)}! "
-    + effect(way, is_turned)
-}
-
-table effect(way: Way, is_turned: Bool) -> Str {
-  :roles     | true  => "Doers and receivers change places."
-  :roles     | false => "Doers and receivers change back."
-  :opposites | true  => "Things turn into their opposites."
-  :opposites | false => "The opposites turn back."
-  :time      | true  => "Time runs the other way."
-  :time      | false => "Time runs the right way again."
-}
-
-fn lesson_list(taught: [Lesson]) -> List<Text> {
-  if taught.is_empty() { return ["There are no lessons yet."] }
-  ["Your lessons:"] + taught.map(lesson => "    " + lesson.command()) + [""]
-}
-
-fn page(trip: Trip) -> List<Text> {
-  claim result.size > 0 and result[1..] == listing(trip.story, trip.taught)
-
-  [heading(trip)] + listing(trip.story, trip.taught)
-}
-
-fn heading(trip: Trip) -> Text {
-  if trip.story.sentences.is_empty() {
-    return "There's no story yet. Type a sentence to begin one."
-  }
-
-  if trip.is_home() { return "The real afternoon:" }
-  "Inside out ({trip.path.map(way => commands.direction(way)).join(", ")}):"
-}
-
-// The story, a sentence to a line. At home, a star marks what came from elsewhere.
-fn listing(story: Story, taught: Vocabulary) -> List<Text> {
-  // Each sentence has its line, and after them there's only the star's note and a blank line.
-  claim result.size >= story.sentences.size
-  claim every at, line in teller.tell(story, taught) {
-    result[at]
-      == (if story.world == Turns {} and story.sentences[at].turns != Turns {} {
-        "  * "
-      } else {
-        "    "
-      }) + line
-  }
-
-  claim every line in result[story.sentences.size..] { line == star_note or line == "" }
-
-  claim every at, sentence in story.sentences {
-    if teller.is_undisturbed(story, at) { result[at] == "    " + sentence.typed }
-  }
-
-  is_home = story.world.is_upright()
-  var lines = List<Text>()
-  for at, line in teller.tell(story, taught) {
-    margin = if is_home and not story.sentences[at].turns.is_upright() { "  * " } else { "    " }
-    lines.push(margin + line)
-  }
-
-  if is_home and story.sentences.any(sentence => not sentence.turns.is_upright()) {
-    lines.push(star_note)
-  }
-
-  lines + [""]
-}
-
-const star_note = "(* came back with you from over the bar)"

@@ -16,8 +16,8 @@ test "a line that changes nothing isn't what undo takes back" {
 
 test "a line with bad bytes or an arrow key in it is refused" {
   var session = Game.new()
-  expect session.reply(['M', 0xff, '.']) == [unreadable]
-  expect session.reply("Mia \u{1b}[A ran.") == [unreadable]
+  expect session.reply(['M', 0xff, '.']) == [wording.unreadable]
+  expect session.reply("Mia \u{1b}[A ran.") == [wording.unreadable]
   expect session.trip.story.sentences.is_empty()
 }
 

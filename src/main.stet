@@ -2,6 +2,7 @@
 import cli
 import io
 import ./game { Game }
+import ./wording
 
 // Tell a playground story, then swing over the bar and turn it inside out. Type help while it runs.
 data Options {}
@@ -10,7 +11,7 @@ Options is cli.Cli
 
 fn play() {
   var session = Game.new(), input = io.stdin()
-  print(game.welcome())
+  print(wording.welcome())
   while input.read_line() is some(line) {
     print(session.reply(line))
     if session.is_over { return }

@@ -21,7 +21,7 @@ test "the end of the input brings the writer home" with scenarios {
       You jump off the swing. Goodbye!
       """
     expect run_command("", input: "Mia ran. Tom hid.\r\nbackwards\nZoe sang.")
-      == CommandResult { stdout: "{game.welcome().join("\n")}\n{replies}\n" }
+      == CommandResult { stdout: "{wording.welcome().join("\n")}\n{replies}\n" }
   })
 }
 
@@ -47,6 +47,6 @@ test "a refused line doesn't end the game, and nothing is read after quit" with 
       You jump off the swing. Goodbye!
       """
     expect run_command("", input: "Tom\u{7} hid.\n\nMia ran.\nquit\nZoe sang.\n")
-      == CommandResult { stdout: "{game.welcome().join("\n")}\n{replies}\n" }
+      == CommandResult { stdout: "{wording.welcome().join("\n")}\n{replies}\n" }
   })
 }
