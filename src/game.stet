@@ -3,7 +3,7 @@ part erasures, promises, replay
 
 import ./commands { Command, Move }
 import ./eraser { sentences_of }
-import ./lessons { Lesson }
+import ./lessons { Change, Kind, Lesson }
 import ./refusals
 import ./removal { are_apart, has_same_parts, is_same, is_without }
 import ./story { Clause, Erasure, Origin, Sentence, Story, Turns, Way }
@@ -124,26 +124,29 @@ fn Game.make(edit self, move: Move) -> List<Text> {
     is_erasing_shown(old @trip, number, @trip, result)
   }
 
-  if is_idle(@trip, move) {
-    return match move {
-      :teach(:learn(_)) => [wording.cannot_learn]
-      :teach(:forget(_, _)) => [wording.no_lesson]
-      :erase(_) => [wording.no_sentence]
-      else => page(@trip)
+  match move {
+    :write(_) => {
+      _ = @advance(move)
+      [wording.sentence_count(@trip)]
     }
+    :start_again => {
+      _ = @advance(move)
+      [wording.new_afternoon]
+    }
+    :go_home if @trip.is_home() => page(@trip)
+    :go_home | :swing(_) => @advance(move)
+    :erase(number) => @erase(number)
+    :teach(:learn(lesson)) => @learn(lesson)
+    :teach(:forget(kind, word)) => @forget(kind, word)
   }
+}
 
-  var rubbed_out = ""
-  if move is :erase(number) {
-    at = place_of(number, @trip.story) else panic("the move isn't idle")
-    rubbed_out = teller.tell(@trip.story, @trip.taught)[at]
-    erasure = Erasure { move: @moves.size, gap: @trip.story.sentences[at].origin }
-    proof replay_is_tidy(@moves, @trip)
-    @trip.plan(erasure)
-    proof planning_changes_nothing(@moves, erasure, old @trip, @trip)
-  }
+// Plays a move that needs nothing else done. Returns the page of each world that it swings into.
+fn Game.advance(edit self, move: Move) -> List<Text> {
+  proved require move is not :erase(_) | :teach(_) and not is_idle(@trip, move)
+  claim leads_to(old @trip, move, (old @moves).size, @trip) and @history == old @history + [@trip]
+  claim if move is :go_home | :swing(_) { result.ends_with(page(@trip)) }
 
-  spec planned = @trip
   var worlds = List<Text>()
   play(
     edit @trip,
@@ -154,53 +157,67 @@ fn Game.make(edit self, move: Move) -> List<Text> {
 
   // These moves swing at least once, and the last page that's added is of where they ended.
   prove if move is :go_home | :swing(_) { @trip != old @trip }
-  prove @trip == old @trip
-    or move is :write(_) | :start_again | :erase(_)
-    or worlds.ends_with(page(@trip))
+  prove @trip == old @trip or move is :write(_) | :start_again or worlds.ends_with(page(@trip))
   @moves.push(move)
-  proof replay_goes_on(old @moves, move, planned, @trip)
-  if move is :teach(change) {
-    @trip = replay(lessons.after(@trip.taught.lessons, change), @trip.erased, @moves)
-    proof replays_agree(@moves, old @trip, @trip)
-  }
-
-  if move is :erase(some(number)) {
-    proof erasing_removes_one(planned, (old @moves).size, number - 1, @trip)
-  }
-
+  proof replay_goes_on(old @moves, move, old @trip, @trip)
   @history = proof_only(@history + [@trip])
-  match move {
-    :write(_) => [wording.sentence_count(@trip)]
-    :erase(_) => [wording.erased(rubbed_out)] + page(@trip)
-    :swing(_) | :go_home => worlds
-    :start_again => [wording.new_afternoon]
-    :teach(:learn(_)) => [wording.learned] + page(@trip)
-    :teach(:forget(_, _)) => [wording.forgotten] + page(@trip)
-  }
-}
-
-// Whether there's nothing for the move to do, and so nothing to undo.
-fn is_idle(trip: Trip, move: Move) -> Bool {
-  claim if move is not :teach(_) | :erase(_) {
-    result == (move is :go_home and trip.story.world == Turns {})
-  }
-
-  claim if move is :erase(number) {
-    result == not (number is some(n) and 1 <= n <= trip.story.sentences.size)
-  }
-
-  match move {
-    :go_home => trip.is_home()
-    :teach(:forget(kind, word)) => not trip.taught.lessons.any(lesson => lesson.has(kind, word))
-    :teach(:learn(lesson)) => with Taught = trip.taught { not refusals.can_learn(lesson) }
-    :erase(number) => place_of(number, trip.story) is none
-    :write(_) | :swing(_) | :start_again => false
-  }
+  worlds
 }
 
 // The writer counts from 1, at the top of the story as it's shown.
-fn place_of(number: Int?, story: Story) -> Int? {
-  if number is some(n) and 1 <= n <= story.sentences.size { n - 1 } else { none }
+fn Game.erase(edit self, number: Int?) -> List<Text> {
+  claim if number is some(n) and 1 <= n <= (old @trip).story.sentences.size {
+    leads_to(old @trip, :erase(number), (old @moves).size, @trip)
+      and @history == old @history + [@trip]
+      and is_erasing_shown(old @trip, n, @trip, result)
+  } else {
+    @history == old @history
+  }
+
+  if number is not some(n) or n < 1 or n > @trip.story.sentences.size {
+    return [wording.no_sentence]
+  }
+
+  rubbed_out = teller.tell(@trip.story, @trip.taught)[n - 1]
+  erasure = Erasure { move: @moves.size, gap: @trip.story.sentences[n - 1].origin }
+  proof replay_is_tidy(@moves, @trip)
+  @trip.plan(erasure)
+  proof planning_changes_nothing(@moves, erasure, old @trip, @trip)
+
+  spec planned = @trip
+  @trip.erase(erasure.move)
+  proof erasing_removes_one(planned, erasure.move, n - 1, @trip)
+  @moves.push(:erase(number))
+  proof replay_goes_on(old @moves, :erase(number), planned, @trip)
+  @history = proof_only(@history + [@trip])
+  [wording.erased(rubbed_out)] + page(@trip)
+}
+
+fn Game.learn(edit self, lesson: Lesson) -> List<Text> {
+  if not can_learn(@trip, lesson) { return [wording.cannot_learn] }
+  @change_lessons(:learn(lesson))
+  [wording.learned] + page(@trip)
+}
+
+fn can_learn(trip: Trip, lesson: Lesson) -> Bool {
+  with Taught = trip.taught { refusals.can_learn(lesson) }
+}
+
+fn Game.forget(edit self, kind: Kind, word: Str) -> List<Text> {
+  if not @trip.taught.lessons.any(lesson => lesson.has(kind, word)) { return [wording.no_lesson] }
+  @change_lessons(:forget(kind, word))
+  [wording.forgotten] + page(@trip)
+}
+
+fn Game.change_lessons(edit self, change: Change) {
+  claim leads_to(old @trip, :teach(change), (old @moves).size, @trip)
+  claim @history == old @history + [@trip]
+
+  @moves.push(:teach(change))
+  proof replay_goes_on(old @moves, :teach(change), @trip, @trip)
+  @trip = replay(lessons.after(@trip.taught.lessons, change), @trip.erased, @moves)
+  proof replays_agree(@moves, old @trip, @trip)
+  @history = proof_only(@history + [@trip])
 }
 
 // Playing the earlier moves again also takes back whatever the last one said about the characters.
@@ -223,6 +240,17 @@ fn Game.undo(edit self) -> List<Text> {
   @trip = replay(taught, erased, @moves)
   proof replays_agree(@moves, @trip, @history[@moves.size])
   [wording.undone] + page(@trip)
+}
+
+// Whether there's nothing for the move to do, and so nothing to undo.
+spec fn is_idle(trip: Trip, move: Move) -> Bool {
+  match move {
+    :go_home => trip.story.world == Turns {}
+    :teach(:forget(kind, word)) => not trip.taught.lessons.any(lesson => lesson.has(kind, word))
+    :teach(:learn(lesson)) => not can_learn(trip, lesson)
+    :erase(number) => not (number is some(n) and 1 <= n <= trip.story.sentences.size)
+    :write(_) | :swing(_) | :start_again => false
+  }
 }
 
 // What a move has to do. A change of lessons leaves the writer in the same world, and `is_replay`
