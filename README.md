@@ -164,7 +164,7 @@ and spots the events that must stay in order, as in a question, an "if" or "Mia 
   and so on back to the start. `story`, `lessons`, `help`, a mistyped command and a refused line
   change nothing. Which lessons are refused, and when `forget` finds none, are only tested.
 
-**Erasing** (src/game.stet, src/removal.stet, src/erasures.stet and src/eraser.stet):
+**Erasing** (src/game.stet, src/erasing.stet, src/erasing_proofs.stet and src/splitting.stet):
 - `erase` removes the sentence with that number, where you are and at home, and leaves you in the
   same world. A number that no sentence has changes nothing.
 - The other sentences keep their order and their stars. Each of their events keeps its verb, and the

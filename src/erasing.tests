@@ -356,7 +356,7 @@ test "a wrong pronoun is erased along with its sentence" {
 type Swing = forwards | sideways | backwards
 
 // Each of these leans on another, for an article, an opener, an owner, a name or a way of telling.
-// Their pronouns stay inside them, and src/erased_pronouns.tests has those that don't.
+// Their pronouns stay inside them, and src/erasing_pronouns.tests has those that don't.
 const linked: List<Str> = [
   "Once upon a time a purple dog called Rex chased MIA.",
   "The dog bit Mia and it hid.",

@@ -1,11 +1,13 @@
 // The conversation with the writer: a line comes in, and whole lines go out.
-part erasures, promises, replay
+part erasing_proofs, promises, replay
 
 import ./commands { Command, Move }
-import ./eraser { sentences_of }
+import ./erasing {
+  has_distinct_origins, has_same_parts, sentence_differs_only_in_nouns, is_without,
+}
 import ./lessons { Change, Kind, Lesson }
 import ./refusals
-import ./removal { are_apart, has_same_parts, is_same, is_without }
+import ./splitting { sentences_of }
 import ./story { Clause, Erasure, Origin, Sentence, Story, Turns, Way }
 import ./swing
 import ./teller
@@ -180,7 +182,7 @@ fn Game.erase(edit self, number: Int?) -> List<Text> {
 
   rubbed_out = teller.tell(@trip.story, @trip.taught)[n - 1]
   erasure = Erasure { move: @moves.size, gap: @trip.story.sentences[n - 1].origin }
-  proof replay_is_tidy(@moves, @trip)
+  proof replay_has_distinct_origins(@moves, @trip)
   @trip.plan(erasure)
   proof planning_changes_nothing(@moves, erasure, old @trip, @trip)
 

@@ -96,12 +96,12 @@ proof fn replays_agree(moves: [Move], a: Trip, b: Trip) {
 
   if moves.last() is some(:write(line)) {
     prove every x: List<Typed>, y: List<Typed> {
-      if eraser.is_cut(line, moves.size - 1, a.erased, a.taught, x)
-          and eraser.is_cut(line, moves.size - 1, a.erased, a.taught, y) {
+      if splitting.is_cut(line, moves.size - 1, a.erased, a.taught, x)
+          and splitting.is_cut(line, moves.size - 1, a.erased, a.taught, y) {
         x == y
       }
     } by {
-      eraser.same_gaps_cut_the_same(line, moves.size - 1, a.erased, a.taught, x, y)
+      splitting.same_gaps_cut_the_same(line, moves.size - 1, a.erased, a.taught, x, y)
     }
   }
 

@@ -1,8 +1,8 @@
 // Puts a story into words, choosing each pronoun, verb and article to suit where it now stands.
+import ./erasing_text { Patch }
 import ./listener { Listener }
 import ./openers
 import ./page { Line }
-import ./patches { Patch }
 import ./story {
   Case, Character, Clause, Form, Joint, Link, Noun, Opener, Phrase, Piece, Pronoun, Sentence, Story,
   Turns, Verb, Who, Word,
@@ -143,7 +143,7 @@ fn Teller.tell_sentence(
   // front of it has taken over an introduction or an opener.
   if sentence.turns.is_upright() and not (is_overtaken and @is_repaired) {
     if not sentence.is_reworded { return sentence.typed }
-    if patches.apply(sentence, @patches, @line) is some(text) { return text }
+    if erasing_text.patched(sentence, @patches, @line) is some(text) { return text }
   }
 
   @line.text(tokens.is_shouted(sentence.typed))

@@ -1,7 +1,7 @@
 // A story on its way through the turned worlds, and the way back home.
-import ./eraser
+import ./erasing
 import ./reader
-import ./removal
+import ./splitting
 import ./story { Erasure, Origin, Sentence, Story, Turns, Way }
 import ./swing
 import ./tokens { Typed, are_in_order }
@@ -69,13 +69,13 @@ pub fn Trip.erase(edit self, move: Size) {
   claim is_carried_out(move, old self, self) and @path == old @path
 
   if @erased.first_where(each => each.move == move)?.gap is some(gap) {
-    @story = removal.without(replace(edit @story, Story {}), gap, @taught)
+    @story = erasing.without(replace(edit @story, Story {}), gap, @taught)
   }
 }
 
 pub spec fn is_carried_out(move: Int, before: Trip, after: Trip) -> Bool {
   gap = gap_of(before.erased, move) else return after.story == before.story
-  removal.is_removal(before.story, gap, after.story)
+  erasing.is_removal(before.story, gap, after.story)
     and removed(before.story, gap, before.taught) == after.story
 }
 
@@ -85,23 +85,23 @@ pub spec fn gap_of(erased: [Erasure], move: Int) -> Origin? {
 
 // It's optional so that claims needn't show that the removal returns.
 fn removed(story: Story, gap: Origin, taught: Vocabulary) -> Story? {
-  removal.without(story, gap, taught)
+  erasing.without(story, gap, taught)
 }
 
 // Adds each sentence of the line that was typed in this move.
 pub fn Trip.write_line(edit self, line: Str, move: Size) {
   claim is_line_written(line, move, old self, self) and @path == old @path
   claim if @erased.all(each => each.gap.move != move) {
-    is_written(eraser.sentences_of(line, @taught), move, old @story, @story)
+    is_written(splitting.sentences_of(line, @taught), move, old @story, @story)
   }
 
-  sentences = eraser.sentences_cut(line, move, @erased, @taught)
+  sentences = splitting.sentences_cut(line, move, @erased, @taught)
   @story = with_sentences(replace(edit @story, Story {}), sentences, move, @taught)
 }
 
 pub spec fn is_line_written(line: Str, move: Size, before: Trip, after: Trip) -> Bool {
   any parts: List<Typed> {
-    eraser.is_cut(line, move, before.erased, before.taught, parts)
+    splitting.is_cut(line, move, before.erased, before.taught, parts)
       and is_read(parts, move, before.taught, before.story, after.story)
   }
 }

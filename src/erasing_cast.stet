@@ -10,7 +10,7 @@ const vacant = Character { traits: Traits { kind: :thing, pronoun: none } }
 // One mention in words, with what its phrase says of it.
 data Sighting { noun: Noun, owner: Who?, shared_owner: Who?, made_of: Who? }
 
-pub fn forget(edit cast: List<Character>, erased: [Sentence], left: [Sentence]) {
+pub fn prune(edit cast: List<Character>, erased: [Sentence], left: [Sentence]) {
   var sightings = Map<Who, List<Sighting>>()
   for sentence in erased {
     for phrase in sentence.phrases() {

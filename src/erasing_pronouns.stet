@@ -13,7 +13,7 @@ pub data Stray { sentence: Int, pronoun: Noun, nouns: List<Noun> }
 
 // It only looks at the sentences that were written in this world. The teller chooses the pronouns
 // of the others.
-pub fn find(story: Story, taught: Vocabulary) -> List<Stray> {
+pub fn find_strays(story: Story, taught: Vocabulary) -> List<Stray> {
   var hearer = Hearer { cast: story.cast, taught }, heard = List<Sentence>()
   for at, sentence in story.sentences {
     hearer.sentence = if sentence.turns.is_upright() { at } else { none }

@@ -13,7 +13,7 @@ pub data Patch {
 }
 
 // It's none if a verb has to change too, as in "he's", or when "they run" is about one person.
-pub fn apply(sentence: Sentence, patches: [Patch], told: Line) -> Text? {
+pub fn patched(sentence: Sentence, patches: [Patch], told: Line) -> Text? {
   typed = sentence.typed
   var text = "", done = 0
   for parts in patches.sorted_by(patch => patch.spot.start).chunks_by(patch => patch.spot.start) {

@@ -4,35 +4,36 @@ part of game
 // move, and that the sentence stays gone.
 
 // Every sentence came from one of this many moves, and has bytes of its own.
-spec fn is_tidy(story: Story, count: Int) -> Bool {
-  are_apart(story) and every sentence in story.sentences { sentence.origin.move < count }
+spec fn has_distinct_earlier_origins(story: Story, count: Int) -> Bool {
+  has_distinct_origins(story) and every sentence in story.sentences { sentence.origin.move < count }
 }
 
-proof fn replay_is_tidy(moves: [Move], trip: Trip) {
+proof fn replay_has_distinct_origins(moves: [Move], trip: Trip) {
   require is_replay(moves, trip)
-  claim is_tidy(trip.story, moves.size)
+  claim has_distinct_earlier_origins(trip.story, moves.size)
 
   if moves.last() is some(last) and last is not :start_again {
     spec count = moves.size - 1
     prove every before: Trip {
       if is_replay(moves[..count], before) and is_played(before, last, count, trip) {
-        is_tidy(trip.story, moves.size)
+        has_distinct_earlier_origins(trip.story, moves.size)
       }
     } by {
-      replay_is_tidy(moves[..count], before)
-      move_keeps_it_tidy(before, last, count, trip)
+      replay_has_distinct_origins(moves[..count], before)
+      move_keeps_origins_distinct(before, last, count, trip)
     }
   }
 }
 
-proof fn move_keeps_it_tidy(before: Trip, move: Move, count: Int, after: Trip) {
-  require is_played(before, move, count, after) and is_tidy(before.story, count)
-  claim is_tidy(after.story, count + 1)
+proof fn move_keeps_origins_distinct(before: Trip, move: Move, count: Int, after: Trip) {
+  require is_played(before, move, count, after)
+    and has_distinct_earlier_origins(before.story, count)
+  claim has_distinct_earlier_origins(after.story, count + 1)
 
   match move {
     :write(_) => prove every typed: List<Typed> {
       if tokens.are_in_order(typed) and is_written(typed, count, before.story, after.story) {
-        is_tidy(after.story, count + 1)
+        has_distinct_earlier_origins(after.story, count + 1)
       }
     } by {
       writing_adds(typed, count, before.story, after.story)
@@ -88,7 +89,7 @@ proof fn planning_changes_nothing(moves: [Move], erasure: Erasure, trip: Trip, p
         is_replay(moves, with_erasures_of(trip, planned))
       }
     } by {
-      replay_is_tidy(moves[..count], before)
+      replay_has_distinct_origins(moves[..count], before)
       move_ignores_the_plan(before, last, count, trip, erasure, planned)
       planning_changes_nothing(moves[..count], erasure, before, planned)
     }
@@ -103,7 +104,8 @@ proof fn move_ignores_the_plan(
   erasure: Erasure,
   planned: Trip,
 ) {
-  require is_played(before, move, count, after) and is_tidy(before.story, count)
+  require is_played(before, move, count, after)
+    and has_distinct_earlier_origins(before.story, count)
   require planned.erased == after.erased + [erasure] and erasure.move > count
   require is_whole(after.story, erasure.gap, count + 1)
   claim is_whole(before.story, erasure.gap, count)
@@ -111,15 +113,15 @@ proof fn move_ignores_the_plan(
 
   match move {
     :write(line) => prove every typed: List<Typed> {
-      if eraser.is_cut(line, count, before.erased, before.taught, typed)
+      if splitting.is_cut(line, count, before.erased, before.taught, typed)
           and tokens.are_in_order(typed)
           and is_written(typed, count, before.story, after.story) {
         is_whole(before.story, erasure.gap, count)
-          and eraser.is_cut(line, count, planned.erased, before.taught, typed)
+          and splitting.is_cut(line, count, planned.erased, before.taught, typed)
       }
     } by {
       writing_adds(typed, count, before.story, after.story)
-      eraser.a_whole_gap_cuts_nothing(line, count, before.erased, erasure, before.taught, typed)
+      splitting.a_whole_gap_cuts_nothing(line, count, before.erased, erasure, before.taught, typed)
     }
     :swing(way) => swinging_moves_origins(before.story, way)
     :go_home => going_home_moves_origins(before.story)
@@ -129,7 +131,7 @@ proof fn move_ignores_the_plan(
 }
 
 proof fn erasing_removes_one(before: Trip, count: Int, at: Int, after: Trip) {
-  require are_apart(before.story) and 0 <= at < before.story.sentences.size
+  require has_distinct_origins(before.story) and 0 <= at < before.story.sentences.size
   require gap_of(before.erased, count) == before.story.sentences[at].origin
   require is_carried_out(count, before, after)
   claim is_erased(before.story, at, after.story)
@@ -156,18 +158,18 @@ proof fn turning_back_keeps_the_rest(a: Story, gone: Int, b: Story, way: Way) {
   )
 
   prove every at, sentence in b.sentences {
-    is_same(
+    sentence_differs_only_in_nouns(
       swing.turn_sentence(a.sentences[if at < gone { at } else { at + 1 }], way),
       swing.turn_sentence(sentence, way),
     )
   } by {
-    turning_keeps_it_the_same(a.sentences[if at < gone { at } else { at + 1 }], sentence, way)
+    turning_changes_both_alike(a.sentences[if at < gone { at } else { at + 1 }], sentence, way)
   }
 }
 
-proof fn turning_keeps_it_the_same(a: Sentence, b: Sentence, way: Way) {
-  require is_same(a, b)
-  claim is_same(swing.turn_sentence(a, way), swing.turn_sentence(b, way))
+proof fn turning_changes_both_alike(a: Sentence, b: Sentence, way: Way) {
+  require sentence_differs_only_in_nouns(a, b)
+  claim sentence_differs_only_in_nouns(swing.turn_sentence(a, way), swing.turn_sentence(b, way))
 
   turning_keeps_the_parts(a.setting, b.setting, way)
   prove every at, clause in a.clauses {

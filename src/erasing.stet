@@ -1,7 +1,18 @@
 // Takes erased sentences out of a story. The rest aren't read again, so nobody changes parts.
-import ./recast
+//
+// An erase goes in this order:
+// 1. `Game.erase` notes which bytes of which line have to go. Whenever that line is played again,
+//    splitting.stet keeps them in sentences of their own.
+// 2. `without`, below, takes out the sentences that have those bytes.
+// 3. erasing_pronouns.stet finds the pronouns that have lost their characters, and `reword` puts
+//    nouns in their places.
+// 4. erasing_cast.stet takes back what only the erased sentences said of the characters.
+// 5. Each time that the story is told, erasing_text.stet writes those nouns into what was typed.
+//
+// erasing_proofs.stet carries what's claimed here over to whole games.
+import ./erasing_cast
+import ./erasing_pronouns { Stray }
 import ./story { Clause, Origin, Phrase, Piece, Sentence, Story, Turns, Way }
-import ./strays { Stray }
 import ./swing
 import ./vocabulary { Vocabulary }
 
@@ -12,7 +23,7 @@ pub fn without(take story: Story, gap: Origin, taught: Vocabulary) -> Story {
   var erased = List<Sentence>()
   while story.sentences.find_where(each => each.origin.meets(gap)) is some(at) {
     invariant story.world == (old story).world and comes_from(old story, story)
-    invariant if are_apart(old story) { are_apart(story) }
+    invariant if has_distinct_origins(old story) { has_distinct_origins(story) }
     invariant every gone in 0..(old story).sentences.size {
       if is_only_one_in(old story, gone, gap) {
         story == old story
@@ -24,16 +35,16 @@ pub fn without(take story: Story, gap: Origin, taught: Vocabulary) -> Story {
   }
 
   reword(edit story, taught)
-  recast.forget(edit story.cast, erased, story.sentences)
+  erasing_cast.prune(edit story.cast, erased, story.sentences)
   story
 }
 
 fn reword(edit story: Story, taught: Vocabulary) {
-  claim are_same(old story, story)
+  claim story_differs_only_in_nouns(old story, story)
 
   // A pronoun has to be clear in the world where it was written, since it's shown there as typed.
   for turns in Set.of(story.sentences.map(sentence => sentence.turns)) {
-    invariant are_same(old story, story)
+    invariant story_differs_only_in_nouns(old story, story)
 
     for stray in strays_in(story, turns, taught) {
       story.sentences[stray.sentence] = reworded(story.sentences[stray.sentence], stray)
@@ -43,11 +54,11 @@ fn reword(edit story: Story, taught: Vocabulary) {
 
 // Those of the world that these turns lead back to, with their places and words as they are here.
 fn strays_in(story: Story, turns: Turns, taught: Vocabulary) -> List<Stray> {
-  if turns.is_upright() { return strays.find(story, taught) }
+  if turns.is_upright() { return erasing_pronouns.find_strays(story, taught) }
   ways = Way.all.filter(way => turns.has(way))
   var there = swing.over(story, ways[0])
   for way in ways[1..] { there = swing.over(there, way) }
-  var found = strays.find(there, taught)
+  var found = erasing_pronouns.find_strays(there, taught)
   for edit stray in found {
     if turns.time { stray.sentence = story.sentences.size - 1 - stray.sentence }
     for way in ways {
@@ -59,7 +70,7 @@ fn strays_in(story: Story, turns: Turns, taught: Vocabulary) -> List<Stray> {
 }
 
 fn reworded(sentence: Sentence, stray: Stray) -> Sentence {
-  claim is_same(sentence, result)
+  claim sentence_differs_only_in_nouns(sentence, result)
 
   Sentence {
     ..sentence,
@@ -80,7 +91,7 @@ fn reworded_clause(clause: Clause, stray: Stray) -> Clause {
 }
 
 fn reworded_piece(piece: Piece, stray: Stray) -> Piece {
-  claim is_same_piece(piece, result)
+  claim piece_differs_only_in_nouns(piece, result)
 
   :bystander(phrase, case) = piece else return piece
   :bystander(reworded_phrase(phrase, stray), case)
@@ -98,7 +109,7 @@ pub spec fn is_removal(before: Story, gap: Origin, after: Story) -> Bool {
   after.world == before.world
     and (every sentence in after.sentences { not sentence.origin.meets(gap) })
     and comes_from(before, after)
-    and (not are_apart(before) or are_apart(after))
+    and (not has_distinct_origins(before) or has_distinct_origins(after))
     and every gone in 0..before.sentences.size {
       if is_only_one_in(before, gone, gap) { is_without(before, gone, after) }
     }
@@ -116,7 +127,7 @@ spec fn comes_from(before: Story, after: Story) -> Bool {
 }
 
 // Each sentence has some bytes, and no other has any of them.
-pub spec fn are_apart(story: Story) -> Bool {
+pub spec fn has_distinct_origins(story: Story) -> Bool {
   every at, sentence in story.sentences {
     every index, other in story.sentences { sentence.origin.meets(other.origin) == (at == index) }
   }
@@ -127,18 +138,23 @@ pub spec fn is_without(before: Story, gone: Int, after: Story) -> Bool {
     and 0 <= gone < before.sentences.size
     and after.sentences.size == before.sentences.size - 1
     and every at, sentence in after.sentences {
-      is_same(before.sentences[if at < gone { at } else { at + 1 }], sentence)
+      sentence_differs_only_in_nouns(
+        before.sentences[if at < gone { at } else { at + 1 }],
+        sentence,
+      )
     }
 }
 
-spec fn are_same(before: Story, after: Story) -> Bool {
+spec fn story_differs_only_in_nouns(before: Story, after: Story) -> Bool {
   after.world == before.world
     and after.sentences.size == before.sentences.size
-    and every at, sentence in after.sentences { is_same(before.sentences[at], sentence) }
+    and every at, sentence in after.sentences {
+      sentence_differs_only_in_nouns(before.sentences[at], sentence)
+    }
 }
 
 // Nothing in it changes, apart from the nouns that point at its characters.
-pub spec fn is_same(a: Sentence, b: Sentence) -> Bool {
+pub spec fn sentence_differs_only_in_nouns(a: Sentence, b: Sentence) -> Bool {
   a.typed == b.typed
     and a.origin == b.origin
     and a.turns == b.turns
@@ -155,10 +171,10 @@ pub spec fn has_same_parts(a: Clause, b: Clause) -> Bool {
   a.doer?.who == b.doer?.who
     and a.receiver?.who == b.receiver?.who
     and a.pieces.size == b.pieces.size
-    and every at, piece in a.pieces { is_same_piece(piece, b.pieces[at]) }
+    and every at, piece in a.pieces { piece_differs_only_in_nouns(piece, b.pieces[at]) }
 }
 
-pub spec fn is_same_piece(a: Piece, b: Piece) -> Bool {
+pub spec fn piece_differs_only_in_nouns(a: Piece, b: Piece) -> Bool {
   :bystander(phrase, case) = a else return b == a
   b is :bystander(other, other_case) and other.who == phrase.who and other_case == case
 }

@@ -1,4 +1,5 @@
-// Splits a line into sentences, so that words which will be erased never share one with the rest.
+// Splits each line that's written into sentences. Words that a later move erases never share one
+// with the rest.
 import ./story { Erasure, Origin }
 import ./tokens { Typed, are_in_order }
 import ./vocabulary { Taught, Vocabulary }
