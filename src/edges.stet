@@ -60,8 +60,8 @@ pub fn is_whole_receiver(sentence: [Token], at: Int, found: Found, verb: Str) ->
 
 // "Each other" needs its doer in front of it, and the "anyone" of "didn't see anyone" its "not".
 fn leans_back(sentence: [Token], at: Int) -> Bool {
-  first = word_at(sentence, at)
-  if (first, word_at(sentence, at + 1)) is ("each", "other") { return true }
+  first = nouns.without_s(key_at(sentence, at))
+  if first == "each" and nouns.without_s(key_at(sentence, at + 1)) == "other" { return true }
   if first is not "any" | "anyone" | "anybody" | "anything" { return false }
   for earlier in reverse 0..at {
     key = key_at(sentence, earlier)
@@ -70,11 +70,6 @@ fn leans_back(sentence: [Token], at: Int) -> Bool {
   }
 
   false
-}
-
-// Without any "'s".
-fn word_at(sentence: [Token], at: Int) -> Str {
-  nouns.owner_in(key_at(sentence, at)) else key_at(sentence, at)
 }
 
 fn is_denial(key: Str) -> Bool {
@@ -164,7 +159,7 @@ fn may_be_surname(sentence: [Token], at: Int) -> Bool {
     if key_at(sentence, end) != "to" { return false }
   }
 
-  not (nouns.is_first_name(word_at(sentence, at))
+  not (nouns.is_first_name(nouns.without_s(key_at(sentence, at)))
     or tokens.is_title(sentence[at].key)
     or sentence[at].has_initial
     or links.starts_clause(sentence, at))

@@ -218,7 +218,7 @@ fn awaits_verb(sentence: [Token], at: Int) -> Bool {
       or key == "whoever"
       or (follows_noun and key is "who" | "that" | "which")
       or (follows_noun
-        and key is "i" | "he" | "she" | "we" | "they"
+        and nouns.is_subject_pronoun(key)
         and sentence[start].key == "the"
         and not verbs.is_reporting(key_at(sentence, at - 1)))
     if is_main_verb(sentence, place) { verb_count += 1 }

@@ -116,7 +116,7 @@ fn may_be_verb(sentence: [Token], at: Int) -> Bool {
   if sentence[at].usage is :verb(_) or is_inflected { return true }
   before = sentence[..at].last_where(token => class(token.key) is not :adverb) else return true
   is_owner = nouns.owner_in(before.key) is not none
-    or (nouns.pronoun_of(before.key)?.owner == before.key and before.key != "her")
+    or (nouns.is_owner_pronoun(before.key) and before.key != "her")
   not (before.key is "a" | "an" | "the"
     or is_owner
     or before.usage is :quality
@@ -134,7 +134,7 @@ fn is_lasting(sentence: [Token], at: Int) -> Bool {
 // "Last week" is the one before this, and "the last week" is the other end from the first.
 fn is_latest(sentence: [Token], at: Int) -> Bool {
   before = key_at(sentence, at - 1)
-  is_owned = nouns.owner_in(before) is not none or nouns.pronoun_of(before)?.owner == before
+  is_owned = nouns.owner_in(before) is not none or nouns.is_owner_pronoun(before)
   class(before) is not :determiner
     and not is_owned
     and nouns.traits_of_noun(key_at(sentence, at + 1)).kind is :time

@@ -118,7 +118,7 @@ pub fn after_article(sentence: [Token], at: Int) -> Int? {
   before = key_at(sentence, start - 1)
   is_object = before == "her" and can_describe_object(key_at(sentence, start - 2))
   is_article = before is "a" | "an" | "the" | "another" | "some" | "every" | "each"
-    or (nouns.pronoun_of(before)?.owner == before and not is_object)
+    or (nouns.is_owner_pronoun(before) and not is_object)
     or (nouns.owner_in(before) is not none and sentence[start - 1].usage is not :helper)
   if is_article { start } else { none }
 }

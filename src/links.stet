@@ -1,5 +1,6 @@
 // Finds where one clause of a sentence ends and the next begins.
 import ./empty_it
+import ./nouns
 import ./phrases
 import ./questions
 import ./story { Link, Traits }
@@ -61,7 +62,7 @@ pub fn link_at(sentence: [Token], at: Int, before: Before) -> (Link, Int)? {
 // Whether a clause starts here with nothing to join it. If so, returns whether it's fixed in place,
 // as in "Mia thought Tom was silly" and not "When Mia fell she cried".
 fn runs_on(sentence: [Token], at: Int, before: Before) -> Bool? {
-  is_subject = key_at(sentence, at) is "i" | "he" | "she" | "we" | "they"
+  is_subject = nouns.is_subject_pronoun(key_at(sentence, at))
   is_reported = key_at(sentence, at - 1) == before.verb
     and verbs.is_reporting(before.verb)
     and not (verbs.takes_doing(before.verb) and is_seen_doing(sentence, at))

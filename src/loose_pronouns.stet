@@ -85,7 +85,7 @@ fn noun_in_speech(before: [Token], pronoun: Pronoun, place: Place) -> read Token
 
 fn could_be_called(token: Token, pronoun: Pronoun) -> Bool {
   if not token.is_spoken or token.usage is not :noun | :name { return false }
-  key = nouns.owner_in(token.key) else token.key
+  key = nouns.without_s(token.key)
   if nouns.pronoun_of(key) is not none or key == "hers" { return false }
   traits = if token.usage is :name { nouns.traits_of_name(key) } else { nouns.traits_of_noun(key) }
   fits(Character { traits }, pronoun)

@@ -15,7 +15,7 @@ import ./words { class }
 pub fn capitalize(edit sentence: List<Token>, typed: [Token], cast: [Character]) {
   var marked = List<Token>()  // Few sentences need it.
   for at in 0..sentence.size {
-    if not has_lesson(word_of(sentence[at].key))
+    if not has_lesson(nouns.without_s(sentence[at].key))
         or sentence[at].is_capitalized()
         or not is_name(sentence, at, typed, cast) {
       continue
@@ -31,11 +31,8 @@ pub fn capitalize(edit sentence: List<Token>, typed: [Token], cast: [Character])
   }
 }
 
-// Without any "'s".
-fn word_of(key: Str) -> Str { nouns.owner_in(key) else key }
-
 fn is_name(sentence: [Token], at: Int, typed: [Token], cast: [Character]) -> Bool {
-  word = word_of(sentence[at].key)
+  word = nouns.without_s(sentence[at].key)
   before = key_at(sentence, at - 1)
   if class(before) is :determiner | :quality | :number
       or nouns.pronoun_of(before) is not none

@@ -221,6 +221,17 @@ pub fn pronoun_of(key: Str) -> Pronoun? {
   })
 }
 
+// "You" and "it" are in neither list, since they don't show which part they play.
+pub fn is_subject_pronoun(key: Str) -> Bool { key is "i" | "he" | "she" | "we" | "they" }
+
+pub fn is_object_pronoun(key: Str) -> Bool { key is "me" | "him" | "her" | "us" | "them" }
+
+// Such as "my". It's true of "her", which may be an object too.
+pub fn is_owner_pronoun(key: Str) -> Bool { Pronoun.all.any(each => each.owner == key) }
+
+// The word without any "'s", or without the apostrophe of "dogs'".
+pub fn without_s(word: Str) -> Str { owner_in(word) else word }
+
 // "mia" for "mia's", and "dogs" for "dogs'". It's none if the word doesn't own anything.
 pub fn owner_in(word: Str) -> Str? {
   for ending in ["'s", "’s", "'S", "’S", "'", "’"] {
@@ -291,7 +302,7 @@ pub fn can_take_initial(so_far: [Token], initial: Token, next: Token?) -> Bool {
 
 fn is_name(sentence: [Token], at: Int) -> Bool {
   token = sentence[at]
-  key = owner_in(token.key) else token.key
+  key = without_s(token.key)
   before = tokens.key_at(sentence, at - 1)
   next = sentence.get(at + 1)?.key else ""
   class = words.class(key)
@@ -350,7 +361,7 @@ fn begins_name(first: Str, second: Token) -> Bool {
 
   kind = known_kind(first)
   if kind is some(:person | :animal) { return not is_plural(first) }
-  key = owner_in(second.key) else second.key
+  key = without_s(second.key)
   is_name_by_itself = is_first_name(key) or tokens.is_title(key)
   (kind is some(:thing) or words.class(first) is :quality)
     and not is_name_by_itself

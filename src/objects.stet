@@ -11,7 +11,7 @@ import ./words { class }
 // Whether an object starts here. "Last week" isn't one, but "a bit of cake" and "some" are.
 pub fn starts_at(sentence: [Token], at: Int) -> Bool {
   key = key_at(sentence, at)
-  if key is "i" | "he" | "she" | "we" | "they" or is_awaited_doer(sentence, at) { return false }
+  if nouns.is_subject_pronoun(key) or is_awaited_doer(sentence, at) { return false }
   if phrases.phrase_at(sentence, at, :object) is some(found) {
     if found.traits.kind is not :time { return found.mentions.last()?.traits.kind != :time }
     return key_at(sentence, found.end - 1) is "bit" | "lot" and key_at(sentence, found.end) == "of"

@@ -35,12 +35,9 @@ fn Mention.tell_number(edit self, is_plural: Bool) {
 }
 
 fn Mention.take_name(edit self, parts: [Token]) {
-  @name = parts.map(part => copy without_s(part)).join(" ")
-  @spelling = parts.map(part => words.shouted_if(part.is_shouted_name, without_s(part)))
+  @name = parts.map(part => copy nouns.without_s(part.text)).join(" ")
+  @spelling = parts.map(part => words.shouted_if(part.is_shouted_name, nouns.without_s(part.text)))
 }
-
-// "Mia" for "Mia's".
-fn without_s(token: Token) -> Str { nouns.owner_in(token.text) else token.text }
 
 // In lower case, and empty for a pronoun or a name by itself.
 pub fn Mention.noun(self) -> Text { unicode.lower(@description.last()?.text else "") }
@@ -54,7 +51,7 @@ pub type Place = subject | object
 pub fn doer_at(sentence: [Token], at: Int, is_eager: Bool) -> Found? {
   found = try phrase_at(sentence, at, :subject)
   first = key_at(sentence, at)
-  if found.end == at + 1 and first is "me" | "him" | "her" | "us" | "them" { return none }
+  if found.end == at + 1 and nouns.is_object_pronoun(first) { return none }
   verb_at = skip_adverbs(sentence, found.end)
   token = try sentence.get(verb_at)
   if token.is_spoken or usage.only_looks_like_verb(token) { return none }
@@ -286,14 +283,14 @@ fn noun_at(sentence: [Token], at: Int, place: Place, is_owned: Bool) -> (Mention
   var mention = Mention { form, traits: nouns.traits_of_noun(key) }, end = head + 1
   for token in sentence[start..head] { mention.words.push(word(token, usage.twin(token))) }
 
-  text = without_s(sentence[head])
+  text = nouns.without_s(sentence[head].text)
   twin = sentence[head].effect.twin(opposites.of_noun(key))
   mention.words.push(word(Token { ..sentence[head], text, key }, twin))
   if owner is not none { mention.joint = :owns }
   if is_name(sentence, head) {
     parts = sentence[start..=head].filter(each => tokens.starts_with_capital(each.text))
     mention.take_name(parts)
-    mention.traits = nouns.traits_of_name(unicode.lower(without_s(parts[0])))
+    mention.traits = nouns.traits_of_name(unicode.lower(nouns.without_s(parts[0].text)))
     return (mention, end)
   }
 
@@ -438,7 +435,7 @@ fn leads_name(key: Str) -> Bool {
 // Whether "a hug" or "her hat" follows this word, and not "this morning".
 fn is_before_gift(sentence: [Token], at: Int) -> Bool {
   next = key_at(sentence, at + 1)
-  (class(next) is :determiner | :number or nouns.pronoun_of(next)?.owner == next)
+  (class(next) is :determiner | :number or nouns.is_owner_pronoun(next))
     and nouns.owner_in(sentence[at].key) is none
     and nouns.traits_of_noun(key_at(sentence, at + 2)).kind is not :time
 }
@@ -530,7 +527,7 @@ fn is_inside_noun(sentence: [Token], at: Int) -> Bool {
 
   if not is_open(sentence, head) { return false }
   before = key_at(sentence, at - 1)
-  is_owner = nouns.pronoun_of(before)?.owner == before
+  is_owner = nouns.is_owner_pronoun(before)
   if article(before) is not none or (is_owner and before != "her") { return true }
   earlier = if before is "and" | "," { key_at(sentence, at - 2) } else { before }
   is_led = is_owner
@@ -605,8 +602,7 @@ fn may_be_gift(sentence: [Token], at: Int) -> Bool {
 pub fn follows_giving(sentence: [Token], at: Int) -> Bool {
   var before = at - 1
   while class(key_at(sentence, before)) is :determiner | :quality
-      or nouns.pronoun_of(key_at(sentence, before)) is some(pronoun)
-        and key_at(sentence, before) == pronoun.owner {
+      or nouns.is_owner_pronoun(key_at(sentence, before)) {
     before -= 1
   }
 

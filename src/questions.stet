@@ -17,8 +17,7 @@ const longest_asking = 5
 pub fn question_at(sentence: [Token], start: Int) -> Question? {
   helper_at = try helper_from(sentence, start)
   doer = try phrases.phrase_at(sentence, helper_at + 1, :subject)
-  is_object = doer.end == helper_at + 2
-    and key_at(sentence, helper_at + 1) is "me" | "him" | "her" | "us" | "them"
+  is_object = doer.end == helper_at + 2 and nouns.is_object_pronoun(key_at(sentence, helper_at + 1))
   question = Question { helper_at, doer }
   if not is_object and is_asking(sentence, start, question) { question } else { none }
 }
@@ -82,7 +81,7 @@ fn is_asking(sentence: [Token], start: Int, question: Question) -> Bool {
 
   // "Do your homework" and "Have a cake" are orders.
   doer_key = key_at(sentence, start + 1)
-  is_subject = doer_key is "i" | "he" | "she" | "we" | "they"
+  is_subject = nouns.is_subject_pronoun(doer_key)
   if start == 0 {
     return helper is not "do" | "don't" | "have" or is_helping or is_subject or doer_key == "you"
   }

@@ -383,8 +383,7 @@ fn Reader.set_doer(edit self, take doer: Phrase, is_omitted: Bool) {
 }
 
 fn Reader.take_bystander(edit self, found: Found, ruled_out: [Who] = []) {
-  is_subject =
-    @key() is "i" | "he" | "she" | "we" | "they" or empty_it.is_told_as_subject(found.traits)
+  is_subject = nouns.is_subject_pronoun(@key()) or empty_it.is_told_as_subject(found.traits)
   case: Case = if is_subject { :subject } else { :object }
   phrase = @meet_object(found, :bystander, ruled_out)
   is_pronoun = case is :object and phrase.is_pronoun()

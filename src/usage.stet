@@ -129,7 +129,7 @@ fn Marker.after_word(self, at: Int, usage: Usage) -> After {
   if usage is :helper { return :helper }
   if key == "to" { return :to }
   is_relative = key is "who" | "which" | "that" and @after is :noun | :joiner
-  if is_relative or key is "i" | "he" | "she" | "we" | "they" { return :subject }
+  if is_relative or nouns.is_subject_pronoun(key) { return :subject }
   is_asking_who = key == "who" and not verbs.is_helper(@key(at + 1))
   if @after is :start and (key is "you" | "it" or is_asking_who) { return :subject }
   if key is "a" | "an" | "the" | "my" | "your" | "his" | "its" | "our" | "their" | "no"
@@ -469,7 +469,7 @@ fn Marker.has_object(self, at: Int) -> Bool {
     return next == "lots" or nouns.traits_of_noun(next).kind is :anyone
   }
 
-  if next is "i" | "he" | "she" | "we" | "they" | "that" { return false }
+  if nouns.is_subject_pronoun(next) or next == "that" { return false }
   found = phrases.member_at(@sentence, at + 1, :object) else return false
   first = found.mentions[0]
   found.traits.kind is not :time
