@@ -1,5 +1,6 @@
 // Words such as "she's" and "Tom'll", which have a doer and a verb in them.
 import ./links
+import ./nouns
 import ./phrases
 import ./tokens { Token, has_letter, is_shouted, key_at, key_of, text_of }
 import ./verbs
@@ -78,7 +79,23 @@ fn has_object(rest: [Token]) -> Bool {
     and not verbs.is_helper(key_at(rest, object.end))
 }
 
-pub table contracted_verb(ending: Str) -> Str? {
+// The helper that this word is, or that a contraction in speech ends with. It's for marking usages,
+// so it counts any word that leads on to a verb as a helper does, and not a "Mia's" that may own.
+pub fn sure_helper_in(key: Str) -> Str? {
+  if verbs.is_helper(key) or verbs.is_be(key) or key == "having" { return key }
+  if key == "let's" { return "will" }
+  (first, ending) = key.cut('\'')
+  is_pronoun = nouns.pronoun_of(first) is not none or first is "that" | "there" | "what" | "who"
+  if is_pronoun { contracted_verb(try ending) } else { none }
+}
+
+// The same for a word beside "it". Nobody owns an "it", so the "Mia's" of "Mia's it" counts. "Be"
+// and "being" don't, since they can't ask about an "it" as "was" does in "was it".
+pub fn possible_helper_in(key: Str) -> Str? {
+  if verbs.is_helper(key) { key } else { contracted_verb(try key.cut('\'').1) }
+}
+
+table contracted_verb(ending: Str) -> Str? {
   "m"  => "am"
   "s"  => "is"
   "re" => "are"

@@ -16,7 +16,7 @@ fn places_in(sentence: [Token]) -> List<Int> {
 
 // As the second "it" is in "it's my turn, isn't it?"
 fn is_tag_for(sentence: [Token], at: Int, doer_at: Int) -> Bool {
-  is_edge(sentence, at + 1)
+  links.is_edge(sentence, at + 1)
     and questions.tag_of(sentence[..=at]) is some(tag)
     and clause_start(sentence, tag.comma_at) <= doer_at
 }
@@ -35,10 +35,10 @@ fn leads_to_list(sentence: [Token], at: Int) -> Bool {
   match key_at(sentence, end) {
     "dark" | "darker" =>
       verbs.takes_quality(verb) and not words.colors.has(key_at(sentence, end + 1))
-    "fair" | "unfair" =>
-      verbs.takes_quality(verb) or (end == at + 1 and is_judged and is_edge(sentence, end + 1))
+    "fair" | "unfair" => verbs.takes_quality(verb)
+      or (end == at + 1 and is_judged and links.is_edge(sentence, end + 1))
     else => verbs.is_be(verb)
-      and (is_something(sentence, end) or (is_edge(sentence, end) and is_asked(sentence, at)))
+      and (is_something(sentence, end) or (links.is_edge(sentence, end) and is_asked(sentence, at)))
   }
 }
 
@@ -51,7 +51,9 @@ const leading =
 // first may be in front, as in "was it".
 fn verbs_of(sentence: [Token], at: Int) -> (Str, Int) {
   before = key_at(sentence, at - 1)
-  var verb = helper_in(key_at(sentence, at)) else helper_in(before) else ""
+  var verb = contractions.possible_helper_in(key_at(sentence, at))
+    else contractions.possible_helper_in(before)
+    else ""
   var end = after_adverbs(sentence, at + 1)
 
   // It's the bike in "used it to be a knight", and in "Tom and it were friends".
@@ -79,11 +81,6 @@ fn leads_on(sentence: [Token], at: Int, last_verb: Str) -> Bool {
     "out" | "on" => verbs.base_of(last_verb) is some("turn" | "carry" | "keep" | "go" | "come")
     else => verbs.is_helper(key) or leading.has(verbs.base_of(key) else "")
   }
-}
-
-// The helper that this word is, or ends with.
-fn helper_in(key: Str) -> Str? {
-  if verbs.is_helper(key) { key } else { contractions.contracted_verb(try key.cut('\'').1) }
 }
 
 // Emily isn't one.
@@ -116,7 +113,7 @@ fn is_raining(sentence: [Token], at: Int, verb: Str) -> Bool {
   if verbs.base_of(key) == "pour" { return next == "with" and key_at(sentence, at + 2) == "rain" }
   is_rain_or_snow(key) and match key {
     "rain" | "snow" => verb is "" | "to" or (verbs.is_helper(verb) and not verb.starts_with("ha"))
-    "rained" | "snowed" => verb == "" or next != "on" or not is_edge(sentence, at + 2)
+    "rained" | "snowed" => verb == "" or next != "on" or not links.is_edge(sentence, at + 2)
     else => true
   }
 }
@@ -195,7 +192,7 @@ fn is_object(sentence: [Token], at: Int) -> Bool {
   if links.is_conjunction(before) or key_at(sentence, at + 1) == "to" { return false }
   if class(before) is not :preposition {
     return sentence.get(at - 1)?.usage is some(:verb(_))
-      and (is_edge(sentence, at + 1) or awaits_verb(sentence, at))
+      and (links.is_edge(sentence, at + 1) or awaits_verb(sentence, at))
   }
 
   // It's a doer after all in "Later on it was my turn" and "When I woke up it was my birthday".
@@ -239,13 +236,8 @@ fn is_main_verb(sentence: [Token], at: Int) -> Bool {
 
 fn clause_start(sentence: [Token], at: Int) -> Int {
   var start = at
-  while not is_edge(sentence, start - 1) { start -= 1 }
+  while not links.is_edge(sentence, start - 1) { start -= 1 }
   start
-}
-
-fn is_edge(sentence: [Token], at: Int) -> Bool {
-  key = key_at(sentence, at)
-  key == "" or sentence[at].mark is not none or links.is_conjunction(key)
 }
 
 // Whether it's what somebody or something is, as in "Mia was it", "was Mia it?" and "who's it?"
@@ -253,7 +245,7 @@ fn follows_be(sentence: [Token], at: Int) -> Bool {
   be_at = before_adverbs(sentence, at)
   key = key_at(sentence, be_at)
   if key is "be" | "been" | "being" { return true }
-  if not verbs.is_be(helper_in(key) else "") {
+  if not verbs.is_be(contractions.possible_helper_in(key) else "") {
     return is_asked_of(sentence, be_at) and not has_more_said(sentence, at)
   }
 
@@ -269,7 +261,7 @@ fn follows_be(sentence: [Token], at: Int) -> Bool {
     key_at(sentence, be_at - 1) is not "so" | "there" | "here"
       and (sentence.get(doer_at)?.usage is some(:noun | :name)
         or key_at(sentence, doer_at) is "who" | "what" | "which" | "this" | "that"
-        or (key_at(sentence, doer_at) == "and" and is_edge(sentence, at + 1)))
+        or (key_at(sentence, doer_at) == "and" and links.is_edge(sentence, at + 1)))
   }
 
   // The next verb is the girl's in "the girl who was it chased Tom".
@@ -289,13 +281,13 @@ fn is_asked_of(sentence: [Token], last: Int) -> Bool {
 
 // It's the doer after all in "what is it doing?", "what's it for?" and "the trouble was it broke".
 fn has_more_said(sentence: [Token], it_at: Int) -> Bool {
-  if is_edge(sentence, it_at + 1) { return false }
+  if links.is_edge(sentence, it_at + 1) { return false }
   at = after_adverbs(sentence, it_at + 1)
   key = key_at(sentence, at)
   sentence.get(at)?.usage is some(:verb(_) | :helper)
     or (class(key) is :quality and key is not "first" | "next" | "last")
     or (class(key) is :preposition
       and key is not "inside" | "outside"
-      and is_edge(sentence, at + 1))
+      and links.is_edge(sentence, at + 1))
     or (key.ends_with("ing") and not nouns.is_known(key))
 }

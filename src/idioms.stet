@@ -169,10 +169,10 @@ pub fn is_defeat(sentence: [Token], verb_at: Int) -> Bool {
   if verbs.base_of(key_at(sentence, verb_at)) != "lose" { return false }
   found = phrases.phrase_at(sentence, verb_at + 1, :object) else {
     next = key_at(sentence, verb_at + 1)
-    is_passive =
+    is_straight_after_be =
       sentence[verb_at].usage is :verb(:participle) and verbs.is_be(key_at(sentence, verb_at - 1))
     may_be_object = class(next) is :determiner | :number or phrases.is_open(sentence, verb_at + 1)
-    return not (is_passive
+    return not (is_straight_after_be
       or next == "by"
       or may_be_object
       or objects.in_front(sentence, verb_at) is not none)

@@ -20,6 +20,20 @@ pub fn is_conjunction(key: Str) -> Bool { coordinating.has(key) or subordinating
 
 pub fn is_subordinating(key: Str) -> Bool { subordinating.has(key) }
 
+// Whether a clause could stop at this place, going by its token alone. Any mark will do, as the
+// semicolon does in "I know who it was; Tom hid".
+pub fn is_edge(sentence: [Token], at: Int) -> Bool {
+  key = key_at(sentence, at)
+  key == "" or sentence[at].mark is not none or is_conjunction(key)
+}
+
+// The same, but a bracket, a dash, a colon or a semicolon isn't one. The search for an object in
+// front has to get past them to the "was" of "The hat Tom lost (the red one) was wet".
+pub fn is_plain_edge(sentence: [Token], at: Int) -> Bool {
+  key = key_at(sentence, at)
+  key is "" | "," | "." | "!" | "?" or is_conjunction(key)
+}
+
 // These begin a clause that belongs to the one before it, as in "Mia knows where Tom hid".
 const embedding = set("that why where how what whether who whom")
 

@@ -1,4 +1,4 @@
-import ./helpers { backwards, forwards, sideways }
+import ./helpers { backwards, forwards, sideways, story_after }
 
 test "time reverses the events inside a sentence" {
   expect backwards("One day Mia ran, jumped and fell.") == "One day Mia fell, jumped and ran."
@@ -91,4 +91,11 @@ test "whoever is seen to do something is the receiver, whether one or many" {
   verb = each("saw", "heard", "watched", "noticed", "made", "let")
   (doer, receiver) = each(("Tom", "Tom"), ("The dogs", "the dogs"), ("Ben and Tom", "Ben and Tom"))
   expect forwards("Mia {verb} {receiver} chase Zoe.") == "{doer} {verb} Mia chase Zoe."
+}
+
+test "any mark ends what's said of an it, but the search for an object goes past a bracket" {
+  typed = "I know who it was; Tom hid."
+  expect story_after(["We played tag.", typed, "erase 1"]) == typed
+  expect sideways("The hat Tom lost (the red one) was wet.")
+    == "The hat Tom found (the red one) was dry."
 }

@@ -73,8 +73,8 @@ fn in_place(pronoun: Pronoun, place: Place) -> Str {
 
 // Those who are only spoken of aren't in the cast. As elsewhere, they tend to keep their parts.
 fn noun_in_speech(before: [Token], pronoun: Pronoun, place: Place) -> read Token? {
-  first = try before.find_where(token => could_be_called(token, pronoun))
-  last = try before.find_last_where(token => could_be_called(token, pronoun))
+  first = try before.find_where(token => is_spoken_noun_for(token, pronoun))
+  last = try before.find_last_where(token => is_spoken_noun_for(token, pronoun))
 
   // The doer may have been spoken of since, as in "it hurt itself".
   is_doer_latest = before[last..].any(
@@ -83,7 +83,7 @@ fn noun_in_speech(before: [Token], pronoun: Pronoun, place: Place) -> read Token
   before[if place is :object and not is_doer_latest { last } else { first }]
 }
 
-fn could_be_called(token: Token, pronoun: Pronoun) -> Bool {
+fn is_spoken_noun_for(token: Token, pronoun: Pronoun) -> Bool {
   if not token.is_spoken or token.usage is not :noun | :name { return false }
   key = nouns.without_s(token.key)
   if nouns.pronoun_of(key) is not none or key == "hers" { return false }

@@ -17,7 +17,7 @@ pub fn capitalize(edit sentence: List<Token>, typed: [Token], cast: [Character])
   for at in 0..sentence.size {
     if not has_lesson(nouns.without_s(sentence[at].key))
         or sentence[at].is_capitalized()
-        or not is_name(sentence, at, typed, cast) {
+        or not is_meant_as_name(sentence, at, typed, cast) {
       continue
     }
 
@@ -31,7 +31,7 @@ pub fn capitalize(edit sentence: List<Token>, typed: [Token], cast: [Character])
   }
 }
 
-fn is_name(sentence: [Token], at: Int, typed: [Token], cast: [Character]) -> Bool {
+fn is_meant_as_name(sentence: [Token], at: Int, typed: [Token], cast: [Character]) -> Bool {
   word = nouns.without_s(sentence[at].key)
   before = key_at(sentence, at - 1)
   if class(before) is :determiner | :quality | :number

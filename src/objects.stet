@@ -57,13 +57,21 @@ pub fn is_passive(sentence: [Token], verb_at: Int) -> Bool {
   not (helper.key.starts_with("ha") or helper.key.cut('\'').1 is some("ve" | "s" | "d"))
 }
 
+// The narrower test for a passive that a two-part verb goes by. Only adverbs may come between, so
+// it finds "was not woken up" and misses "got woken up". `is_passive` would find both, and so
+// change what becomes of the second.
+pub fn follows_form_of_be(sentence: [Token], verb_at: Int) -> Bool {
+  sentence[..verb_at].last_where(token => class(token.key) is not :adverb) is some(before)
+    and verbs.is_be(before.key)
+}
+
 // The place of an object that comes before its verb's doer, as in "what Tom lost", "the hat that
 // Tom lost" and "the hat she lost".
 pub fn in_front(sentence: [Token], verb_at: Int) -> Int? {
   if is_stranded(sentence, verb_at + 1) { return none }
   for at in reverse 0..verb_at {
     key = key_at(sentence, at)
-    if is_edge(sentence, at) { break }
+    if links.is_plain_edge(sentence, at) { break }
     if is_asked_for(sentence, at) or is_described(sentence, at, verb_at) { return at }
 
     // In "the girl that Tom likes left", she's the object of another verb.
@@ -76,10 +84,6 @@ pub fn in_front(sentence: [Token], verb_at: Int) -> Int? {
   none
 }
 
-fn is_edge(sentence: [Token], at: Int) -> Bool {
-  key_at(sentence, at) is "" | "," | "." | "!" | "?" or links.is_conjunction(key_at(sentence, at))
-}
-
 // Whether this is a preposition whose own object is in front, as in "the team that Mia lost to".
 pub fn is_stranded(sentence: [Token], at: Int) -> Bool {
   next = key_at(sentence, at + 1)
@@ -87,7 +91,7 @@ pub fn is_stranded(sentence: [Token], at: Int) -> Bool {
     and not verbs.is_form(next, :base)
     and phrases.phrase_at(sentence, at + 1, :object) is none
   key_at(sentence, at) is "to" | "against" | "with" | "for" | "from" | "by"
-    and (is_edge(sentence, at + 1) or is_main_verb)
+    and (links.is_plain_edge(sentence, at + 1) or is_main_verb)
 }
 
 // "Which hat did Tom lose?" asks for an object, and "Which team lost?" for a doer.
@@ -127,7 +131,7 @@ fn is_told(sentence: [Token], at: Int) -> Bool {
 // Looks one way from this place, as far as the edge of the clause.
 fn has_verb_beside(sentence: [Token], from: Int, step: Int) -> Bool {
   var at = from + step
-  while not is_edge(sentence, at) {
+  while not links.is_plain_edge(sentence, at) {
     is_infinitive = step > 0 and key_at(sentence, at - 1) == "to"
     is_naming = key_at(sentence, at) is "called" | "named" and phrases.is_name(sentence, at + 1)
     if is_finite_verb(sentence[at]) and not is_infinitive and not is_naming { return true }

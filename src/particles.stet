@@ -1,4 +1,5 @@
 // Verbs in two parts, such as "woke up" and "picked the ball up".
+import ./objects
 import ./phrases
 import ./story { Twin }
 import ./tokens { Token, key_at }
@@ -46,7 +47,7 @@ pub fn of_verb(sentence: [Token], verb_at: Int, form: verbs.Form) -> Particle? {
   is_movable = separable.has(base) and at == verb_at + 1
   has_object = at > verb_at + 1
     or is_object_at(sentence, at + 1)
-    or (form is :participle and is_passive(sentence, verb_at))
+    or (form is :participle and objects.follows_form_of_be(sentence, verb_at))
   if not has_opposite(base, key, has_object) {
     return Particle { at, twin: none, verb_twin: none, is_movable }
   }
@@ -72,9 +73,4 @@ fn is_object_at(sentence: [Token], at: Int) -> Bool {
   }
 
   words.class(key_at(sentence, at)) is :determiner | :number
-}
-
-fn is_passive(sentence: [Token], verb_at: Int) -> Bool {
-  sentence[..verb_at].last_where(token => words.class(token.key) is not :adverb) is some(before)
-    and verbs.is_be(before.key)
 }

@@ -618,6 +618,7 @@ fn is_taught_noun_as_verb(token: Token) -> Bool {
   token.usage is :verb(_) and is_taught(:noun, token.key)
 }
 
+// Once capitals have been settled, only a name or "I" has one.
 pub fn is_name(sentence: [Token], at: Int) -> Bool {
   key_at(sentence, at) is not "" | "i" and sentence[at].is_capitalized()
 }

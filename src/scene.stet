@@ -233,6 +233,7 @@ pub fn fits(character: Character, pronoun: Pronoun) -> Bool {
   is_called(character, pronoun) or could_be_called(character, pronoun)
 }
 
+// Whether this is known to be the character's pronoun.
 pub fn is_called(character: Character, pronoun: Pronoun) -> Bool {
   character.pronoun() == pronoun
     and character.traits.kind is not :time

@@ -68,7 +68,7 @@ fn follows_partner(sentence: [Token], start: Int, at: Int) -> Bool {
   next = key_at(sentence, at + 1)
 
   // Dad is spoken to in "look at the dog, dad", and is given to in "gave Tom a hat and dad a kite".
-  is_called = key_at(sentence, start - 1) == ","
+  is_spoken_to = key_at(sentence, start - 1) == ","
     and is_person(sentence[at])
     and previous.traits.kind is not :person
     and not list_goes_on(sentence, at + 1)
@@ -76,7 +76,7 @@ fn follows_partner(sentence: [Token], start: Int, at: Int) -> Bool {
     and sentence.get(previous_start - 1)?.usage is some(:noun | :name)
     and class(next) is :determiner
     and objects.starts_at(sentence, at + 1)
-  if is_called or is_given_to { return false }
+  if is_spoken_to or is_given_to { return false }
 
   var member = previous, first = previous_start
   while not has_article(member) {

@@ -107,7 +107,7 @@ fn Marker.pass(edit self, at: Int, usage: Usage) {
     if @verb != "" and usage is :verb(:past | :third_person) { @is_in_aside = false }
     @is_asking =
       after is :helper and (@after is :start or questions.is_asking_helper(@sentence, at))
-    @verb = helper_in(key) else key
+    @verb = contractions.sure_helper_in(key) else key
     @verb_at = at
     @form = if usage is :verb(form) { form } else { none }
     @is_joined = false
@@ -147,7 +147,7 @@ fn Marker.usage_at(self, at: Int) -> Usage {
   if key == "" or @sentence[at].mark is not none { return :other }
   if phrases.is_name(@sentence, at) and not key.contains("'") { return :name }
   if @after is :article and key == "can" { return :noun }
-  if helper_in(key) is not none { return :helper }
+  if contractions.sure_helper_in(key) is not none { return :helper }
   if class(key) is :adverb { return @small_word_usage(at) }
 
   // "Tom has broken toys" may say what he has, or what he has done.
@@ -166,15 +166,6 @@ fn Marker.usage_at(self, at: Int) -> Usage {
   // "The dog howls like a wolf" is spelled no differently from "the dog owners like a wolf".
   may_be_verb = @after is :noun and nouns.is_plural(key) and not nouns.is_known(key)
   if may_be_verb and @verb == "" and @key(at + 1) == "like" { :unsettled } else { :noun }
-}
-
-// The helper that this word is, or that a contraction in speech ends with.
-fn helper_in(key: Str) -> Str? {
-  if verbs.is_helper(key) or verbs.is_be(key) or key == "having" { return key }
-  if key == "let's" { return "will" }
-  (first, ending) = key.cut('\'')
-  is_pronoun = nouns.pronoun_of(first) is not none or first is "that" | "there" | "what" | "who"
-  if is_pronoun { contractions.contracted_verb(try ending) } else { none }
 }
 
 fn is_also_quality(key: Str) -> Bool { class(key) is :quality or key == "left" }
