@@ -1,7 +1,36 @@
-// A shout is read in one module and told in another, so these try it from end to end.
 import ./helpers { backwards, forwards, sideways, story_after }
-import ./tokens
 
+fn settled(line: Str) -> Text {
+  settle(tokens.sentences(line)[0].tokens).map(token => token.text).join(" ")
+}
+
+expect settled("The dog met mia and i") == "the dog met Mia and I"
+expect settled("Zork's mum met Happy") == "Zork's mum met Happy"
+
+expect ["Dogs ran", "Giles runs", "Rain fell"].map(line => settled(line))
+  == ["dogs ran", "Giles runs", "rain fell"]
+
+expect ["Will ran", "Will you run", "Lucky ran", "Lucky dogs ran"].map(line => settled(line))
+  == ["Will ran", "will you run", "Lucky ran", "lucky dogs ran"]
+
+test "a name keeps its capitals, even where its words are ordinary ones" {
+  line = each(
+    "Miss Green ran",
+    "Miss ran",
+    "Aunt Sally ran",
+    "Auntie ran",
+    "Snow White met Mrs. May",
+    "Little Red Riding Hood pushed Drew",
+    "Lucky scared Mia",
+  )
+  expect settled(line) == line
+}
+
+expect ["Miss the ball", "Poor Tom ran", "Poor tired dogs ran", "I miss cake", "mr green ran"].map(
+  line => settled(line)
+) == ["miss the ball", "poor Tom ran", "poor tired dogs ran", "I miss cake", "Mr Green ran"]
+
+// A shout is read in one module and told in another, so the rest try it from end to end.
 test "a shouted verb, helper or pronoun keeps its capitals" {
   story = "Mia LOVES Tom. I HATE Ben. Zoe DOESN'T like the dogs. Ava IS happy. Max pushed ME!"
   expect sideways(story)

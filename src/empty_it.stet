@@ -14,6 +14,7 @@
 // a character's event, so it can mean the shed of "It rained on the shed".
 part empty_it_list
 
+import ./capitals
 import ./contractions
 import ./edges
 import ./links
@@ -63,7 +64,7 @@ pub fn mark(edit sentence: List<Token>, typed: [Token]) {
 fn untaught_places_in(typed: [Token]) -> List<Int> {
   if Taught.is_empty() or not typed.any(is_it) { return [] }
   with Taught = Vocabulary.of([]) {
-    places_in(usage.mark(speech.unquote(nouns.settle_capitals(typed))))
+    places_in(usage.mark(speech.unquote(capitals.settle(typed))))
   }
 }
 

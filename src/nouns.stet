@@ -1,8 +1,6 @@
 // What the spelling of a noun or a name tells us about whoever it stands for.
-import unicode
 import ./opposites
 import ./story { Kind, Pronoun, Traits }
-import ./tokens { Token }
 import ./verbs
 import ./vocabulary { Taught, is_taught }
 import ./words { set }
@@ -14,7 +12,8 @@ const women = set("""
 
 const men = set("boy man dad daddy father brother uncle grandpa grandad son king prince wizard mr")
 
-// These are only known once they've been taught.
+// These are only a she or a he, or known at all, once they've been taught. The one exception is
+// `is_keeper`, which always counts them.
 const more_women = set("""
   niece wife lass bride grandmother granddaughter stepmother policewoman waitress actress empress
   goddess heroine cowgirl schoolgirl
@@ -37,7 +36,7 @@ const animals = set("""
   dinosaur unicorn monster ghost troll alien robot teddy
   """)
 
-// These two lists only settle whether take turns.
+// These two lists only settle whether take turns, in taking.stet.
 const more_animals = set("""
   animal pet doggy doggie pup kitty gerbil ferret tortoise turtle lizard goldfish budgie parrot
   chick duckling swan penguin donkey foal lamb calf piglet tadpole caterpillar ladybird ladybug crab
@@ -50,6 +49,8 @@ pub fn is_animal(key: Str) -> Bool {
   animals.has(singular(key)) or more_animals.has(singular(key))
 }
 
+// Whether an animal can be taken from this person, whom we may not otherwise know to be one. So
+// "took the cat from the policeman" turns with no lesson.
 pub fn is_keeper(key: Str) -> Bool {
   one = singular(key)
   keepers.has(one) or more_women.has(one) or more_men.has(one)
@@ -157,7 +158,7 @@ fn singular(key: Str) -> Text {
   if is_spelled_as_plural(key) { verbs.guess_base(key) } else { key }
 }
 
-fn known_kind(key: Str) -> Kind? {
+pub fn known_kind(key: Str) -> Kind? {
   one = singular(key)
   if only_pronoun(one) is not none or people.has(one) { return :person }
   if animals.has(one) { return :animal }
@@ -207,6 +208,9 @@ fn gender(key: Str) -> Pronoun? {
   if boys_names.has(key) { :he } else { only_pronoun(key) }
 }
 
+// As "auntie" is. A lesson adds nothing to these, as it may to `only_pronoun`.
+pub fn is_he_or_she_untaught(key: Str) -> Bool { women.has(key) or men.has(key) }
+
 // Of a noun that's only for a he or only for a she.
 pub fn only_pronoun(key: Str) -> Pronoun? {
   if women.has(key) { return :she }
@@ -239,131 +243,4 @@ pub fn owner_in(word: Str) -> Str? {
   }
 
   none
-}
-
-// Outside speech, gives a capital to each name and takes it from the words that aren't names. That
-// lets "mia" move to the front of a sentence, and "The dog" to the back.
-pub fn settle_capitals(sentence: [Token]) -> List<Token> {
-  var settled = copy sentence
-  for at, token in sentence {
-    if token.is_spoken or token.mark is not none or is_letter_a(sentence, at) { continue }
-    if token.has_initial {
-      settled[at].text = words.capitalize(token.text)
-    } else if token.key == "i" or is_name(sentence, at) {
-      if not token.is_capitalized() {
-        settled[at].text = words.capitalize(unicode.lower(token.text))
-        settled[at].is_shouted_name = tokens.is_shouted(token.text)
-      }
-    } else if token.is_capitalized() {
-      settled[at].text = unicode.lower(token.text)
-    }
-  }
-
-  settled
-}
-
-// As in "an A in art" and "Team A won", but not "saw A big dog".
-fn is_letter_a(sentence: [Token], at: Int) -> Bool {
-  if at == 0 or sentence[at].text != "A" { return false }
-  if tokens.key_at(sentence, at - 1) is "an" | "the" { return true }
-  next = sentence.get(at + 1) else return true
-  not (tokens.starts_with_capital(next.text)
-    or is_known(next.key)
-    or words.class(next.key) is :quality | :number
-    or words.intensifiers.has(next.key))
-}
-
-// Whether the sentence so far ends with someone's name, given the initial and the token after it.
-pub fn can_take_initial(so_far: [Token], initial: Token, next: Token?) -> Bool {
-  [.., last] = so_far else return false
-  key = last.key
-  is_day = key.ends_with("day") and is_known(key)
-  if last.mark is not none or owner_in(key) is not none or is_day { return false }
-  if last.has_initial { return true }
-
-  // Capitals don't show that "SAM" or a first word is a name, so we go by what else it could be.
-  if words.class(key) is :open or key.ends_with("ly") {
-    is_verb = verbs.base_of(key) is not none or verbs.is_helper(key) or verbs.is_past(key)
-    is_noun = not is_verb and pronoun_of(key) is none
-    if tokens.is_shouted(last.text) and is_noun and not is_known(key) { return true }
-
-    // As in "Will B.", "Giles B. ran" and "Hope B. and Tom", but not "Pick B. then run".
-    is_doer = is_first_name(key)
-      or (is_noun and next is some(token) and not token.is_capitalized())
-      or (pronoun_of(key) is none and (initial.key.contains("'") or next?.key is some("and" | ",")))
-    if so_far.size == 1 and last.is_capitalized() and is_doer { return true }
-  }
-
-  var nearby = copy so_far.last_items(2)
-  at = nearby.size - 1
-  if next is some(token) { nearby.push(token) }
-  is_name(nearby, at)
-}
-
-fn is_name(sentence: [Token], at: Int) -> Bool {
-  token = sentence[at]
-  key = without_s(token.key)
-  before = tokens.key_at(sentence, at - 1)
-  next = sentence.get(at + 1)?.key else ""
-  class = words.class(key)
-  if class is :determiner | :preposition | :small_word or pronoun_of(key) is not none {
-    return false
-  }
-
-  is_listed = is_first_name(key)
-  is_verb = verbs.base_of(key) is not none or verbs.is_helper(key)
-  if tokens.is_title(key) and not is_verb { return true }
-  if tokens.is_title(before) and (before != "miss" or sentence[at - 1].is_capitalized()) {
-    // "Mrs. May" and "mr green", but not "Miss helped".
-    is_word = class is :open | :quality and not is_verb and not verbs.is_past(key)
-    if token.is_capitalized() or (is_word and before != "miss") { return true }
-  }
-
-  if not token.is_capitalized() {
-    return is_listed and not is_known(key) and not is_verb and not is_taught(:adjective, key)
-  }
-
-  if at > 0 {
-    is_object = verbs.is_past(before) and not sentence[at - 1].is_capitalized()  // "pushed Drew"
-    return is_listed or is_object or not (verbs.is_form(key, :past) or verbs.is_helper(key))
-  }
-
-  // Any first word has a capital, so we need more to go on.
-  has_verb =
-    verbs.is_form(next, :past) or verbs.is_form(next, :third_person) or verbs.is_helper(next)
-  if is_listed { return has_verb or not verbs.is_helper(key) }
-  if key == "miss" {
-    return words.class(next) is not :determiner and pronoun_of(next) is none
-  }
-
-  if sentence.get(1) is some(second) and begins_name(key, second) { return true }
-  if has_verb and (women.has(key) or men.has(key)) { return true }  // "Auntie hugged me"
-
-  // "Kelly"
-  is_unlisted = class is not :quality and not opposites.adverbs.has(key) and not is_known(key)
-  if has_verb and key.ends_with("ly") and is_unlisted { return true }
-
-  if is_known(key) or verbs.is_form(key, :ing) or class is not :open | :quality { return false }
-  if verbs.takes_quality(key) { return false }  // "Turn left"
-  if is_plural(key) { return verbs.is_form(next, :third_person) or next == "was" }
-  if class is :open { return has_verb or not is_verb }
-
-  // "Lucky scared Mia" begins with a name, and "Poor scared dogs ran" doesn't.
-  describes_third = words.class(next) is :quality and is_known(tokens.key_at(sentence, 2))
-  has_verb and not is_known(next) and not describes_third
-}
-
-// The first word belongs to the name in "Aunt Sally" and "Snow White", but not in "Poor Tom".
-fn begins_name(first: Str, second: Token) -> Bool {
-  if not second.is_capitalized() or second.is_spoken or pronoun_of(second.key) is not none {
-    return false
-  }
-
-  kind = known_kind(first)
-  if kind is some(:person | :animal) { return not is_plural(first) }
-  key = without_s(second.key)
-  is_name_by_itself = is_first_name(key) or tokens.is_title(key)
-  (kind is some(:thing) or words.class(first) is :quality)
-    and not is_name_by_itself
-    and (words.class(key) is :quality or known_kind(key) is some(:person | :animal | :thing))
 }

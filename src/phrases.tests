@@ -1,7 +1,8 @@
+import ./capitals
 import ./helpers { story_after }
 
 fn words_of(line: Str) -> List<Token> {
-  usage.mark(nouns.settle_capitals(tokens.sentences(line)[0].tokens))
+  usage.mark(capitals.settle(tokens.sentences(line)[0].tokens))
 }
 
 fn doer(line: Str) -> Text? {

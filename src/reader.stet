@@ -1,5 +1,6 @@
 // Works out what a typed sentence says: its doer, its verb and its receiver. Whatever doesn't fit
 // that pattern is kept word for word, so no sentence is ever refused.
+import ./capitals
 import ./cast
 import ./edges
 import ./empty_it
@@ -32,7 +33,7 @@ pub fn read(typed: Typed, earlier: [Sentence], edit characters: List<Character>)
   end = if last is some(at) { at + 1 } else { 0 }
   ending = typed.tokens[end..].map(token => token.text).join("")
   var sentence = Sentence { typed: typed.text, clauses: [], ending }
-  var body = nouns.settle_capitals(typed.tokens[..end])
+  var body = capitals.settle(typed.tokens[..end])
   var unquoted = speech.unquote(body)
   namesakes.capitalize(edit unquoted, typed.tokens, characters)
   unquoted = usage.mark(unquoted)

@@ -1,6 +1,6 @@
 // The grammar stops at a quotation mark. Rules that have to look inside speech are given a second
 // copy of the sentence, with the same tokens in the same places.
-import ./nouns
+import ./capitals
 import ./tokens { Token }
 
 // Makes each speech a sentence of its own, between its quotation marks.
@@ -8,7 +8,7 @@ pub fn unquote(sentence: [Token]) -> List<Token> {
   var unquoted = List<Token>()
   for part in sentence.chunks_by(token => is_spoken_word(token)) {
     unquoted += if is_spoken_word(part[0]) {
-      nouns.settle_capitals(part.map(token => Token { ..token, is_spoken: false }))
+      capitals.settle(part.map(token => Token { ..token, is_spoken: false }))
     } else {
       copy part
     }

@@ -1,8 +1,8 @@
 // Splits a typed line into sentences, and each sentence into words and punctuation marks.
 import unicode
+import ./capitals
 import ./contractions
 import ./kinds { Effect }
-import ./nouns
 import ./story { Attachment }
 import ./usage { Usage }
 import ./verbs
@@ -131,7 +131,7 @@ fn add_initial(edit sentence: List<Token>, initial: Token, next: Token?) -> Bool
     return true
   }
 
-  if not nouns.can_take_initial(sentence, initial, next) { return false }
+  if not capitals.can_take_initial(sentence, initial, next) { return false }
   edit name = sentence.last() else panic("there's a name")
   name.text.add(" {initial.text}")
   name.key.add(" {initial.key}")
