@@ -1,4 +1,4 @@
-import ./helpers { backwards, forwards, sideways, story_after }
+import ./helpers { Swing, backwards, forwards, sideways, story_after }
 
 fn settled(line: Str) -> Text {
   settle(tokens.sentences(line)[0].tokens).map(token => token.text).join(" ")
@@ -90,8 +90,6 @@ test "the shout stays with its word, whatever form that takes, and spreads to no
 fn has_shout(text: Str) -> Bool {
   text.words().any(word => tokens.is_shouted(word) or word.ends_with("'LL"))
 }
-
-type Swing = forwards | sideways | backwards
 
 // A name may take a pronoun's place in a longer story, so each sentence is tried alone.
 test "under any swings, a shout is still a shout and changes nothing else" (swings: List<Swing>) {

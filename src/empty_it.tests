@@ -1,6 +1,8 @@
 // An "it" that stands for nothing, in whole games.
 import ./game { Game }
-import ./helpers { backwards, every_world, expect_taught, forwards, shown, sideways, story_after }
+import ./helpers {
+  Swing, backwards, every_world, expect_taught, forwards, shown, sideways, story_after,
+}
 import ./lessons { Kind }
 
 test "the bike isn't my birthday" {
@@ -60,8 +62,9 @@ fn expect_empty(typed: Str) {
   var session = Game.new()
   _ = session.reply("I got a bike. {typed}")
   count = words_in(typed).count(word => word == "it")
-  for at, lines in every_world(copy session) {
-    (first, second) = if at < 4 { (lines[0], lines[1]) } else { (lines[1], lines[0]) }
+  for world in every_world(copy session) {
+    lines = world.lines
+    (first, second) = if world.is_reversed() { (lines[1], lines[0]) } else { (lines[0], lines[1]) }
     expect words_in(second).count(word => word == "it") == count and not second.contains("bike")
     expect first == "I got a bike." or first == "A bike got me."
   }
@@ -276,7 +279,6 @@ test "after a verb, it may still be what the empty one was said to be" {
     == "I heard a noise. Mia stroked a dog."
 }
 
-type Swing = forwards | sideways | backwards
 type Step = write_listed(u8) | write_other(u8) | swing(Swing) | erase(u8) | teach(Kind, u8)
 type ShortGame = List<Step> where it.size <= 20
 
@@ -310,8 +312,9 @@ test "an it on the list is still it in every world, whatever I erase or teach" (
     }
   }
 
-  for world, lines in every_world(session) {
-    if world == 4 { are_listed.reverse() }
+  for world in every_world(session) {
+    lines = if world.is_reversed() { world.lines.reversed() } else { world.lines }
+    expect lines.size == are_listed.size
     for at, line in lines { expect not are_listed[at] or words_in(line).has("it") }
   }
 }

@@ -1,6 +1,6 @@
 // Erasing one sentence, in whole games.
 import ./game { Game }
-import ./helpers { every_world, replies_to, shown, story_after }
+import ./helpers { Swing, every_world, replies_to, shown, story_after }
 
 test "the mistake in the middle of a line is erased" {
   lines: List<Text> = [
@@ -353,8 +353,6 @@ test "a wrong pronoun is erased along with its sentence" {
   expect story_after(lines + ["backwards"]) == "Mia chased Zork. He tickled himself. He ran."
 }
 
-type Swing = forwards | sideways | backwards
-
 // Each of these leans on another, for an article, an opener, an owner, a name or a way of telling.
 // Their pronouns stay inside them, and src/erasing_pronouns.tests has those that don't.
 const linked: List<Str> = [
@@ -396,9 +394,9 @@ test "apart from pronouns, the rest are told as if the erased sentence had never
     if index != order[at] { _ = retyped.reply(line) }
   }
 
-  before = copy erased
+  var before = copy erased
   expect erased.reply("erase {at + 1}")
-    == ["Erased: {every_world(before)[0][at]}"] + retyped.reply("story")
+    == ["Erased: {shown(edit before)[at]}"] + retyped.reply("story")
   expect every_world(erased) == every_world(retyped)
   _ = erased.reply("undo")
   expect every_world(erased) == every_world(before)
@@ -437,9 +435,9 @@ test "through any lessons, swings and undoing, just what was erased is gone" (ed
         worlds = every_world(session)
         expect numbers_in(session.reply("erase {at + 1}")[0]) == before[at]
         kept.retain(number => not before[at].has(number))
-        for world, lines in every_world(session) {
-          expect lines.map(line => numbers_in(line))
-            == worlds[world]
+        for index, world in every_world(session) {
+          expect world.lines.map(line => numbers_in(line))
+            == worlds[index].lines
               .map(line => numbers_in(line))
               .filter(each => not each.has(before[at][0]))
         }

@@ -1,6 +1,6 @@
 // Whoever reads the story after an erase takes each pronoun for the character that it meant before.
 import ./game { Game }
-import ./helpers { every_world, shown, story_after }
+import ./helpers { Swing, every_world, shown, story_after }
 import ./story { Phrase, Story }
 import ./trip { Trip }
 
@@ -18,7 +18,6 @@ table Actor | name: Str  | as_doer: Str | as_receiver: Str {
 }
 
 data Event { doer: Actor, receiver: Actor }
-type Swing = forwards | sideways | backwards
 type Step = write(Actor, Actor) | follow(is_doer: Bool, Actor) | swing(Swing) | erase(u8) | relearn
 type ShortGame = List<Step> where it.size <= 24
 
@@ -53,13 +52,11 @@ fn follow(last: Event, is_doer: Bool, other: Actor) -> (Event, Text) {
   }
 }
 
-// The worlds come in the order that `every_world` visits them.
 fn expect_in_every_world(session: Game, events: [Event]) {
-  var turned = copy events
-  for at, lines in every_world(session) {
-    if at % 2 == 1 { turn(edit turned, :forwards) }
-    if at == 4 { turn(edit turned, :backwards) }
-    expect read_afresh(lines) == names_in(turned)
+  for world in every_world(session) {
+    var turned = copy events
+    for swing in world.swings { turn(edit turned, swing) }
+    expect read_afresh(world.lines) == names_in(turned)
   }
 }
 

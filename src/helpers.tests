@@ -1,5 +1,8 @@
 import ./game { Game }
 
+// Each is named for its command. The model has its own.
+pub type Swing = forwards | sideways | backwards
+
 // Types the lines into a new game, and returns the story that it then shows, on one line.
 pub fn story_after(lines: [Str]) -> Text {
   var session = Game.new()
@@ -11,12 +14,19 @@ pub fn shown(edit session: Game) -> List<Text> {
   session.reply("story").filter(line => line.starts_with("  ")).map(line => copy line[4..])
 }
 
-// What's shown here, and then in each of the other seven worlds.
-pub fn every_world(take session: Game) -> List<List<Text>> {
-  var worlds = [shown(edit session)].map(lines => copy lines)
-  for swing in "forwards sideways forwards backwards forwards sideways forwards".words() {
-    _ = session.reply(swing)
-    worlds.push(shown(edit session))
+// The lines that are shown after taking each of these swings once, from where the game was.
+pub data World { swings: List<Swing>, lines: List<Text> }
+
+pub fn World.is_reversed(self) -> Bool { @swings.has(:backwards) }
+
+// The world that the game is in, and each of the other seven.
+pub fn every_world(take session: Game) -> List<World> {
+  var worlds: List<World> = [World { swings: [], lines: shown(edit session) }]
+  var swings = List<Swing>()
+  for swing in [Swing.forwards, :sideways, :forwards, :backwards, :forwards, :sideways, :forwards] {
+    _ = session.reply(swing.name)
+    if swings.has(swing) { swings.retain(each => each != swing) } else { swings.push(swing) }
+    worlds.push(World { swings, lines: shown(edit session) })
   }
 
   worlds
@@ -31,6 +41,12 @@ pub fn replies_to(lines: [Text]) -> Text {
 pub fn forwards(story: Str) -> Text { story_after([story, "forwards"]) }
 pub fn sideways(story: Str) -> Text { story_after([story, "sideways"]) }
 pub fn backwards(story: Str) -> Text { story_after([story, "backwards"]) }
+
+// It turns sideways like this whether it's swung, or written upside down and brought home.
+pub fn expect_turn(typed: Str, turned: Str) {
+  expect sideways(typed) == turned
+  expect story_after(["sideways", typed, "home"]) == turned
+}
 
 // It makes no difference whether the lessons come first or last, or which world the story is
 // written in.

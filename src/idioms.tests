@@ -22,7 +22,8 @@ const uses = [
   ("It is going to rain", "Mia is going to school", "Mia is coming to school"),
 ]
 
-fn expect_turn(typed: Str, turned: Str) {
+// It goes backwards as well as sideways, since a set phrase may have a word that either turns.
+fn expect_turn_with_time(typed: Str, turned: Str) {
   for frame in ["_.", "Zoe said \"_\"."] {
     line = frame.replace("_", typed)
     expect story_after([line, "sideways", "backwards"]) == frame.replace("_", turned)
@@ -32,8 +33,8 @@ fn expect_turn(typed: Str, turned: Str) {
 
 test "a word turns outside its set phrase, and not inside it" {
   (in_phrase, outside, turned) = each(uses)
-  expect_turn(in_phrase, in_phrase)
-  expect_turn(outside, turned)
+  expect_turn_with_time(in_phrase, in_phrase)
+  expect_turn_with_time(outside, turned)
 }
 
 test "whoever loses a game wins it, and whoever loses a thing finds it" {
@@ -45,11 +46,11 @@ test "whoever loses a game wins it, and whoever loses a thing finds it" {
   )
 
   for rest in ["", " again", " at tag", " the race", " two games", " this time"] {
-    expect_turn("Tom {lose}{rest}", "Tom {win}{rest}")
+    expect_turn_with_time("Tom {lose}{rest}", "Tom {win}{rest}")
   }
 
   for rest in [" a hat", " Mia", " his way", " it"] {
-    expect_turn("Tom {lose}{rest}", "Tom {find}{rest}")
+    expect_turn_with_time("Tom {lose}{rest}", "Tom {find}{rest}")
   }
 }
 
@@ -60,14 +61,14 @@ test "a thing that was lost is found, wherever it stands" {
     "Tom lost count",
     "Zoe knows what Tom lost",
   )
-  expect_turn(typed, typed.replace("lost", "found"))
+  expect_turn_with_time(typed, typed.replace("lost", "found"))
 }
 
 expect backwards("Mia hopped to last place.") == "Mia hopped to first place."
 
 test "a noun in front of the doer isn't what was lost, if nothing else is said of it" {
   typed = each("At the park Mia lost", "Which team lost", "My dog Rex lost", "Mia told us she lost")
-  expect_turn(typed, typed.replace("lost", "won"))
+  expect_turn_with_time(typed, typed.replace("lost", "won"))
 }
 
 test "neither word turns in inside out, upside down, line up and the like" {
@@ -122,12 +123,12 @@ test "these verbs have no opposite in any form, with any object or none" {
   for (frame, form) in verb_frames {
     for rest in rests {
       typed = frame.replace("_", "{forms.words().list()[form]} {rest.replace("_", particle)}")
-      expect_turn(typed, typed)
+      expect_turn_with_time(typed, typed)
     }
   }
 
   passive = "Tom was {forms.words().list()[3]} {particle} by Mia"
-  expect_turn(passive, passive)
+  expect_turn_with_time(passive, passive)
 }
 
 test "the same words turn where they aren't those phrases, and so do the words between them" {
@@ -145,7 +146,7 @@ test "the same words turn where they aren't those phrases, and so do the words b
     ("We had a slow ride down the road", "We had a fast ride up the road"),
     ("Mia was very slow down the slide", "Mia was very fast up the slide"),
   )
-  expect_turn(typed, turned)
+  expect_turn_with_time(typed, turned)
 }
 
 test "no lesson touches a set phrase or a game" {

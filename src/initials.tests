@@ -1,4 +1,4 @@
-import ./helpers { backwards, forwards, sideways, story_after }
+import ./helpers { Swing, backwards, forwards, sideways, story_after }
 import ./tokens
 
 test "an initial is part of its name" {
@@ -45,8 +45,6 @@ const stories = [
   `Mia said "I like _. Stop it."`,
   "Mia said '_'s hat is big.'",
 ]
-
-type Swing = forwards | sideways | backwards
 
 // The name's own dot does for a full stop.
 fn named(story: Str, name: Str) -> Text { story.replace("Zork", name).replace("..", ".") }

@@ -1,4 +1,4 @@
-import ./helpers { sideways, story_after }
+import ./helpers { expect_turn, sideways, story_after }
 
 test "leave turns only by itself, or with a place" {
   expect sideways("I left my wet bag at school. Zoe left Tom.")
@@ -22,11 +22,6 @@ const frames = [
   ("When Mia saw the dog she _.", "left", "entered"),
   (`Mia said, "I _."`, "left", "entered"),
 ]
-
-fn expect_turn(typed: Str, turned: Str) {
-  expect sideways(typed) == turned
-  expect story_after(["sideways", typed, "home"]) == turned
-}
 
 test "whoever leaves a place, or just leaves, enters" {
   rest = each(

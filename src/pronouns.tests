@@ -1,6 +1,6 @@
 // Who a writer's pronoun means, in whole games.
 import ./game { Game }
-import ./helpers { backwards, every_world, expect_lesson, forwards, story_after }
+import ./helpers { Swing, backwards, every_world, expect_lesson, forwards, story_after }
 
 test "he isn't the one that he pushed" {
   expect forwards("Tom met Ben. He pushed Tom.") == "Ben met Tom. Tom pushed him."
@@ -50,7 +50,6 @@ test "he may still be the owner of the receiver, or the receiver of another even
   expect backwards("My friend ran. She hugged her friend.").starts_with("My friend hugged her ")
 }
 
-type Swing = forwards | sideways | backwards
 type Step = write(doer: u8, receiver: u8) | swing(Swing)
 type ShortGame = List<Step> where it.size <= 12
 
@@ -75,7 +74,7 @@ test "nobody does to themselves what I didn't say that they did, in any world" (
     })
   }
 
-  for lines in every_world(session) { expect not lines.join(" ").contains("self") }
+  for world in every_world(session) { expect not world.lines.join(" ").contains("self") }
 }
 
 test "the box doesn't turn into Mia" {
@@ -169,8 +168,8 @@ test "a run of doers that begin with his or her all belong to one child, in ever
   }
 
   // Only the child owns anyone.
-  for lines in every_world(session) {
-    told = lines.join(" ")
+  for world in every_world(session) {
+    told = world.lines.join(" ")
     expect told.count("'s") == told.count("{child}'s")
   }
 }

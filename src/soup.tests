@@ -1,6 +1,6 @@
 // Feeds the game jumbles of the words that its grammar cares about, as a young writer might.
 import ./game { Game }
-import ./helpers { every_world, shown }
+import ./helpers { Swing, every_world, shown }
 
 const vocabulary = """
   Mia mia Tom Zork Mr. Will I me my you he him his she her herself it its we us they them their
@@ -17,7 +17,6 @@ const vocabulary = """
   """.words()
   .map(word => copy word)
 
-type Swing = forwards | sideways | backwards
 type Step = write(List<u8>) | swing(Swing)
 
 // The full stop keeps it from being a command.
@@ -234,7 +233,7 @@ test "a jumble can be erased in any world, and undoing that gives back the same 
     before = shown(edit session)
     if before.is_empty() { break }
     _ = session.reply("erase {Int(pick) % before.size + 1}")
-    expect every_world(session).all(lines => lines.size == before.size - 1)
+    expect every_world(session).all(world => world.lines.size == before.size - 1)
     seen.push(before)
   }
 

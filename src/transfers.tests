@@ -1,4 +1,4 @@
-import ./helpers { sideways, story_after }
+import ./helpers { expect_turn, sideways, story_after }
 import ./verbs
 
 test "to and from turn with their verb" {
@@ -124,12 +124,6 @@ test "give and throw don't turn with two objects, or in the passive with one" {
     == "Mia gave Tom a small hug. Ben threw me the ball. Zoe was given an old kite."
   expect sideways("Dad bought Ava a lolly. Lily gave the bucket to Max.")
     == "Dad sold Ava a lolly. Lily took the bucket from Max."
-}
-
-// Whether it's swung, or written upside down and brought home.
-fn expect_turn(typed: Str, turned: Str) {
-  expect sideways(typed) == turned
-  expect story_after(["sideways", typed, "home"]) == turned
 }
 
 // Tries an event such as "_ the ball" in every frame, where this verb has to become that one.

@@ -29,7 +29,7 @@ test "a verb that's spelled like a quality turns into a verb" {
 // Where a sentence is written mustn't matter.
 type Setting = told | spoken | added_upside_down
 
-fn expect_turn(setting: Setting, typed: Str, turned: Str) {
+fn expect_turn_when(setting: Setting, typed: Str, turned: Str) {
   match setting {
     :told => expect sideways(typed) == turned
     :spoken => expect sideways("Mia said, \"{typed}\"") == "Mia said, \"{turned}\""
@@ -39,7 +39,7 @@ fn expect_turn(setting: Setting, typed: Str, turned: Str) {
 
 // No other word in these frames has an opposite.
 fn expect_in_frame(setting: Setting, frame: Str, word: Str, turned: Str) {
-  expect_turn(setting, frame.replace("_", word), frame.replace("_", turned))
+  expect_turn_when(setting, frame.replace("_", word), frame.replace("_", turned))
 }
 
 fn as_verb(word: Str, form: verbs.Form) -> Text {
@@ -135,13 +135,13 @@ test "a word is left alone where the sentence doesn't settle how it's used" {
     "The dog howls like a wolf.",
     "There was one cake left.",
   )
-  expect_turn(each(Setting.all), story, story)
+  expect_turn_when(each(Setting.all), story, story)
 }
 
 test "a small word is left alone where it's used as something else" {
   story =
     each("Tom had no shoes.", "The game was over.", "Tom hid in the well.", "Turn right here.")
-  expect_turn(each(Setting.all), story, story)
+  expect_turn_when(each(Setting.all), story, story)
   expect sideways("Tom said no. Mia sang well. Zoe was pretty happy.")
     == "Tom said yes. Mia sang badly. Zoe was pretty sad."
 }
@@ -176,5 +176,5 @@ expect sideways("After that the wind blew the gate shut.")
 
 test "like is a preposition after a noun that it doesn't agree with, or that has another verb" {
   story = each("A dog like Rex hid.", "Dogs like Rex hid.", "Mia has a cat and a dog like Rex.")
-  expect_turn(each(Setting.all), story, story)
+  expect_turn_when(each(Setting.all), story, story)
 }

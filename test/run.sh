@@ -1,5 +1,6 @@
 #!/bin/sh
-# Plays the game in README.md with the built program, $PROGRAM, and then a very long one.
+# Plays the first game in README.md with the built program, $PROGRAM, and then four games of ten
+# thousand sentences each.
 set -eu
 
 "$PROGRAM" > out <<'END'
