@@ -1,40 +1,13 @@
 // Whoever reads the story after an erase takes each pronoun for the character that it meant before.
+import ./fresh_reading { read_afresh }
 import ./game { Game }
 import ./helpers { Swing, every_world, shown, story_after }
-import ./story { Phrase, Story }
-import ./trip { Trip }
 
-// Two or more of each pronoun, so that there's always someone to be mistaken for.
-table Actor | name: Str  | as_doer: Str | as_receiver: Str {
-  mia       | "Mia"      | "she"        | "her"
-  zoe       | "Zoe"      | "she"        | "her"
-  tom       | "Tom"      | "he"         | "him"
-  ben       | "Ben"      | "he"         | "him"
-  dad       | "my dad"   | "he"         | "him"
-  dog       | "the dog"  | "it"         | "it"
-  ball      | "my ball"  | "it"         | "it"
-  hens      | "the hens" | "they"       | "them"
-  ducks     | "my ducks" | "they"       | "them"
-}
+type Actor = fresh_reading.Actor where it is not :the_ball
 
 data Event { doer: Actor, receiver: Actor }
 type Step = write(Actor, Actor) | follow(is_doer: Bool, Actor) | swing(Swing) | erase(u8) | relearn
 type ShortGame = List<Step> where it.size <= 24
-
-fn name_of(story: Story, phrase: Phrase?) -> Text {
-  character = story.cast[phrase?.who else panic("each event has a doer and a receiver")]
-  noun = character.description.last() else return character.name else "nobody"
-  "{if character.owner is none { "the" } else { "my" }} {noun.text}"
-}
-
-// Who did it to whom, for someone who has only these lines to go on.
-fn read_afresh(lines: [Text]) -> List<(Text, Text)> {
-  var trip = Trip.new()
-  for line in lines { trip.write_line(line, move: 0) }
-  trip.story.sentences
-    .flat_map(sentence => sentence.clauses)
-    .map(clause => (name_of(trip.story, clause.doer), name_of(trip.story, clause.receiver)))
-}
 
 fn names_in(events: [Event]) -> List<(Text, Text)> {
   events.map(event => (copy event.doer.name, copy event.receiver.name))
