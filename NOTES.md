@@ -26,6 +26,8 @@
 8. An "it" that stands for nothing, by the list in README.md, is still "it" in every world, whatever
    I erase or teach.
 
+README.md owns up to the places where the program's English falls short of these.
+
 ## Other rules
 ### Commands
 - Commands ignore capitals and a final . or !, and a swing may start with `swing` or `go`. Any other
@@ -49,7 +51,10 @@
   sentence has to have a verb, and the next has to begin with a capital.
 - An initial is a capital letter and a dot, straight after a name or at the start of a sentence.
   It's part of that name, and its dot does for a full stop. It ends a sentence when the dot of
-  "p.m." would, except before a shouted verb such as "LOVES". A day of the week takes no initial.
+  "p.m." would, except before a shouted verb such as "LOVES". A day of the week takes no initial,
+  and any other letter and dot ends the sentence, as in "We picked B. Tom laughed."
+- Capitals are the only clue to a name that the program doesn't know, so "sam B." has none, and "At
+  Christmas Sam Smith ran" isn't known to have one person in it.
 - A verb, helper or pronoun that was typed all in capitals keeps them in any place or form, and both
   halves of "SHE'S" do. A lone "I" or "A" isn't a shout. A name that takes a pronoun's place is
   spelled as it was first typed, even in a shouted sentence, though "mia" gets its capital.
@@ -59,11 +64,16 @@
   and "Snow White". The "Little" of "Little Tom" is taken for a quality.
 - The writer's verb says whether "the sheep", or a noun that the program doesn't know, is one or
   many. After any other noun, a verb that doesn't agree is mended.
-- The second word of a name such as "bus ride" is a noun, and takes only a noun's lesson. A word
-  that could as well be a verb that doesn't agree is a noun if another verb follows, as in "the dog
-  walk is long", and is otherwise mended, as in "the dog walk home". Trip, ride, walk, fight, show,
-  play, race, dance and visit are nouns after a thing too, unless they have an object. After notice,
-  "the dog run" has a verb in it, and "a water fight" and "the dog show" don't.
+- The second word of a name such as "bus ride" is a noun, and takes only a noun's lesson. If it
+  could as well be a verb:
+  - It's a noun if another verb follows, as in "the dog walk is long". Otherwise it's a verb, as in
+    "Mia and the dog walk", and is mended if it doesn't agree, as in "the dog walk home".
+  - Trip, ride, walk, fight, show, play, race, dance and visit are nouns after a thing too, unless
+    they have an object.
+  - It's a verb after see, watch, hear, feel, make, let or help, as in "Mia saw the dog run". After
+    notice, "the dog run" has a verb in it, and "a water fight" and "the dog show" don't.
+- The common qualities in -ly, such as "cuddly", are known. Any other word in -ly goes with a noun
+  that follows it if an article, an owner or a quality comes first, and is otherwise an adverb.
 - "Another dog" and "a dog" exchange articles when a swing makes them change places.
 
 ### Forwards
@@ -89,8 +99,9 @@
 - Take and its "from" don't turn when any of these is so:
   - What's taken is a person. "Them" counts as people unless it stands for things or animals in the
     story.
-  - It's an animal, and no "from" says whom it's taken from, as in "took the cat from the box". A
-    teddy, a robot and a monster count as animals.
+  - It's a common animal, and no "from" says whom it's taken from, as in "took the cat from the
+    box". A teddy, a robot and a monster count as animals, and an okapi doesn't. A name that the
+    program doesn't know, such as Spain, is a person's.
   - A "to", "home", "inside" or "outside" says where the thing is taken. Inside and outside turn
     even then, and they don't say where after a "from" or an "off".
 - Leave turns only if it has no object, or its object is a place that the program knows, such as a
@@ -178,9 +189,13 @@
   young still becomes old. One for lose overrules both "won" and "found". It covers each form of a
   verb, and a noun's plural and "'s".
 - A word that the program had never met is read like any other of its kind once it's taught, under
-  every swing.
-- When a noun turns into one that's only for a he or only for a she, its pronouns follow. Otherwise
-  they stay, so with boy and cat taught, "A boy lost his hat" becomes "A cat found his hat".
+  every swing. A new noun that ends like a plural, such as "atlas", is taken for one.
+- When a noun turns into a common one that's only for a he or only for a she, such as "king" or
+  "niece", the pronouns after it follow. Any others stay, as the "he" of "When he fell, the boy
+  cried" does. With boy and cat taught, "A boy lost his hat" becomes "A cat found his hat".
+- A first word's capital doesn't make it a name. After `teach noun pip seed`, "Pip ran" has the noun
+  in it, unless the story has already used Pip as a name, the same sentence has "a pip" too, or it
+  goes on "Pip and Tom". The names that the program knows, such as Daisy, are safe.
 - "To", "from" and "at" change only when the verb turns into the opposite that it has without
   lessons.
 - Lessons don't touch a name, a set phrase, a pair that turns as a whole such as "took off", or a

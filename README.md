@@ -1,10 +1,12 @@
 # Over the Top Bar
 
-Children say that if you swing right over the bar, the world turns inside out. Type a few simple
-sentences, swing, and read what became of them. Anything that you add while you're upside down is
-carried back with you.
+Children say that if you swing right over the bar, the world turns inside out. This is a story game
+for a young writer, played in a terminal. You type a few simple sentences, swing, and read what
+became of them. Anything that you add while you're upside down is carried back with you.
 
-Build it with `stet build`, and run `tmp/main`. It reads and prints whole lines, and saves nothing.
+## How to play
+Build the program with `stet build`, and run `tmp/main`. It prints a welcome, and then answers each
+line that you type. It saves nothing.
 
 | Type | To |
 |-|-|
@@ -12,15 +14,19 @@ Build it with `stet build`, and run `tmp/main`. It reads and prints whole lines,
 | `forwards` or `roles` | exchange doer and receiver |
 | `sideways` or `opposites` | turn words into their opposites |
 | `backwards` or `time` | reverse the order of events |
-| `home` | undo each swing, latest first |
+| `home` | turn back each swing, latest first |
 | `erase 2` | rub out the second sentence that you see, from every world |
 | `teach noun cat dog` | make each word turn into the other, sideways |
 | `keep verb take` | make a word stay as it is |
 | `forget noun cat` | drop the lesson that has that word |
 | `lessons` | list the lessons, oldest first |
-| `story`, `undo`, `new`, `help`, `quit` | show the story, take back a line, start again, get help, leave |
+| `story` | show the story |
+| `undo` | take back the last line that changed anything |
+| `new` | start another story, with the same lessons |
+| `help` | list the commands |
+| `quit` | swing home and leave, as the end of the input also does |
 
-Here's a game, with `>` in front of what the writer types:
+Each game below starts just after the welcome, and has `>` in front of what the writer types.
 
     > A big dog chased Mia. She climbed up the slide.
     (The story has 2 sentences.)
@@ -52,62 +58,22 @@ Here's a game, with `>` in front of what the writer types:
       * She tickled a young duck.
     (* came back with you from over the bar)
 
-It knows a playground's worth of English, and guesses at the rest, so a long or unusual sentence may
-turn clumsily or not at all. Where a sentence doesn't settle how a word is used, that word is left
-as it is: "Tom has broken toys" may say what he has or what he has done, so "broken" doesn't turn.
-Where it doesn't settle where the doer or the receiver ends, as in "Mia ate the cake she made", they
-stay in their places. Sentences that are run together with no full stops turn badly.
-
-A thing with a two-word name, such as a school trip, moves whole. But after see, watch, hear, feel,
-make, let or help, the second word may really be a verb, as in "Mia saw the dog run", and it's
-taken for one. So "Mia saw the school play" goes forwards as "The school saw Mia play". It's also
-taken for a verb where it would agree with a doer and no other verb follows, as in "Mia and the dog
-walk". A name whose second word ends in -ing, such as "face painting", still comes apart, and so
-does one that has a capital and no article, such as "Easter eggs".
-
-It knows the common qualities in -ly, such as "cuddly". Any other word in -ly goes with a noun that
-follows it if an article, an owner or a quality comes first, and is otherwise taken for an adverb.
-
-It only knows the common animals, so "took the okapi for a walk" still becomes "gave the okapi". A
-name that it doesn't know is a person's, so "took the cat from Spain" becomes "gave the cat to
-Spain".
-
-When a doer has an owner, a "his" or "her" that begins the next doer means that same owner, if it
-fits. That's right for "Her mum hugged her. Her dad tickled her.", but the words can't always settle
-it. So in "Mia's mum ran. Her phone fell." the phone is Mia's.
-
-An initial is part of a name if it comes straight after one, as in "Sam B.", or begins the sentence,
-as in "J. Smith chased Mia". Any other letter and dot ends the sentence, since "Mia pushed J.
-Smith." can't be told from "We picked B. Tom laughed." An initial ends it too if a capital follows
-and there has been a verb, so "Mia pushed Sam B. Smith." is two sentences. Capitals are the only
-clue to a name that the program doesn't know, so it misreads "sam B.", and can't tell that "Sam
-Smith" is one person in "At Christmas Sam Smith ran".
-
 ## Erasing a sentence
-`erase 2` counts from the top of the story as it's shown now, and works in any world. `undo` brings
+`erase` counts from the top of the story as it's shown now, and works in any world. `undo` brings
 the sentence back.
 
-A pronoun keeps its character. Where it would now be taken for somebody else, or for nobody, the
-name or the noun takes its place, as you spelled it. So if you erase the second of "Ben ran. Tom
-pushed Mia. He said sorry.", you're left with "Ben ran. Tom said sorry."
+A pronoun keeps the character that the program took it for. Where it would now be taken for somebody
+else, or for nobody, the name or the noun takes its place, as you spelled it.
 
-That goes by whom the program took the pronoun for. A pronoun in speech is never replaced, and nor
-is "our", the "his" of "it was his", or an "it" that stands for nothing.
+    > Ben ran. Tom pushed Mia. He said sorry.
+    (The story has 3 sentences.)
+    > erase 2
+    Erased: Tom pushed Mia.
+    The real afternoon:
+        Ben ran.
+        Tom said sorry.
 
-## An "it" that stands for nothing
-No swing, lesson or erase puts anything in the place of an "it":
-- where a form of be joins it to somebody or something, on either side, as in "It was my birthday",
-  "It was Ben" and "Mia was it"
-- where it rains, snows or gets dark, as in "It started to rain"
-- where it's fair or unfair.
-
-A helper, a "not", an adverb or a contraction makes no difference, and nor does being asked or
-reported, as in "Was it my turn?" and "Mia said it was her turn". "It was sunny" and "It was late"
-stay too.
-
-After "I got a bike", any other "it" means the bike, as in "It was red", "It was Tom's" or the last
-of "It was my birthday. It had a bell." The words can't always settle it, so the list is wrong both
-ways: "It was cold outside" is still taken for the bike, and "It was a present" isn't.
+A pronoun in speech is never replaced, and nor is "our" or the "his" of "it was his".
 
 ## Teaching it your own opposites
 A lesson is for a noun, a verb, an adjective or an adverb. It applies at once to the whole story,
@@ -116,24 +82,63 @@ including what you wrote upside down, and lasts until you forget it or leave.
     > A boy tickled his cats.
     (The story has 1 sentence.)
     > sideways
-    ...
+    Over the bar, sideways! Things turn into their opposites.
+    Inside out (sideways):
+        A boy tickled his cats.
+
     > teach noun boy girl
-    ...
+    Learned.
+    Inside out (sideways):
+        A girl tickled her cats.
+
     > teach noun cat mouse
     Learned.
     Inside out (sideways):
         A girl tickled her mice.
 
-The forms of a word that the program had never met are spelled regularly, so it writes "oxes" and
-"fleed", and doesn't recognize "oxen" or "fled". A new noun that ends like a plural, such as
-"trousers" or "atlas", is taken for one. It can't tell which nouns can be counted, so "a stone" may
-become "a sand". It knows the common nouns for a he or a she, such as "king" and "niece", and no
-others. A pronoun follows only a noun that came before it, so the "he" of "When he fell, the boy
-cried" stays.
+## An "it" that stands for nothing
+After "I got a bike", the "it" of "It was red" or "It was Tom's" means the bike, so a swing or an
+erase may put the bike in its place. But an "it" on this list stands for nothing, and always stays:
+- A form of be joins it to somebody or something, on either side, as in "It was my birthday", "It
+  was Ben" and "Mia was it".
+- It rains, snows or gets dark, as in "It started to rain".
+- It's fair or unfair.
 
-A sentence's first word has a capital whether or not it's a name. After `teach noun pip seed`, "Pip
-ran" has the noun in it, unless the story has already used Pip as a name, the same sentence has "a
-pip" too, or it goes on "Pip and Tom". The names that it knows, such as Daisy, are safe.
+A helper, a "not", an adverb or a contraction makes no difference, and nor does being asked or
+reported, as in "Was it my turn?" and "Mia said it was her turn". Plain talk of the weather or the
+time stays too, as in "It was sunny" and "It was late".
+
+## The limits of its English
+The program knows a playground's worth of English, and guesses at the rest. These are the kinds of
+thing that it still gets wrong. Swinging home still restores what you typed there.
+
+- **It leaves alone what it isn't sure of,** and doesn't say so. "Tom has broken toys" doesn't turn
+  sideways, and "Mia ate the cake she made" doesn't turn forwards.
+- **An opposite may not suit its place.** Sideways, "We took turns" becomes "We gave turns", which
+  `keep verb take` avoids. "It started to rain" becomes "It stopped to rain", and "Mia is scared of
+  dogs" becomes "Mia is brave of dogs".
+- **It may cut a sentence in the wrong place.** Forwards, "Mia found Easter eggs" becomes "Easter
+  found Mia eggs", and "Mia saw a dog that had a bone" becomes "A bone saw a dog that had Mia". It
+  also jumbles "face painting", "saw the school play", "pushed J. Smith", "as fast as he could",
+  "What colour is it?", a speaker who is followed by "and she", and sentences with no full stops.
+- **It may mistake a name for a word, or a word for a name.** The name in "Mia gave the ball to
+  Drew" loses its capital in any swing, and the noun in "Mia found a ruby" gains one.
+- **It may take a pronoun for the wrong character.** The last "it" of "I got a bike. It was my
+  birthday. I rode it." is the birthday. A policeman or a grandmother can't be "he" or "she" until
+  the word is taught, so the pronoun goes to somebody else.
+- **The list for "it" is wrong both ways.** After "I got a bike", the "it" of "It will be sunny" or
+  "It was cold outside" is taken for the bike, though that of "It was sunny" isn't. The "it" of "It
+  was a present" should be, and isn't.
+- **It may choose the wrong pronoun or article.** Backwards, "My cat is called Fluffy. She likes
+  fish." ends with "My cat is called her", and "There was a big dog. It barked." ends with "There
+  was the big dog". Other stories get "In came her", "Her sort of laughed" or "Was it it?"
+- **A lesson doesn't teach it a word's grammar.** It spells new words regularly, so it writes
+  "knifes" and doesn't recognize "knives". After `teach noun hat trousers`, "My hat is red" becomes
+  "My trousers is red". It may also write "a sand", or still say "they" once the fish are one bird.
+- **A shout on a line by itself may be a command.** "Help!" and "Go home!" aren't added to the
+  story, and "Quit!" ends the game.
+
+NOTES.md has the finer rules of how it reads and tells a story.
 
 ## What's proved
 The program reads each sentence into who did what to whom, swings the story in that form, and puts
@@ -154,7 +159,7 @@ and spots the events that must stay in order, as in a question, an "if" or "Mia 
 - Going over the same way twice restores the story exactly, and the order of two swings makes no
   difference.
 
-**The game** (src/trip.stet and src/game.stet):
+**The game** (src/trip.stet, src/game.stet and src/replay.stet):
 - A line's sentences are added at the end of the story, in order, and come home turned back through
   each swing. At home they come last. If time was reversed they come first, with the newest in
   front. The other sentences all keep their order.
@@ -175,7 +180,7 @@ and spots the events that must stay in order, as in a question, an "if" or "Mia 
   that line's words are all still there.
 - An erase takes nothing from a line that you type later.
 
-**The lessons** (src/lessons.stet and src/game.stet):
+**The lessons** (src/lessons.stet, src/game.stet and src/replay.stet):
 - It makes no difference when you teach. The story is always the one that your lines would have made
   if the lessons now in force, and no others, had been there from its first sentence, and you had
   erased the same words. A change of lessons leaves you in the same world, and the rules for swings
@@ -183,7 +188,7 @@ and spots the events that must stay in order, as in a question, an "if" or "Mia 
 - A word has at most one lesson of each kind. A new lesson comes last, and a forgotten word has
   none. No other lesson is lost unless it has one of the words named, and `new` keeps them all.
 
-**What you see** (src/teller.stet, src/game.stet and src/promises.stet):
+**What you see** (src/teller.stet, src/wording.stet, src/game.stet and src/promises.stet):
 - The reply to a swing, `home`, `story`, a change of lessons or an `undo` that undid something ends
   with the story as it now is, one line to a sentence. A line has a star just if you're home and it
   came from elsewhere.
@@ -197,28 +202,14 @@ and spots the events that must stay in order, as in a question, an "if" or "Mia 
   it too, and it's only tested that nothing but a pronoun makes it do so.
 
 ## What's only tested
-- Telling which command a line is, reading the number after `erase`, splitting a line into sentences
-  without changing or repeating any words, and printing the replies.
-- Reading English, and putting a turned story back into words with the right pronouns, verbs and
-  articles. So it's only tested that a turned sentence's line has that sentence's words in it, that
-  a name or a two-word thing is read as one piece, that no noun gets a verb's ending, and that a
-  shouted word keeps its capitals.
-- Whom a pronoun means: that "he" is never the receiver who's named, that "in it" skips the thing
-  just before it, whose "her dad" is, and who "they" are, each with their owner.
-- Which "it" stands for nothing, and that it stays "it" through every swing, lesson and erase.
-- What a lesson does to a sentence: which words it turns, how they're spelled, and which pronouns
-  follow. So is the order in which `lessons` lists the older ones.
+- It's only tested that the program tells which command a line is, reads the number after `erase`,
+  splits a line into sentences without changing or repeating any words, and prints its replies.
+- All of its English is only tested. That covers reading a sentence, keeping a name or a two-word
+  thing in one piece, and putting a turned story back into the right words, with the right pronouns,
+  verbs, articles and capitals.
+- It's only tested whom a pronoun means, which "it" stands for nothing, and that such an "it" stays
+  through every swing, lesson and erase.
+- It's only tested which words a lesson turns, how they're spelled, which pronouns follow them, and
+  in what order `lessons` lists the older ones.
 
-The tests compare whole games, with lessons, `erase`, `undo` and `new`, against a plain model, and a
-game with an erase against one where the sentence was never typed. They swing jumbles of words to
-see that none is lost, read turned and erased stories afresh to check their pronouns, and run 10,000
-sentences through the built program.
-
-They also try words in sentences that settle their use, each verb of giving and taking in every
-form, each kind of verb with each kind of doer, and long doers and receivers with awkward verbs
-between them. Others cross questions with doers, join events in every way, and compare contractions
-with their long forms, names that have initials with plain ones, and shouted sentences with quiet
-ones. Taught verbs and nouns are crossed with each other in every form, and new words are compared
-with known ones under each swing. Two-word things are compared with a water balloon, and qualities
-in -ly with purple. Nouns that share an owner are taught in pairs. Each kind of "it" that stands
-for nothing is crossed with helpers, questions and reported speech.
+`stet prove` checks the proofs, and `stet test --scripts` runs the tests.
