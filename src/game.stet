@@ -216,7 +216,6 @@ fn Game.change_lessons(edit self, change: Change) {
   claim @history == old @history + [@trip]
 
   @moves.push(:teach(change))
-  proof replay_goes_on(old @moves, :teach(change), @trip, @trip)
   @trip = replay(lessons.after(@trip.taught.lessons, change), @trip.erased, @moves)
   proof replays_agree(@moves, old @trip, @trip)
   @history = proof_only(@history + [@trip])
