@@ -153,7 +153,8 @@ README.md owns up to the places where the program's English falls short of these
 ### An "it" that stands for nothing
 - It's no mention of anything, and nobody changes places with it or in an event where it's the doer.
   An "it" doer or an "its" that comes later passes over it, and over the rest of its event, however
-  many such sentences there are. An "it" after a verb is the nearest thing, which may be in that
+  many such sentences there are. After the simplest talk of weather, such as "It rained on the
+  shed", it may still mean the shed. An "it" after a verb is the nearest thing, which may be in that
   event, as the dog is in "It was a dog. Mia stroked it."
 - A word with no article or owner is "something" for README.md's list if it's a name, a plural, a
   noun that the program knows or has been taught, or ends in "time". Any other, such as "fizzy" or
